@@ -1,0 +1,28 @@
+// Shots as the tests write them, and plain versions that go through them one at a time.
+import random
+import ./parity { Block }
+
+// Reads shots such as "00 01 11".
+pub fn shots_of(text: Str) -> List<List<Bool>> {
+  text.words().map(word => word.bytes.map(digit => digit == '1'))
+}
+
+pub fn random_shots(seed: Int, count: Size, qubits: Size) -> List<List<Bool>> {
+  var rng = random.new(seed)
+  List.filled_by(count, _ => List.filled_by(qubits, _ => rng.chance(0.4)))
+}
+
+pub fn block_of(shots: [List<Bool>]) -> Block {
+  var planes = List.filled(shots[0].size, List.filled(shots.size.ceil_div(8), u8(0)))
+  for n, shot in shots {
+    for qubit, is_one in shot {
+      if is_one { planes[qubit][n / 8] |= u8(1) << (n % 8) }
+    }
+  }
+
+  Block { shots: shots.size, planes }
+}
+
+pub fn plain_odd(shots: [List<Bool>], qubits: [Size]) -> Int {
+  shots.count(shot => qubits.count(qubit => shot[qubit]) % 2 == 1)
+}

@@ -1,0 +1,57 @@
+// Counts the shots in which a set of qubits has odd parity, by vector exclusive-or and bit counts.
+//
+// A plane holds one qubit's results, a bit for each shot. Shot n is bit n % 8 of byte n / 8.
+
+// The kernel takes 16 vectors of 64 bytes at a time, since a byte can total 16 bit counts.
+const tile_bytes = 1024
+
+// Consecutive shots of some qubits. The bits after the last shot are zero, which is even parity, so
+// the counts needn't mask them.
+pub data Block { shots: Size, planes: List<List<u8>> }
+  where every plane in planes { plane.size == plane_bytes(shots) }
+
+pub fn plane_bytes(shots: Size) -> Size { (shots + 7) / 8 }
+
+pub inline fn bit_at(plane: [u8], shot: Size) -> Bool { (plane[shot / 8] >> (shot % 8)) & 1 == 1 }
+
+// Flips `parity` wherever `plane` has a one, and returns the number of ones that it then has.
+simd fn flip_and_count(edit parity: [u8], plane: [u8]) -> Int {
+  require parity.size == plane.size
+  tested claim every i in 0..plane.size { parity[i] == (old parity)[i] ^ plane[i] }
+  tested claim result == parity.sum(byte => byte.count_ones())
+
+  var total = 0, at: Size = 0
+  while at + tile_bytes <= plane.size {
+    var ones = [u8(0); 64]
+    for row in 0..16 {
+      var flipped = [u8(0); 64]
+      for lane in 0..64 {
+        flipped[lane] = parity[at + row * 64 + lane] ^ plane[at + row * 64 + lane]
+      }
+
+      for lane in 0..64 { parity[at + row * 64 + lane] = flipped[lane] }
+      for lane in 0..64 { ones[lane] += u8(flipped[lane].count_ones()) }
+    }
+
+    var in_tile: u32 = 0
+    for lane in 0..64 { in_tile += u32(ones[lane]) }
+    total += in_tile
+    at += tile_bytes
+  }
+
+  for i in at..plane.size {
+    parity[i] ^= plane[i]
+    total += parity[i].count_ones()
+  }
+
+  total
+}
+
+// The number of shots in which an odd number of the chosen planes have a one.
+pub fn Block.count_odd(self, chosen: [Size]) -> Int {
+  require every index in chosen { index < @planes.size }
+
+  var parity = List.filled(plane_bytes(@shots), u8(0)), odd = 0
+  for index in chosen { odd = flip_and_count(edit parity, @planes[index]) }
+  odd
+}
