@@ -26,3 +26,5 @@ pub fn block_of(shots: [List<Bool>]) -> Block {
 pub fn plain_odd(shots: [List<Bool>], qubits: [Size]) -> Int {
   shots.count(shot => qubits.count(qubit => shot[qubit]) % 2 == 1)
 }
+
+pub fn line_of(shot: [Bool]) -> Text { shot.map(is_one => "{Int(is_one)}").join("") }

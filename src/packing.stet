@@ -1,0 +1,64 @@
+// The layout of a packed shot file: a header, and then each qubit's whole plane in turn. A reader
+// can so fetch just the qubits that it needs.
+import ./parity { plane_bytes }
+
+const magic = "QSHOTS01"
+pub const header_bytes = 24
+
+pub type Positive = Size where it >= 1
+pub data Header { qubits: Positive, shots: Positive }
+
+pub table Damage | message: Str {
+  not_packed     | "this isn't a packed shot file"
+  empty          | "its header gives no qubits or no shots"
+  wrong_size     | "its size doesn't match its header"
+  stray_bits     | "it has bits set after its last shot"
+}
+
+// Reads the first bytes of a file, and checks them against the size of the whole file.
+pub fn parse_header(start: [u8], file_bytes: Size) -> Header {
+  claim if succeeds {
+    file_bytes == header_bytes + result.qubits * plane_bytes(result.shots)
+  }
+
+  if start.size < header_bytes or not start.starts_with(magic) { fail Damage.not_packed }
+  qubits = Size.of(start.load_le64(8)) else fail Damage.wrong_size
+  shots = Size.of(start.load_le64(16)) else fail Damage.wrong_size
+  if qubits == 0 or shots == 0 { fail Damage.empty }
+  if header_bytes + i128(qubits) * plane_bytes(shots) != file_bytes { fail Damage.wrong_size }
+  Header { qubits, shots }
+}
+
+pub fn Header.bytes(self) -> List<u8> {
+  concat([magic, u64(@qubits).le_bytes(), u64(@shots).le_bytes()])
+}
+
+pub table BadLine | message: Str {
+  not_bits        | "a shot has to be a line of the digits 0 and 1"
+  other_width     | "this shot doesn't have as many qubits as the first"
+}
+
+// Turns lines of text, one for each shot, into planes.
+pub type Packer { pub readonly shots: Size, pub readonly planes: List<List<u8>> }
+
+pub fn Packer.new() -> Packer { Packer { shots: 0, planes: [] } }
+
+pub fn Packer.add(edit self, line: [u8]) {
+  if line.is_empty() or not line.all(digit => digit is '0' | '1') { fail BadLine.not_bits }
+  if @shots == 0 { @planes = List.filled(line.size, List<u8>()) }
+  if line.size != @planes.size { fail BadLine.other_width }
+
+  byte = @shots / 8
+  bit = @shots % 8
+  for qubit, digit in line {
+    if bit == 0 { @planes[qubit].push(0) }
+    @planes[qubit][byte] |= (digit - '0') << bit
+  }
+
+  @shots += 1
+}
+
+// Returns none if there are no shots.
+pub fn Packer.header(self) -> Header? {
+  Header { qubits: try Positive.of(@planes.size), shots: try Positive.of(@shots) }
+}
