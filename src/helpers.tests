@@ -1,5 +1,6 @@
 // Shots as the tests write them, and plain versions that go through them one at a time.
 import random
+import ./packing { Header }
 import ./parity { Block }
 
 // Reads shots such as "00 01 11".
@@ -28,3 +29,7 @@ pub fn plain_odd(shots: [List<Bool>], qubits: [Size]) -> Int {
 }
 
 pub fn line_of(shot: [Bool]) -> Text { shot.map(is_one => "{Int(is_one)}").join("") }
+
+pub fn packed(shots: [List<Bool>]) -> List<u8> {
+  Header { qubits: shots[0].size, shots: shots.size }.bytes() + block_of(shots).planes.flatten()
+}

@@ -2,8 +2,11 @@
 import cli
 import io
 import system
+import unicode
 import ./packing
+import ./parity
 import ./refusal { Refusal, refusal }
+import ./shot_file { ShotFile }
 
 const exit_refused: u8 = 2
 
@@ -12,6 +15,10 @@ data Options { command: Command }
 
 type Command =
   | pack(text: cli.FileOrDash, Pack)  // pack lines of 0s and 1s, one line for each shot
+  // count the parities of sets of qubits, each written like 0,2
+  | count(file: cli.File, sets: Sets)
+
+type Sets = List<Text> where it.size > 0
 
 data Pack {
   out: cli.File,  // the packed file to write
@@ -37,9 +44,40 @@ fn pack(text: Path?, out: Path) -> u8 {
   0
 }
 
+fn parse_set(text: Str, qubits: Size) -> List<Size> {
+  var set = List<Size>()
+  for part in text.split(',') {
+    number = part.parse_digits(10) else fail refusal("{text}: write a set of qubits like 0,2")
+    if number >= qubits {
+      fail refusal("{text}: the file has only qubits 0 to {qubits - 1}")
+    }
+
+    if set.has(Size(number)) { fail refusal("{text}: qubit {number} is named twice") }
+    set.push(Size(number))
+  }
+
+  set
+}
+
+fn count(path: Path, sets: [Text]) -> u8 {
+  file = ShotFile.new(io.open(path))
+  counts = file.count_odd(sets.map(set => parse_set(set, file.header.qubits)))
+  shots = file.header.shots
+
+  var rows: List<List<Text>> = [["qubits", "shots", "even", "odd", "correlation"]]
+  for i, odd in counts {
+    correlation = parity.correlation(odd, shots)
+    rows.push([sets[i], "{shots}", "{shots - odd}", "{odd}", correlation.to_fixed(6)])
+  }
+
+  io.write_stdout(unicode.format_table(rows, [:left, :right, :right, :right, :right]))
+  0
+}
+
 fn run(command: Command) -> u8 {
   match command {
     :pack(text, options) => pack(text.path(), options.out.path())
+    :count(file, sets) => count(file.path(), sets)
   }
 }
 

@@ -55,3 +55,6 @@ pub fn Block.count_odd(self, chosen: [Size]) -> Int {
   for index in chosen { odd = flip_and_count(edit parity, @planes[index]) }
   odd
 }
+
+// The mean of +1 for each even shot and -1 for each odd one.
+pub fn correlation(odd: Int, shots: Int) -> F64 { F64(shots - 2 * odd) / F64(shots) }
