@@ -1,5 +1,6 @@
 // Shots as the tests write them, and plain versions that go through them one at a time.
 import random
+import ./calibration { Calibration, Period, Rate, Readout }
 import ./packing { Header }
 import ./parity { Block }
 
@@ -32,4 +33,24 @@ pub fn line_of(shot: [Bool]) -> Text { shot.map(is_one => "{Int(is_one)}").join(
 
 pub fn packed(shots: [List<Bool>]) -> List<u8> {
   Header { qubits: shots[0].size, shots: shots.size }.bytes() + block_of(shots).planes.flatten()
+}
+
+// The tests' times are in seconds.
+pub fn period(from: Int, until: Int) -> Period {
+  Period { from: Moment.from_seconds(from), until: Moment.from_seconds(until) }
+}
+
+pub fn readout_of(zero_errors: Int, one_errors: Int, shots: Int) -> Readout {
+  Readout { zero: Rate { errors: zero_errors, shots }, one: Rate { errors: one_errors, shots } }
+}
+
+pub fn calibration_at(taken: Int, validity: Period, readouts: [Readout] = []) -> Calibration {
+  var by_qubit = Map<Size, Readout>()
+  for qubit, readout in readouts { by_qubit[qubit] = readout }
+  Calibration {
+    name: "at {taken}",
+    taken: Moment.from_seconds(taken),
+    validity,
+    readouts: by_qubit,
+  }
 }

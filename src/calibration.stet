@@ -1,0 +1,68 @@
+// What calibration shots say about each qubit's readout, and which calibration a run may use.
+import ./moments { Moments }
+
+// Both ends are included.
+pub data Period { from: Moment, until: Moment } where from <= until
+
+pub fn Period.covers(self, other: Period) -> Bool { @from <= other.from and other.until <= @until }
+
+// How often a qubit that was prepared in one state was read as the other.
+pub data Rate { errors: Int, shots: Int } where 0 <= errors <= shots and shots > 0
+
+pub fn Rate.value(self) -> F64 { F64(@errors) / F64(@shots) }
+
+pub fn Rate.variance(self) -> F64 {
+  rate = @value()
+  centered = Moments { shots: F64(@shots), mean: rate - 0.5, squares: F64(@errors) * (1.0 - rate) }
+  centered.variance_of_mean(0.5)
+}
+
+// The error rates of one qubit, when it's prepared in 0 and when it's prepared in 1.
+pub data Readout { zero: Rate, one: Rate }
+
+// The share of a qubit's signal that survives being read.
+pub fn Readout.contrast(self) -> F64 { 1.0 - @zero.value() - @one.value() }
+
+const contrast_sigmas = 5.0
+
+// A correction divides by the contrast, so that has to be clearly above zero.
+pub fn Readout.is_usable(self) -> Bool {
+  @contrast() > contrast_sigmas * (@zero.variance() + @one.variance()).sqrt()
+}
+
+pub data Calibration { name: Text, taken: Moment, validity: Period, readouts: Map<Size, Readout> }
+
+pub fn Calibration.readout(self, qubit: Size) -> Readout {
+  @readouts.get(qubit) else panic("a calibration has every qubit that the test uses")
+}
+
+fn distance(taken: Moment, run: Period) -> Duration {
+  max(max(run.from - taken, taken - run.until), 0s)
+}
+
+// Of the calibrations that are valid for the whole run, finds the one that was taken nearest to it,
+// and the earlier of two that are as near.
+pub fn choose(calibrations: [Calibration], run: Period) -> Size? {
+  claim if result is some(at) {
+    at < calibrations.size and every time: Moment {
+      if run.from <= time <= run.until {
+        calibrations[at].validity.from <= time <= calibrations[at].validity.until
+      }
+    }
+  }
+
+  claim (result is none) == every each in calibrations { not each.validity.covers(run) }
+
+  var best: Size? = none
+  for at, candidate in calibrations {
+    if not candidate.validity.covers(run) { continue }
+    if best is some(other) and rank(calibrations[other], run) <= rank(candidate, run) { continue }
+    best = at
+  }
+
+  best
+}
+
+fn rank(calibration: Calibration, run: Period) -> (Duration, Moment) {
+  (distance(calibration.taken, run), calibration.taken)
+}
