@@ -1,0 +1,40 @@
+import ./helpers { calibration_at, period, readout_of }
+
+// Qubit 0 is steady, and qubit 1 misreads 1 in this many of a million shots.
+fn taken_at(time: Int, errors: Int) -> Calibration {
+  readouts = [readout_of(10_000, 30_000, 1_000_000), readout_of(10_000, errors, 1_000_000)]
+  calibration_at(time, period(0, 100), readouts)
+}
+
+fn shift_around_run(calibrations: [Calibration], qubits: [Size] = [0, 1]) -> Shift? {
+  largest_shift(calibrations, 0, period(50, 60), qubits)
+}
+
+test "the shift names the rate that moved, in either direction" {
+  (before, after) = each((30_000, 32_000), (32_000, 30_000))
+  shift =
+    shift_around_run([taken_at(45, before), taken_at(each(55, 60, 70), after)]) else panic("none")
+  expect (shift.qubit, shift.prepared) == (1, 1)
+  expect (shift.sigmas() - 8.16).abs() < 0.01  // 0.002 / sqrt((0.03 * 0.97 + 0.032 * 0.968) / 1e6)
+}
+
+test "only the calibrations around the run are compared" {
+  calibrations = [
+    taken_at(45, 30_000),
+    taken_at(10, 90_000),
+    taken_at(70, 30_100),
+    taken_at(80, 90_000),
+  ]
+  expect shift_around_run(calibrations)?.against == "at 70"
+}
+
+test "a qubit that the run doesn't use can't drift" {
+  expect shift_around_run([taken_at(45, 30_000), taken_at(70, 90_000)], [0])?.sigmas() == 0.0
+}
+
+test "a calibration that may not correct the run still shows drift" {
+  expired = Calibration { ..taken_at(49, 90_000), validity: period(49, 49) }
+  expect shift_around_run([taken_at(45, 30_000), expired])?.against == "at 49"
+}
+
+expect shift_around_run([taken_at(45, 30_000)]) is none
