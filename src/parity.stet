@@ -58,3 +58,48 @@ pub fn Block.count_odd(self, chosen: [Size]) -> Int {
 
 // The mean of +1 for each even shot and -1 for each odd one.
 pub fn correlation(odd: Int, shots: Int) -> F64 { F64(shots - 2 * odd) / F64(shots) }
+
+// `count_odd` for every subset of the planes, indexed by a mask of the subset. It goes through them
+// in Gray code order, where each differs from the last by one plane, and so takes one pass.
+pub fn Block.count_odd_subsets(self) -> List<Int> {
+  var odd = List.filled(1 << @planes.size, 0), parity = List.filled(plane_bytes(@shots), u8(0))
+  for step in 1..odd.size {
+    odd[step ^ (step >> 1)] = flip_and_count(edit parity, @planes[step.trailing_zeros()])
+  }
+
+  odd
+}
+
+// Turns the counts of all subsets into the number of shots with each outcome, indexed by a mask of
+// the planes that read 1. This is the inverse Walsh-Hadamard transform. Its halves are exact, since
+// each is a sum of +1 or -1 over the shots that have one reading of a plane.
+pub fn outcome_counts(odd_subsets: [Int], shots: Size) -> List<Int> {
+  require odd_subsets.size.is_power_of_two()
+
+  var counts = odd_subsets.map(odd => shots - 2 * odd), bit = 1
+  while bit < counts.size {
+    for low in 0..counts.size {
+      if low & bit != 0 { continue }
+      (without, with_bit) = (counts[low], counts[low + bit])
+      counts[low] = (without + with_bit) / 2
+      counts[low + bit] = (without - with_bit) / 2
+    }
+
+    bit *= 2
+  }
+
+  counts
+}
+
+// A block with one shot for each outcome, in the order of `outcome_counts`.
+pub fn every_outcome(planes: Size) -> Block {
+  shots: Size = 1 << planes
+  var bits = List.filled(planes, List.filled(plane_bytes(shots), u8(0)))
+  for shot in 0..shots {
+    for plane in 0..planes {
+      bits[plane][shot / 8] |= u8((shot >> plane) & 1) << (shot % 8)
+    }
+  }
+
+  Block { shots, planes: bits }
+}
