@@ -1,21 +1,23 @@
 // Reads a packed file a block at a time, on all cores.
 import cores
 import io
+import system
 import ./packing { Damage, Header }
 import ./parity { Block, plane_bytes }
 import ./refusal { Refusal, refusal }
 
-pub type ShotFile { file: io.File, pub readonly header: Header }
+pub type ShotFile { file: io.File, pub readonly stat: system.Stat, pub readonly header: Header }
 
 fn damaged(file: io.File, damage: Damage) -> Refusal { refusal("{file.name}: {damage.message}") }
 
 pub fn ShotFile.new(take file: io.File) -> ShotFile {
+  stat = file.stat()
   start = file.read_exact(0, packing.header_bytes) else fail damaged(file, :not_packed)
   header = packing.parse_header(start, file.size()) catch Damage(damage) {
     fail damaged(file, damage)
   }
 
-  ShotFile { file, header }
+  ShotFile { file, stat, header }
 }
 
 // Aims at blocks of 256 KB, which stay in a core's cache, but reads at least 4 KB of each plane.
@@ -45,18 +47,20 @@ pub fn ShotFile.fold<S: Copy + Owned>(
 
   step = shots_per_block(qubits.size)
   starts = List.filled_by(@header.shots.ceil_div(step), index => index * step)
-  @file.fail_if_changed(
-    () => cores.fold(
-      starts,
-      :in_order,
-      initial,
-      first => {
-        shots = min(step, @header.shots - first)
-        summarize(Block { shots, planes: qubits.map(qubit => @read_plane(qubit, first, shots)) })
-      },
-      (edit total, take part) => merge(edit total, part),
-    )
+  summary = cores.fold(
+    starts,
+    :in_order,
+    initial,
+    first => {
+      shots = min(step, @header.shots - first)
+      summarize(Block { shots, planes: qubits.map(qubit => @read_plane(qubit, first, shots)) })
+    },
+    (edit total, take part) => merge(edit total, part),
   )
+
+  // A file may be read several times, and every pass has to see the same shots.
+  if @file.stat() != @stat { fail @file.error(:changed) }
+  summary
 }
 
 // The qubits that some sets name, so that each is read once, and the sets as indexes of those.

@@ -1,0 +1,62 @@
+// Measures some terms over all the shots of a file.
+import ./correction { Estimate, Factor, Model, Term }
+import ./parity
+import ./shot_file { ShotFile, add_counts }
+
+// It has a count of odd shots for each term. `corrected` is none if no factors were given.
+pub data Measured { odd: List<Int>, raw: Estimate, corrected: Estimate? }
+
+// Counting every subset's parity doubles in cost with each qubit. Past this many, it's quicker to
+// score each shot.
+const most_qubits_by_outcome = 13
+
+// A term's planes index `qubits`, and so do the factors.
+pub fn measure(file: ShotFile, qubits: [Size], terms: [Term], factors: List<Factor>?) -> Measured {
+  raw = Model { terms, factors: List.filled(qubits.size, correction.uncorrected) }
+  corrected = factors.map(each => Model { terms, factors: each })
+  if qubits.size <= most_qubits_by_outcome {
+    by_outcome(file, qubits, raw, corrected)
+  } else {
+    by_shot(file, qubits, raw, corrected)
+  }
+}
+
+// Only counts parities in the file, and then scores each possible outcome once.
+fn by_outcome(file: ShotFile, qubits: [Size], raw: Model, corrected: Model?) -> Measured {
+  odd = file.fold(
+    qubits,
+    List.filled(1 << qubits.size, 0),
+    block => block.count_odd_subsets(),
+    (edit totals, counts) => add_counts(edit totals, counts),
+  )
+  counts = parity.outcome_counts(odd, file.header.shots)
+  Measured {
+    odd: raw.terms.map(term => odd[term.planes.sum(plane => 1 << plane)]),
+    raw: score_outcomes(counts, raw),
+    corrected: corrected.map(model => score_outcomes(counts, model)),
+  }
+}
+
+fn score_outcomes(counts: [Int], model: Model) -> Estimate {
+  outcomes = parity.every_outcome(model.factors.size)
+  model.estimate(model.sums(outcomes, outcome => F64(counts[outcome])))
+}
+
+fn by_shot(file: ShotFile, qubits: [Size], raw: Model, corrected: Model?) -> Measured {
+  Measured {
+    odd: file.count_odd(raw.terms.map(term => term.planes.map(plane => qubits[plane]))),
+    raw: score_shots(file, qubits, raw),
+    corrected: corrected.map(model => score_shots(file, qubits, model)),
+  }
+}
+
+fn score_shots(file: ShotFile, qubits: [Size], model: Model) -> Estimate {
+  model.estimate(
+    file.fold(
+      qubits,
+      model.no_sums(),
+      block => model.sums(block, _ => 1.0),
+      (edit total, part) => total.merge(part),
+    )
+  )
+}
