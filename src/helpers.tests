@@ -54,3 +54,26 @@ pub fn calibration_at(taken: Int, validity: Period, readouts: [Readout] = []) ->
     readouts: by_qubit,
   }
 }
+
+// Two runs, with a calibration before them and another after.
+pub const experiment_json = """
+  \{"qubits": 2,
+   "runs": [
+    \{"name": "zz", "file": "zz", "started": "2027-01-08T10:00:00Z", "ended": "2027-01-08T10:10:00Z"},
+    \{"name": "xx", "file": "xx", "started": "2027-01-08T10:20:00Z", "ended": "2027-01-08T10:30:00Z"}],
+   "calibrations": [
+    \{"name": "early", "taken": "2027-01-08T09:50:00Z",
+     "valid_from": "2027-01-08T09:50:00Z", "valid_until": "2027-01-08T11:00:00Z",
+     "preparations": [\{"prepared": "00", "file": "e00"}, \{"prepared": "11", "file": "e11"}]},
+    \{"name": "late", "taken": "2027-01-08T12:00:00Z",
+     "valid_from": "2027-01-08T12:00:00Z", "valid_until": "2027-01-08T13:00:00Z",
+     "preparations": [\{"prepared": "01", "file": "l01"}, \{"prepared": "10", "file": "l10"}]}]}
+  """
+
+pub const witness_json = """
+  \{"name": "witness", "constant": 1,
+   "terms": [
+    \{"coefficient": -1, "run": "zz", "qubits": [0, 1]},
+    \{"coefficient": -1, "run": "xx", "qubits": [1, 0]}],
+   "passes": "below", "bound": 0, "margin": \{"sigmas": 5}}
+  """

@@ -1,0 +1,75 @@
+// The lab's record of an experiment: its runs and its calibrations, as experiment.json gives them.
+import json { Json }
+import ./calibration { Period }
+import ./packing { Positive }
+import ./refusal { refusal }
+
+pub type Name = Text where not it.is_blank(), "can't be blank"
+
+pub data Run { name: Name, file: Text, started: Moment, ended: Moment }
+  where started <= ended, "a run can't end before it starts"
+
+pub fn Run.period(self) -> Period { Period { from: @started, until: @ended } }
+
+// Shots of a known state. `prepared` has a digit for each qubit, starting with qubit 0.
+pub data Preparation { prepared: Text, file: Text }
+
+pub data CalibrationEntry {
+  name: Name,
+  taken: Moment,
+  valid_from: Moment,
+  valid_until: Moment,
+  preparations: List<Preparation>,
+} where valid_from <= valid_until, "valid_until is before valid_from"
+
+pub fn CalibrationEntry.validity(self) -> Period {
+  Period { from: @valid_from, until: @valid_until }
+}
+
+pub data Experiment is Json {
+  qubits: Positive,
+  runs: List<Run>,
+  calibrations: List<CalibrationEntry>,
+}
+
+// A misspelled field is an error, since skipping it could loosen a test.
+pub fn decode<T: Json + Owned>(source: [u8]) -> T {
+  json.decode_strict<T>(source, accepts_non_finite: false) catch e { fail refusal("{e}") }
+}
+
+pub fn first_repeat<T: Key + Copy + Owned>(items: [T]) -> T? {
+  var seen = Set<T>()
+  for item in items {
+    if seen.has(item) { return item }
+    seen.add(item)
+  }
+
+  none
+}
+
+pub fn parse(source: [u8]) -> Experiment {
+  experiment = decode<Experiment>(source)
+  if first_repeat(experiment.runs.map(run => copy run.name)) is some(name) {
+    fail refusal("two runs are named {name}")
+  }
+
+  if first_repeat(experiment.calibrations.map(entry => copy entry.name)) is some(name) {
+    fail refusal("two calibrations are named {name}")
+  }
+
+  // Otherwise the order of the list would decide which of them a run gets.
+  if first_repeat(experiment.calibrations.map(entry => entry.taken)) is some(time) {
+    fail refusal("two calibrations were taken at {time}")
+  }
+
+  for entry in experiment.calibrations {
+    for preparation in entry.preparations {
+      state = preparation.prepared
+      if state.size != experiment.qubits or not state.bytes.all(digit => digit is '0' | '1') {
+        fail refusal("calibration {entry.name}: \"{state}\" isn't a 0 or a 1 for each qubit")
+      }
+    }
+  }
+
+  experiment
+}
