@@ -1,0 +1,56 @@
+import system { FakeDisk }
+import ./helpers
+import ./experiment { Preparation }
+import ./refusal { Refusal }
+
+fn lab_disk() -> FakeDisk {
+  var disk = FakeDisk.new()
+  for (name, shots) in [("00", "00 00 01 10"), ("01", "01 00 11"), ("11", "11 10 10 01 11")] {
+    disk.files["lab/{name}"] = helpers.packed(helpers.shots_of(shots))
+  }
+
+  disk
+}
+
+with Fs, Disk, FileInfo, FileControl = lab_disk()
+
+fn calibrated(states: [Str], qubits: [Size]) -> Calibration {
+  time = Moment.epoch()
+  preparations = states.map(state => Preparation { prepared: state, file: state })
+  var dataset = Dataset.new("lab", 2)
+  dataset.calibrate(
+    CalibrationEntry { name: "c", taken: time, valid_from: time, valid_until: time, preparations },
+    qubits,
+  )
+}
+
+test "a rate pools every preparation of its state" {
+  found = calibrated(["00", "01", "11"], [0, 1])
+  expect found.readout(0)
+    == Readout { zero: Rate { errors: 2, shots: 7 }, one: Rate { errors: 1, shots: 5 } }
+  expect found.readout(1)
+    == Readout { zero: Rate { errors: 1, shots: 4 }, one: Rate { errors: 3, shots: 8 } }
+}
+
+test "only the qubits in use need both preparations" {
+  expect calibrated(["00", "01"], [1]).readout(1).one == Rate { errors: 1, shots: 3 }
+  expect calibrated(["00", "01"], [0, 1]) fails Refusal {
+    message: "calibration c has to prepare qubit 0 in both 0 and 1",
+  }
+}
+
+test "the same shots can't be used twice" {
+  var dataset = Dataset.new("lab", 2)
+  _ = dataset.open("00")
+  expect dataset.open("./00") fails Refusal {
+    message: "./00: these shots were already used, as 00",
+  }
+}
+
+test "a file has to belong to the experiment" {
+  var dataset = Dataset.new("lab", 3)
+  expect dataset.open("00") fails Refusal { message: "00 has 2 qubits, but the experiment has 3" }
+  expect dataset.open("../00") fails Refusal {
+    message: "../00 isn't inside the experiment's folder: it has .. as one of its parts",
+  }
+}
