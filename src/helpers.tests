@@ -77,3 +77,23 @@ pub const witness_json = """
     \{"coefficient": -1, "run": "xx", "qubits": [1, 0]}],
    "passes": "below", "bound": 0, "margin": \{"sigmas": 5}}
   """
+
+// A two-qubit file with these many shots of 00, 01, 10 and 11.
+pub fn packed_counts(counts: [Int]) -> List<u8> {
+  var shots = List<List<Bool>>()
+  for i, outcome in shots_of("00 01 10 11") { shots.grow_by(counts[i], outcome) }
+  packed(shots)
+}
+
+// The files that `experiment_json` names. Both runs are of a perfect Bell pair, and each qubit is
+// misread a tenth of the time.
+pub fn lab_files() -> List<(Text, List<u8>)> {
+  [
+    ("lab/zz", packed_counts([410, 90, 90, 410])),
+    ("lab/xx", packed_counts([410, 90, 90, 410])),
+    ("lab/e00", packed_counts([810, 90, 90, 10])),
+    ("lab/e11", packed_counts([10, 90, 90, 810])),
+    ("lab/l01", packed_counts([90, 810, 10, 90])),
+    ("lab/l10", packed_counts([90, 10, 810, 90])),
+  ]
+}

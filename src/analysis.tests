@@ -1,0 +1,86 @@
+import io
+import system { FakeDisk }
+import ./helpers { experiment_json, packed_counts, witness_json }
+import ./refusal { Refusal }
+
+fn lab_disk() -> FakeDisk {
+  var disk = FakeDisk.new()
+  for (path, contents) in helpers.lab_files() { disk.files[path] = contents }
+  disk
+}
+
+with Fs, Disk, FileInfo, FileControl = lab_disk()
+
+fn analyzed(record_json: Str = experiment_json, test_json: Str = witness_json) -> Analysis {
+  record = experiment.parse(record_json)
+  analyze("lab", record, formula.parse(test_json, record))
+}
+
+fn corrected_of(found: Analysis) -> Score { found.corrected else panic("every run is corrected") }
+
+test "correction recovers a perfect Bell pair's score" {
+  found = analyzed()
+  expect (found.raw.value + 0.28).abs() < 1e-12
+  expect (corrected_of(found).value + 1.0).abs() < 1e-12
+  expect found.verdict == :passed
+}
+
+test "runs that share a calibration share its error" {
+  // Each run has a slope of 1 / 0.8 for each of four rates.
+  rate_variance = calibration.Rate { errors: 100, shots: 1000 }.variance()
+  shared_variance = corrected_of(analyzed()).calibration_variance
+  expect (shared_variance - 4.0 * 2.5 * 2.5 * rate_variance).abs() < 1e-12
+
+  second_run_later = experiment_json.replace("T10:20", "T12:20").replace("T10:30", "T12:30")
+  expect (
+    corrected_of(analyzed(second_run_later)).calibration_variance * 2.0 - shared_variance
+  ).abs() < 1e-12
+}
+
+test "a thin calibration fails a test that the shots alone would pass" {
+  io.save("lab/e00", packed_counts([81, 9, 9, 1]))
+  io.save("lab/e11", packed_counts([1, 9, 9, 81]))
+  found = analyzed()
+  score = corrected_of(found)
+  expect -score.value > 5.0 * score.shot_variance.sqrt()
+  expect found.verdict == :not_passed
+}
+
+test "a run that outlasts its calibration isn't corrected" {
+  found = analyzed(experiment_json.replace("T11:00:00Z", "T10:29:59Z"))
+  expect found.results[0].standing is :corrected(_)
+  expect found.results[1].standing is :no_valid_calibration
+  expect found.raw == analyzed().raw
+  expect found.corrected is none and found.verdict == :inconclusive
+}
+
+test "a calibration that can't tell 0 from 1 corrects nothing" {
+  io.save("lab/e11", packed_counts([100, 0, 900, 0]))
+  found = analyzed()
+  expect found.results[0].standing is :unusable("early", 1)
+  expect found.verdict == :inconclusive
+}
+
+test "drift withholds a pass, but doesn't change the score" {
+  steady = analyzed()
+  io.save("lab/l01", packed_counts([200, 700, 20, 80]))
+  expect analyzed().verdict == :inconclusive
+  expect analyzed().corrected == steady.corrected
+
+  tolerant = witness_json.replace(`"bound"`, `"drift_sigmas": 8, "bound"`)
+  expect analyzed(test_json: tolerant).verdict == :passed
+}
+
+test "a few lucky shots don't pass" {
+  for run in ["zz", "xx"] { io.save("lab/{run}", packed_counts([2, 0, 0, 2])) }
+  expect analyzed().verdict == :not_passed
+}
+
+test "a formula whose uncertainty would be lost is refused" {
+  (coefficient, constant) = each(("-1e-200", "0"), ("-1e200", "0"), ("-1", "-1e17"))
+  extreme =
+    witness_json.replace("-1", coefficient).replace(`"constant": 1`, "\"constant\": {constant}")
+  expect analyzed(test_json: extreme) fails Refusal {
+    message: "the formula's numbers are too large or too small to compute with",
+  }
+}
