@@ -3,9 +3,13 @@ import cli
 import io
 import system
 import unicode
+import ./analysis
+import ./experiment
+import ./formula
 import ./packing
 import ./parity
 import ./refusal { Refusal, refusal }
+import ./report
 import ./shot_file { ShotFile }
 
 const exit_refused: u8 = 2
@@ -16,6 +20,7 @@ data Options { command: Command }
 type Command =
   | pack(text: cli.FileOrDash, Pack)  // pack lines of 0s and 1s, one line for each shot
   // count the parities of sets of qubits, each written like 0,2
+  | score(folder: cli.File, definition: cli.File)  // score a test on a folder's experiment.json
   | count(file: cli.File, sets: Sets)
 
 type Sets = List<Text> where it.size > 0
@@ -74,10 +79,30 @@ fn count(path: Path, sets: [Text]) -> u8 {
   0
 }
 
+// Reads a file, and puts its name in front of any complaint about it.
+fn load<T: Owned>(path: Path, parse: fn([u8]) -> T fails Refusal) -> T {
+  file = io.open(path)
+  source = file.read_all()
+  parse(source) catch e { fail refusal("{file.name}: {e.message}") }
+}
+
+fn score(folder: Path, test_file: Path) -> u8 {
+  claim if succeeds {
+    any analysis.analyze(_, _, _) returned found { (result == 0) == (found.verdict is :passed) }
+  }
+
+  record = load("{folder}/experiment.json", source => experiment.parse(source))
+  definition = load(test_file, source => formula.parse(source, record))
+  found = analysis.analyze(folder, record, definition)
+  io.write_stdout(report.text(found))
+  found.verdict.exit_code
+}
+
 fn run(command: Command) -> u8 {
   match command {
     :pack(text, options) => pack(text.path(), options.out.path())
     :count(file, sets) => count(file.path(), sets)
+    :score(folder, definition) => score(folder.path(), definition.path())
   }
 }
 

@@ -82,3 +82,123 @@ test "counts of a packed file equal shot-by-shot counts" (seed: u32, size: u8) w
     expect odd[2] == helpers.plain_odd(shots, [4, 1, 2])
   })
 }
+
+fn with_lab(scene: fn()) {
+  with_tool(() => {
+    for (path, contents) in helpers.lab_files() { write_file(path, contents) }
+    write_file("lab/experiment.json", helpers.experiment_json)
+    write_file("witness.json", helpers.witness_json)
+    scene()
+  })
+}
+
+// Scores the witness, and checks the exit code and some lines of the report.
+fn expect_report(exit_code: u8, lines: [Str]) {
+  outcome = run_command("score lab witness.json")
+  expect outcome.exit_code == exit_code
+  for line in lines { expect outcome.stdout.lines().has(line) }
+}
+
+test "score reports a pass" with scenarios {
+  with_lab(() => {
+    expected = """
+      Test: witness
+
+      run  qubits  coefficient  shots  odd       raw  corrected
+      zz   0,1              -1   1000  180  0.640000   1.000000
+      xx   1,0              -1   1000  180  0.640000   1.000000
+
+      run  calibration  readout
+      zz   early        steady: the largest shift is 0.0 sigma, against late
+      xx   early        steady: the largest shift is 0.0 sigma, against late
+
+      calibration  qubit  0 read as 1      1 read as 0
+      early        0      0.1000 ± 0.0099  0.1000 ± 0.0099
+      early        1      0.1000 ± 0.0099  0.1000 ± 0.0099
+
+      raw score        -0.280 ± 0.035
+      corrected score  -1.000 ± 0.074 (shots 0.055, calibration 0.049)
+      to pass          below 0 by 5 sigma
+
+      PASSED: the corrected score clears the bound by 1.000, and needs 0.368
+
+      """
+    expect run_command("score lab witness.json") == CommandResult { stdout: expected }
+  })
+}
+
+test "score exits with 1 if the margin is missed" with scenarios {
+  with_lab(() => {
+    write_file("witness.json", helpers.witness_json.replace("5}", `5, "absolute": 0.632}`))
+    expect_report(1, [
+      "to pass          below 0 by 5 sigma + 0.632",
+      "NOT PASSED: the corrected score clears the bound by 1.0000, and needs 1.0003",
+    ])
+
+    write_file("witness.json", helpers.witness_json.replace("below", "above"))
+    expect_report(1, ["NOT PASSED: the corrected score isn't above the bound"])
+  })
+}
+
+test "score exits with 3 if a calibration has expired" with scenarios {
+  with_lab(() => {
+    write_file("lab/experiment.json", helpers.experiment_json.replace("T11:00", "T10:25"))
+    expect_report(3, [
+      "xx   -            no calibration is valid for the whole run",
+      "raw score        -0.280 ± 0.035",
+      "corrected score  -",
+      "INCONCLUSIVE: a run has no calibration that can correct it",
+    ])
+  })
+}
+
+test "score exits with 3 if the readout drifted" with scenarios {
+  with_lab(() => {
+    write_file("lab/l01", helpers.packed_counts([200, 700, 20, 80]))
+    expect_report(3, [
+      "zz   early        drifted by 7.3 sigma: qubit 1's 1 is misread at 0.100000, but at 0.220000 in late",
+      "INCONCLUSIVE: the readout drifted",
+    ])
+  })
+}
+
+test "score says when it couldn't check for drift" with scenarios {
+  with_lab(() => {
+    write_file(
+      "lab/experiment.json",
+      helpers.experiment_json
+        .replace("08T1", "07T1")
+        .replace("08T09", "07T09")
+        .replace("07T12", "06T12"),
+    )
+    expect_report(0, [
+      "zz   early        not checked for drift: no other calibration is next to the run",
+    ])
+  })
+}
+
+test "score names the file that it can't use" with scenarios {
+  with_lab(() => {
+    write_file("bad.json", helpers.witness_json.replace(`"xx"`, `"yy"`))
+    expect run_command("score lab bad.json")
+      == refused("bad.json: terms[1]: there's no run named yy")
+    write_file("lab/xx", helpers.packed_counts([5, 5, 5, 5])[..28])
+    expect run_command("score lab witness.json")
+      == refused("lab/xx: its size doesn't match its header")
+  })
+}
+
+test "damaged input never crashes score" (which: u8, position: u16, byte: u8?) with scenarios {
+  with_lab(() => {
+    path = ["lab/experiment.json", "witness.json", "lab/zz", "lab/e00"][which % 4]
+    var contents = read_file_bytes(path) else panic("the lab has this file")
+    at = position % contents.size
+    if byte is some(other) { contents[at] = other } else { contents.truncate(at) }
+    write_file(path, contents)
+
+    outcome = run_command("score lab witness.json")
+    expect outcome.exit_code <= 3
+    expect (outcome.exit_code == 2) == outcome.stdout.is_empty()
+    if byte is none { expect outcome.exit_code == 2 }
+  })
+}

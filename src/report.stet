@@ -1,0 +1,152 @@
+// An analysis as a person reads it.
+import printf
+import unicode
+import ./analysis { Analysis, has_drifted }
+import ./calibration { Rate }
+import ./parity
+import ./runs { RunResult }
+import ./verdict { Score }
+import ./drift
+
+pub fn text(found: Analysis) -> Text {
+  sections = [
+    "Test: {printf.replace_control_chars(found.definition.name)}\n",
+    terms_table(found.results),
+    runs_table(found),
+    rates_table(found.results),
+    scores_table(found),
+    "{found.verdict.words}: {reason(found)}\n",
+  ]
+  sections.filter(section => not section.is_empty()).join("\n")
+}
+
+fn terms_table(results: [RunResult]) -> Text {
+  var rows: List<List<Text>> = [
+    ["run", "qubits", "coefficient", "shots", "odd", "raw", "corrected"],
+  ]
+  for each in results {
+    for i, term in each.terms {
+      rows.push([
+        each.run.name,
+        term.qubits.map(qubit => "{qubit}").join(","),
+        "{term.coefficient}",
+        "{each.shots}",
+        "{each.odd[i]}",
+        parity.correlation(each.odd[i], each.shots).to_fixed(6),
+        if each.standing is :corrected(used) {
+          used.estimate.correlations[i].to_fixed(6)
+        } else {
+          "-"
+        },
+      ])
+    }
+  }
+
+  unicode.format_table(rows, [:left, :left, :right, :right, :right, :right, :right])
+}
+
+fn runs_table(found: Analysis) -> Text {
+  var rows: List<List<Text>> = [["run", "calibration", "readout"]]
+  for each in found.results {
+    rows.push(match each.standing {
+      :corrected(used) => [
+        each.run.name,
+        used.calibration.name,
+        drift_note(used.shift, has_drifted(each, found.definition.drift_sigmas)),
+      ]
+      :no_valid_calibration => [each.run.name, "-", "no calibration is valid for the whole run"]
+      :unusable(name, qubit) => [
+        each.run.name,
+        name,
+        "unusable: it doesn't clearly tell qubit {qubit}'s 0 from its 1",
+      ]
+    })
+  }
+
+  unicode.format_table(rows, [])
+}
+
+fn drift_note(largest: drift.Shift?, is_drift: Bool) -> Text {
+  shift = largest else return "not checked for drift: no other calibration is next to the run"
+  sigmas = shift.sigmas().to_fixed(1)
+  if not is_drift {
+    return "steady: the largest shift is {sigmas} sigma, against {shift.against}"
+  }
+
+  "drifted by {sigmas} sigma: qubit {shift.qubit}'s {shift.prepared} is misread at {shift.used.value().to_fixed(6)}, but at {shift.other.value().to_fixed(6)} in {shift.against}"
+}
+
+// The error rates that the corrections used.
+fn rates_table(results: [RunResult]) -> Text {
+  var rows = Map<(Text, Size), List<Text>>()
+  for each in results {
+    :corrected(used) = each.standing else continue
+    for qubit in each.qubits {
+      readout = used.calibration.readout(qubit)
+      name = used.calibration.name
+      rows[(name, qubit)] = [name, "{qubit}", rate_text(readout.zero), rate_text(readout.one)]
+    }
+  }
+
+  if rows.is_empty() { return "" }
+  heading: List<Text> = ["calibration", "qubit", "0 read as 1", "1 read as 0"]
+  unicode.format_table([heading] + rows.values(), [])
+}
+
+// Enough decimal places to show two digits of an uncertainty.
+fn places_for(uncertainty: F64) -> Int {
+  (1.0 - uncertainty.log10().floor()).to_int_clamped(0, 100)
+}
+
+fn with_uncertainty(value: F64, uncertainty: F64) -> Text {
+  places = places_for(uncertainty)
+  "{value.to_fixed(places)} ± {uncertainty.to_fixed(places)}"
+}
+
+fn rate_text(rate: Rate) -> Text { with_uncertainty(rate.value(), rate.variance().sqrt()) }
+
+fn corrected_text(corrected: Score?) -> Text {
+  score = corrected else return "-"
+  places = places_for(score.uncertainty())
+  shots = score.shot_variance.sqrt().to_fixed(places)
+  calibration = score.calibration_variance.sqrt().to_fixed(places)
+  "{with_uncertainty(score.value, score.uncertainty())} (shots {shots}, calibration {calibration})"
+}
+
+fn scores_table(found: Analysis) -> Text {
+  criterion = found.definition.criterion()
+  extra = if criterion.margin.absolute > 0.0 { " + {criterion.margin.absolute}" } else { "" }
+  unicode.format_table(
+    [
+      ["raw score", with_uncertainty(found.raw.value, found.raw.uncertainty())],
+      ["corrected score", corrected_text(found.corrected)],
+      [
+        "to pass",
+        "{criterion.side.name} {criterion.bound} by {criterion.margin.sigmas} sigma{extra}",
+      ],
+    ],
+    [],
+  )
+}
+
+fn reason(found: Analysis) -> Text {
+  score = found.corrected else return "a run has no calibration that can correct it"
+  if found.verdict is :inconclusive { return "the readout drifted" }
+
+  criterion = found.definition.criterion()
+  clearance = criterion.clearance(score)
+  if clearance <= 0.0 {
+    return "the corrected score isn't {criterion.side.name} the bound"
+  }
+
+  // A near miss gets more places, so that it doesn't read as a tie.
+  required = criterion.required(score)
+  var places = places_for(score.uncertainty())
+  while places < 100
+      and clearance < required
+      and clearance.to_fixed(places) == required.to_fixed(places) {
+    places += 1
+  }
+
+  "the corrected score clears the bound by {clearance.to_fixed(places)}, and needs {required.to_fixed(places)}"
+}
