@@ -6,6 +6,7 @@ import unicode
 import ./analysis
 import ./experiment
 import ./formula
+import ./json_report
 import ./packing
 import ./parity
 import ./refusal { Refusal, refusal }
@@ -20,13 +21,18 @@ data Options { command: Command }
 type Command =
   | pack(text: cli.FileOrDash, Pack)  // pack lines of 0s and 1s, one line for each shot
   // count the parities of sets of qubits, each written like 0,2
-  | score(folder: cli.File, definition: cli.File)  // score a test on a folder's experiment.json
+  // score a test on a folder's experiment.json
+  | score(folder: cli.File, definition: cli.File, Scoring)
   | count(file: cli.File, sets: Sets)
 
 type Sets = List<Text> where it.size > 0
 
 data Pack {
   out: cli.File,  // the packed file to write
+}
+
+data Scoring {
+  json: Bool,  // print the report as JSON
 }
 
 Options is cli.Cli { command as "COMMAND" }
@@ -86,7 +92,7 @@ fn load<T: Owned>(path: Path, parse: fn([u8]) -> T fails Refusal) -> T {
   parse(source) catch e { fail refusal("{file.name}: {e.message}") }
 }
 
-fn score(folder: Path, test_file: Path) -> u8 {
+fn score(folder: Path, test_file: Path, as_json: Bool) -> u8 {
   claim if succeeds {
     any analysis.analyze(_, _, _) returned found { (result == 0) == (found.verdict is :passed) }
   }
@@ -94,7 +100,7 @@ fn score(folder: Path, test_file: Path) -> u8 {
   record = load("{folder}/experiment.json", source => experiment.parse(source))
   definition = load(test_file, source => formula.parse(source, record))
   found = analysis.analyze(folder, record, definition)
-  io.write_stdout(report.text(found))
+  io.write_stdout(if as_json { json_report.text(found) } else { report.text(found) })
   found.verdict.exit_code
 }
 
@@ -102,7 +108,7 @@ fn run(command: Command) -> u8 {
   match command {
     :pack(text, options) => pack(text.path(), options.out.path())
     :count(file, sets) => count(file.path(), sets)
-    :score(folder, definition) => score(folder.path(), definition.path())
+    :score(folder, definition, options) => score(folder.path(), definition.path(), options.json)
   }
 }
 

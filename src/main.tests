@@ -1,4 +1,5 @@
 // These tests run the real main on a simulated machine.
+import json
 import server/scenarios {
   CommandResult, check_all_or_nothing, read_file_bytes, run_command, write_file,
 }
@@ -200,5 +201,21 @@ test "damaged input never crashes score" (which: u8, position: u16, byte: u8?) w
     expect outcome.exit_code <= 3
     expect (outcome.exit_code == 2) == outcome.stdout.is_empty()
     if byte is none { expect outcome.exit_code == 2 }
+  })
+}
+
+test "the JSON report leaves out what couldn't be corrected" with scenarios {
+  with_lab(() => {
+    write_file("lab/experiment.json", helpers.experiment_json.replace("T11:00", "T10:25"))
+    outcome = run_command("score lab witness.json --json")
+    expect outcome.exit_code == 3
+
+    found = json.parse(outcome.stdout)
+    expect found.at("verdict").text() == "inconclusive"
+    expect found.at("corrected").at("value").as_float() is none
+    expect found.at("runs").item(0).at("status").text() == "steady"
+    expect found.at("runs").item(0).at("calibration").text() == "early"
+    expect found.at("runs").item(1).at("status").text() == "no_valid_calibration"
+    expect found.at("runs").item(1).at("terms").item(0).at("odd").int() == 180
   })
 }

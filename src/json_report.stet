@@ -1,0 +1,84 @@
+// An analysis as a script reads it, with no number rounded.
+import json { Json }
+import ./analysis { Analysis, has_drifted }
+import ./parity
+import ./runs { RunResult }
+import ./verdict { Score, Verdict }
+
+data Report {
+  name: Text,
+  verdict: Verdict,
+  raw: ScoreReport,
+  corrected: ScoreReport?,
+  clearance: F64?,
+  required: F64?,
+  runs: List<RunReport>,
+}
+
+Report is Json
+
+data ScoreReport { value: F64, uncertainty: F64, from_shots: F64, from_calibration: F64 }
+
+type Status = steady | unchecked | drifted | no_valid_calibration | unusable_calibration
+
+data RunReport {
+  name: Text,
+  shots: Int,
+  status: Status,
+  calibration: Text?,
+  shift_sigmas: F64?,
+  terms: List<TermReport>,
+}
+
+data TermReport { qubits: List<Size>, coefficient: F64, odd: Int, raw: F64, corrected: F64? }
+
+fn score_report(score: Score) -> ScoreReport {
+  ScoreReport {
+    value: score.value,
+    uncertainty: score.uncertainty(),
+    from_shots: score.shot_variance.sqrt(),
+    from_calibration: score.calibration_variance.sqrt(),
+  }
+}
+
+fn status_of(run: RunResult, drift_sigmas: F64) -> Status {
+  match run.standing {
+    :corrected(used) if used.shift is none => :unchecked
+    :corrected(_) => if has_drifted(run, drift_sigmas) { :drifted } else { :steady }
+    :no_valid_calibration => :no_valid_calibration
+    :unusable(_, _) => :unusable_calibration
+  }
+}
+
+fn run_report(each: RunResult, drift_sigmas: F64) -> RunReport {
+  correction = if each.standing is :corrected(used) { some(used) } else { none }
+  RunReport {
+    name: each.run.name,
+    shots: each.shots,
+    status: status_of(each, drift_sigmas),
+    calibration: correction?.calibration.name,
+    shift_sigmas: correction?.shift?.sigmas(),
+    terms: List.filled_by(each.terms.size, i => TermReport {
+      qubits: each.terms[i].qubits,
+      coefficient: each.terms[i].coefficient,
+      odd: each.odd[i],
+      raw: parity.correlation(each.odd[i], each.shots),
+      corrected: correction.map(used => used.estimate.correlations[i]),
+    }),
+  }
+}
+
+pub fn text(found: Analysis) -> Text {
+  criterion = found.definition.criterion()
+  report = Report {
+    name: found.definition.name,
+    verdict: found.verdict,
+    raw: score_report(found.raw),
+    corrected: found.corrected.map(score_report),
+    clearance: found.corrected.map(score => criterion.clearance(score)),
+    required: found.corrected.map(score => criterion.required(score)),
+    runs: found.results.map(run => run_report(run, found.definition.drift_sigmas)),
+  }
+
+  json.pretty(json.encode(report)) + "\n"
+}
