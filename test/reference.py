@@ -1,0 +1,97 @@
+#!/usr/bin/env python3
+"""Compares scores with a plain calculation. It inverts each qubit's confusion matrix, goes through
+the shots one at a time, and finds the calibration's effect by nudging each rate."""
+import collections, math, random, struct
+from lab import score, simulate, sum_of
+
+random.seed(3)
+
+
+def read_outcomes(path):
+    with open(path, "rb") as file:
+        qubits, shots = struct.unpack("<8xQQ", file.read(24))
+        planes = [file.read((shots + 7) // 8) for _ in range(qubits)]
+    return collections.Counter(
+        tuple(plane[n // 8] >> n % 8 & 1 for plane in planes) for n in range(shots)
+    )
+
+
+def mean_and_variance(counted, low, high):
+    """Of the mean of (value, count) pairs, with README.md's 25 extra shots at the extremes."""
+    shots = sum(count for _, count in counted)
+    mean = sum(value * count for value, count in counted) / shots
+    padded = counted + [(low, 12.5), (high, 12.5)]
+    return mean, sum(count * (value - mean) ** 2 for value, count in padded) / (shots + 25) / shots
+
+
+def worth_of_readings(zero, one):
+    """The row (1, -1) times the inverse of the matrix that takes true states to readings."""
+    a, b, c, d = 1 - zero, one, zero, 1 - one
+    determinant = a * d - b * c
+    return [(d + c) / determinant, (-b - a) / determinant]
+
+
+def plain_score(runs, terms, rates):
+    worth = [worth_of_readings(*pair) for pair in rates]
+    value = variance = 0
+    for name, outcomes in runs.items():
+        mine = [(c, qubits) for c, run, qubits in terms if run == name]
+        reach = sum(abs(c) * math.prod(max(map(abs, worth[q])) for q in qubits) for c, qubits in mine)
+        counted = [
+            (sum(c * math.prod(worth[q][outcome[q]] for q in qubits) for c, qubits in mine), count)
+            for outcome, count in outcomes.items()
+        ]
+        mean, of_mean = mean_and_variance(counted, -reach, reach)
+        value, variance = value + mean, variance + of_mean
+    return value, variance
+
+
+def check(qubits, shots, terms):
+    errors = [(random.uniform(0, 0.02), random.uniform(0, 0.04)) for _ in range(qubits)]
+    states = {}
+    for name in ["x", "z"]:
+        common = simulate.coin(0.3, shots)
+        states[name] = [common ^ simulate.coin(0.01, shots) for _ in range(qubits)]
+    simulate.write_experiment("lab", errors, states, shots, 3001)
+    report = score("lab", sum_of(terms))
+
+    runs = {name: read_outcomes(f"lab/{name}.shots") for name in states}
+    prepared = [read_outcomes(f"lab/morning-{state}.shots") for state in [0, 1]]
+    measured = [
+        [
+            mean_and_variance([(outcome[q] != state, n) for outcome, n in prepared[state].items()], 0, 1)
+            for state in [0, 1]
+        ]
+        for q in range(qubits)
+    ]
+
+    def rates(qubit=0, state=0, nudge=0):
+        nudged = [[rate for rate, _ in pair] for pair in measured]
+        nudged[qubit][state] += nudge
+        return nudged
+
+    from_calibration = 0
+    for q in range(qubits):
+        for state in [0, 1]:
+            up, down = (plain_score(runs, terms, rates(q, state, by))[0] for by in [1e-5, -1e-5])
+            from_calibration += ((up - down) / 2e-5) ** 2 * measured[q][state][1]
+
+    for kind, (value, from_shots), extra in [
+        ("raw", plain_score(runs, terms, [(0, 0)] * qubits), 0),
+        ("corrected", plain_score(runs, terms, rates()), from_calibration),
+    ]:
+        got = report[kind]
+        assert math.isclose(got["value"], value, rel_tol=1e-10), (got, value)
+        assert math.isclose(got["from_shots"] ** 2, from_shots, rel_tol=1e-10), (got, from_shots)
+        assert math.isclose(got["uncertainty"] ** 2, from_shots + extra, rel_tol=1e-7), (got, extra)
+
+    for run in report["runs"]:
+        for term in run["terms"]:
+            outcomes = runs[run["name"]].items()
+            assert term["odd"] == sum(n for bits, n in outcomes if sum(bits[q] for q in term["qubits"]) % 2)
+
+
+# The last two are on either side of the switch to scoring each shot. All take several blocks.
+check(4, 600_001, [(1, "z", [3, 1]), (-0.5, "z", [1]), (2, "x", [0, 1, 3])])
+for qubits in [13, 14]:
+    check(qubits, 140_003, [(1, "x", range(qubits)), (0.5, "z", [2, 9]), (-2, "x", [5, 0])])
