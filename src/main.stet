@@ -19,11 +19,12 @@ const exit_refused: u8 = 2
 data Options { command: Command }
 
 type Command =
-  | pack(text: cli.FileOrDash, Pack)  // pack lines of 0s and 1s, one line for each shot
+  // pack lines of 0s and 1s, one line for each shot
+  | pack(text: cli.FileOrDash, Pack)
   // count the parities of sets of qubits, each written like 0,2
-  // score a test on a folder's experiment.json
-  | score(folder: cli.File, definition: cli.File, Scoring)
   | count(file: cli.File, sets: Sets)
+  // score a test on a folder's experiment.json
+  | score(folder: cli.File, test_file: cli.File, Scoring)
 
 type Sets = List<Text> where it.size > 0
 
@@ -108,7 +109,7 @@ fn run(command: Command) -> u8 {
   match command {
     :pack(text, options) => pack(text.path(), options.out.path())
     :count(file, sets) => count(file.path(), sets)
-    :score(folder, definition, options) => score(folder.path(), definition.path(), options.json)
+    :score(folder, test_file, options) => score(folder.path(), test_file.path(), options.json)
   }
 }
 

@@ -219,3 +219,10 @@ test "the JSON report leaves out what couldn't be corrected" with scenarios {
     expect found.at("runs").item(1).at("terms").item(0).at("odd").int() == 180
   })
 }
+
+test "help describes each command" with scenarios {
+  with_tool(() => {
+    (command, words) = each(("pack", "pack lines"), ("count", "count the"), ("score", "score a"))
+    expect run_command("{command} --help").stdout.lines()[1].starts_with(words)
+  })
+}
