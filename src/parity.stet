@@ -8,7 +8,13 @@ const tile_bytes = 1024
 // Consecutive shots of some qubits. The bits after the last shot are zero, which is even parity, so
 // the counts needn't mask them.
 pub data Block { shots: Size, planes: List<List<u8>> }
-  where every plane in planes { plane.size == plane_bytes(shots) }
+  where every plane in planes {
+    plane.size == plane_bytes(shots) and not has_stray_bits(plane, shots)
+  }
+
+pub fn has_stray_bits(plane: [u8], shots: Size) -> Bool {
+  shots % 8 != 0 and plane[shots / 8] >> (shots % 8) != 0
+}
 
 pub fn plane_bytes(shots: Size) -> Size { (shots + 7) / 8 }
 
@@ -49,8 +55,6 @@ simd fn flip_and_count(edit parity: [u8], plane: [u8]) -> Int {
 
 // The number of shots in which an odd number of the chosen planes have a one.
 pub fn Block.count_odd(self, chosen: [Size]) -> Int {
-  require every index in chosen { index < @planes.size }
-
   var parity = List.filled(plane_bytes(@shots), u8(0)), odd = 0
   for index in chosen { odd = flip_and_count(edit parity, @planes[index]) }
   odd

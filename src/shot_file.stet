@@ -3,7 +3,7 @@ import cores
 import io
 import system
 import ./packing { Damage, Header }
-import ./parity { Block, plane_bytes }
+import ./parity { Block, has_stray_bits, plane_bytes }
 import ./refusal { Refusal, refusal }
 
 pub type ShotFile { file: io.File, pub readonly stat: system.Stat, pub readonly header: Header }
@@ -30,7 +30,7 @@ fn ShotFile.read_plane(self, qubit: Size, first_shot: Size, shots: Size) -> List
   plane = @file.read_exact(at, plane_bytes(shots)) else fail damaged(@file, :wrong_size)
 
   // Stray bits would be counted as shots. They usually mean that the bit order is reversed.
-  if shots % 8 != 0 and plane[shots / 8] >> (shots % 8) != 0 { fail damaged(@file, :stray_bits) }
+  if has_stray_bits(plane, shots) { fail damaged(@file, :stray_bits) }
   plane
 }
 
@@ -43,8 +43,6 @@ pub fn ShotFile.fold<S: Copy + Owned>(
   summarize: concurrent fn(Block) -> S,
   merge: concurrent fn(edit S, S),
 ) -> S {
-  require every qubit in qubits { qubit < @header.qubits }
-
   step = shots_per_block(qubits.size)
   starts = List.filled_by(@header.shots.ceil_div(step), index => index * step)
   summary = cores.fold(
