@@ -20,4 +20,25 @@
 4. A test never passes on a run whose calibration is missing, is unusable or has drifted.
 5. The uncertainty isn't understated: not for terms that share shots, for runs that share a
    calibration, or for a few shots that happen to agree.
-6. Damaged or inconsistent input is refused, and never scored.
+6. Malformed, cut-off or inconsistent input is refused, and never scored.
+
+## Other rules that a user would notice
+- A validity period includes both of its ends. Times need a zone, and are read to the microsecond.
+- Of the calibrations that are valid for a whole run, it gets the one taken nearest to it, or the
+  earlier of two as near. That may be one taken afterward, if its period says so.
+- A calibration is unusable for a qubit unless 1 minus its two error rates is over 5 sigma above 0.
+  The verdict is then inconclusive, and no other calibration is tried.
+- A calibration that isn't valid for a run still counts as evidence of drift around it.
+- A shift within the drift limit changes neither the score nor its uncertainty.
+- After drift the corrected score is still shown. If any run can't be corrected, there isn't one.
+- The verdict goes by the corrected score alone. One that's exactly on the bound never passes.
+- Corrected correlations aren't clipped to between -1 and 1, since that would bias the score.
+- A margin's `sigmas` has to be more than 0, and some coefficient has to be other than 0.
+- Every calibration is read, but only the runs that the test names.
+- Shot files have to be inside the experiment's folder, and a link can't lead out of it.
+- One file can't serve as two runs or preparations. A copy of it isn't noticed.
+- Two runs or two calibrations can't share a name, nor two calibrations a `taken` time.
+- An unknown JSON field is refused, and so is a formula whose uncertainty would overflow or be lost
+  to rounding.
+- A packed file has no checksum. It's refused for a wrong header or size, for bits after the last
+  shot of a qubit that's read, or if it changes while it's read.
