@@ -92,5 +92,5 @@ Only tested:
 - Parity counts, against shot-by-shot counts, on generated shots and on files of 50 million.
 - The scores and the two variances themselves, against a separate plain calculation, and against
   the scatter of 800 simulated experiments.
-- Choosing the nearest calibration, judging it usable, and finding the shifts.
+- Choosing the nearest calibration, judging it usable, and finding the shifts and their sigmas.
 - Reading the files, refusing bad ones, and printing the reports.

@@ -18,7 +18,7 @@ pub table Damage | message: Str {
 // Reads the first bytes of a file, and checks them against the size of the whole file.
 pub fn parse_header(start: [u8], file_bytes: Size) -> Header {
   claim if succeeds {
-    file_bytes == header_bytes + result.qubits * plane_bytes(result.shots)
+    file_bytes == header_bytes + result.qubits * result.shots.ceil_div(8)
   }
 
   if start.size < header_bytes or not start.starts_with(magic) { fail Damage.not_packed }
