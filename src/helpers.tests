@@ -31,6 +31,10 @@ pub fn plain_odd(shots: [List<Bool>], qubits: [Size]) -> Int {
 
 pub fn line_of(shot: [Bool]) -> Text { shot.map(is_one => "{Int(is_one)}").join("") }
 
+pub fn text_of(shots: [List<Bool>], ending: Str = "\n") -> List<u8> {
+  shots.map(shot => line_of(shot) + ending).join("").into_bytes()
+}
+
 pub fn packed(shots: [List<Bool>]) -> List<u8> {
   Header { qubits: shots[0].size, shots: shots.size }.bytes() + block_of(shots).planes.flatten()
 }

@@ -7,11 +7,11 @@ import ./analysis
 import ./experiment
 import ./formula
 import ./json_report
-import ./packing
 import ./parity
 import ./refusal { Refusal, refusal }
 import ./report
 import ./shot_file { ShotFile }
+import ./text_file
 
 const exit_refused: u8 = 2
 
@@ -42,17 +42,7 @@ Pack is cli.Cli { out as "--out FILE" }
 fn pack(text: Path?, out: Path) -> u8 {
   if text is some(path) and io.is_same_file(path, out) { fail refusal("--out is the input") }
 
-  var packer = packing.Packer.new()
-  io.reader_or_stdin(text).each_line(line => packer.add(line)) catch packing.BadLine(bad) {
-    fail refusal("line {packer.shots + 1}: {bad.message}")
-  }
-
-  header = packer.header() else fail refusal("there are no shots to pack")
-  io.save_with(out, add => {
-    add(header.bytes())
-    for plane in packer.planes { add(plane) }
-  })
-
+  text_file.pack(text, out)
   0
 }
 

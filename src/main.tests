@@ -23,6 +23,15 @@ test "pack writes the header and a plane for each qubit" with scenarios {
   })
 }
 
+test "pack drops a byte-order mark" with scenarios {
+  with_tool(() => {
+    expect run_command("pack - --out a", input: "\u{feff}01\n") == CommandResult {}
+    expect read_file_bytes("a") == helpers.packed(helpers.shots_of("01"))
+    expect run_command("pack - --out b", input: "\u{feff}")
+      == refused("line 1: a shot has to be a line of the digits 0 and 1")
+  })
+}
+
 test "pack refuses bad input, and writes nothing" with scenarios {
   with_tool(() => {
     expect run_command("pack - --out a", input: "01\n0\n")
@@ -36,6 +45,23 @@ test "pack refuses bad input, and writes nothing" with scenarios {
 
 test "whatever fails, a packed file is whole or absent" with scenarios {
   with_tool(() => check_all_or_nothing("pack shots.txt --out a"))
+}
+
+test "whatever fails, a file that's packed in place is whole or absent" with scenarios {
+  with_tool(() => {
+    write_file("long.txt", "001\n011\n110\n".repeat(400))
+    check_all_or_nothing("pack long.txt --out a")
+  })
+}
+
+test "pack names the first bad line of a long file, and keeps the old output" with scenarios {
+  with_tool(() => {
+    write_file("a", "old")
+    write_file("long.txt", ("001\n".repeat(700) + "0\n1\n").repeat(2))
+    expect run_command("pack long.txt --out a")
+      == refused("line 701: this shot doesn't have as many qubits as the first")
+    expect scenarios.read_file("a") == "old"
+  })
 }
 
 test "count prints each set's parities" with scenarios {

@@ -1,6 +1,7 @@
 // The layout of a packed shot file: a header, and then each qubit's whole plane in turn. A reader
 // can so fetch just the qubits that it needs.
 import ./parity { plane_bytes }
+import ./transposing { Transposer, tile_lines }
 
 const magic = "QSHOTS01"
 pub const header_bytes = 24
@@ -33,13 +34,19 @@ pub fn Header.bytes(self) -> List<u8> {
   concat([magic, u64(@qubits).le_bytes(), u64(@shots).le_bytes()])
 }
 
+pub fn Header.plane_start(self, qubit: Size) -> Size { header_bytes + qubit * plane_bytes(@shots) }
+
 pub table BadLine | message: Str {
   not_bits        | "a shot has to be a line of the digits 0 and 1"
   other_width     | "this shot doesn't have as many qubits as the first"
 }
 
 // Turns lines of text, one for each shot, into planes.
-pub type Packer { pub readonly shots: Size, pub readonly planes: List<List<u8>> }
+pub type Packer {
+  pub readonly shots: Size,
+  pub readonly planes: List<List<u8>>,
+  transposer: Transposer? = none,
+}
 
 pub fn Packer.new() -> Packer { Packer { shots: 0, planes: [] } }
 
@@ -56,6 +63,37 @@ pub fn Packer.add(edit self, line: [u8]) {
   }
 
   @shots += 1
+}
+
+// Adds the tile at the start of `text`, and returns its size, if its lines are all alike.
+fn Packer.add_tile(edit self, text: [u8]) -> Size? {
+  layout = try transposing.layout_of(text)
+  size = layout.tile_bytes()
+  if @shots % 8 != 0 or layout.qubits != @planes.size or text.size < size { return none }
+
+  if @transposer?.layout != layout { @transposer = Transposer.new(layout) }
+  edit transposer = @transposer else panic("it was just made")
+  if not transposer.append(text[..size], edit @planes) { return none }
+  @shots += tile_lines
+  size
+}
+
+// Adds whole lines, which end in LF or CR LF. The last line of all needs no ending.
+pub fn Packer.add_lines(edit self, text: [u8]) {
+  var rest = text, next_try = max(@shots, 1).round_up(8)
+  while not rest.is_empty() {
+    if @shots == next_try {
+      next_try += tile_lines
+      if @add_tile(rest) is some(size) {
+        rest = rest[size..]
+        continue
+      }
+    }
+
+    (line, some(after)) = rest.cut('\n') else return @add(rest)
+    @add(line.strip_suffix("\r") else line)
+    rest = after
+  }
 }
 
 // Returns none if there are no shots.

@@ -8,6 +8,27 @@ test "packing puts each shot's bit in its qubit's plane" (seed: u32, size: u8) {
   expect packer.header() == Header { qubits: 3, shots: shots.size }
 }
 
+test "lines are packed alike however they end, and wherever the text is cut" (
+  seed: u32,
+  first_size: u8,
+  second_size: u8,
+  qubits: u8,
+) {
+  cut = 5 * Int(first_size)
+  shots = helpers.random_shots(seed, 1 + cut + 5 * Int(second_size), 1 + qubits % 7)
+  var packer = Packer.new()
+  packer.add_lines(helpers.text_of(shots[..cut]))
+  packer.add_lines(helpers.text_of(shots[cut..], "\r\n") + helpers.text_of(shots).trim_end())
+  expect packer.planes == helpers.block_of(shots + shots).planes
+  expect packer.shots == 2 * shots.size
+}
+
+test "packing stops at a bad line inside a tile" {
+  var packer = Packer.new()
+  expect packer.add_lines("01\n".repeat(700) + "21\n" + "01\n".repeat(700)) fails BadLine.not_bits
+  expect packer.shots == 700
+}
+
 test "a line that isn't a shot is refused" {
   var packer = Packer.new()
   packer.add("01")

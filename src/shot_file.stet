@@ -26,7 +26,7 @@ fn shots_per_block(qubits: Size) -> Size { 32_768 * max(64 / max(qubits, 1), 1) 
 fn ShotFile.read_plane(self, qubit: Size, first_shot: Size, shots: Size) -> List<u8> {
   require qubit < @header.qubits, first_shot % 8 == 0, first_shot + shots <= @header.shots
 
-  at = packing.header_bytes + qubit * plane_bytes(@header.shots) + first_shot / 8
+  at = @header.plane_start(qubit) + first_shot / 8
   plane = @file.read_exact(at, plane_bytes(shots)) else fail damaged(@file, :wrong_size)
 
   // Stray bits would be counted as shots. They usually mean that the bit order is reversed.
