@@ -1,7 +1,8 @@
 // Measures some terms over all the shots of a file.
 import ./correction { Estimate, Factor, Model, Term }
+import ./counting { add_counts }
 import ./parity
-import ./shot_file { ShotFile, add_counts }
+import ./shot_file { ShotFile }
 
 // It has a count of odd shots for each term. `corrected` is none if no factors were given.
 pub data Measured { odd: List<Int>, raw: Estimate, corrected: Estimate? }
@@ -26,7 +27,7 @@ fn by_outcome(file: ShotFile, qubits: [Size], raw: Model, corrected: Model?) -> 
   odd = file.fold(
     qubits,
     List.filled(1 << qubits.size, 0),
-    block => block.count_odd_subsets(),
+    (edit totals, block) => add_counts(edit totals, block.count_odd_subsets()),
     (edit totals, counts) => add_counts(edit totals, counts),
   )
   counts = parity.outcome_counts(odd, file.header.shots)
@@ -55,7 +56,7 @@ fn score_shots(file: ShotFile, qubits: [Size], model: Model) -> Estimate {
     file.fold(
       qubits,
       model.no_sums(),
-      block => model.sums(block, _ => 1.0),
+      (edit total, block) => total.merge(model.sums(block, _ => 1.0)),
       (edit total, part) => total.merge(part),
     )
   )

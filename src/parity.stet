@@ -2,8 +2,13 @@
 //
 // A plane holds one qubit's results, a bit for each shot. Shot n is bit n % 8 of byte n / 8.
 
-// The kernel takes 16 vectors of 64 bytes at a time, since a byte can total 16 bit counts.
-const tile_bytes = 1024
+// A vector, which holds 512 shots of a plane.
+pub type Row = [u64; 8]
+pub const row_bytes = 64
+
+// The rows of a tile stay in registers.
+const tile_rows = 8
+const tile_bytes = tile_rows * row_bytes
 
 // Consecutive shots of some qubits. The bits after the last shot are zero, which is even parity, so
 // the counts needn't mask them.
@@ -20,44 +25,114 @@ pub fn plane_bytes(shots: Size) -> Size { (shots + 7) / 8 }
 
 pub inline fn bit_at(plane: [u8], shot: Size) -> Bool { (plane[shot / 8] >> (shot % 8)) & 1 == 1 }
 
-// Flips `parity` wherever `plane` has a one, and returns the number of ones that it then has.
-simd fn flip_and_count(edit parity: [u8], plane: [u8]) -> Int {
-  require parity.size == plane.size
-  tested claim every i in 0..plane.size { parity[i] == (old parity)[i] ^ plane[i] }
-  tested claim result == parity.sum(byte => byte.count_ones())
+pub inline fn row_at(plane: [u8], at: Size) -> Row {
+  require at + row_bytes <= plane.size
 
-  var total = 0, at: Size = 0
-  while at + tile_bytes <= plane.size {
-    var ones = [u8(0); 64]
-    for row in 0..16 {
-      var flipped = [u8(0); 64]
-      for lane in 0..64 {
-        flipped[lane] = parity[at + row * 64 + lane] ^ plane[at + row * 64 + lane]
-      }
+  var row = [u64(0); 8]
+  for k in 0..8 { row[k] = plane.load_le64(at + 8 * k) }
+  row
+}
 
-      for lane in 0..64 { parity[at + row * 64 + lane] = flipped[lane] }
-      for lane in 0..64 { ones[lane] += u8(flipped[lane].count_ones()) }
-    }
+// Flips `parity` wherever `plane` has a one, from byte `at` on.
+inline fn flip<n>(edit parity: [Row; n], plane: [u8], at: Size) {
+  bytes = plane[at..at + n * row_bytes]
+  for i in 0..n {
+    row = row_at(bytes, i * row_bytes)
+    for k in 0..8 { parity[i][k] ^= row[k] }
+  }
+}
 
-    var in_tile: u32 = 0
-    for lane in 0..64 { in_tile += u32(ones[lane]) }
-    total += in_tile
-    at += tile_bytes
+inline fn ones_in<n>(rows: [Row; n]) -> Int {
+  var ones = [0; 8], total = 0
+  for i in 0..n {
+    for k in 0..8 { ones[k] += rows[i][k].count_ones() }
   }
 
-  for i in at..plane.size {
-    parity[i] ^= plane[i]
-    total += parity[i].count_ones()
-  }
-
+  for k in 0..8 { total += ones[k] }
   total
 }
 
-// The number of shots in which an odd number of the chosen planes have a one.
-pub fn Block.count_odd(self, chosen: [Size]) -> Int {
-  var parity = List.filled(plane_bytes(@shots), u8(0)), odd = 0
-  for index in chosen { odd = flip_and_count(edit parity, @planes[index]) }
+inline fn Block.count_rows<n>(self, chosen: [Size], at: Size) -> Int {
+  var parity = [[u64(0); 8]; n]
+  for index in chosen { flip(edit parity, @planes[index], at) }
+  ones_in(parity)
+}
+
+// The number of shots in which an odd number of the chosen planes have a one, from that byte on.
+pub simd fn Block.count_odd(self, chosen: [Size], from_byte: Size = 0) -> Int {
+  size = plane_bytes(@shots)
+  var odd = 0, at = from_byte
+  while at + tile_bytes <= size {
+    odd += @count_rows<tile_rows>(chosen, at)
+    at += tile_bytes
+  }
+
+  while at + row_bytes <= size {
+    odd += @count_rows<1>(chosen, at)
+    at += row_bytes
+  }
+
+  for i in at..size {
+    var parity: u8 = 0
+    for index in chosen { parity ^= @planes[index][i] }
+    odd += parity.count_ones()
+  }
+
   odd
+}
+
+pub type Quartet = [Size; 4]
+
+// `count_odd` for each of the 16 pairs of a plane on the left and one on the right. It loads a
+// quarter as much as counting those one by one.
+pub simd fn Block.count_odd_pairs(self, left: Quartet, right: Quartet) -> [[Int; 4]; 4] {
+  size = plane_bytes(@shots).round_down(row_bytes)
+  a = @planes[left[0]][..size]
+  b = @planes[left[1]][..size]
+  c = @planes[left[2]][..size]
+  d = @planes[left[3]][..size]
+  e = @planes[right[0]][..size]
+  f = @planes[right[1]][..size]
+  g = @planes[right[2]][..size]
+  h = @planes[right[3]][..size]
+
+  // One array for all of these would keep an overflow guard in the loop, and halve its speed.
+  var with_a = [0; 32], with_b = [0; 32], with_c = [0; 32], with_d = [0; 32]
+  for row in 0..size / row_bytes {
+    at = row * row_bytes
+    rights = [row_at(e, at), row_at(f, at), row_at(g, at), row_at(h, at)]
+    add_differences(edit with_a, row_at(a, at), rights)
+    add_differences(edit with_b, row_at(b, at), rights)
+    add_differences(edit with_c, row_at(c, at), rights)
+    add_differences(edit with_d, row_at(d, at), rights)
+  }
+
+  var odd = [add_lanes(with_a), add_lanes(with_b), add_lanes(with_c), add_lanes(with_d)]
+  if size < plane_bytes(@shots) {
+    for i in 0..4 {
+      for j in 0..4 { odd[i][j] += @count_odd([left[i], right[j]], size) }
+    }
+  }
+
+  odd
+}
+
+// `counts` has eight lanes for each of `others`.
+inline fn add_differences(edit counts: [Int; 32], row: Row, others: [Row; 4]) {
+  for k in 0..32 {
+    counts[k] += (row[k % 8] ^ others[k / 8][k % 8]).count_ones()
+  }
+}
+
+inline fn add_lanes(counts: [Int; 32]) -> [Int; 4] {
+  var totals = [0; 4]
+  for i in 0..4 {
+    var total = 0
+    for k in 0..8 { total += counts[8 * i + k] }
+    totals[i] = total
+  }
+
+  totals
 }
 
 // The mean of +1 for each even shot and -1 for each odd one.
@@ -65,13 +140,26 @@ pub fn correlation(odd: Int, shots: Int) -> F64 { F64(shots - 2 * odd) / F64(sho
 
 // `count_odd` for every subset of the planes, indexed by a mask of the subset. It goes through them
 // in Gray code order, where each differs from the last by one plane, and so takes one pass.
-pub fn Block.count_odd_subsets(self) -> List<Int> {
-  var odd = List.filled(1 << @planes.size, 0), parity = List.filled(plane_bytes(@shots), u8(0))
-  for step in 1..odd.size {
-    odd[step ^ (step >> 1)] = flip_and_count(edit parity, @planes[step.trailing_zeros()])
+pub simd fn Block.count_odd_subsets(self) -> List<Int> {
+  size = plane_bytes(@shots)
+  var odd = List.filled(1 << @planes.size, 0)
+  for tile in 0..size / tile_bytes { add_subsets(edit odd, @planes, tile * tile_bytes) }
+
+  if size % tile_bytes != 0 {
+    var ends = @planes.map(plane => copy plane[size.round_down(tile_bytes)..])
+    for edit end in ends { end.grow_to(tile_bytes, 0) }
+    add_subsets(edit odd, ends, 0)
   }
 
   odd
+}
+
+inline fn add_subsets(edit odd: [Int], planes: [List<u8>], at: Size) {
+  var parity = [[u64(0); 8]; tile_rows]
+  for step in 1..odd.size {
+    flip(edit parity, planes[step.trailing_zeros()], at)
+    odd[step ^ (step >> 1)] += ones_in(parity)
+  }
 }
 
 // Turns the counts of all subsets into the number of shots with each outcome, indexed by a mask of

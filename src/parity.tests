@@ -35,6 +35,12 @@ test "every subset's count equals the shot-by-shot count" (seed: u32, size: u8, 
   expect odd == List.filled_by(1 << shots[0].size, mask => plain_odd(shots, planes_in(mask)))
 }
 
+test "subsets are counted exactly on either side of a tile's edge" {
+  shots = random_shots(1, each(4095, 4096, 4097, 9001), 3)
+  odd = block_of(shots).count_odd_subsets()
+  expect odd == List.filled_by(8, mask => plain_odd(shots, planes_in(mask)))
+}
+
 test "parities give the exact count of each outcome" (seed: u32, size: u8, planes: u8) {
   shots = random_shots(seed, 1 + Int(size), 1 + planes % 4)
   outcomes = every_outcome(shots[0].size)

@@ -2,6 +2,7 @@
 import cores
 import io
 import system
+import ./counting { add_counts }
 import ./packing { Damage, Header }
 import ./parity { Block, has_stray_bits, plane_bytes }
 import ./refusal { Refusal, refusal }
@@ -20,38 +21,55 @@ pub fn ShotFile.new(take file: io.File) -> ShotFile {
   ShotFile { file, stat, header }
 }
 
-// Aims at blocks of 256 KB, which stay in a core's cache, but reads at least 4 KB of each plane.
-fn shots_per_block(qubits: Size) -> Size { 32_768 * max(64 / max(qubits, 1), 1) }
+// Aims at blocks of 512 KB, which stay in a core's cache, but reads from 4 to 64 KB of each plane.
+fn shots_per_block(qubits: Size) -> Size { 32_768 * (128 / max(qubits, 1)).clamp(1, 16) }
 
-fn ShotFile.read_plane(self, qubit: Size, first_shot: Size, shots: Size) -> List<u8> {
+// A file is cut into at most this many parts, however many cores there are.
+const most_parts = 32
+
+fn ShotFile.read_plane(self, qubit: Size, first_shot: Size, shots: Size, edit plane: List<u8>) {
   require qubit < @header.qubits, first_shot % 8 == 0, first_shot + shots <= @header.shots
+  require plane.size >= plane_bytes(shots)
 
-  at = @header.plane_start(qubit) + first_shot / 8
-  plane = @file.read_exact(at, plane_bytes(shots)) else fail damaged(@file, :wrong_size)
+  plane.truncate(plane_bytes(shots))
+  if @file.read_at(@header.plane_start(qubit) + first_shot / 8, edit plane) < plane.size {
+    fail damaged(@file, :wrong_size)
+  }
 
   // Stray bits would be counted as shots. They usually mean that the bit order is reversed.
   if has_stray_bits(plane, shots) { fail damaged(@file, :stray_bits) }
-  plane
 }
 
-// Summarizes each block of these qubits' shots, and merges the summaries in the file's order, so
-// that the result doesn't depend on the number of cores. Plane i of a block belongs to qubits[i].
+// Adds each block of these qubits' shots to a summary of its part of the file, which starts as
+// `empty`. It merges those in the file's order, so that the result doesn't depend on the number of
+// cores. Plane i of a block belongs to qubits[i].
 pub fn ShotFile.fold<S: Copy + Owned>(
   self,
   qubits: [Size],
-  take initial: S,
-  summarize: concurrent fn(Block) -> S,
+  empty: S,
+  add: concurrent fn(edit S, Block),
   merge: concurrent fn(edit S, S),
 ) -> S {
   step = shots_per_block(qubits.size)
-  starts = List.filled_by(@header.shots.ceil_div(step), index => index * step)
+  part_shots = @header.shots.ceil_div(most_parts).round_up(step)
+  starts = List.filled_by(@header.shots.ceil_div(part_shots), index => index * part_shots)
   summary = cores.fold(
     starts,
     :in_order,
-    initial,
-    first => {
-      shots = min(step, @header.shots - first)
-      summarize(Block { shots, planes: qubits.map(qubit => @read_plane(qubit, first, shots)) })
+    empty,
+    start => {
+      end = min(start + part_shots, @header.shots)
+      size = plane_bytes(min(step, end - start))
+      var part = copy empty, planes = qubits.map(_ => List.filled(size, u8(0)))
+      for first in start..end by step {
+        shots = min(step, end - first)
+        for i, edit plane in planes { @read_plane(qubits[i], first, shots, edit plane) }
+        block = Block { shots, planes: take planes }
+        add(edit part, block)
+        planes = take block.planes
+      }
+
+      part
     },
     (edit total, take part) => merge(edit total, part),
   )
@@ -72,19 +90,14 @@ pub fn select(sets: [List<Size>]) -> Selection {
   }
 }
 
-pub fn add_counts(edit totals: [Int], counts: [Int]) {
-  require totals.size == counts.size
-
-  for i, count in counts { totals[i] += count }
-}
-
 // For each set of qubits, the number of shots in which its parity is odd.
 pub fn ShotFile.count_odd(self, sets: [List<Size>]) -> List<Int> {
   selection = select(sets)
+  plan = counting.Plan.new(selection.sets)
   @fold(
     selection.qubits,
     List.filled(sets.size, 0),
-    block => selection.sets.map(set => block.count_odd(set)),
+    (edit totals, block) => plan.add_block(edit totals, block),
     (edit totals, counts) => add_counts(edit totals, counts),
   )
 }

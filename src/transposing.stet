@@ -1,9 +1,9 @@
 // Turns lines of text into planes with vector code, where the lines are all laid out alike.
 import masks
+import ./parity { Row }
 
 // A tile is 8 groups of 64 lines, and each lane of a row works on one group.
 pub const tile_lines = 512
-type Row = [u64; 8]
 
 // A tile of wider lines wouldn't stay in a core's cache, so those are packed a line at a time.
 pub type Width = Size where 1 <= it <= 2048

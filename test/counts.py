@@ -1,6 +1,6 @@
 #!/usr/bin/env python3
 """Checks the built program's parity counts on files of many blocks, against Python's integers."""
-import os, random, struct, subprocess
+import itertools, os, random, struct, subprocess
 
 random.seed(1)
 
@@ -24,8 +24,9 @@ def check(qubits, shots, sets):
         assert row[1:4] == [str(shots), str(shots - odd), str(odd)], (shots, row, odd)
 
 
-# A block of two qubits has 2^20 shots, and a block of 70 has 2^15.
+# A block of two qubits has 2^19 shots, and a block of 70 has 2^15.
 for shots in [1, 8191, 8193, 2**20 - 1, 2**20, 2**20 + 1, 3 * 2**20 + 13]:
     check(3, shots, [[0, 2], [2]])
 check(70, 100_003, [range(70), [69, 0]])
 check(6, 50_000_001, [[0], [0, 1], [5, 2, 3], range(6)])
+check(22, 6_000_013, [*itertools.combinations(range(22), 2), range(22)])
