@@ -1,14 +1,14 @@
 // Measures some terms over all the shots of a file.
 import ./correction { Estimate, Factor, Model, Term }
 import ./counting { add_counts }
+import ./outcomes
 import ./parity
 import ./shot_file { ShotFile }
 
 // It has a count of odd shots for each term. `corrected` is none if no factors were given.
 pub data Measured { odd: List<Int>, raw: Estimate, corrected: Estimate? }
 
-// Counting every subset's parity doubles in cost with each qubit. Past this many, it's quicker to
-// score each shot.
+// The outcomes double with each qubit. Past this many, it's quicker to score each shot.
 const most_qubits_by_outcome = 13
 
 // A term's planes index `qubits`, and so do the factors.
@@ -22,20 +22,55 @@ pub fn measure(file: ShotFile, qubits: [Size], terms: [Term], factors: List<Fact
   }
 }
 
-// Only counts parities in the file, and then scores each possible outcome once.
+// The number of odd shots for each term, and the number of shots with each outcome.
+data Counts { odd: List<Int>, outcomes: List<Int> }
+
+// A shot is tallied in about the time that it takes to go through this many exclusive-ors.
+const flips_per_tally = 300
+
+// Only counts in the file, and then scores each possible outcome once.
 fn by_outcome(file: ShotFile, qubits: [Size], raw: Model, corrected: Model?) -> Measured {
+  sets = raw.terms.map(term => copy term.planes)
+  counts = if 1 << qubits.size <= flips_per_tally + sets.sum(set => set.size) {
+    count_subsets(file, qubits, sets)
+  } else {
+    count_by_tally(file, qubits, sets)
+  }
+
+  Measured {
+    odd: counts.odd,
+    raw: score_outcomes(counts.outcomes, raw),
+    corrected: corrected.map(model => score_outcomes(counts.outcomes, model)),
+  }
+}
+
+fn count_subsets(file: ShotFile, qubits: [Size], sets: [List<Size>]) -> Counts {
   odd = file.fold(
     qubits,
     List.filled(1 << qubits.size, 0),
     (edit totals, block) => add_counts(edit totals, block.count_odd_subsets()),
     (edit totals, counts) => add_counts(edit totals, counts),
   )
-  counts = parity.outcome_counts(odd, file.header.shots)
-  Measured {
-    odd: raw.terms.map(term => odd[term.planes.sum(plane => 1 << plane)]),
-    raw: score_outcomes(counts, raw),
-    corrected: corrected.map(model => score_outcomes(counts, model)),
+  Counts {
+    odd: sets.map(set => odd[set.sum(plane => 1 << plane)]),
+    outcomes: parity.outcome_counts(odd, file.header.shots),
   }
+}
+
+fn count_by_tally(file: ShotFile, qubits: [Size], sets: [List<Size>]) -> Counts {
+  plan = counting.Plan.new(sets)
+  file.fold(
+    qubits,
+    Counts { odd: List.filled(sets.size, 0), outcomes: List.filled(1 << qubits.size, 0) },
+    (edit total, block) => {
+      plan.add_block(edit total.odd, block)
+      outcomes.tally(edit total.outcomes, block)
+    },
+    (edit total, part) => {
+      add_counts(edit total.odd, part.odd)
+      add_counts(edit total.outcomes, part.outcomes)
+    },
+  )
 }
 
 fn score_outcomes(counts: [Int], model: Model) -> Estimate {

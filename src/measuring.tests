@@ -37,6 +37,13 @@ test "scoring each outcome and scoring each shot agree" (seed: u32, size: u8) {
   }
 }
 
+test "subsets' parities and a tally give the same counts" {
+  file = file_of(helpers.random_shots(1, 1100, 10))
+  qubits: List<Size> = [0, 1, 2, 3, 5, 6, 7, 8, 9]
+  sets: List<List<Size>> = [[8, 0], [1, 2, 7]]
+  expect count_subsets(file, qubits, sets) == count_by_tally(file, qubits, sets)
+}
+
 test "a term can have more qubits than a word has bits" {
   shots = helpers.random_shots(1, 100, 70)
   qubits = List.filled_by(70, qubit => Size(qubit))
