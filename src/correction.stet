@@ -15,6 +15,10 @@ pub data Term { coefficient: F64, planes: List<Size> }
 // What a reading of 0 and a reading of 1 count as. Neither is smaller than 1 in size.
 pub data Factor { zero: F64, one: F64 }
 
+pub fn Factor.of(self, is_one: Bool) -> F64 {
+  if is_one { @one } else { @zero }
+}
+
 pub const uncorrected = Factor { zero: 1.0, one: -1.0 }
 
 pub fn factor_for(readout: Readout) -> Factor {
@@ -70,7 +74,7 @@ simd fn multiply(edit column: [F64], by: [F64]) {
   for i in 0..column.size { column[i] *= by[i] }
 }
 
-simd fn add_scaled(edit column: [F64], scale: F64, other: [F64]) {
+pub simd fn add_scaled(edit column: [F64], scale: F64, other: [F64]) {
   require column.size == other.size
 
   for i in 0..column.size { column[i] += scale * other[i] }
@@ -136,6 +140,12 @@ fn Model.reach(self) -> F64 {
   })
 }
 
+pub data Mean { value: F64, shot_variance: F64 }
+
+pub fn Model.mean(self, scores: Moments) -> Mean {
+  Mean { value: scores.mean, shot_variance: scores.variance_of_mean(@reach()) }
+}
+
 pub fn Model.estimate(self, sums: Sums) -> Estimate {
   shots = sums.score.shots
   correlations = sums.products.map(sum => sum / shots)
@@ -155,10 +165,6 @@ pub fn Model.estimate(self, sums: Sums) -> Estimate {
     }
   })
 
-  Estimate {
-    value: sums.score.mean,
-    shot_variance: sums.score.variance_of_mean(@reach()),
-    correlations,
-    slopes,
-  }
+  mean = @mean(sums.score)
+  Estimate { value: mean.value, shot_variance: mean.shot_variance, correlations, slopes }
 }

@@ -8,7 +8,7 @@ data Square { left: Quartet, right: Quartet, members: List<Size> }
 // Counting a whole square takes about as long as counting this many pairs apart.
 const least_members = 8
 
-pub type Plan { sets: List<List<Size>>, squares: List<Square>, others: List<Size> }
+pub type Plan { pub readonly sets: List<List<Size>>, squares: List<Square>, others: List<Size> }
 
 // It has each of these planes at its place in its quartet, and the first in the unused places.
 fn quartet_of(planes: [Size]) -> Quartet {

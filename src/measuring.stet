@@ -1,12 +1,13 @@
 // Measures some terms over all the shots of a file.
-import ./correction { Estimate, Factor, Model, Term }
+import ./correction { Estimate, Factor, Mean, Model, Term }
 import ./counting { add_counts }
 import ./outcomes
 import ./parity
 import ./shot_file { ShotFile }
+import ./shot_scores { Scorer }
 
 // It has a count of odd shots for each term. `corrected` is none if no factors were given.
-pub data Measured { odd: List<Int>, raw: Estimate, corrected: Estimate? }
+pub data Measured { odd: List<Int>, raw: Mean, corrected: Estimate? }
 
 // The outcomes double with each qubit. Past this many, it's quicker to score each shot.
 const most_qubits_by_outcome = 13
@@ -39,8 +40,8 @@ fn by_outcome(file: ShotFile, qubits: [Size], raw: Model, corrected: Model?) -> 
 
   Measured {
     odd: counts.odd,
-    raw: score_outcomes(counts.outcomes, raw),
-    corrected: corrected.map(model => score_outcomes(counts.outcomes, model)),
+    raw: raw.mean(sum_outcomes(counts.outcomes, raw).score),
+    corrected: corrected.map(model => model.estimate(sum_outcomes(counts.outcomes, model))),
   }
 }
 
@@ -73,26 +74,22 @@ fn count_by_tally(file: ShotFile, qubits: [Size], sets: [List<Size>]) -> Counts 
   )
 }
 
-fn score_outcomes(counts: [Int], model: Model) -> Estimate {
-  outcomes = parity.every_outcome(model.factors.size)
-  model.estimate(model.sums(outcomes, outcome => F64(counts[outcome])))
+fn sum_outcomes(counts: [Int], model: Model) -> correction.Sums {
+  model.sums(parity.every_outcome(model.factors.size), outcome => F64(counts[outcome]))
 }
 
 fn by_shot(file: ShotFile, qubits: [Size], raw: Model, corrected: Model?) -> Measured {
-  Measured {
-    odd: file.count_odd(raw.terms.map(term => term.planes.map(plane => qubits[plane]))),
-    raw: score_shots(file, qubits, raw),
-    corrected: corrected.map(model => score_shots(file, qubits, model)),
-  }
-}
-
-fn score_shots(file: ShotFile, qubits: [Size], model: Model) -> Estimate {
-  model.estimate(
-    file.fold(
-      qubits,
-      model.no_sums(),
-      (edit total, block) => total.merge(model.sums(block, _ => 1.0)),
-      (edit total, part) => total.merge(part),
-    )
+  scorer = Scorer.new(corrected else raw)
+  unfinished = file.fold(
+    qubits,
+    scorer.no_totals(),
+    (edit totals, block) => scorer.add_block(edit totals, block),
+    (edit totals, part) => totals.merge(part),
   )
+  totals = scorer.finish(unfinished, file.header.shots)
+  Measured {
+    odd: totals.odd,
+    raw: raw.mean(totals.raw),
+    corrected: corrected.map(model => model.estimate(totals.corrected)),
+  }
 }

@@ -31,8 +31,8 @@ test "scoring each outcome and scoring each shot agree" (seed: u32, size: u8) {
   expect first.odd == [plain_odd(shots, [4, 0]), plain_odd(shots, [0, 2, 4])]
   expect second.odd == first.odd
 
-  expected = numbers_of(second.raw) + numbers_of(second.corrected)
-  for i, number in numbers_of(first.raw) + numbers_of(first.corrected) {
+  expected = numbers_of(second.corrected) + [second.raw.value, second.raw.shot_variance]
+  for i, number in numbers_of(first.corrected) + [first.raw.value, first.raw.shot_variance] {
     expect (number - expected[i]).abs() < 1e-10
   }
 }

@@ -1,6 +1,6 @@
 // Measures one run's terms, and corrects them if a calibration allows it.
 import ./calibration { Calibration }
-import ./correction { Estimate, Factor }
+import ./correction { Estimate, Factor, Mean }
 import ./drift { Shift }
 import ./experiment { Run }
 import ./formula { Term }
@@ -15,14 +15,14 @@ pub type Standing =
   | no_valid_calibration
   | unusable(calibration: Text, qubit: Size)
 
-// `odd` and the estimates' correlations follow `terms`, and their slopes follow `qubits`.
+// `odd` and a correction's correlations follow `terms`, and its slopes follow `qubits`.
 pub type RunResult {
   pub readonly run: Run,
   pub readonly shots: Size,
   pub readonly terms: List<Term>,
   pub readonly qubits: List<Size>,
   pub readonly odd: List<Int>,
-  pub readonly raw: Estimate,
+  pub readonly raw: Mean,
   pub readonly standing: Standing,
 }
   claim if @standing is :corrected(used) { is_valid_for(used.calibration, @run) }

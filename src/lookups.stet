@@ -1,0 +1,90 @@
+// The loops that score a batch of shots, by looking up each group's outcome in a table of its own.
+// They go through several groups at once, so that a shot's running result stays in a register.
+import ./outcomes { Outcomes, batch_shots }
+
+// Two numbers that are looked up and added together.
+pub type Pair = [F64; 2]
+
+pub type PairTable = [Pair; 256]
+pub type Table = [F64; 256]
+
+inline fn add_groups<n>(edit sums: [Pair], outcomes: [Outcomes], tables: [PairTable]) {
+  require outcomes.size >= n, tables.size >= n, sums.size <= batch_shots
+
+  for shot in 0..sums.size {
+    var sum = copy sums[shot]
+    for group in 0..n {
+      outcome = outcomes[group][shot]
+      for k in 0..2 { sum[k] += tables[group][outcome][k] }
+    }
+
+    sums[shot] = sum
+  }
+}
+
+// Adds each group's entry to each shot's sum.
+pub simd fn add_entries(edit sums: [Pair], outcomes: [Outcomes], tables: [PairTable]) {
+  for at in 0..tables.size by 8 {
+    match tables.size - at {
+      1 => add_groups<1>(edit sums, outcomes[at..], tables[at..])
+      2 => add_groups<2>(edit sums, outcomes[at..], tables[at..])
+      3 => add_groups<3>(edit sums, outcomes[at..], tables[at..])
+      4 => add_groups<4>(edit sums, outcomes[at..], tables[at..])
+      5 => add_groups<5>(edit sums, outcomes[at..], tables[at..])
+      6 => add_groups<6>(edit sums, outcomes[at..], tables[at..])
+      7 => add_groups<7>(edit sums, outcomes[at..], tables[at..])
+      else => add_groups<8>(edit sums, outcomes[at..], tables[at..])
+    }
+  }
+}
+
+// `totals` has the sum of the whole products of the shots that had each outcome.
+pub data ProductTable { factors: Table, totals: Table }
+
+inline fn multiply_groups<n>(
+  edit products: [F64],
+  outcomes: [Outcomes],
+  edit tables: [ProductTable],
+) {
+  require outcomes.size >= n, tables.size >= n, products.size <= batch_shots
+
+  for shot in 0..products.size {
+    var product = products[shot], found = [u8(0); n]
+    for group in 0..n {
+      found[group] = outcomes[group][shot]
+      product *= tables[group].factors[found[group]]
+    }
+
+    for group in 0..n { tables[group].totals[found[group]] += product }
+    products[shot] = product
+  }
+}
+
+// Finds the product of each shot's factors, and adds it to the total of each of its outcomes.
+pub simd fn multiply_entries(
+  edit products: [F64],
+  outcomes: [Outcomes],
+  edit tables: [ProductTable],
+) {
+  require products.size <= batch_shots, tables.size <= outcomes.size
+
+  products.fill(1.0)
+  for group in 8..tables.size {
+    for shot, edit product in products { product *= tables[group].factors[outcomes[group][shot]] }
+  }
+
+  match tables.size {
+    1 => multiply_groups<1>(edit products, outcomes, edit tables)
+    2 => multiply_groups<2>(edit products, outcomes, edit tables)
+    3 => multiply_groups<3>(edit products, outcomes, edit tables)
+    4 => multiply_groups<4>(edit products, outcomes, edit tables)
+    5 => multiply_groups<5>(edit products, outcomes, edit tables)
+    6 => multiply_groups<6>(edit products, outcomes, edit tables)
+    7 => multiply_groups<7>(edit products, outcomes, edit tables)
+    else => multiply_groups<8>(edit products, outcomes, edit tables)
+  }
+
+  for group in 8..tables.size {
+    for shot, product in products { tables[group].totals[outcomes[group][shot]] += product }
+  }
+}

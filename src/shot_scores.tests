@@ -1,0 +1,49 @@
+import random
+import ./helpers { block_of, plain_odd, random_shots, readout_of }
+
+fn numbers_of(sums: Sums) -> List<F64> {
+  sums.products + sums.without + [sums.score.shots, sums.score.mean, sums.score.squares]
+}
+
+// Compares the tables' totals with those of `Model.sums`, which multiplies out every shot's terms.
+fn expect_plain_totals(shots: [List<Bool>], terms: [Term]) {
+  block = block_of(shots)
+  factors =
+    List.filled_by(block.planes.size, n => correction.factor_for(readout_of(n, 80 - n, 2000)))
+  scorer = Scorer.new(Model { terms, factors })
+  var unfinished = scorer.no_totals()
+  scorer.add_block(edit unfinished, block)
+  totals = scorer.finish(unfinished, shots.size)
+  expect totals.odd == terms.map(term => plain_odd(shots, term.planes))
+
+  raw = Model { terms, factors: factors.map(_ => correction.uncorrected) }.sums(block, _ => 1.0)
+  expected = numbers_of(Model { terms, factors }.sums(block, _ => 1.0)) + numbers_of(raw)
+  for i, number in numbers_of(totals.corrected) + numbers_of(Sums { ..raw, score: totals.raw }) {
+    expect (number - expected[i]).abs() <= 1e-9 * (1.0 + expected[i].abs())
+  }
+}
+
+test "tables give the plain totals for any terms" (seed: u32, size: u8) {
+  var rng = random.new(seed), planes = List.filled_by(75, plane => Size(plane))
+  terms = List.filled_by(1 + rng.below(6), _ => {
+    width = 1 + rng.below([2, 5, 75][rng.below(3)])
+    rng.shuffle(edit planes[..max(width, 12)])
+    Term { coefficient: rng.float() - 0.5, planes: planes[..width] }
+  })
+
+  expect_plain_totals(random_shots(seed, 1 + 3 * Int(size), planes.size), terms)
+}
+
+test "a chain and a product are right with any number of groups" {
+  count = 7 * each(1..11)
+  chain = List.filled_by(count - 1, i => Term { coefficient: F64(i - 3), planes: [i + 1, i] })
+  whole = Term { coefficient: -2.0, planes: List.filled_by(count, plane => Size(plane)) }
+  expect_plain_totals(random_shots(1, 515, count), chain + [whole])
+}
+
+test "a block can have several stretches" {
+  expect_plain_totals(random_shots(1, stretch_shots + 700, 6), [
+    Term { coefficient: 1.0, planes: [0, 1] },
+    Term { coefficient: 0.5, planes: [5, 1, 2, 3, 4] },
+  ])
+}
