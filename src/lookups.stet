@@ -8,33 +8,53 @@ pub type Pair = [F64; 2]
 pub type PairTable = [Pair; 256]
 pub type Table = [F64; 256]
 
-inline fn add_groups<n>(edit sums: [Pair], outcomes: [Outcomes], tables: [PairTable]) {
-  require outcomes.size >= n, tables.size >= n, sums.size <= batch_shots
+// A pair for each shot of a batch, one after the other.
+pub type Pairs = [F64; 2 * batch_shots]
 
-  for shot in 0..sums.size {
-    var sum = copy sums[shot]
-    for group in 0..n {
+const most_at_once = 8
+
+// Starts each sum afresh, unless it `continues`.
+inline fn add_groups<n>(
+  edit sums: Pairs,
+  outcomes: [Outcomes],
+  tables: [PairTable],
+  continues: Bool = false,
+) {
+  require outcomes.size >= n, tables.size >= n
+
+  for shot in 0..batch_shots {
+    var sum = copy tables[0][outcomes[0][shot]]
+    for group in 1..n {
       outcome = outcomes[group][shot]
       for k in 0..2 { sum[k] += tables[group][outcome][k] }
     }
 
-    sums[shot] = sum
+    if continues {
+      for k in 0..2 { sum[k] += sums[2 * shot + k] }
+    }
+
+    for k in 0..2 { sums[2 * shot + k] = sum[k] }
   }
 }
 
-// Adds each group's entry to each shot's sum.
-pub simd fn add_entries(edit sums: [Pair], outcomes: [Outcomes], tables: [PairTable]) {
-  for at in 0..tables.size by 8 {
-    match tables.size - at {
-      1 => add_groups<1>(edit sums, outcomes[at..], tables[at..])
-      2 => add_groups<2>(edit sums, outcomes[at..], tables[at..])
-      3 => add_groups<3>(edit sums, outcomes[at..], tables[at..])
-      4 => add_groups<4>(edit sums, outcomes[at..], tables[at..])
-      5 => add_groups<5>(edit sums, outcomes[at..], tables[at..])
-      6 => add_groups<6>(edit sums, outcomes[at..], tables[at..])
-      7 => add_groups<7>(edit sums, outcomes[at..], tables[at..])
-      else => add_groups<8>(edit sums, outcomes[at..], tables[at..])
-    }
+// Finds the sum of each shot's entries.
+pub simd fn add_entries(edit sums: Pairs, outcomes: [Outcomes], tables: [PairTable]) {
+  require 0 < tables.size <= outcomes.size
+
+  leading = 1 + (tables.size - 1) % most_at_once
+  match leading {
+    1 => add_groups<1>(edit sums, outcomes, tables)
+    2 => add_groups<2>(edit sums, outcomes, tables)
+    3 => add_groups<3>(edit sums, outcomes, tables)
+    4 => add_groups<4>(edit sums, outcomes, tables)
+    5 => add_groups<5>(edit sums, outcomes, tables)
+    6 => add_groups<6>(edit sums, outcomes, tables)
+    7 => add_groups<7>(edit sums, outcomes, tables)
+    else => add_groups<8>(edit sums, outcomes, tables)
+  }
+
+  for at in leading..tables.size by most_at_once {
+    add_groups<most_at_once>(edit sums, outcomes[at..], tables[at..], continues: true)
   }
 }
 
@@ -49,7 +69,7 @@ inline fn multiply_groups<n>(
   require outcomes.size >= n, tables.size >= n, products.size <= batch_shots
 
   for shot in 0..products.size {
-    var product = products[shot], found = [u8(0); n]
+    var product = if n == most_at_once { products[shot] } else { 1.0 }, found = [u8(0); n]
     for group in 0..n {
       found[group] = outcomes[group][shot]
       product *= tables[group].factors[found[group]]
@@ -68,8 +88,9 @@ pub simd fn multiply_entries(
 ) {
   require products.size <= batch_shots, tables.size <= outcomes.size
 
-  products.fill(1.0)
-  for group in 8..tables.size {
+  // Any groups past the first eight have a pass of their own before those, and another after.
+  if tables.size >= most_at_once { products.fill(1.0) }
+  for group in most_at_once..tables.size {
     for shot, edit product in products { product *= tables[group].factors[outcomes[group][shot]] }
   }
 
@@ -84,7 +105,7 @@ pub simd fn multiply_entries(
     else => multiply_groups<8>(edit products, outcomes, edit tables)
   }
 
-  for group in 8..tables.size {
+  for group in most_at_once..tables.size {
     for shot, product in products { tables[group].totals[outcomes[group][shot]] += product }
   }
 }

@@ -1,4 +1,5 @@
 // The mean of a value that each shot has, and how uncertain that mean is.
+import arrays
 
 // A few shots can agree by luck, and then their spread is zero. So a spread is estimated as if this
 // many more shots had been split between the value's two extremes. For a rate, that's close to the
@@ -8,26 +9,47 @@ const padding_shots = 25.0
 // `squares` is the sum of the squared distances from the mean.
 pub data Moments { shots: F64 = 0.0, mean: F64 = 0.0, squares: F64 = 0.0 }
 
-// Sums are kept in this many lanes, so that one addition needn't wait for the last.
-const lanes = 32
+// The moments of the first and of the second numbers of some pairs, which lie one after the other.
+// It takes one pass, by measuring from the first pair. That's safe for a few hundred, since their
+// spread is then never much less than their distance from it.
+pub simd fn of_pairs(values: [F64]) -> [Moments; 2] {
+  require values.size >= 2, values.size % 2 == 0
 
-inline fn sum_by(values: [F64], f: fn(F64) -> F64) -> F64 {
-  var sums = [0.0; lanes], total = 0.0
-  for row in 0..values.size / lanes {
-    for k in 0..lanes { sums[k] += f(values[row * lanes + k]) }
+  var origins = [0.0; 32], sums = [0.0; 32], squares = [0.0; 32]
+  for k in 0..32 {
+    origins[k] = if k % 2 == 0 { values[0] } else { values[1] }
   }
 
-  for k in 0..lanes { total += sums[k] }
-  for value in values[values.size.round_down(lanes)..] { total += f(value) }
-  total
+  for row in 0..values.size / 32 {
+    for k in 0..32 {
+      gap = values[row * 32 + k] - origins[k]
+      sums[k] += gap
+      squares[k] = gap.mul_add(gap, squares[k])
+    }
+  }
+
+  var sum = add_pairs(sums), square = add_pairs(squares)
+  for i in values.size.round_down(32)..values.size {
+    gap = values[i] - values[i % 2]
+    sum[i % 2] += gap
+    square[i % 2] += gap * gap
+  }
+
+  shots = F64(values.size / 2)
+  arrays.filled_by(k => Moments {
+    shots,
+    mean: (values[k] * shots + sum[k]) / shots,
+    squares: square[k] - sum[k] / shots * sum[k],
+  })
 }
 
-pub simd fn of(values: [F64]) -> Moments {
-  require not values.is_empty()
+inline fn add_pairs(lanes: [F64; 32]) -> [F64; 2] {
+  var row = [0.0; 8]
+  for k in 0..8 {
+    row[k] = (lanes[k] + lanes[8 + k]) + (lanes[16 + k] + lanes[24 + k])
+  }
 
-  mean = sum_by(values, value => value) / F64(values.size)
-  squares = sum_by(values, value => (value - mean) * (value - mean))
-  Moments { shots: F64(values.size), mean, squares }
+  [(row[0] + row[2]) + (row[4] + row[6]), (row[1] + row[3]) + (row[5] + row[7])]
 }
 
 // Chan's formula, which unlike a sum of plain squares doesn't lose a small spread to rounding.

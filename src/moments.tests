@@ -20,3 +20,12 @@ test "with many shots, the padding hardly matters" {
   fair_coin = Moments { shots: 1e6, mean: 0.0, squares: 1e6 }
   expect (fair_coin.variance_of_mean(1.0) - 1e-6).abs() < 1e-12
 }
+
+test "pairs have the moments of their two columns, even far from zero" (size: u8, outlier: i8) {
+  column = [1e7 + F64(outlier)] + List.filled_by(size, i => 1e7 + F64(i % 7) / 8.0)
+  for i, found in of_pairs(column.flat_map(x => [x, -2.0 * x])) {
+    expected = moments_of(column.map(x => [x, -2.0 * x][i]))
+    expect (found.shots, found.mean) == (expected.shots, expected.mean)
+    expect (found.squares - expected.squares).abs() < 1e-6
+  }
+}

@@ -3,7 +3,7 @@
 import math
 import ./correction { Factor, Model, Sums, Term }
 import ./counting { add_counts }
-import ./lookups { Pair, PairTable, ProductTable, Table }
+import ./lookups { PairTable, Pairs, ProductTable, Table }
 import ./moments { Moments }
 import ./outcomes { Group, Outcomes, batch_shots, group_planes, groups_of }
 import ./parity { Block }
@@ -129,86 +129,99 @@ pub fn Totals.merge(edit self, other: Totals) {
 }
 
 // A wide term's tables are made again for this many shots, so that many such terms take no memory.
-const stretch_shots = 16 * batch_shots
+const stretch_shots = 64 * batch_shots
 
-// The scores so far of the shots from `first` on. The other fields are scratch space.
+// Some shots of a block, which the parts of the formula go through in turn.
+// Each shot has a pair of scores, raw and corrected. `outcomes` is scratch space.
+// - `carried` has each batch's scores from the earlier parts, so a formula of one part needs none.
+// - `moments` are those of the shots that have all their parts, in this stretch or an earlier one.
 data Stretch {
   first: Size = 0,
-  raw: List<F64> = [],
-  corrected: List<F64> = [],
+  shots: Size = 0,
+  parts_left: Size = 0,
   outcomes: List<Outcomes> = [],
-  tables: List<ProductTable> = [],
+  carried: List<Pairs> = [],
+  moments: [Moments; 2] = [Moments {}; 2],
 }
 
 pub fn Scorer.add_block(self, edit totals: Totals, block: Block) {
   @parities.add_block(edit totals.odd, block)
 
+  has_narrow = not @narrow.groups.is_empty()
   var stretch = Stretch {}
   for first in 0..block.shots by stretch_shots {
-    stretch.restart(first, min(stretch_shots, block.shots - first))
-    if not @narrow.groups.is_empty() { stretch.add_narrow(block, @narrow) }
+    stretch.restart(first, min(stretch_shots, block.shots - first), Int(has_narrow) + @wide.size)
+    if has_narrow { stretch.add_narrow(block, @narrow) }
     for term in @wide { stretch.add_wide(block, term, @model, edit totals.corrected) }
-    totals.raw.merge(moments.of(stretch.raw))
-    totals.corrected.score.merge(moments.of(stretch.corrected))
   }
+
+  totals.raw.merge(stretch.moments[0])
+  totals.corrected.score.merge(stretch.moments[1])
 }
 
-fn Stretch.restart(edit self, first: Size, shots: Size) {
-  @first = first
-  @raw.clear()
-  @raw.grow_to(shots, 0.0)
-  @corrected.clear()
-  @corrected.grow_to(shots, 0.0)
+fn Stretch.restart(edit self, first: Size, shots: Size, parts: Size) {
+  (@first, @shots, @parts_left) = (first, shots, parts)
+  @carried.clear()
 }
 
-// Returns the number of shots in the batch that starts `at` shots into the stretch.
-fn Stretch.find_outcomes(edit self, block: Block, at: Size, groups: [Group]) -> Size {
+// Goes through the batches for one part. `score` gets the outcomes of `groups` and the number of
+// shots, and sets those shots' scores.
+inline fn Stretch.add_part(
+  edit self,
+  block: Block,
+  groups: [Group],
+  score: fn(edit Pairs, [Outcomes], Size),
+) {
   if @outcomes.size < groups.size { @outcomes.grow_to(groups.size, [0; batch_shots]) }
-  outcomes.find(block, @first + at, groups, edit @outcomes)
-  min(batch_shots, @raw.size - at)
+  @parts_left -= 1
+
+  var scores = [0.0; 2 * batch_shots]
+  for at in 0..@shots by batch_shots {
+    shots = min(batch_shots, @shots - at)
+    outcomes.find(block, @first + at, groups, edit @outcomes)
+    score(edit scores, @outcomes, shots)
+    @add_batch(at / batch_shots, scores, shots)
+  }
 }
 
-// Adds a raw and a corrected score to each shot of a batch.
-inline fn Stretch.add_scores(edit self, at: Size, shots: Size, scores_of: fn(Size) -> (F64, F64)) {
-  edit raw = @raw[at..at + shots]
-  edit corrected = @corrected[at..at + shots]
-  for shot in 0..shots {
-    scores = scores_of(shot)
-    raw[shot] += scores.0
-    corrected[shot] += scores.1
+fn Stretch.add_batch(edit self, batch: Size, scores: Pairs, shots: Size) {
+  if batch < @carried.size {
+    correction.add_scaled(edit @carried[batch], 1.0, scores)
+  } else if @parts_left > 0 {
+    @carried.push(scores)
   }
+
+  if @parts_left > 0 { return }
+  whole = if batch < @carried.size { @carried[batch][..] } else { scores[..] }
+  for i, each in moments.of_pairs(whole[..2 * shots]) { @moments[i].merge(each) }
 }
 
 simd fn Stretch.add_narrow(edit self, block: Block, narrow: TabledSum) {
-  for at in 0..@raw.size by batch_shots {
-    shots = @find_outcomes(block, at, narrow.groups)
-    var sums = [[0.0; 2]; batch_shots]
-    lookups.add_entries(edit sums[..shots], @outcomes, narrow.tables)
-    @add_scores(at, shots, shot => (sums[shot][0], sums[shot][1]))
-  }
+  @add_part(block, narrow.groups, (edit scores, found, _) => {
+    lookups.add_entries(edit scores, found, narrow.tables)
+  })
 }
 
 simd fn Stretch.add_wide(edit self, block: Block, term: WideTerm, model: Model, edit sums: Sums) {
   coefficient = model.terms[term.index].coefficient
-  @tables.clear()
-  @tables.grow_to(term.groups.size, ProductTable { factors: [0.0; 256], totals: [0.0; 256] })
-  for i, group in term.groups { fill_products(edit @tables[i].factors, group, model.factors) }
+  var tables =
+    List.filled(term.groups.size, ProductTable { factors: [0.0; 256], totals: [0.0; 256] })
+  for i, group in term.groups { fill_products(edit tables[i].factors, group, model.factors) }
 
   var products = [0.0; batch_shots]
-  for at in 0..@raw.size by batch_shots {
-    shots = @find_outcomes(block, at, term.groups)
-    lookups.multiply_entries(edit products[..shots], @outcomes, edit @tables)
+  @add_part(block, term.groups, (edit scores, found, shots) => {
+    lookups.multiply_entries(edit products[..shots], found, edit tables)
 
     // Only a reading of 1 has a negative factor, so a product's sign is the shot's parity.
-    @add_scores(at, shots, shot => {
-      (if products[shot] < 0.0 { -coefficient } else { coefficient }, coefficient * products[shot])
-    })
-  }
+    for shot in 0..batch_shots {
+      scores[2 * shot] = if products[shot] < 0.0 { -coefficient } else { coefficient }
+      scores[2 * shot + 1] = coefficient * products[shot]
+    }
+  })
 
   var total = 0.0
   for i, group in term.groups {
-    total =
-      add_without(edit sums.without, edit @tables[i].totals, group, coefficient, model.factors)
+    total = add_without(edit sums.without, edit tables[i].totals, group, coefficient, model.factors)
   }
 
   sums.products[term.index] += total
