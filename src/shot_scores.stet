@@ -17,15 +17,21 @@ fn is_narrow(term: Term) -> Bool { term.planes.size <= most_narrow_planes }
 // A sum of one entry from each group's table.
 data TabledSum { groups: List<Group> = [], tables: List<PairTable> = [] }
 
+// Terms with one coefficient for every pair of some planes, as in a collective spin's square. The
+// pairs' products add up to half of the squared sum of the factors, less the sum of their squares,
+// and `sums` gives those two.
+data AllPairs { coefficient: F64, planes: u8, sums: TabledSum }
+
 data WideTerm { index: Size, groups: List<Group> }
 
 // - `parities` counts the sets whose numbers each term has in `subsets`. For a narrow term that's
 //   every subset, by its mask, and for a wide one just the term itself.
-// - `narrow` has the narrow terms' raw and corrected scores.
+// - `narrow` has the raw and corrected scores of the narrow terms that aren't in `all_pairs`.
 pub type Scorer {
   model: Model,
   parities: counting.Plan,
   subsets: List<List<Size>>,
+  all_pairs: List<AllPairs>,
   narrow: TabledSum,
   wide: List<WideTerm>,
 }
@@ -40,8 +46,48 @@ pub fn Scorer.new(model: Model) -> Scorer {
     }
   }
 
-  narrow = tabulate(model.terms.filter(is_narrow), model.factors)
-  Scorer { model, parities: counting.Plan.new(numbers.keys()), subsets, narrow, wide }
+  var all_pairs = List<AllPairs>(), others = List<Term>()
+  for _, alike in model.terms.filter(is_narrow)
+      .group_by(term => (term.planes.size, term.coefficient.bits())) {
+    if as_all_pairs(alike, model.factors) is some(found) {
+      all_pairs.push(found)
+    } else {
+      others.extend(alike)
+    }
+  }
+
+  narrow = tabulate(others, model.factors)
+  Scorer { model, parities: counting.Plan.new(numbers.keys()), subsets, all_pairs, narrow, wide }
+}
+
+// The terms are alike in their coefficient and their number of planes.
+fn as_all_pairs(terms: [Term], factors: [Factor]) -> AllPairs? {
+  if terms[0].planes.size != 2 { return none }
+  planes = Set.of(terms.flat_map(term => copy term.planes)).keys()
+  if planes.size <= group_planes or 2 * terms.size != planes.size * (planes.size - 1) {
+    return none
+  }
+
+  if Set.of(terms.map(term => term.planes.sorted())).size < terms.size { return none }
+
+  groups = groups_of(planes)
+  AllPairs {
+    coefficient: terms[0].coefficient,
+    planes: try u8.of(planes.size),
+    sums: TabledSum { groups, tables: groups.map(group => sums_and_squares(group, factors)) },
+  }
+}
+
+fn sums_and_squares(group: Group, factors: [Factor]) -> PairTable {
+  var table = [[0.0; 2]; 256]
+  for outcome, edit entry in table {
+    for bit, plane in group {
+      factor = factors[plane].of((outcome >> bit) & 1 == 1)
+      entry = [entry[0] + factor, entry[1] + factor * factor]
+    }
+  }
+
+  table
 }
 
 fn subsets_of(planes: [Size]) -> List<List<Size>> {
@@ -148,10 +194,12 @@ pub fn Scorer.add_block(self, edit totals: Totals, block: Block) {
   @parities.add_block(edit totals.odd, block)
 
   has_narrow = not @narrow.groups.is_empty()
+  parts = Int(has_narrow) + @all_pairs.size + @wide.size
   var stretch = Stretch {}
   for first in 0..block.shots by stretch_shots {
-    stretch.restart(first, min(stretch_shots, block.shots - first), Int(has_narrow) + @wide.size)
+    stretch.restart(first, min(stretch_shots, block.shots - first), parts)
     if has_narrow { stretch.add_narrow(block, @narrow) }
+    for pairs in @all_pairs { stretch.add_all_pairs(block, pairs) }
     for term in @wide { stretch.add_wide(block, term, @model, edit totals.corrected) }
   }
 
@@ -199,6 +247,25 @@ fn Stretch.add_batch(edit self, batch: Size, scores: Pairs, shots: Size) {
 simd fn Stretch.add_narrow(edit self, block: Block, narrow: TabledSum) {
   @add_part(block, narrow.groups, (edit scores, found, _) => {
     lookups.add_entries(edit scores, found, narrow.tables)
+  })
+}
+
+simd fn Stretch.add_all_pairs(edit self, block: Block, pairs: AllPairs) {
+  half = pairs.coefficient / 2.0
+  planes = F64(pairs.planes)
+  @add_part(block, pairs.sums.groups, (edit scores, found, _) => {
+    var ones = [u8(0); batch_shots]
+    for group in found[..pairs.sums.groups.size] {
+      for shot in 0..batch_shots { ones[shot] += u8(group[shot].count_ones()) }
+    }
+
+    lookups.add_entries(edit scores, found, pairs.sums.tables)
+    for shot in 0..batch_shots {
+      (sum, squares) = (scores[2 * shot], scores[2 * shot + 1])
+      raw_sum = planes - 2.0 * F64(ones[shot])
+      scores[2 * shot] = half * (raw_sum * raw_sum - planes)
+      scores[2 * shot + 1] = half * (sum * sum - squares)
+    }
   })
 }
 

@@ -47,3 +47,28 @@ test "a block can have several stretches" {
     Term { coefficient: 0.5, planes: [5, 1, 2, 3, 4] },
   ])
 }
+
+fn pairs_of(from: Size, until: Size, coefficient: F64) -> List<Term> {
+  var terms = List<Term>()
+  for a in from..until {
+    for b in from..a { terms.push(Term { coefficient, planes: [a, b] }) }
+  }
+
+  terms
+}
+
+test "every pair of some planes is scored as one square" {
+  expect as_all_pairs(pairs_of(1, 12, 0.25), [correction.uncorrected; 12]) is not none
+  terms = pairs_of(1, 12, 0.25) + pairs_of(5, 22, -1.5) + pairs_of(0, 3, 2.0)
+  expect_plain_totals(random_shots(1, 600, 22), terms)
+}
+
+test "terms that are nearly every pair are scored as they are" {
+  var terms = pairs_of(0, 10, 1.0)
+  terms[0] = each(
+    Term { coefficient: 1.0, planes: [0, 2] },
+    Term { coefficient: 1.5, planes: [1, 0] },
+    Term { coefficient: 1.0, planes: [1, 0, 2] },
+  )
+  expect_plain_totals(random_shots(1, 100, 10), terms)
+}

@@ -91,7 +91,11 @@ def check(qubits, shots, terms):
             assert term["odd"] == sum(n for bits, n in outcomes if sum(bits[q] for q in term["qubits"]) % 2)
 
 
-# The last two are on either side of the switch to scoring each shot. All take several blocks.
+# The second and third are on either side of the switch to scoring each shot. All take several blocks.
 check(4, 600_001, [(1, "z", [3, 1]), (-0.5, "z", [1]), (2, "x", [0, 1, 3])])
 for qubits in [13, 14]:
     check(qubits, 140_003, [(1, "x", range(qubits)), (0.5, "z", [2, 9]), (-2, "x", [5, 0])])
+
+# Every pair of 15 qubits, and a chain with a term over all of them.
+pairs = [(0.1, "z", [a, b]) for a in range(15) for b in range(a)]
+check(15, 3_003, pairs + [(q - 4.5, "x", [q, q + 1]) for q in range(14)] + [(3, "x", range(15))])
