@@ -7,7 +7,7 @@ pub type Row = [u64; 8]
 pub const row_bytes = 64
 
 // The rows of a tile stay in registers.
-const tile_rows = 8
+const tile_rows = 16
 const tile_bytes = tile_rows * row_bytes
 
 // Consecutive shots of some qubits. The bits after the last shot are zero, which is even parity, so

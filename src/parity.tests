@@ -36,7 +36,7 @@ test "every subset's count equals the shot-by-shot count" (seed: u32, size: u8, 
 }
 
 test "subsets are counted exactly on either side of a tile's edge" {
-  shots = random_shots(1, each(4095, 4096, 4097, 9001), 3)
+  shots = random_shots(1, each(4095, 4096, 4097, 8191, 8192, 8193, 9001), 3)
   odd = block_of(shots).count_odd_subsets()
   expect odd == List.filled_by(8, mask => plain_odd(shots, planes_in(mask)))
 }

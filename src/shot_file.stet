@@ -21,11 +21,15 @@ pub fn ShotFile.new(take file: io.File) -> ShotFile {
   ShotFile { file, stat, header }
 }
 
-// Aims at blocks of 512 KB, which stay in a core's cache, but reads from 4 to 64 KB of each plane.
-fn shots_per_block(qubits: Size) -> Size { 32_768 * (128 / max(qubits, 1)).clamp(1, 16) }
+// Aims at blocks of 640 KB, which stay in a core's cache, but reads from 4 to 24 KB of each plane.
+fn shots_per_block(qubits: Size) -> Size { 32_768 * (160 / max(qubits, 1)).clamp(1, 6) }
 
-// A file is cut into at most this many parts, however many cores there are.
-const most_parts = 32
+// However many cores there are, a long run is cut into 32 equal parts, and a shorter one into 8 or
+// fewer.
+fn shots_per_part(shots: Size) -> Size {
+  parts = if shots > 4_000_000 { 32 } else { 8 }
+  max(shots.ceil_div(parts).round_up(8192), 32_768)
+}
 
 fn ShotFile.read_plane(self, qubit: Size, first_shot: Size, shots: Size, edit plane: List<u8>) {
   require qubit < @header.qubits, first_shot % 8 == 0, first_shot + shots <= @header.shots
@@ -51,7 +55,7 @@ pub fn ShotFile.fold<S: Copy + Owned>(
   merge: concurrent fn(edit S, S),
 ) -> S {
   step = shots_per_block(qubits.size)
-  part_shots = @header.shots.ceil_div(most_parts).round_up(step)
+  part_shots = shots_per_part(@header.shots)
   starts = List.filled_by(@header.shots.ceil_div(part_shots), index => index * part_shots)
   summary = cores.fold(
     starts,

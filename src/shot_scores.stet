@@ -10,7 +10,7 @@ import ./parity { Block }
 
 // A narrow term's sums follow from the parities of its subsets, and it shares a table with other
 // terms. A wide one is a product of tables.
-const most_narrow_planes = 4
+const most_narrow_planes = 6
 
 fn is_narrow(term: Term) -> Bool { term.planes.size <= most_narrow_planes }
 

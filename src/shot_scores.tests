@@ -26,7 +26,7 @@ fn expect_plain_totals(shots: [List<Bool>], terms: [Term]) {
 test "tables give the plain totals for any terms" (seed: u32, size: u8) {
   var rng = random.new(seed), planes = List.filled_by(75, plane => Size(plane))
   terms = List.filled_by(1 + rng.below(6), _ => {
-    width = 1 + rng.below([2, 5, 75][rng.below(3)])
+    width = 1 + rng.below([2, 8, 75][rng.below(3)])
     rng.shuffle(edit planes[..max(width, 12)])
     Term { coefficient: rng.float() - 0.5, planes: planes[..width] }
   })
@@ -42,9 +42,9 @@ test "a chain and a product are right with any number of groups" {
 }
 
 test "a block can have several stretches" {
-  expect_plain_totals(random_shots(1, stretch_shots + 700, 6), [
+  expect_plain_totals(random_shots(1, stretch_shots + 700, 7), [
     Term { coefficient: 1.0, planes: [0, 1] },
-    Term { coefficient: 0.5, planes: [5, 1, 2, 3, 4] },
+    Term { coefficient: 0.5, planes: [5, 1, 2, 3, 4, 0, 6] },
   ])
 }
 

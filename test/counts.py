@@ -24,7 +24,7 @@ def check(qubits, shots, sets):
         assert row[1:4] == [str(shots), str(shots - odd), str(odd)], (shots, row, odd)
 
 
-# A block of two qubits has 2^19 shots, and a block of 70 has 2^15.
+# A tile has 8192 shots, and 2^20 shots make eight whole parts.
 for shots in [1, 8191, 8193, 2**20 - 1, 2**20, 2**20 + 1, 3 * 2**20 + 13]:
     check(3, shots, [[0, 2], [2]])
 check(70, 100_003, [range(70), [69, 0]])
