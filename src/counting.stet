@@ -1,5 +1,4 @@
 // Counts the parities of many sets of planes, and shares the work where many of them are pairs.
-import arrays
 import ./parity { Block, Quartet }
 
 // The pairs from two quartets of neighboring planes. `members` are their indexes among the sets.
@@ -12,7 +11,9 @@ pub type Plan { pub readonly sets: List<List<Size>>, squares: List<Square>, othe
 
 // It has each of these planes at its place in its quartet, and the first in the unused places.
 fn quartet_of(planes: [Size]) -> Quartet {
-  arrays.filled_by(place => planes.first_where(plane => plane % 4 == place) else planes[0])
+  var quartet = [planes[0]; 4]
+  for plane in planes { quartet[plane % 4] = plane }
+  quartet
 }
 
 fn low(pair: [Size]) -> Size { min(pair[0], pair[1]) }

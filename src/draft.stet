@@ -18,7 +18,7 @@ pub fn try_save<E>(path: Path, size: Size, fill: fn(io.File) -> Bool fails E | i
   file = io.File.of(handle, path.display())
 
   // Writing is quicker into space that's reserved. If the disk is full, the writes will say so.
-  if Env.get("NORES") is none { _ = Disk.reserve(file.handle, 0, size) }
+  _ = Disk.reserve(file.handle, 0, size)
   is_saved = (fill(file) and publish(file)) catch e {
     _ = Disk.unlink(file.handle)
     fail e

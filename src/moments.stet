@@ -1,5 +1,4 @@
 // The mean of a value that each shot has, and how uncertain that mean is.
-import arrays
 
 // A few shots can agree by luck, and then their spread is zero. So a spread is estimated as if this
 // many more shots had been split between the value's two extremes. For a rate, that's close to the
@@ -36,11 +35,12 @@ pub simd fn of_pairs(values: [F64]) -> [Moments; 2] {
   }
 
   shots = F64(values.size / 2)
-  arrays.filled_by(k => Moments {
-    shots,
-    mean: (values[k] * shots + sum[k]) / shots,
-    squares: square[k] - sum[k] / shots * sum[k],
-  })
+  [from_gaps(shots, values[0], sum[0], square[0]), from_gaps(shots, values[1], sum[1], square[1])]
+}
+
+// `sum` and `squares` are of the values' gaps from `origin`.
+fn from_gaps(shots: F64, origin: F64, sum: F64, squares: F64) -> Moments {
+  Moments { shots, mean: (origin * shots + sum) / shots, squares: squares - sum / shots * sum }
 }
 
 inline fn add_pairs(lanes: [F64; 32]) -> [F64; 2] {
