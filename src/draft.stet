@@ -39,6 +39,8 @@ fn plain_name(path: Path) -> system.FileName? {
 }
 
 fn publish(file: io.File) -> Bool {
+  claim before Disk.publish(_, _, _) { io.File.sync returned _ }
+
   file.sync()
   match Disk.publish(file.handle, false, false) {
     :done => true

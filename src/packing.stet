@@ -66,7 +66,7 @@ pub fn Packer.add(edit self, line: [u8]) {
 }
 
 // Adds the tile at the start of `text`, and returns its size, if its lines are all alike.
-fn Packer.add_tile(edit self, text: [u8]) -> Size? {
+fn Packer.add_tile(edit self, text: [u8]) -> Positive? {
   layout = try transposing.layout_of(text)
   size = layout.tile_bytes()
   if @shots % 8 != 0 or layout.qubits != @planes.size or text.size < size { return none }

@@ -58,8 +58,17 @@ inline fn Block.count_rows<n>(self, chosen: [Size], at: Size) -> Int {
   ones_in(parity)
 }
 
+// The count that going through the shots from `first` on, one at a time, gives.
+spec fn odd_by_shot(block: Block, chosen: [Size], first: Int) -> Int {
+  List.filled_by(block.shots, shot => Size(shot)).count(shot => {
+    shot >= first and chosen.count(index => bit_at(block.planes[index], shot)) % 2 == 1
+  })
+}
+
 // The number of shots in which an odd number of the chosen planes have a one, from that byte on.
 pub simd fn Block.count_odd(self, chosen: [Size], from_byte: Size = 0) -> Int {
+  tested claim result == odd_by_shot(self, chosen, 8 * from_byte)
+
   size = plane_bytes(@shots)
   var odd = 0, at = from_byte
   while at + tile_bytes <= size {
@@ -86,6 +95,10 @@ pub type Quartet = [Size; 4]
 // `count_odd` for each of the 16 pairs of a plane on the left and one on the right. It loads a
 // quarter as much as counting those one by one.
 pub simd fn Block.count_odd_pairs(self, left: Quartet, right: Quartet) -> [[Int; 4]; 4] {
+  tested claim every i in 0..4 {
+    every j in 0..4 { result[i][j] == odd_by_shot(self, [left[i], right[j]], 0) }
+  }
+
   size = plane_bytes(@shots).round_down(row_bytes)
   a = @planes[left[0]][..size]
   b = @planes[left[1]][..size]
