@@ -75,9 +75,15 @@ coefficient times its correlation, which is (even shots - odd shots) / shots.
 - **Drift** is a shift between a run's calibration and the last one before the run, the first one
   after it, or any during it.
 
-On four cores with AVX-512, and with the files in memory, scoring 100 million shots of 2 qubits takes
-3 ms, 10 million of 13 take 24 ms, and 10 million of 50 take 0.2 s. Without AVX-512, the 13 take
-86 ms. `pack` keeps the packed bits in memory, and the other commands read a block at a time.
+## Speed
+bench/day.py packs, counts and scores a lab's day: 4.6 GB of text, from five experiments of 2 to 50
+qubits. On four shared cores with AVX-512, and with the text in the system's cache, that takes 1.0 s
+to pack, 0.14 s to count and 0.4 s to score, and about 11 MB of memory at most. Without AVX-512 it
+takes 2 s in all.
+
+`pack` is quickest on a file whose lines all end alike, which it packs on all cores. It uses one
+core, and keeps the packed bits in memory, for a pipe, mixed line endings, more than 2,048 qubits or
+an `--out` that's a link. The other commands read a block at a time.
 
 ## What's proved, and what's tested
 Proved:
@@ -87,8 +93,10 @@ Proved:
   the drift limit, and the corrected score clears the bound by the margin, with the shots' and the
   calibration's variances added. `score` returns 0 for a report only if its verdict is a pass.
 - A packed file's header is only accepted if it matches the file's size.
+- The step that gives a file its name, after it's packed on all cores, syncs it first.
 
 Only tested:
+- Packing, against shot-by-shot packing, and that a failure leaves a packed file whole or absent.
 - Parity counts, against shot-by-shot counts, on generated shots and on files of 50 million.
 - The scores and the two variances themselves, against a separate plain calculation, and against
   the scatter of 800 simulated experiments.
