@@ -1,6 +1,9 @@
 // Counts the shots in which a set of qubits has odd parity, by vector exclusive-or and bit counts.
 //
 // A plane holds one qubit's results, a bit for each shot. Shot n is bit n % 8 of byte n / 8.
+part proofs/parity
+
+import ./shot_by_shot { is_odd, odd_shots, reads_one }
 
 // A vector, which holds 512 shots of a plane.
 pub type Row = [u64; 8]
@@ -27,6 +30,7 @@ pub inline fn bit_at(plane: [u8], shot: Size) -> Bool { (plane[shot / 8] >> (sho
 
 pub inline fn row_at(plane: [u8], at: Size) -> Row {
   require at + row_bytes <= plane.size
+  claim every k in 0..8 { result[k] == plane.load_le64(at + 8 * k) }
 
   var row = [u64(0); 8]
   for k in 0..8 { row[k] = plane.load_le64(at + 8 * k) }
@@ -35,6 +39,12 @@ pub inline fn row_at(plane: [u8], at: Size) -> Row {
 
 // Flips `parity` wherever `plane` has a one, from byte `at` on.
 inline fn flip<n>(edit parity: [Row; n], plane: [u8], at: Size) {
+  claim at + 64 * n <= plane.size and every i in 0..n {
+    every k in 0..8 {
+      parity[i][k] == (old parity)[i][k] ^ plane.load_le64(at + 64 * i + 8 * k)
+    }
+  }
+
   bytes = plane[at..at + n * row_bytes]
   for i in 0..n {
     row = row_at(bytes, i * row_bytes)
@@ -43,8 +53,12 @@ inline fn flip<n>(edit parity: [Row; n], plane: [u8], at: Size) {
 }
 
 inline fn ones_in<n>(rows: [Row; n]) -> Int {
+  claim result == rows.sum(row => ones_of_row(row))
+
   var ones = [0; 8], total = 0
   for i in 0..n {
+    invariant ones.sum() == rows[..i].sum(row => ones_of_row(row))
+
     for k in 0..8 { ones[k] += rows[i][k].count_ones() }
   }
 
@@ -53,37 +67,53 @@ inline fn ones_in<n>(rows: [Row; n]) -> Int {
 }
 
 inline fn Block.count_rows<n>(self, chosen: [Size], at: Size) -> Int {
-  var parity = [[u64(0); 8]; n]
-  for index in chosen { flip(edit parity, @planes[index], at) }
-  ones_in(parity)
-}
+  proved require at + 64 * n <= plane_bytes(@shots)
+  claim result == odd_shots(@planes, chosen, 8 * at + 512 * n) - odd_shots(@planes, chosen, 8 * at)
 
-// The count that going through the shots from `first` on, one at a time, gives.
-spec fn odd_by_shot(block: Block, chosen: [Size], first: Int) -> Int {
-  List.filled_by(block.shots, shot => Size(shot)).count(shot => {
-    shot >= first and chosen.count(index => bit_at(block.planes[index], shot)) % 2 == 1
-  })
+  var parity = [[u64(0); 8]; n]
+  for done, index in chosen {
+    invariant holds_parity(parity, @planes, chosen[..done], at)
+
+    flip(edit parity, @planes[index], at)
+  }
+
+  proof ones_of_rows(parity, @planes, chosen, at)
+  ones_in(parity)
 }
 
 // The number of shots in which an odd number of the chosen planes have a one, from that byte on.
 pub simd fn Block.count_odd(self, chosen: [Size], from_byte: Size = 0) -> Int {
-  tested claim result == odd_by_shot(self, chosen, 8 * from_byte)
+  proved require from_byte <= plane_bytes(@shots)
+  claim result == odd_shots(@planes, chosen, @shots) - odd_shots(@planes, chosen, 8 * from_byte)
 
   size = plane_bytes(@shots)
+  proof padding_is_even(self, chosen, 8 * size)
   var odd = 0, at = from_byte
   while at + tile_bytes <= size {
+    invariant odd == odd_shots(@planes, chosen, 8 * at) - odd_shots(@planes, chosen, 8 * from_byte)
+
     odd += @count_rows<tile_rows>(chosen, at)
     at += tile_bytes
   }
 
   while at + row_bytes <= size {
+    invariant odd == odd_shots(@planes, chosen, 8 * at) - odd_shots(@planes, chosen, 8 * from_byte)
+
     odd += @count_rows<1>(chosen, at)
     at += row_bytes
   }
 
   for i in at..size {
+    invariant odd == odd_shots(@planes, chosen, 8 * i) - odd_shots(@planes, chosen, 8 * from_byte)
+
     var parity: u8 = 0
-    for index in chosen { parity ^= @planes[index][i] }
+    for done, index in chosen {
+      invariant parity == parity_byte(@planes, chosen[..done], i)
+
+      parity ^= @planes[index][i]
+    }
+
+    proof ones_of_byte(@planes, chosen, i)
     odd += parity.count_ones()
   }
 
@@ -95,8 +125,10 @@ pub type Quartet = [Size; 4]
 // `count_odd` for each of the 16 pairs of a plane on the left and one on the right. It loads a
 // quarter as much as counting those one by one.
 pub simd fn Block.count_odd_pairs(self, left: Quartet, right: Quartet) -> [[Int; 4]; 4] {
-  tested claim every i in 0..4 {
-    every j in 0..4 { result[i][j] == odd_by_shot(self, [left[i], right[j]], 0) }
+  claim every i in 0..4 {
+    every j in 0..4 {
+      result[i][j] == odd_shots(@planes, [left[i], right[j]], @shots)
+    }
   }
 
   size = plane_bytes(@shots).round_down(row_bytes)
@@ -112,8 +144,17 @@ pub simd fn Block.count_odd_pairs(self, left: Quartet, right: Quartet) -> [[Int;
   // One array for all of these would keep an overflow guard in the loop, and halve its speed.
   var with_a = [0; 32], with_b = [0; 32], with_c = [0; 32], with_d = [0; 32]
   for row in 0..size / row_bytes {
+    invariant lanes_hold(with_a, @planes, left[0], right, 512 * row)
+    invariant lanes_hold(with_b, @planes, left[1], right, 512 * row)
+    invariant lanes_hold(with_c, @planes, left[2], right, 512 * row)
+    invariant lanes_hold(with_d, @planes, left[3], right, 512 * row)
+
     at = row * row_bytes
     rights = [row_at(e, at), row_at(f, at), row_at(g, at), row_at(h, at)]
+    proof ones_of_pairs(@planes, left[0], right, row, row_at(a, at), rights)
+    proof ones_of_pairs(@planes, left[1], right, row, row_at(b, at), rights)
+    proof ones_of_pairs(@planes, left[2], right, row, row_at(c, at), rights)
+    proof ones_of_pairs(@planes, left[3], right, row, row_at(d, at), rights)
     add_differences(edit with_a, row_at(a, at), rights)
     add_differences(edit with_b, row_at(b, at), rights)
     add_differences(edit with_c, row_at(c, at), rights)
@@ -121,10 +162,25 @@ pub simd fn Block.count_odd_pairs(self, left: Quartet, right: Quartet) -> [[Int;
   }
 
   var odd = [add_lanes(with_a), add_lanes(with_b), add_lanes(with_c), add_lanes(with_d)]
+  prove every i in 0..4 {
+    every j in 0..4 {
+      odd[i][j] == odd_shots(@planes, [left[i], right[j]], 8 * size)
+    }
+  }
+
   if size < plane_bytes(@shots) {
     for i in 0..4 {
       for j in 0..4 { odd[i][j] += @count_odd([left[i], right[j]], size) }
     }
+  }
+
+  prove every i in 0..4 {
+    every j in 0..4 {
+      odd_shots(@planes, [left[i], right[j]], 8 * plane_bytes(@shots))
+        == odd_shots(@planes, [left[i], right[j]], @shots)
+    }
+  } by {
+    padding_is_even(self, [left[i], right[j]], 8 * plane_bytes(@shots))
   }
 
   odd
@@ -132,12 +188,18 @@ pub simd fn Block.count_odd_pairs(self, left: Quartet, right: Quartet) -> [[Int;
 
 // `counts` has eight lanes for each of `others`.
 inline fn add_differences(edit counts: [Int; 32], row: Row, others: [Row; 4]) {
+  claim every j in 0..4 {
+    lane_total(counts, j) == lane_total(old counts, j) + differences(row, others[j])
+  }
+
   for k in 0..32 {
     counts[k] += (row[k % 8] ^ others[k / 8][k % 8]).count_ones()
   }
 }
 
 inline fn add_lanes(counts: [Int; 32]) -> [Int; 4] {
+  claim every j in 0..4 { result[j] == lane_total(counts, j) }
+
   var totals = [0; 4]
   for i in 0..4 {
     var total = 0

@@ -1,0 +1,17 @@
+// What going through the shots one at a time gives. The claims about counts are in these terms,
+// which share nothing with the code that counts.
+
+// Shot n is bit n % 8 of byte n / 8. What's past the end of a plane reads 0.
+pub spec fn reads_one(plane: [u8], shot: Int) -> Bool {
+  0 <= shot < 8 * plane.size and (plane[shot / 8] >> (shot % 8)) & 1 == 1
+}
+
+pub spec fn is_odd(planes: [List<u8>], chosen: [Size], shot: Int) -> Bool {
+  chosen.count(index => index < planes.size and reads_one(planes[index], shot)) % 2 == 1
+}
+
+// How many of the first `shots` shots have a one in an odd number of the chosen planes.
+pub spec fn odd_shots(planes: [List<u8>], chosen: [Size], shots: Int) -> Int {
+  if shots <= 0 { return 0 }
+  odd_shots(planes, chosen, shots - 1) + Int(is_odd(planes, chosen, shots - 1))
+}
