@@ -1,9 +1,9 @@
 // Counts the shots in which a set of qubits has odd parity, by vector exclusive-or and bit counts.
 //
 // A plane holds one qubit's results, a bit for each shot. Shot n is bit n % 8 of byte n / 8.
-part proofs/parity
+part proofs/parity, proofs/subsets
 
-import ./shot_by_shot { is_odd, odd_shots, reads_one }
+import ./shot_by_shot { has_plane, is_odd, odd_shots, planes_of, reads_one }
 
 // A vector, which holds 512 shots of a plane.
 pub type Row = [u64; 8]
@@ -216,23 +216,90 @@ pub fn correlation(odd: Int, shots: Int) -> F64 { F64(shots - 2 * odd) / F64(sho
 // `count_odd` for every subset of the planes, indexed by a mask of the subset. It goes through them
 // in Gray code order, where each differs from the last by one plane, and so takes one pass.
 pub simd fn Block.count_odd_subsets(self) -> List<Int> {
+  claim @planes.size < 63 and result.size == 1 << @planes.size
+  claim every mask, count in result {
+    count == odd_shots(@planes, planes_of(mask, @planes.size), @shots)
+  }
+
   size = plane_bytes(@shots)
   var odd = List.filled(1 << @planes.size, 0)
-  for tile in 0..size / tile_bytes { add_subsets(edit odd, @planes, tile * tile_bytes) }
+  for tile in 0..size / tile_bytes {
+    invariant every mask, count in odd {
+      count == odd_shots(@planes, planes_of(mask, @planes.size), 8 * tile * tile_bytes)
+    }
+
+    add_subsets(edit odd, @planes, tile * tile_bytes)
+  }
 
   if size % tile_bytes != 0 {
     var ends = @planes.map(plane => copy plane[size.round_down(tile_bytes)..])
     for edit end in ends { end.grow_to(tile_bytes, 0) }
     add_subsets(edit odd, ends, 0)
+
+    spec start = size.round_down(tile_bytes)
+    prove every i in 0..ends.size {
+      every at in 0..tile_bytes { byte_at(ends, i, at) == byte_at(@planes, i, start + at) }
+    }
+
+    prove every mask, count in odd {
+      count == odd_shots(@planes, planes_of(mask, @planes.size), 8 * start + 8 * tile_bytes)
+    } by {
+      copy_has_same_count(ends, @planes, planes_of(mask, @planes.size), start, 8 * tile_bytes)
+    }
+  }
+
+  prove every mask, count in odd {
+    count == odd_shots(@planes, planes_of(mask, @planes.size), @shots)
+  } by {
+    padding_is_even(self, planes_of(mask, @planes.size), 8 * size.round_up(tile_bytes))
   }
 
   odd
 }
 
 inline fn add_subsets(edit odd: [Int], planes: [List<u8>], at: Size) {
+  proved require planes.size < 63 and odd.size == 1 << planes.size
+  proved require every plane in planes { at + tile_bytes <= plane.size }
+  claim every mask, count in odd { count == (old odd)[mask] + odd_in_tile(planes, mask, at) }
+
   var parity = [[u64(0); 8]; tile_rows]
+  proof no_planes_are_even(planes, planes.size, 8 * at)
+  proof no_planes_are_even(planes, planes.size, 8 * at + 8 * tile_bytes)
+  prove every mask in 0..odd.size {
+    gray_step(mask) < odd.size and (gray_step(mask) == 0) == (mask == 0)
+  } by {
+    gray_step_undoes_code(mask, 0, planes.size)
+  }
+
   for step in 1..odd.size {
+    invariant holds_parity(parity, planes, planes_of(gray_code(step - 1), planes.size), at)
+    invariant every mask, count in odd {
+      count
+        == (old odd)[mask] + if gray_step(mask) < step { odd_in_tile(planes, mask, at) } else { 0 }
+    }
+
+    proof gray_code_flips_one_bit(step, planes.size)
+    prove every byte in at..at + tile_bytes {
+      parity_word(planes, planes_of(gray_code(step), planes.size), byte)
+        == parity_word(planes, planes_of(gray_code(step - 1), planes.size), byte)
+          ^ word_at(planes, step.trailing_zeros(), byte)
+    } by {
+      one_bit_flips_one_plane(
+        planes,
+        gray_code(step - 1),
+        gray_code(step),
+        step.trailing_zeros(),
+        planes.size,
+        byte,
+      )
+    }
+
     flip(edit parity, planes[step.trailing_zeros()], at)
+    proof ones_of_rows(parity, planes, planes_of(gray_code(step), planes.size), at)
+    prove every mask in 0..odd.size { (gray_step(mask) == step) == (mask == gray_code(step)) } by {
+      gray_step_undoes_code(mask, step, planes.size)
+    }
+
     odd[step ^ (step >> 1)] += ones_in(parity)
   }
 }

@@ -15,3 +15,12 @@ pub spec fn odd_shots(planes: [List<u8>], chosen: [Size], shots: Int) -> Int {
   if shots <= 0 { return 0 }
   odd_shots(planes, chosen, shots - 1) + Int(is_odd(planes, chosen, shots - 1))
 }
+
+pub spec fn has_plane(mask: Int, plane: Size) -> Bool { plane < 63 and (mask >> plane) & 1 == 1 }
+
+// The planes, of the first `planes`, whose bits are set in a mask.
+pub spec fn planes_of(mask: Int, planes: Size) -> [Size] {
+  if planes == 0 { return [] }
+  last = Size(planes - 1)
+  if has_plane(mask, last) { planes_of(mask, last) + [last] } else { planes_of(mask, last) }
+}
