@@ -1,5 +1,6 @@
 // Counts the parities of many sets of planes, and shares the work where many of them are pairs.
 import ./parity { Block, Quartet }
+import ./shot_by_shot { odd_shots }
 
 // The pairs from two quartets of neighboring planes. `members` are their indexes among the sets.
 data Square { left: Quartet, right: Quartet, members: List<Size> }
@@ -8,9 +9,37 @@ data Square { left: Quartet, right: Quartet, members: List<Size> }
 const least_members = 8
 
 pub type Plan { pub readonly sets: List<List<Size>>, squares: List<Square>, others: List<Size> }
+  // Each set is counted once: by itself, or in a square that has both of its planes.
+  claim every i in 0..@sets.size { times_counted(@squares, @others, i) == 1 }
+  claim every square in @squares { has_its_pairs(square, @sets) }
+
+spec fn times_counted(squares: [Square], others: [Size], i: Size) -> Int {
+  others.count_of(i) + squares.sum(square => square.members.count_of(i))
+}
+
+spec fn has_its_pairs(square: Square, sets: [List<Size>]) -> Bool {
+  every i in square.members {
+    i < sets.size
+      and sets[i].size == 2
+      and square.left[low(sets[i]) % 4] == low(sets[i])
+      and square.right[high(sets[i]) % 4] == high(sets[i])
+  }
+}
+
+spec fn are_pairs_of(quartets: (Size, Size), members: [Size], sets: [List<Size>]) -> Bool {
+  every i in members {
+    i < sets.size
+      and sets[i].size == 2
+      and low(sets[i]) / 4 == quartets.0
+      and high(sets[i]) / 4 == quartets.1
+  }
+}
 
 // It has each of these planes at its place in its quartet, and the first in the unused places.
 fn quartet_of(planes: [Size]) -> Quartet {
+  proved require every plane in planes { plane / 4 == planes[0] / 4 }
+  claim every plane in planes { result[plane % 4] == plane }
+
   var quartet = [planes[0]; 4]
   for plane in planes { quartet[plane % 4] = plane }
   quartet
@@ -21,8 +50,15 @@ fn low(pair: [Size]) -> Size { min(pair[0], pair[1]) }
 fn high(pair: [Size]) -> Size { max(pair[0], pair[1]) }
 
 pub fn Plan.new(take sets: List<List<Size>>) -> Plan {
+  claim result.sets == sets
+
   var pairs = Map<(Size, Size), List<Size>>(), squares = List<Square>(), others = List<Size>()
   for i, set in sets {
+    invariant every quartets, members in pairs { are_pairs_of(quartets, members, sets) }
+    invariant every n in 0..sets.size {
+      others.count_of(n) + pairs.values().sum(members => members.count_of(n)) == Int(n < i)
+    }
+
     if set.size == 2 {
       pairs.get_or_insert((low(set) / 4, high(set) / 4), []).push(i)
     } else {
@@ -30,7 +66,13 @@ pub fn Plan.new(take sets: List<List<Size>>) -> Plan {
     }
   }
 
-  for _, members in pairs {
+  groups = pairs.values()
+  for done, members in groups {
+    invariant every square in squares { has_its_pairs(square, sets) }
+    invariant every n in 0..sets.size {
+      times_counted(squares, others, n) + groups[done..].sum(group => group.count_of(n)) == 1
+    }
+
     if members.size < least_members {
       others.extend(members)
     } else {
@@ -46,16 +88,59 @@ pub fn Plan.new(take sets: List<List<Size>>) -> Plan {
 // Adds each set's number of odd shots to its total.
 pub fn Plan.add_block(self, edit totals: [Int], block: Block) {
   require totals.size == @sets.size
-
-  for i in @others { totals[i] += block.count_odd(@sets[i]) }
-  for square in @squares {
-    odd = block.count_odd_pairs(square.left, square.right)
-    for i in square.members { totals[i] += odd[low(@sets[i]) % 4][high(@sets[i]) % 4] }
+  claim every i, set in @sets {
+    totals[i] == (old totals)[i] + odd_shots(block.planes, set, block.shots)
   }
+
+  spec exact = @sets.map(set => odd_shots(block.planes, set, block.shots))
+  for done, i in @others {
+    invariant has_added(totals, old totals, exact, [], @others[..done])
+
+    totals[i] += block.count_odd(@sets[i])
+  }
+
+  for at, square in @squares {
+    invariant has_added(totals, old totals, exact, @squares[..at], @others)
+
+    odd = block.count_odd_pairs(square.left, square.right)
+    for done, i in square.members {
+      invariant has_added(
+        totals,
+        old totals,
+        exact,
+        @squares[..at],
+        @others + square.members[..done],
+      )
+
+      proof pair_has_no_order(block.planes, @sets[i], block.shots)
+      totals[i] += odd[low(@sets[i]) % 4][high(@sets[i]) % 4]
+    }
+  }
+}
+
+spec fn has_added(
+  totals: [Int],
+  before: [Int],
+  counts: [Int],
+  squares: [Square],
+  others: [Size],
+) -> Bool {
+  totals.size == before.size == counts.size and every i, count in counts {
+    totals[i] == before[i] + times_counted(squares, others, i) * count
+  }
+}
+
+proof fn pair_has_no_order(planes: [List<u8>], pair: [Size], shots: Int) {
+  require pair.size == 2
+  claim odd_shots(planes, [low(pair), high(pair)], shots) == odd_shots(planes, pair, shots)
+
+  if shots > 0 { pair_has_no_order(planes, pair, shots - 1) }
+  prove pair == [pair[0], pair[1]]
 }
 
 pub fn add_counts(edit totals: [Int], counts: [Int]) {
   require totals.size == counts.size
+  claim every i, count in counts { totals[i] == (old totals)[i] + count }
 
   for i, count in counts { totals[i] += count }
 }
