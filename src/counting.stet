@@ -138,6 +138,23 @@ proof fn pair_has_no_order(planes: [List<u8>], pair: [Size], shots: Int) {
   prove pair == [pair[0], pair[1]]
 }
 
+// What to count in a block: a plan's sets, or every subset of its planes, indexed by its mask.
+pub type Counter = of_sets(Plan) | of_subsets(planes: Size)
+
+pub fn Counter.size(self) -> Size {
+  match self {
+    :of_sets(plan) => plan.sets.size
+    :of_subsets(planes) => 1 << planes
+  }
+}
+
+pub fn Counter.add_block(self, edit totals: [Int], block: Block) {
+  match self {
+    :of_sets(plan) => plan.add_block(edit totals, block)
+    :of_subsets(_) => add_counts(edit totals, block.count_odd_subsets())
+  }
+}
+
 pub fn add_counts(edit totals: [Int], counts: [Int]) {
   require totals.size == counts.size
   claim every i, count in counts { totals[i] == (old totals)[i] + count }

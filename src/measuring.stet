@@ -46,12 +46,7 @@ fn by_outcome(file: ShotFile, qubits: [Size], raw: Model, corrected: Model?) -> 
 }
 
 fn count_subsets(file: ShotFile, qubits: [Size], sets: [List<Size>]) -> Counts {
-  odd = file.fold(
-    qubits,
-    List.filled(1 << qubits.size, 0),
-    (edit totals, block) => add_counts(edit totals, block.count_odd_subsets()),
-    (edit totals, counts) => add_counts(edit totals, counts),
-  )
+  odd = file.count(qubits, :of_subsets(qubits.size))
   Counts {
     odd: sets.map(set => odd[set.sum(plane => 1 << plane)]),
     outcomes: parity.outcome_counts(odd, file.header.shots),
@@ -59,19 +54,14 @@ fn count_subsets(file: ShotFile, qubits: [Size], sets: [List<Size>]) -> Counts {
 }
 
 fn count_by_tally(file: ShotFile, qubits: [Size], sets: [List<Size>]) -> Counts {
-  plan = counting.Plan.new(sets)
-  file.fold(
+  pass = file.fold(
     qubits,
-    Counts { odd: List.filled(sets.size, 0), outcomes: List.filled(1 << qubits.size, 0) },
-    (edit total, block) => {
-      plan.add_block(edit total.odd, block)
-      outcomes.tally(edit total.outcomes, block)
-    },
-    (edit total, part) => {
-      add_counts(edit total.odd, part.odd)
-      add_counts(edit total.outcomes, part.outcomes)
-    },
+    :of_sets(counting.Plan.new(sets)),
+    List.filled(1 << qubits.size, 0),
+    (edit totals, block) => outcomes.tally(edit totals, block),
+    (edit totals, part) => add_counts(edit totals, part),
   )
+  Counts { odd: pass.odd, outcomes: pass.summary }
 }
 
 fn sum_outcomes(counts: [Int], model: Model) -> correction.Sums {
@@ -80,15 +70,16 @@ fn sum_outcomes(counts: [Int], model: Model) -> correction.Sums {
 
 fn by_shot(file: ShotFile, qubits: [Size], raw: Model, corrected: Model?) -> Measured {
   scorer = Scorer.new(corrected else raw)
-  unfinished = file.fold(
+  pass = file.fold(
     qubits,
+    :of_sets(scorer.parities),
     scorer.no_totals(),
     (edit totals, block) => scorer.add_block(edit totals, block),
     (edit totals, part) => totals.merge(part),
   )
-  totals = scorer.finish(unfinished, file.header.shots)
+  totals = scorer.finish(pass.summary, pass.odd, file.header.shots)
   Measured {
-    odd: totals.odd,
+    odd: scorer.odd_of_terms(pass.odd),
     raw: raw.mean(totals.raw),
     corrected: corrected.map(model => model.estimate(totals.corrected)),
   }

@@ -2,7 +2,7 @@
 import cores
 import io
 import system
-import ./counting { add_counts }
+import ./counting { Counter, add_counts }
 import ./packing { Damage, Header }
 import ./parity { Block, has_stray_bits, plane_bytes }
 import ./refusal { Refusal, refusal }
@@ -44,43 +44,68 @@ fn ShotFile.read_plane(self, qubit: Size, first_shot: Size, shots: Size, edit pl
   if has_stray_bits(plane, shots) { fail damaged(@file, :stray_bits) }
 }
 
-// Adds each block of these qubits' shots to a summary of its part of the file, which starts as
-// `empty`. It merges those in the file's order, so that the result doesn't depend on the number of
-// cores. Plane i of a block belongs to qubits[i].
+// The numbers of odd shots that a counter found, and a caller's own summary of the same shots.
+pub data Pass<S> { odd: List<Int>, summary: S }
+
+// A pass over the shots `start..end`.
+fn ShotFile.fold_part<S: Copy + Owned>(
+  self,
+  qubits: [Size],
+  counter: Counter,
+  start: Size,
+  end: Size,
+  empty: S,
+  add: fn(edit S, Block),
+) -> Pass<S> {
+  step = shots_per_block(qubits.size)
+  size = plane_bytes(min(step, end - start))
+  var odd = List.filled(counter.size(), 0), summary = copy empty
+  var planes = qubits.map(_ => List.filled(size, u8(0))), first = start
+  while first < end {
+    shots = min(step, end - first)
+    for i, edit plane in planes { @read_plane(qubits[i], first, shots, edit plane) }
+    block = Block { shots, planes: take planes }
+    counter.add_block(edit odd, block)
+    add(edit summary, block)
+    planes = take block.planes
+    first += shots
+  }
+
+  Pass { odd, summary }
+}
+
+// Counts parities in each block of these qubits' shots, and adds the block to a summary of its part
+// of the file, which starts as `empty`. It merges those in the file's order, so that the result
+// doesn't depend on the number of cores. Plane i of a block belongs to qubits[i].
 pub fn ShotFile.fold<S: Copy + Owned>(
   self,
   qubits: [Size],
+  counter: Counter,
   empty: S,
   add: concurrent fn(edit S, Block),
   merge: concurrent fn(edit S, S),
-) -> S {
-  step = shots_per_block(qubits.size)
+) -> Pass<S> {
   part_shots = shots_per_part(@header.shots)
   starts = List.filled_by(@header.shots.ceil_div(part_shots), index => index * part_shots)
-  summary = cores.fold(
+  whole = cores.fold(
     starts,
     :in_order,
-    empty,
-    start => {
-      end = min(start + part_shots, @header.shots)
-      size = plane_bytes(min(step, end - start))
-      var part = copy empty, planes = qubits.map(_ => List.filled(size, u8(0)))
-      for first in start..end by step {
-        shots = min(step, end - first)
-        for i, edit plane in planes { @read_plane(qubits[i], first, shots, edit plane) }
-        block = Block { shots, planes: take planes }
-        add(edit part, block)
-        planes = take block.planes
-      }
-
-      part
+    Pass { odd: List.filled(counter.size(), 0), summary: empty },
+    start => @fold_part(qubits, counter, start, min(start + part_shots, @header.shots), empty, add),
+    (edit total, take part) => {
+      add_counts(edit total.odd, part.odd)
+      merge(edit total.summary, part.summary)
     },
-    (edit total, take part) => merge(edit total, part),
   )
 
   // A file may be read several times, and every pass has to see the same shots.
   if @file.stat() != @stat { fail @file.error(:changed) }
-  summary
+  whole
+}
+
+// A pass that only counts.
+pub fn ShotFile.count(self, qubits: [Size], counter: Counter) -> List<Int> {
+  @fold(qubits, counter, (), (edit _, _) => {}, (edit _, _) => {}).odd
 }
 
 // The qubits that some sets name, so that each is read once, and the sets as indexes of those.
@@ -97,11 +122,5 @@ pub fn select(sets: [List<Size>]) -> Selection {
 // For each set of qubits, the number of shots in which its parity is odd.
 pub fn ShotFile.count_odd(self, sets: [List<Size>]) -> List<Int> {
   selection = select(sets)
-  plan = counting.Plan.new(selection.sets)
-  @fold(
-    selection.qubits,
-    List.filled(sets.size, 0),
-    (edit totals, block) => plan.add_block(edit totals, block),
-    (edit totals, counts) => add_counts(edit totals, counts),
-  )
+  @count(selection.qubits, :of_sets(counting.Plan.new(selection.sets)))
 }

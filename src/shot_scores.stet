@@ -2,7 +2,7 @@
 // of what the readings of up to eight planes are worth.
 import math
 import ./correction { Factor, Model, Sums, Term }
-import ./counting { add_counts }
+import ./counting
 import ./lookups { PairTable, Pairs, ProductTable, Table }
 import ./moments { Moments }
 import ./outcomes { Group, Outcomes, batch_shots, group_planes, groups_of }
@@ -29,7 +29,7 @@ data WideTerm { index: Size, groups: List<Group> }
 // - `narrow` has the raw and corrected scores of the narrow terms that aren't in `all_pairs`.
 pub type Scorer {
   model: Model,
-  parities: counting.Plan,
+  pub readonly parities: counting.Plan,
   subsets: List<List<Size>>,
   all_pairs: List<AllPairs>,
   narrow: TabledSum,
@@ -162,14 +162,11 @@ simd fn add_without(
 }
 
 // `corrected` leaves out the narrow terms, except in its score, until `finish` adds them.
-pub data Totals { odd: List<Int>, raw: Moments, corrected: Sums }
+pub data Totals { raw: Moments, corrected: Sums }
 
-pub fn Scorer.no_totals(self) -> Totals {
-  Totals { odd: List.filled(@parities.sets.size, 0), raw: Moments {}, corrected: @model.no_sums() }
-}
+pub fn Scorer.no_totals(self) -> Totals { Totals { raw: Moments {}, corrected: @model.no_sums() } }
 
 pub fn Totals.merge(edit self, other: Totals) {
-  add_counts(edit @odd, other.odd)
   @raw.merge(other.raw)
   @corrected.merge(other.corrected)
 }
@@ -191,8 +188,6 @@ data Stretch {
 }
 
 pub fn Scorer.add_block(self, edit totals: Totals, block: Block) {
-  @parities.add_block(edit totals.odd, block)
-
   has_narrow = not @narrow.groups.is_empty()
   parts = Int(has_narrow) + @all_pairs.size + @wide.size
   var stretch = Stretch {}
@@ -294,18 +289,22 @@ simd fn Stretch.add_wide(edit self, block: Block, term: WideTerm, model: Model, 
   sums.products[term.index] += total
 }
 
-// Completes the totals of all of a run's shots. Their `odd` then has a count for each term.
-pub fn Scorer.finish(self, take totals: Totals, shots: Size) -> Totals {
+// Completes the totals of all of a run's shots. `odd` has the counts of `parities`.
+pub fn Scorer.finish(self, take totals: Totals, odd: [Int], shots: Size) -> Totals {
   var sums = take totals.corrected, products = [0.0; 1 << most_narrow_planes]
   for index, term in @model.terms {
     if not is_narrow(term) { continue }
     fill_products(edit products, term.planes, @model.factors)
-    counts = parity.outcome_counts(@subsets[index].map(set => totals.odd[set]), shots)
+    counts = parity.outcome_counts(@subsets[index].map(set => odd[set]), shots)
     for outcome, count in counts { products[outcome] *= F64(count) }
     sums.products[index] =
       add_without(edit sums.without, edit products, term.planes, term.coefficient, @model.factors)
   }
 
-  odd = @subsets.map(sets => totals.odd[sets[sets.size - 1]])
-  Totals { odd, raw: totals.raw, corrected: sums }
+  Totals { raw: totals.raw, corrected: sums }
+}
+
+// Picks each term's count from those of `parities`.
+pub fn Scorer.odd_of_terms(self, odd: [Int]) -> List<Int> {
+  @subsets.map(sets => odd[sets[sets.size - 1]])
 }

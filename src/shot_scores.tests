@@ -11,10 +11,11 @@ fn expect_plain_totals(shots: [List<Bool>], terms: [Term]) {
   factors =
     List.filled_by(block.planes.size, n => correction.factor_for(readout_of(n, 80 - n, 2000)))
   scorer = Scorer.new(Model { terms, factors })
-  var unfinished = scorer.no_totals()
+  var unfinished = scorer.no_totals(), odd = List.filled(scorer.parities.sets.size, 0)
+  scorer.parities.add_block(edit odd, block)
   scorer.add_block(edit unfinished, block)
-  totals = scorer.finish(unfinished, shots.size)
-  expect totals.odd == terms.map(term => plain_odd(shots, term.planes))
+  totals = scorer.finish(unfinished, odd, shots.size)
+  expect scorer.odd_of_terms(odd) == terms.map(term => plain_odd(shots, term.planes))
 
   raw = Model { terms, factors: factors.map(_ => correction.uncorrected) }.sums(block, _ => 1.0)
   expected = numbers_of(Model { terms, factors }.sums(block, _ => 1.0)) + numbers_of(raw)
