@@ -1,6 +1,6 @@
 // Counts the parities of many sets of planes, and shares the work where many of them are pairs.
 import ./parity { Block, Quartet }
-import ./shot_by_shot { odd_shots }
+import ./shot_by_shot { odd_shots, planes_of }
 
 // The pairs from two quartets of neighboring planes. `members` are their indexes among the sets.
 data Square { left: Quartet, right: Quartet, members: List<Size> }
@@ -148,7 +148,36 @@ pub fn Counter.size(self) -> Size {
   }
 }
 
+pub spec fn Counter.set(self, i: Int) -> [Size] {
+  match self {
+    :of_sets(plan) => plan.sets.get(i) else []
+    :of_subsets(planes) => planes_of(i, planes)
+  }
+}
+
+pub spec fn Counter.suits(self, planes: Size) -> Bool {
+  if self is :of_subsets(count) { count == planes }
+}
+
+// `odd` has the counter's shot-by-shot counts for the shots `start..end` of these planes.
+pub spec fn Counter.has_counted(
+  self,
+  odd: [Int],
+  planes: [List<u8>],
+  start: Int,
+  end: Int,
+) -> Bool {
+  every i, count in odd {
+    count == odd_shots(planes, @set(i), end) - odd_shots(planes, @set(i), start)
+  }
+}
+
 pub fn Counter.add_block(self, edit totals: [Int], block: Block) {
+  proved require @suits(block.planes.size)
+  claim every i, total in totals {
+    total == (old totals)[i] + odd_shots(block.planes, @set(i), block.shots)
+  }
+
   match self {
     :of_sets(plan) => plan.add_block(edit totals, block)
     :of_subsets(_) => add_counts(edit totals, block.count_odd_subsets())

@@ -24,3 +24,12 @@ pub spec fn planes_of(mask: Int, planes: Size) -> [Size] {
   last = Size(planes - 1)
   if has_plane(mask, last) { planes_of(mask, last) + [last] } else { planes_of(mask, last) }
 }
+
+// A packed file's bytes from a qubit's first on, as README.md lays them out.
+pub spec fn plane_in(contents: [u8], shots: Size, qubit: Size) -> List<u8> {
+  contents[min(24 + qubit * ((shots + 7) / 8), contents.size)..]
+}
+
+pub spec fn planes_in(contents: [u8], shots: Size, qubits: [Size]) -> List<List<u8>> {
+  qubits.map(qubit => plane_in(contents, shots, qubit))
+}

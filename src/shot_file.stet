@@ -3,11 +3,15 @@ import cores
 import io
 import system
 import ./counting { Counter, add_counts }
-import ./packing { Damage, Header }
+import ./packing { Damage, Header, Positive }
 import ./parity { Block, has_stray_bits, plane_bytes }
 import ./refusal { Refusal, refusal }
+import ./shot_by_shot { odd_shots, plane_in, planes_in }
 
 pub type ShotFile { file: io.File, pub readonly stat: system.Stat, pub readonly header: Header }
+
+// Every read of the file has agreed with `contents`.
+pub spec fn ShotFile.holds(self, contents: [u8]) -> Bool { io.holds(@file.name, contents) }
 
 fn damaged(file: io.File, damage: Damage) -> Refusal { refusal("{file.name}: {damage.message}") }
 
@@ -31,9 +35,49 @@ fn shots_per_part(shots: Size) -> Size {
   max(shots.ceil_div(parts).round_up(8192), 32_768)
 }
 
-fn ShotFile.read_plane(self, qubit: Size, first_shot: Size, shots: Size, edit plane: List<u8>) {
+data Part { start: Size, end: Size } where start % 8 == 0 and start <= end
+
+// They take up the shots `0..end`, with no gap or overlap.
+spec fn are_consecutive(parts: [Part], end: Size) -> Bool {
+  parts.size > 0
+    and parts[0].start == 0
+    and parts[parts.size - 1].end == end
+    and every i in 1..parts.size { parts[i].start == parts[i - 1].end }
+}
+
+fn parts_of(shots: Positive) -> List<Part> {
+  claim are_consecutive(result, shots)
+
+  size = shots_per_part(shots)
+  List.filled_by(shots.ceil_div(size), i => Part {
+    start: i * size,
+    end: min((i + 1) * size, shots),
+  })
+}
+
+spec fn odd_in_part(planes: [List<u8>], chosen: [Size], part: Part) -> Int {
+  odd_shots(planes, chosen, part.end) - odd_shots(planes, chosen, part.start)
+}
+
+proof fn parts_add_up(planes: [List<u8>], chosen: [Size], parts: [Part], end: Size) {
+  require are_consecutive(parts, end)
+  claim parts.sum(part => odd_in_part(planes, chosen, part)) == odd_shots(planes, chosen, end)
+
+  if parts.size > 1 {
+    parts_add_up(planes, chosen, parts[..parts.size - 1], parts[parts.size - 1].start)
+  }
+}
+
+fn ShotFile.read_plane(self, qubit: Size, first_shot: Size, shots: Positive, edit plane: List<u8>) {
   require qubit < @header.qubits, first_shot % 8 == 0, first_shot + shots <= @header.shots
   require plane.size >= plane_bytes(shots)
+  claim every contents: List<u8> {
+    if succeeds and @holds(contents) {
+      appears_at(plane_in(contents, @header.shots, qubit), plane, first_shot / 8)
+    }
+  }
+
+  claim if succeeds { plane.size == plane_bytes(shots) }
 
   plane.truncate(plane_bytes(shots))
   if @file.read_at(@header.plane_start(qubit) + first_shot / 8, edit plane) < plane.size {
@@ -42,6 +86,55 @@ fn ShotFile.read_plane(self, qubit: Size, first_shot: Size, shots: Size, edit pl
 
   // Stray bits would be counted as shots. They usually mean that the bit order is reversed.
   if has_stray_bits(plane, shots) { fail damaged(@file, :stray_bits) }
+}
+
+// The block is a copy of these planes, from shot `first` on.
+spec fn is_cut_from(block: Block, planes: [List<u8>], first: Size) -> Bool {
+  block.planes.size == planes.size
+    and every i, plane in block.planes { appears_at(planes[i], plane, first / 8) }
+}
+
+proof fn block_continues_counts(block: Block, planes: [List<u8>], counter: Counter, first: Size) {
+  claim every i: Size {
+    if first % 8 == 0 and is_cut_from(block, planes, first) {
+      odd_shots(planes, counter.set(i), first + block.shots)
+        == odd_shots(planes, counter.set(i), first)
+          + odd_shots(block.planes, counter.set(i), block.shots)
+    }
+  } by {
+    parity.copy_has_same_count(block.planes, planes, counter.set(i), first / 8, block.shots)
+  }
+}
+
+// It reuses the memory of `planes`.
+fn ShotFile.read_block(
+  self,
+  qubits: [Size],
+  first: Size,
+  shots: Positive,
+  take planes: List<List<u8>>,
+) -> Block {
+  require planes.size == qubits.size
+  claim if succeeds { result.shots == shots and result.planes.size == qubits.size }
+  claim every contents: List<u8> {
+    if succeeds and @holds(contents) {
+      is_cut_from(result, planes_in(contents, @header.shots, qubits), first)
+    }
+  }
+
+  for i, qubit in qubits {
+    invariant every contents: List<u8> {
+      if @holds(contents) {
+        every k in 0..i {
+          appears_at(plane_in(contents, @header.shots, qubits[k]), planes[k], first / 8)
+        }
+      }
+    }
+
+    @read_plane(qubit, first, shots, edit planes[i])
+  }
+
+  Block { shots, planes }
 }
 
 // The numbers of odd shots that a counter found, and a caller's own summary of the same shots.
@@ -57,15 +150,37 @@ fn ShotFile.fold_part<S: Copy + Owned>(
   empty: S,
   add: fn(edit S, Block),
 ) -> Pass<S> {
+  proved require start % 8 == 0, start <= end, counter.suits(qubits.size)
+  claim if succeeds { result.odd.size == counter.size() }
+  claim every contents: List<u8> {
+    if succeeds and @holds(contents) {
+      counter.has_counted(result.odd, planes_in(contents, @header.shots, qubits), start, end)
+    }
+  }
+
   step = shots_per_block(qubits.size)
   size = plane_bytes(min(step, end - start))
   var odd = List.filled(counter.size(), 0), summary = copy empty
   var planes = qubits.map(_ => List.filled(size, u8(0))), first = start
   while first < end {
+    invariant first <= end and (first % 8 == 0 or first == end) and planes.size == qubits.size
+    invariant every contents: List<u8> {
+      if @holds(contents) {
+        counter.has_counted(odd, planes_in(contents, @header.shots, qubits), start, first)
+      }
+    }
+
     shots = min(step, end - first)
-    for i, edit plane in planes { @read_plane(qubits[i], first, shots, edit plane) }
-    block = Block { shots, planes: take planes }
+    block = @read_block(qubits, first, shots, take planes)
     counter.add_block(edit odd, block)
+    prove every contents: List<u8> {
+      if @holds(contents) {
+        counter.has_counted(odd, planes_in(contents, @header.shots, qubits), start, first + shots)
+      }
+    } by {
+      block_continues_counts(block, planes_in(contents, @header.shots, qubits), counter, first)
+    }
+
     add(edit summary, block)
     planes = take block.planes
     first += shots
@@ -85,18 +200,47 @@ pub fn ShotFile.fold<S: Copy + Owned>(
   add: concurrent fn(edit S, Block),
   merge: concurrent fn(edit S, S),
 ) -> Pass<S> {
-  part_shots = shots_per_part(@header.shots)
-  starts = List.filled_by(@header.shots.ceil_div(part_shots), index => index * part_shots)
+  proved require counter.suits(qubits.size)
+  claim never uses files except [files.read]
+  claim if succeeds { result.odd.size == counter.size() }
+  claim every contents: List<u8> {
+    if succeeds and @holds(contents) {
+      counter.has_counted(result.odd, planes_in(contents, @header.shots, qubits), 0, @header.shots)
+    }
+  }
+
+  parts = parts_of(@header.shots)
   whole = cores.fold(
-    starts,
+    parts,
     :in_order,
     Pass { odd: List.filled(counter.size(), 0), summary: empty },
-    start => @fold_part(qubits, counter, start, min(start + part_shots, @header.shots), empty, add),
+    part => @fold_part(qubits, counter, part.start, part.end, empty, add),
     (edit total, take part) => {
       add_counts(edit total.odd, part.odd)
       merge(edit total.summary, part.summary)
     },
   )
+
+  prove every contents: List<u8> {
+    if @holds(contents) {
+      every i in 0..counter.size() {
+        whole.odd[i] == parts.sum(
+          part => odd_in_part(planes_in(contents, @header.shots, qubits), counter.set(i), part)
+        )
+      }
+    }
+  }
+
+  prove every contents: List<u8> {
+    every i in 0..counter.size() {
+      if @holds(contents) {
+        whole.odd[i]
+          == odd_shots(planes_in(contents, @header.shots, qubits), counter.set(i), @header.shots)
+      }
+    }
+  } by {
+    parts_add_up(planes_in(contents, @header.shots, qubits), counter.set(i), parts, @header.shots)
+  }
 
   // A file may be read several times, and every pass has to see the same shots.
   if @file.stat() != @stat { fail @file.error(:changed) }
@@ -105,6 +249,8 @@ pub fn ShotFile.fold<S: Copy + Owned>(
 
 // A pass that only counts.
 pub fn ShotFile.count(self, qubits: [Size], counter: Counter) -> List<Int> {
+  proved require counter.suits(qubits.size)
+
   @fold(qubits, counter, (), (edit _, _) => {}, (edit _, _) => {}).odd
 }
 

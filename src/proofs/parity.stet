@@ -1,7 +1,7 @@
 // Why the ones in an exclusive-or of planes are their odd shots.
 part of parity
 
-spec fn byte_at(planes: [List<u8>], index: Size, at: Int) -> u8 {
+pub spec fn byte_at(planes: [List<u8>], index: Size, at: Int) -> u8 {
   if index < planes.size and 0 <= at < planes[index].size { planes[index][at] } else { 0 }
 }
 

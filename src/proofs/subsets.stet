@@ -65,7 +65,7 @@ proof fn no_planes_are_even(planes: [List<u8>], bits: Size, shots: Int) {
   if shots > 0 { no_planes_are_even(planes, bits, shots - 1) }
 }
 
-proof fn copy_has_same_count(
+pub proof fn copy_has_same_count(
   copied: [List<u8>],
   planes: [List<u8>],
   chosen: [Size],
