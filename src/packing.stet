@@ -16,10 +16,23 @@ pub table Damage | message: Str {
   stray_bits     | "it has bits set after its last shot"
 }
 
+pub spec fn is_header_of(header: Header, start: [u8], file_bytes: Int) -> Bool {
+  start.size >= 24
+    and start[..8] == "QSHOTS01"
+    and start.load_le64(8) == header.qubits
+    and start.load_le64(16) == header.shots
+    and file_bytes == 24 + header.qubits * header.shots.ceil_div(8)
+}
+
 // Reads the first bytes of a file, and checks them against the size of the whole file.
 pub fn parse_header(start: [u8], file_bytes: Size) -> Header {
   claim if succeeds {
     file_bytes == header_bytes + result.qubits * result.shots.ceil_div(8)
+  }
+
+  // It accepts just the headers that README.md describes, and reads them as they're written.
+  claim every header: Header {
+    is_header_of(header, start, file_bytes) == (succeeds and result == header)
   }
 
   if start.size < header_bytes or not start.starts_with(magic) { fail Damage.not_packed }

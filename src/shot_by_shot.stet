@@ -33,3 +33,44 @@ pub spec fn plane_in(contents: [u8], shots: Size, qubit: Size) -> List<u8> {
 pub spec fn planes_in(contents: [u8], shots: Size, qubits: [Size]) -> List<List<u8>> {
   qubits.map(qubit => plane_in(contents, shots, qubit))
 }
+
+// How many of a packed file's shots have a one for an odd number of these qubits.
+pub spec fn odd_in_file(contents: [u8], shots: Size, qubits: [Size]) -> Int {
+  range_list(0, shots).count(
+    shot => qubits.count(qubit => reads_one(plane_in(contents, shots, qubit), shot)) % 2 == 1
+  )
+}
+
+// `chosen` has the place in `qubits` of each qubit of `set`.
+pub spec fn picks(chosen: [Size], qubits: [Size], set: [Size]) -> Bool {
+  chosen.size == set.size
+    and every k, index in chosen { index < qubits.size and qubits[index] == set[k] }
+}
+
+pub proof fn planes_stand_for_qubits(
+  contents: [u8],
+  shots: Size,
+  chosen: [Size],
+  qubits: [Size],
+  set: [Size],
+) {
+  require picks(chosen, qubits, set)
+  claim odd_shots(planes_in(contents, shots, qubits), chosen, shots)
+    == odd_in_file(contents, shots, set)
+
+  planes = planes_in(contents, shots, qubits)
+  prove every shot in 0..shots {
+    is_odd(planes, chosen, shot)
+      == (set.count(qubit => reads_one(plane_in(contents, shots, qubit), shot)) % 2 == 1)
+  } by {
+    prove every n in 0..set.size + 1 {
+      chosen[..n].count(index => index < planes.size and reads_one(planes[index], shot))
+        == set[..n].count(qubit => reads_one(plane_in(contents, shots, qubit), shot))
+    }
+  }
+
+  prove every n in 0..shots + 1 {
+    odd_shots(planes, chosen, n) == range_list(0, n)
+      .count(shot => set.count(qubit => reads_one(plane_in(contents, shots, qubit), shot)) % 2 == 1)
+  }
+}

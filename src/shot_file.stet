@@ -6,7 +6,7 @@ import ./counting { Counter, add_counts }
 import ./packing { Damage, Header, Positive }
 import ./parity { Block, has_stray_bits, plane_bytes }
 import ./refusal { Refusal, refusal }
-import ./shot_by_shot { odd_shots, plane_in, planes_in }
+import ./shot_by_shot { odd_in_file, odd_shots, picks, plane_in, planes_in }
 
 pub type ShotFile { file: io.File, pub readonly stat: system.Stat, pub readonly header: Header }
 
@@ -16,6 +16,13 @@ pub spec fn ShotFile.holds(self, contents: [u8]) -> Bool { io.holds(@file.name, 
 fn damaged(file: io.File, damage: Damage) -> Refusal { refusal("{file.name}: {damage.message}") }
 
 pub fn ShotFile.new(take file: io.File) -> ShotFile {
+  claim if succeeds { result.file.name == file.name }
+  claim every contents: List<u8> {
+    if succeeds and io.holds(file.name, contents) {
+      packing.is_header_of(result.header, contents, contents.size)
+    }
+  }
+
   stat = file.stat()
   start = file.read_exact(0, packing.header_bytes) else fail damaged(file, :not_packed)
   header = packing.parse_header(start, file.size()) catch Damage(damage) {
@@ -250,6 +257,12 @@ pub fn ShotFile.fold<S: Copy + Owned>(
 // A pass that only counts.
 pub fn ShotFile.count(self, qubits: [Size], counter: Counter) -> List<Int> {
   proved require counter.suits(qubits.size)
+  claim if succeeds { result.size == counter.size() }
+  claim every contents: List<u8> {
+    if succeeds and @holds(contents) {
+      counter.has_counted(result, planes_in(contents, @header.shots, qubits), 0, @header.shots)
+    }
+  }
 
   @fold(qubits, counter, (), (edit _, _) => {}, (edit _, _) => {}).odd
 }
@@ -258,6 +271,9 @@ pub fn ShotFile.count(self, qubits: [Size], counter: Counter) -> List<Int> {
 pub data Selection { qubits: List<Size>, sets: List<List<Size>> }
 
 pub fn select(sets: [List<Size>]) -> Selection {
+  claim result.sets.size == sets.size
+    and every i, set in sets { picks(result.sets[i], result.qubits, set) }
+
   qubits = Set.of(sets.flatten()).keys().sorted()
   Selection {
     qubits,
@@ -267,6 +283,24 @@ pub fn select(sets: [List<Size>]) -> Selection {
 
 // For each set of qubits, the number of shots in which its parity is odd.
 pub fn ShotFile.count_odd(self, sets: [List<Size>]) -> List<Int> {
-  selection = select(sets)
-  @count(selection.qubits, :of_sets(counting.Plan.new(selection.sets)))
+  // Each count is what going through the file's shots one at a time gives.
+  claim never uses files except [files.read]
+  claim every contents: List<u8> {
+    if succeeds and @holds(contents) {
+      result == sets.map(set => odd_in_file(contents, @header.shots, set))
+    }
+  }
+
+  Selection { qubits, sets: on_planes } = select(sets)
+  spec chosen = on_planes
+  odd = @count(qubits, :of_sets(counting.Plan.new(on_planes)))
+  prove every contents: List<u8> {
+    every i, set in sets {
+      if @holds(contents) { odd[i] == odd_in_file(contents, @header.shots, set) }
+    }
+  } by {
+    shot_by_shot.planes_stand_for_qubits(contents, @header.shots, chosen[i], qubits, set)
+  }
+
+  odd
 }
