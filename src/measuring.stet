@@ -3,6 +3,7 @@ import ./correction { Estimate, Factor, Mean, Model, Term }
 import ./counting { add_counts }
 import ./outcomes
 import ./parity
+import ./shot_by_shot { odd_shots, planes_in }
 import ./shot_file { ShotFile }
 import ./shot_scores { Scorer }
 
@@ -12,8 +13,23 @@ pub data Measured { odd: List<Int>, raw: Mean, corrected: Estimate? }
 // The outcomes double with each qubit. Past this many, it's quicker to score each shot.
 const most_qubits_by_outcome = 13
 
+// `odd` has each set's shot-by-shot count in whatever the file holds.
+pub spec fn are_exact(odd: [Int], file: ShotFile, qubits: [Size], sets: [List<Size>]) -> Bool {
+  odd.size == sets.size and every contents: List<u8> {
+    every i, set in sets {
+      if file.holds(contents) {
+        odd[i] == odd_shots(planes_in(contents, file.header.shots, qubits), set, file.header.shots)
+      }
+    }
+  }
+}
+
 // A term's planes index `qubits`, and so do the factors.
 pub fn measure(file: ShotFile, qubits: [Size], terms: [Term], factors: List<Factor>?) -> Measured {
+  claim if succeeds {
+    are_exact(result.odd, file, qubits, terms.map(term => term.planes))
+  }
+
   raw = Model { terms, factors: List.filled(qubits.size, correction.uncorrected) }
   corrected = factors.map(each => Model { terms, factors: each })
   if qubits.size <= most_qubits_by_outcome {
@@ -31,6 +47,10 @@ const flips_per_tally = 300
 
 // Only counts in the file, and then scores each possible outcome once.
 fn by_outcome(file: ShotFile, qubits: [Size], raw: Model, corrected: Model?) -> Measured {
+  claim if succeeds {
+    are_exact(result.odd, file, qubits, raw.terms.map(term => term.planes))
+  }
+
   sets = raw.terms.map(term => copy term.planes)
   counts = if 1 << qubits.size <= flips_per_tally + sets.sum(set => set.size) {
     count_subsets(file, qubits, sets)
@@ -46,14 +66,34 @@ fn by_outcome(file: ShotFile, qubits: [Size], raw: Model, corrected: Model?) -> 
 }
 
 fn count_subsets(file: ShotFile, qubits: [Size], sets: [List<Size>]) -> Counts {
+  claim if succeeds { are_exact(result.odd, file, qubits, sets) }
+
   odd = file.count(qubits, :of_subsets(qubits.size))
+  masks = sets.map(set => parity.mask_of(set, qubits.size))
+  prove every contents: List<u8> {
+    every i, set in sets {
+      if file.holds(contents) {
+        odd[masks[i]]
+          == odd_shots(planes_in(contents, file.header.shots, qubits), set, file.header.shots)
+      }
+    }
+  } by {
+    parity.mask_has_same_count(
+      planes_in(contents, file.header.shots, qubits),
+      set,
+      file.header.shots,
+    )
+  }
+
   Counts {
-    odd: sets.map(set => odd[set.sum(plane => 1 << plane)]),
+    odd: masks.map(mask => odd[mask]),
     outcomes: parity.outcome_counts(odd, file.header.shots),
   }
 }
 
 fn count_by_tally(file: ShotFile, qubits: [Size], sets: [List<Size>]) -> Counts {
+  claim if succeeds { are_exact(result.odd, file, qubits, sets) }
+
   pass = file.fold(
     qubits,
     :of_sets(counting.Plan.new(sets)),
@@ -69,6 +109,11 @@ fn sum_outcomes(counts: [Int], model: Model) -> correction.Sums {
 }
 
 fn by_shot(file: ShotFile, qubits: [Size], raw: Model, corrected: Model?) -> Measured {
+  proved require if corrected is some(model) { identical(model.terms, raw.terms) }
+  claim if succeeds {
+    are_exact(result.odd, file, qubits, raw.terms.map(term => term.planes))
+  }
+
   scorer = Scorer.new(corrected else raw)
   pass = file.fold(
     qubits,

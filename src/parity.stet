@@ -257,6 +257,21 @@ pub simd fn Block.count_odd_subsets(self) -> List<Int> {
   odd
 }
 
+// Where `count_odd_subsets` puts the count of the chosen planes.
+pub fn mask_of(chosen: [Size], planes: Size) -> Size {
+  require planes < 56, every index in chosen { index < planes }
+  claim result < 1 << planes and result == flipped_bits(chosen)
+
+  var mask: Size = 0
+  for done, index in chosen {
+    invariant mask < 1 << planes and mask == flipped_bits(chosen[..done])
+
+    mask ^= 1 << index
+  }
+
+  mask
+}
+
 inline fn add_subsets(edit odd: [Int], planes: [List<u8>], at: Size) {
   proved require planes.size < 63 and odd.size == 1 << planes.size
   proved require every plane in planes { at + tile_bytes <= plane.size }

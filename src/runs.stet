@@ -5,6 +5,7 @@ import ./drift { Shift }
 import ./experiment { Run }
 import ./formula { Term }
 import ./measuring
+import ./shot_by_shot { odd_in_file }
 import ./shot_file { ShotFile }
 
 // `shift` is the largest change to the calibrations around the run, or none if there are no others.
@@ -44,6 +45,15 @@ pub fn measure(file: ShotFile, run: Run, terms: [Term], calibrations: [Calibrati
       == every each in calibrations { not is_valid_for(each, run) }
   }
 
+  // Each term's count is what going through the file's shots one at a time gives.
+  claim never uses files except [files.read]
+  claim every contents: List<u8> {
+    if succeeds and file.holds(contents) {
+      result.shots == file.header.shots
+        and result.odd == terms.map(term => odd_in_file(contents, file.header.shots, term.qubits))
+    }
+  }
+
   selection = shot_file.select(terms.map(term => copy term.qubits))
   qubits = selection.qubits
   on_planes = List.filled_by(terms.size, i => correction.Term {
@@ -69,6 +79,22 @@ pub fn measure(file: ShotFile, run: Run, terms: [Term], calibrations: [Calibrati
   }
 
   counted = measured else measuring.measure(file, qubits, on_planes, none)
+  prove every contents: List<u8> {
+    every i, term in terms {
+      if file.holds(contents) {
+        counted.odd[i] == odd_in_file(contents, file.header.shots, term.qubits)
+      }
+    }
+  } by {
+    shot_by_shot.planes_stand_for_qubits(
+      contents,
+      file.header.shots,
+      selection.sets[i],
+      qubits,
+      term.qubits,
+    )
+  }
+
   RunResult {
     run,
     shots: file.header.shots,

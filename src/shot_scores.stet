@@ -28,19 +28,46 @@ data WideTerm { index: Size, groups: List<Group> }
 //   every subset, by its mask, and for a wide one just the term itself.
 // - `narrow` has the raw and corrected scores of the narrow terms that aren't in `all_pairs`.
 pub type Scorer {
-  model: Model,
+  pub readonly model: Model,
   pub readonly parities: counting.Plan,
   subsets: List<List<Size>>,
   all_pairs: List<AllPairs>,
   narrow: TabledSum,
   wide: List<WideTerm>,
 }
+  claim ends_in_terms(@subsets, @parities.sets, @model.terms)
+
+// The last of each term's subsets is the term itself.
+spec fn ends_in_terms(subsets: [List<Size>], sets: [List<Size>], terms: [Term]) -> Bool {
+  subsets.size == terms.size and every i, term in terms {
+    subsets[i].last() is some(number) and number < sets.size and sets[number] == term.planes
+  }
+}
+
+// Numbers the sets in the order that they're first seen.
+fn number_sets(edit numbers: Map<List<Size>, Size>, sets: [List<Size>]) -> List<Size> {
+  proved require is_numbered(numbers)
+  claim is_numbered(numbers) and (old numbers).keys().is_prefix_of(numbers.keys())
+  claim result.size == sets.size and every i, set in sets {
+    result[i] < numbers.size and numbers.keys()[result[i]] == set
+  }
+
+  sets.map(set => numbers.get_or_insert(set, numbers.size))
+}
+
+spec fn is_numbered(numbers: Map<List<Size>, Size>) -> Bool {
+  every i, entry in numbers.entry_list() { entry.value == i }
+}
 
 pub fn Scorer.new(model: Model) -> Scorer {
+  claim identical(result.model, model)
+
   var numbers = Map<List<Size>, Size>(), subsets = List<List<Size>>(), wide = List<WideTerm>()
   for index, term in model.terms {
+    invariant is_numbered(numbers) and ends_in_terms(subsets, numbers.keys(), model.terms[..index])
+
     sets: List<List<Size>> = if is_narrow(term) { subsets_of(term.planes) } else { [term.planes] }
-    subsets.push(sets.map(set => numbers.get_or_insert(set, numbers.size)))
+    subsets.push(number_sets(edit numbers, sets))
     if not is_narrow(term) {
       wide.push(WideTerm { index, groups: groups_of(term.planes) })
     }
@@ -91,6 +118,8 @@ fn sums_and_squares(group: Group, factors: [Factor]) -> PairTable {
 }
 
 fn subsets_of(planes: [Size]) -> List<List<Size>> {
+  claim result.size > 0 and result[result.size - 1] == planes
+
   var subsets = List.filled(1, List<Size>())
   for plane in planes { subsets.append(subsets.map(subset => subset + [plane])) }
   subsets
@@ -306,5 +335,10 @@ pub fn Scorer.finish(self, take totals: Totals, odd: [Int], shots: Size) -> Tota
 
 // Picks each term's count from those of `parities`.
 pub fn Scorer.odd_of_terms(self, odd: [Int]) -> List<Int> {
+  claim result.size == @model.terms.size
+  claim every i, term in @model.terms {
+    any number, set in @parities.sets { set == term.planes and odd.get(number) == result[i] }
+  }
+
   @subsets.map(sets => odd[sets[sets.size - 1]])
 }

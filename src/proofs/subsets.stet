@@ -91,3 +91,59 @@ pub proof fn copy_has_same_count(
     prove is_odd(copied, chosen, shots - 1) == is_odd(planes, chosen, 8 * start + shots - 1)
   }
 }
+
+pub spec fn flipped_bits(chosen: [Size]) -> Size {
+  claim result < 1 << 56
+
+  last = chosen.last() else return 0
+  flipped_bits(chosen[..chosen.size - 1]) ^ (1 << min(last, 55))
+}
+
+proof fn one_bit_flips_one_reading(
+  planes: [List<u8>],
+  from: Size,
+  to: Size,
+  bit: Size,
+  bits: Size,
+  shot: Int,
+) {
+  require bit < planes.size < 56, bits <= planes.size, to == from ^ (1 << bit)
+  claim (is_odd(planes, planes_of(to, bits), shot) != is_odd(planes, planes_of(from, bits), shot))
+    == (bit < bits and reads_one(planes[bit], shot))
+
+  if bits > 0 {
+    one_bit_flips_one_reading(planes, from, to, bit, bits - 1, shot)
+    prove (has_plane(to, bits - 1) != has_plane(from, bits - 1)) == (bit == bits - 1) by bits
+  }
+}
+
+proof fn mask_has_same_parity(planes: [List<u8>], chosen: [Size], shot: Int) {
+  require planes.size < 56, every index in chosen { index < planes.size }
+  claim is_odd(planes, planes_of(flipped_bits(chosen), planes.size), shot)
+    == is_odd(planes, chosen, shot)
+  prove planes_of(0, planes.size).size == 0
+
+  if chosen.last() is some(last) {
+    rest = chosen[..chosen.size - 1]
+    mask_has_same_parity(planes, rest, shot)
+    one_bit_flips_one_reading(
+      planes,
+      flipped_bits(rest),
+      flipped_bits(chosen),
+      last,
+      planes.size,
+      shot,
+    )
+  }
+}
+
+pub proof fn mask_has_same_count(planes: [List<u8>], chosen: [Size], shots: Int) {
+  require planes.size < 56, every index in chosen { index < planes.size }
+  claim odd_shots(planes, planes_of(flipped_bits(chosen), planes.size), shots)
+    == odd_shots(planes, chosen, shots)
+
+  if shots > 0 {
+    mask_has_same_count(planes, chosen, shots - 1)
+    mask_has_same_parity(planes, chosen, shots - 1)
+  }
+}
