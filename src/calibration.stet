@@ -1,4 +1,5 @@
 // What calibration shots say about each qubit's readout, and which calibration a run may use.
+import ./method
 import ./moments { Moments }
 
 // Both ends are included.
@@ -12,6 +13,12 @@ pub data Rate { errors: Int, shots: Int } where 0 <= errors <= shots and shots >
 pub fn Rate.value(self) -> F64 { F64(@errors) / F64(@shots) }
 
 pub fn Rate.variance(self) -> F64 {
+  claim identical(result, method.rate_variance(self))
+
+  // No rate counts as certain, even if none of its shots was misread, or all of them were.
+  claim result > 0.0 and result.is_finite()
+
+  proof method.rate_is_never_certain(self)
   rate = @value()
   centered = Moments { shots: F64(@shots), mean: rate - 0.5, squares: F64(@errors) * (1.0 - rate) }
   centered.variance_of_mean(0.5)
@@ -27,6 +34,11 @@ const contrast_sigmas = 5.0
 
 // A correction divides by the contrast, so that has to be clearly above zero.
 pub fn Readout.is_usable(self) -> Bool {
+  claim result == method.tells_0_from_1(self)
+
+  // A correction never divides by zero, or turns a correlation's sign around.
+  claim if result { @contrast() > 0.0 }
+
   @contrast() > contrast_sigmas * (@zero.variance() + @one.variance()).sqrt()
 }
 
@@ -52,9 +64,16 @@ pub fn choose(calibrations: [Calibration], run: Period) -> Size? {
   }
 
   claim (result is none) == every each in calibrations { not each.validity.covers(run) }
+  claim if result is some(at) { method.is_nearest_valid(calibrations[at], calibrations, run) }
 
   var best: Size? = none
   for at, candidate in calibrations {
+    invariant if best is some(found) {
+      found < at and method.is_nearest_valid(calibrations[found], calibrations[..at], run)
+    }
+
+    invariant (best is none) == every each in calibrations[..at] { not each.validity.covers(run) }
+
     if not candidate.validity.covers(run) { continue }
     if best is some(other) and rank(calibrations[other], run) <= rank(candidate, run) { continue }
     best = at

@@ -1,0 +1,63 @@
+// The rules of README.md and NOTES.md about calibrations, for claims to use. They call none of the
+// code that they judge, and repeat its constants, so that one slip can't change both.
+import ./calibration { Calibration, Period, Rate, Readout }
+
+pub spec fn share(rate: Rate) -> F64 { F64(rate.errors) / F64(rate.shots) }
+
+// The binomial variance, with 25 more shots split between the two extremes.
+pub spec fn rate_variance(rate: Rate) -> F64 {
+  gap = share(rate) - 0.5
+  squares = F64(rate.errors) * (1.0 - share(rate)) + 25.0 * (0.25 + gap * gap)
+  squares / (F64(rate.shots) + 25.0) / F64(rate.shots)
+}
+
+pub spec fn tells_0_from_1(readout: Readout) -> Bool {
+  sigma = (rate_variance(readout.zero) + rate_variance(readout.one)).sqrt()
+  1.0 - share(readout.zero) - share(readout.one) > 5.0 * sigma
+}
+
+pub spec fn is_valid_during(calibration: Calibration, run: Period) -> Bool {
+  calibration.validity.from <= run.from and run.until <= calibration.validity.until
+}
+
+spec fn micros_away(taken: Moment, run: Period) -> Int {
+  if taken < run.from { return run.from.micros() - taken.micros() }
+  if taken > run.until { taken.micros() - run.until.micros() } else { 0 }
+}
+
+// No other valid calibration is nearer to the run, or as near and earlier.
+pub spec fn is_nearest_valid(
+  chosen: Calibration,
+  calibrations: [Calibration],
+  run: Period,
+) -> Bool {
+  is_valid_during(chosen, run) and every other in calibrations {
+    ours = micros_away(chosen.taken, run)
+    theirs = micros_away(other.taken, run)
+    if is_valid_during(other, run) {
+      ours < theirs or (ours == theirs and chosen.taken <= other.taken)
+    }
+  }
+}
+
+proof fn quotient_is_in_range(a: F64, b: F64) {
+  require 1.0 <= b <= 1e19, 1e-20 <= a <= 1e21
+  claim a * 0.9e-19 <= a / b <= a * 1.1
+}
+
+pub proof fn rate_is_never_certain(rate: Rate) {
+  claim 0.0 <= share(rate) <= 1.0
+  claim 1e-40 <= rate_variance(rate) <= 1e21
+
+  shots = F64(rate.shots)
+  prove 1.0 <= shots <= 9.3e18
+  prove 0.0 <= F64(rate.errors) <= shots
+  prove 0.0 <= share(rate) <= 1.0
+  gap = share(rate) - 0.5
+  prove 0.0 <= gap * gap <= 0.3
+  prove 0.0 <= F64(rate.errors) * (1.0 - share(rate)) <= 1e19
+  squares = F64(rate.errors) * (1.0 - share(rate)) + 25.0 * (0.25 + gap * gap)
+  prove 6.0 <= squares <= 2e19
+  quotient_is_in_range(squares, shots + 25.0)
+  quotient_is_in_range(squares / (shots + 25.0), shots)
+}
