@@ -1,19 +1,51 @@
 // Detects a readout that changed around a run, by comparing calibrations.
 import ./calibration { Calibration, Period, Rate }
+import ./method
 
 // How one error rate differs between the calibration that a run uses and the one named `against`.
 pub data Shift { against: Text, qubit: Size, prepared: Int, used: Rate, other: Rate }
 
 pub fn Shift.sigmas(self) -> F64 {
+  claim identical(result, method.sigmas_apart(@used, @other))
+
+  // A shift that wasn't a number would be over no limit.
+  claim result >= 0.0
+
+  proof method.rate_is_never_certain(@used)
+  proof method.rate_is_never_certain(@other)
   (@other.value() - @used.value()).abs() / (@used.variance() + @other.variance()).sqrt()
 }
 
 // Whether a calibration is the last before the run, is the first after it, or was taken during it.
 // Its validity doesn't matter here: it's evidence about the readout, and corrects nothing.
 fn is_around(candidate: Calibration, calibrations: [Calibration], run: Period) -> Bool {
+  claim result == method.is_next_to(candidate, calibrations, run)
+
   not calibrations.any(
     other => candidate.taken < other.taken <= run.from or run.until <= other.taken < candidate.taken
   )
+}
+
+spec fn are_within(shifts: [Shift], limit: F64) -> Bool {
+  every shift in shifts { method.sigmas_apart(shift.used, shift.other) <= limit }
+}
+
+// It's within a limit exactly when every shift around the run is.
+pub spec fn is_largest(
+  largest: Shift?,
+  calibrations: [Calibration],
+  used: Size,
+  run: Period,
+  qubits: [Size],
+) -> Bool {
+  used < calibrations.size and every limit: F64 {
+    method.is_steady(calibrations, used, run, qubits, limit)
+      == if largest is some(shift) {
+        method.sigmas_apart(shift.used, shift.other) <= limit
+      } else {
+        true
+      }
+  }
 }
 
 // The most significant shift from calibrations[used] to the others around the run. It's none if
@@ -25,11 +57,39 @@ pub fn largest_shift(
   qubits: [Size],
 ) -> Shift? {
   require used < calibrations.size
+  claim is_largest(result, calibrations, used, run, qubits)
+  claim (result is none)
+    == (qubits.is_empty() or every at, other in calibrations {
+      at == used or not method.is_next_to(other, calibrations, run)
+    })
 
   var shifts = List<Shift>()
   for at, other in calibrations {
+    invariant every limit: F64 {
+      are_within(shifts, limit) == every i in 0..at {
+        if i != used and method.is_next_to(calibrations[i], calibrations, run) {
+          every qubit in qubits {
+            method.agree_on(qubit, calibrations[used], calibrations[i], limit)
+          }
+        }
+      }
+    }
+
+    invariant shifts.is_empty()
+      == (qubits.is_empty() or every i in 0..at {
+        i == used or not method.is_next_to(calibrations[i], calibrations, run)
+      })
+
     if at == used or not is_around(other, calibrations, run) { continue }
-    for qubit in qubits {
+    spec earlier = shifts
+    for done, qubit in qubits {
+      invariant shifts.size == earlier.size + 2 * done
+      invariant every limit: F64 {
+        are_within(shifts, limit)
+          == (are_within(earlier, limit)
+            and every i in 0..done { method.agree_on(qubits[i], calibrations[used], other, limit) })
+      }
+
       ours = calibrations[used].readout(qubit)
       theirs = other.readout(qubit)
       shifts.push(Shift {

@@ -40,6 +40,49 @@ pub spec fn is_nearest_valid(
   }
 }
 
+pub spec fn sigmas_apart(ours: Rate, theirs: Rate) -> F64 {
+  (share(theirs) - share(ours)).abs() / (rate_variance(ours) + rate_variance(theirs)).sqrt()
+}
+
+// It's the last calibration before the run or the first after it, or it was taken during it.
+pub spec fn is_next_to(calibration: Calibration, calibrations: [Calibration], run: Period) -> Bool {
+  taken = calibration.taken
+  is_last_before = taken <= run.from and every other in calibrations {
+    if other.taken <= run.from { other.taken <= taken }
+  }
+
+  is_first_after = taken >= run.until and every other in calibrations {
+    if other.taken >= run.until { other.taken >= taken }
+  }
+
+  is_last_before or is_first_after or run.from <= taken <= run.until
+}
+
+pub spec fn agree_on(qubit: Size, used: Calibration, other: Calibration, limit: F64) -> Bool {
+  used.readouts.get(qubit) is some(ours)
+    and other.readouts.get(qubit) is some(theirs)
+    and sigmas_apart(ours.zero, theirs.zero) <= limit
+    and sigmas_apart(ours.one, theirs.one) <= limit
+}
+
+// None of these qubits' rates shifts by more than `limit` sigmas, from calibrations[used] to any
+// other that's next to the run.
+pub spec fn is_steady(
+  calibrations: [Calibration],
+  used: Size,
+  run: Period,
+  qubits: [Size],
+  limit: F64,
+) -> Bool {
+  require used < calibrations.size
+
+  every at, other in calibrations {
+    if at != used and is_next_to(other, calibrations, run) {
+      every qubit in qubits { agree_on(qubit, calibrations[used], other, limit) }
+    }
+  }
+}
+
 proof fn quotient_is_in_range(a: F64, b: F64) {
   require 1.0 <= b <= 1e19, 1e-20 <= a <= 1e21
   claim a * 0.9e-19 <= a / b <= a * 1.1
