@@ -6,6 +6,7 @@
 // of its own, and the spread of those includes the covariance of terms that share shots.
 import math
 import ./calibration { Readout }
+import ./method
 import ./moments { Moments }
 import ./parity { Block, bit_at }
 
@@ -21,8 +22,14 @@ pub fn Factor.of(self, is_one: Bool) -> F64 {
 
 pub const uncorrected = Factor { zero: 1.0, one: -1.0 }
 
+pub spec fn Factor.undoes(self, readout: Readout) -> Bool {
+  identical(@zero, method.corrected_reading(1.0, readout))
+    and identical(@one, method.corrected_reading(-1.0, readout))
+}
+
 pub fn factor_for(readout: Readout) -> Factor {
   require readout.is_usable()
+  claim result.undoes(readout)
 
   offset = readout.one.value() - readout.zero.value()
   Factor { zero: (1.0 - offset) / readout.contrast(), one: (-1.0 - offset) / readout.contrast() }

@@ -16,6 +16,16 @@ pub spec fn tells_0_from_1(readout: Readout) -> Bool {
   1.0 - share(readout.zero) - share(readout.one) > 5.0 * sigma
 }
 
+pub spec fn is_usable_for(calibration: Calibration, qubit: Size) -> Bool {
+  calibration.readouts.get(qubit) is some(readout) and tells_0_from_1(readout)
+}
+
+// What a reading of +1 or -1 counts as, once a qubit's errors are undone.
+pub spec fn corrected_reading(reading: F64, readout: Readout) -> F64 {
+  (zero, one) = (share(readout.zero), share(readout.one))
+  (reading - (one - zero)) / (1.0 - zero - one)
+}
+
 pub spec fn is_valid_during(calibration: Calibration, run: Period) -> Bool {
   calibration.validity.from <= run.from and run.until <= calibration.validity.until
 }

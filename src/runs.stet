@@ -1,10 +1,11 @@
 // Measures one run's terms, and corrects them if a calibration allows it.
-import ./calibration { Calibration }
+import ./calibration { Calibration, Period }
 import ./correction { Estimate, Factor, Mean }
 import ./drift { Shift }
 import ./experiment { Run }
 import ./formula { Term }
 import ./measuring
+import ./method
 import ./shot_by_shot { odd_in_file }
 import ./shot_file { ShotFile }
 
@@ -27,14 +28,52 @@ pub type RunResult {
   pub readonly standing: Standing,
 }
   claim if @standing is :corrected(used) { is_valid_for(used.calibration, @run) }
+  claim every qubit: Size {
+    @qubits.has(qubit) == any term in @terms { term.qubits.has(qubit) }
+  }
 
 pub spec fn is_valid_for(calibration: Calibration, run: Run) -> Bool {
   calibration.validity.from <= run.started and run.ended <= calibration.validity.until
 }
 
+// The run got the nearest valid one of these calibrations. It was corrected if that's usable for
+// all of its qubits, and then it has the largest shift.
+pub spec fn RunResult.was_judged_by(self, calibrations: [Calibration]) -> Bool {
+  period = Period { from: @run.started, until: @run.ended }
+  match @standing {
+    :corrected(used) => any at, chosen in calibrations {
+      identical(chosen, used.calibration)
+        and method.is_nearest_valid(chosen, calibrations, period)
+        and (every qubit in @qubits { method.is_usable_for(chosen, qubit) })
+        and drift.is_largest(used.shift, calibrations, at, period, @qubits)
+    }
+    :no_valid_calibration => every each in calibrations { not is_valid_for(each, @run) }
+    :unusable(name, qubit) => any chosen in calibrations {
+      chosen.name == name
+        and method.is_nearest_valid(chosen, calibrations, period)
+        and @qubits.has(qubit)
+        and not method.is_usable_for(chosen, qubit)
+    }
+  }
+}
+
+spec fn are_terms_on(on_planes: [correction.Term], qubits: [Size], terms: [Term]) -> Bool {
+  on_planes.size == terms.size and every i, term in terms {
+    identical(on_planes[i].coefficient, term.coefficient)
+      and shot_by_shot.picks(on_planes[i].planes, qubits, term.qubits)
+  }
+}
+
+spec fn are_factors_of(factors: [Factor], used: Calibration, qubits: [Size]) -> Bool {
+  factors.size == qubits.size and every i, qubit in qubits {
+    used.readouts.get(qubit) is some(readout) and factors[i].undoes(readout)
+  }
+}
+
 // The only way from a calibration to a correction.
 fn factors_for(used: Calibration, run: Run, qubits: [Size]) -> List<Factor> {
   proved require is_valid_for(used, run)
+  claim are_factors_of(result, used, qubits)
 
   qubits.map(qubit => correction.factor_for(used.readout(qubit)))
 }
@@ -43,6 +82,24 @@ pub fn measure(file: ShotFile, run: Run, terms: [Term], calibrations: [Calibrati
   claim if succeeds {
     (result.standing is :no_valid_calibration)
       == every each in calibrations { not is_valid_for(each, run) }
+  }
+
+  claim if succeeds {
+    result.run == run and identical(result.terms, terms) and result.was_judged_by(calibrations)
+  }
+
+  // The corrected numbers are of the run's own file and terms, and were worked out with the very
+  // calibration that the result names.
+  claim if succeeds and result.standing is :corrected(used) {
+    any measuring.measure(source, qubits, on_planes, factors) returned found {
+      identical(source, file)
+        and qubits == result.qubits
+        and are_terms_on(on_planes, qubits, terms)
+        and factors is some(given)
+        and are_factors_of(given, used.calibration, qubits)
+        and found.corrected is some(estimate)
+        and identical(estimate, used.estimate)
+    }
   }
 
   // Each term's count is what going through the file's shots one at a time gives.

@@ -271,6 +271,10 @@ pub fn ShotFile.count(self, qubits: [Size], counter: Counter) -> List<Int> {
 pub data Selection { qubits: List<Size>, sets: List<List<Size>> }
 
 pub fn select(sets: [List<Size>]) -> Selection {
+  claim every qubit: Size {
+    result.qubits.has(qubit) == any set in sets { set.has(qubit) }
+  }
+
   claim result.sets.size == sets.size
     and every i, set in sets { picks(result.sets[i], result.qubits, set) }
 
