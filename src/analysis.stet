@@ -1,9 +1,11 @@
 // Combines the runs into the test's scores and its verdict.
-import ./calibration { Readout }
+import ./calibration { Calibration, Period, Readout }
 import ./correction { Slope }
 import ./dataset { Dataset }
-import ./experiment { Experiment }
-import ./formula { Test }
+import ./drift
+import ./experiment { Experiment, Run }
+import ./formula { Term, Test }
+import ./method
 import ./refusal { refusal }
 import ./runs { RunResult }
 import ./verdict { Score, Verdict }
@@ -12,6 +14,7 @@ import ./shot_file
 // `corrected` is none unless every run was corrected.
 pub type Analysis {
   pub readonly definition: Test,
+  pub readonly calibrations: List<Calibration>,
   pub readonly results: List<RunResult>,
   pub readonly raw: Score,
   pub readonly corrected: Score?,
@@ -35,6 +38,22 @@ pub type Analysis {
         and if used.shift is some(shift) { not (shift.sigmas() > @definition.drift_sigmas) }
     }
   }
+  claim every each in @results { each.was_judged_by(@calibrations) }
+  // The verdict is inconclusive just if some run's calibration is missing, is unusable or drifted.
+  claim (@verdict is not :inconclusive)
+    == every each in @results { is_sound(each, @calibrations, @definition.drift_sigmas) }
+
+// It was corrected with the nearest valid calibration, which is usable and steady for its qubits.
+spec fn is_sound(each: RunResult, calibrations: [Calibration], limit: F64) -> Bool {
+  period = Period { from: each.run.started, until: each.run.ended }
+  each.standing is :corrected(used) and any at, chosen in calibrations {
+    identical(chosen, used.calibration)
+      and method.is_nearest_valid(chosen, calibrations, period)
+      and (every qubit in each.qubits { method.is_usable_for(chosen, qubit) })
+      and drift.is_largest(used.shift, calibrations, at, period, each.qubits)
+      and method.is_steady(calibrations, at, period, each.qubits, limit)
+  }
+}
 
 pub fn has_drifted(run: RunResult, limit: F64) -> Bool {
   run.standing is :corrected(used) and used.shift is some(shift) and shift.sigmas() > limit
@@ -86,7 +105,18 @@ fn is_meaningful(score: Score) -> Bool {
   uncertainty.is_finite() and uncertainty > 1e-140 and uncertainty > 1e-14 * score.value.abs()
 }
 
-fn conclude(definition: Test, take results: List<RunResult>) -> Analysis {
+fn conclude(
+  definition: Test,
+  take calibrations: List<Calibration>,
+  take results: List<RunResult>,
+) -> Analysis {
+  proved require every each in results { each.was_judged_by(calibrations) }
+  claim if succeeds {
+    identical(result.definition, definition)
+      and identical(result.calibrations, calibrations)
+      and identical(result.results, results)
+  }
+
   raw = raw_score(definition.constant, results)
   corrected = corrected_score(definition.constant, results)
   if not is_meaningful(raw) or (corrected is some(score) and not is_meaningful(score)) {
@@ -96,6 +126,7 @@ fn conclude(definition: Test, take results: List<RunResult>) -> Analysis {
   any_drift = results.any(run => has_drifted(run, definition.drift_sigmas))
   Analysis {
     definition,
+    calibrations,
     results,
     raw,
     corrected,
@@ -103,19 +134,79 @@ fn conclude(definition: Test, take results: List<RunResult>) -> Analysis {
   }
 }
 
+spec fn runs_named(recorded: [Run], definition: Test) -> [Run] {
+  recorded.filter(run => definition.terms.any(term => term.run == run.name))
+}
+
+spec fn has_its_terms(each: RunResult, definition: Test) -> Bool {
+  identical(each.terms, definition.terms.filter(term => term.run == each.run.name))
+}
+
+// Its counts are the shot-by-shot counts of the file that the experiment gives for its run.
+spec fn is_counted_exactly(each: RunResult) -> Bool {
+  any Dataset.open(_, name) returned file { name == each.run.file and each.has_counts_of(file) }
+}
+
+fn measure_run(
+  edit files: Dataset,
+  run: Run,
+  terms: [Term],
+  calibrations: [Calibration],
+) -> RunResult {
+  claim if succeeds {
+    result.run == run and identical(result.terms, terms) and result.was_judged_by(calibrations)
+  }
+
+  claim if succeeds { is_counted_exactly(result) }
+
+  runs.measure(files.open(run.file), run, terms, calibrations)
+}
+
 pub fn analyze(folder: Path, record: Experiment, definition: Test) -> Analysis {
+  proved require record.is_consistent(), every term in definition.terms { term.fits(record) }
   claim never uses correction.factor_for except [runs.factors_for]
+  claim never uses files except [files.read]
+  claim if succeeds { identical(result.definition, definition) }
+
+  // Each run that the test names is measured, once, for all of its terms. So no term is left out.
+  claim if succeeds {
+    result.results.map(each => each.run) == runs_named(record.runs, definition)
+  }
+
+  claim if succeeds {
+    every each in result.results { has_its_terms(each, definition) and is_counted_exactly(each) }
+  }
+
+  claim if succeeds {
+    every term in definition.terms {
+      any each in result.results { each.run.name == term.run }
+    }
+  }
+
+  // Every calibration in the record is considered, with the times that it declares.
+  claim if succeeds {
+    result.calibrations.size == record.calibrations.size and every i, entry in record.calibrations {
+      dataset.is_as_declared(result.calibrations[i], entry)
+    }
+  }
 
   var files = Dataset.new(folder, record.qubits)
   qubits = shot_file.select(definition.terms.map(term => copy term.qubits)).qubits
   calibrations = record.calibrations.map(entry => files.calibrate(entry, qubits))
 
   var results = List<RunResult>()
-  for run in record.runs {
+  for done, run in record.runs {
+    invariant results.map(each => each.run) == runs_named(record.runs[..done], definition)
+    invariant every each in results {
+      has_its_terms(each, definition) and each.was_judged_by(calibrations)
+    }
+
+    invariant every each in results { is_counted_exactly(each) }
+
     terms = definition.terms.filter(term => term.run == run.name)
     if terms.is_empty() { continue }
-    results.push(runs.measure(files.open(run.file), run, terms, calibrations))
+    results.push(measure_run(edit files, run, terms, calibrations))
   }
 
-  conclude(definition, results)
+  conclude(definition, calibrations, results)
 }

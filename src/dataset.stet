@@ -36,11 +36,16 @@ pub fn Dataset.open(edit self, name: Str) -> ShotFile {
 // One preparation's shots, with the number of them that read 1 for each qubit of interest.
 data Counted { prepared: Text, shots: Int, ones: List<Int> }
 
+pub spec fn is_as_declared(found: Calibration, entry: CalibrationEntry) -> Bool {
+  found.name == entry.name
+    and found.taken == entry.taken
+    and found.validity.from == entry.valid_from
+    and found.validity.until == entry.valid_until
+}
+
 // Pools all the preparations that put each qubit in each state.
 pub fn Dataset.calibrate(edit self, entry: CalibrationEntry, qubits: [Size]) -> Calibration {
-  claim if succeeds {
-    result.validity.from == entry.valid_from and result.validity.until == entry.valid_until
-  }
+  claim if succeeds { is_as_declared(result, entry) }
 
   singles = qubits.map(qubit => List.filled(1, qubit))
   var counted = List<Counted>()

@@ -38,8 +38,14 @@ pub fn decode<T: Json + Owned>(source: [u8]) -> T {
 }
 
 pub fn first_repeat<T: Key + Copy + Owned>(items: [T]) -> T? {
+  claim (result is none) == every j in 0..items.size {
+    every i in 0..j { items[i] != items[j] }
+  }
+
   var seen = Set<T>()
-  for item in items {
+  for at, item in items {
+    invariant every each in seen { items[..at].has(each) }
+
     if seen.has(item) { return item }
     seen.add(item)
   }
@@ -47,7 +53,28 @@ pub fn first_repeat<T: Key + Copy + Owned>(items: [T]) -> T? {
   none
 }
 
+pub spec fn Experiment.is_consistent(self) -> Bool {
+  are_runs_distinct = every j, run in @runs {
+    every i in 0..j { @runs[i].name != run.name }
+  }
+
+  are_calibrations_distinct = every j, entry in @calibrations {
+    every i in 0..j {
+      @calibrations[i].name != entry.name and @calibrations[i].taken != entry.taken
+    }
+  }
+
+  are_runs_distinct and are_calibrations_distinct and every entry in @calibrations {
+    every each in entry.preparations {
+      each.prepared.size == @qubits
+        and every digit in each.prepared.bytes { digit == '0' or digit == '1' }
+    }
+  }
+}
+
 pub fn parse(source: [u8]) -> Experiment {
+  claim if succeeds { result.is_consistent() }
+
   experiment = decode<Experiment>(source)
   if first_repeat(experiment.runs.map(run => copy run.name)) is some(name) {
     fail refusal("two runs are named {name}")

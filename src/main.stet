@@ -88,6 +88,12 @@ fn score(folder: Path, test_file: Path, as_json: Bool) -> u8 {
     any analysis.analyze(_, _, _) returned found { (result == 0) == (found.verdict is :passed) }
   }
 
+  // What's analyzed is what was read.
+  claim before analysis.analyze(_, record, definition) {
+    (any experiment.parse(_) returned parsed { parsed == record })
+      and any formula.parse(_, _) returned parsed { identical(parsed, definition) }
+  }
+
   record = load("{folder}/experiment.json", source => experiment.parse(source))
   definition = load(test_file, source => formula.parse(source, record))
   found = analysis.analyze(folder, record, definition)

@@ -36,6 +36,15 @@ pub spec fn is_valid_for(calibration: Calibration, run: Run) -> Bool {
   calibration.validity.from <= run.started and run.ended <= calibration.validity.until
 }
 
+// Each term's count is what going through the file's shots one at a time gives.
+pub spec fn RunResult.has_counts_of(self, file: ShotFile) -> Bool {
+  @shots == file.header.shots and @odd.size == @terms.size and every contents: List<u8> {
+    every i, term in @terms {
+      if file.holds(contents) { @odd[i] == odd_in_file(contents, @shots, term.qubits) }
+    }
+  }
+}
+
 // The run got the nearest valid one of these calibrations. It was corrected if that's usable for
 // all of its qubits, and then it has the largest shift.
 pub spec fn RunResult.was_judged_by(self, calibrations: [Calibration]) -> Bool {
@@ -102,14 +111,8 @@ pub fn measure(file: ShotFile, run: Run, terms: [Term], calibrations: [Calibrati
     }
   }
 
-  // Each term's count is what going through the file's shots one at a time gives.
   claim never uses files except [files.read]
-  claim every contents: List<u8> {
-    if succeeds and file.holds(contents) {
-      result.shots == file.header.shots
-        and result.odd == terms.map(term => odd_in_file(contents, file.header.shots, term.qubits))
-    }
-  }
+  claim if succeeds { result.has_counts_of(file) }
 
   selection = shot_file.select(terms.map(term => copy term.qubits))
   qubits = selection.qubits
