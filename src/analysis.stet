@@ -1,6 +1,6 @@
 // Combines the runs into the test's scores and its verdict.
-import ./calibration { Calibration, Period, Readout }
-import ./correction { Slope }
+import ./calibration { Calibration, Period }
+import ./calibration_error
 import ./dataset { Dataset }
 import ./drift
 import ./experiment { Experiment, Run }
@@ -10,6 +10,7 @@ import ./refusal { refusal }
 import ./runs { RunResult }
 import ./verdict { Score, Verdict }
 import ./shot_file
+import ./correction
 
 // `corrected` is none unless every run was corrected.
 pub type Analysis {
@@ -20,9 +21,9 @@ pub type Analysis {
   pub readonly corrected: Score?,
   pub readonly verdict: Verdict,
 }
-  claim if @verdict is :passed {
+  claim if @verdict is not :inconclusive {
     @corrected is some(score)
-      and verdict.clears(
+      and (@verdict is :passed) == verdict.clears(
         verdict.Criterion {
           side: @definition.passes,
           bound: @definition.bound,
@@ -38,6 +39,7 @@ pub type Analysis {
         and if used.shift is some(shift) { not (shift.sigmas() > @definition.drift_sigmas) }
     }
   }
+  claim if @corrected is some(score) { is_total_of(score, @definition.constant, @results) }
   claim every each in @results { each.was_judged_by(@calibrations) }
   // The verdict is inconclusive just if some run's calibration is missing, is unusable or drifted.
   claim (@verdict is not :inconclusive)
@@ -67,35 +69,36 @@ fn raw_score(constant: F64, results: [RunResult]) -> Score {
   }
 }
 
-// How the whole score depends on one qubit's rates in one calibration.
-data Dependence { readout: Readout, slope: Slope = Slope {} }
+spec fn corrected_value(each: RunResult) -> F64 {
+  if each.standing is :corrected(used) { used.estimate.value } else { 0.0 }
+}
 
-fn Dependence.variance(self) -> F64 {
-  @slope.zero * @slope.zero * @readout.zero.variance()
-    + @slope.one * @slope.one * @readout.one.variance()
+spec fn corrected_variance(each: RunResult) -> F64 {
+  if each.standing is :corrected(used) { used.estimate.shot_variance } else { 0.0 }
+}
+
+spec fn is_total_of(score: Score, constant: F64, results: [RunResult]) -> Bool {
+  identical(score.value, constant + results.sum(each => corrected_value(each)))
+    and identical(score.shot_variance, results.sum(each => corrected_variance(each)))
+    and identical(score.calibration_variance, calibration_error.propagated(results))
+    and every each in results { calibration_error.has_every_effect(each) }
 }
 
 fn corrected_score(constant: F64, results: [RunResult]) -> Score? {
   claim (result is not none) == every run in results { run.standing is :corrected(_) }
+  claim if result is some(score) { is_total_of(score, constant, results) }
 
-  // A rate that's off moves every run that it corrects, so the slopes add up before they're
-  // squared.
-  var value = 0.0, shot_variance = 0.0, dependences = Map<(Text, Size), Dependence>()
-  for run in results {
+  var value = 0.0, shot_variance = 0.0
+  for done, run in results {
+    invariant identical(value, results[..done].sum(each => corrected_value(each)))
+    invariant identical(shot_variance, results[..done].sum(each => corrected_variance(each)))
+
     :corrected(used) = run.standing else return none
     value += used.estimate.value
     shot_variance += used.estimate.shot_variance
-    for plane, qubit in run.qubits {
-      edit total = dependences.get_or_insert((used.calibration.name, qubit), Dependence {
-        readout: used.calibration.readout(qubit),
-      })
-
-      total.slope.zero += used.estimate.slopes[plane].zero
-      total.slope.one += used.estimate.slopes[plane].one
-    }
   }
 
-  calibration_variance = dependences.values().sum(dependence => dependence.variance())
+  calibration_variance = calibration_error.variance(results)
   Score { value: constant + value, shot_variance, calibration_variance }
 }
 
