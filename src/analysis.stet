@@ -186,10 +186,13 @@ pub fn analyze(folder: Path, record: Experiment, definition: Test) -> Analysis {
     }
   }
 
-  // Every calibration in the record is considered, with the times that it declares.
+  // Every calibration in the record is considered, with its declared times and its own rates.
   claim if succeeds {
     result.calibrations.size == record.calibrations.size and every i, entry in record.calibrations {
       dataset.is_as_declared(result.calibrations[i], entry)
+        and any Dataset.calibrate(_, given, _) returned found {
+          given == entry and identical(found, result.calibrations[i])
+        }
     }
   }
 

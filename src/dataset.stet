@@ -1,8 +1,9 @@
 // Opens the shot files that an experiment names, and counts its calibrations' errors.
 import io
 import ./calibration { Calibration, Rate, Readout }
-import ./experiment { CalibrationEntry }
+import ./experiment { CalibrationEntry, Preparation }
 import ./refusal { refusal }
+import ./shot_by_shot { odd_in_file }
 import ./shot_file { ShotFile }
 
 // `opened` has each file's name, by its device and inode.
@@ -15,6 +16,14 @@ pub fn Dataset.new(folder: Path, qubits: Size) -> Dataset {
 // A file can be opened only once, under any name. Uncertainties are added as if no two runs or
 // preparations shared their shots, and would be too small if they did.
 pub fn Dataset.open(edit self, name: Str) -> ShotFile {
+  claim if succeeds {
+    not (old @opened).has((result.stat.device, result.stat.inode))
+      and @opened.has((result.stat.device, result.stat.inode))
+  }
+
+  claim every identity, _ in old @opened { @opened.has(identity) }
+  claim if succeeds { result.header.qubits == @qubits }
+
   path = @folder.resolve_inside(name) catch e {
     fail refusal("{name} isn't inside the experiment's folder: {e}")
   }
@@ -36,6 +45,50 @@ pub fn Dataset.open(edit self, name: Str) -> ShotFile {
 // One preparation's shots, with the number of them that read 1 for each qubit of interest.
 data Counted { prepared: Text, shots: Int, ones: List<Int> }
 
+spec fn Counted.is_of(self, preparation: Preparation, qubits: [Size]) -> Bool {
+  @prepared == preparation.prepared
+    and any Dataset.open(_, name) returned file {
+      name == preparation.file and @has_counts_of(file, qubits)
+    }
+}
+
+spec fn Counted.has_counts_of(self, file: ShotFile, qubits: [Size]) -> Bool {
+  @shots == file.header.shots and @ones.size == qubits.size and every contents: List<u8> {
+    every i, qubit in qubits {
+      if file.holds(contents) {
+        @ones[i] == odd_in_file(contents, file.header.shots, [qubit])
+      }
+    }
+  }
+}
+
+fn Dataset.count(edit self, preparation: Preparation, qubits: [Size]) -> Counted {
+  claim if succeeds { result.is_of(preparation, qubits) }
+
+  file = @open(preparation.file)
+  singles: List<List<Size>> = qubits.map(qubit => [qubit])
+  ones = file.count_odd(singles)
+  counted = Counted { prepared: preparation.prepared, shots: file.header.shots, ones }
+  prove counted.has_counts_of(file, qubits)
+  counted
+}
+
+// The rate has the shots of every preparation with this digit for the qubit, and their misreadings.
+spec fn pools(rate: Rate, counted: [Counted], qubit: Size, index: Size, digit: u8) -> Bool {
+  matching = counted.filter(each => each.prepared.bytes.get(qubit) == digit)
+  ones = matching.sum(each => each.ones.get(index) else 0)
+  rate.shots == matching.sum(each => each.shots)
+    and rate.errors == if digit == '0' { ones } else { rate.shots - ones }
+}
+
+spec fn has_rates_from(readouts: Map<Size, Readout>, counted: [Counted], qubits: [Size]) -> Bool {
+  every index, qubit in qubits {
+    readouts.get(qubit) is some(readout)
+      and pools(readout.zero, counted, qubit, index, '0')
+      and pools(readout.one, counted, qubit, index, '1')
+  }
+}
+
 pub spec fn is_as_declared(found: Calibration, entry: CalibrationEntry) -> Bool {
   found.name == entry.name
     and found.taken == entry.taken
@@ -45,34 +98,60 @@ pub spec fn is_as_declared(found: Calibration, entry: CalibrationEntry) -> Bool 
 
 // Pools all the preparations that put each qubit in each state.
 pub fn Dataset.calibrate(edit self, entry: CalibrationEntry, qubits: [Size]) -> Calibration {
+  proved require every j, qubit in qubits {
+    every i in 0..j { qubits[i] != qubit }
+  }
+
   claim if succeeds { is_as_declared(result, entry) }
 
-  singles = qubits.map(qubit => List.filled(1, qubit))
+  // Its rates come from the shot-by-shot counts of its own files, and of all of them.
+  claim if succeeds {
+    any readouts_from(_, counted, _) returned _ {
+      has_rates_from(result.readouts, counted, qubits)
+        and counted.size == entry.preparations.size
+        and every i, each in counted { each.is_of(entry.preparations[i], qubits) }
+    }
+  }
+
   var counted = List<Counted>()
   for preparation in entry.preparations {
-    file = @open(preparation.file)
-    counted.push(Counted {
-      prepared: preparation.prepared,
-      shots: file.header.shots,
-      ones: file.count_odd(singles),
-    })
+    invariant every i, each in counted {
+      i < entry.preparations.size and each.is_of(entry.preparations[i], qubits)
+    }
+
+    counted.push(@count(preparation, qubits))
   }
+
+  readouts = readouts_from(entry.name, counted, qubits)
+  Calibration { name: entry.name, taken: entry.taken, validity: entry.validity(), readouts }
+}
+
+fn readouts_from(name: Str, counted: [Counted], qubits: [Size]) -> Map<Size, Readout> {
+  proved require every j, qubit in qubits {
+    every i in 0..j { qubits[i] != qubit }
+  }
+
+  claim if succeeds { has_rates_from(result, counted, qubits) }
 
   var readouts = Map<Size, Readout>()
   for index, qubit in qubits {
+    invariant has_rates_from(readouts, counted, qubits[..index])
+
     (some(zero), some(one)) = (
       pooled_rate(counted, qubit, index, '0'),
       pooled_rate(counted, qubit, index, '1'),
-    ) else fail refusal("calibration {entry.name} has to prepare qubit {qubit} in both 0 and 1")
+    ) else fail refusal("calibration {name} has to prepare qubit {qubit} in both 0 and 1")
 
     readouts[qubit] = Readout { zero, one }
   }
 
-  Calibration { name: entry.name, taken: entry.taken, validity: entry.validity(), readouts }
+  readouts
 }
 
 // `index` is the qubit's place in `ones`. Returns none if it was never prepared in this state.
 fn pooled_rate(counted: [Counted], qubit: Size, index: Size, state: u8) -> Rate? {
+  claim if result is some(rate) { pools(rate, counted, qubit, index, state) }
+
   var errors = 0, shots = 0
   for each in counted {
     if each.prepared[qubit] != state { continue }

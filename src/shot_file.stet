@@ -271,6 +271,10 @@ pub fn ShotFile.count(self, qubits: [Size], counter: Counter) -> List<Int> {
 pub data Selection { qubits: List<Size>, sets: List<List<Size>> }
 
 pub fn select(sets: [List<Size>]) -> Selection {
+  claim every j, qubit in result.qubits {
+    every i in 0..j { result.qubits[i] != qubit }
+  }
+
   claim every qubit: Size {
     result.qubits.has(qubit) == any set in sets { set.has(qubit) }
   }
@@ -287,6 +291,8 @@ pub fn select(sets: [List<Size>]) -> Selection {
 
 // For each set of qubits, the number of shots in which its parity is odd.
 pub fn ShotFile.count_odd(self, sets: [List<Size>]) -> List<Int> {
+  claim if succeeds { result.size == sets.size }
+
   // Each count is what going through the file's shots one at a time gives.
   claim never uses files except [files.read]
   claim every contents: List<u8> {
