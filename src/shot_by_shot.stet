@@ -25,6 +25,16 @@ pub spec fn planes_of(mask: Int, planes: Size) -> [Size] {
   if has_plane(mask, last) { planes_of(mask, last) + [last] } else { planes_of(mask, last) }
 }
 
+pub spec fn has_outcome(planes: [List<u8>], shot: Int, outcome: Int) -> Bool {
+  every bit, plane in planes { reads_one(plane, shot) == has_plane(outcome, bit) }
+}
+
+// How many of the first `shots` shots read 1 in just the planes whose bits are set in `outcome`.
+pub spec fn shots_with(planes: [List<u8>], outcome: Int, shots: Int) -> Int {
+  if shots <= 0 { return 0 }
+  shots_with(planes, outcome, shots - 1) + Int(has_outcome(planes, shots - 1, outcome))
+}
+
 // A packed file's bytes from a qubit's first on, as README.md lays them out.
 pub spec fn plane_in(contents: [u8], shots: Size, qubit: Size) -> List<u8> {
   contents[min(24 + qubit * ((shots + 7) / 8), contents.size)..]

@@ -10,7 +10,7 @@ spec fn parity_byte(planes: [List<u8>], chosen: [Size], at: Int) -> u8 {
   parity_byte(planes, chosen[..chosen.size - 1], at) ^ byte_at(planes, last, at)
 }
 
-spec fn word_at(planes: [List<u8>], index: Size, at: Int) -> u64 {
+pub spec fn word_at(planes: [List<u8>], index: Size, at: Int) -> u64 {
   if index < planes.size and 0 <= at and at + 8 <= planes[index].size {
     planes[index].load_le64(at)
   } else {
@@ -28,7 +28,7 @@ proof fn bit_of_xor(a: u64, b: u64, bit: Int) {
   claim has_bit(a ^ b, bit) == (has_bit(a, bit) != has_bit(b, bit))
 }
 
-proof fn bit_of_load(plane: [u8], at: Int, bit: Int) {
+pub proof fn bit_of_load(plane: [u8], at: Int, bit: Int) {
   require 0 <= at, at + 8 <= plane.size, 0 <= bit < 64
   claim has_bit(plane.load_le64(at), bit) == reads_one(plane, 8 * at + bit)
 }
