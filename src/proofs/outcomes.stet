@@ -178,7 +178,7 @@ proof fn slot_has_readings(
   }
 }
 
-proof fn bit_of_byte(word: u64, byte: Int, bit: Int) {
+pub proof fn bit_of_byte(word: u64, byte: Int, bit: Int) {
   require 0 <= byte < 8, 0 <= bit < 8
   claim has_bit(byte_of(word, byte), bit) == has_bit(word, 8 * byte + bit) by bits
 }
