@@ -1,7 +1,10 @@
 // The layout of a packed shot file: a header, and then each qubit's whole plane in turn. A reader
 // can so fetch just the qubits that it needs.
+part proofs/packing
+
 import ./parity { plane_bytes }
-import ./transposing { Transposer, tile_lines }
+import ./shot_by_shot { line_at, lines_of, reads_one, unpacked }
+import ./transposing { Layout, Transposer, tile_lines }
 
 const magic = "QSHOTS01"
 pub const header_bytes = 24
@@ -60,26 +63,70 @@ pub type Packer {
   pub readonly planes: List<List<u8>>,
   transposer: Transposer? = none,
 }
+  claim every plane in @planes { is_padded(plane, @shots) }
+
+spec fn is_padded(plane: [u8], shots: Int) -> Bool {
+  plane.size == (shots + 7) / 8
+    and every shot in shots..8 * plane.size { not reads_one(plane, shot) }
+}
+
+spec fn Packer.lines(self) -> [List<u8>] { unpacked(@planes, @shots) }
 
 pub fn Packer.new() -> Packer { Packer { shots: 0, planes: [] } }
 
 pub fn Packer.add(edit self, line: [u8]) {
+  claim if succeeds { @lines() == (old self).lines() + [line] } else { @shots == old @shots }
+  claim succeeds
+    == (line.size > 0
+      and (old @shots == 0 or line.size == old @planes.size)
+      and every digit in line { digit == '0' or digit == '1' })
+
   if line.is_empty() or not line.all(digit => digit is '0' | '1') { fail BadLine.not_bits }
   if @shots == 0 { @planes = List.filled(line.size, List<u8>()) }
   if line.size != @planes.size { fail BadLine.other_width }
 
-  byte = @shots / 8
-  bit = @shots % 8
+  spec before = @planes
   for qubit, digit in line {
-    if bit == 0 { @planes[qubit].push(0) }
-    @planes[qubit][byte] |= (digit - '0') << bit
+    invariant every i, plane in @planes {
+      if i < qubit {
+        has_digit_added(plane, before[i], @shots, line[i])
+      } else {
+        plane == before[i]
+      }
+    }
+
+    add_digit(edit @planes[qubit], @shots, digit)
   }
 
+  prove line_at(@planes, @shots) == line
+  proof lines_are_added(@planes, before, @shots, [line])
   @shots += 1
+}
+
+inline fn add_digit(edit plane: List<u8>, shot: Size, digit: u8) {
+  proved require is_padded(plane, shot), digit is '0' | '1'
+  claim has_digit_added(plane, old plane, shot, digit)
+
+  if shot % 8 == 0 { plane.push(0) }
+  spec before = plane
+  proof zero_has_no_bits()
+  prove every i in 0..8 * plane.size { reads_one(plane, i) == reads_one(old plane, i) }
+  plane[shot / 8] |= (digit - '0') << (shot % 8)
+  prove every i in 0..8 * plane.size {
+    reads_one(plane, i) == (reads_one(before, i) or (i == shot and digit == '1'))
+  } by {
+    digit_sets_one_bit(before[shot / 8], shot % 8, digit, i % 8)
+  }
 }
 
 // Adds the tile at the start of `text`, and returns its size, if its lines are all alike.
 fn Packer.add_tile(edit self, text: [u8]) -> Positive? {
+  claim if result is some(size) {
+    size <= text.size and @lines() + lines_of(text[size..]) == (old self).lines() + lines_of(text)
+  } else {
+    @lines() == (old self).lines()
+  }
+
   layout = try transposing.layout_of(text)
   size = layout.tile_bytes()
   if @shots % 8 != 0 or layout.qubits != @planes.size or text.size < size { return none }
@@ -87,14 +134,21 @@ fn Packer.add_tile(edit self, text: [u8]) -> Positive? {
   if @transposer?.layout != layout { @transposer = Transposer.new(layout) }
   edit transposer = @transposer else panic("it was just made")
   if not transposer.append(text[..size], edit @planes) { return none }
+  proof tile_has_lines(layout, text, tile_lines)
+  proof tile_is_added(layout, @planes, old @planes, @shots, text)
   @shots += tile_lines
   size
 }
 
 // Adds whole lines, which end in LF or CR LF. The last line of all needs no ending.
 pub fn Packer.add_lines(edit self, text: [u8]) {
+  // The planes unpack to exactly the lines that they were given.
+  claim if succeeds { @lines() == (old self).lines() + lines_of(text) }
+
   var rest = text, next_try = max(@shots, 1).round_up(8)
   while not rest.is_empty() {
+    invariant @lines() + lines_of(rest) == (old self).lines() + lines_of(text)
+
     if @shots == next_try {
       next_try += tile_lines
       if @add_tile(rest) is some(size) {

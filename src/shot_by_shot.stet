@@ -84,3 +84,22 @@ pub proof fn planes_stand_for_qubits(
       .count(shot => set.count(qubit => reads_one(plane_in(contents, shots, qubit), shot)) % 2 == 1)
   }
 }
+
+// A text's lines, without their LF or CR LF. The last needs no ending.
+pub spec fn lines_of(text: [u8]) -> [List<u8>] {
+  decreases text.size
+
+  if text.size == 0 { return [] }
+  end = text.find_where(byte => byte == '\n') else return [text]
+  line = if end > 0 and text[end - 1] == '\r' { text[..end - 1] } else { text[..end] }
+  [line] + lines_of(text[end + 1..])
+}
+
+// A shot as a line of digits.
+pub spec fn line_at(planes: [List<u8>], shot: Int) -> List<u8> {
+  planes.map(plane => if reads_one(plane, shot) { u8('1') } else { u8('0') })
+}
+
+pub spec fn unpacked(planes: [List<u8>], shots: Int) -> [List<u8>] {
+  range_list(0, shots).map(shot => line_at(planes, shot))
+}

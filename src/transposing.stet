@@ -24,15 +24,17 @@ pub fn Layout.line_bytes(self) -> Size { @qubits + 1 + Int(@has_cr) }
 
 pub fn Layout.tile_bytes(self) -> Size { tile_lines * @line_bytes() }
 
-spec fn Layout.stride(self) -> Int {
+pub spec fn Layout.stride(self) -> Int {
   @qubits + if @has_cr { 2 } else { 1 }
 }
 
-spec fn Layout.blank_byte(self, column: Int) -> u8 {
+pub spec fn Layout.blank_byte(self, column: Int) -> u8 {
   if column < @qubits { '0' } else if column == @stride() - 1 { '\n' } else { '\r' }
 }
 
-spec fn may_replace(byte: u8, blank: u8) -> Bool { byte == blank or (byte == '1' and blank == '0') }
+pub spec fn may_replace(byte: u8, blank: u8) -> Bool {
+  byte == blank or (byte == '1' and blank == '0')
+}
 
 // Every line has a 0 or a 1 for each qubit, and then this layout's ending.
 pub spec fn Layout.fits(self, text: [u8]) -> Bool {
