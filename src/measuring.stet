@@ -47,6 +47,7 @@ const flips_per_tally = 300
 
 // Only counts in the file, and then scores each possible outcome once.
 fn by_outcome(file: ShotFile, qubits: [Size], raw: Model, corrected: Model?) -> Measured {
+  proved require qubits.size <= most_qubits_by_outcome
   claim if succeeds {
     are_exact(result.odd, file, qubits, raw.terms.map(term => term.planes))
   }
@@ -66,9 +67,29 @@ fn by_outcome(file: ShotFile, qubits: [Size], raw: Model, corrected: Model?) -> 
 }
 
 fn count_subsets(file: ShotFile, qubits: [Size], sets: [List<Size>]) -> Counts {
+  proved require qubits.size <= most_qubits_by_outcome
   claim if succeeds { are_exact(result.odd, file, qubits, sets) }
+  claim every contents: List<u8> {
+    if succeeds and file.holds(contents) {
+      parity.are_outcome_counts(
+        result.outcomes,
+        planes_in(contents, file.header.shots, qubits),
+        file.header.shots,
+      )
+    }
+  }
 
   odd = file.count(qubits, :of_subsets(qubits.size))
+  prove every contents: List<u8> {
+    if file.holds(contents) {
+      parity.are_subset_counts(
+        odd,
+        planes_in(contents, file.header.shots, qubits),
+        file.header.shots,
+      )
+    }
+  }
+
   masks = sets.map(set => parity.mask_of(set, qubits.size))
   prove every contents: List<u8> {
     every i, set in sets {

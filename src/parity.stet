@@ -1,9 +1,11 @@
 // Counts the shots in which a set of qubits has odd parity, by vector exclusive-or and bit counts.
 //
 // A plane holds one qubit's results, a bit for each shot. Shot n is bit n % 8 of byte n / 8.
-part proofs/parity, proofs/subsets
+part proofs/parity, proofs/subsets, proofs/transform
 
-import ./shot_by_shot { has_plane, is_odd, odd_shots, planes_of, reads_one }
+import ./shot_by_shot {
+  has_plane, is_odd, odd_shots, planes_of, reads_one, has_outcome, shots_with,
+}
 
 // A vector, which holds 512 shots of a plane.
 pub type Row = [u64; 8]
@@ -319,25 +321,79 @@ inline fn add_subsets(edit odd: [Int], planes: [List<u8>], at: Size) {
   }
 }
 
+pub spec fn are_subset_counts(odd: [Int], planes: [List<u8>], shots: Int) -> Bool {
+  planes.size < 56 and odd.size == 1 << planes.size and every mask, count in odd {
+    count == odd_shots(planes, planes_of(mask, planes.size), shots)
+  }
+}
+
+pub spec fn are_outcome_counts(counts: [Int], planes: [List<u8>], shots: Int) -> Bool {
+  counts.size == 1 << planes.size
+    and every outcome, count in counts { count == shots_with(planes, outcome, shots) }
+}
+
 // Turns the counts of all subsets into the number of shots with each outcome, indexed by a mask of
 // the planes that read 1. This is the inverse Walsh-Hadamard transform. Its halves are exact, since
 // each is a sum of +1 or -1 over the shots that have one reading of a plane.
 pub fn outcome_counts(odd_subsets: [Int], shots: Size) -> List<Int> {
   require odd_subsets.size.is_power_of_two()
+  claim every planes: List<List<u8>> {
+    if are_subset_counts(odd_subsets, planes, shots) { are_outcome_counts(result, planes, shots) }
+  }
 
-  var counts = odd_subsets.map(odd => shots - 2 * odd), bit = 1
-  while bit < counts.size {
-    for low in 0..counts.size {
-      if low & bit != 0 { continue }
-      (without, with_bit) = (counts[low], counts[low + bit])
-      counts[low] = (without + with_bit) / 2
-      counts[low + bit] = (without - with_bit) / 2
+  var counts = odd_subsets.map(odd => shots - 2 * odd)
+  prove every planes: List<List<u8>> {
+    if are_subset_counts(odd_subsets, planes, shots) { is_transformed(counts, planes, 0, shots) }
+  } by {
+    transform_starts(counts, odd_subsets, planes, shots)
+  }
+
+  bits = odd_subsets.size.trailing_zeros()
+  prove every size in 0..56 {
+    if odd_subsets.size == 1 << size { bits == size }
+  } by bits
+
+  for plane in 0..bits {
+    invariant every planes: List<List<u8>> {
+      if are_subset_counts(odd_subsets, planes, shots) {
+        is_transformed(counts, planes, plane, shots)
+      }
     }
 
-    bit *= 2
+    spec before = counts
+    split_by_reading(edit counts, plane)
+    prove every planes: List<List<u8>> {
+      if are_subset_counts(odd_subsets, planes, shots) {
+        is_transformed(counts, planes, plane + 1, shots)
+      }
+    } by {
+      transform_goes_on(counts, before, planes, plane, shots)
+    }
+  }
+
+  prove every planes: List<List<u8>> {
+    if are_subset_counts(odd_subsets, planes, shots) { are_outcome_counts(counts, planes, shots) }
+  } by {
+    transform_ends(counts, planes, shots)
   }
 
   counts
+}
+
+fn split_by_reading(edit counts: [Int], plane: Size) {
+  require plane < 56
+  claim is_split(counts, old counts, plane, counts.size)
+
+  bit = 1 << plane
+  for low in 0..counts.size {
+    invariant is_split(counts, old counts, plane, low)
+
+    proof masks_pair_up(low, plane)
+    if low & bit != 0 { continue }
+    (without, with_bit) = (counts[low], counts[low + bit])
+    counts[low] = (without + with_bit) / 2
+    counts[low + bit] = (without - with_bit) / 2
+  }
 }
 
 // A block with one shot for each outcome, in the order of `outcome_counts`.
