@@ -277,10 +277,11 @@ simd fn Stretch.add_narrow(edit self, block: Block, narrow: TabledSum) {
 simd fn Stretch.add_all_pairs(edit self, block: Block, pairs: AllPairs) {
   half = pairs.coefficient / 2.0
   planes = F64(pairs.planes)
-  @add_part(block, pairs.sums.groups, (edit scores, found, _) => {
+  @add_part(block, pairs.sums.groups, (edit scores, found, shots) => {
+    // Past `shots` are another part's outcomes, which may have more ones than a byte can count.
     var ones = [u8(0); batch_shots]
     for group in found[..pairs.sums.groups.size] {
-      for shot in 0..batch_shots { ones[shot] += u8(group[shot].count_ones()) }
+      for shot in 0..min(shots, batch_shots) { ones[shot] += u8(group[shot].count_ones()) }
     }
 
     lookups.add_entries(edit scores, found, pairs.sums.tables)

@@ -73,3 +73,17 @@ test "terms that are nearly every pair are scored as they are" {
   )
   expect_plain_totals(random_shots(1, 100, 10), terms)
 }
+
+test "a short batch ignores the outcomes that an earlier part left behind" {
+  groups = groups_of(List.filled_by(255, plane => Size(plane)))
+  tables = groups.map(group => sums_and_squares(group, [correction.uncorrected; 255]))
+  var stretch = Stretch { outcomes: List.filled(groups.size, [u8(255); batch_shots]) }
+  stretch.restart(0, 1, 1)
+  stretch.add_all_pairs(block_of([List.filled(255, true)]), AllPairs {
+    coefficient: 1.0,
+    planes: 255,
+    sums: TabledSum { groups, tables },
+  })
+
+  expect stretch.moments == [Moments { shots: 1.0, mean: 255.0 * 254.0 / 2.0 }; 2]
+}
