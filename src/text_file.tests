@@ -1,6 +1,8 @@
+import random
 import sim
 import system { FakeDisk }
 import ./helpers
+import ./refusal { Refusal }
 
 with Fs, Disk, FileInfo, FileControl = FakeDisk.new()
 
@@ -39,4 +41,52 @@ test "in any order, and whatever fails, the parts make a whole file or none" {
 
   Disk.restart(Sim.below(9))
   if is_saved or io.exists("packed") { expect io.read("packed") == helpers.packed(shots) }
+}
+
+// What README.md says a text packs to, or none if it has to be refused.
+fn plainly_packed(text: [u8]) -> List<u8>? {
+  var lines = text.replace("\r\n", "\n").split_where(byte => byte == '\n').map(line => copy line)
+  if lines[lines.size - 1].is_empty() { _ = lines.pop() }
+  width = (try lines.first()).size
+  if width == 0
+      or lines.any(line => line.size != width or line.any(byte => byte is not '0' | '1')) {
+    return none
+  }
+
+  shots = lines.map(line => line.map(digit => digit == '1'))
+  concat([
+    "QSHOTS01",
+    u64(width).le_bytes(),
+    u64(shots.size).le_bytes(),
+    helpers.block_of(shots).planes.flatten(),
+  ])
+}
+
+type Slip = cut_off | dropped | inserted | overwritten
+
+test "a text with a slip in it is packed as it stands, or refused" (
+  seed: u32,
+  slip: Slip,
+  from_end: u16,
+) {
+  var rng = random.new(seed)
+  shots = helpers.random_shots(seed, 1020 + rng.below(10), 1 + rng.below(3))
+  var text = helpers.text_of(shots, ["\n", "\r\n"][rng.below(2)])
+  at = text.size - 1 - Int(from_end) % text.size
+  byte = "01\r\n2"[rng.below(5)]
+  match slip {
+    :cut_off => text.truncate(at)
+    :dropped => _ = text.remove(at)
+    :inserted => text.insert(at, byte)
+    :overwritten => text[at] = byte
+  }
+
+  io.save("text", text)
+  if plainly_packed(text) is some(expected) {
+    pack("text", "packed")
+    expect io.read("packed") == expected
+  } else {
+    expect pack("text", "packed") fails Refusal { .. }
+    expect io.list_names(".") == ["text"]
+  }
 }
