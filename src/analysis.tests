@@ -77,7 +77,9 @@ test "a few lucky shots don't pass" {
 }
 
 test "a formula whose uncertainty would be lost is refused" {
-  (coefficient, constant) = each(("-1e-200", "0"), ("-1e200", "0"), ("-1", "-1e17"))
+  // With the last, only the corrected score overflows.
+  (coefficient, constant) =
+    each(("-1e-200", "0"), ("-1e200", "0"), ("-1", "-1e17"), ("-4.5e152", "0"))
   extreme =
     witness_json.replace("-1", coefficient).replace(`"constant": 1`, "\"constant\": {constant}")
   expect analyzed(test_json: extreme) fails Refusal {

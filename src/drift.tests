@@ -18,6 +18,17 @@ test "the shift names the rate that moved, in either direction" {
   expect (shift.sigmas() - 8.16).abs() < 0.01  // 0.002 / sqrt((0.03 * 0.97 + 0.032 * 0.968) / 1e6)
 }
 
+test "a shift in the reading of 0 is named as that" {
+  moved = calibration_at(70, period(0, 100), [readout_of(12_000, 30_000, 1_000_000)])
+  expect shift_around_run([taken_at(45, 30_000), moved], [0]) == Shift {
+    against: "at 70",
+    qubit: 0,
+    prepared: 0,
+    used: Rate { errors: 10_000, shots: 1_000_000 },
+    other: Rate { errors: 12_000, shots: 1_000_000 },
+  }
+}
+
 test "only the calibrations around the run are compared" {
   calibrations = [
     taken_at(45, 30_000),

@@ -87,3 +87,16 @@ test "a short batch ignores the outcomes that an earlier part left behind" {
 
   expect stretch.moments == [Moments { shots: 1.0, mean: 255.0 * 254.0 / 2.0 }; 2]
 }
+
+test "as many triples as there would be pairs aren't taken for them" {
+  subsets = subsets_of(List.filled_by(9, plane => Size(plane)))
+  triples = subsets
+    .filter(set => set.size == 3)
+    .last_items(36)
+    .map(planes => Term { coefficient: 1.0, planes })
+  expect_plain_totals(random_shots(1, 20, 9), triples)
+}
+
+test "the pairs of more planes than a byte can count aren't scored as one square" {
+  expect as_all_pairs(pairs_of(0, 256, 1.0), [correction.uncorrected; 256]) is none
+}

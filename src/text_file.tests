@@ -31,6 +31,15 @@ test "a part that isn't as expected leaves nothing behind" {
   expect io.list_names(".") == ["text"]
 }
 
+test "a text that's cut short while it's packed leaves nothing behind" {
+  io.save("text", "01\n".repeat(1500))
+  file = io.open("text")
+  grid = grid_of(file) else panic("the text looks like a grid")
+  io.open_to_write("text").resize(3000)
+  expect pack_grid(file, grid, "packed", 1) fails io.Error { reason: :busy, .. }
+  expect io.list_names(".") == ["text"]
+}
+
 test "in any order, and whatever fails, the parts make a whole file or none" {
   shots = helpers.random_shots(1, 1500, 2)
   io.save("text", helpers.text_of(shots))
