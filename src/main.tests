@@ -246,6 +246,55 @@ test "the JSON report leaves out what couldn't be corrected" with scenarios {
   })
 }
 
+test "the JSON report gives the margin, and both parts of the uncertainty" with scenarios {
+  with_lab(() => {
+    found = json.parse(run_command("score lab witness.json --json").stdout)
+    corrected = found.at("corrected")
+    expect found.at("clearance").as_float()?.to_fixed(3) == "1.000"
+    expect found.at("required").as_float()?.to_fixed(3) == "0.368"
+    expect corrected.at("from_shots").as_float()?.to_fixed(3) == "0.055"
+    expect corrected.at("from_calibration").as_float()?.to_fixed(3) == "0.049"
+  })
+}
+
+fn first_status() -> Text {
+  found = json.parse(run_command("score lab witness.json --json").stdout)
+  found.at("runs").item(0).at("status").text()
+}
+
+test "the JSON report tells drift from an unchecked run and an unusable calibration"
+    with scenarios {
+  with_lab(() => {
+    write_file("lab/l01", helpers.packed_counts([200, 700, 20, 80]))
+    expect first_status() == "drifted"
+    write_file("lab/experiment.json", helpers.experiment_json.replace("08T12", "06T12"))
+    expect first_status() == "unchecked"
+    write_file("lab/e11", helpers.packed_counts([100, 0, 900, 0]))
+    expect first_status() == "unusable_calibration"
+  })
+}
+
+test "both reports keep a run's terms apart, and a qubit's two rates" with scenarios {
+  with_lab(() => {
+    // Qubit 0 now has a contrast of 0.78 and an offset of 0.02.
+    write_file("lab/e11", helpers.packed_counts([10, 110, 90, 790]))
+    write_file(
+      "witness.json",
+      helpers.witness_json.replace(`"xx", "qubits": [1, 0]`, `"zz", "qubits": [0]`),
+    )
+    expect_report(1, [
+      "zz   0,1              -1   1000  180  0.640000   1.025641",
+      "zz   0                -1   1000  500  0.000000  -0.025641",
+      "early        0      0.1000 ± 0.0099  0.120 ± 0.011",
+    ])
+
+    found = json.parse(run_command("score lab witness.json --json").stdout)
+    second = found.at("runs").item(0).at("terms").item(1)
+    expect second.at("odd").int() == 500 and second.at("raw").as_float() == 0.0
+    expect second.at("corrected").as_float()?.to_fixed(6) == "-0.025641"
+  })
+}
+
 test "help describes each command" with scenarios {
   with_tool(() => {
     (command, words) = each(("pack", "pack lines"), ("count", "count the"), ("score", "score a"))
