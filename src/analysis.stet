@@ -1,6 +1,7 @@
 // Combines the runs into the test's scores and its verdict.
 import ./calibration { Calibration, Period }
 import ./calibration_error
+import ./correction
 import ./dataset { Dataset }
 import ./drift
 import ./experiment { Experiment, Run }
@@ -10,7 +11,6 @@ import ./refusal { refusal }
 import ./runs { RunResult }
 import ./verdict { Score, Verdict }
 import ./shot_file
-import ./correction
 
 // `corrected` is none unless every run was corrected.
 pub type Analysis {
@@ -21,6 +21,7 @@ pub type Analysis {
   pub readonly corrected: Score?,
   pub readonly verdict: Verdict,
 }
+  // Unless it's inconclusive, a test passes just if its corrected score clears the bound.
   claim if @verdict is not :inconclusive {
     @corrected is some(score)
       and (@verdict is :passed) == verdict.clears(
@@ -39,6 +40,7 @@ pub type Analysis {
         and if used.shift is some(shift) { not (shift.sigmas() > @definition.drift_sigmas) }
     }
   }
+  // That score has every run's value and variance, and the variance of every rate that was used.
   claim if @corrected is some(score) { is_total_of(score, @definition.constant, @results) }
   claim every each in @results { each.was_judged_by(@calibrations) }
   // The verdict is inconclusive just if some run's calibration is missing, is unusable or drifted.

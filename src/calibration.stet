@@ -68,10 +68,6 @@ pub fn choose(calibrations: [Calibration], run: Period) -> Size? {
 
   var best: Size? = none
   for at, candidate in calibrations {
-    invariant if best is some(found) {
-      found < at and method.is_nearest_valid(calibrations[found], calibrations[..at], run)
-    }
-
     invariant (best is none) == every each in calibrations[..at] { not each.validity.covers(run) }
 
     if not candidate.validity.covers(run) { continue }

@@ -100,8 +100,6 @@ pub fn Plan.add_block(self, edit totals: [Int], block: Block) {
   }
 
   for at, square in @squares {
-    invariant has_added(totals, old totals, exact, @squares[..at], @others)
-
     odd = block.count_odd_pairs(square.left, square.right)
     for done, i in square.members {
       invariant has_added(
@@ -135,7 +133,6 @@ proof fn pair_has_no_order(planes: [List<u8>], pair: [Size], shots: Int) {
   claim odd_shots(planes, [low(pair), high(pair)], shots) == odd_shots(planes, pair, shots)
 
   if shots > 0 { pair_has_no_order(planes, pair, shots - 1) }
-  prove pair == [pair[0], pair[1]]
 }
 
 // What to count in a block: a plan's sets, or every subset of its planes, indexed by its mask.

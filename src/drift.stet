@@ -12,7 +12,6 @@ pub fn Shift.sigmas(self) -> F64 {
   claim result >= 0.0
 
   proof method.rate_is_never_certain(@used)
-  proof method.rate_is_never_certain(@other)
   (@other.value() - @used.value()).abs() / (@used.variance() + @other.variance()).sqrt()
 }
 

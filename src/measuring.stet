@@ -80,15 +80,6 @@ fn count_subsets(file: ShotFile, qubits: [Size], sets: [List<Size>]) -> Counts {
   }
 
   odd = file.count(qubits, :of_subsets(qubits.size))
-  prove every contents: List<u8> {
-    if file.holds(contents) {
-      parity.are_subset_counts(
-        odd,
-        planes_in(contents, file.header.shots, qubits),
-        file.header.shots,
-      )
-    }
-  }
 
   masks = sets.map(set => parity.mask_of(set, qubits.size))
   prove every contents: List<u8> {

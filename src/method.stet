@@ -93,24 +93,7 @@ pub spec fn is_steady(
   }
 }
 
-proof fn quotient_is_in_range(a: F64, b: F64) {
-  require 1.0 <= b <= 1e19, 1e-20 <= a <= 1e21
-  claim a * 0.9e-19 <= a / b <= a * 1.1
-}
-
 pub proof fn rate_is_never_certain(rate: Rate) {
   claim 0.0 <= share(rate) <= 1.0
   claim 1e-40 <= rate_variance(rate) <= 1e21
-
-  shots = F64(rate.shots)
-  prove 1.0 <= shots <= 9.3e18
-  prove 0.0 <= F64(rate.errors) <= shots
-  prove 0.0 <= share(rate) <= 1.0
-  gap = share(rate) - 0.5
-  prove 0.0 <= gap * gap <= 0.3
-  prove 0.0 <= F64(rate.errors) * (1.0 - share(rate)) <= 1e19
-  squares = F64(rate.errors) * (1.0 - share(rate)) + 25.0 * (0.25 + gap * gap)
-  prove 6.0 <= squares <= 2e19
-  quotient_is_in_range(squares, shots + 25.0)
-  quotient_is_in_range(squares / (shots + 25.0), shots)
 }

@@ -71,9 +71,6 @@ pub simd fn find(block: Block, first: Size, groups: [Group], edit into: [Outcome
   claim every i in groups.size..into.size { into[i] == (old into)[i] }
 
   for i, group in groups {
-    invariant every done in 0..i { are_outcomes_of(into[done], block, first, groups[done]) }
-    invariant every later in i..into.size { into[later] == (old into)[later] }
-
     if first + batch_shots > block.shots {
       find_one_by_one(block, first, group, edit into[i])
       continue
@@ -89,12 +86,6 @@ inline fn find_at_once(block: Block, first: Size, group: Group, edit into: Outco
 
   var rows = [[u64(0); 8]; 8]
   for bit in 0..8 {
-    invariant every i in 0..8 {
-      every k in 0..8 {
-        rows[i][k] == if i < bit { group_word(block, group, i, first / 8 + 8 * k) } else { 0 }
-      }
-    }
-
     if bit < group.size { rows[bit] = row_at(block.planes[group[bit]], first / 8) }
   }
 
@@ -124,13 +115,10 @@ inline fn store_rows(edit into: Outcomes, rows: [Row; 8]) {
   claim is_stored(into, rows, batch_shots)
 
   for row in 0..8 {
-    invariant is_stored(into, rows, 64 * row)
-
     for k in 0..8 {
       invariant is_stored(into, rows, 64 * row + 8 * k)
 
       into.store_le64(row * row_bytes + 8 * k, rows[row][k])
-      proof loaded_word_has_bytes(into, 64 * row + 8 * k)
     }
   }
 }
@@ -141,17 +129,12 @@ fn find_one_by_one(block: Block, first: Size, group: Group, edit into: Outcomes)
   }
 
   for shot in first..block.shots {
-    invariant every slot in 0..shot - first {
-      slot < batch_shots and has_readings(into[slot], block, group, first + slot)
-    }
-
     var outcome: u8 = 0
     for bit, plane in group {
       invariant every i in 0..8 {
         has_bit(outcome, i) == (i < bit and group_reads_one(block, group, i, shot))
       }
 
-      proof bit_is_set(outcome, bit, group_reads_one(block, group, bit, shot))
       outcome |= u8(bit_at(block.planes[plane], shot)) << bit
     }
 

@@ -86,19 +86,8 @@ pub fn Packer.add(edit self, line: [u8]) {
   if line.size != @planes.size { fail BadLine.other_width }
 
   spec before = @planes
-  for qubit, digit in line {
-    invariant every i, plane in @planes {
-      if i < qubit {
-        has_digit_added(plane, before[i], @shots, line[i])
-      } else {
-        plane == before[i]
-      }
-    }
+  for qubit, digit in line { add_digit(edit @planes[qubit], @shots, digit) }
 
-    add_digit(edit @planes[qubit], @shots, digit)
-  }
-
-  prove line_at(@planes, @shots) == line
   proof lines_are_added(@planes, before, @shots, [line])
   @shots += 1
 }
@@ -108,15 +97,7 @@ inline fn add_digit(edit plane: List<u8>, shot: Size, digit: u8) {
   claim has_digit_added(plane, old plane, shot, digit)
 
   if shot % 8 == 0 { plane.push(0) }
-  spec before = plane
-  proof zero_has_no_bits()
-  prove every i in 0..8 * plane.size { reads_one(plane, i) == reads_one(old plane, i) }
   plane[shot / 8] |= (digit - '0') << (shot % 8)
-  prove every i in 0..8 * plane.size {
-    reads_one(plane, i) == (reads_one(before, i) or (i == shot and digit == '1'))
-  } by {
-    digit_sets_one_bit(before[shot / 8], shot % 8, digit, i % 8)
-  }
 }
 
 // Adds the tile at the start of `text`, and returns its size, if its lines are all alike.

@@ -73,11 +73,7 @@ inline fn Block.count_rows<n>(self, chosen: [Size], at: Size) -> Int {
   claim result == odd_shots(@planes, chosen, 8 * at + 512 * n) - odd_shots(@planes, chosen, 8 * at)
 
   var parity = [[u64(0); 8]; n]
-  for done, index in chosen {
-    invariant holds_parity(parity, @planes, chosen[..done], at)
-
-    flip(edit parity, @planes[index], at)
-  }
+  for index in chosen { flip(edit parity, @planes[index], at) }
 
   proof ones_of_rows(parity, @planes, chosen, at)
   ones_in(parity)
@@ -92,6 +88,7 @@ pub simd fn Block.count_odd(self, chosen: [Size], from_byte: Size = 0) -> Int {
   proof padding_is_even(self, chosen, 8 * size)
   var odd = 0, at = from_byte
   while at + tile_bytes <= size {
+    // All three loops keep this.
     invariant odd == odd_shots(@planes, chosen, 8 * at) - odd_shots(@planes, chosen, 8 * from_byte)
 
     odd += @count_rows<tile_rows>(chosen, at)
@@ -99,8 +96,6 @@ pub simd fn Block.count_odd(self, chosen: [Size], from_byte: Size = 0) -> Int {
   }
 
   while at + row_bytes <= size {
-    invariant odd == odd_shots(@planes, chosen, 8 * at) - odd_shots(@planes, chosen, 8 * from_byte)
-
     odd += @count_rows<1>(chosen, at)
     at += row_bytes
   }
@@ -239,9 +234,6 @@ pub simd fn Block.count_odd_subsets(self) -> List<Int> {
     add_subsets(edit odd, ends, 0)
 
     spec start = size.round_down(tile_bytes)
-    prove every i in 0..ends.size {
-      every at in 0..tile_bytes { byte_at(ends, i, at) == byte_at(@planes, i, start + at) }
-    }
 
     prove every mask, count in odd {
       count == odd_shots(@planes, planes_of(mask, @planes.size), 8 * start + 8 * tile_bytes)
@@ -349,9 +341,6 @@ pub fn outcome_counts(odd_subsets: [Int], shots: Size) -> List<Int> {
   }
 
   bits = odd_subsets.size.trailing_zeros()
-  prove every size in 0..56 {
-    if odd_subsets.size == 1 << size { bits == size }
-  } by bits
 
   for plane in 0..bits {
     invariant every planes: List<List<u8>> {
@@ -386,8 +375,6 @@ fn split_by_reading(edit counts: [Int], plane: Size) {
 
   bit = 1 << plane
   for low in 0..counts.size {
-    invariant is_split(counts, old counts, plane, low)
-
     proof masks_pair_up(low, plane)
     if low & bit != 0 { continue }
     (without, with_bit) = (counts[low], counts[low + bit])

@@ -72,11 +72,6 @@ pub proof fn planes_stand_for_qubits(
   prove every shot in 0..shots {
     is_odd(planes, chosen, shot)
       == (set.count(qubit => reads_one(plane_in(contents, shots, qubit), shot)) % 2 == 1)
-  } by {
-    prove every n in 0..set.size + 1 {
-      chosen[..n].count(index => index < planes.size and reads_one(planes[index], shot))
-        == set[..n].count(qubit => reads_one(plane_in(contents, shots, qubit), shot))
-    }
   }
 
   prove every n in 0..shots + 1 {

@@ -171,6 +171,8 @@ fn ShotFile.fold_part<S: Copy + Owned>(
   var planes = qubits.map(_ => List.filled(size, u8(0))), first = start
   while first < end {
     invariant first <= end and (first % 8 == 0 or first == end) and planes.size == qubits.size
+
+    // The counts so far are those of the shots `start..first`.
     invariant every contents: List<u8> {
       if @holds(contents) {
         counter.has_counted(odd, planes_in(contents, @header.shots, qubits), start, first)

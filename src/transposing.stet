@@ -113,22 +113,10 @@ simd fn gather_bits(tile: [u8], blank: [u8], fixed: [u8], edit rows: [Row]) -> B
 
   var wrong = [u8(0); 64]
   for row in 0..blank.size / 64 {
-    invariant every done in 0..row {
-      every lane in 0..8 {
-        is_stream_word(rows[done][lane], tile, rows.size - 1, 64, done, lane)
-      }
-    }
-
     invariant (every k in 0..64 { wrong[k] == 0 }) == rows_match(tile, blank, row)
 
     var differing = [u8(0); 64]
     for group in 0..8 {
-      invariant every done in 0..row {
-        every lane in 0..8 {
-          is_stream_word(rows[done][lane], tile, rows.size - 1, 64, done, lane)
-        }
-      }
-
       invariant every lane in 0..group {
         is_stream_word(rows[row][lane], tile, rows.size - 1, 64, row, lane)
       }
@@ -150,7 +138,6 @@ simd fn gather_bits(tile: [u8], blank: [u8], fixed: [u8], edit rows: [Row]) -> B
       (wrong[k] == 0) == (was_wrong[k] == 0 and groups_match(tile, blank, row * 64 + k, 8))
     } by {
       fixed_bits_show_mismatch(tile, blank, fixed, row * 64 + k, 8)
-      prove wrong[k] == was_wrong[k] | (differing[k] & fixed[row * 64 + k])
     }
   }
 
@@ -227,7 +214,6 @@ simd fn append_rows(rows: [Row], edit planes: [List<u8>]) {
       invariant every at in 0..8 * k { bytes[at] == byte_of(rows[i][at / 8], at % 8) }
 
       bytes.store_le64(8 * k, rows[i][k])
-      proof loaded_word_has_bytes(bytes, 8 * k)
     }
 
     plane.extend(bytes)

@@ -83,7 +83,6 @@ proof fn exchange_trades_a_bit(
   claim has_bit(exchanged_word(rows, gap, low, i, k), 8 * byte + j)
     == has_bit(rows[traded(i, j, gap)][k], 8 * byte + traded(j, i, gap))
 
-  prove traded(i, j, gap) == if i & gap == j & gap { i } else { i ^ gap } by bits
   prove has_bit(exchanged_word(rows, gap, low, i, k), 8 * byte + j) == has_bit(
     if i & gap == j & gap { rows[i][k] } else { rows[i ^ gap][k] },
     8 * byte + traded(j, i, gap),
@@ -173,21 +172,8 @@ proof fn slot_has_readings(
       == group_reads_one(block, group, bit, shot_in_slot(block, first, slot))
   } by {
     transposed_bit_is_reading(block, group, first, slot, bit)
-    bit_of_byte(rows[row][k], byte, bit)
     prove trades_places(rows, loaded, k, row, byte, bit)
   }
-}
-
-pub proof fn bit_of_byte(word: u64, byte: Int, bit: Int) {
-  require 0 <= byte < 8, 0 <= bit < 8
-  claim has_bit(byte_of(word, byte), bit) == has_bit(word, 8 * byte + bit) by bits
-}
-
-proof fn bit_is_set(byte: u8, bit: Int, is_one: Bool) {
-  require 0 <= bit < 8
-  claim every i in 0..8 {
-    has_bit(byte | (u8(is_one) <<% bit), i) == (has_bit(byte, i) or (is_one and i == bit))
-  } by bits
 }
 
 spec fn is_outcome(outcome: u16, block: Block, shot: Int) -> Bool {
@@ -206,22 +192,11 @@ proof fn halves_make_outcome(low: u8, high: u8, block: Block, groups: [Group], s
   require if groups.size > 0 { has_readings(low, block, groups[0], shot) } else { low == 0 }
   require if groups.size > 1 { has_readings(high, block, groups[1], shot) } else { high == 0 }
   claim is_outcome(u16(low) | (u16(high) <<% 8), block, shot)
-
-  zero_has_no_bits()
-  prove every bit in 0..16 {
-    has_plane(u16(low) | (u16(high) <<% 8), bit)
-      == if bit < 8 { has_bit(low, bit) } else { has_bit(high, bit - 8) }
-  } by bits
 }
 
 proof fn outcome_is_unique(found: u16, block: Block, shot: Int, outcome: Size) {
   require block.planes.size <= 16, outcome < 1 << block.planes.size, is_outcome(found, block, shot)
   claim (found == outcome) == has_outcome(block.planes, shot, outcome)
-
-  size = block.planes.size
-  prove every bit in 0..16 { bit < size or not has_plane(outcome, bit) } by bits
-  prove (found == outcome)
-    == every bit in 0..16 { has_plane(found, bit) == has_plane(outcome, bit) } by bits
 }
 
 // Of every eighth shot from `first` on, how many of the first `count` have the outcome.
@@ -272,7 +247,6 @@ proof fn eighths_in_slot_order(block: Block, outcome: Int, first: Size, row: Siz
 
   if count > 0 {
     eighths_in_slot_order(block, outcome, first, row, count - 1)
-    prove shot_in_slot(block, first, 64 * row + count - 1) == first + row + 8 * (count - 1)
   } else {
     if row > 0 { eighths_in_slot_order(block, outcome, first, row - 1, 64) }
   }

@@ -11,19 +11,11 @@ spec fn has_digit_added(plane: [u8], before: [u8], shot: Int, digit: u8) -> Bool
     and reads_one(plane, shot) == (digit == '1')
 }
 
-proof fn digit_sets_one_bit(byte: u8, bit: Int, digit: u8, other: Int) {
-  require 0 <= bit < 8, 0 <= other < 8, digit is '0' | '1'
-  claim (((byte | ((digit -% '0') <<% bit)) >> other) & 1 == 1)
-    == ((byte >> other) & 1 == 1 or (other == bit and digit == '1')) by bits
-}
-
 proof fn lines_are_added(planes: [List<u8>], before: [List<u8>], shots: Size, lines: [List<u8>]) {
   require planes.size == before.size,
     every i, plane in planes { keeps_shots(plane, before[i], shots) }
   require every i, line in lines { line_at(planes, shots + i) == line }
   claim unpacked(planes, shots + lines.size) == unpacked(before, shots) + lines
-
-  prove every shot in 0..shots { line_at(planes, shot) == line_at(before, shot) }
 }
 
 // The digits of a text's first lines, if those are all laid out alike.
@@ -48,20 +40,6 @@ proof fn byte_fits(layout: Layout, text: [u8], line: Size, column: Size) {
   require starts_with_tile(layout, text), line < tile_lines, column < layout.stride()
   claim line * layout.stride() + column < tile_lines * layout.stride()
   claim transposing.may_replace(text[line * layout.stride() + column], layout.blank_byte(column))
-
-  prove (line * layout.stride() + column) % layout.stride() == column
-}
-
-proof fn first_line_is_cut(layout: Layout, text: [u8]) {
-  require layout.stride() <= text.size
-  require every column in 0..layout.stride() {
-    transposing.may_replace(text[column], layout.blank_byte(column))
-  }
-
-  claim lines_of(text) == [text[..layout.qubits]] + lines_of(text[layout.stride()..])
-
-  prove text[layout.stride() - 1] == '\n'
-  prove text.find_where(byte => byte == '\n') == layout.stride() - 1
 }
 
 proof fn tile_has_lines(layout: Layout, text: [u8], count: Size) {
@@ -78,11 +56,6 @@ proof fn tile_has_lines(layout: Layout, text: [u8], count: Size) {
     } by {
       byte_fits(layout, text, count - 1, column)
     }
-
-    first_line_is_cut(layout, rest)
-    prove rest[layout.stride()..] == text[count * layout.stride()..]
-    prove lines_by_layout(layout, text, count)
-      == lines_by_layout(layout, text, count - 1) + [rest[..layout.qubits]]
   }
 }
 
@@ -104,14 +77,5 @@ proof fn tile_is_added(
 
   prove every line in 0..tile_lines {
     line_at(planes, shots + line) == line_by_layout(layout, text, line)
-  } by {
-    byte_fits(layout, text, line, layout.qubits)
-    prove every qubit in 0..planes.size {
-      line_at(planes, shots + line)[qubit] == line_by_layout(layout, text, line)[qubit]
-    } by {
-      byte_fits(layout, text, line, qubit)
-    }
   }
-
-  lines_are_added(planes, before, shots, lines_by_layout(layout, text, tile_lines))
 }

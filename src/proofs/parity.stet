@@ -87,8 +87,6 @@ proof fn ones_of_byte(planes: [List<u8>], chosen: [Size], at: Int) {
   prove every bit in 0..8 { has_bit(byte, bit) == is_odd(planes, chosen, 8 * at + bit) } by {
     bit_of_parity_byte(planes, chosen, at, bit)
   }
-
-  ones_are_odd_shots(planes, chosen, 8 * at, byte, 8)
 }
 
 spec fn ones_of_row(row: Row) -> Int {
@@ -133,10 +131,7 @@ proof fn padding_is_even(block: Block, chosen: [Size], shots: Int) {
   require shots >= block.shots
   claim odd_shots(block.planes, chosen, shots) == odd_shots(block.planes, chosen, block.shots)
 
-  if shots > block.shots {
-    padding_is_even(block, chosen, shots - 1)
-    prove every plane in block.planes { not reads_one(plane, shots - 1) }
-  }
+  if shots > block.shots { padding_is_even(block, chosen, shots - 1) }
 }
 
 spec fn lane_total(counts: [Int; 32], j: Int) -> Int {
@@ -187,10 +182,6 @@ proof fn ones_of_pair(planes: [List<u8>], left: Size, right: Size, at: Int, a: R
     odd_shots(planes, [left, right], 8 * at + 64 * k + 64)
       == odd_shots(planes, [left, right], 8 * at + 64 * k) + (a[k] ^ b[k]).count_ones()
   } by {
-    prove parity_word(planes, [left, right], at + 8 * k) == a[k] ^ b[k] by {
-      unfold parity_word(planes, [left, right], at + 8 * k) 3
-    }
-
     ones_of_word(planes, [left, right], at + 8 * k)
   }
 }

@@ -60,7 +60,6 @@ proof fn one_bit_flips_one_plane(
 
 proof fn no_planes_are_even(planes: [List<u8>], bits: Size, shots: Int) {
   claim odd_shots(planes, planes_of(0, bits), shots) == 0
-  prove planes_of(0, bits).size == 0
 
   if shots > 0 { no_planes_are_even(planes, bits, shots - 1) }
 }
@@ -84,11 +83,7 @@ pub proof fn copy_has_same_count(
     copy_has_same_count(copied, planes, chosen, start, shots - 1)
     prove every i in 0..planes.size {
       reads_one(copied[i], shots - 1) == reads_one(planes[i], 8 * start + shots - 1)
-    } by {
-      prove byte_at(copied, i, (shots - 1) / 8) == byte_at(planes, i, start + (shots - 1) / 8)
     }
-
-    prove is_odd(copied, chosen, shots - 1) == is_odd(planes, chosen, 8 * start + shots - 1)
   }
 }
 
@@ -121,7 +116,6 @@ proof fn mask_has_same_parity(planes: [List<u8>], chosen: [Size], shot: Int) {
   require planes.size < 56, every index in chosen { index < planes.size }
   claim is_odd(planes, planes_of(flipped_bits(chosen), planes.size), shot)
     == is_odd(planes, chosen, shot)
-  prove planes_of(0, planes.size).size == 0
 
   if chosen.last() is some(last) {
     rest = chosen[..chosen.size - 1]

@@ -1,8 +1,6 @@
 // Why every byte of a tile is checked, and why halving its streams ends with a column in each row.
 part of transposing
 
-import ../outcomes
-
 spec fn are_fixed_bits(fixed: [u8], blank: [u8]) -> Bool {
   fixed.size == blank.size and every at, byte in blank {
     fixed[at] == if byte == '0' { 0xfe } else { 0xff }
@@ -65,19 +63,7 @@ proof fn every_place_matches(tile: [u8], blank: [u8], rows: Size) {
   claim rows_match(tile, blank, rows)
     == every at in 0..64 * rows { groups_match(tile, blank, at, 8) }
 
-  if rows > 0 {
-    every_place_matches(tile, blank, rows - 1)
-    prove every at in 64 * rows - 64..64 * rows {
-      if rows_match(tile, blank, rows) { groups_match(tile, blank, at, 8) }
-    } by {
-      prove groups_match(tile, blank, (rows - 1) * 64 + at % 64, 8)
-    }
-  }
-}
-
-proof fn column_repeats(stride: Size, group: Size, at: Size) {
-  require stride > 0
-  claim (group * 64 * stride + at) % stride == at % stride
+  if rows > 0 { every_place_matches(tile, blank, rows - 1) }
 }
 
 proof fn groups_cover_tile(layout: Layout, tile: [u8], blank: [u8]) {
@@ -89,22 +75,14 @@ proof fn groups_cover_tile(layout: Layout, tile: [u8], blank: [u8]) {
   if rows_match(tile, blank, layout.stride()) {
     prove every at, byte in tile { may_replace(byte, layout.blank_byte(at % layout.stride())) } by {
       (group, place) = (at / blank.size, at % blank.size)
-      prove at == group * blank.size + place and 0 <= group < 8
       every_group_matches(tile, blank, place, 8)
       prove byte_in_group(tile, blank, place, group) == byte
-      column_repeats(layout.stride(), group, place)
     }
   }
 
   if layout.fits(tile) {
     prove every at in 0..blank.size { groups_match(tile, blank, at, 8) } by {
       every_group_matches(tile, blank, at, 8)
-      prove every group in 0..8 {
-        may_replace(byte_in_group(tile, blank, at, group), blank[at])
-      } by {
-        prove group * blank.size + at < tile.size
-        column_repeats(layout.stride(), group, at)
-      }
     }
   }
 }
@@ -296,11 +274,7 @@ proof fn row_is_column(
     reads_one(plane, 8 * before.size + line) == is_one_at(tile, line * stride + qubit)
   } by {
     word = rows[qubit][line / 64]
-    prove plane[before.size + line / 8] == byte_of(word, line / 8 % 8)
-    outcomes.bit_of_byte(word, line / 8 % 8, line % 8)
     prove reads_one(plane, 8 * before.size + line) == has_bit(word, line % 64)
     prove is_stream_word(word, tile, stride, 1, qubit, line / 64)
-    prove line / 64 * 64 * stride + place_in_group(stride, 1, qubit, line % 64)
-      == line * stride + qubit
   }
 }
