@@ -86,19 +86,54 @@ core, and keeps the packed bits in memory, for a pipe, mixed line endings, more 
 an `--out` that's a link. The other commands read a block at a time.
 
 ## What's proved, and what's tested
-Proved:
-- A run is only corrected with a calibration whose validity period covers all of it, and is only
-  said to have no valid calibration if none does.
-- A test passes only if every run that was measured was corrected, no shift that was found is over
-  the drift limit, and the corrected score clears the bound by the margin, with the shots' and the
-  calibration's variances added. `score` returns 0 for a report only if its verdict is a pass.
-- A packed file's header is only accepted if it matches the file's size.
-- The step that gives a file its name, after it's packed on all cores, syncs it first.
+The claims judge the code by plain definitions, mostly in src/shot_by_shot.stet and src/method.stet.
+They cover calls that finish, and don't rule out a crash. Those about a file's counts suppose that
+it doesn't change while it's read, and don't say that reading it succeeds.
 
-Only tested:
-- Packing, against shot-by-shot packing, and that a failure leaves a packed file whole or absent.
-- Parity counts, against shot-by-shot counts, on generated shots and on files of 50 million.
-- The scores and the two variances themselves, against a separate plain calculation, and against
-  the scatter of 800 simulated experiments.
-- Choosing the nearest calibration, judging it usable, and finding the shifts and their sigmas.
-- Reading the files, refusing bad ones, and printing the reports.
+**Counts**
+- Proved: every parity count that `count` or `score` finds is what going through the file's shots
+  one at a time gives, whichever way it's counted, and over all of the file's blocks and parts.
+- Proved: a header is accepted just if it's well formed and matches the file's size, and its numbers
+  are read as they're written.
+- Only tested: finding a file by its name, and reading the sets on the command line.
+
+**Calibrations**
+- Proved: each error rate pools the exact counts of all of its calibration's preparations of that
+  state. Its variance is the one under "The method", and is never 0.
+- Proved: of all the calibrations that are valid for the whole of a run, the run gets the nearest,
+  or the earlier of two as near. It's corrected just if that one is usable for each of its tested
+  qubits, and the factors that scoring is given are that calibration's.
+- Proved: the shift that's found is as large as any between that calibration and those around the
+  run. A run is only said to be unchecked if there are no such others.
+- Only tested: which qubit, state and calibration the report names for the shift.
+
+**The verdict**
+- Proved: every run that the test names is measured once, for all of its terms.
+- Proved: the verdict is inconclusive just if some run's calibration is missing, is unusable or has
+  drifted. Otherwise the test passes just if the corrected score clears the bound by the margin,
+  with both variances added. `score` returns 0 for a report only if it's a pass.
+- Proved: that score is the constant plus every run's value, and its shots' variance is the sum of
+  theirs. Its calibration variance has every rate that corrected a run, as that rate's variance
+  times the square of the sum of the runs' slopes for it.
+- Only tested: **each run's own value, variance and slopes**, and the raw score. That's the
+  floating-point work, including the score tables. It's compared with plain calculations on
+  generated formulas, and with the scatter of 800 simulated experiments.
+- Proved, of what that work starts from: the outcomes that the tables are looked up by, each block's
+  tally of outcomes, and the counts of outcomes that follow from subsets' parities. Adding up the
+  tallies of a file's blocks is only tested.
+
+**Packing**
+- Proved: the vector code accepts 512 lines just if every one has the expected digits and ending,
+  and puts each digit in its place. For text that's packed on one core, the planes in memory unpack
+  to exactly the lines that the packer was given.
+- Proved: the step that gives a file its name, after it's packed on all cores, syncs it first.
+- Only tested: reading the text, dividing it among cores, writing the header and the planes to their
+  places, and that a failure leaves a packed file whole or absent.
+
+**Input and output**
+- Proved: an experiment that's accepted repeats no run's name and no calibration's name or `taken`
+  time, and its preparations have a 0 or a 1 for each qubit. Each term of a test that's accepted
+  names one of its runs and some of its qubits, none twice.
+- Checked as it runs: that a packed file hasn't changed, has no bits after its last shot and isn't
+  used twice, and that a score's uncertainty hasn't overflowed or been lost to rounding.
+- Only tested: reading JSON, that good input is accepted, and printing the counts and reports.
