@@ -1,6 +1,6 @@
 #!/usr/bin/env python3
 """Checks that `pack` never replaces its input. The simulated machine can't redirect from a file."""
-import pathlib, subprocess
+import itertools, os, pathlib, subprocess
 
 TEXT = pathlib.Path("text")
 
@@ -12,4 +12,18 @@ def check(command, lines):
     assert (done.returncode, done.stderr) == (2, "qshot: --out is the input\n"), done
 
 
-check('"$PROGRAM" pack - --out text < text', 3)
+TEXT.touch()
+os.symlink("text", "link")
+os.link("text", "twin")
+names = ["text", "./text", "link", "twin"]
+ways = [
+    "{pack} {name}",
+    "{pack} - < {name}",
+    "{pack} /dev/stdin < {name}",
+    "{pack} - <> {name}",
+    "(read heading; {pack} -) < {name}",
+]
+
+# The short text would be packed in order, and the long one in place.
+for way, name, out, lines in itertools.product(ways, names, names, [3, 2000]):
+    check(way.format(pack=f'"$PROGRAM" pack --out {out}', name=name), lines)
