@@ -40,7 +40,7 @@ Options is cli.Cli { command as "COMMAND" }
 Pack is cli.Cli { out as "--out FILE" }
 
 fn pack(text: Path?, out: Path) -> u8 {
-  if text is some(path) and io.is_same_file(path, out) { fail refusal("--out is the input") }
+  if io.is_same_file(text else "/dev/stdin", out) { fail refusal("--out is the input") }
 
   text_file.pack(text, out)
   0
