@@ -1,5 +1,6 @@
 // These tests run the real main on a simulated machine.
 import json
+import sim
 import server/scenarios {
   CommandResult, check_all_or_nothing, read_file_bytes, run_command, write_file,
 }
@@ -62,6 +63,42 @@ test "pack names the first bad line of a long file, and keeps the old output" wi
       == refused("line 701: this shot doesn't have as many qubits as the first")
     expect scenarios.read_file("a") == "old"
   })
+}
+
+// Another program turns `before` into `after`, ahead of each of pack's file operations in turn.
+fn expect_one_version_packed(before: Str, after: Str) {
+  versions = [before, after].map(text => {
+    expect run_command("pack - --out undisturbed", input: text) == CommandResult {}
+    read_file_bytes("undisturbed")
+  })
+
+  var operation = 0
+  loop {
+    operation += 1
+    write_file("text", before)
+    (outcome, change) = sim.pause_at_file_operation(
+      operation,
+      1m,
+      () => run_command("pack text --out a{operation}"),
+      _ => write_file("text", after),
+    )
+
+    packed = read_file_bytes("a{operation}")
+    if change is none {
+      expect outcome == CommandResult {} and packed == versions[0]
+      return
+    }
+
+    if packed is none {
+      expect outcome.exit_code == 2
+    } else {
+      expect outcome == CommandResult {} and versions.has(packed)
+    }
+  }
+}
+
+test "pack doesn't mix a text with the one that's written over it" with scenarios {
+  with_tool(() => expect_one_version_packed("00\n".repeat(34_000), "11\n".repeat(34_000)))
 }
 
 test "count prints each set's parities" with scenarios {
