@@ -98,7 +98,11 @@ fn expect_one_version_packed(before: Str, after: Str) {
 }
 
 test "pack doesn't mix a text with the one that's written over it" with scenarios {
-  with_tool(() => expect_one_version_packed("00\n".repeat(34_000), "11\n".repeat(34_000)))
+  // Each takes two reads. Mixed endings are packed in order, and the others in place.
+  ending = each("\r\n", "\n")
+  before = "00{ending}" + "00\n".repeat(34_001)
+  after = "11{ending}" + "11\n".repeat(each(34_001, 33_001, 35_001))
+  with_tool(() => expect_one_version_packed(before, after))
 }
 
 test "count prints each set's parities" with scenarios {
