@@ -42,3 +42,5 @@
   to rounding.
 - A packed file has no checksum. It's refused for a wrong header or size, for bits after the last
   shot of a qubit that's read, or if it changes while it's read.
+- `pack` refuses a text file that changes while it's read, going by its size and its time. It can't
+  tell a pipe that ended from one whose writer died after a whole line.

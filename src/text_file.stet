@@ -23,17 +23,18 @@ fn without_mark(start: [u8]) -> [u8] {
 // Reads standard input if there's no path.
 pub fn pack(text: Path?, out: Path) {
   opened = if text is some(path) { some(io.open(path)) } else { io.open_stdin() }
-  file = opened else return pack_in_order(io.stdin(), out)
+  file = opened else return save(pack_in_order(io.stdin()), out)
+  if file.stat().kind is not :file { return save(pack_in_order(file.reader()), out) }
   if grid_of(file) is some(grid) {
-    parts = min(cores.count(), grid.file_bytes.ceil_div(least_part_bytes))
+    parts = min(cores.count(), grid.stat.size.ceil_div(least_part_bytes))
     if pack_grid(file, grid, out, parts) { return }
   }
 
-  pack_in_order(file.reader(), out)
+  save(file.fail_if_changed(() => pack_in_order(file.reader())), out)
 }
 
 // A text whose lines are all laid out alike, from `start` on, so that each shot's place is known.
-data Grid { start: Size, layout: Layout, shots: Positive, file_bytes: Size }
+data Grid { start: Size, layout: Layout, shots: Positive, stat: system.Stat }
 
 fn Grid.header(self) -> Header { Header { qubits: @layout.qubits, shots: @shots } }
 
@@ -43,7 +44,6 @@ const peek_bytes = 4096
 // What the first line and the size suggest. The other lines are checked as they're packed.
 fn grid_of(file: io.File) -> Grid? {
   stat = file.stat()
-  if stat.kind is not :file { return none }
   first = try file.read_exact(0, min(stat.size, peek_bytes))
   lines = without_mark(first)
   layout = try transposing.layout_of(lines)
@@ -52,7 +52,7 @@ fn grid_of(file: io.File) -> Grid? {
   size = stat.size - start
   unfinished = size % layout.line_bytes()
   if size < layout.tile_bytes() or (unfinished != 0 and unfinished != layout.qubits) { return none }
-  Grid { start, layout, shots: size.ceil_div(layout.line_bytes()), file_bytes: stat.size }
+  Grid { start, layout, shots: size.ceil_div(layout.line_bytes()), stat }
 }
 
 // Less text than this isn't worth starting a core for.
@@ -71,9 +71,12 @@ fn pack_grid(text: io.File, grid: Grid, out: Path, parts: Positive) -> Bool {
   step = grid.shots.ceil_div(min(parts, draft.most_parts)).round_up(tile_lines)
   draft.try_save(out, header.plane_start(header.qubits), packed => {
     packed.write_at(0, header.bytes())
-    draft.write_parts(packed, grid.shots.ceil_div(step), part => {
+    is_packed = draft.write_parts(packed, grid.shots.ceil_div(step), part => {
       pack_part(text, grid, part * step, min((part + 1) * step, grid.shots), packed)
     })
+
+    if text.stat() != grid.stat { fail text.error(:changed) }
+    is_packed
   })
 }
 
@@ -114,7 +117,7 @@ fn pack_part(text: io.File, grid: Grid, from: Size, until: Size, packed: io.File
 // Fills `into` with the lines from shot `first` on, and with blank lines past the end of the text.
 fn read_lines(text: io.File, grid: Grid, first: Size, edit into: [u8]) {
   at = grid.start + first * grid.layout.line_bytes()
-  size = min(into.size, grid.file_bytes - at)
+  size = min(into.size, grid.stat.size - at)
   if text.read_at(at, edit into[..size]) < size { fail text.error(:busy) }
   if size < into.size {
     blank = grid.layout.blank_line()
@@ -123,7 +126,7 @@ fn read_lines(text: io.File, grid: Grid, first: Size, edit into: [u8]) {
 }
 
 // Takes any text, and says which line is wrong, but keeps all the planes in memory.
-fn pack_in_order(take input: io.Reader, out: Path) {
+fn pack_in_order(take input: io.Reader) -> Packer {
   var packer = Packer.new()
   var batches = streams.LineReader.new_batching(system.no_limit)
   while batches.next(() => input.next()) catch streams.LineTooLong(_) {
@@ -135,6 +138,10 @@ fn pack_in_order(take input: io.Reader, out: Path) {
     }
   }
 
+  packer
+}
+
+fn save(packer: Packer, out: Path) {
   header = packer.header() else fail refusal("there are no shots to pack")
   io.save_with(out, add => {
     add(header.bytes())
