@@ -1,0 +1,45 @@
+#!/usr/bin/env python3
+"""Scores a lab that calibrates before each of its thousands of runs, and checks that the time goes
+on reading the files."""
+import json, resource, time
+from lab import score, simulate, sum_of
+
+RUNS, SHOTS = 4096, 1000
+
+
+def at(seconds):
+    return time.strftime("%Y-%m-%dT%H:%M:%SZ", time.gmtime(1_800_000_000 + seconds))
+
+
+def shots_of(name, state):
+    simulate.write_shots(name, [state * (2**SHOTS - 1)], SHOTS)
+    return name
+
+
+def cpu_seconds():
+    used = resource.getrusage(resource.RUSAGE_CHILDREN)
+    return used.ru_utime + used.ru_stime
+
+
+def seconds_to_score(runs):
+    start = cpu_seconds()
+    report = score(".", sum_of((3, f"run{i}", [0]) for i in range(runs)))
+    found = [(run["calibration"], run["status"]) for run in report["runs"]]
+    assert found == [(f"calibration{i}", "steady") for i in range(runs)]
+    return cpu_seconds() - start
+
+
+record = {"qubits": 1, "runs": [], "calibrations": []}
+for i in range(RUNS + 1):
+    start = 20 * i
+    run = dict(name=f"run{i}", file=shots_of(f"run{i}", 0), started=at(start + 5), ended=at(start + 15))
+    entry = dict(name=f"calibration{i}", taken=at(start), valid_from=at(start), valid_until=at(start + 20))
+    entry["preparations"] = [dict(prepared=str(bit), file=shots_of(f"{i}-{bit}", bit)) for bit in [0, 1]]
+    record["runs"].append(run)
+    record["calibrations"].append(entry)
+with open("experiment.json", "w") as file:
+    json.dump(record, file)
+
+# Every calibration is read even for one run, and those are two thirds of the files.
+one, every = seconds_to_score(1), seconds_to_score(RUNS)
+assert every < 15 * one, (one, every)
