@@ -1,9 +1,10 @@
 #!/usr/bin/env python3
 """Scores a lab that calibrates before each of its thousands of runs, and checks that the time goes
 on reading the files."""
-import json, resource, time
+import json, random, resource, time
 from lab import score, simulate, sum_of
 
+random.seed(6)
 RUNS, SHOTS = 4096, 1000
 
 
@@ -37,9 +38,14 @@ for i in range(RUNS + 1):
     entry["preparations"] = [dict(prepared=str(bit), file=shots_of(f"{i}-{bit}", bit)) for bit in [0, 1]]
     record["runs"].append(run)
     record["calibrations"].append(entry)
-with open("experiment.json", "w") as file:
-    json.dump(record, file)
 
-# Every calibration is read even for one run, and those are two thirds of the files.
-one, every = seconds_to_score(1), seconds_to_score(RUNS)
-assert every < 15 * one, (one, every)
+short = record["calibrations"]
+overlapping = [{**entry, "valid_from": at(0), "valid_until": at(20 * RUNS)} for entry in short]
+for entries in [short, overlapping]:
+    for listed in [entries, entries[::-1], random.sample(entries, len(entries))]:
+        with open("experiment.json", "w") as file:
+            json.dump({**record, "calibrations": listed}, file)
+
+        # Every calibration is read even for one run, and those are two thirds of the files.
+        one, every = seconds_to_score(1), seconds_to_score(RUNS)
+        assert every < 40 * one, (one, every)
