@@ -15,14 +15,18 @@ pub fn Shift.sigmas(self) -> F64 {
   (@other.value() - @used.value()).abs() / (@used.variance() + @other.variance()).sqrt()
 }
 
-// Whether a calibration is the last before the run, is the first after it, or was taken during it.
-// Its validity doesn't matter here: it's evidence about the readout, and corrects nothing.
-fn is_around(candidate: Calibration, calibrations: [Calibration], run: Period) -> Bool {
-  claim result == method.is_next_to(candidate, calibrations, run)
+// From the last calibration before the run to the first after it. Their validity doesn't matter
+// here: they're evidence about the readout, and correct nothing.
+fn span_around(run: Period, calibrations: [Calibration]) -> Period {
+  claim every each in calibrations {
+    (result.from <= each.taken <= result.until) == method.is_next_to(each, calibrations, run)
+  }
 
-  not calibrations.any(
-    other => candidate.taken < other.taken <= run.from or run.until <= other.taken < candidate.taken
-  )
+  times = calibrations.map(each => each.taken)
+  Period {
+    from: times.filter(time => time <= run.from).max() else run.from,
+    until: times.filter(time => time >= run.until).min() else run.until,
+  }
 }
 
 spec fn are_within(shifts: [Shift], limit: F64) -> Bool {
@@ -62,6 +66,7 @@ pub fn largest_shift(
       at == used or not method.is_next_to(other, calibrations, run)
     })
 
+  span = span_around(run, calibrations)
   var shifts = List<Shift>()
   for at, other in calibrations {
     invariant every limit: F64 {
@@ -79,7 +84,7 @@ pub fn largest_shift(
         i == used or not method.is_next_to(calibrations[i], calibrations, run)
       })
 
-    if at == used or not is_around(other, calibrations, run) { continue }
+    if at == used or not (span.from <= other.taken <= span.until) { continue }
     spec earlier = shifts
     for done, qubit in qubits {
       invariant shifts.size == earlier.size + 2 * done
