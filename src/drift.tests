@@ -48,4 +48,10 @@ test "a calibration that may not correct the run still shows drift" {
   expect shift_around_run([taken_at(45, 30_000), expired])?.against == "at 49"
 }
 
+test "a calibration at the one time of a short run hides neither side of it" {
+  time = each(45, 55)
+  calibrations = [taken_at(50, 30_000), taken_at(time, 90_000)]
+  expect largest_shift(calibrations, 0, period(50, 50), [0, 1])?.against == "at {time}"
+}
+
 expect shift_around_run([taken_at(45, 30_000)]) is none
