@@ -66,6 +66,16 @@ pub fn largest_shift(
       at == used or not method.is_next_to(other, calibrations, run)
     })
 
+  // Whatever times are tied, a run that has its own calibration on one side and another beyond its
+  // other side is checked.
+  claim every other in calibrations {
+    taken = calibrations[used].taken
+    if (taken <= run.from and run.until < other.taken)
+        or (other.taken < run.from and run.until <= taken) {
+      qubits.is_empty() or result is not none
+    }
+  }
+
   span = span_around(run, calibrations)
   var shifts = List<Shift>()
   for at, other in calibrations {
