@@ -29,6 +29,8 @@
 - A calibration is unusable for a qubit unless 1 minus its two error rates is over 5 sigma above 0.
   The verdict is then inconclusive, and no other calibration is tried.
 - A calibration that isn't valid for a run still counts as evidence of drift around it.
+- For drift, a calibration taken just as a run starts is before it, and one just as it ends is after
+  it. If the run starts and ends at that one time, the calibration is during it.
 - A shift within the drift limit changes neither the score nor its uncertainty.
 - After drift the corrected score is still shown. If any run can't be corrected, there isn't one.
 - The verdict goes by the corrected score alone. One that's exactly on the bound never passes.

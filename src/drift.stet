@@ -24,8 +24,8 @@ fn span_around(run: Period, calibrations: [Calibration]) -> Period {
 
   times = calibrations.map(each => each.taken)
   Period {
-    from: times.filter(time => time <= run.from).max() else run.from,
-    until: times.filter(time => time >= run.until).min() else run.until,
+    from: times.filter(time => time <= run.from and time < run.until).max() else run.from,
+    until: times.filter(time => time >= run.until and time > run.from).min() else run.until,
   }
 }
 

@@ -54,15 +54,16 @@ pub spec fn sigmas_apart(ours: Rate, theirs: Rate) -> F64 {
   (share(theirs) - share(ours)).abs() / (rate_variance(ours) + rate_variance(theirs)).sqrt()
 }
 
-// It's the last calibration before the run or the first after it, or it was taken during it.
+// It's the last calibration before the run or the first after it, or it was taken during it. One
+// that's at both the run's start and its end is on neither side.
 pub spec fn is_next_to(calibration: Calibration, calibrations: [Calibration], run: Period) -> Bool {
   taken = calibration.taken
   is_last_before = taken <= run.from and every other in calibrations {
-    if other.taken <= run.from { other.taken <= taken }
+    if other.taken <= run.from and other.taken != run.until { other.taken <= taken }
   }
 
   is_first_after = taken >= run.until and every other in calibrations {
-    if other.taken >= run.until { other.taken >= taken }
+    if other.taken >= run.until and other.taken != run.from { other.taken >= taken }
   }
 
   is_last_before or is_first_after or run.from <= taken <= run.until
