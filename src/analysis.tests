@@ -54,6 +54,11 @@ test "a run that outlasts its calibration isn't corrected" {
   expect found.corrected is none and found.verdict == :inconclusive
 }
 
+test "nor is one that outlasts it by less than a microsecond" {
+  found = analyzed(experiment_json.replace("T10:30:00Z", "T11:00:00.0000009Z"))
+  expect found.verdict == :inconclusive
+}
+
 test "a calibration that can't tell 0 from 1 corrects nothing" {
   io.save("lab/e11", packed_counts([100, 0, 900, 0]))
   found = analyzed()
