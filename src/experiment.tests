@@ -1,3 +1,4 @@
+import arrays
 import ./helpers { experiment_json }
 import ./refusal { Refusal }
 
@@ -24,4 +25,21 @@ test "a time needs a zone, and a field its exact name" {
   expect complaint("T10:00:00Z", "T10:00:00").contains("runs[0].started")
   expect complaint("valid_until", "valid_till")
     .contains("line 7: the name at column 42 isn't allowed")
+}
+
+// Four times that differ only at one decimal place of their seconds.
+test "a calibration is valid for a run just if the times as they're written say so" (
+  digits: [u8; 4],
+) {
+  place = each(1..=9)
+  [from, started, ended, until] = arrays.map(digits, digit => digit % 3)
+  stem = "T10:00:00." + "7".repeat(place - 1)
+  source = experiment_json
+    .replace("T09:50:00Z", "{stem}{from}Z")
+    .replace("T10:00:00Z", "{stem}{min(started, ended)}Z")
+    .replace("T10:10:00Z", "{stem}{max(started, ended)}Z")
+    .replace("T11:00:00Z", "{stem}{max(from, until)}Z")
+  record = parse(source)
+  expect record.calibrations[0].validity().covers(record.runs[0].period())
+    == [started, ended].all(time => from <= time <= max(from, until))
 }
