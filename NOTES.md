@@ -23,7 +23,8 @@
 6. Malformed, cut-off or inconsistent input is refused, and never scored.
 
 ## Other rules that a user would notice
-- A validity period includes both of its ends. Times need a zone, and are read to the microsecond.
+- A validity period includes both of its ends. Times need a zone, and are read to the nanosecond.
+  A finer one is refused. A leap second counts as the second after it.
 - Of the calibrations that are valid for a whole run, it gets the one taken nearest to it, or the
   earlier of two as near. That may be one taken afterward, if its period says so.
 - A calibration is unusable for a qubit unless 1 minus its two error rates is over 5 sigma above 0.

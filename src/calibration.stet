@@ -1,9 +1,10 @@
 // What calibration shots say about each qubit's readout, and which calibration a run may use.
+import ./instant { Instant }
 import ./method
 import ./moments { Moments }
 
 // Both ends are included.
-pub data Period { from: Moment, until: Moment } where from <= until
+pub data Period { from: Instant, until: Instant } where from <= until
 
 pub fn Period.covers(self, other: Period) -> Bool { @from <= other.from and other.until <= @until }
 
@@ -42,21 +43,21 @@ pub fn Readout.is_usable(self) -> Bool {
   @contrast() > contrast_sigmas * (@zero.variance() + @one.variance()).sqrt()
 }
 
-pub data Calibration { name: Text, taken: Moment, validity: Period, readouts: Map<Size, Readout> }
+pub data Calibration { name: Text, taken: Instant, validity: Period, readouts: Map<Size, Readout> }
 
 pub fn Calibration.readout(self, qubit: Size) -> Readout {
   @readouts.get(qubit) else panic("a calibration has every qubit that the test uses")
 }
 
-fn distance(taken: Moment, run: Period) -> Duration {
-  max(max(run.from - taken, taken - run.until), 0s)
+fn nanos_away(taken: Instant, run: Period) -> i128 {
+  max(max(i128(run.from) - i128(taken), i128(taken) - i128(run.until)), 0)
 }
 
 // Of the calibrations that are valid for the whole run, finds the one that was taken nearest to it,
 // and the earlier of two that are as near.
 pub fn choose(calibrations: [Calibration], run: Period) -> Size? {
   claim if result is some(at) {
-    at < calibrations.size and every time: Moment {
+    at < calibrations.size and every time: Instant {
       if run.from <= time <= run.until {
         calibrations[at].validity.from <= time <= calibrations[at].validity.until
       }
@@ -78,6 +79,6 @@ pub fn choose(calibrations: [Calibration], run: Period) -> Size? {
   best
 }
 
-fn rank(calibration: Calibration, run: Period) -> (Duration, Moment) {
-  (distance(calibration.taken, run), calibration.taken)
+fn rank(calibration: Calibration, run: Period) -> (i128, Instant) {
+  (nanos_away(calibration.taken, run), calibration.taken)
 }

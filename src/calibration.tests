@@ -4,7 +4,7 @@ test "a calibration is used up to the very ends of its period, and no further" {
   only = [calibration_at(10, period(10, 20))]
   expect choose(only, period(10, 20)) == 0
   expect choose(only, each(period(9, 15), period(15, 21), period(0, 30), period(21, 22))) is none
-  expect choose(only, Period { ..period(10, 20), until: period(10, 20).until + 1us }) is none
+  expect choose(only, Period { ..period(10, 20), until: period(10, 20).until + 1 }) is none
   expect choose([], period(10, 20)) is none
 }
 

@@ -15,7 +15,7 @@ fn lab_disk() -> FakeDisk {
 with Fs, Disk, FileInfo, FileControl = lab_disk()
 
 fn calibrated(states: [Str], qubits: [Size]) -> Calibration {
-  time = Moment.epoch()
+  time = helpers.at_second(0)
   preparations = states.map(state => Preparation { prepared: state, file: state })
   var dataset = Dataset.new("lab", 2)
   dataset.calibrate(

@@ -1,12 +1,13 @@
 // The lab's record of an experiment: its runs and its calibrations, as experiment.json gives them.
 import json { Json }
 import ./calibration { Period }
+import ./instant { Instant }
 import ./packing { Positive }
 import ./refusal { refusal }
 
 pub type Name = Text where not it.is_blank(), "can't be blank"
 
-pub data Run { name: Name, file: Text, started: Moment, ended: Moment }
+pub data Run { name: Name, file: Text, started: Instant, ended: Instant }
   where started <= ended, "a run can't end before it starts"
 
 pub fn Run.period(self) -> Period { Period { from: @started, until: @ended } }
@@ -16,9 +17,9 @@ pub data Preparation { prepared: Text, file: Text }
 
 pub data CalibrationEntry {
   name: Name,
-  taken: Moment,
-  valid_from: Moment,
-  valid_until: Moment,
+  taken: Instant,
+  valid_from: Instant,
+  valid_until: Instant,
   preparations: List<Preparation>,
 } where valid_from <= valid_until, "valid_until is before valid_from"
 

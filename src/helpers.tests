@@ -1,6 +1,7 @@
 // Shots as the tests write them, and plain versions that go through them one at a time.
 import random
 import ./calibration { Calibration, Period, Rate, Readout }
+import ./instant { Instant }
 import ./packing { Header }
 import ./parity { Block }
 
@@ -40,8 +41,10 @@ pub fn packed(shots: [List<Bool>]) -> List<u8> {
 }
 
 // The tests' times are in seconds.
+pub fn at_second(second: Int) -> Instant { Instant(i128(second) * 1_000_000_000) }
+
 pub fn period(from: Int, until: Int) -> Period {
-  Period { from: Moment.from_seconds(from), until: Moment.from_seconds(until) }
+  Period { from: at_second(from), until: at_second(until) }
 }
 
 pub fn readout_of(zero_errors: Int, one_errors: Int, shots: Int) -> Readout {
@@ -51,12 +54,7 @@ pub fn readout_of(zero_errors: Int, one_errors: Int, shots: Int) -> Readout {
 pub fn calibration_at(taken: Int, validity: Period, readouts: [Readout] = []) -> Calibration {
   var by_qubit = Map<Size, Readout>()
   for qubit, readout in readouts { by_qubit[qubit] = readout }
-  Calibration {
-    name: "at {taken}",
-    taken: Moment.from_seconds(taken),
-    validity,
-    readouts: by_qubit,
-  }
+  Calibration { name: "at {taken}", taken: at_second(taken), validity, readouts: by_qubit }
 }
 
 // Two runs, with a calibration before them and another after.

@@ -1,6 +1,7 @@
 // The rules of README.md and NOTES.md about calibrations, for claims to use. They call none of the
 // code that they judge, and repeat its constants, so that one slip can't change both.
 import ./calibration { Calibration, Period, Rate, Readout }
+import ./instant { Instant }
 
 pub spec fn share(rate: Rate) -> F64 { F64(rate.errors) / F64(rate.shots) }
 
@@ -30,9 +31,9 @@ pub spec fn is_valid_during(calibration: Calibration, run: Period) -> Bool {
   calibration.validity.from <= run.from and run.until <= calibration.validity.until
 }
 
-spec fn micros_away(taken: Moment, run: Period) -> Int {
-  if taken < run.from { return run.from.micros() - taken.micros() }
-  if taken > run.until { taken.micros() - run.until.micros() } else { 0 }
+spec fn nanos_away(taken: Instant, run: Period) -> i128 {
+  if taken < run.from { return i128(run.from) - i128(taken) }
+  if taken > run.until { i128(taken) - i128(run.until) } else { 0 }
 }
 
 // No other valid calibration is nearer to the run, or as near and earlier.
@@ -42,8 +43,8 @@ pub spec fn is_nearest_valid(
   run: Period,
 ) -> Bool {
   is_valid_during(chosen, run) and every other in calibrations {
-    ours = micros_away(chosen.taken, run)
-    theirs = micros_away(other.taken, run)
+    ours = nanos_away(chosen.taken, run)
+    theirs = nanos_away(other.taken, run)
     if is_valid_during(other, run) {
       ours < theirs or (ours == theirs and chosen.taken <= other.taken)
     }
