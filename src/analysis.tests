@@ -76,6 +76,15 @@ test "drift withholds a pass, but doesn't change the score" {
   expect analyzed(test_json: tolerant).verdict == :passed
 }
 
+test "no two runs or preparations can share a file" {
+  names = ["zz", "xx", "e00", "e11", "l01", "l10"]
+  (kept, dropped) = (each(names), each(names))
+  if kept == dropped { return }
+  twice = experiment_json.replace("\"file\": \"{dropped}\"", "\"file\": \"{kept}\"")
+  message = "{kept}: these shots were already used, as {kept}"
+  expect (analyzed(twice).verdict.words catch Refusal(e) { e.message }) == message
+}
+
 test "a few lucky shots don't pass" {
   for run in ["zz", "xx"] { io.save("lab/{run}", packed_counts([2, 0, 0, 2])) }
   expect analyzed().verdict == :not_passed
