@@ -2,14 +2,26 @@
 
 ## Open questions about the spec
 - **Is each qubit misread independently of the others?** The correction takes it so. Readout
-  crosstalk is neither corrected nor detected, and it can look like a correlation.
+  crosstalk is neither corrected nor detected, and it can look like a correlation. If one qubit
+  copies the other's reading in 3% of a million shots, an unentangled pair passes a ZZ + XX witness
+  by 27 sigma. The calibration shots would show that, so it could make the verdict inconclusive.
+- **Should a shift within the drift limit count as uncertainty?** It changes neither the score nor
+  its uncertainty. With all four rates 2.5 sigma better than at their calibration, a CHSH experiment
+  that was truly on the bound passed 53 times in 60. Counting it would make every pass harder.
+- **How good does a calibration have to be to vouch for a steady readout?** Any will do. One of 20
+  shots just after a run reads as steady, and hides a full one a minute later that shows drift. The
+  check could look past a thin one, if the lab says what's thin.
 - **Is the lab's formula always linear?** It's taken to be a constant plus a weighted sum of
   correlations, which covers CHSH, Mermin, witnesses and fidelities. There's no absolute value: the
   test says which side of the bound passes.
 - **What is the margin measured in?** In standard uncertainties, with a fixed amount on top if the
   lab wants one.
-- **What should drift do?** It makes the verdict inconclusive. A run with only one calibration
-  can't be checked for drift. The report says so, and the test can still pass.
+- **What should drift do?** It makes the verdict inconclusive. A run with no calibration next to it
+  but its own, as when none follows it, can't be checked for drift. The report says so, and the test
+  can still pass. It could be inconclusive instead.
+- **Should copied or corrupted shots be caught?** A copy of a file counts as new shots, which
+  understates the uncertainty or hides drift, and a packed file has no checksum. Refusing equal
+  files would also refuse two short calibrations without an error. A checksum needs a new format.
 - **What does the lab's hardware write?** The spec names no format, so README.md defines one.
 
 ## Rules that must always hold
@@ -32,18 +44,19 @@
 - A calibration that isn't valid for a run still counts as evidence of drift around it.
 - For drift, a calibration taken just as a run starts is before it, and one just as it ends is after
   it. If the run starts and ends at that one time, the calibration is during it.
-- A shift within the drift limit changes neither the score nor its uncertainty.
 - After drift the corrected score is still shown. If any run can't be corrected, there isn't one.
 - The verdict goes by the corrected score alone. One that's exactly on the bound never passes.
 - Corrected correlations aren't clipped to between -1 and 1, since that would bias the score.
 - A margin's `sigmas` has to be more than 0, and some coefficient has to be other than 0.
 - Every calibration is read, but only the runs that the test names.
 - Shot files have to be inside the experiment's folder, and a link can't lead out of it.
-- One file can't serve as two runs or preparations. A copy of it isn't noticed.
+- One file can't serve as two runs or preparations.
 - Two runs or two calibrations can't share a name, nor two calibrations a `taken` time.
 - An unknown JSON field is refused, and so is a formula whose uncertainty would overflow or be lost
   to rounding.
-- A packed file has no checksum. It's refused for a wrong header or size, for bits after the last
-  shot of a qubit that's read, or if it changes while it's read.
+- A packed file is refused for a wrong header or size, for bits after the last shot of a qubit
+  that's read, or if it changes while it's read.
+- `pack` refuses an `--out` that's its input, whether that's named or redirected to standard input.
+- If `pack` is killed, it may leave a hidden file beside `--out`. Packing it again removes that.
 - `pack` refuses a text file that changes while it's read, going by its size and its time. It can't
   tell a pipe that ended from one whose writer died after a whole line.

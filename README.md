@@ -69,7 +69,8 @@ coefficient times its correlation, which is (even shots - odd shots) / shots.
 - **The shots' uncertainty** comes from the spread of the shots' own scores, so it includes the
   covariance of terms in one run. Shots are taken to be independent.
 - **The calibration's uncertainty** is each rate's binomial error, carried to the score to first
-  order. Runs that share a calibration share its error.
+  order. Runs that share a calibration share its error. A thin calibration of very many qubits also
+  biases the score: by about 1 sigma for a chain of 1,000 qubits with 300 shots of each state.
 - **Every spread** is estimated as if 25 more shots had been split between its two extremes, so a
   few lucky shots can't pass. Every ± is one standard uncertainty.
 - **Drift** is a shift between a run's calibration and the last one before the run, the first one
@@ -104,7 +105,8 @@ it doesn't change while it's read, and don't say that reading it succeeds.
   or the earlier of two as near. It's corrected just if that one is usable for each of its tested
   qubits, and the factors that scoring is given are that calibration's.
 - Proved: the shift that's found is as large as any between that calibration and those around the
-  run. A run is only said to be unchecked if there are no such others.
+  run. A run is only said to be unchecked if there are no such others, and never if it has its own
+  calibration on one side and another beyond its other side.
 - Only tested: which qubit, state and calibration the report names for the shift.
 
 **The verdict**
@@ -134,6 +136,8 @@ it doesn't change while it's read, and don't say that reading it succeeds.
 - Proved: an experiment that's accepted repeats no run's name and no calibration's name or `taken`
   time, and its preparations have a 0 or a 1 for each qubit. Each term of a test that's accepted
   names one of its runs and some of its qubits, none twice.
-- Checked as it runs: that a packed file hasn't changed, has no bits after its last shot and isn't
-  used twice, and that a score's uncertainty hasn't overflowed or been lost to rounding.
-- Only tested: reading JSON, that good input is accepted, and printing the counts and reports.
+- Checked as it runs: that a file of shots keeps its size and time while it's read, that a packed
+  one has no bits after its last shot and isn't used twice, that `--out` isn't the input, and that a
+  score's uncertainty hasn't overflowed or been lost to rounding.
+- Only tested: reading JSON and its times, that good input is accepted, and printing the counts and
+  reports.
