@@ -1,4 +1,3 @@
-import arrays
 import ./helpers { experiment_json }
 import ./refusal { Refusal }
 
@@ -27,12 +26,14 @@ test "a time needs a zone, and a field its exact name" {
     .contains("line 7: the name at column 42 isn't allowed")
 }
 
+type LowDigit = Int where 0 <= it <= 2  // With so few, times often tie.
+
 // Four times that differ only at one decimal place of their seconds.
 test "a calibration is valid for a run just if the times as they're written say so" (
-  digits: [u8; 4],
+  digits: [LowDigit; 4],
 ) {
   place = each(1..=9)
-  [from, started, ended, until] = arrays.map(digits, digit => digit % 3)
+  [from, started, ended, until] = digits
   stem = "T10:00:00." + "7".repeat(place - 1)
   source = experiment_json
     .replace("T09:50:00Z", "{stem}{from}Z")
