@@ -1,35 +1,17 @@
 # Notes
 
 ## Open questions about the spec
-- **Is each qubit misread independently of the others?** The correction takes it so. Readout
-  crosstalk is neither corrected nor detected, and it can look like a correlation. If one qubit
-  copies the other's reading in 3% of a million shots, an unentangled pair passes a ZZ + XX witness
-  by 27 sigma. The calibration shots would show that, so it could make the verdict inconclusive.
-- **Should a shift within the drift limit count as uncertainty?** It changes neither the score nor
-  its uncertainty. With all four rates 2.5 sigma better than at their calibration, a CHSH experiment
-  that was truly on the bound passed 53 times in 60. Counting it would make every pass harder.
 - **How good does a calibration have to be to vouch for a steady readout?** Any will do. One of 20
   shots just after a run reads as steady, and hides a full one a minute later that shows drift. The
   check could look past a thin one, if the lab says what's thin.
-- **Is the lab's formula always linear?** It's taken to be a constant plus a weighted sum of
-  correlations, which covers CHSH, Mermin, witnesses and fidelities. There's no absolute value: the
-  test says which side of the bound passes.
-- **What is the margin measured in?** In standard uncertainties, with a fixed amount on top if the
-  lab wants one.
-- **What should drift do?** It makes the verdict inconclusive. A run with no calibration next to it
-  but its own, as when none follows it, can't be checked for drift. The report says so, and the test
-  can still pass. It could be inconclusive instead.
-- **Should copied or corrupted shots be caught?** A copy of a file counts as new shots, which
-  understates the uncertainty or hides drift, and a packed file has no checksum. Refusing equal
-  files would also refuse two short calibrations without an error. A checksum needs a new format.
-- **What does the lab's hardware write?** The spec names no format, so README.md defines one.
 
 ## Rules that must always hold
 1. A parity count is exactly what I'd get by going through the shots one at a time.
 2. No run is corrected with a calibration unless the whole run lies in its validity period.
-3. A test passes only if the corrected score clears my bound by my margin, with the calibration's
-   uncertainty counted as well as the shots'.
-4. A test never passes on a run whose calibration is missing, is unusable or has drifted.
+3. A test passes only if the corrected score clears my bound by my margin plus the drift allowance,
+   with the calibration's uncertainty counted as well as the shots'.
+4. A test never passes on a run whose calibration is missing, is unusable or has drifted, or whose
+   crosstalk is over my limit.
 5. The uncertainty isn't understated: not for terms that share shots, for runs that share a
    calibration, or for a few shots that happen to agree.
 6. Malformed, cut-off or inconsistent input is refused, and never scored.
@@ -44,7 +26,14 @@
 - A calibration that isn't valid for a run still counts as evidence of drift around it.
 - For drift, a calibration taken just as a run starts is before it, and one just as it ends is after
   it. If the run starts and ends at that one time, the calibration is during it.
-- After drift the corrected score is still shown. If any run can't be corrected, there isn't one.
+- A run that can't be checked for drift can still pass.
+- After drift or crosstalk the corrected score is still shown. If any run can't be corrected, there
+  isn't one, and there's no drift allowance either.
+- Each run's drift allowance is found by itself, so one run's change never cancels another's.
+- Crosstalk is looked for in every term of a run, even one of a single qubit or with a coefficient
+  of 0, and only in the run's own calibration. Two preparations of one state are judged apart.
+- A run's status is the first of `drifted`, `crosstalk`, `unchecked` and `steady` that applies. An
+  inconclusive verdict's reason is a run that can't be corrected, or else drift, or else crosstalk.
 - The verdict goes by the corrected score alone. One that's exactly on the bound never passes.
 - Corrected correlations aren't clipped to between -1 and 1, since that would bias the score.
 - A margin's `sigmas` has to be more than 0, and some coefficient has to be other than 0.

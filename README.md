@@ -33,7 +33,8 @@ little-endian 64-bit integers. Each qubit's bits follow in turn, padded with zer
 Shot n is bit n % 8 of byte n / 8, where bit 0 is the lowest.
 
 **An experiment** is a folder with its packed files and an `experiment.json`. A run is the shots of
-one measurement setting. A calibration has to prepare each tested qubit in both 0 and 1.
+one measurement setting. A calibration has to prepare each tested qubit in both 0 and 1. Copied or
+corrupted shot files aren't looked for: a copy counts as new shots, and a file has no checksum.
 
 ```json
 {
