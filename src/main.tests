@@ -336,6 +336,85 @@ test "both reports keep a run's terms apart, and a qubit's two rates" with scena
   })
 }
 
+// A calibration's name and time, and each preparation's state and its shots of 00, 01, 10 and 11.
+data Taken { name: Text, time: Text, preparations: List<(Text, List<Int>)> }
+
+// It prepares 10 and 01, and never misreads a 0. Each qubit's 1 is misread this many times.
+fn misreading(name: Str, time: Str, first: Int, second: Int, shots: Int) -> Taken {
+  Taken {
+    name,
+    time,
+    preparations: [("10", [first, 0, shots - first, 0]), ("01", [second, shots - second, 0, 0])],
+  }
+}
+
+fn morning() -> Taken { misreading("morning", "09:00", 260, 250, 1040) }
+
+// The first calibration is valid until noon, and the others for no time at all.
+fn write_calibrations(calibrations: [Taken]) -> Text {
+  var entries = List<Text>()
+  for at, each in calibrations {
+    preparations = each.preparations.map(((state, counts)) => {
+      write_file("lab/{each.name}-{state}", helpers.packed_counts(counts))
+      "\{'prepared': '{state}', 'file': '{each.name}-{state}'}"
+    })
+
+    until = if at == 0 { "12:00" } else { each.time[..] }
+    entries.push("""
+      \{'name': '{each.name}', 'taken': '2027-01-08T{each.time}:00Z',
+       'valid_from': '2027-01-08T{each.time}:00Z', 'valid_until': '2027-01-08T{until}:00Z',
+       'preparations': [{preparations.join(", ")}]}
+      """)
+  }
+
+  entries.join(", ")
+}
+
+// Two runs from 10:00 to 10:20, and a test of whether ZZ + XX meets `criterion` by 5 sigma.
+fn with_pair(calibrations: [Taken], criterion: Str, scene: fn()) {
+  with_tool(() => {
+    write_file("lab/zz", helpers.packed_counts([540, 85, 85, 330]))
+    write_file("lab/xx", helpers.packed_counts([495, 130, 125, 290]))
+    record = """
+      \{'qubits': 2, 'calibrations': [{write_calibrations(calibrations)}], 'runs': [
+       \{'name': 'zz', 'file': 'zz', 'started': '2027-01-08T10:00:00Z', 'ended': '2027-01-08T10:10:00Z'},
+       \{'name': 'xx', 'file': 'xx', 'started': '2027-01-08T10:10:00Z', 'ended': '2027-01-08T10:20:00Z'}]}
+      """
+    witness = """
+      \{'name': 'Witness', {criterion}, 'margin': \{'sigmas': 5}, 'terms': [
+       \{'coefficient': 1, 'run': 'zz', 'qubits': [0, 1]},
+       \{'coefficient': 1, 'run': 'xx', 'qubits': [0, 1]}]}
+      """
+    write_file("lab/experiment.json", record.replace("'", "\""))
+    write_file("witness.json", witness.replace("'", "\""))
+    scene()
+  })
+}
+
+const above_one = "'passes': 'above', 'bound': 1"
+
+test "a thin check just after the runs doesn't hide the drift beyond it" with scenarios {
+  check = misreading("check", "10:21", 5, 4, 20)
+  with_pair([morning(), check, misreading("noon", "12:00", 130, 240, 1040)], above_one, () => {
+    expect_report(3, [
+      "zz   morning      drifted by 7.3 sigma: qubit 0's 1 is misread at 0.250000, but at 0.125000 in noon",
+      "xx   morning      drifted by 7.3 sigma: qubit 0's 1 is misread at 0.250000, but at 0.125000 in noon",
+      "INCONCLUSIVE: the readout drifted",
+    ])
+  })
+}
+
+test "a run with only thin calibrations next to it is unchecked, and can pass" with scenarios {
+  with_pair([morning(), misreading("check", "10:21", 20, 22, 103)], above_one, () => {
+    expect_report(0, [
+      "zz   morning      not checked for drift: only thin calibrations are next to the run",
+      "xx   morning      not checked for drift: only thin calibrations are next to the run",
+      "PASSED: the corrected score clears the bound by 0.944, and needs 0.434",
+    ])
+    expect first_status() == "unchecked"
+  })
+}
+
 test "help describes each command" with scenarios {
   with_tool(() => {
     (command, words) = each(("pack", "pack lines"), ("count", "count the"), ("score", "score a"))
