@@ -76,6 +76,18 @@ pub fn largest_shift(
     }
   }
 
+  // Only a calibration that isn't thin can hide one that's further from the run.
+  claim every at, far in calibrations {
+    is_hidden = any near in calibrations {
+      (far.taken < near.taken <= run.from or run.until <= near.taken < far.taken)
+        and not method.is_thin(near, calibrations[used], qubits)
+    }
+
+    at == used or is_hidden or every qubit in qubits {
+      result is some(shift) and method.agree_on(qubit, calibrations[used], far, shift.sigmas())
+    }
+  }
+
   span = span_around(run, calibrations)
   var shifts = List<Shift>()
   for at, other in calibrations {

@@ -54,4 +54,40 @@ test "a calibration at the one time of a short run hides neither side of it" {
   expect largest_shift(calibrations, 0, period(50, 50), [0, 1])?.against == "at {time}"
 }
 
+type Step = Int where 0 <= it <= 12
+type Percent = Int where 0 <= it <= 20
+
+// A calibration at any time around the run, which may have too few shots of one qubit in one state.
+data Drawn { step: Step, misread: Percent, lacks: Lack? }
+data Lack { is_second_qubit: Bool, is_one: Bool, is_barely: Bool }
+
+fn Drawn.time(self) -> Int { 25 + 5 * @step }
+
+fn Drawn.calibration(self) -> Calibration {
+  var readouts = [readout_of(10_000, 10_000 * @misread, 1_000_000); 2]
+  if @lacks is some(lack) {
+    edit readout = readouts[Int(lack.is_second_qubit)]
+    edit rate = if lack.is_one { readout.one } else { readout.zero }
+    rate = Rate { errors: 1, shots: if lack.is_barely { 99_999 } else { 20 } }
+  }
+
+  calibration_at(@time(), period(0, 0), readouts)
+}
+
+test "thin calibrations never hide drift, wherever they are" (drawn: [Drawn], own: Drawn) {
+  var full = List<Calibration>(), everything = List<Calibration>()
+  for one in [Drawn { ..own, lacks: none }] + drawn {
+    calibration = one.calibration()
+    if everything.any(other => other.taken == calibration.taken) { continue }
+    if one.lacks is none { full.push(calibration) }
+    everything.push(calibration)
+  }
+
+  run = period(50, each(50, 60))
+  if largest_shift(full, 0, run, [0, 1]) is some(shift) {
+    expect largest_shift(everything, 0, run, [0, 1]) is some(found)
+      and found.sigmas() >= shift.sigmas()
+  }
+}
+
 expect shift_around_run([taken_at(45, 30_000)]) is none

@@ -55,6 +55,15 @@ pub spec fn sigmas_apart(ours: Rate, theirs: Rate) -> F64 {
   (share(theirs) - share(ours)).abs() / (rate_variance(ours) + rate_variance(theirs)).sqrt()
 }
 
+// For some state of one of these qubits, it has under a tenth as many shots as the run's own.
+pub spec fn is_thin(other: Calibration, own: Calibration, qubits: [Size]) -> Bool {
+  any qubit in qubits {
+    own.readouts.get(qubit) is some(ours)
+      and other.readouts.get(qubit) is some(theirs)
+      and (10 * theirs.zero.shots < ours.zero.shots or 10 * theirs.one.shots < ours.one.shots)
+  }
+}
+
 // It's the last calibration before the run or the first after it, or it was taken during it. One
 // that's at both the run's start and its end is on neither side.
 pub spec fn is_next_to(calibration: Calibration, calibrations: [Calibration], run: Period) -> Bool {
