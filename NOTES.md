@@ -1,9 +1,10 @@
 # Notes
 
 ## Open questions about the spec
-- **How good does a calibration have to be to vouch for a steady readout?** Any will do. One of 20
-  shots just after a run reads as steady, and hides a full one a minute later that shows drift. The
-  check could look past a thin one, if the lab says what's thin.
+- **May a short check become a run's own calibration?** It does if it's the nearest valid one. Thin
+  is measured against the run's own, so that check isn't thin, and it stops the search for drift on
+  its side. Its large uncertainty counts against the score. To keep a check from correcting runs,
+  give it a validity period that covers none.
 
 ## Rules that must always hold
 1. A parity count is exactly what I'd get by going through the shots one at a time.
@@ -15,6 +16,7 @@
 5. The uncertainty isn't understated: not for terms that share shots, for runs that share a
    calibration, or for a few shots that happen to agree.
 6. Malformed, cut-off or inconsistent input is refused, and never scored.
+7. A calibration that's thin for a run never hides drift around it, or lowers its allowance.
 
 ## Other rules that a user would notice
 - A validity period includes both of its ends. Times need a zone, and are read to the nanosecond.
@@ -26,7 +28,9 @@
 - A calibration that isn't valid for a run still counts as evidence of drift around it.
 - For drift, a calibration taken just as a run starts is before it, and one just as it ends is after
   it. If the run starts and ends at that one time, the calibration is during it.
-- A run that can't be checked for drift can still pass.
+- A calibration during a run doesn't stop the search for drift on either side of it.
+- A run that can't be checked for drift can still pass. If it was compared only with thin
+  calibrations, the JSON still has its `shift_sigmas`.
 - After drift or crosstalk the corrected score is still shown. If any run can't be corrected, there
   isn't one, and there's no drift allowance either.
 - Each run's drift allowance is found by itself, so one run's change never cancels another's.

@@ -70,12 +70,15 @@ coefficient times its correlation, which is (even shots - odd shots) / shots.
 - **The shots' uncertainty** comes from the spread of the shots' own scores, so it includes the
   covariance of terms in one run. Shots are taken to be independent.
 - **The calibration's uncertainty** is each rate's binomial error, carried to the score to first
-  order. Runs that share a calibration share its error. A thin calibration of very many qubits also
+  order. Runs that share a calibration share its error. A short calibration of very many qubits also
   biases the score: by about 1 sigma for a chain of 1,000 qubits with 300 shots of each state.
 - **Every spread** is estimated as if 25 more shots had been split between its two extremes, so a
   few lucky shots can't pass. Every ± is one standard uncertainty.
-- **Drift** is a shift between a run's calibration and the last one before the run, the first one
-  after it, or any during it.
+- **Drift** is a shift between a run's calibration and those next to the run: any during it, and on
+  each side those up to and including the first that isn't thin, which may be the run's own.
+- **A calibration is thin** for a run if, for either state of any qubit that the run tests, it has
+  under a tenth as many shots as the run's own. It can show drift, but a run that hasn't drifted and
+  was compared only with thin ones is unchecked.
 
 ## Speed
 bench/day.py packs, counts and scores a lab's day: 4.6 GB of text, from five experiments of 2 to 50
@@ -105,10 +108,10 @@ it doesn't change while it's read, and don't say that reading it succeeds.
 - Proved: of all the calibrations that are valid for the whole of a run, the run gets the nearest,
   or the earlier of two as near. It's corrected just if that one is usable for each of its tested
   qubits, and the factors that scoring is given are that calibration's.
-- Proved: the shift that's found is as large as any between that calibration and those around the
-  run. A run is only said to be unchecked if there are no such others, and never if it has its own
-  calibration on one side and another beyond its other side.
-- Only tested: which qubit, state and calibration the report names for the shift.
+- Proved: the shift that's found is as large as any between that calibration and those next to the
+  run, and a thin calibration never hides one that's further out. A run that has its own calibration
+  on one side and another beyond its other side is always compared with something.
+- Only tested: a run's status, and which qubit, state and calibration the report names for a shift.
 
 **The verdict**
 - Proved: every run that the test names is measured once, for all of its terms.

@@ -3,7 +3,6 @@ import ./calibration { Calibration, Period }
 import ./calibration_error
 import ./correction
 import ./dataset { Dataset }
-import ./drift
 import ./experiment { Experiment, Run }
 import ./formula { Term, Test }
 import ./method
@@ -37,7 +36,7 @@ pub type Analysis {
     every each in @results {
       each.standing is :corrected(used)
         and runs.is_valid_for(used.calibration, each.run)
-        and if used.shift is some(shift) { not (shift.sigmas() > @definition.drift_sigmas) }
+        and if used.drift.shift is some(shift) { not (shift.sigmas() > @definition.drift_sigmas) }
     }
   }
   // That score has every run's value and variance, and the variance of every rate that was used.
@@ -54,13 +53,13 @@ spec fn is_sound(each: RunResult, calibrations: [Calibration], limit: F64) -> Bo
     identical(chosen, used.calibration)
       and method.is_nearest_valid(chosen, calibrations, period)
       and (every qubit in each.qubits { method.is_usable_for(chosen, qubit) })
-      and drift.is_largest(used.shift, calibrations, at, period, each.qubits)
+      and used.drift.is_of(calibrations, at, period, each.qubits)
       and method.is_steady(calibrations, at, period, each.qubits, limit)
   }
 }
 
 pub fn has_drifted(run: RunResult, limit: F64) -> Bool {
-  run.standing is :corrected(used) and used.shift is some(shift) and shift.sigmas() > limit
+  run.standing is :corrected(used) and used.drift.shift is some(shift) and shift.sigmas() > limit
 }
 
 fn raw_score(constant: F64, results: [RunResult]) -> Score {

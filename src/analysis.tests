@@ -37,7 +37,7 @@ test "runs that share a calibration share its error" {
   ).abs() < 1e-12
 }
 
-test "a thin calibration fails a test that the shots alone would pass" {
+test "a short calibration fails a test that the shots alone would pass" {
   io.save("lab/e00", packed_counts([81, 9, 9, 1]))
   io.save("lab/e11", packed_counts([1, 9, 9, 81]))
   found = analyzed()

@@ -1,3 +1,4 @@
+import ./calibration { Readout }
 import ./helpers { calibration_at, period, readout_of }
 
 // Qubit 0 is steady, and qubit 1 misreads 1 in this many of a million shots.
@@ -7,7 +8,7 @@ fn taken_at(time: Int, errors: Int) -> Calibration {
 }
 
 fn shift_around_run(calibrations: [Calibration], qubits: [Size] = [0, 1]) -> Shift? {
-  largest_shift(calibrations, 0, period(50, 60), qubits)
+  compare(calibrations, 0, period(50, 60), qubits).shift
 }
 
 test "the shift names the rate that moved, in either direction" {
@@ -51,7 +52,40 @@ test "a calibration that may not correct the run still shows drift" {
 test "a calibration at the one time of a short run hides neither side of it" {
   time = each(45, 55)
   calibrations = [taken_at(50, 30_000), taken_at(time, 90_000)]
-  expect largest_shift(calibrations, 0, period(50, 50), [0, 1])?.against == "at {time}"
+  expect compare(calibrations, 0, period(50, 50), [0, 1]).shift?.against == "at {time}"
+}
+
+// Qubit 1 was prepared in 1 just `shots` times, and misread in this percentage of them.
+fn short_at(time: Int, shots: Int, percent: Int = 3) -> Calibration {
+  var short = taken_at(time, 30_000)
+  short.readouts[1] = Readout {
+    ..short.readout(1),
+    one: Rate { errors: shots * percent / 100, shots },
+  }
+
+  short
+}
+
+fn full_around_run(calibrations: [Calibration], qubits: [Size] = [0, 1]) -> List<Size> {
+  compare(calibrations, 0, period(50, 60), qubits).full
+}
+
+test "a calibration is thin with under a tenth of the shots, of a qubit that the run tests" {
+  (own, beyond) = (taken_at(45, 30_000), taken_at(80, 30_000))
+  expect full_around_run([own, short_at(70, 99_999), beyond]) == [2]
+  expect full_around_run([own, short_at(70, 100_000), beyond]) == [1]
+  expect full_around_run([own, short_at(70, 20), beyond], [0]) == [1]
+}
+
+test "a thin calibration still shows drift, unless it's beyond the run's own" {
+  own = taken_at(45, 30_000)
+  time = each(47, 55, 70)
+  expect shift_around_run([own, short_at(time, 100, 90)]) is some(shift) and shift.sigmas() > 5.0
+  expect shift_around_run([own, short_at(40, 100, 90)]) is none
+}
+
+test "a full calibration during the run hides neither side of it" {
+  expect full_around_run([20, 70, 55, 45, 80].map(time => taken_at(time, 30_000))) == [1, 2, 3]
 }
 
 type Step = Int where 0 <= it <= 12
@@ -84,8 +118,8 @@ test "thin calibrations never hide drift, wherever they are" (drawn: [Drawn], ow
   }
 
   run = period(50, each(50, 60))
-  if largest_shift(full, 0, run, [0, 1]) is some(shift) {
-    expect largest_shift(everything, 0, run, [0, 1]) is some(found)
+  if compare(full, 0, run, [0, 1]).shift is some(shift) {
+    expect compare(everything, 0, run, [0, 1]).shift is some(found)
       and found.sigmas() >= shift.sigmas()
   }
 }

@@ -43,8 +43,8 @@ fn score_report(score: Score) -> ScoreReport {
 
 fn status_of(run: RunResult, drift_sigmas: F64) -> Status {
   match run.standing {
-    :corrected(used) if used.shift is none => :unchecked
-    :corrected(_) => if has_drifted(run, drift_sigmas) { :drifted } else { :steady }
+    :corrected(_) if has_drifted(run, drift_sigmas) => :drifted
+    :corrected(used) => if used.drift.full.is_empty() { :unchecked } else { :steady }
     :no_valid_calibration => :no_valid_calibration
     :unusable(_, _) => :unusable_calibration
   }
@@ -57,7 +57,7 @@ fn run_report(each: RunResult, drift_sigmas: F64) -> RunReport {
     shots: each.shots,
     status: status_of(each, drift_sigmas),
     calibration: correction?.calibration.name,
-    shift_sigmas: correction?.shift?.sigmas(),
+    shift_sigmas: correction?.drift.shift?.sigmas(),
     terms: List.filled_by(each.terms.size, i => TermReport {
       qubits: each.terms[i].qubits,
       coefficient: each.terms[i].coefficient,

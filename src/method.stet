@@ -64,19 +64,38 @@ pub spec fn is_thin(other: Calibration, own: Calibration, qubits: [Size]) -> Boo
   }
 }
 
-// It's the last calibration before the run or the first after it, or it was taken during it. One
-// that's at both the run's start and its end is on neither side.
-pub spec fn is_next_to(calibration: Calibration, calibrations: [Calibration], run: Period) -> Bool {
-  taken = calibration.taken
-  is_last_before = taken <= run.from and every other in calibrations {
-    if other.taken <= run.from and other.taken != run.until { other.taken <= taken }
-  }
+// `time` is on the same side of the run as `far`, and nearer. One that's at both the run's start
+// and its end is on neither side.
+spec fn is_in_front_of(time: Instant, far: Instant, run: Period) -> Bool {
+  (far < time <= run.from and time != run.until) or (run.until <= time < far and time != run.from)
+}
 
-  is_first_after = taken >= run.until and every other in calibrations {
-    if other.taken >= run.until and other.taken != run.from { other.taken >= taken }
+// Only thin calibrations were taken between it and the run.
+pub spec fn is_next_to(
+  calibration: Calibration,
+  calibrations: [Calibration],
+  own: Calibration,
+  run: Period,
+  qubits: [Size],
+) -> Bool {
+  every other in calibrations {
+    if is_in_front_of(other.taken, calibration.taken, run) { is_thin(other, own, qubits) }
   }
+}
 
-  is_last_before or is_first_after or run.from <= taken <= run.until
+// calibrations[at] is next to the run, and is neither the run's own nor thin.
+pub spec fn is_full_neighbor(
+  at: Size,
+  calibrations: [Calibration],
+  used: Size,
+  run: Period,
+  qubits: [Size],
+) -> Bool {
+  at != used
+    and calibrations.get(at) is some(other)
+    and calibrations.get(used) is some(own)
+    and is_next_to(other, calibrations, own, run, qubits)
+    and not is_thin(other, own, qubits)
 }
 
 pub spec fn agree_on(qubit: Size, used: Calibration, other: Calibration, limit: F64) -> Bool {
@@ -98,7 +117,7 @@ pub spec fn is_steady(
   require used < calibrations.size
 
   every at, other in calibrations {
-    if at != used and is_next_to(other, calibrations, run) {
+    if at != used and is_next_to(other, calibrations, calibrations[used], run, qubits) {
       every qubit in qubits { agree_on(qubit, calibrations[used], other, limit) }
     }
   }

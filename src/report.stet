@@ -52,7 +52,7 @@ fn runs_table(found: Analysis) -> Text {
       :corrected(used) => [
         each.run.name,
         used.calibration.name,
-        drift_note(used.shift, has_drifted(each, found.definition.drift_sigmas)),
+        drift_note(used.drift, has_drifted(each, found.definition.drift_sigmas)),
       ]
       :no_valid_calibration => [each.run.name, "-", "no calibration is valid for the whole run"]
       :unusable(name, qubit) => [
@@ -66,10 +66,14 @@ fn runs_table(found: Analysis) -> Text {
   unicode.format_table(rows, [])
 }
 
-fn drift_note(largest: drift.Shift?, is_drift: Bool) -> Text {
-  shift = largest else return "not checked for drift: no other calibration is next to the run"
+fn drift_note(found: drift.Comparison, is_drift: Bool) -> Text {
+  shift = found.shift else return "not checked for drift: no other calibration is next to the run"
   sigmas = shift.sigmas().to_fixed(1)
   if not is_drift {
+    if found.full.is_empty() {
+      return "not checked for drift: only thin calibrations are next to the run"
+    }
+
     return "steady: the largest shift is {sigmas} sigma, against {shift.against}"
   }
 

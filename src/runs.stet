@@ -1,7 +1,7 @@
 // Measures one run's terms, and corrects them if a calibration allows it.
 import ./calibration { Calibration, Period }
 import ./correction { Estimate, Factor, Mean }
-import ./drift { Shift }
+import ./drift { Comparison }
 import ./experiment { Run }
 import ./formula { Term }
 import ./measuring
@@ -9,8 +9,7 @@ import ./method
 import ./shot_by_shot { odd_in_file }
 import ./shot_file { ShotFile }
 
-// `shift` is the largest change to the calibrations around the run, or none if there are no others.
-pub data Correction { calibration: Calibration, estimate: Estimate, shift: Shift? }
+pub data Correction { calibration: Calibration, estimate: Estimate, drift: Comparison }
 
 pub type Standing =
   | corrected(Correction)
@@ -46,7 +45,7 @@ pub spec fn RunResult.has_counts_of(self, file: ShotFile) -> Bool {
 }
 
 // The run got the nearest valid one of these calibrations. It was corrected if that's usable for
-// all of its qubits, and then it has the largest shift.
+// all of its qubits, and then it was compared with those next to it.
 pub spec fn RunResult.was_judged_by(self, calibrations: [Calibration]) -> Bool {
   period = Period { from: @run.started, until: @run.ended }
   match @standing {
@@ -54,7 +53,7 @@ pub spec fn RunResult.was_judged_by(self, calibrations: [Calibration]) -> Bool {
       identical(chosen, used.calibration)
         and method.is_nearest_valid(chosen, calibrations, period)
         and (every qubit in @qubits { method.is_usable_for(chosen, qubit) })
-        and drift.is_largest(used.shift, calibrations, at, period, @qubits)
+        and used.drift.is_of(calibrations, at, period, @qubits)
     }
     :no_valid_calibration => every each in calibrations { not is_valid_for(each, @run) }
     :unusable(name, qubit) => any chosen in calibrations {
@@ -131,7 +130,7 @@ pub fn measure(file: ShotFile, run: Run, terms: [Term], calibrations: [Calibrati
       standing = :corrected(Correction {
         calibration: used,
         estimate: both.corrected else panic("factors were given"),
-        shift: drift.largest_shift(calibrations, at, run.period(), qubits),
+        drift: drift.compare(calibrations, at, run.period(), qubits),
       })
 
       measured = both
