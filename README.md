@@ -61,7 +61,7 @@ coefficient times its correlation, which is (even shots - odd shots) / shots.
 | `terms` | Each has a `coefficient`, a `run` and its `qubits` |
 | `constant` | 0 if it's left out |
 | `passes`, `bound` | `"above"` or `"below"`, and the number to clear |
-| `margin` | The corrected score has to clear the bound by `sigmas` times its uncertainty, plus `absolute`, which is 0 if it's left out |
+| `margin` | The corrected score has to clear the bound by `sigmas` times its uncertainty, plus `absolute`, which is 0 if it's left out, plus the drift allowance |
 | `drift_sigmas` | An error rate has drifted if it shifts by more than this. 5 if it's left out |
 
 ## The method
@@ -79,6 +79,11 @@ coefficient times its correlation, which is (even shots - odd shots) / shots.
 - **A calibration is thin** for a run if, for either state of any qubit that the run tests, it has
   under a tenth as many shots as the run's own. It can show drift, but a run that hasn't drifted and
   was compared only with thin ones is unchecked.
+- **The drift allowance** is added to what the score has to clear, and isn't multiplied by `sigmas`.
+  For each run, it's the largest change toward failing in its part of the corrected score, to first
+  order, at the rates of a calibration next to it that isn't thin, or 0 if there's none. The test's
+  is the sum over its runs. The text has a row for it if it's above 0, and in the JSON `required`
+  includes `drift_allowance`.
 
 ## Speed
 bench/day.py packs, counts and scores a lab's day: 4.6 GB of text, from five experiments of 2 to 50
@@ -117,7 +122,10 @@ it doesn't change while it's read, and don't say that reading it succeeds.
 - Proved: every run that the test names is measured once, for all of its terms.
 - Proved: the verdict is inconclusive just if some run's calibration is missing, is unusable or has
   drifted. Otherwise the test passes just if the corrected score clears the bound by the margin,
-  with both variances added. `score` returns 0 for a report only if it's a pass.
+  with both variances added, plus the drift allowance. `score` returns 0 for a report only if it's a
+  pass.
+- Proved: the allowance is the one under "The method", given the runs' slopes. It never makes a pass
+  easier, and a thin calibration doesn't change which calibrations it's found from.
 - Proved: that score is the constant plus every run's value, and its shots' variance is the sum of
   theirs. Its calibration variance has every rate that corrected a run, as that rate's variance
   times the square of the sum of the runs' slopes for it.

@@ -1,4 +1,5 @@
 // Combines the runs into the test's scores and its verdict.
+import ./allowance
 import ./calibration { Calibration, Period }
 import ./calibration_error
 import ./correction
@@ -41,6 +42,9 @@ pub type Analysis {
   }
   // That score has every run's value and variance, and the variance of every rate that was used.
   claim if @corrected is some(score) { is_total_of(score, @definition.constant, @results) }
+  claim if @corrected is some(score) {
+    identical(score.drift_allowance, allowance.owed(@results, @calibrations, @definition.passes))
+  }
   claim every each in @results { each.was_judged_by(@calibrations) }
   // The verdict is inconclusive just if some run's calibration is missing, is unusable or drifted.
   claim (@verdict is not :inconclusive)
@@ -85,9 +89,12 @@ spec fn is_total_of(score: Score, constant: F64, results: [RunResult]) -> Bool {
     and every each in results { calibration_error.has_every_effect(each) }
 }
 
-fn corrected_score(constant: F64, results: [RunResult]) -> Score? {
+fn corrected_score(definition: Test, calibrations: [Calibration], results: [RunResult]) -> Score? {
   claim (result is not none) == every run in results { run.standing is :corrected(_) }
-  claim if result is some(score) { is_total_of(score, constant, results) }
+  claim if result is some(score) { is_total_of(score, definition.constant, results) }
+  claim if result is some(score) {
+    identical(score.drift_allowance, allowance.owed(results, calibrations, definition.passes))
+  }
 
   var value = 0.0, shot_variance = 0.0
   for done, run in results {
@@ -99,8 +106,12 @@ fn corrected_score(constant: F64, results: [RunResult]) -> Score? {
     shot_variance += used.estimate.shot_variance
   }
 
-  calibration_variance = calibration_error.variance(results)
-  Score { value: constant + value, shot_variance, calibration_variance }
+  Score {
+    value: definition.constant + value,
+    shot_variance,
+    calibration_variance: calibration_error.variance(results),
+    drift_allowance: allowance.of_test(results, calibrations, definition.passes),
+  }
 }
 
 // False if the score overflowed, or if underflow or rounding could have swallowed its uncertainty.
@@ -122,7 +133,7 @@ fn conclude(
   }
 
   raw = raw_score(definition.constant, results)
-  corrected = corrected_score(definition.constant, results)
+  corrected = corrected_score(definition, calibrations, results)
   if not is_meaningful(raw) or (corrected is some(score) and not is_meaningful(score)) {
     fail refusal("the formula's numbers are too large or too small to compute with")
   }

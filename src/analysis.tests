@@ -76,6 +76,15 @@ test "drift withholds a pass, but doesn't change the score" {
   expect analyzed(test_json: tolerant).verdict == :passed
 }
 
+test "one run's gain from a shift doesn't make up another's loss" {
+  // Qubit 1's 1 is misread 0.02 less, and each run's slope for that is 1 / 0.8 in size.
+  io.save("lab/l01", packed_counts([70, 830, 10, 90]))
+  expect (corrected_of(analyzed()).drift_allowance - 0.05).abs() < 1e-12
+
+  opposed = witness_json.replace(`-1, "run": "xx"`, `1, "run": "xx"`)
+  expect (corrected_of(analyzed(test_json: opposed)).drift_allowance - 0.025).abs() < 1e-12
+}
+
 test "no two runs or preparations can share a file" {
   names = ["zz", "xx", "e00", "e11", "l01", "l10"]
   (kept, dropped) = (each(names), each(names))

@@ -12,6 +12,7 @@ data Report {
   corrected: ScoreReport?,
   clearance: F64?,
   required: F64?,
+  drift_allowance: F64?,
   runs: List<RunReport>,
 }
 
@@ -77,6 +78,7 @@ pub fn text(found: Analysis) -> Text {
     corrected: found.corrected.map(score_report),
     clearance: found.corrected.map(score => criterion.clearance(score)),
     required: found.corrected.map(score => criterion.required(score)),
+    drift_allowance: found.corrected.map(score => score.drift_allowance),
     runs: found.results.map(run => run_report(run, found.definition.drift_sigmas)),
   }
 

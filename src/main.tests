@@ -280,6 +280,7 @@ test "the JSON report leaves out what couldn't be corrected" with scenarios {
     found = json.parse(outcome.stdout)
     expect found.at("verdict").text() == "inconclusive"
     expect found.at("corrected").at("value").as_float() is none
+    expect found.at("drift_allowance").as_float() is none
     expect found.at("runs").item(0).at("status").text() == "steady"
     expect found.at("runs").item(0).at("calibration").text() == "early"
     expect found.at("runs").item(1).at("status").text() == "no_valid_calibration"
@@ -399,6 +400,7 @@ test "a thin check just after the runs doesn't hide the drift beyond it" with sc
     expect_report(3, [
       "zz   morning      drifted by 7.3 sigma: qubit 0's 1 is misread at 0.250000, but at 0.125000 in noon",
       "xx   morning      drifted by 7.3 sigma: qubit 0's 1 is misread at 0.250000, but at 0.125000 in noon",
+      "drift allowance  0.369",
       "INCONCLUSIVE: the readout drifted",
     ])
   })
@@ -412,6 +414,66 @@ test "a run with only thin calibrations next to it is unchecked, and can pass" w
       "PASSED: the corrected score clears the bound by 0.944, and needs 0.434",
     ])
     expect first_status() == "unchecked"
+  })
+}
+
+fn json_number(field: Str) -> Text? {
+  json.parse(run_command("score lab witness.json --json").stdout).at(field).as_float()?.to_fixed(3)
+}
+
+test "a check with a tenth of the shots isn't thin, and sets the allowance" with scenarios {
+  check = misreading("check", "10:21", 25, 24, 104)
+  with_pair([morning(), check, misreading("noon", "12:00", 130, 240, 1040)], above_one, () => {
+    expect_report(0, [
+      "zz   morning      steady: the largest shift is 0.2 sigma, against check",
+      "drift allowance  0.053",
+      "PASSED: the corrected score clears the bound by 0.944, and needs 0.486",
+    ])
+  })
+}
+
+fn better_noon() -> Taken { misreading("noon", "12:00", 205, 210, 1040) }
+
+test "a shift under the drift limit can cost a pass" with scenarios {
+  with_pair([morning(), better_noon()], "'passes': 'above', 'bound': 1.3", () => {
+    ending = """
+      raw score        1.183 ± 0.036
+      corrected score  1.944 ± 0.087 (shots 0.068, calibration 0.053)
+      drift allowance  0.250
+      to pass          above 1.3 by 5 sigma
+
+      NOT PASSED: the corrected score clears the bound by 0.644, and needs 0.684
+
+      """
+    expect run_command("score lab witness.json").stdout.ends_with(ending)
+    expect_report(1, ["zz   morning      steady: the largest shift is 2.9 sigma, against noon"])
+    expect json_number("drift_allowance") == "0.250" and json_number("required") == "0.684"
+  })
+}
+
+test "a shift toward passing costs nothing" with scenarios {
+  with_pair([morning(), better_noon()], "'passes': 'below', 'bound': 2.6", () => {
+    expect_report(0, ["PASSED: the corrected score clears the bound by 0.656, and needs 0.434"])
+    expect not run_command("score lab witness.json").stdout.contains("allowance")
+    expect json_number("drift_allowance") == "0.000"
+  })
+}
+
+test "a thin check neither lowers the allowance nor raises it" with scenarios {
+  errors = each(0, 25, 40)
+  check = misreading("check", each("09:30", "10:05", "10:21"), errors, errors, 103)
+  with_pair([morning(), check, better_noon()], above_one, () => {
+    expect json_number("drift_allowance") == "0.250"
+  })
+}
+
+test "each run's allowance is its own largest" with scenarios {
+  // `best` is next to both runs, until `same` hides it from xx.
+  best = misreading("best", "10:02", 150, 170, 1040)
+  same = Taken { ..morning(), name: "same", time: "10:05" }
+  (count, expected) = each((3, "0.500"), (4, "0.392"))
+  with_pair([morning(), best, better_noon(), same][..count], above_one, () => {
+    expect json_number("drift_allowance") == expected
   })
 }
 

@@ -98,6 +98,21 @@ pub spec fn is_full_neighbor(
     and not is_thin(other, own, qubits)
 }
 
+// The allowance goes by those alone, so a thin calibration can't change it, whenever it was taken.
+pub proof fn thin_one_changes_no_full_neighbor(
+  thin: Calibration,
+  calibrations: [Calibration],
+  used: Size,
+  run: Period,
+  qubits: [Size],
+) {
+  require used < calibrations.size, is_thin(thin, calibrations[used], qubits)
+  claim every at: Size {
+    is_full_neighbor(at, calibrations + [thin], used, run, qubits)
+      == is_full_neighbor(at, calibrations, used, run, qubits)
+  }
+}
+
 pub spec fn agree_on(qubit: Size, used: Calibration, other: Calibration, limit: F64) -> Bool {
   used.readouts.get(qubit) is some(ours)
     and other.readouts.get(qubit) is some(theirs)

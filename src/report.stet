@@ -120,17 +120,19 @@ fn corrected_text(corrected: Score?) -> Text {
 fn scores_table(found: Analysis) -> Text {
   criterion = found.definition.criterion()
   extra = if criterion.margin.absolute > 0.0 { " + {criterion.margin.absolute}" } else { "" }
-  unicode.format_table(
-    [
-      ["raw score", with_uncertainty(found.raw.value, found.raw.uncertainty())],
-      ["corrected score", corrected_text(found.corrected)],
-      [
-        "to pass",
-        "{criterion.side.name} {criterion.bound} by {criterion.margin.sigmas} sigma{extra}",
-      ],
-    ],
-    [],
-  )
+  var rows: List<List<Text>> = [
+    ["raw score", with_uncertainty(found.raw.value, found.raw.uncertainty())],
+    ["corrected score", corrected_text(found.corrected)],
+  ]
+  if found.corrected is some(score) and score.drift_allowance > 0.0 {
+    rows.push(["drift allowance", score.drift_allowance.to_fixed(places_for(score.uncertainty()))])
+  }
+
+  rows.push([
+    "to pass",
+    "{criterion.side.name} {criterion.bound} by {criterion.margin.sigmas} sigma{extra}",
+  ])
+  unicode.format_table(rows, [])
 }
 
 fn reason(found: Analysis) -> Text {

@@ -2,7 +2,14 @@
 import json { Json }
 
 // The two uncertainties come from different shots, so they're independent and their variances add.
-pub data Score { value: F64, shot_variance: F64, calibration_variance: F64 }
+// `drift_allowance` isn't an uncertainty: it's how far drift may have moved the value toward a
+// pass.
+pub data Score {
+  value: F64,
+  shot_variance: F64,
+  calibration_variance: F64,
+  drift_allowance: Amount = 0.0,
+}
 
 pub fn Score.uncertainty(self) -> F64 { (@shot_variance + @calibration_variance).sqrt() }
 
@@ -25,7 +32,7 @@ pub fn Criterion.clearance(self, score: Score) -> F64 {
 }
 
 pub fn Criterion.required(self, score: Score) -> F64 {
-  @margin.absolute + @margin.sigmas * score.uncertainty()
+  @margin.absolute + @margin.sigmas * score.uncertainty() + score.drift_allowance
 }
 
 pub table Verdict | words: Str     | exit_code: u8 {
@@ -38,6 +45,7 @@ pub table Verdict | words: Str     | exit_code: u8 {
 pub spec fn clears(criterion: Criterion, score: Score) -> Bool {
   needed = criterion.margin.absolute
     + criterion.margin.sigmas * (score.shot_variance + score.calibration_variance).sqrt()
+    + score.drift_allowance
   match criterion.side {
     :above => score.value > criterion.bound and score.value - criterion.bound >= needed
     :below => score.value < criterion.bound and criterion.bound - score.value >= needed
@@ -49,6 +57,11 @@ pub fn decide(criterion: Criterion, corrected: Score?, has_drifted: Bool) -> Ver
   claim (result is :inconclusive) == (corrected is none or has_drifted)
   claim (result is :passed)
     == (not has_drifted and corrected is some(score) and clears(criterion, score))
+
+  // An allowance never makes a pass easier.
+  claim if result is :passed and corrected is some(score) {
+    clears(criterion, Score { ..score, drift_allowance: 0.0 })
+  }
 
   // A score whose value or uncertainty isn't a number never passes.
   claim if result is :passed and corrected is some(score) {

@@ -21,6 +21,11 @@ test "an absolute margin is added to the sigmas" {
   expect decide(criterion, score_of(2.56), false) == :not_passed
 }
 
+test "the drift allowance is added once, and not for each sigma" {
+  expect decide(above_two, Score { ..score_of(2.5625), drift_allowance: 0.25 }, false) == :passed
+  expect decide(above_two, Score { ..score_of(2.56), drift_allowance: 0.25 }, false) == :not_passed
+}
+
 test "a score far on the wrong side doesn't pass" {
   witness = Criterion { ..above_two, side: :below, bound: 0.0 }
   expect decide(witness, score_of(-0.4), false) == :passed

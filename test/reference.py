@@ -1,6 +1,6 @@
 #!/usr/bin/env python3
 """Compares scores with a plain calculation. It inverts each qubit's confusion matrix, goes through
-the shots one at a time, and finds the calibration's effect by nudging each rate."""
+the shots one at a time, and finds the calibrations' effects by nudging the rates."""
 import collections, math, random, struct
 from lab import score, simulate, sum_of
 
@@ -22,6 +22,12 @@ def mean_and_variance(counted, low, high):
     mean = sum(value * count for value, count in counted) / shots
     padded = counted + [(low, 12.5), (high, 12.5)]
     return mean, sum(count * (value - mean) ** 2 for value, count in padded) / (shots + 25) / shots
+
+
+def share_wrong(outcomes, qubits, state):
+    """The share of shots whose parity isn't that of these qubits all in `state`, and its variance."""
+    counted = [(sum(outcome[q] != state for q in qubits) % 2, n) for outcome, n in outcomes.items()]
+    return mean_and_variance(counted, 0, 1)
 
 
 def worth_of_readings(zero, one):
@@ -56,14 +62,13 @@ def check(qubits, shots, terms):
     report = score("lab", sum_of(terms))
 
     runs = {name: read_outcomes(f"lab/{name}.shots") for name in states}
-    prepared = [read_outcomes(f"lab/morning-{state}.shots") for state in [0, 1]]
-    measured = [
-        [
-            mean_and_variance([(outcome[q] != state, n) for outcome, n in prepared[state].items()], 0, 1)
-            for state in [0, 1]
-        ]
-        for q in range(qubits)
-    ]
+    prepared, later = (
+        [read_outcomes(f"lab/{name}-{state}.shots") for state in [0, 1]] for name in ["morning", "noon"]
+    )
+    measured, at_noon = (
+        [[share_wrong(shots[state], [q], state) for state in [0, 1]] for q in range(qubits)]
+        for shots in [prepared, later]
+    )
 
     def rates(qubit=0, state=0, nudge=0):
         nudged = [[rate for rate, _ in pair] for pair in measured]
@@ -84,6 +89,23 @@ def check(qubits, shots, terms):
         assert math.isclose(got["value"], value, rel_tol=1e-10), (got, value)
         assert math.isclose(got["from_shots"] ** 2, from_shots, rel_tol=1e-10), (got, from_shots)
         assert math.isclose(got["uncertainty"] ** 2, from_shots + extra, rel_tol=1e-7), (got, extra)
+
+    def rise_at_noon(name):
+        def value(step):
+            moved = [
+                [ours + step * (theirs - ours) for (ours, _), (theirs, _) in zip(*pair)]
+                for pair in zip(measured, at_noon)
+            ]
+            return plain_score({name: runs[name]}, terms, moved)[0]
+
+        return (value(1e-3) - value(-1e-3)) / 2e-3
+
+    rises = [rise_at_noon(name) for name in runs]
+    for side, sign in [("above", -1), ("below", 1)]:
+        got = score("lab", {**sum_of(terms), "passes": side})
+        allowance = sum(max(sign * rise, 0) for rise in rises)
+        assert math.isclose(got["drift_allowance"], allowance, rel_tol=1e-6), (got, allowance)
+        assert math.isclose(got["required"], 5 * got["corrected"]["uncertainty"] + allowance, rel_tol=1e-6)
 
     for run in report["runs"]:
         for term in run["terms"]:
