@@ -84,6 +84,10 @@ coefficient times its correlation, which is (even shots - odd shots) / shots.
   order, at the rates of a calibration next to it that isn't thin, or 0 if there's none. The test's
   is the sum over its runs. The text has a row for it if it's above 0, and in the JSON `required`
   includes `drift_allowance`.
+- **Crosstalk** is looked for in each of a corrected run's terms, and each preparation of its
+  calibration. The share of shots whose parity isn't the prepared one is compared with the share that
+  independent misreadings at the calibration's rates predict. The gap, either way, is in sigmas of
+  the observed share. In the JSON, a run's `crosstalk_sigmas` is its largest gap.
 
 ## Speed
 bench/day.py packs, counts and scores a lab's day: 4.6 GB of text, from five experiments of 2 to 50

@@ -177,6 +177,21 @@ fn measure_run(
   runs.measure(files.open(run.file), run, terms, calibrations)
 }
 
+// For each calibration, the qubits of each term of the runs that will get it. Knowing them first
+// lets one pass over its files count those parities, and no others.
+fn sets_to_check(record: Experiment, definition: Test) -> List<Set<List<Size>>> {
+  unread = record.calibrations.map(entry => entry.unread())
+  terms_by_run = definition.terms.group_by(term => copy term.run)
+  var sets = List.filled(unread.size, Set<List<Size>>())
+  for run in record.runs {
+    terms = terms_by_run.get(run.name) else continue
+    at = calibration.choose(unread, run.period()) else continue
+    for term in terms { sets[at].add(term.qubits) }
+  }
+
+  sets
+}
+
 pub fn analyze(folder: Path, record: Experiment, definition: Test) -> Analysis {
   proved require record.is_consistent(), every term in definition.terms { term.fits(record) }
   claim never uses correction.factor_for except [runs.factors_for]
@@ -202,7 +217,7 @@ pub fn analyze(folder: Path, record: Experiment, definition: Test) -> Analysis {
   claim if succeeds {
     result.calibrations.size == record.calibrations.size and every i, entry in record.calibrations {
       dataset.is_as_declared(result.calibrations[i], entry)
-        and any Dataset.calibrate(_, given, _) returned found {
+        and any Dataset.calibrate(_, given, _, _) returned found {
           given == entry and identical(found, result.calibrations[i])
         }
     }
@@ -210,7 +225,11 @@ pub fn analyze(folder: Path, record: Experiment, definition: Test) -> Analysis {
 
   var files = Dataset.new(folder, record.qubits)
   qubits = shot_file.select(definition.terms.map(term => copy term.qubits)).qubits
-  calibrations = record.calibrations.map(entry => files.calibrate(entry, qubits))
+  sets = sets_to_check(record, definition)
+  calibrations = List.filled_by(
+    record.calibrations.size,
+    i => files.calibrate(record.calibrations[i], qubits, sets[i].keys()),
+  )
 
   var results = List<RunResult>()
   for done, run in record.runs {

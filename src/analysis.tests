@@ -85,6 +85,26 @@ test "one run's gain from a shift doesn't make up another's loss" {
   expect (corrected_of(analyzed(test_json: opposed)).drift_allowance - 0.025).abs() < 1e-12
 }
 
+fn gaps_of(found: Analysis) -> List<Text> {
+  found.results.map(each => {
+    :corrected(used) = each.standing else panic("every run is corrected")
+    "{used.crosstalk.sigmas.to_fixed(1)} {used.crosstalk.qubits} {used.crosstalk.prepared}"
+  })
+}
+
+test "a run's crosstalk is found in its own calibration, for its own terms" {
+  // The rates stay at a tenth, but both qubits are now misread together, where 18% should differ.
+  io.save("lab/l10", packed_counts([0, 100, 900, 0]))
+  expect gaps_of(analyzed()).all(gap => gap.starts_with("0.0"))
+
+  second_run_later = experiment_json.replace("T10:20", "T12:20").replace("T10:30", "T12:30")
+  gaps = gaps_of(analyzed(second_run_later))
+  expect gaps[0].starts_with("0.0") and gaps[1] == "51.5 [1, 0] 10"
+
+  one_qubit = witness_json.replace("[1, 0]", "[1]")
+  expect gaps_of(analyzed(second_run_later, one_qubit)).all(gap => gap.starts_with("0.0"))
+}
+
 test "no two runs or preparations can share a file" {
   names = ["zz", "xx", "e00", "e11", "l01", "l10"]
   (kept, dropped) = (each(names), each(names))

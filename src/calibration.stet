@@ -1,4 +1,5 @@
 // What calibration shots say about each qubit's readout, and which calibration a run may use.
+import ./crosstalk { Gap }
 import ./instant { Instant }
 import ./method
 import ./moments { Moments }
@@ -43,10 +44,22 @@ pub fn Readout.is_usable(self) -> Bool {
   @contrast() > contrast_sigmas * (@zero.variance() + @one.variance()).sqrt()
 }
 
-pub data Calibration { name: Text, taken: Instant, validity: Period, readouts: Map<Size, Readout> }
+// `gaps` has the largest sign of crosstalk for the qubits of each term that it may correct. It's
+// frozen because every run that it corrects has a copy.
+pub data Calibration {
+  name: Text,
+  taken: Instant,
+  validity: Period,
+  readouts: Map<Size, Readout>,
+  gaps: Frozen<Map<List<Size>, Gap>> = Frozen.of(Map()),
+}
 
 pub fn Calibration.readout(self, qubit: Size) -> Readout {
   @readouts.get(qubit) else panic("a calibration has every qubit that the test uses")
+}
+
+pub fn Calibration.gap(self, qubits: [Size]) -> Gap {
+  @gaps.get(qubits) else panic("a calibration has every term of the runs that it corrects")
 }
 
 fn nanos_away(taken: Instant, run: Period) -> i128 {

@@ -1,7 +1,9 @@
 // Opens the shot files that an experiment names, and counts its calibrations' errors.
 import io
 import ./calibration { Calibration, Rate, Readout }
+import ./crosstalk { Gap }
 import ./experiment { CalibrationEntry, Preparation }
+import ./method
 import ./refusal { refusal }
 import ./shot_by_shot { odd_in_file }
 import ./shot_file { ShotFile }
@@ -42,13 +44,14 @@ pub fn Dataset.open(edit self, name: Str) -> ShotFile {
   file
 }
 
-// One preparation's shots, with the number of them that read 1 for each qubit of interest.
-data Counted { prepared: Text, shots: Int, ones: List<Int> }
+// One preparation's shots, with the number of them that read 1 for each qubit of interest, and the
+// number that are odd for each set of interest.
+data Counted { prepared: Text, shots: Int, ones: List<Int>, odd: List<Int> }
 
-spec fn Counted.is_of(self, preparation: Preparation, qubits: [Size]) -> Bool {
+spec fn Counted.is_of(self, preparation: Preparation, qubits: [Size], sets: [List<Size>]) -> Bool {
   @prepared == preparation.prepared
     and any Dataset.open(_, name) returned file {
-      name == preparation.file and @has_counts_of(file, qubits)
+      name == preparation.file and @has_counts_of(file, qubits) and @has_parities_of(file, sets)
     }
 }
 
@@ -62,14 +65,34 @@ spec fn Counted.has_counts_of(self, file: ShotFile, qubits: [Size]) -> Bool {
   }
 }
 
-fn Dataset.count(edit self, preparation: Preparation, qubits: [Size]) -> Counted {
-  claim if succeeds { result.is_of(preparation, qubits) }
+spec fn Counted.has_parities_of(self, file: ShotFile, sets: [List<Size>]) -> Bool {
+  @odd.size == sets.size and every contents: List<u8> {
+    every i, set in sets {
+      if file.holds(contents) { @odd[i] == odd_in_file(contents, file.header.shots, set) }
+    }
+  }
+}
+
+fn Dataset.count(
+  edit self,
+  preparation: Preparation,
+  qubits: [Size],
+  sets: [List<Size>],
+) -> Counted {
+  claim if succeeds { result.is_of(preparation, qubits, sets) }
 
   file = @open(preparation.file)
   singles: List<List<Size>> = qubits.map(qubit => [qubit])
-  ones = file.count_odd(singles)
-  counted = Counted { prepared: preparation.prepared, shots: file.header.shots, ones }
+  counts = file.count_odd(singles + sets)
+  counted = Counted {
+    prepared: preparation.prepared,
+    shots: file.header.shots,
+    ones: counts[..qubits.size],
+    odd: counts[qubits.size..],
+  }
+
   prove counted.has_counts_of(file, qubits)
+  prove counted.has_parities_of(file, sets)
   counted
 }
 
@@ -89,6 +112,47 @@ spec fn has_rates_from(readouts: Map<Size, Readout>, counted: [Counted], qubits:
   }
 }
 
+// It's one preparation's gap for sets[index], and no other preparation has a larger one.
+spec fn is_largest_gap(
+  gap: Gap,
+  counted: [Counted],
+  index: Size,
+  readouts: Map<Size, Readout>,
+) -> Bool {
+  is_real = any each in counted {
+    gap.prepared == each.prepared and each.has_gap(gap.sigmas, gap.qubits, index, readouts)
+  }
+
+  is_real and every each in counted {
+    any sigmas: F64 {
+      each.has_gap(sigmas, gap.qubits, index, readouts) and sigmas <= gap.sigmas
+    }
+  }
+}
+
+spec fn Counted.has_gap(
+  self,
+  sigmas: F64,
+  set: [Size],
+  index: Size,
+  readouts: Map<Size, Readout>,
+) -> Bool {
+  @odd.get(index) is some(odd) and method.is_gap(sigmas, set, @prepared, odd, @shots, readouts)
+}
+
+spec fn has_gaps_from(
+  gaps: Map<List<Size>, Gap>,
+  counted: [Counted],
+  sets: [List<Size>],
+  readouts: Map<Size, Readout>,
+) -> Bool {
+  every set, gap in gaps {
+    gap.qubits == set and any index, each in sets {
+      each == set and is_largest_gap(gap, counted, index, readouts)
+    }
+  }
+}
+
 pub spec fn is_as_declared(found: Calibration, entry: CalibrationEntry) -> Bool {
   found.name == entry.name
     and found.taken == entry.taken
@@ -96,34 +160,66 @@ pub spec fn is_as_declared(found: Calibration, entry: CalibrationEntry) -> Bool 
     and found.validity.until == entry.valid_until
 }
 
-// Pools all the preparations that put each qubit in each state.
-pub fn Dataset.calibrate(edit self, entry: CalibrationEntry, qubits: [Size]) -> Calibration {
+// Pools all the preparations that put each qubit in each state, and looks for crosstalk in `sets`.
+pub fn Dataset.calibrate(
+  edit self,
+  entry: CalibrationEntry,
+  qubits: [Size],
+  sets: [List<Size>],
+) -> Calibration {
   proved require every j, qubit in qubits {
     every i in 0..j { qubits[i] != qubit }
   }
 
   claim if succeeds { is_as_declared(result, entry) }
 
-  // Its rates come from the shot-by-shot counts of its own files, and of all of them.
+  // Its rates and gaps come from the shot-by-shot counts of its own files, and of all of them.
   claim if succeeds {
     any readouts_from(_, counted, _) returned _ {
       has_rates_from(result.readouts, counted, qubits)
+        and has_gaps_from(result.gaps.value, counted, sets, result.readouts)
         and counted.size == entry.preparations.size
-        and every i, each in counted { each.is_of(entry.preparations[i], qubits) }
+        and every i, each in counted { each.is_of(entry.preparations[i], qubits, sets) }
     }
   }
 
   var counted = List<Counted>()
   for preparation in entry.preparations {
     invariant every i, each in counted {
-      i < entry.preparations.size and each.is_of(entry.preparations[i], qubits)
+      i < entry.preparations.size and each.is_of(entry.preparations[i], qubits, sets)
     }
 
-    counted.push(@count(preparation, qubits))
+    counted.push(@count(preparation, qubits, sets))
   }
 
   readouts = readouts_from(entry.name, counted, qubits)
-  Calibration { name: entry.name, taken: entry.taken, validity: entry.validity(), readouts }
+  Calibration { ..entry.unread(), gaps: Frozen.of(gaps_from(counted, sets, readouts)), readouts }
+}
+
+fn gaps_from(
+  counted: [Counted],
+  sets: [List<Size>],
+  readouts: Map<Size, Readout>,
+) -> Map<List<Size>, Gap> {
+  claim has_gaps_from(result, counted, sets, readouts)
+
+  var gaps = Map<List<Size>, Gap>()
+  for index, set in sets {
+    invariant has_gaps_from(gaps, counted, sets, readouts)
+
+    gaps[set] = largest_gap(counted, set, index, readouts)
+  }
+
+  gaps
+}
+
+// `index` is the set's place in `odd`.
+fn largest_gap(counted: [Counted], set: [Size], index: Size, readouts: Map<Size, Readout>) -> Gap {
+  claim result.qubits == set and is_largest_gap(result, counted, index, readouts)
+
+  gaps =
+    counted.map(each => crosstalk.gap(set, each.prepared, each.odd[index], each.shots, readouts))
+  gaps.max_by(gap => gap.sigmas) else panic("a calibration with rates has preparations")
 }
 
 fn readouts_from(name: Str, counted: [Counted], qubits: [Size]) -> Map<Size, Readout> {

@@ -14,13 +14,14 @@ fn lab_disk() -> FakeDisk {
 
 with Fs, Disk, FileInfo, FileControl = lab_disk()
 
-fn calibrated(states: [Str], qubits: [Size]) -> Calibration {
+fn calibrated(states: [Str], qubits: [Size], sets: [List<Size>] = []) -> Calibration {
   time = helpers.at_second(0)
   preparations = states.map(state => Preparation { prepared: state, file: state })
   var dataset = Dataset.new("lab", 2)
   dataset.calibrate(
     CalibrationEntry { name: "c", taken: time, valid_from: time, valid_until: time, preparations },
     qubits,
+    sets,
   )
 }
 
@@ -30,6 +31,12 @@ test "a rate pools every preparation of its state" {
     == Readout { zero: Rate { errors: 2, shots: 7 }, one: Rate { errors: 1, shots: 5 } }
   expect found.readout(1)
     == Readout { zero: Rate { errors: 1, shots: 4 }, one: Rate { errors: 3, shots: 8 } }
+}
+
+test "each set gets the gap of its worst preparation" {
+  found = calibrated(["00", "01", "11"], [0, 1], [[1, 0], [0]])
+  expect found.gap([1, 0]) == crosstalk.gap([1, 0], "11", 3, 5, found.readouts)
+  expect found.gap([0]) == crosstalk.gap([0], "01", 1, 3, found.readouts)
 }
 
 test "only the qubits in use need both preparations" {

@@ -28,6 +28,7 @@ data RunReport {
   status: Status,
   calibration: Text?,
   shift_sigmas: F64?,
+  crosstalk_sigmas: F64?,
   terms: List<TermReport>,
 }
 
@@ -59,6 +60,7 @@ fn run_report(each: RunResult, drift_sigmas: F64) -> RunReport {
     status: status_of(each, drift_sigmas),
     calibration: correction?.calibration.name,
     shift_sigmas: correction?.drift.shift?.sigmas(),
+    crosstalk_sigmas: correction?.crosstalk.sigmas,
     terms: List.filled_by(each.terms.size, i => TermReport {
       qubits: each.terms[i].qubits,
       coefficient: each.terms[i].coefficient,

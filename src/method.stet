@@ -138,6 +138,36 @@ pub spec fn is_steady(
   }
 }
 
+// The share of these qubits' correlation that survives, if each is misread independently.
+pub spec fn surviving(qubits: [Size], prepared: Str, readouts: Map<Size, Readout>) -> F64 {
+  qubit = qubits.last() else return 1.0
+  earlier = surviving(qubits[..qubits.size - 1], prepared, readouts)
+  readout = readouts.get(qubit) else return earlier
+  rate = if prepared.bytes.get(qubit) == '1' { readout.one } else { readout.zero }
+  earlier * (1.0 - 2.0 * share(rate))
+}
+
+pub spec fn independent_share(qubits: [Size], prepared: Str, readouts: Map<Size, Readout>) -> F64 {
+  (1.0 - surviving(qubits, prepared, readouts)) / 2.0
+}
+
+// The share of shots whose parity isn't the prepared one is this many of its own sigmas from what
+// independent misreadings predict.
+pub spec fn is_gap(
+  sigmas: F64,
+  qubits: [Size],
+  prepared: Str,
+  odd: Int,
+  shots: Int,
+  readouts: Map<Size, Readout>,
+) -> Bool {
+  if not (0 <= odd <= shots and 0 < shots <= Int.max_value()) { return false }
+  ones = qubits.count(qubit => prepared.bytes.get(qubit) == '1')
+  wrong = Rate { errors: if ones % 2 == 0 { odd } else { shots - odd }, shots }
+  distance = (share(wrong) - independent_share(qubits, prepared, readouts)).abs()
+  identical(sigmas, distance / rate_variance(wrong).sqrt())
+}
+
 pub proof fn rate_is_never_certain(rate: Rate) {
   claim 0.0 <= share(rate) <= 1.0
   claim 1e-40 <= rate_variance(rate) <= 1e21

@@ -1,6 +1,7 @@
 // Measures one run's terms, and corrects them if a calibration allows it.
 import ./calibration { Calibration, Period }
 import ./correction { Estimate, Factor, Mean }
+import ./crosstalk { Gap }
 import ./drift { Comparison }
 import ./experiment { Run }
 import ./formula { Term }
@@ -9,7 +10,12 @@ import ./method
 import ./shot_by_shot { odd_in_file }
 import ./shot_file { ShotFile }
 
-pub data Correction { calibration: Calibration, estimate: Estimate, drift: Comparison }
+pub data Correction {
+  calibration: Calibration,
+  estimate: Estimate,
+  drift: Comparison,
+  crosstalk: Gap,
+}
 
 pub type Standing =
   | corrected(Correction)
@@ -27,12 +33,25 @@ pub type RunResult {
   pub readonly standing: Standing,
 }
   claim if @standing is :corrected(used) { is_valid_for(used.calibration, @run) }
+  claim if @standing is :corrected(used) {
+    is_largest_gap(used.crosstalk, used.calibration, @terms)
+  }
   claim every qubit: Size {
     @qubits.has(qubit) == any term in @terms { term.qubits.has(qubit) }
   }
 
 pub spec fn is_valid_for(calibration: Calibration, run: Run) -> Bool {
   calibration.validity.from <= run.started and run.ended <= calibration.validity.until
+}
+
+// It's the calibration's gap for one of these terms, and none of them has a larger one.
+pub spec fn is_largest_gap(largest: Gap, used: Calibration, terms: [Term]) -> Bool {
+  (any term in terms {
+    used.gaps.get(term.qubits) is some(gap) and identical(gap, largest)
+  })
+    and every term in terms {
+      used.gaps.get(term.qubits) is some(gap) and gap.sigmas <= largest.sigmas
+    }
 }
 
 // Each term's count is what going through the file's shots one at a time gives.
@@ -86,6 +105,12 @@ fn factors_for(used: Calibration, run: Run, qubits: [Size]) -> List<Factor> {
   qubits.map(qubit => correction.factor_for(used.readout(qubit)))
 }
 
+fn largest_gap(used: Calibration, terms: [Term]) -> Gap {
+  claim is_largest_gap(result, used, terms)
+
+  terms.map(term => used.gap(term.qubits)).max_by(gap => gap.sigmas) else panic("a run has a term")
+}
+
 pub fn measure(file: ShotFile, run: Run, terms: [Term], calibrations: [Calibration]) -> RunResult {
   claim if succeeds {
     (result.standing is :no_valid_calibration)
@@ -131,6 +156,7 @@ pub fn measure(file: ShotFile, run: Run, terms: [Term], calibrations: [Calibrati
         calibration: used,
         estimate: both.corrected else panic("factors were given"),
         drift: drift.compare(calibrations, at, run.period(), qubits),
+        crosstalk: largest_gap(used, terms),
       })
 
       measured = both

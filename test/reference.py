@@ -107,7 +107,17 @@ def check(qubits, shots, terms):
         assert math.isclose(got["drift_allowance"], allowance, rel_tol=1e-6), (got, allowance)
         assert math.isclose(got["required"], 5 * got["corrected"]["uncertainty"] + allowance, rel_tol=1e-6)
 
+    def gap(term, state):
+        predicted = 0
+        for q in term:
+            rate = measured[q][state][0]
+            predicted = predicted * (1 - rate) + (1 - predicted) * rate
+        observed, variance = share_wrong(prepared[state], term, state)
+        return abs(observed - predicted) / math.sqrt(variance)
+
     for run in report["runs"]:
+        largest = max(gap(term["qubits"], state) for term in run["terms"] for state in [0, 1])
+        assert math.isclose(run["crosstalk_sigmas"], largest, rel_tol=1e-8), (run, largest)
         for term in run["terms"]:
             outcomes = runs[run["name"]].items()
             assert term["odd"] == sum(n for bits, n in outcomes if sum(bits[q] for q in term["qubits"]) % 2)
