@@ -18,7 +18,7 @@ The report has each term's counts, each run's calibration and drift, and the err
 
 Add `--json` for unrounded numbers. The exit code is 0 for a pass, 1 if the test isn't passed, 2 for
 input that can't be used, and 3 if it's inconclusive, because a run has no valid and usable
-calibration or its readout drifted.
+calibration, or its readout drifted or has crosstalk.
 
 To pack shots from text, and count the parities of any sets of qubits:
 
@@ -63,6 +63,7 @@ coefficient times its correlation, which is (even shots - odd shots) / shots.
 | `passes`, `bound` | `"above"` or `"below"`, and the number to clear |
 | `margin` | The corrected score has to clear the bound by `sigmas` times its uncertainty, plus `absolute`, which is 0 if it's left out, plus the drift allowance |
 | `drift_sigmas` | An error rate has drifted if it shifts by more than this. 5 if it's left out |
+| `crosstalk_sigmas` | The readout has crosstalk if a gap is more than this. It has to be more than 0, and is 5 if it's left out |
 
 ## The method
 - **Correction** inverts each qubit's own two error rates. It takes qubits to be misread
@@ -87,7 +88,8 @@ coefficient times its correlation, which is (even shots - odd shots) / shots.
 - **Crosstalk** is looked for in each of a corrected run's terms, and each preparation of its
   calibration. The share of shots whose parity isn't the prepared one is compared with the share that
   independent misreadings at the calibration's rates predict. The gap, either way, is in sigmas of
-  the observed share. In the JSON, a run's `crosstalk_sigmas` is its largest gap.
+  the observed share. In the JSON, a run's `crosstalk_sigmas` is its largest gap. Weak crosstalk, or
+  crosstalk in states that weren't prepared, can still pass.
 
 ## Speed
 bench/day.py packs, counts and scores a lab's day: 4.6 GB of text, from five experiments of 2 to 50
@@ -120,14 +122,17 @@ it doesn't change while it's read, and don't say that reading it succeeds.
 - Proved: the shift that's found is as large as any between that calibration and those next to the
   run, and a thin calibration never hides one that's further out. A run that has its own calibration
   on one side and another beyond its other side is always compared with something.
-- Only tested: a run's status, and which qubit, state and calibration the report names for a shift.
+- Proved: a run's crosstalk is the largest gap over all of its terms and all of its calibration's
+  preparations, from the exact parity counts of their files.
+- Only tested: a run's status, which qubit, state and calibration the report names for a shift, and
+  that the formula for a gap's prediction is what independent misreadings give.
 
 **The verdict**
 - Proved: every run that the test names is measured once, for all of its terms.
-- Proved: the verdict is inconclusive just if some run's calibration is missing, is unusable or has
-  drifted. Otherwise the test passes just if the corrected score clears the bound by the margin,
-  with both variances added, plus the drift allowance. `score` returns 0 for a report only if it's a
-  pass.
+- Proved: the verdict is inconclusive just if some run's calibration is missing, is unusable, has
+  drifted or shows crosstalk over the limit. Otherwise the test passes just if the corrected score
+  clears the bound by the margin, with both variances added, plus the drift allowance. `score`
+  returns 0 for a report only if it's a pass.
 - Proved: the allowance is the one under "The method", given the runs' slopes. It never makes a pass
   easier, and a thin calibration doesn't change which calibrations it's found from.
 - Proved: that score is the constant plus every run's value, and its shots' variance is the sum of

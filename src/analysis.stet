@@ -46,9 +46,12 @@ pub type Analysis {
     identical(score.drift_allowance, allowance.owed(@results, @calibrations, @definition.passes))
   }
   claim every each in @results { each.was_judged_by(@calibrations) }
-  // The verdict is inconclusive just if some run's calibration is missing, is unusable or drifted.
-  claim (@verdict is not :inconclusive)
-    == every each in @results { is_sound(each, @calibrations, @definition.drift_sigmas) }
+  // The verdict is inconclusive just if some run's calibration is missing, is unusable, drifted or
+  // shows crosstalk.
+  claim (@verdict is not :inconclusive) == every each in @results {
+    is_sound(each, @calibrations, @definition.drift_sigmas)
+      and is_independent(each, @definition.crosstalk_sigmas)
+  }
 
 // It was corrected with the nearest valid calibration, which is usable and steady for its qubits.
 spec fn is_sound(each: RunResult, calibrations: [Calibration], limit: F64) -> Bool {
@@ -60,6 +63,16 @@ spec fn is_sound(each: RunResult, calibrations: [Calibration], limit: F64) -> Bo
       and used.drift.is_of(calibrations, at, period, each.qubits)
       and method.is_steady(calibrations, at, period, each.qubits, limit)
   }
+}
+
+spec fn is_independent(each: RunResult, limit: F64) -> Bool {
+  each.standing is :corrected(used) and every term in each.terms {
+    used.calibration.gaps.get(term.qubits) is some(gap) and gap.sigmas <= limit
+  }
+}
+
+pub fn has_crosstalk(run: RunResult, limit: F64) -> Bool {
+  run.standing is :corrected(used) and used.crosstalk.sigmas > limit
 }
 
 pub fn has_drifted(run: RunResult, limit: F64) -> Bool {
@@ -138,14 +151,17 @@ fn conclude(
     fail refusal("the formula's numbers are too large or too small to compute with")
   }
 
-  any_drift = results.any(run => has_drifted(run, definition.drift_sigmas))
+  has_bad_readout = results.any(
+    run => has_drifted(run, definition.drift_sigmas)
+      or has_crosstalk(run, definition.crosstalk_sigmas)
+  )
   Analysis {
     definition,
     calibrations,
     results,
     raw,
     corrected,
-    verdict: verdict.decide(definition.criterion(), corrected, any_drift),
+    verdict: verdict.decide(definition.criterion(), corrected, has_bad_readout),
   }
 }
 

@@ -3,6 +3,7 @@ import ./calibration { Rate, Readout }
 import ./method
 
 // How far one preparation's share of wrong parities for these qubits is from the predicted share.
+// `sigmas` can't be NaN, which would be over no limit.
 pub data Gap { qubits: List<Size>, prepared: Text, sigmas: F64 } where sigmas >= 0.0
 
 // The share of shots in which independent misreadings would flip an odd number of these qubits.
@@ -34,9 +35,6 @@ pub fn gap(
 ) -> Gap {
   claim result.qubits == qubits and result.prepared == prepared
   claim method.is_gap(result.sigmas, qubits, prepared, odd, shots, readouts)
-
-  // A gap that wasn't a number would be over no limit.
-  claim result.sigmas >= 0.0
 
   is_prepared_odd = qubits.count(qubit => prepared[qubit] == '1') % 2 == 1
   wrong = Rate { errors: if is_prepared_odd { shots - odd } else { odd }, shots }

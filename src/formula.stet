@@ -15,6 +15,7 @@ pub data Test is Json {
   bound: F64,
   margin: Margin,
   drift_sigmas: Sigmas = 5.0,
+  crosstalk_sigmas: Sigmas = 5.0,
 }
 
 pub fn Test.criterion(self) -> Criterion {

@@ -15,6 +15,8 @@ test "a test gives its criterion" {
 
 expect parse(witness_json, experiment.parse(experiment_json)).drift_sigmas == 5.0
 
+expect parse(witness_json, experiment.parse(experiment_json)).crosstalk_sigmas == 5.0
+
 test "a term has to fit the experiment" {
   expect complaint(`"xx"`, `"yy"`) == "terms[1]: there's no run named yy"
   expect complaint("[0, 1]", "[]") == "terms[0]: it names no qubits"

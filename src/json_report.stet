@@ -1,6 +1,7 @@
 // An analysis as a script reads it, with no number rounded.
 import json { Json }
-import ./analysis { Analysis, has_drifted }
+import ./analysis { Analysis, has_crosstalk, has_drifted }
+import ./formula { Test }
 import ./parity
 import ./runs { RunResult }
 import ./verdict { Score, Verdict }
@@ -20,7 +21,7 @@ Report is Json
 
 data ScoreReport { value: F64, uncertainty: F64, from_shots: F64, from_calibration: F64 }
 
-type Status = steady | unchecked | drifted | no_valid_calibration | unusable_calibration
+type Status = steady | unchecked | drifted | crosstalk | no_valid_calibration | unusable_calibration
 
 data RunReport {
   name: Text,
@@ -43,21 +44,22 @@ fn score_report(score: Score) -> ScoreReport {
   }
 }
 
-fn status_of(run: RunResult, drift_sigmas: F64) -> Status {
+fn status_of(run: RunResult, definition: Test) -> Status {
   match run.standing {
-    :corrected(_) if has_drifted(run, drift_sigmas) => :drifted
+    :corrected(_) if has_drifted(run, definition.drift_sigmas) => :drifted
+    :corrected(_) if has_crosstalk(run, definition.crosstalk_sigmas) => :crosstalk
     :corrected(used) => if used.drift.full.is_empty() { :unchecked } else { :steady }
     :no_valid_calibration => :no_valid_calibration
     :unusable(_, _) => :unusable_calibration
   }
 }
 
-fn run_report(each: RunResult, drift_sigmas: F64) -> RunReport {
+fn run_report(each: RunResult, definition: Test) -> RunReport {
   correction = if each.standing is :corrected(used) { some(used) } else { none }
   RunReport {
     name: each.run.name,
     shots: each.shots,
-    status: status_of(each, drift_sigmas),
+    status: status_of(each, definition),
     calibration: correction?.calibration.name,
     shift_sigmas: correction?.drift.shift?.sigmas(),
     crosstalk_sigmas: correction?.crosstalk.sigmas,
@@ -81,7 +83,7 @@ pub fn text(found: Analysis) -> Text {
     clearance: found.corrected.map(score => criterion.clearance(score)),
     required: found.corrected.map(score => criterion.required(score)),
     drift_allowance: found.corrected.map(score => score.drift_allowance),
-    runs: found.results.map(run => run_report(run, found.definition.drift_sigmas)),
+    runs: found.results.map(run => run_report(run, found.definition)),
   }
 
   json.pretty(json.encode(report)) + "\n"

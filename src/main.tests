@@ -477,6 +477,91 @@ test "each run's allowance is its own largest" with scenarios {
   })
 }
 
+// Its qubits aren't misread independently: qubit 1 is right in all of 00, and often wrong in 10.
+fn with_crosstalk() -> Taken {
+  preparations: List<(Text, List<Int>)> = [
+    ("00", [1040, 0, 0, 0]),
+    ("01", [250, 790, 0, 0]),
+    ("10", [195, 65, 590, 190]),
+  ]
+  Taken { ..morning(), preparations }
+}
+
+test "score exits with 3 if the readout has crosstalk, and still shows the score" with scenarios {
+  with_pair([with_crosstalk()], above_one, () => {
+    expected = """
+      Test: Witness
+
+      run  qubits  coefficient  shots  odd       raw  corrected
+      zz   0,1               1   1040  170  0.673077   1.314998
+      xx   0,1               1   1040  255  0.509615   0.977891
+
+      run  calibration  readout
+      zz   morning      crosstalk of 36.5 sigma: qubits 0,1 in preparation 00
+      xx   morning      crosstalk of 36.5 sigma: qubits 0,1 in preparation 00
+
+      calibration  qubit  0 read as 1      1 read as 0
+      morning      0      0.0000 ± 0.0017  0.250 ± 0.014
+      morning      1      0.1226 ± 0.0073  0.240 ± 0.013
+
+      raw score        1.183 ± 0.036
+      corrected score  2.29 ± 0.10 (shots 0.08, calibration 0.07)
+      to pass          above 1 by 5 sigma
+
+      INCONCLUSIVE: the readout has crosstalk
+
+      """
+    expect run_command("score lab witness.json") == CommandResult { exit_code: 3, stdout: expected }
+    expect first_status() == "crosstalk"
+  })
+}
+
+test "crosstalk up to the test's own limit can pass" with scenarios {
+  with_pair([with_crosstalk()], above_one + ", 'crosstalk_sigmas': 50", () => {
+    expect_report(0, [
+      "zz   morning      not checked for drift: no other calibration is next to the run",
+      "PASSED: the corrected score clears the bound by 1.29, and needs 0.52",
+    ])
+
+    found = json.parse(run_command("score lab witness.json --json").stdout)
+    gap = found.at("runs").item(0).at("crosstalk_sigmas").as_float() else panic("it was corrected")
+    expect gap.to_fixed(1) == "36.5"
+
+    witness = scenarios.read_file("witness.json") else panic("it was written")
+    for (limit, exit_code) in [(gap, 0), (gap - 1e-9, 3)] {
+      write_file("witness.json", witness.replace("50", "{limit}"))
+      expect run_command("score lab witness.json").exit_code == exit_code
+    }
+  })
+}
+
+test "drift is named before crosstalk" with scenarios {
+  with_pair([with_crosstalk(), better_noon()], above_one, () => {
+    expect_report(3, ["INCONCLUSIVE: the readout drifted"])
+    expect run_command("score lab witness.json").stdout.contains("zz   morning      drifted by")
+    expect first_status() == "drifted"
+  })
+}
+
+test "so is a run that can't be corrected" with scenarios {
+  with_pair([with_crosstalk()], above_one, () => {
+    record = scenarios.read_file("lab/experiment.json") else panic("it was written")
+    write_file("lab/experiment.json", record.replace("T12:00", "T10:15"))
+    expect_report(3, [
+      "zz   morning      crosstalk of 36.5 sigma: qubits 0,1 in preparation 00",
+      "INCONCLUSIVE: a run has no calibration that can correct it",
+    ])
+  })
+}
+
+test "a crosstalk limit has to be more than 0" with scenarios {
+  with_pair([morning()], above_one + ", 'crosstalk_sigmas': {each(0, -1)}", () => {
+    outcome = run_command("score lab witness.json")
+    expect outcome.exit_code == 2 and outcome.stdout.is_empty()
+    expect outcome.stderr.contains("crosstalk_sigmas") and outcome.stderr.contains("more than 0")
+  })
+}
+
 test "help describes each command" with scenarios {
   with_tool(() => {
     (command, words) = each(("pack", "pack lines"), ("count", "count the"), ("score", "score a"))

@@ -1,12 +1,12 @@
 // An analysis as a person reads it.
 import printf
 import unicode
-import ./analysis { Analysis, has_drifted }
+import ./analysis { Analysis, has_crosstalk, has_drifted }
 import ./calibration { Rate }
+import ./formula { Test }
 import ./parity
-import ./runs { RunResult }
+import ./runs { Correction, RunResult }
 import ./verdict { Score }
-import ./drift
 
 pub fn text(found: Analysis) -> Text {
   sections = [
@@ -20,6 +20,8 @@ pub fn text(found: Analysis) -> Text {
   sections.filter(section => not section.is_empty()).join("\n")
 }
 
+fn qubits_text(qubits: [Size]) -> Text { qubits.map(qubit => "{qubit}").join(",") }
+
 fn terms_table(results: [RunResult]) -> Text {
   var rows: List<List<Text>> = [
     ["run", "qubits", "coefficient", "shots", "odd", "raw", "corrected"],
@@ -28,7 +30,7 @@ fn terms_table(results: [RunResult]) -> Text {
     for i, term in each.terms {
       rows.push([
         each.run.name,
-        term.qubits.map(qubit => "{qubit}").join(","),
+        qubits_text(term.qubits),
         "{term.coefficient}",
         "{each.shots}",
         "{each.odd[i]}",
@@ -52,7 +54,7 @@ fn runs_table(found: Analysis) -> Text {
       :corrected(used) => [
         each.run.name,
         used.calibration.name,
-        drift_note(used.drift, has_drifted(each, found.definition.drift_sigmas)),
+        readout_note(each, used, found.definition),
       ]
       :no_valid_calibration => [each.run.name, "-", "no calibration is valid for the whole run"]
       :unusable(name, qubit) => [
@@ -66,18 +68,23 @@ fn runs_table(found: Analysis) -> Text {
   unicode.format_table(rows, [])
 }
 
-fn drift_note(found: drift.Comparison, is_drift: Bool) -> Text {
-  shift = found.shift else return "not checked for drift: no other calibration is next to the run"
-  sigmas = shift.sigmas().to_fixed(1)
-  if not is_drift {
-    if found.full.is_empty() {
-      return "not checked for drift: only thin calibrations are next to the run"
-    }
-
-    return "steady: the largest shift is {sigmas} sigma, against {shift.against}"
+fn readout_note(run: RunResult, used: Correction, definition: Test) -> Text {
+  if used.drift.shift is some(shift) and has_drifted(run, definition.drift_sigmas) {
+    return "drifted by {shift.sigmas().to_fixed(1)} sigma: qubit {shift.qubit}'s {shift.prepared} is misread at {shift.used.value().to_fixed(6)}, but at {shift.other.value().to_fixed(6)} in {shift.against}"
   }
 
-  "drifted by {sigmas} sigma: qubit {shift.qubit}'s {shift.prepared} is misread at {shift.used.value().to_fixed(6)}, but at {shift.other.value().to_fixed(6)} in {shift.against}"
+  if has_crosstalk(run, definition.crosstalk_sigmas) {
+    gap = used.crosstalk
+    return "crosstalk of {gap.sigmas.to_fixed(1)} sigma: qubits {qubits_text(gap.qubits)} in preparation {gap.prepared}"
+  }
+
+  shift =
+    used.drift.shift else return "not checked for drift: no other calibration is next to the run"
+  if used.drift.full.is_empty() {
+    return "not checked for drift: only thin calibrations are next to the run"
+  }
+
+  "steady: the largest shift is {shift.sigmas().to_fixed(1)} sigma, against {shift.against}"
 }
 
 // The error rates that the corrections used.
@@ -137,7 +144,10 @@ fn scores_table(found: Analysis) -> Text {
 
 fn reason(found: Analysis) -> Text {
   score = found.corrected else return "a run has no calibration that can correct it"
-  if found.verdict is :inconclusive { return "the readout drifted" }
+  if found.verdict is :inconclusive {
+    any_drift = found.results.any(run => has_drifted(run, found.definition.drift_sigmas))
+    return if any_drift { "the readout drifted" } else { "the readout has crosstalk" }
+  }
 
   criterion = found.definition.criterion()
   clearance = criterion.clearance(score)

@@ -52,11 +52,11 @@ pub spec fn clears(criterion: Criterion, score: Score) -> Bool {
   }
 }
 
-// `corrected` is none if some run couldn't be corrected.
-pub fn decide(criterion: Criterion, corrected: Score?, has_drifted: Bool) -> Verdict {
-  claim (result is :inconclusive) == (corrected is none or has_drifted)
+// `corrected` is none if some run couldn't be corrected. A bad readout drifted, or has crosstalk.
+pub fn decide(criterion: Criterion, corrected: Score?, has_bad_readout: Bool) -> Verdict {
+  claim (result is :inconclusive) == (corrected is none or has_bad_readout)
   claim (result is :passed)
-    == (not has_drifted and corrected is some(score) and clears(criterion, score))
+    == (not has_bad_readout and corrected is some(score) and clears(criterion, score))
 
   // An allowance never makes a pass easier.
   claim if result is :passed and corrected is some(score) {
@@ -71,7 +71,7 @@ pub fn decide(criterion: Criterion, corrected: Score?, has_drifted: Bool) -> Ver
   }
 
   score = corrected else return :inconclusive
-  if has_drifted { return :inconclusive }
+  if has_bad_readout { return :inconclusive }
   clearance = criterion.clearance(score)
   if clearance > 0.0 and clearance >= criterion.required(score) { :passed } else { :not_passed }
 }
