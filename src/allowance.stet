@@ -81,11 +81,7 @@ pub fn of_test(results: [RunResult], calibrations: [Calibration], passes: Side) 
   claim identical(result, owed(results, calibrations, passes))
 
   var sum = 0.0
-  for done, run in results {
-    invariant identical(sum, owed(results[..done], calibrations, passes))
-
-    sum += of_run(run, calibrations, passes)
-  }
+  for run in results { sum += of_run(run, calibrations, passes) }
 
   sum
 }

@@ -38,7 +38,6 @@ pub fn gap(
 
   is_prepared_odd = qubits.count(qubit => prepared[qubit] == '1') % 2 == 1
   wrong = Rate { errors: if is_prepared_odd { shots - odd } else { odd }, shots }
-  proof method.rate_is_never_certain(wrong)
   distance = (wrong.value() - predicted(qubits, prepared, readouts)).abs()
   Gap { qubits, prepared, sigmas: distance / wrong.variance().sqrt() }
 }

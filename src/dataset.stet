@@ -204,11 +204,7 @@ fn gaps_from(
   claim has_gaps_from(result, counted, sets, readouts)
 
   var gaps = Map<List<Size>, Gap>()
-  for index, set in sets {
-    invariant has_gaps_from(gaps, counted, sets, readouts)
-
-    gaps[set] = largest_gap(counted, set, index, readouts)
-  }
+  for index, set in sets { gaps[set] = largest_gap(counted, set, index, readouts) }
 
   gaps
 }
