@@ -5,6 +5,9 @@
   is measured against the run's own, so that check isn't thin, and it stops the search for drift on
   its side. Its large uncertainty counts against the score. To keep a check from correcting runs,
   give it a validity period that covers none.
+- **Should the crosstalk limit grow with the number of gaps?** It doesn't. With 1,023 terms and
+  1,024 preparations, a simulated readout with no crosstalk had a gap of 4.8 sigma by chance. A test
+  that large may need a higher `crosstalk_sigmas`.
 
 ## Rules that must always hold
 1. A parity count is exactly what I'd get by going through the shots one at a time.

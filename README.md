@@ -86,10 +86,10 @@ coefficient times its correlation, which is (even shots - odd shots) / shots.
   is the sum over its runs. The text has a row for it if it's above 0, and in the JSON `required`
   includes `drift_allowance`.
 - **Crosstalk** is looked for in each of a corrected run's terms, and each preparation of its
-  calibration. The share of shots whose parity isn't the prepared one is compared with the share that
-  independent misreadings at the calibration's rates predict. The gap, either way, is in sigmas of
-  the observed share. In the JSON, a run's `crosstalk_sigmas` is its largest gap. Weak crosstalk, or
-  crosstalk in states that weren't prepared, can still pass.
+  calibration. The share of shots whose parity isn't the prepared one is compared with the share
+  that independent misreadings at the calibration's rates predict. The gap, either way, is in sigmas
+  of the observed share. In the JSON, a run's `crosstalk_sigmas` is its largest gap. Weak crosstalk,
+  or crosstalk in states that weren't prepared, can still pass.
 
 ## Speed
 bench/day.py packs, counts and scores a lab's day: 4.6 GB of text, from five experiments of 2 to 50
@@ -133,11 +133,11 @@ it doesn't change while it's read, and don't say that reading it succeeds.
   drifted or shows crosstalk over the limit. Otherwise the test passes just if the corrected score
   clears the bound by the margin, with both variances added, plus the drift allowance. `score`
   returns 0 for a report only if it's a pass.
-- Proved: the allowance is the one under "The method", given the runs' slopes. It never makes a pass
-  easier, and a thin calibration doesn't change which calibrations it's found from.
 - Proved: that score is the constant plus every run's value, and its shots' variance is the sum of
   theirs. Its calibration variance has every rate that corrected a run, as that rate's variance
   times the square of the sum of the runs' slopes for it.
+- Proved: the allowance is the one under "The method", given the runs' slopes. It never makes a pass
+  easier, and a thin calibration doesn't change which calibrations it's found from.
 - Only tested: **each run's own value, variance and slopes**, and the raw score. That's the
   floating-point work, including the score tables. It's compared with plain calculations on
   generated formulas, and with the scatter of 800 simulated experiments.
