@@ -1,13 +1,7 @@
 # Notes
 
 ## Open questions about the spec
-- **May a short check become a run's own calibration?** It does if it's the nearest valid one. Thin
-  is measured against the run's own, so that check isn't thin, and it stops the search for drift on
-  its side. Its large uncertainty counts against the score. To keep a check from correcting runs,
-  give it a validity period that covers none.
-- **Should the crosstalk limit grow with the number of gaps?** It doesn't. With 1,023 terms and
-  1,024 preparations, a simulated readout with no crosstalk had a gap of 4.8 sigma by chance. A test
-  that large may need a higher `crosstalk_sigmas`.
+None.
 
 ## Rules that must always hold
 1. A parity count is exactly what I'd get by going through the shots one at a time.
@@ -20,14 +14,27 @@
    calibration, or for a few shots that happen to agree.
 6. Malformed, cut-off or inconsistent input is refused, and never scored.
 7. A calibration that's thin for a run never hides drift around it, or lowers its allowance.
+8. If a group reads in a run just as in its calibration's shots of one state, every term within it
+   is corrected to that state's correlation, up to rounding.
+9. A pass counts every used group's calibration uncertainty.
+10. No group is corrected with a calibration that's unusable or outside its validity period.
 
 ## Other rules that a user would notice
 - A validity period includes both of its ends. Times need a zone, and are read to the nanosecond.
   A finer one is refused. A leap second counts as the second after it.
 - Of the calibrations that are valid for a whole run, it gets the one taken nearest to it, or the
   earlier of two as near. That may be one taken afterward, if its period says so.
-- A calibration is unusable for a qubit unless 1 minus its two error rates is over 5 sigma above 0.
-  The verdict is then inconclusive, and no other calibration is tried.
+- A short check becomes a run's own calibration if it's the nearest valid one. It's then not thin,
+  and it stops the search for drift on its side. A validity period that covers no run prevents that.
+- A calibration is unusable for an ungrouped qubit unless 1 minus its two error rates is over 5 sigma
+  above 0. It's unusable for a group unless it prepares every state, and reads each rightly at a
+  share that's over 5 sigma above one half. The verdict is then inconclusive, and no other
+  calibration is tried.
+- If it's unusable for several of a run's qubits or groups, the report names the first, with a group
+  placed by its lowest qubit. Of that group's states it names the lowest that's unclear.
+- Every calibration has to prepare each qubit of a used group in both 0 and 1, even a qubit that no
+  term names. Otherwise the experiment is refused.
+- A run is judged only by the groups that it uses itself, even with a coefficient of 0.
 - A calibration that isn't valid for a run still counts as evidence of drift around it.
 - For drift, a calibration taken just as a run starts is before it, and one just as it ends is after
   it. If the run starts and ends at that one time, the calibration is during it.
@@ -39,6 +46,9 @@
 - Each run's drift allowance is found by itself, so one run's change never cancels another's.
 - Crosstalk is looked for in every term of a run, even one of a single qubit or with a coefficient
   of 0, and only in the run's own calibration. Two preparations of one state are judged apart.
+  So a term within a group shows crosstalk if the preparations of one of its states disagree.
+- The crosstalk limit doesn't grow with the number of gaps. With 1,023 terms and 1,024 preparations,
+  a readout with no crosstalk reached 4.8 sigma by chance, so a test that large may need a higher one.
 - A run's status is the first of `drifted`, `crosstalk`, `unchecked` and `steady` that applies. An
   inconclusive verdict's reason is a run that can't be corrected, or else drift, or else crosstalk.
 - The verdict goes by the corrected score alone. One that's exactly on the bound never passes.
