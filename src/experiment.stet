@@ -4,6 +4,7 @@ import ./calibration { Calibration, Period }
 import ./instant { Instant }
 import ./packing { Positive }
 import ./refusal { refusal }
+import ./sensors { Group }
 
 pub type Name = Text where not it.is_blank(), "can't be blank"
 
@@ -34,6 +35,7 @@ pub fn CalibrationEntry.unread(self) -> Calibration {
 
 pub data Experiment is Json {
   qubits: Positive,
+  read_together: List<Group> = [],
   runs: List<Run>,
   calibrations: List<CalibrationEntry>,
 }
@@ -78,10 +80,37 @@ pub spec fn Experiment.is_consistent(self) -> Bool {
   }
 }
 
+// They name only the experiment's qubits, and none twice.
+spec fn are_separate(groups: [Group], qubits: Size) -> Bool {
+  named = groups.flat_map(group => group)
+  every j, qubit in named {
+    qubit < qubits and every i in 0..j { named[i] != qubit }
+  }
+}
+
+// Puts each group's qubits in ascending order, and the groups in the order of their lowest.
+fn checked_groups(written: [Group], qubits: Size) -> List<Group> {
+  claim if succeeds { are_separate(result, qubits) }
+
+  groups = written.map(group => Group(group.sorted())).sorted()
+  named = groups.flat_map(group => copy group)
+  if named.any(qubit => qubit >= qubits) {
+    fail refusal("read_together: the experiment has only qubits 0 to {qubits - 1}")
+  }
+
+  if first_repeat(named) is some(qubit) {
+    fail refusal("read_together: qubit {qubit} is named twice")
+  }
+
+  groups
+}
+
 pub fn parse(source: [u8]) -> Experiment {
   claim if succeeds { result.is_consistent() }
+  claim if succeeds { are_separate(result.read_together, result.qubits) }
 
-  experiment = decode<Experiment>(source)
+  var experiment = decode<Experiment>(source)
+  experiment.read_together = checked_groups(experiment.read_together, experiment.qubits)
   if first_repeat(experiment.runs.map(run => copy run.name)) is some(name) {
     fail refusal("two runs are named {name}")
   }

@@ -44,3 +44,35 @@ test "a calibration is valid for a run just if the times as they're written say 
   expect record.calibrations[0].validity().covers(record.runs[0].period())
     == [started, ended].all(time => from <= time <= max(from, until))
 }
+
+fn groups_from(written: Str) -> List<Group> {
+  parse(
+    `{"qubits": 9, "runs": [], "calibrations": [], "read_together": ` + written + "}"
+  ).read_together
+}
+
+test "groups are put in ascending order" {
+  expect groups_from("[[8, 1], [4, 2, 3, 7, 0, 5]]") == [[0, 2, 3, 4, 5, 7], [1, 8]]
+  expect groups_from("[]").is_empty() and parse(experiment_json).read_together.is_empty()
+}
+
+test "bad groups are refused by the field's name" {
+  written = each(
+    "[[]]",
+    "[[0]]",
+    "[[0, 1, 2, 3, 4, 5, 6]]",
+    "[[0, 0]]",
+    "[[0, 1], [2, 1]]",
+    "[[0, 1], [1, 0]]",
+    "[[0, 9]]",
+    "[[0, -1]]",
+    "[[0, 1.5]]",
+    "[[0, 99999999999999999999]]",
+    `[[0, "1"]]`,
+    "[0, 1]",
+    "[null]",
+    "null",
+    "true",
+  )
+  expect ("{groups_from(written)}" catch Refusal(e) { e.message }).contains("read_together")
+}
