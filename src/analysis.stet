@@ -9,6 +9,7 @@ import ./formula { Term, Test }
 import ./method
 import ./refusal { refusal }
 import ./runs { RunResult }
+import ./sensors { Group, Sensors }
 import ./verdict { Score, Verdict }
 import ./shot_file
 
@@ -53,13 +54,13 @@ pub type Analysis {
       and is_independent(each, @definition.crosstalk_sigmas)
   }
 
-// It was corrected with the nearest valid calibration, which is usable and steady for its qubits.
+// It was corrected with the nearest valid calibration, which is usable and steady for its sensors.
 spec fn is_sound(each: RunResult, calibrations: [Calibration], limit: F64) -> Bool {
   period = Period { from: each.run.started, until: each.run.ended }
   each.standing is :corrected(used) and any at, chosen in calibrations {
     identical(chosen, used.calibration)
       and method.is_nearest_valid(chosen, calibrations, period)
-      and (every qubit in each.qubits { method.is_usable_for(chosen, qubit) })
+      and method.is_usable_for_all(chosen, each.sensors)
       and used.drift.is_of(calibrations, at, period, each.qubits)
       and method.is_steady(calibrations, at, period, each.qubits, limit)
   }
@@ -182,6 +183,7 @@ fn measure_run(
   edit files: Dataset,
   run: Run,
   terms: [Term],
+  read_together: [Group],
   calibrations: [Calibration],
 ) -> RunResult {
   claim if succeeds {
@@ -190,7 +192,7 @@ fn measure_run(
 
   claim if succeeds { is_counted_exactly(result) }
 
-  runs.measure(files.open(run.file), run, terms, calibrations)
+  runs.measure(files.open(run.file), run, terms, read_together, calibrations)
 }
 
 // For each calibration, the qubits of each term of the runs that will get it. Knowing them first
@@ -233,18 +235,20 @@ pub fn analyze(folder: Path, record: Experiment, definition: Test) -> Analysis {
   claim if succeeds {
     result.calibrations.size == record.calibrations.size and every i, entry in record.calibrations {
       dataset.is_as_declared(result.calibrations[i], entry)
-        and any Dataset.calibrate(_, given, _, _) returned found {
+        and any Dataset.calibrate(_, given, _, _, _) returned found {
           given == entry and identical(found, result.calibrations[i])
         }
     }
   }
 
   var files = Dataset.new(folder, record.qubits)
-  qubits = shot_file.select(definition.terms.map(term => copy term.qubits)).qubits
+  named = shot_file.select(definition.terms.map(term => copy term.qubits)).qubits
+  groups = Sensors(named, record.read_together).groups
+  qubits = shot_file.select([named, groups.flat_map(group => copy group)]).qubits
   sets = sets_to_check(record, definition)
   calibrations = List.filled_by(
     record.calibrations.size,
-    i => files.calibrate(record.calibrations[i], qubits, sets[i].keys()),
+    i => files.calibrate(record.calibrations[i], qubits, groups, sets[i].keys()),
   )
 
   var results = List<RunResult>()
@@ -258,7 +262,7 @@ pub fn analyze(folder: Path, record: Experiment, definition: Test) -> Analysis {
 
     terms = definition.terms.filter(term => term.run == run.name)
     if terms.is_empty() { continue }
-    results.push(measure_run(edit files, run, terms, calibrations))
+    results.push(measure_run(edit files, run, terms, record.read_together, calibrations))
   }
 
   conclude(definition, calibrations, results)

@@ -62,7 +62,7 @@ test "nor is one that outlasts it by less than a microsecond" {
 test "a calibration that can't tell 0 from 1 corrects nothing" {
   io.save("lab/e11", packed_counts([100, 0, 900, 0]))
   found = analyzed()
-  expect found.results[0].standing is :unusable("early", 1)
+  expect found.results[0].standing is :unusable("early", :qubit(1))
   expect found.verdict == :inconclusive
 }
 

@@ -1,15 +1,17 @@
-// What calibration shots say about each qubit's readout, and which calibration a run may use.
+// What calibration shots say about the readout, and which calibration a run may use.
 import ./crosstalk { Gap }
 import ./instant { Instant }
 import ./method
 import ./moments { Moments }
+import ./sensors { Group, Sensors }
 
 // Both ends are included.
 pub data Period { from: Instant, until: Instant } where from <= until
 
 pub fn Period.covers(self, other: Period) -> Bool { @from <= other.from and other.until <= @until }
 
-// How often a qubit that was prepared in one state was read as the other.
+// How often a qubit that was prepared in one state was read as the other, or a group as one
+// outcome.
 pub data Rate { errors: Int, shots: Int } where 0 <= errors <= shots and shots > 0
 
 pub fn Rate.value(self) -> F64 { F64(@errors) / F64(@shots) }
@@ -32,7 +34,7 @@ pub data Readout { zero: Rate, one: Rate }
 // The share of a qubit's signal that survives being read.
 pub fn Readout.contrast(self) -> F64 { 1.0 - @zero.value() - @one.value() }
 
-const contrast_sigmas = 5.0
+const usable_sigmas = 5.0
 
 // A correction divides by the contrast, so that has to be clearly above zero.
 pub fn Readout.is_usable(self) -> Bool {
@@ -41,21 +43,66 @@ pub fn Readout.is_usable(self) -> Bool {
   // A correction never divides by zero, or turns a correlation's sign around.
   claim if result { @contrast() > 0.0 }
 
-  @contrast() > contrast_sigmas * (@zero.variance() + @one.variance()).sqrt()
+  @contrast() > usable_sigmas * (@zero.variance() + @one.variance()).sqrt()
 }
 
-// `gaps` has the largest sign of crosstalk for the qubits of each term that it may correct. It's
-// frozen because every run that it corrects has a copy.
+// The shots of one of a group's states, with the share of them that was read as each outcome.
+pub data Tally { shots: Int, shares: List<Rate> }
+
+// It has an entry for each of the group's states, which is none if that wasn't prepared.
+pub data GroupReadout { tallies: List<Tally?> }
+
+// If there's none, each state is read rightly more often than not, so the shares can be inverted.
+pub fn GroupReadout.unclear_state(self) -> Size? {
+  claim if result is some(state) {
+    state < @tallies.size and not method.reads_clearly(@tallies, state)
+  }
+
+  claim every state in 0..(result else @tallies.size) { method.reads_clearly(@tallies, state) }
+
+  for state, prepared in @tallies {
+    tally = prepared else return state
+    right = tally.shares[state]
+    if not (right.value() - 0.5 > usable_sigmas * right.variance().sqrt()) { return state }
+  }
+
+  none
+}
+
+// `gaps` has the largest sign of crosstalk for the qubits of each term that it may correct. That
+// and `groups` are frozen because every run that it corrects has a copy.
 pub data Calibration {
   name: Text,
   taken: Instant,
   validity: Period,
   readouts: Map<Size, Readout>,
+  groups: Frozen<Map<Group, GroupReadout>> = Frozen.of(Map()),
   gaps: Frozen<Map<List<Size>, Gap>> = Frozen.of(Map()),
 }
 
 pub fn Calibration.readout(self, qubit: Size) -> Readout {
   @readouts.get(qubit) else panic("a calibration has every qubit that the test uses")
+}
+
+pub fn Calibration.group_readout(self, group: Group) -> read GroupReadout {
+  @groups.get(group) else panic("a calibration has every group that the test uses")
+}
+
+// What a calibration doesn't read clearly enough to correct.
+pub type Flaw = qubit(Size) | group(qubits: Group, state: Size)
+
+// Finds the first, with a group placed by its lowest qubit.
+pub fn Calibration.flaw(self, sensors: Sensors) -> Flaw? {
+  claim (result is none) == method.is_usable_for_all(self, sensors)
+  claim if result is some(flaw) { method.is_flaw(flaw, self, sensors) }
+
+  single = sensors.singles.first_where(qubit => not @readout(qubit).is_usable())
+  for group in sensors.groups {
+    if single is some(qubit) and qubit < group[0] { break }
+    if @group_readout(group).unclear_state() is some(state) { return :group(group, state) }
+  }
+
+  :qubit(try single)
 }
 
 pub fn Calibration.gap(self, qubits: [Size]) -> Gap {

@@ -1,11 +1,15 @@
 // Opens the shot files that an experiment names, and counts its calibrations' errors.
 import io
-import ./calibration { Calibration, Rate, Readout }
+import ./calibration { Calibration, GroupReadout, Rate, Readout, Tally }
+import ./counting { add_counts }
 import ./crosstalk { Gap }
 import ./experiment { CalibrationEntry, Preparation }
 import ./method
+import ./packing { Positive }
+import ./parity
 import ./refusal { refusal }
-import ./shot_by_shot { odd_in_file }
+import ./sensors { Group, state_in }
+import ./shot_by_shot { odd_in_file, planes_in }
 import ./shot_file { ShotFile }
 
 // `opened` has each file's name, by its device and inode.
@@ -44,14 +48,29 @@ pub fn Dataset.open(edit self, name: Str) -> ShotFile {
   file
 }
 
-// One preparation's shots, with the number of them that read 1 for each qubit of interest, and the
-// number that are odd for each set of interest.
-data Counted { prepared: Text, shots: Int, ones: List<Int>, odd: List<Int> }
+// One preparation's shots, with the number of them that read 1 for each qubit of interest, the
+// number with each outcome of each group, and the number that are odd for each set of interest.
+data Counted {
+  prepared: Text,
+  shots: Positive,
+  ones: List<Int>,
+  outcomes: List<List<Int>>,
+  odd: List<Int>,
+}
 
-spec fn Counted.is_of(self, preparation: Preparation, qubits: [Size], sets: [List<Size>]) -> Bool {
+spec fn Counted.is_of(
+  self,
+  preparation: Preparation,
+  qubits: [Size],
+  groups: [Group],
+  sets: [List<Size>],
+) -> Bool {
   @prepared == preparation.prepared
     and any Dataset.open(_, name) returned file {
-      name == preparation.file and @has_counts_of(file, qubits) and @has_parities_of(file, sets)
+      name == preparation.file
+        and @has_counts_of(file, qubits)
+        and @has_outcomes_of(file, groups)
+        and @has_parities_of(file, sets)
     }
 }
 
@@ -60,6 +79,20 @@ spec fn Counted.has_counts_of(self, file: ShotFile, qubits: [Size]) -> Bool {
     every i, qubit in qubits {
       if file.holds(contents) {
         @ones[i] == odd_in_file(contents, file.header.shots, [qubit])
+      }
+    }
+  }
+}
+
+spec fn Counted.has_outcomes_of(self, file: ShotFile, groups: [Group]) -> Bool {
+  @outcomes.size == groups.size and every contents: List<u8> {
+    every i, group in groups {
+      if file.holds(contents) {
+        parity.are_outcome_counts(
+          @outcomes[i],
+          planes_in(contents, file.header.shots, group.reversed()),
+          file.header.shots,
+        )
       }
     }
   }
@@ -77,9 +110,10 @@ fn Dataset.count(
   edit self,
   preparation: Preparation,
   qubits: [Size],
+  groups: [Group],
   sets: [List<Size>],
 ) -> Counted {
-  claim if succeeds { result.is_of(preparation, qubits, sets) }
+  claim if succeeds { result.is_of(preparation, qubits, groups, sets) }
 
   file = @open(preparation.file)
   singles: List<List<Size>> = qubits.map(qubit => [qubit])
@@ -88,10 +122,12 @@ fn Dataset.count(
     prepared: preparation.prepared,
     shots: file.header.shots,
     ones: counts[..qubits.size],
+    outcomes: groups.map(group => file.count_outcomes(group.reversed())),
     odd: counts[qubits.size..],
   }
 
   prove counted.has_counts_of(file, qubits)
+  prove counted.has_outcomes_of(file, groups)
   prove counted.has_parities_of(file, sets)
   counted
 }
@@ -109,6 +145,41 @@ spec fn has_rates_from(readouts: Map<Size, Readout>, counted: [Counted], qubits:
     readouts.get(qubit) is some(readout)
       and pools(readout.zero, counted, qubit, index, '0')
       and pools(readout.one, counted, qubit, index, '1')
+  }
+}
+
+// It has the shots of every preparation of this state of the group, and their outcomes.
+spec fn pools_state(
+  pooled: Tally?,
+  counted: [Counted],
+  group: Group,
+  index: Size,
+  state: Int,
+) -> Bool {
+  matching = counted.filter(each => method.state_in(group, each.prepared) == state)
+  tally = pooled else return matching.is_empty()
+  tally.shots == matching.sum(each => each.shots)
+    and tally.shares.size == 1 << group.size
+    and every outcome, share in tally.shares {
+      share.shots == tally.shots
+        and share.errors == matching.sum(each => each.outcomes.get(index)?.get(outcome) else 0)
+    }
+}
+
+spec fn pools_states(readout: GroupReadout, counted: [Counted], group: Group, index: Size) -> Bool {
+  readout.tallies.size == 1 << group.size
+    and every state, tally in readout.tallies { pools_state(tally, counted, group, index, state) }
+}
+
+spec fn has_shares_from(
+  readouts: Map<Group, GroupReadout>,
+  counted: [Counted],
+  groups: [Group],
+) -> Bool {
+  (every group in groups { readouts.has(group) }) and every group, readout in readouts {
+    any index, each in groups {
+      each == group and pools_states(readout, counted, group, index)
+    }
   }
 }
 
@@ -160,11 +231,13 @@ pub spec fn is_as_declared(found: Calibration, entry: CalibrationEntry) -> Bool 
     and found.validity.until == entry.valid_until
 }
 
-// Pools all the preparations that put each qubit in each state, and looks for crosstalk in `sets`.
+// Pools all the preparations that put each qubit and group in each state, and looks for crosstalk
+// in `sets`.
 pub fn Dataset.calibrate(
   edit self,
   entry: CalibrationEntry,
   qubits: [Size],
+  groups: [Group],
   sets: [List<Size>],
 ) -> Calibration {
   proved require every j, qubit in qubits {
@@ -177,23 +250,30 @@ pub fn Dataset.calibrate(
   claim if succeeds {
     any readouts_from(_, counted, _) returned _ {
       has_rates_from(result.readouts, counted, qubits)
+        and has_shares_from(result.groups.value, counted, groups)
         and has_gaps_from(result.gaps.value, counted, sets, result.readouts)
         and counted.size == entry.preparations.size
-        and every i, each in counted { each.is_of(entry.preparations[i], qubits, sets) }
+        and every i, each in counted { each.is_of(entry.preparations[i], qubits, groups, sets) }
     }
   }
 
   var counted = List<Counted>()
   for preparation in entry.preparations {
     invariant every i, each in counted {
-      i < entry.preparations.size and each.is_of(entry.preparations[i], qubits, sets)
+      i < entry.preparations.size and each.is_of(entry.preparations[i], qubits, groups, sets)
     }
 
-    counted.push(@count(preparation, qubits, sets))
+    counted.push(@count(preparation, qubits, groups, sets))
   }
 
   readouts = readouts_from(entry.name, counted, qubits)
-  Calibration { ..entry.unread(), gaps: Frozen.of(gaps_from(counted, sets, readouts)), readouts }
+  shares = shares_from(counted, groups)
+  Calibration {
+    ..entry.unread(),
+    gaps: Frozen.of(gaps_from(counted, sets, readouts)),
+    readouts,
+    groups: Frozen.of(shares),
+  }
 }
 
 fn gaps_from(
@@ -252,4 +332,43 @@ fn pooled_rate(counted: [Counted], qubit: Size, index: Size, state: u8) -> Rate?
   }
 
   if shots == 0 { none } else { Rate { errors, shots } }
+}
+
+fn shares_from(counted: [Counted], groups: [Group]) -> Map<Group, GroupReadout> {
+  claim has_shares_from(result, counted, groups)
+
+  var readouts = Map<Group, GroupReadout>()
+  for index, group in groups { readouts[group] = pooled_states(counted, group, index) }
+
+  readouts
+}
+
+// `index` is the group's place in `outcomes`.
+fn pooled_states(counted: [Counted], group: Group, index: Size) -> GroupReadout {
+  claim pools_states(result, counted, group, index)
+
+  GroupReadout {
+    tallies: List.filled_by(1 << group.size, state => pooled_state(counted, group, index, state)),
+  }
+}
+
+fn pooled_state(counted: [Counted], group: Group, index: Size, state: Int) -> Tally? {
+  claim pools_state(result, counted, group, index, state)
+
+  var shots = 0, counts = List.filled(1 << group.size, 0)
+  for done, each in counted {
+    spec matching = counted[..done].filter(other => method.state_in(group, other.prepared) == state)
+
+    invariant shots == matching.sum(other => other.shots) and (shots == 0) == matching.is_empty()
+    invariant counts.size == 1 << group.size and every outcome, count in counts {
+      count == matching.sum(other => other.outcomes.get(index)?.get(outcome) else 0)
+    }
+
+    if state_in(group, each.prepared) != state { continue }
+    add_counts(edit counts, each.outcomes[index])
+    shots += each.shots
+  }
+
+  if shots == 0 { return none }
+  Tally { shots, shares: counts.map(errors => Rate { errors, shots }) }
 }

@@ -5,7 +5,12 @@ import ./refusal { Refusal }
 
 fn lab_disk() -> FakeDisk {
   var disk = FakeDisk.new()
-  for (name, shots) in [("00", "00 00 01 10"), ("01", "01 00 11"), ("11", "11 10 10 01 11")] {
+  for (name, shots) in [
+    ("00", "00 00 01 10"),
+    ("01", "01 00 11"),
+    ("11", "11 10 10 01 11"),
+    ("01b", "01 01"),
+  ] {
     disk.files["lab/{name}"] = helpers.packed(helpers.shots_of(shots))
   }
 
@@ -14,13 +19,19 @@ fn lab_disk() -> FakeDisk {
 
 with Fs, Disk, FileInfo, FileControl = lab_disk()
 
-fn calibrated(states: [Str], qubits: [Size], sets: [List<Size>] = []) -> Calibration {
+fn calibrated(
+  states: [Str],
+  qubits: [Size],
+  sets: [List<Size>] = [],
+  groups: [Group] = [],
+) -> Calibration {
   time = helpers.at_second(0)
-  preparations = states.map(state => Preparation { prepared: state, file: state })
+  preparations = states.map(state => Preparation { prepared: state[..2], file: state })
   var dataset = Dataset.new("lab", 2)
   dataset.calibrate(
     CalibrationEntry { name: "c", taken: time, valid_from: time, valid_until: time, preparations },
     qubits,
+    groups,
     sets,
   )
 }
@@ -31,6 +42,12 @@ test "a rate pools every preparation of its state" {
     == Readout { zero: Rate { errors: 2, shots: 7 }, one: Rate { errors: 1, shots: 5 } }
   expect found.readout(1)
     == Readout { zero: Rate { errors: 1, shots: 4 }, one: Rate { errors: 3, shots: 8 } }
+}
+
+test "a group's shares pool every preparation of each of its states" {
+  found = calibrated(["01", "00", "11", "01b"], [0, 1], groups: [[0, 1]])
+  expect found.group_readout([0, 1])
+    == helpers.group_readout_of([[2, 1, 1, 0], [1, 3, 0, 1], [], [0, 1, 2, 2]])
 }
 
 test "each set gets the gap of its worst preparation" {

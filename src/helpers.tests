@@ -1,9 +1,10 @@
 // Shots as the tests write them, and plain versions that go through them one at a time.
 import random
-import ./calibration { Calibration, Period, Rate, Readout }
+import ./calibration { Calibration, GroupReadout, Period, Rate, Readout, Tally }
 import ./instant { Instant }
 import ./packing { Header }
 import ./parity { Block }
+import ./sensors { Group }
 
 // Reads shots such as "00 01 11".
 pub fn shots_of(text: Str) -> List<List<Bool>> {
@@ -51,6 +52,25 @@ pub fn readout_of(zero_errors: Int, one_errors: Int, shots: Int) -> Readout {
   Readout { zero: Rate { errors: zero_errors, shots }, one: Rate { errors: one_errors, shots } }
 }
 
+// Each state has its number of shots with each outcome, or none at all.
+pub fn group_readout_of(states: [List<Int>]) -> GroupReadout {
+  GroupReadout {
+    tallies: states.map(counts => {
+      shots = counts.sum()
+      if shots == 0 {
+        none
+      } else {
+        some(Tally { shots, shares: counts.map(errors => Rate { errors, shots }) })
+      }
+    }),
+  }
+}
+
+pub fn with_group(take calibration: Calibration, group: Group, states: [List<Int>]) -> Calibration {
+  calibration.groups.edit_value(groups => groups[group] = group_readout_of(states))
+  calibration
+}
+
 pub fn calibration_at(taken: Int, validity: Period, readouts: [Readout] = []) -> Calibration {
   var by_qubit = Map<Size, Readout>()
   for qubit, readout in readouts { by_qubit[qubit] = readout }
@@ -80,10 +100,13 @@ pub const witness_json = """
    "passes": "below", "bound": 0, "margin": \{"sigmas": 5}}
   """
 
-// A two-qubit file with these many shots of 00, 01, 10 and 11.
+// A file with these many shots of each outcome in binary order, such as 00, 01, 10 and 11.
 pub fn packed_counts(counts: [Int]) -> List<u8> {
   var shots = List<List<Bool>>()
-  for i, outcome in shots_of("00 01 10 11") { shots.grow_by(counts[i], outcome) }
+  for outcome, count in counts {
+    shots.grow_by(count, shots_of(outcome.to_radix(2, counts.size.trailing_zeros()))[0])
+  }
+
   packed(shots)
 }
 

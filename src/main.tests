@@ -337,7 +337,7 @@ test "both reports keep a run's terms apart, and a qubit's two rates" with scena
   })
 }
 
-// A calibration's name and time, and each preparation's state and its shots of 00, 01, 10 and 11.
+// A calibration's name and time, and each preparation's state and its shots of each outcome.
 data Taken { name: Text, time: Text, preparations: List<(Text, List<Int>)> }
 
 // It prepares 10 and 01, and never misreads a 0. Each qubit's 1 is misread this many times.
@@ -559,6 +559,110 @@ test "a crosstalk limit has to be more than 0" with scenarios {
     outcome = run_command("score lab witness.json")
     expect outcome.exit_code == 2 and outcome.stdout.is_empty()
     expect outcome.stderr.contains("crosstalk_sigmas") and outcome.stderr.contains("more than 0")
+  })
+}
+
+// Each run has a name and its shots of each outcome, and each term a coefficient, a run and qubits.
+data Grouped {
+  groups: Text = "[[0, 1]]",
+  calibrations: List<Taken> = [shared_sensor()],
+  runs: List<(Text, List<Int>)> = [("zz", [840, 48, 32, 680])],
+  terms: List<(F64, Text, List<Int>)> = [(1.0, "zz", [0, 1])],
+  criterion: Text = above_one,
+}
+
+fn shared_sensor() -> Taken {
+  preparations: List<(Text, List<Int>)> = [
+    ("00", [720, 24, 16, 40]),
+    ("01", [128, 624, 8, 40]),
+    ("10", [120, 8, 600, 72]),
+    ("11", [120, 24, 16, 640]),
+  ]
+  Taken { ..morning(), preparations }
+}
+
+fn Taken.reading(take self, state: Size, counts: [Int]) -> Taken {
+  @preparations[state].1 = counts
+  self
+}
+
+fn with_groups(lab: Grouped, scene: fn()) {
+  with_tool(() => {
+    runs = lab.runs.map(((name, counts)) => {
+      write_file("lab/{name}", helpers.packed_counts(counts))
+      "\{'name': '{name}', 'file': '{name}', 'started': '2027-01-08T10:00:00Z', 'ended': '2027-01-08T10:01:00Z'}"
+    })
+
+    terms = lab.terms.map(
+      ((
+        coefficient,
+        run,
+        qubits,
+      )) => "\{'coefficient': {coefficient}, 'run': '{run}', 'qubits': {qubits}}"
+    )
+    record = """
+      \{'qubits': {lab.calibrations[0].preparations[0].0.size}, 'read_together': {lab.groups},
+       'calibrations': [{write_calibrations(lab.calibrations)}], 'runs': [{runs.join(", ")}]}
+      """
+    witness = "\{'name': 'Witness', {lab.criterion}, 'margin': \{'sigmas': 5}, 'terms': [{terms.join(", ")}]}"
+    write_file("lab/experiment.json", record.replace("'", "\""))
+    write_file("witness.json", witness.replace("'", "\""))
+    scene()
+  })
+}
+
+// It prepares each qubit in both 0 and 1, but lacks two of the pair's states.
+fn short_check(time: Str) -> Taken {
+  Taken {
+    name: "check",
+    time,
+    preparations: [("00", [724, 24, 14, 38]), ("11", [124, 18, 12, 646])],
+  }
+}
+
+fn edit_record(original: Str, replacement: Str) {
+  record = scenarios.read_file("lab/experiment.json") else panic("it was written")
+  expect record.contains(original)
+  write_file("lab/experiment.json", record.replace(original, replacement))
+}
+
+test "a calibration that lacks a group's state is unusable, and no other is tried" with scenarios {
+  lab = Grouped { calibrations: [short_check("09:50"), shared_sensor()], terms: [(1.0, "zz", [0])] }
+  with_groups(lab, () => {
+    edit_record(`"valid_until": "2027-01-08T09`, `"valid_until": "2027-01-08T12`)
+    expect_report(3, [
+      "zz   0                 1   1600  712  0.110000          -",
+      "zz   check        unusable: it doesn't clearly read group 0,1's 01",
+      "raw score        0.110 ± 0.025",
+      "INCONCLUSIVE: a run has no calibration that can correct it",
+    ])
+  })
+}
+
+test "so is one that reads a state rightly little more than half the time" with scenarios {
+  with_groups(Grouped { calibrations: [shared_sensor().reading(2, [160, 8, 464, 168])] }, () => {
+    expect_report(3, [
+      "zz   morning      unusable: it doesn't clearly read group 0,1's 10",
+      "corrected score  -",
+    ])
+    expect first_status() == "unusable_calibration"
+  })
+}
+
+test "every calibration has to prepare each qubit of a used group both ways" with scenarios {
+  var check = short_check("17:00")
+  check.preparations[1].0 = "10"
+  with_groups(Grouped { calibrations: [shared_sensor(), check], terms: [(1.0, "zz", [0])] }, () => {
+    expect run_command("score lab witness.json")
+      == refused("calibration check has to prepare qubit 1 in both 0 and 1")
+  })
+}
+
+test "a qubit can't be in two groups" with scenarios {
+  with_groups(Grouped { groups: "[[0, 1], [1, 2]]" }, () => {
+    edit_record(`"qubits": 2`, `"qubits": 3`)
+    expect run_command("score lab witness.json")
+      == refused("lab/experiment.json: read_together: qubit 1 is named twice")
   })
 }
 

@@ -1,7 +1,8 @@
 // The rules of README.md and NOTES.md about calibrations, for claims to use. They call none of the
 // code that they judge, and repeat its constants, so that one slip can't change both.
-import ./calibration { Calibration, Period, Rate, Readout }
+import ./calibration { Calibration, Flaw, Period, Rate, Readout, Tally }
 import ./instant { Instant }
+import ./sensors { Group, Sensors }
 
 pub spec fn share(rate: Rate) -> F64 { F64(rate.errors) / F64(rate.shots) }
 
@@ -19,6 +20,47 @@ pub spec fn tells_0_from_1(readout: Readout) -> Bool {
 
 pub spec fn is_usable_for(calibration: Calibration, qubit: Size) -> Bool {
   calibration.readouts.get(qubit) is some(readout) and tells_0_from_1(readout)
+}
+
+// The number with these digits, of which the first is the highest.
+pub spec fn binary(digits: [Bool]) -> Int {
+  claim result >= 0
+
+  is_one = digits.last() else return 0
+  2 * binary(digits[..digits.size - 1]) + Int(is_one)
+}
+
+pub spec fn state_in(group: [Size], prepared: Str) -> Int {
+  binary(group.map(qubit => prepared.bytes.get(qubit) == '1'))
+}
+
+// The state was prepared, and its share that's read rightly is over 5 sigma above one half.
+pub spec fn reads_clearly(tallies: [Tally?], state: Int) -> Bool {
+  tallies.get(state) is some(some(tally))
+    and tally.shares.get(state) is some(right)
+    and share(right) - 0.5 > 5.0 * rate_variance(right).sqrt()
+}
+
+pub spec fn is_usable_for_group(calibration: Calibration, group: Group) -> Bool {
+  calibration.groups.get(group) is some(readout)
+    and every state in 0..readout.tallies.size { reads_clearly(readout.tallies, state) }
+}
+
+pub spec fn is_usable_for_all(calibration: Calibration, sensors: Sensors) -> Bool {
+  (every qubit in sensors.singles { is_usable_for(calibration, qubit) })
+    and every group in sensors.groups { is_usable_for_group(calibration, group) }
+}
+
+// It's a real flaw in one of these sensors, and in a group it's the lowest state that has one.
+pub spec fn is_flaw(flaw: Flaw, calibration: Calibration, sensors: Sensors) -> Bool {
+  match flaw {
+    :qubit(qubit) => sensors.singles.has(qubit) and not is_usable_for(calibration, qubit)
+    :group(group, state) => sensors.groups.has(group)
+      and calibration.groups.get(group) is some(readout)
+      and state < readout.tallies.size
+      and not reads_clearly(readout.tallies, state)
+      and every lower in 0..state { reads_clearly(readout.tallies, lower) }
+  }
 }
 
 // What a reading of +1 or -1 counts as, once a qubit's errors are undone.

@@ -2,10 +2,11 @@
 import printf
 import unicode
 import ./analysis { Analysis, has_crosstalk, has_drifted }
-import ./calibration { Rate }
+import ./calibration { Flaw, Rate }
 import ./formula { Test }
 import ./parity
 import ./runs { Correction, RunResult }
+import ./sensors { Group }
 import ./verdict { Score }
 
 pub fn text(found: Analysis) -> Text {
@@ -21,6 +22,8 @@ pub fn text(found: Analysis) -> Text {
 }
 
 fn qubits_text(qubits: [Size]) -> Text { qubits.map(qubit => "{qubit}").join(",") }
+
+fn state_text(group: Group, state: Int) -> Text { state.to_radix(2, group.size) }
 
 fn terms_table(results: [RunResult]) -> Text {
   var rows: List<List<Text>> = [
@@ -57,15 +60,19 @@ fn runs_table(found: Analysis) -> Text {
         readout_note(each, used, found.definition),
       ]
       :no_valid_calibration => [each.run.name, "-", "no calibration is valid for the whole run"]
-      :unusable(name, qubit) => [
-        each.run.name,
-        name,
-        "unusable: it doesn't clearly tell qubit {qubit}'s 0 from its 1",
-      ]
+      :unusable(name, flaw) => [each.run.name, name, "unusable: {flaw_text(flaw)}"]
     })
   }
 
   unicode.format_table(rows, [])
+}
+
+fn flaw_text(flaw: Flaw) -> Text {
+  match flaw {
+    :qubit(qubit) => "it doesn't clearly tell qubit {qubit}'s 0 from its 1"
+    :group(group, state) =>
+      "it doesn't clearly read group {qubits_text(group)}'s {state_text(group, state)}"
+  }
 }
 
 fn readout_note(run: RunResult, used: Correction, definition: Test) -> Text {

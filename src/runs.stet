@@ -1,5 +1,5 @@
 // Measures one run's terms, and corrects them if a calibration allows it.
-import ./calibration { Calibration, Period }
+import ./calibration { Calibration, Flaw, Period }
 import ./correction { Estimate, Factor, Mean }
 import ./crosstalk { Gap }
 import ./drift { Comparison }
@@ -7,6 +7,7 @@ import ./experiment { Run }
 import ./formula { Term }
 import ./measuring
 import ./method
+import ./sensors { Group, Sensors }
 import ./shot_by_shot { odd_in_file }
 import ./shot_file { ShotFile }
 
@@ -20,7 +21,7 @@ pub data Correction {
 pub type Standing =
   | corrected(Correction)
   | no_valid_calibration
-  | unusable(calibration: Text, qubit: Size)
+  | unusable(calibration: Text, flaw: Flaw)
 
 // `odd` and a correction's correlations follow `terms`, and its slopes follow `qubits`.
 pub type RunResult {
@@ -28,6 +29,7 @@ pub type RunResult {
   pub readonly shots: Size,
   pub readonly terms: List<Term>,
   pub readonly qubits: List<Size>,
+  pub readonly sensors: Sensors,
   pub readonly odd: List<Int>,
   pub readonly raw: Mean,
   pub readonly standing: Standing,
@@ -64,22 +66,21 @@ pub spec fn RunResult.has_counts_of(self, file: ShotFile) -> Bool {
 }
 
 // The run got the nearest valid one of these calibrations. It was corrected if that's usable for
-// all of its qubits, and then it was compared with those next to it.
+// all of its sensors, and then it was compared with those next to it.
 pub spec fn RunResult.was_judged_by(self, calibrations: [Calibration]) -> Bool {
   period = Period { from: @run.started, until: @run.ended }
   match @standing {
     :corrected(used) => any at, chosen in calibrations {
       identical(chosen, used.calibration)
         and method.is_nearest_valid(chosen, calibrations, period)
-        and (every qubit in @qubits { method.is_usable_for(chosen, qubit) })
+        and method.is_usable_for_all(chosen, @sensors)
         and used.drift.is_of(calibrations, at, period, @qubits)
     }
     :no_valid_calibration => every each in calibrations { not is_valid_for(each, @run) }
-    :unusable(name, qubit) => any chosen in calibrations {
+    :unusable(name, flaw) => any chosen in calibrations {
       chosen.name == name
         and method.is_nearest_valid(chosen, calibrations, period)
-        and @qubits.has(qubit)
-        and not method.is_usable_for(chosen, qubit)
+        and method.is_flaw(flaw, chosen, @sensors)
     }
   }
 }
@@ -111,7 +112,13 @@ fn largest_gap(used: Calibration, terms: [Term]) -> Gap {
   terms.map(term => used.gap(term.qubits)).max_by(gap => gap.sigmas) else panic("a run has a term")
 }
 
-pub fn measure(file: ShotFile, run: Run, terms: [Term], calibrations: [Calibration]) -> RunResult {
+pub fn measure(
+  file: ShotFile,
+  run: Run,
+  terms: [Term],
+  read_together: [Group],
+  calibrations: [Calibration],
+) -> RunResult {
   claim if succeeds {
     (result.standing is :no_valid_calibration)
       == every each in calibrations { not is_valid_for(each, run) }
@@ -140,6 +147,7 @@ pub fn measure(file: ShotFile, run: Run, terms: [Term], calibrations: [Calibrati
 
   selection = shot_file.select(terms.map(term => copy term.qubits))
   qubits = selection.qubits
+  sensors = Sensors(qubits, read_together)
   on_planes = List.filled_by(terms.size, i => correction.Term {
     coefficient: terms[i].coefficient,
     planes: selection.sets[i],
@@ -148,8 +156,8 @@ pub fn measure(file: ShotFile, run: Run, terms: [Term], calibrations: [Calibrati
   var standing = Standing.no_valid_calibration, measured: measuring.Measured? = none
   if calibration.choose(calibrations, run.period()) is some(at) {
     used = calibrations[at]
-    if qubits.first_where(qubit => not used.readout(qubit).is_usable()) is some(qubit) {
-      standing = :unusable(used.name, qubit)
+    if used.flaw(sensors) is some(flaw) {
+      standing = :unusable(used.name, flaw)
     } else {
       both = measuring.measure(file, qubits, on_planes, factors_for(used, run, qubits))
       standing = :corrected(Correction {
@@ -185,6 +193,7 @@ pub fn measure(file: ShotFile, run: Run, terms: [Term], calibrations: [Calibrati
     shots: file.header.shots,
     terms,
     qubits,
+    sensors,
     odd: counted.odd,
     raw: counted.raw,
     standing,

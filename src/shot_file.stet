@@ -316,3 +316,14 @@ pub fn ShotFile.count_odd(self, sets: [List<Size>]) -> List<Int> {
 
   odd
 }
+
+// The number of shots with each outcome, whose bit i is the reading of qubits[i].
+pub fn ShotFile.count_outcomes(self, qubits: [Size]) -> List<Int> {
+  claim every contents: List<u8> {
+    if succeeds and @holds(contents) {
+      parity.are_outcome_counts(result, planes_in(contents, @header.shots, qubits), @header.shots)
+    }
+  }
+
+  parity.outcome_counts(@count(qubits, :of_subsets(qubits.size)), @header.shots)
+}
