@@ -61,8 +61,8 @@ spec fn is_sound(each: RunResult, calibrations: [Calibration], limit: F64) -> Bo
     identical(chosen, used.calibration)
       and method.is_nearest_valid(chosen, calibrations, period)
       and method.is_usable_for_all(chosen, each.sensors)
-      and used.drift.is_of(calibrations, at, period, each.qubits)
-      and method.is_steady(calibrations, at, period, each.qubits, limit)
+      and used.drift.is_of(calibrations, at, period, each.sensors)
+      and method.is_steady(calibrations, at, period, each.sensors, limit)
   }
 }
 

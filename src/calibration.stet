@@ -52,6 +52,8 @@ pub data Tally { shots: Int, shares: List<Rate> }
 // It has an entry for each of the group's states, which is none if that wasn't prepared.
 pub data GroupReadout { tallies: List<Tally?> }
 
+pub fn GroupReadout.shots_of(self, state: Size) -> Int { @tallies[state]?.shots else 0 }
+
 // If there's none, each state is read rightly more often than not, so the shares can be inverted.
 pub fn GroupReadout.unclear_state(self) -> Size? {
   claim if result is some(state) {

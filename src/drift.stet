@@ -1,9 +1,14 @@
 // Detects a readout that changed around a run, by comparing calibrations.
-import ./calibration { Calibration, Period, Rate }
+import ./calibration { Calibration, GroupReadout, Period, Rate, Tally }
 import ./method
+import ./sensors { Group, Sensors }
 
-// How one error rate differs between the calibration that a run uses and the one named `against`.
-pub data Shift { against: Text, qubit: Size, prepared: Int, used: Rate, other: Rate }
+// A qubit that's misread, or a group that's read as one outcome.
+pub type Reading = qubit(Size) | group(qubits: Group, outcome: Size)
+
+// How one reading's rate differs between the calibration that a run uses and the one named
+// `against`.
+pub data Shift { against: Text, reading: Reading, prepared: Int, used: Rate, other: Rate }
 
 pub fn Shift.sigmas(self) -> F64 {
   claim identical(result, method.sigmas_apart(@used, @other))
@@ -11,17 +16,38 @@ pub fn Shift.sigmas(self) -> F64 {
   // A shift that wasn't a number would be over no limit.
   claim result >= 0.0
 
-  proof method.rate_is_never_certain(@used)
-  (@other.value() - @used.value()).abs() / (@used.variance() + @other.variance()).sqrt()
+  sigmas_apart(@used, @other)
 }
 
-fn is_thin(other: Calibration, own: Calibration, qubits: [Size]) -> Bool {
-  claim result == method.is_thin(other, own, qubits)
+fn sigmas_apart(used: Rate, other: Rate) -> F64 {
+  claim identical(result, method.sigmas_apart(used, other)) and result >= 0.0
 
-  qubits.any(qubit => {
+  proof method.rate_is_never_certain(used)
+  (other.value() - used.value()).abs() / (used.variance() + other.variance()).sqrt()
+}
+
+fn is_thin(other: Calibration, own: Calibration, sensors: Sensors) -> Bool {
+  claim result == method.is_thin(other, own, sensors)
+
+  has_thin_qubit = sensors.singles.any(qubit => {
     (ours, theirs) = (own.readout(qubit), other.readout(qubit))
     10 * theirs.zero.shots < ours.zero.shots or 10 * theirs.one.shots < ours.one.shots
   })
+
+  has_thin_qubit
+    or sensors.groups.any(
+      group => has_thin_state(other.group_readout(group), own.group_readout(group))
+    )
+}
+
+fn has_thin_state(theirs: GroupReadout, ours: GroupReadout) -> Bool {
+  claim result == method.has_thin_state(theirs.tallies, ours.tallies)
+
+  for state in 0..ours.tallies.size {
+    if 10 * theirs.shots_of(state) < ours.shots_of(state) { return true }
+  }
+
+  false
 }
 
 fn places_by_time(calibrations: [Calibration]) -> List<Size> {
@@ -40,14 +66,14 @@ fn span_around(
   run: Period,
   calibrations: [Calibration],
   own: Calibration,
-  qubits: [Size],
+  sensors: Sensors,
 ) -> Period {
   claim every each in calibrations {
     (result.from <= each.taken <= result.until)
-      == method.is_next_to(each, calibrations, own, run, qubits)
+      == method.is_next_to(each, calibrations, own, run, sensors)
   }
 
-  // In this order, only the nearest few have their qubits gone through.
+  // In this order, only the nearest few have their sensors gone through.
   by_time = places_by_time(calibrations)
   var from = run.from, until = run.until
   for place, at in reverse by_time {
@@ -55,14 +81,14 @@ fn span_around(
     invariant every i in place..by_time.size {
       each = calibrations[by_time[i]]
       if each.taken <= run.from and each.taken != run.until {
-        from <= each.taken and method.is_thin(each, own, qubits)
+        from <= each.taken and method.is_thin(each, own, sensors)
       }
     }
 
     time = calibrations[at].taken
     if time > run.from or time == run.until { continue }
     from = time
-    if not is_thin(calibrations[at], own, qubits) { break }
+    if not is_thin(calibrations[at], own, sensors) { break }
   }
 
   for place, at in by_time {
@@ -70,14 +96,14 @@ fn span_around(
     invariant every i in 0..place {
       each = calibrations[by_time[i]]
       if each.taken >= run.until and each.taken != run.from {
-        each.taken <= until and method.is_thin(each, own, qubits)
+        each.taken <= until and method.is_thin(each, own, sensors)
       }
     }
 
     time = calibrations[at].taken
     if time < run.until or time == run.from { continue }
     until = time
-    if not is_thin(calibrations[at], own, qubits) { break }
+    if not is_thin(calibrations[at], own, sensors) { break }
   }
 
   Period { from, until }
@@ -93,10 +119,10 @@ pub spec fn is_largest(
   calibrations: [Calibration],
   used: Size,
   run: Period,
-  qubits: [Size],
+  sensors: Sensors,
 ) -> Bool {
   used < calibrations.size and every limit: F64 {
-    method.is_steady(calibrations, used, run, qubits, limit)
+    method.is_steady(calibrations, used, run, sensors, limit)
       == if largest is some(shift) {
         method.sigmas_apart(shift.used, shift.other) <= limit
       } else {
@@ -115,19 +141,24 @@ pub spec fn Comparison.is_of(
   calibrations: [Calibration],
   used: Size,
   run: Period,
-  qubits: [Size],
+  sensors: Sensors,
 ) -> Bool {
-  is_largest(@shift, calibrations, used, run, qubits) and every at: Size {
-    @full.has(at) == method.is_full_neighbor(at, calibrations, used, run, qubits)
+  is_largest(@shift, calibrations, used, run, sensors) and every at: Size {
+    @full.has(at) == method.is_full_neighbor(at, calibrations, used, run, sensors)
   }
 }
 
-pub fn compare(calibrations: [Calibration], used: Size, run: Period, qubits: [Size]) -> Comparison {
+pub fn compare(
+  calibrations: [Calibration],
+  used: Size,
+  run: Period,
+  sensors: Sensors,
+) -> Comparison {
   require used < calibrations.size
-  claim result.is_of(calibrations, used, run, qubits)
+  claim result.is_of(calibrations, used, run, sensors)
   claim (result.shift is none)
-    == (qubits.is_empty() or every at, other in calibrations {
-      at == used or not method.is_next_to(other, calibrations, calibrations[used], run, qubits)
+    == (sensors.is_empty() or every at, other in calibrations {
+      at == used or not method.is_next_to(other, calibrations, calibrations[used], run, sensors)
     })
 
   // Whatever times are tied, a run that has its own calibration on one side and another beyond its
@@ -136,7 +167,7 @@ pub fn compare(calibrations: [Calibration], used: Size, run: Period, qubits: [Si
     taken = calibrations[used].taken
     if (taken <= run.from and run.until < other.taken)
         or (other.taken < run.from and run.until <= taken) {
-      qubits.is_empty() or result.shift is not none
+      sensors.is_empty() or result.shift is not none
     }
   }
 
@@ -144,65 +175,66 @@ pub fn compare(calibrations: [Calibration], used: Size, run: Period, qubits: [Si
   claim every at, far in calibrations {
     is_hidden = any near in calibrations {
       (far.taken < near.taken <= run.from or run.until <= near.taken < far.taken)
-        and not method.is_thin(near, calibrations[used], qubits)
+        and not method.is_thin(near, calibrations[used], sensors)
     }
 
-    at == used or is_hidden or every qubit in qubits {
-      result.shift is some(shift)
-        and method.agree_on(qubit, calibrations[used], far, shift.sigmas())
-    }
+    at == used
+      or is_hidden
+      or sensors.is_empty()
+      or (result.shift is some(shift)
+        and method.agree(calibrations[used], far, sensors, shift.sigmas()))
   }
 
   own = calibrations[used]
-  span = span_around(run, calibrations, own, qubits)
+  span = span_around(run, calibrations, own, sensors)
   var shifts = List<Shift>(), full = List<Size>()
   for at, other in calibrations {
     invariant every limit: F64 {
       are_within(shifts, limit) == every i in 0..at {
-        if i != used and method.is_next_to(calibrations[i], calibrations, own, run, qubits) {
-          every qubit in qubits { method.agree_on(qubit, own, calibrations[i], limit) }
+        if i != used and method.is_next_to(calibrations[i], calibrations, own, run, sensors) {
+          method.agree(own, calibrations[i], sensors, limit)
         }
       }
     }
 
     invariant shifts.is_empty()
-      == (qubits.is_empty() or every i in 0..at {
-        i == used or not method.is_next_to(calibrations[i], calibrations, own, run, qubits)
+      == (sensors.is_empty() or every i in 0..at {
+        i == used or not method.is_next_to(calibrations[i], calibrations, own, run, sensors)
       })
 
     invariant every i: Size {
-      full.has(i) == (i < at and method.is_full_neighbor(i, calibrations, used, run, qubits))
+      full.has(i) == (i < at and method.is_full_neighbor(i, calibrations, used, run, sensors))
     }
 
     if at == used or not (span.from <= other.taken <= span.until) { continue }
-    if largest_shift(own, other, qubits) is some(shift) { shifts.push(shift) }
-    if not is_thin(other, own, qubits) { full.push(at) }
+    if largest_shift(own, other, sensors) is some(shift) { shifts.push(shift) }
+    if not is_thin(other, own, sensors) { full.push(at) }
   }
 
   Comparison { shift: shifts.max_by(shift => shift.sigmas()), full }
 }
 
-fn largest_shift(own: Calibration, other: Calibration, qubits: [Size]) -> Shift? {
-  claim (result is none) == qubits.is_empty()
+fn largest_shift(own: Calibration, other: Calibration, sensors: Sensors) -> Shift? {
+  claim (result is none) == sensors.is_empty()
   claim every limit: F64 {
     if result is some(shift) {
       (method.sigmas_apart(shift.used, shift.other) <= limit)
-        == every qubit in qubits { method.agree_on(qubit, own, other, limit) }
+        == method.agree(own, other, sensors, limit)
     }
   }
 
   var shifts = List<Shift>()
-  for done, qubit in qubits {
+  for done, qubit in sensors.singles {
     invariant shifts.size == 2 * done
     invariant every limit: F64 {
       are_within(shifts, limit)
-        == every i in 0..done { method.agree_on(qubits[i], own, other, limit) }
+        == every i in 0..done { method.agree_on(sensors.singles[i], own, other, limit) }
     }
 
     (ours, theirs) = (own.readout(qubit), other.readout(qubit))
     shifts.push(Shift {
       against: other.name,
-      qubit,
+      reading: :qubit(qubit),
       prepared: 0,
       used: ours.zero,
       other: theirs.zero,
@@ -210,12 +242,63 @@ fn largest_shift(own: Calibration, other: Calibration, qubits: [Size]) -> Shift?
 
     shifts.push(Shift {
       against: other.name,
-      qubit,
+      reading: :qubit(qubit),
       prepared: 1,
       used: ours.one,
       other: theirs.one,
     })
   }
 
+  spec of_singles = shifts
+  for done, group in sensors.groups {
+    invariant shifts.size == of_singles.size + done
+    invariant every limit: F64 {
+      are_within(shifts, limit)
+        == (are_within(of_singles, limit)
+          and every i in 0..done { method.agree_on_group(sensors.groups[i], own, other, limit) })
+    }
+
+    shifts.push(largest_in_group(own, other, group))
+  }
+
   shifts.max_by(shift => shift.sigmas())
+}
+
+fn largest_in_group(own: Calibration, other: Calibration, group: Group) -> Shift {
+  claim every limit: F64 {
+    (method.sigmas_apart(result.used, result.other) <= limit)
+      == method.agree_on_group(group, own, other, limit)
+  }
+
+  (ours, theirs) = (own.group_readout(group).tallies[..], other.group_readout(group).tallies[..])
+  var shifts = List<Shift>()
+  for state, tally in ours {
+    invariant every limit: F64 {
+      are_within(shifts, limit) == method.states_agree(ours[..state], theirs, limit)
+    }
+
+    before = tally else continue
+    after = theirs[state] else continue
+    outcome = most_shifted(before, after)
+    shifts.push(Shift {
+      against: other.name,
+      reading: :group(group, outcome),
+      prepared: state,
+      used: before.shares[outcome],
+      other: after.shares[outcome],
+    })
+  }
+
+  shifts.max_by(shift => shift.sigmas()) else panic("a run's own calibration has every state")
+}
+
+fn most_shifted(ours: Tally, theirs: Tally) -> Size {
+  claim result < ours.shares.size and result < theirs.shares.size
+  claim every limit: F64 {
+    (method.sigmas_apart(ours.shares[result], theirs.shares[result]) <= limit)
+      == method.tallies_agree(ours, theirs, limit)
+  }
+
+  sigmas = List.filled_by(ours.shares.size, at => sigmas_apart(ours.shares[at], theirs.shares[at]))
+  sigmas.find_max_by(each => each) else panic("a group has outcomes")
 }

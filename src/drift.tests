@@ -8,14 +8,14 @@ fn taken_at(time: Int, errors: Int) -> Calibration {
 }
 
 fn shift_around_run(calibrations: [Calibration], qubits: [Size] = [0, 1]) -> Shift? {
-  compare(calibrations, 0, period(50, 60), qubits).shift
+  compare(calibrations, 0, period(50, 60), Sensors(qubits, [])).shift
 }
 
 test "the shift names the rate that moved, in either direction" {
   (before, after) = each((30_000, 32_000), (32_000, 30_000))
   shift =
     shift_around_run([taken_at(45, before), taken_at(each(55, 60, 70), after)]) else panic("none")
-  expect (shift.qubit, shift.prepared) == (1, 1)
+  expect shift.reading == :qubit(1) and shift.prepared == 1
   expect (shift.sigmas() - 8.16).abs() < 0.01  // 0.002 / sqrt((0.03 * 0.97 + 0.032 * 0.968) / 1e6)
 }
 
@@ -23,7 +23,7 @@ test "a shift in the reading of 0 is named as that" {
   moved = calibration_at(70, period(0, 100), [readout_of(12_000, 30_000, 1_000_000)])
   expect shift_around_run([taken_at(45, 30_000), moved], [0]) == Shift {
     against: "at 70",
-    qubit: 0,
+    reading: :qubit(0),
     prepared: 0,
     used: Rate { errors: 10_000, shots: 1_000_000 },
     other: Rate { errors: 12_000, shots: 1_000_000 },
@@ -52,7 +52,7 @@ test "a calibration that may not correct the run still shows drift" {
 test "a calibration at the one time of a short run hides neither side of it" {
   time = each(45, 55)
   calibrations = [taken_at(50, 30_000), taken_at(time, 90_000)]
-  expect compare(calibrations, 0, period(50, 50), [0, 1]).shift?.against == "at {time}"
+  expect compare(calibrations, 0, period(50, 50), Sensors([0, 1], [])).shift?.against == "at {time}"
 }
 
 // Qubit 1 was prepared in 1 just `shots` times, and misread in this percentage of them.
@@ -67,7 +67,7 @@ fn short_at(time: Int, shots: Int, percent: Int = 3) -> Calibration {
 }
 
 fn full_around_run(calibrations: [Calibration], qubits: [Size] = [0, 1]) -> List<Size> {
-  compare(calibrations, 0, period(50, 60), qubits).full
+  compare(calibrations, 0, period(50, 60), Sensors(qubits, [])).full
 }
 
 test "a calibration is thin with under a tenth of the shots, of a qubit that the run tests" {
@@ -118,10 +118,35 @@ test "thin calibrations never hide drift, wherever they are" (drawn: [Drawn], ow
   }
 
   run = period(50, each(50, 60))
-  if compare(full, 0, run, [0, 1]).shift is some(shift) {
-    expect compare(everything, 0, run, [0, 1]).shift is some(found)
+  if compare(full, 0, run, Sensors([0, 1], [])).shift is some(shift) {
+    expect compare(everything, 0, run, Sensors([0, 1], [])).shift is some(found)
       and found.sigmas() >= shift.sigmas()
   }
 }
 
 expect shift_around_run([taken_at(45, 30_000)]) is none
+
+// Qubits 0 and 1 are also a group that's never misread, except that its 10 has these outcomes.
+fn pair_at(time: Int, outcomes: [Int]) -> Calibration {
+  states: List<List<Int>> = [[1000, 0, 0, 0], [0, 1000, 0, 0], outcomes, [0, 0, 0, 1000]]
+  helpers.with_group(taken_at(time, 1000 * time), [0, 1], states)
+}
+
+fn pair_around_run(others: [Calibration]) -> Comparison {
+  compare([pair_at(45, [100, 0, 900, 0])] + others, 0, period(50, 60), Sensors([1], [[0, 1]]))
+}
+
+test "a group drifts by its shares, and not by its qubits' own rates" {
+  expect pair_around_run([pair_at(70, [100, 0, 900, 0])]).shift?.sigmas() == 0.0
+
+  (outcomes, moved) = each(([50, 0, 900, 50], 3), ([200, 20, 760, 20], 2))
+  shift = pair_around_run([pair_at(70, outcomes)]).shift else panic("it was compared")
+  expect shift.reading == :group([0, 1], moved) and shift.prepared == 2
+}
+
+test "a calibration is thin with under a tenth of one of a group's states, or none" {
+  beyond = pair_at(80, [100, 0, 900, 0])
+  expect pair_around_run([pair_at(70, [10, 0, 90, 0]), beyond]).full == [1]
+  expect pair_around_run([pair_at(70, [10, 0, 89, 0]), beyond]).full == [2]
+  expect pair_around_run([pair_at(70, []), beyond]).full == [2]
+}

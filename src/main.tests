@@ -666,6 +666,27 @@ test "a qubit can't be in two groups" with scenarios {
   })
 }
 
+test "drift in a group names the share that moved" with scenarios {
+  evening = Taken {
+    ..shared_sensor().reading(1, [304, 1136, 96, 64]),
+    name: "evening",
+    time: "17:00",
+  }
+
+  lab = Grouped {
+    calibrations: [shared_sensor().reading(1, [400, 1040, 0, 160]), evening],
+    runs: [("zz", [320, 528, 600, 152])],
+    criterion: "'passes': 'below', 'bound': -0.5",
+  }
+
+  with_groups(lab, () => {
+    expect_report(3, [
+      "zz   morning      drifted by 9.1 sigma: group 0,1's 01 is read as 10 at 0.000000, but at 0.060000 in evening",
+      "INCONCLUSIVE: the readout drifted",
+    ])
+  })
+}
+
 test "help describes each command" with scenarios {
   with_tool(() => {
     (command, words) = each(("pack", "pack lines"), ("count", "count the"), ("score", "score a"))

@@ -97,12 +97,26 @@ pub spec fn sigmas_apart(ours: Rate, theirs: Rate) -> F64 {
   (share(theirs) - share(ours)).abs() / (rate_variance(ours) + rate_variance(theirs)).sqrt()
 }
 
-// For some state of one of these qubits, it has under a tenth as many shots as the run's own.
-pub spec fn is_thin(other: Calibration, own: Calibration, qubits: [Size]) -> Bool {
-  any qubit in qubits {
+spec fn shots_of(tallies: [Tally?], state: Int) -> Int {
+  if tallies.get(state) is some(some(tally)) { tally.shots } else { 0 }
+}
+
+pub spec fn has_thin_state(theirs: [Tally?], ours: [Tally?]) -> Bool {
+  any state in 0..ours.size { 10 * shots_of(theirs, state) < shots_of(ours, state) }
+}
+
+// For some state of one of these sensors, it has under a tenth as many shots as the run's own.
+pub spec fn is_thin(other: Calibration, own: Calibration, sensors: Sensors) -> Bool {
+  has_thin_qubit = any qubit in sensors.singles {
     own.readouts.get(qubit) is some(ours)
       and other.readouts.get(qubit) is some(theirs)
       and (10 * theirs.zero.shots < ours.zero.shots or 10 * theirs.one.shots < ours.one.shots)
+  }
+
+  has_thin_qubit or any group in sensors.groups {
+    own.groups.get(group) is some(ours)
+      and other.groups.get(group) is some(theirs)
+      and has_thin_state(theirs.tallies, ours.tallies)
   }
 }
 
@@ -118,10 +132,10 @@ pub spec fn is_next_to(
   calibrations: [Calibration],
   own: Calibration,
   run: Period,
-  qubits: [Size],
+  sensors: Sensors,
 ) -> Bool {
   every other in calibrations {
-    if is_in_front_of(other.taken, calibration.taken, run) { is_thin(other, own, qubits) }
+    if is_in_front_of(other.taken, calibration.taken, run) { is_thin(other, own, sensors) }
   }
 }
 
@@ -131,13 +145,13 @@ pub spec fn is_full_neighbor(
   calibrations: [Calibration],
   used: Size,
   run: Period,
-  qubits: [Size],
+  sensors: Sensors,
 ) -> Bool {
   at != used
     and calibrations.get(at) is some(other)
     and calibrations.get(used) is some(own)
-    and is_next_to(other, calibrations, own, run, qubits)
-    and not is_thin(other, own, qubits)
+    and is_next_to(other, calibrations, own, run, sensors)
+    and not is_thin(other, own, sensors)
 }
 
 // The allowance goes by those alone, so a thin calibration can't change it, whenever it was taken.
@@ -146,12 +160,12 @@ pub proof fn thin_one_changes_no_full_neighbor(
   calibrations: [Calibration],
   used: Size,
   run: Period,
-  qubits: [Size],
+  sensors: Sensors,
 ) {
-  require used < calibrations.size, is_thin(thin, calibrations[used], qubits)
+  require used < calibrations.size, is_thin(thin, calibrations[used], sensors)
   claim every at: Size {
-    is_full_neighbor(at, calibrations + [thin], used, run, qubits)
-      == is_full_neighbor(at, calibrations, used, run, qubits)
+    is_full_neighbor(at, calibrations + [thin], used, run, sensors)
+      == is_full_neighbor(at, calibrations, used, run, sensors)
   }
 }
 
@@ -162,20 +176,51 @@ pub spec fn agree_on(qubit: Size, used: Calibration, other: Calibration, limit: 
     and sigmas_apart(ours.one, theirs.one) <= limit
 }
 
-// None of these qubits' rates shifts by more than `limit` sigmas, from calibrations[used] to any
+pub spec fn tallies_agree(ours: Tally, theirs: Tally, limit: F64) -> Bool {
+  every outcome, used in ours.shares {
+    theirs.shares.get(outcome) is some(other) and sigmas_apart(used, other) <= limit
+  }
+}
+
+// They agree on every share of each state that both of them prepared.
+pub spec fn states_agree(ours: [Tally?], theirs: [Tally?], limit: F64) -> Bool {
+  every state, tally in ours {
+    if tally is some(used) and theirs.get(state) is some(some(other)) {
+      tallies_agree(used, other, limit)
+    }
+  }
+}
+
+pub spec fn agree_on_group(
+  group: Group,
+  used: Calibration,
+  other: Calibration,
+  limit: F64,
+) -> Bool {
+  used.groups.get(group) is some(ours)
+    and other.groups.get(group) is some(theirs)
+    and states_agree(ours.tallies, theirs.tallies, limit)
+}
+
+pub spec fn agree(used: Calibration, other: Calibration, sensors: Sensors, limit: F64) -> Bool {
+  (every qubit in sensors.singles { agree_on(qubit, used, other, limit) })
+    and every group in sensors.groups { agree_on_group(group, used, other, limit) }
+}
+
+// None of these sensors' rates shifts by more than `limit` sigmas, from calibrations[used] to any
 // other that's next to the run.
 pub spec fn is_steady(
   calibrations: [Calibration],
   used: Size,
   run: Period,
-  qubits: [Size],
+  sensors: Sensors,
   limit: F64,
 ) -> Bool {
   require used < calibrations.size
 
   every at, other in calibrations {
-    if at != used and is_next_to(other, calibrations, calibrations[used], run, qubits) {
-      every qubit in qubits { agree_on(qubit, calibrations[used], other, limit) }
+    if at != used and is_next_to(other, calibrations, calibrations[used], run, sensors) {
+      agree(calibrations[used], other, sensors, limit)
     }
   }
 }

@@ -3,6 +3,7 @@ import printf
 import unicode
 import ./analysis { Analysis, has_crosstalk, has_drifted }
 import ./calibration { Flaw, Rate }
+import ./drift { Shift }
 import ./formula { Test }
 import ./parity
 import ./runs { Correction, RunResult }
@@ -75,9 +76,16 @@ fn flaw_text(flaw: Flaw) -> Text {
   }
 }
 
+fn reading_text(shift: Shift) -> Text {
+  match shift.reading {
+    :qubit(qubit) => "qubit {qubit}'s {shift.prepared} is misread"
+    :group(group, outcome) => "group {qubits_text(group)}'s {state_text(group, shift.prepared)} is read as {state_text(group, outcome)}"
+  }
+}
+
 fn readout_note(run: RunResult, used: Correction, definition: Test) -> Text {
   if used.drift.shift is some(shift) and has_drifted(run, definition.drift_sigmas) {
-    return "drifted by {shift.sigmas().to_fixed(1)} sigma: qubit {shift.qubit}'s {shift.prepared} is misread at {shift.used.value().to_fixed(6)}, but at {shift.other.value().to_fixed(6)} in {shift.against}"
+    return "drifted by {shift.sigmas().to_fixed(1)} sigma: {reading_text(shift)} at {shift.used.value().to_fixed(6)}, but at {shift.other.value().to_fixed(6)} in {shift.against}"
   }
 
   if has_crosstalk(run, definition.crosstalk_sigmas) {

@@ -74,7 +74,7 @@ pub spec fn RunResult.was_judged_by(self, calibrations: [Calibration]) -> Bool {
       identical(chosen, used.calibration)
         and method.is_nearest_valid(chosen, calibrations, period)
         and method.is_usable_for_all(chosen, @sensors)
-        and used.drift.is_of(calibrations, at, period, @qubits)
+        and used.drift.is_of(calibrations, at, period, @sensors)
     }
     :no_valid_calibration => every each in calibrations { not is_valid_for(each, @run) }
     :unusable(name, flaw) => any chosen in calibrations {
@@ -163,7 +163,7 @@ pub fn measure(
       standing = :corrected(Correction {
         calibration: used,
         estimate: both.corrected else panic("factors were given"),
-        drift: drift.compare(calibrations, at, run.period(), qubits),
+        drift: drift.compare(calibrations, at, run.period(), sensors),
         crosstalk: largest_gap(used, terms),
       })
 

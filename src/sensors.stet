@@ -27,6 +27,8 @@ fn number_of(digits: [Bool]) -> Size {
 // What reads some qubits: each one that's in no group, and the whole of each group that has any.
 pub data Sensors { singles: List<Size>, groups: List<Group> = [] }
 
+pub spec fn Sensors.is_empty(self) -> Bool { @singles.is_empty() and @groups.is_empty() }
+
 pub spec fn Sensors.are_for(self, qubits: [Size], read_together: [Group]) -> Bool {
   (every qubit: Size {
     @singles.has(qubit)
