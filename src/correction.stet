@@ -75,7 +75,7 @@ simd fn expand(edit column: [F64], plane: [u8], zero: F64, one: F64) {
   }
 }
 
-simd fn multiply(edit column: [F64], by: [F64]) {
+pub simd fn multiply(edit column: [F64], by: [F64]) {
   require column.size == by.size
 
   for i in 0..column.size { column[i] *= by[i] }
@@ -87,7 +87,7 @@ pub simd fn add_scaled(edit column: [F64], scale: F64, other: [F64]) {
   for i in 0..column.size { column[i] += scale * other[i] }
 }
 
-fn moments_of(scores: [F64], weights: [F64]) -> Moments {
+pub fn moments_of(scores: [F64], weights: [F64]) -> Moments {
   shots = math.sum(weights)
   if shots == 0.0 { return Moments {} }
   mean = math.dot(scores, weights) / shots
@@ -135,8 +135,17 @@ pub fn Model.sums(self, block: Block, weight_of: fn(Size) -> F64) -> Sums {
 // How fast a score changes with each of a qubit's two error rates.
 pub data Slope { zero: F64 = 0.0, one: F64 = 0.0 }
 
-// It has a correlation for each term, and a slope for each plane.
-pub data Estimate { value: F64, shot_variance: F64, correlations: List<F64>, slopes: List<Slope> }
+pub type Matrix = List<List<F64>>
+
+// It has a correlation for each term, and a slope for each ungrouped qubit. Each group has a slope
+// for each of its shares, by state and then by outcome.
+pub data Estimate {
+  value: F64,
+  shot_variance: F64,
+  correlations: List<F64>,
+  slopes: List<Slope>,
+  group_slopes: List<Matrix> = [],
+}
 
 // No shot's score is larger than this in size.
 fn Model.reach(self) -> F64 {

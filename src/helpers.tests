@@ -1,6 +1,7 @@
 // Shots as the tests write them, and plain versions that go through them one at a time.
 import random
 import ./calibration { Calibration, GroupReadout, Period, Rate, Readout, Tally }
+import ./correction { Estimate }
 import ./instant { Instant }
 import ./packing { Header }
 import ./parity { Block }
@@ -63,6 +64,30 @@ pub fn group_readout_of(states: [List<Int>]) -> GroupReadout {
         some(Tally { shots, shares: counts.map(errors => Rate { errors, shots }) })
       }
     }),
+  }
+}
+
+// A usable readout of a group, whose states may be misread nearly half the time, and in any way.
+pub fn any_states(edit rng: random.Rng, qubits: Size) -> List<List<Int>> {
+  List.filled_by(1 << qubits, state => {
+    var counts = List.filled(1 << qubits, 0)
+    for _ in 0..rng.below(5) { counts[rng.below(counts.size)] += rng.below(10_000) }
+    counts[state] += counts.sum() + 2000 + rng.below(20_000)
+    counts
+  })
+}
+
+pub fn expect_alike(found: Estimate, expected: Estimate) {
+  numbers = [found, expected].map(each => {
+    each.correlations
+      + each.slopes.flat_map(slope => [slope.zero, slope.one])
+      + each.group_slopes.flatten().flatten()
+      + [each.value, each.shot_variance.sqrt()]
+  })
+
+  expect numbers[0].size == numbers[1].size
+  for i, number in numbers[0] {
+    expect (number - numbers[1][i]).abs() < 1e-10 * (1.0 + number.abs())
   }
 }
 
