@@ -155,6 +155,12 @@ pub fn Model.no_sums(self) -> Sums {
   }
 }
 
+pub fn Sums.merge(edit self, other: Sums) {
+  @score.merge(other.score)
+  add_scaled(edit @products, 1.0, other.products)
+  for i, sums in other.with_part { add_scaled(edit @with_part[i], 1.0, sums) }
+}
+
 // `totals` has a term's products, added up by the joint outcome of some sensors, and is used up.
 // This adds to `with_part` for those sensors, and returns the sum of all the products.
 pub fn Model.add_totals(

@@ -1,4 +1,5 @@
 // The mean of a value that each shot has, and how uncertain that mean is.
+import math
 
 // A few shots can agree by luck, and then their spread is zero. So a spread is estimated as if this
 // many more shots had been split between the value's two extremes. For a rate, that's close to the
@@ -7,6 +8,12 @@ const padding_shots = 25.0
 
 // `squares` is the sum of the squared distances from the mean.
 pub data Moments { shots: F64 = 0.0, mean: F64 = 0.0, squares: F64 = 0.0 }
+
+pub simd fn of(values: [F64]) -> Moments {
+  shots = F64(values.size)
+  mean = math.sum(values) / shots
+  Moments { shots, mean, squares: math.sum_of(values, value => (value - mean) * (value - mean)) }
+}
 
 // The moments of the first and of the second numbers of some pairs, which lie one after the other.
 // It takes one pass, by measuring from the first pair. That's safe for a few hundred, since their
