@@ -1,7 +1,8 @@
 // How much of a score could be due to shifts in the readout, even those under the drift limit.
-import ./calibration { Calibration }
+import ./calibration { Calibration, Rate, Tally }
 import ./method { share }
 import ./runs { Correction, RunResult }
+import ./sensors { Group }
 import ./verdict { Amount, Side }
 
 // To first order, how the run's value would change if its first `count` qubits had `other`'s rates.
@@ -33,12 +34,76 @@ fn change(other: Calibration, used: Correction, qubits: [Size]) -> F64 {
   total
 }
 
+// The same for one state's shares, for all of a group's, and for those of some groups.
+spec fn state_change_at(theirs: [Rate], ours: [Rate], slopes: [F64]) -> F64 {
+  slope = slopes.last() else return 0.0
+  outcome = slopes.size - 1
+  earlier = state_change_at(theirs, ours, slopes[..outcome])
+  (some(after), some(before)) = (theirs.get(outcome), ours.get(outcome)) else return earlier
+  earlier + slope * (share(after) - share(before))
+}
+
+spec fn group_change_at(theirs: [Tally?], ours: [Tally?], slopes: [List<F64>]) -> F64 {
+  last = slopes.last() else return 0.0
+  state = slopes.size - 1
+  earlier = group_change_at(theirs, ours, slopes[..state])
+  (some(some(after)), some(some(before))) = (theirs.get(state), ours.get(state)) else return earlier
+  earlier + state_change_at(after.shares, before.shares, last)
+}
+
+spec fn groups_change_at(other: Calibration, used: Correction, groups: [Group]) -> F64 {
+  group = groups.last() else return 0.0
+  earlier = groups_change_at(other, used, groups[..groups.size - 1])
+  ours = used.calibration.groups.get(group) else return earlier
+  theirs = other.groups.get(group) else return earlier
+  slopes = used.estimate.group_slopes.get(groups.size - 1) else return earlier
+  earlier + group_change_at(theirs.tallies, ours.tallies, slopes)
+}
+
+fn group_change(theirs: [Tally?], ours: [Tally?], slopes: [List<F64>]) -> F64 {
+  claim identical(result, group_change_at(theirs, ours, slopes))
+
+  var total = 0.0
+  for state, row in slopes {
+    invariant identical(total, group_change_at(theirs, ours, slopes[..state]))
+
+    before = ours[state] else panic("a usable calibration has every state")
+    after = theirs[state] else panic("a calibration that isn't thin has every state")
+    var sum = 0.0
+    for outcome, slope in row {
+      invariant identical(sum, state_change_at(after.shares, before.shares, row[..outcome]))
+
+      sum += slope * (after.shares[outcome].value() - before.shares[outcome].value())
+    }
+
+    total += sum
+  }
+
+  total
+}
+
+fn groups_change(other: Calibration, used: Correction, groups: [Group]) -> F64 {
+  claim identical(result, groups_change_at(other, used, groups))
+
+  var total = 0.0
+  for at, group in groups {
+    invariant identical(total, groups_change_at(other, used, groups[..at]))
+
+    ours = used.calibration.group_readout(group)
+    theirs = other.group_readout(group)
+    total += group_change(theirs.tallies, ours.tallies, used.estimate.group_slopes[at])
+  }
+
+  total
+}
+
 // The run's change toward failing at each calibration next to it that isn't thin.
 spec fn losses(each: RunResult, calibrations: [Calibration], passes: Side) -> [F64] {
   :corrected(used) = each.standing else return []
+  (singles, groups) = (each.sensors.singles, each.sensors.groups)
   used.drift.full.map(at => {
     rise = if calibrations.get(at) is some(other) {
-      change_at(other, used, each.qubits, each.qubits.size)
+      change_at(other, used, singles, singles.size) + groups_change_at(other, used, groups)
     } else {
       0.0
     }
@@ -68,7 +133,8 @@ fn of_run(run: RunResult, calibrations: [Calibration], passes: Side) -> Amount {
   for done, at in used.drift.full {
     invariant identical(largest, largest_or_zero(losses(run, calibrations, passes)[..done]))
 
-    rise = change(calibrations[at], used, run.qubits)
+    rise = change(calibrations[at], used, run.sensors.singles)
+      + groups_change(calibrations[at], used, run.sensors.groups)
     loss = if passes is :above { -rise } else { rise }
     if loss > largest { largest = loss }
   }

@@ -6,12 +6,14 @@ import ./correction
 import ./dataset { Dataset }
 import ./experiment { Experiment, Run }
 import ./formula { Term, Test }
+import ./group_error
 import ./method
 import ./refusal { refusal }
 import ./runs { RunResult }
 import ./sensors { Group, Sensors }
 import ./verdict { Score, Verdict }
 import ./shot_file
+import ./group_correction
 
 // `corrected` is none unless every run was corrected.
 pub type Analysis {
@@ -41,7 +43,8 @@ pub type Analysis {
         and if used.drift.shift is some(shift) { not (shift.sigmas() > @definition.drift_sigmas) }
     }
   }
-  // That score has every run's value and variance, and the variance of every rate that was used.
+  // That score has every run's value and variance, and the variance of every rate and share it
+  // used.
   claim if @corrected is some(score) { is_total_of(score, @definition.constant, @results) }
   claim if @corrected is some(score) {
     identical(score.drift_allowance, allowance.owed(@results, @calibrations, @definition.passes))
@@ -99,8 +102,13 @@ spec fn corrected_variance(each: RunResult) -> F64 {
 spec fn is_total_of(score: Score, constant: F64, results: [RunResult]) -> Bool {
   identical(score.value, constant + results.sum(each => corrected_value(each)))
     and identical(score.shot_variance, results.sum(each => corrected_variance(each)))
-    and identical(score.calibration_variance, calibration_error.propagated(results))
-    and every each in results { calibration_error.has_every_effect(each) }
+    and identical(
+      score.calibration_variance,
+      calibration_error.propagated(results) + group_error.propagated(results),
+    )
+    and every each in results {
+      calibration_error.has_every_effect(each) and group_error.has_every_effect(each)
+    }
 }
 
 fn corrected_score(definition: Test, calibrations: [Calibration], results: [RunResult]) -> Score? {
@@ -123,7 +131,7 @@ fn corrected_score(definition: Test, calibrations: [Calibration], results: [RunR
   Score {
     value: definition.constant + value,
     shot_variance,
-    calibration_variance: calibration_error.variance(results),
+    calibration_variance: calibration_error.variance(results) + group_error.variance(results),
     drift_allowance: allowance.of_test(results, calibrations, definition.passes),
   }
 }
@@ -191,6 +199,7 @@ fn measure_run(
   }
 
   claim if succeeds { is_counted_exactly(result) }
+  claim if succeeds { result.has_its_groups(read_together) }
 
   runs.measure(files.open(run.file), run, terms, read_together, calibrations)
 }
@@ -213,6 +222,7 @@ fn sets_to_check(record: Experiment, definition: Test) -> List<Set<List<Size>>> 
 pub fn analyze(folder: Path, record: Experiment, definition: Test) -> Analysis {
   proved require record.is_consistent(), every term in definition.terms { term.fits(record) }
   claim never uses correction.factor_for except [runs.factors_for]
+  claim never uses group_correction.Model.new except [runs.correct_with_groups]
   claim never uses files except [files.read]
   claim if succeeds { identical(result.definition, definition) }
 
@@ -229,6 +239,10 @@ pub fn analyze(folder: Path, record: Experiment, definition: Test) -> Analysis {
     every term in definition.terms {
       any each in result.results { each.run.name == term.run }
     }
+  }
+
+  claim if succeeds {
+    every each in result.results { each.has_its_groups(record.read_together) }
   }
 
   // Every calibration in the record is considered, with its declared times and its own rates.
@@ -259,6 +273,7 @@ pub fn analyze(folder: Path, record: Experiment, definition: Test) -> Analysis {
     }
 
     invariant every each in results { is_counted_exactly(each) }
+    invariant every each in results { each.has_its_groups(record.read_together) }
 
     terms = definition.terms.filter(term => term.run == run.name)
     if terms.is_empty() { continue }

@@ -1,4 +1,4 @@
-// Carries the uncertainty of the calibrations' rates to the score.
+// Carries the uncertainty of the ungrouped qubits' rates to the score.
 import ./calibration { Readout }
 import ./correction { Slope }
 import ./method { rate_variance }
@@ -34,7 +34,7 @@ spec fn effects_of(results: [RunResult]) -> [Effect] {
   last = results.last() else return []
   earlier = effects_of(results[..results.size - 1])
   :corrected(used) = last.standing else return earlier
-  earlier + run_effects(used, last.qubits, last.qubits.size)
+  earlier + run_effects(used, last.sensors.singles, last.sensors.singles.size)
 }
 
 spec fn first_of_each_source(effects: [Effect]) -> [Effect] {
@@ -65,7 +65,7 @@ pub spec fn propagated(results: [RunResult]) -> F64 {
 
 // `propagated` skips no run, and none of a run's qubits.
 pub spec fn has_every_effect(each: RunResult) -> Bool {
-  each.standing is :corrected(used) and every plane, qubit in each.qubits {
+  each.standing is :corrected(used) and every plane, qubit in each.sensors.singles {
     plane < used.estimate.slopes.size and used.calibration.readouts.has(qubit)
   }
 }
@@ -114,12 +114,12 @@ pub fn variance(results: [RunResult]) -> F64 {
     invariant every each in results[..done] { has_every_effect(each) }
 
     :corrected(used) = run.standing else panic("every run was corrected")
-    for plane, qubit in run.qubits {
-      spec earlier = effects_of(results[..done]) + run_effects(used, run.qubits, plane)
+    for plane, qubit in run.sensors.singles {
+      spec earlier = effects_of(results[..done]) + run_effects(used, run.sensors.singles, plane)
 
       invariant adds_up(dependences, earlier)
       invariant plane <= used.estimate.slopes.size
-      invariant every i in 0..plane { used.calibration.readouts.has(run.qubits[i]) }
+      invariant every i in 0..plane { used.calibration.readouts.has(run.sensors.singles[i]) }
 
       add_slope(
         edit dependences,

@@ -682,9 +682,43 @@ test "drift in a group names the share that moved" with scenarios {
   with_groups(lab, () => {
     expect_report(3, [
       "zz   morning      drifted by 9.1 sigma: group 0,1's 01 is read as 10 at 0.000000, but at 0.060000 in evening",
+      "corrected score  -1.000 ± 0.046 (shots 0.036, calibration 0.029)",
+      "drift allowance  0.184",
       "INCONCLUSIVE: the readout drifted",
     ])
   })
+}
+
+fn zz_and_xx(zz: [Int], xx: [Int], later: Taken) -> Grouped {
+  Grouped {
+    calibrations: [shared_sensor(), later],
+    runs: [("zz", zz), ("xx", xx)],
+    terms: [(1.0, "zz", [0, 1]), (1.0, "xx", [0, 1])],
+  }
+}
+
+fn entangled_pair() -> Grouped {
+  preparations: List<(Text, List<Int>)> = [
+    ("00", [724, 24, 14, 38]),
+    ("01", [126, 630, 6, 38]),
+    ("10", [118, 8, 604, 70]),
+    ("11", [124, 18, 12, 646]),
+  ]
+  evening = Taken { name: "evening", time: "17:00", preparations }
+  Grouped { ..zz_and_xx([840, 48, 32, 680], [4053, 463, 230, 3254], evening), groups: "[[1, 0]]" }
+}
+
+test "a group's shares give the score, both its uncertainties and the allowance" with scenarios {
+  with_groups(
+    Grouped { ..entangled_pair(), criterion: above_one + ", 'crosstalk_sigmas': 50" },
+    () => {
+      expect_report(0, [
+        "raw score        1.727 ± 0.013",
+        "corrected score  1.900 ± 0.038 (shots 0.018, calibration 0.033)",
+        "drift allowance  0.040",
+      ])
+    },
+  )
 }
 
 test "help describes each command" with scenarios {

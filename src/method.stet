@@ -63,6 +63,22 @@ pub spec fn is_flaw(flaw: Flaw, calibration: Calibration, sensors: Sensors) -> B
   }
 }
 
+// The sum, over a state's shots, of the value for each one's outcome.
+pub spec fn sum_over_shots(tally: Tally, values: [F64]) -> F64 {
+  value = values.last() else return 0.0
+  shots = tally.shares.get(values.size - 1)?.errors else 0
+  sum_over_shots(tally, values[..values.size - 1]) + F64(shots) * value
+}
+
+// The variance of the mean of its shots' slopes, with 25 more split between the two extremes.
+pub spec fn state_variance(tally: Tally, slopes: [F64]) -> F64 {
+  (lowest, highest) = (slopes.min() else 0.0, slopes.max() else 0.0)
+  mean = sum_over_shots(tally, slopes) / F64(tally.shots)
+  squares = sum_over_shots(tally, slopes.map(slope => (slope - mean) * (slope - mean)))
+  (half, gap) = ((highest - lowest) / 2.0, mean - (highest + lowest) / 2.0)
+  (squares + 25.0 * (half * half + gap * gap)) / (F64(tally.shots) + 25.0) / F64(tally.shots)
+}
+
 // What a reading of +1 or -1 counts as, once a qubit's errors are undone.
 pub spec fn corrected_reading(reading: F64, readout: Readout) -> F64 {
   (zero, one) = (share(readout.zero), share(readout.one))

@@ -107,7 +107,7 @@ fn rates_table(results: [RunResult]) -> Text {
   var rows = Map<(Text, Size), List<Text>>()
   for each in results {
     :corrected(used) = each.standing else continue
-    for qubit in each.qubits {
+    for qubit in each.sensors.singles {
       readout = used.calibration.readout(qubit)
       name = used.calibration.name
       rows[(name, qubit)] = [name, "{qubit}", rate_text(readout.zero), rate_text(readout.one)]

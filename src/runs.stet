@@ -5,6 +5,8 @@ import ./crosstalk { Gap }
 import ./drift { Comparison }
 import ./experiment { Run }
 import ./formula { Term }
+import ./group_correction
+import ./group_scores
 import ./measuring
 import ./method
 import ./sensors { Group, Sensors }
@@ -23,12 +25,11 @@ pub type Standing =
   | no_valid_calibration
   | unusable(calibration: Text, flaw: Flaw)
 
-// `odd` and a correction's correlations follow `terms`, and its slopes follow `qubits`.
+// `odd` and a correction's correlations follow `terms`, and its slopes follow `sensors`.
 pub type RunResult {
   pub readonly run: Run,
   pub readonly shots: Size,
   pub readonly terms: List<Term>,
-  pub readonly qubits: List<Size>,
   pub readonly sensors: Sensors,
   pub readonly odd: List<Int>,
   pub readonly raw: Mean,
@@ -39,8 +40,21 @@ pub type RunResult {
     is_largest_gap(used.crosstalk, used.calibration, @terms)
   }
   claim every qubit: Size {
-    @qubits.has(qubit) == any term in @terms { term.qubits.has(qubit) }
+    @sensors.singles.has(qubit)
+      == (names(@terms, qubit) and not any group in @sensors.groups { group.has(qubit) })
   }
+
+spec fn names(terms: [Term], qubit: Size) -> Bool {
+  any term in terms { term.qubits.has(qubit) }
+}
+
+// Of the experiment's groups, it uses just those that one of its terms names a qubit of.
+pub spec fn RunResult.has_its_groups(self, read_together: [Group]) -> Bool {
+  every group: Group {
+    @sensors.groups.has(group)
+      == (read_together.has(group) and any qubit in group { names(@terms, qubit) })
+  }
+}
 
 pub spec fn is_valid_for(calibration: Calibration, run: Run) -> Bool {
   calibration.validity.from <= run.started and run.ended <= calibration.validity.until
@@ -98,12 +112,25 @@ spec fn are_factors_of(factors: [Factor], used: Calibration, qubits: [Size]) -> 
   }
 }
 
-// The only way from a calibration to a correction.
+// The only way from a calibration to the correction of a run that uses no groups.
 fn factors_for(used: Calibration, run: Run, qubits: [Size]) -> List<Factor> {
   proved require is_valid_for(used, run)
   claim are_factors_of(result, used, qubits)
 
   qubits.map(qubit => correction.factor_for(used.readout(qubit)))
+}
+
+// And the only way for a run that does.
+fn correct_with_groups(
+  file: ShotFile,
+  used: Calibration,
+  run: Run,
+  sensors: Sensors,
+  terms: [Term],
+) -> Estimate {
+  proved require is_valid_for(used, run), method.is_usable_for_all(used, sensors)
+
+  group_scores.estimate(file, group_correction.Model(used, sensors, terms))
 }
 
 fn largest_gap(used: Calibration, terms: [Term]) -> Gap {
@@ -130,10 +157,10 @@ pub fn measure(
 
   // The corrected numbers are of the run's own file and terms, and were worked out with the very
   // calibration that the result names.
-  claim if succeeds and result.standing is :corrected(used) {
+  claim if succeeds and result.standing is :corrected(used) and result.sensors.groups.is_empty() {
     any measuring.measure(source, qubits, on_planes, factors) returned found {
       identical(source, file)
-        and qubits == result.qubits
+        and qubits == result.sensors.singles
         and are_terms_on(on_planes, qubits, terms)
         and factors is some(given)
         and are_factors_of(given, used.calibration, qubits)
@@ -142,6 +169,19 @@ pub fn measure(
     }
   }
 
+  claim if succeeds
+      and result.standing is :corrected(used)
+      and not result.sensors.groups.is_empty() {
+    any correct_with_groups(source, given, _, sensors, its_terms) returned estimate {
+      identical(source, file)
+        and identical(given, used.calibration)
+        and sensors == result.sensors
+        and identical(its_terms, terms)
+        and identical(estimate, used.estimate)
+    }
+  }
+
+  claim if succeeds { result.has_its_groups(read_together) }
   claim never uses files except [files.read]
   claim if succeeds { result.has_counts_of(file) }
 
@@ -159,15 +199,21 @@ pub fn measure(
     if used.flaw(sensors) is some(flaw) {
       standing = :unusable(used.name, flaw)
     } else {
-      both = measuring.measure(file, qubits, on_planes, factors_for(used, run, qubits))
+      // With groups, the counts and the raw score take a pass of their own, as if there were none.
+      estimate = if sensors.groups.is_empty() {
+        both = measuring.measure(file, qubits, on_planes, factors_for(used, run, qubits))
+        measured = both
+        both.corrected else panic("factors were given")
+      } else {
+        correct_with_groups(file, used, run, sensors, terms)
+      }
+
       standing = :corrected(Correction {
         calibration: used,
-        estimate: both.corrected else panic("factors were given"),
+        estimate,
         drift: drift.compare(calibrations, at, run.period(), sensors),
         crosstalk: largest_gap(used, terms),
       })
-
-      measured = both
     }
   }
 
@@ -192,7 +238,6 @@ pub fn measure(
     run,
     shots: file.header.shots,
     terms,
-    qubits,
     sensors,
     odd: counted.odd,
     raw: counted.raw,

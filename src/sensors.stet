@@ -41,6 +41,7 @@ pub spec fn Sensors.are_for(self, qubits: [Size], read_together: [Group]) -> Boo
 
 pub fn Sensors.new(qubits: [Size], read_together: [Group]) -> Sensors {
   claim result.are_for(qubits, read_together)
+  claim if result.groups.is_empty() { result.singles == qubits }
 
   named = Set.of(qubits)
   groups = read_together.filter(group => group.any(qubit => named.has(qubit)))

@@ -1,0 +1,129 @@
+// Carries the uncertainty of the groups' shares to the score.
+import ./calibration { Tally }
+import ./method
+import ./moments { Moments }
+import ./runs { RunResult }
+import ./sensors { Group }
+
+// How one run depends on a group's shares in the calibration that `source` names.
+data Effect { source: (Text, Group), tallies: [Tally?], slopes: [List<F64>] }
+
+// Those of a run's first `count` groups.
+spec fn run_effects(each: RunResult, count: Int) -> [Effect] {
+  if count <= 0 { return [] }
+  earlier = run_effects(each, count - 1)
+  :corrected(used) = each.standing else return earlier
+  group = each.sensors.groups.get(count - 1) else return earlier
+  readout = used.calibration.groups.get(group) else return earlier
+  slopes = used.estimate.group_slopes.get(count - 1) else return earlier
+  earlier + [Effect { source: (used.calibration.name, group), tallies: readout.tallies, slopes }]
+}
+
+spec fn effects_of(results: [RunResult]) -> [Effect] {
+  last = results.last() else return []
+  effects_of(results[..results.size - 1]) + run_effects(last, last.sensors.groups.size)
+}
+
+spec fn total_slopes(alike: [Effect], state: Int, outcomes: Int) -> [F64] {
+  range_list(0, outcomes)
+    .map(outcome => alike.sum(each => each.slopes.get(state)?.get(outcome) else 0.0))
+}
+
+// What a group's first `count` states add.
+spec fn from_states(alike: [Effect], count: Int) -> F64 {
+  if count <= 0 { return 0.0 }
+  earlier = from_states(alike, count - 1)
+  first = alike.first() else return earlier
+  some(some(tally)) = first.tallies.get(count - 1) else return earlier
+  earlier + method.state_variance(tally, total_slopes(alike, count - 1, tally.shares.size))
+}
+
+// Each state of every group that corrected a run counts once for its calibration, with the sums of
+// all the runs' slopes for its shares.
+pub spec fn propagated(results: [RunResult]) -> F64 {
+  effects_of(results)
+    .group_by(each => each.source)
+    .values()
+    .sum(alike => from_states(alike, alike.first()?.tallies.size else 0))
+}
+
+// `propagated` skips no run, and none of a run's groups.
+pub spec fn has_every_effect(each: RunResult) -> Bool {
+  each.standing is :corrected(used) and every at, group in each.sensors.groups {
+    at < used.estimate.group_slopes.size and used.calibration.groups.has(group)
+  }
+}
+
+fn effects(results: [RunResult]) -> List<Effect> {
+  claim identical(result, effects_of(results))
+  claim every each in results { has_every_effect(each) }
+
+  var found = List<Effect>()
+  for done, run in results {
+    invariant identical(found, effects_of(results[..done]))
+    invariant every each in results[..done] { has_every_effect(each) }
+
+    :corrected(used) = run.standing else panic("every run was corrected")
+    for at, group in run.sensors.groups {
+      invariant identical(found, effects_of(results[..done]) + run_effects(run, at))
+      invariant at <= used.estimate.group_slopes.size
+      invariant every i in 0..at { used.calibration.groups.has(run.sensors.groups[i]) }
+
+      found.push(Effect {
+        source: (used.calibration.name, group),
+        tallies: used.calibration.group_readout(group).tallies,
+        slopes: used.estimate.group_slopes[at],
+      })
+    }
+  }
+
+  found
+}
+
+// A state's shares come from the same shots, so each shot counts as the slope for its outcome.
+fn state_variance(tally: Tally, slopes: [F64]) -> F64 {
+  claim identical(result, method.state_variance(tally, slopes))
+
+  (some(lowest), some(highest)) = (slopes.min(), slopes.max()) else panic("a group has outcomes")
+  mean = sum_over_shots(tally, slopes) / F64(tally.shots)
+  squares = sum_over_shots(tally, slopes.map(slope => (slope - mean) * (slope - mean)))
+  centered = Moments { shots: F64(tally.shots), mean: mean - (highest + lowest) / 2.0, squares }
+  centered.variance_of_mean((highest - lowest) / 2.0)
+}
+
+fn sum_over_shots(tally: Tally, values: [F64]) -> F64 {
+  claim identical(result, method.sum_over_shots(tally, values))
+
+  var sum = 0.0
+  for outcome, value in values {
+    invariant identical(sum, method.sum_over_shots(tally, values[..outcome]))
+
+    sum += F64(tally.shares[outcome].errors) * value
+  }
+
+  sum
+}
+
+// These effects have one source.
+fn source_variance(alike: [Effect]) -> F64 {
+  claim identical(result, from_states(alike, alike.first()?.tallies.size else 0))
+
+  var total = 0.0
+  for state, prepared in alike[0].tallies {
+    invariant identical(total, from_states(alike, state))
+
+    tally = prepared else panic("a usable calibration has every state")
+    slopes =
+      List.filled_by(tally.shares.size, outcome => alike.sum(each => each.slopes[state][outcome]))
+    total += state_variance(tally, slopes)
+  }
+
+  total
+}
+
+pub fn variance(results: [RunResult]) -> F64 {
+  claim identical(result, propagated(results))
+  claim every each in results { has_every_effect(each) }
+
+  effects(results).group_by(each => copy each.source).values().sum(alike => source_variance(alike))
+}
