@@ -22,19 +22,32 @@ test "the prediction adds up every way to misread an odd number of the qubits" {
     if flipped % 2 == 1 { expected += chance }
   }
 
-  expect (predicted(qubits, prepared, readouts()) - expected).abs() < 1e-12
+  expect (predicted(qubits, prepared, readouts(), Map()) - expected).abs() < 1e-12
 }
 
 test "a gap counts either way, in sigmas of the observed share" {
   // 26% of the parities should be wrong. With a million shots, the variance is almost binomial.
   (odd, sigmas) = each((260_000, 0.0), (200_000, 150.0), (500_000, 480.0))
-  expect (gap([0, 1], "000", odd, 1_000_000, readouts()).sigmas - sigmas).abs() < 0.01
+  expect (gap([0, 1], "000", odd, 1_000_000, readouts(), Map()).sigmas - sigmas).abs() < 0.01
 }
 
 test "where an odd parity was prepared, it's the even shots that are wrong" {
-  expect gap([0, 1], "011", 860, 1000, readouts()).sigmas < 1e-9
+  expect gap([0, 1], "011", 860, 1000, readouts(), Map()).sigmas < 1e-9
 }
 
 test "a few shots that all agree aren't taken as certain" {
-  expect gap([0, 1], "000", 0, 10, readouts()).sigmas < 2.0
+  expect gap([0, 1], "000", 0, 10, readouts(), Map()).sigmas < 2.0
+}
+
+test "a group's part of a term is wrong as often as its shares say, whatever its qubits' rates" {
+  var shares = Map<Group, GroupReadout>()
+  shares[[0, 2]] = helpers.group_readout_of([[], [], [10, 20, 65, 5], []])
+  (qubits, expected) = each<(List<Size>, F64)>(
+    ([0], 0.3),
+    ([2], 0.25),
+    ([2, 0], 0.15),
+    ([1], 0.2),
+    ([0, 1, 2], 0.15 * 0.8 + 0.85 * 0.2),
+  )
+  expect (predicted(qubits, "100", readouts(), shares) - expected).abs() < 1e-12
 }

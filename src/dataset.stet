@@ -189,14 +189,15 @@ spec fn is_largest_gap(
   counted: [Counted],
   index: Size,
   readouts: Map<Size, Readout>,
+  shares: Map<Group, GroupReadout>,
 ) -> Bool {
   is_real = any each in counted {
-    gap.prepared == each.prepared and each.has_gap(gap.sigmas, gap.qubits, index, readouts)
+    gap.prepared == each.prepared and each.has_gap(gap.sigmas, gap.qubits, index, readouts, shares)
   }
 
   is_real and every each in counted {
     any sigmas: F64 {
-      each.has_gap(sigmas, gap.qubits, index, readouts) and sigmas <= gap.sigmas
+      each.has_gap(sigmas, gap.qubits, index, readouts, shares) and sigmas <= gap.sigmas
     }
   }
 }
@@ -207,8 +208,10 @@ spec fn Counted.has_gap(
   set: [Size],
   index: Size,
   readouts: Map<Size, Readout>,
+  shares: Map<Group, GroupReadout>,
 ) -> Bool {
-  @odd.get(index) is some(odd) and method.is_gap(sigmas, set, @prepared, odd, @shots, readouts)
+  @odd.get(index) is some(odd)
+    and method.is_gap(sigmas, set, @prepared, odd, @shots, readouts, shares)
 }
 
 spec fn has_gaps_from(
@@ -216,10 +219,11 @@ spec fn has_gaps_from(
   counted: [Counted],
   sets: [List<Size>],
   readouts: Map<Size, Readout>,
+  shares: Map<Group, GroupReadout>,
 ) -> Bool {
   every set, gap in gaps {
     gap.qubits == set and any index, each in sets {
-      each == set and is_largest_gap(gap, counted, index, readouts)
+      each == set and is_largest_gap(gap, counted, index, readouts, shares)
     }
   }
 }
@@ -251,7 +255,7 @@ pub fn Dataset.calibrate(
     any readouts_from(_, counted, _) returned _ {
       has_rates_from(result.readouts, counted, qubits)
         and has_shares_from(result.groups.value, counted, groups)
-        and has_gaps_from(result.gaps.value, counted, sets, result.readouts)
+        and has_gaps_from(result.gaps.value, counted, sets, result.readouts, result.groups.value)
         and counted.size == entry.preparations.size
         and every i, each in counted { each.is_of(entry.preparations[i], qubits, groups, sets) }
     }
@@ -270,7 +274,7 @@ pub fn Dataset.calibrate(
   shares = shares_from(counted, groups)
   Calibration {
     ..entry.unread(),
-    gaps: Frozen.of(gaps_from(counted, sets, readouts)),
+    gaps: Frozen.of(gaps_from(counted, sets, readouts, shares)),
     readouts,
     groups: Frozen.of(shares),
   }
@@ -280,21 +284,31 @@ fn gaps_from(
   counted: [Counted],
   sets: [List<Size>],
   readouts: Map<Size, Readout>,
+  shares: Map<Group, GroupReadout>,
 ) -> Map<List<Size>, Gap> {
-  claim has_gaps_from(result, counted, sets, readouts)
+  claim has_gaps_from(result, counted, sets, readouts, shares)
 
   var gaps = Map<List<Size>, Gap>()
-  for index, set in sets { gaps[set] = largest_gap(counted, set, index, readouts) }
+  for index, set in sets {
+    gaps[set] = largest_gap(counted, set, index, readouts, shares)
+  }
 
   gaps
 }
 
 // `index` is the set's place in `odd`.
-fn largest_gap(counted: [Counted], set: [Size], index: Size, readouts: Map<Size, Readout>) -> Gap {
-  claim result.qubits == set and is_largest_gap(result, counted, index, readouts)
+fn largest_gap(
+  counted: [Counted],
+  set: [Size],
+  index: Size,
+  readouts: Map<Size, Readout>,
+  shares: Map<Group, GroupReadout>,
+) -> Gap {
+  claim result.qubits == set and is_largest_gap(result, counted, index, readouts, shares)
 
-  gaps =
-    counted.map(each => crosstalk.gap(set, each.prepared, each.odd[index], each.shots, readouts))
+  gaps = counted.map(
+    each => crosstalk.gap(set, each.prepared, each.odd[index], each.shots, readouts, shares)
+  )
   gaps.max_by(gap => gap.sigmas) else panic("a calibration with rates has preparations")
 }
 

@@ -52,8 +52,8 @@ test "a group's shares pool every preparation of each of its states" {
 
 test "each set gets the gap of its worst preparation" {
   found = calibrated(["00", "01", "11"], [0, 1], [[1, 0], [0]])
-  expect found.gap([1, 0]) == crosstalk.gap([1, 0], "11", 3, 5, found.readouts)
-  expect found.gap([0]) == crosstalk.gap([0], "01", 1, 3, found.readouts)
+  expect found.gap([1, 0]) == crosstalk.gap([1, 0], "11", 3, 5, found.readouts, Map())
+  expect found.gap([0]) == crosstalk.gap([0], "01", 1, 3, found.readouts, Map())
 }
 
 test "only the qubits in use need both preparations" {

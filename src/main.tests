@@ -708,17 +708,54 @@ fn entangled_pair() -> Grouped {
   Grouped { ..zz_and_xx([840, 48, 32, 680], [4053, 463, 230, 3254], evening), groups: "[[1, 0]]" }
 }
 
-test "a group's shares give the score, both its uncertainties and the allowance" with scenarios {
-  with_groups(
-    Grouped { ..entangled_pair(), criterion: above_one + ", 'crosstalk_sigmas': 50" },
-    () => {
-      expect_report(0, [
-        "raw score        1.727 ± 0.013",
-        "corrected score  1.900 ± 0.038 (shots 0.018, calibration 0.033)",
-        "drift allowance  0.040",
-      ])
-    },
-  )
+test "crosstalk within a group is corrected, and the pair passes" with scenarios {
+  with_groups(entangled_pair(), () => {
+    expect_report(0, [
+      "raw score        1.727 ± 0.013",
+      "corrected score  1.900 ± 0.038 (shots 0.018, calibration 0.033)",
+      "drift allowance  0.040",
+    ])
+
+    edit_record("[[1, 0]]", "[]")
+    expect_report(3, ["raw score        1.727 ± 0.013", "INCONCLUSIVE: the readout has crosstalk"])
+  })
+}
+
+test "an unentangled pair doesn't, and a check that lacks a state is thin" with scenarios {
+  with_groups(zz_and_xx([1440, 48, 32, 80], [2646, 1773, 1672, 1909], short_check("17:00")), () => {
+    expect_report(1, [
+      "xx   0,1               1   8000  3445  0.138750  -0.050000",
+      "zz   morning      not checked for drift: only thin calibrations are next to the run",
+      "raw score        1.039 ± 0.016",
+      "corrected score  0.950 ± 0.040 (shots 0.022, calibration 0.034)",
+      "NOT PASSED: the corrected score isn't above the bound",
+    ])
+  })
+}
+
+test "crosstalk with a qubit outside the group still counts" with scenarios {
+  preparations: List<(Text, List<Int>)> = [
+    ("000", [660, 60, 14, 10, 14, 2, 24, 16]),
+    ("010", [117, 11, 364, 260, 7, 1, 24, 16]),
+    ("100", [110, 10, 5, 3, 550, 50, 42, 30]),
+    ("110", [110, 10, 14, 10, 14, 2, 374, 266]),
+    ("001", [360, 360, 4, 20, 8, 8, 7, 33]),
+  ]
+  lab = Grouped {
+    calibrations: [Taken { ..morning(), preparations }],
+    runs: [("z", [720, 120, 18, 30, 22, 10, 131, 549])],
+    terms: [(1.0, "z", [0, 1]), (1.0, "z", [1, 2])],
+  }
+
+  with_groups(lab, () => {
+    expect_report(3, [
+      "z    1,2               1   1600  279  0.651250   2.951645",
+      "z    morning      crosstalk of 12.7 sigma: qubits 1,2 in preparation 000",
+      "morning      2      0.2366 ± 0.0075  0.474 ± 0.018",
+      "corrected score  3.95 ± 0.23 (shots 0.10, calibration 0.21)",
+      "INCONCLUSIVE: the readout has crosstalk",
+    ])
+  })
 }
 
 test "help describes each command" with scenarios {

@@ -1,6 +1,6 @@
 // The rules of README.md and NOTES.md about calibrations, for claims to use. They call none of the
 // code that they judge, and repeat its constants, so that one slip can't change both.
-import ./calibration { Calibration, Flaw, Period, Rate, Readout, Tally }
+import ./calibration { Calibration, Flaw, GroupReadout, Period, Rate, Readout, Tally }
 import ./instant { Instant }
 import ./sensors { Group, Sensors }
 
@@ -250,12 +250,51 @@ pub spec fn surviving(qubits: [Size], prepared: Str, readouts: Map<Size, Readout
   earlier * (1.0 - 2.0 * share(rate))
 }
 
-pub spec fn independent_share(qubits: [Size], prepared: Str, readouts: Map<Size, Readout>) -> F64 {
-  (1.0 - surviving(qubits, prepared, readouts)) / 2.0
+// The shots of `state` that misread an odd number of the qubits whose bits are in `mask`.
+pub spec fn wrong_shots(shares: [Rate], state: Size, mask: Size) -> Int {
+  last = shares.last() else return 0
+  earlier = wrong_shots(shares[..shares.size - 1], state, mask)
+  outcome = Size.of(shares.size - 1) else return earlier
+  if ((outcome ^ state) & mask).count_ones() % 2 == 1 { earlier + last.errors } else { earlier }
+}
+
+// The share of these qubits' correlation that survives their groups' misreadings.
+pub spec fn surviving_groups(
+  qubits: [Size],
+  prepared: Str,
+  groups: [Group],
+  readouts: Map<Group, GroupReadout>,
+) -> F64 {
+  group = groups.last() else return 1.0
+  earlier = surviving_groups(qubits, prepared, groups[..groups.size - 1], readouts)
+  readout = readouts.get(group) else return earlier
+  earlier * (1.0 - 2.0 * wrong_share(qubits, prepared, group, readout.tallies))
+}
+
+pub spec fn wrong_share(qubits: [Size], prepared: Str, group: Group, tallies: [Tally?]) -> F64 {
+  state = Size.of(state_in(group, prepared)) else return 0.0
+  mask = Size.of(binary(group.map(qubit => qubits.has(qubit)))) else return 0.0
+  some(some(tally)) = tallies.get(state) else return 0.0
+  wrong = Int.of(wrong_shots(tally.shares, state, mask)) else return 0.0
+  F64(wrong) / F64(tally.shots)
+}
+
+pub spec fn independent_share(
+  qubits: [Size],
+  prepared: Str,
+  readouts: Map<Size, Readout>,
+  shares: Map<Group, GroupReadout>,
+) -> F64 {
+  groups = shares.keys().filter(group => group.any(qubit => qubits.has(qubit)))
+  singles = qubits.filter(qubit => not groups.any(group => group.has(qubit)))
+  (
+    1.0
+      - surviving(singles, prepared, readouts) * surviving_groups(qubits, prepared, groups, shares)
+  ) / 2.0
 }
 
 // The share of shots whose parity isn't the prepared one is this many of its own sigmas from what
-// independent misreadings predict.
+// independent sensors predict.
 pub spec fn is_gap(
   sigmas: F64,
   qubits: [Size],
@@ -263,11 +302,12 @@ pub spec fn is_gap(
   odd: Int,
   shots: Int,
   readouts: Map<Size, Readout>,
+  shares: Map<Group, GroupReadout>,
 ) -> Bool {
   if not (0 <= odd <= shots and 0 < shots <= Int.max_value()) { return false }
   ones = qubits.count(qubit => prepared.bytes.get(qubit) == '1')
   wrong = Rate { errors: if ones % 2 == 0 { odd } else { shots - odd }, shots }
-  distance = (share(wrong) - independent_share(qubits, prepared, readouts)).abs()
+  distance = (share(wrong) - independent_share(qubits, prepared, readouts, shares)).abs()
   identical(sigmas, distance / rate_variance(wrong).sqrt())
 }
 

@@ -11,7 +11,7 @@ pub fn state_in(group: Group, prepared: Str) -> Size {
   number_of(group.map(qubit => prepared[qubit] == '1'))
 }
 
-fn number_of(digits: [Bool]) -> Size {
+pub fn number_of(digits: [Bool]) -> Size {
   claim result == method.binary(digits)
 
   var number: Size = 0
