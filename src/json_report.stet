@@ -4,6 +4,7 @@ import ./analysis { Analysis, has_crosstalk, has_drifted }
 import ./formula { Test }
 import ./parity
 import ./runs { RunResult }
+import ./sensors { Group }
 import ./verdict { Score, Verdict }
 
 data Report {
@@ -30,6 +31,7 @@ data RunReport {
   calibration: Text?,
   shift_sigmas: F64?,
   crosstalk_sigmas: F64?,
+  read_together: List<Group>?,
   terms: List<TermReport>,
 }
 
@@ -63,6 +65,7 @@ fn run_report(each: RunResult, definition: Test) -> RunReport {
     calibration: correction?.calibration.name,
     shift_sigmas: correction?.drift.shift?.sigmas(),
     crosstalk_sigmas: correction?.crosstalk.sigmas,
+    read_together: if each.sensors.groups.is_empty() { none } else { each.sensors.groups },
     terms: List.filled_by(each.terms.size, i => TermReport {
       qubits: each.terms[i].qubits,
       coefficient: each.terms[i].coefficient,

@@ -710,11 +710,32 @@ fn entangled_pair() -> Grouped {
 
 test "crosstalk within a group is corrected, and the pair passes" with scenarios {
   with_groups(entangled_pair(), () => {
-    expect_report(0, [
-      "raw score        1.727 ± 0.013",
-      "corrected score  1.900 ± 0.038 (shots 0.018, calibration 0.033)",
-      "drift allowance  0.040",
-    ])
+    expected = """
+      Test: Witness
+
+      run  qubits  coefficient  shots  odd       raw  corrected
+      zz   0,1               1   1600   80  0.900000   1.000000
+      xx   0,1               1   8000  693  0.826750   0.900000
+
+      run  calibration  readout
+      zz   morning      steady: the largest shift is 0.8 sigma, against evening
+      xx   morning      steady: the largest shift is 0.8 sigma, against evening
+
+      calibration  group  prepared  misread
+      morning      0,1    00        0.100 ± 0.011
+      morning      0,1    01        0.220 ± 0.015
+      morning      0,1    10        0.250 ± 0.015
+      morning      0,1    11        0.200 ± 0.014
+
+      raw score        1.727 ± 0.013
+      corrected score  1.900 ± 0.038 (shots 0.018, calibration 0.033)
+      drift allowance  0.040
+      to pass          above 1 by 5 sigma
+
+      PASSED: the corrected score clears the bound by 0.900, and needs 0.228
+
+      """
+    expect run_command("score lab witness.json") == CommandResult { stdout: expected }
 
     edit_record("[[1, 0]]", "[]")
     expect_report(3, ["raw score        1.727 ± 0.013", "INCONCLUSIVE: the readout has crosstalk"])
@@ -755,6 +776,85 @@ test "crosstalk with a qubit outside the group still counts" with scenarios {
       "corrected score  3.95 ± 0.23 (shots 0.10, calibration 0.21)",
       "INCONCLUSIVE: the readout has crosstalk",
     ])
+  })
+}
+
+// Qubits 3 and 4 are never prepared in 1, or read as it.
+fn parts_of_a_group() -> Grouped {
+  of_three: List<(Text, List<Int>)> = [
+    ("000", [630, 21, 90, 3, 14, 35, 2, 5]),
+    ("001", [112, 546, 16, 78, 7, 35, 1, 5]),
+    ("100", [105, 7, 15, 1, 525, 63, 75, 9]),
+    ("101", [105, 21, 15, 3, 14, 560, 2, 80]),
+    ("010", [180, 6, 540, 18, 4, 10, 12, 30]),
+  ]
+  preparations = of_three.map(((state, counts)) => (state + "00", with_two_zeros(counts)))
+  Grouped {
+    groups: "[[4, 3], [2, 0]]",
+    calibrations: [Taken { ..morning(), preparations }],
+    runs: [("z", with_two_zeros([3000, 124, 600, 52, 2164, 712, 332, 1016]))],
+    terms: [(-1.0, "z", [2]), (-2.0, "z", [1, 2]), (0.5, "z", [0, 1, 2])],
+    criterion: "'passes': 'below', 'bound': -1",
+  }
+}
+
+fn with_two_zeros(counts: [Int]) -> List<Int> { counts.flat_map(count => [count, 0, 0, 0]) }
+
+test "a term with part of a group goes by the whole group's reading" with scenarios {
+  with_groups(parts_of_a_group(), () => {
+    expected = """
+      Test: Witness
+
+      run  qubits  coefficient  shots   odd       raw  corrected
+      z    2                -1   8000  1904  0.524000   0.600000
+      z    1,2              -2   8000  1768  0.558000   1.000000
+      z    0,1,2           0.5   8000  3904  0.024000  -0.200000
+
+      run  calibration  readout
+      z    morning      not checked for drift: no other calibration is next to the run
+
+      calibration  qubit  0 read as 1      1 read as 0
+      morning      1      0.1250 ± 0.0059  0.250 ± 0.015
+
+      calibration  group  prepared  misread
+      morning      0,2    00        0.1000 ± 0.0077
+      morning      0,2    01        0.220 ± 0.015
+      morning      0,2    10        0.250 ± 0.015
+      morning      0,2    11        0.200 ± 0.014
+
+      raw score        -1.628 ± 0.024
+      corrected score  -2.700 ± 0.077 (shots 0.045, calibration 0.062)
+      to pass          below -1 by 5 sigma
+
+      PASSED: the corrected score clears the bound by 1.700, and needs 0.383
+
+      """
+    expect run_command("score lab witness.json") == CommandResult { stdout: expected }
+    expect first_groups() == [[0, 2]]
+  })
+}
+
+fn first_groups() -> List<List<Int>> {
+  found = json.parse(run_command("score lab witness.json --json").stdout)
+  found.at("runs").item(0).at("read_together").decode<List<List<Int>>>()
+}
+
+test "unused groups change neither report" with scenarios {
+  command = "score lab witness.json" + each("", " --json")
+  with_groups(Grouped { ..parts_of_a_group(), terms: [(-9.0, "z", [1])] }, () => {
+    unused = run_command(command)
+    expect unused.exit_code == 0 and not unused.stdout.contains("read_together")
+    edit_record(`"read_together": [[4, 3], [2, 0]],`, "")
+    expect run_command(command) == unused
+  })
+}
+
+test "a group isn't corrected outside its calibration's validity period" with scenarios {
+  with_groups(Grouped {}, () => {
+    edit_record("T12:00:00", "T10:00:59.999999999")
+    expect_report(3, ["zz   0,1               1   1600   80  0.900000          -"])
+    expect first_status() == "no_valid_calibration" and first_groups() == [[0, 1]]
+    expect not run_command("score lab witness.json").stdout.contains("misread")
   })
 }
 

@@ -16,6 +16,7 @@ pub fn text(found: Analysis) -> Text {
     terms_table(found.results),
     runs_table(found),
     rates_table(found.results),
+    groups_table(found.results),
     scores_table(found),
     "{found.verdict.words}: {reason(found)}\n",
   ]
@@ -116,6 +117,31 @@ fn rates_table(results: [RunResult]) -> Text {
 
   if rows.is_empty() { return "" }
   heading: List<Text> = ["calibration", "qubit", "0 read as 1", "1 read as 0"]
+  unicode.format_table([heading] + rows.values(), [])
+}
+
+// How often each state is misread, in the groups that the corrections used.
+fn groups_table(results: [RunResult]) -> Text {
+  var rows = Map<(Text, Group, Size), List<Text>>()
+  for each in results {
+    :corrected(used) = each.standing else continue
+    name = used.calibration.name
+    for group in each.sensors.groups {
+      for state, prepared in used.calibration.group_readout(group).tallies {
+        tally = prepared else panic("a usable calibration has every state")
+        misread = Rate { errors: tally.shots - tally.shares[state].errors, shots: tally.shots }
+        rows[(name, group, state)] = [
+          name,
+          qubits_text(group),
+          state_text(group, state),
+          rate_text(misread),
+        ]
+      }
+    }
+  }
+
+  if rows.is_empty() { return "" }
+  heading: List<Text> = ["calibration", "group", "prepared", "misread"]
   unicode.format_table([heading] + rows.values(), [])
 }
 
