@@ -19,6 +19,9 @@ fn predicted(
 
   var groups = List<Group>()
   for group, _ in shares {
+    invariant groups == shares.keys()[..shares.size - _rest.size()]
+      .filter(each => each.any(qubit => qubits.has(qubit)))
+
     if group.any(qubit => qubits.has(qubit)) { groups.push(group) }
   }
 

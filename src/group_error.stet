@@ -5,8 +5,11 @@ import ./moments { Moments }
 import ./runs { RunResult }
 import ./sensors { Group }
 
-// How one run depends on a group's shares in the calibration that `source` names.
-data Effect { source: (Text, Group), tallies: [Tally?], slopes: [List<F64>] }
+// A calibration's name, and a group.
+type Source = (Text, Group)
+
+// One run's dependence on one source.
+data Effect { source: Source, tallies: [Tally?], slopes: [List<F64>] }
 
 // Those of a run's first `count` groups.
 spec fn run_effects(each: RunResult, count: Int) -> [Effect] {
@@ -24,6 +27,20 @@ spec fn effects_of(results: [RunResult]) -> [Effect] {
   effects_of(results[..results.size - 1]) + run_effects(last, last.sensors.groups.size)
 }
 
+spec fn sources_of(effects: [Effect]) -> [Source] {
+  claim every source: Source {
+    result.has(source) == any each in effects { each.source == source }
+  }
+
+  last = effects.last() else return []
+  earlier = sources_of(effects[..effects.size - 1])
+  if earlier.has(last.source) { earlier } else { earlier + [last.source] }
+}
+
+spec fn with_source(effects: [Effect], source: Source) -> [Effect] {
+  effects.filter(each => each.source == source)
+}
+
 spec fn total_slopes(alike: [Effect], state: Int, outcomes: Int) -> [F64] {
   range_list(0, outcomes)
     .map(outcome => alike.sum(each => each.slopes.get(state)?.get(outcome) else 0.0))
@@ -38,13 +55,15 @@ spec fn from_states(alike: [Effect], count: Int) -> F64 {
   earlier + method.state_variance(tally, total_slopes(alike, count - 1, tally.shares.size))
 }
 
+spec fn from_source(alike: [Effect]) -> F64 {
+  from_states(alike, alike.first()?.tallies.size else 0)
+}
+
 // Each state of every group that corrected a run counts once for its calibration, with the sums of
 // all the runs' slopes for its shares.
 pub spec fn propagated(results: [RunResult]) -> F64 {
-  effects_of(results)
-    .group_by(each => each.source)
-    .values()
-    .sum(alike => from_states(alike, alike.first()?.tallies.size else 0))
+  effects = effects_of(results)
+  sources_of(effects).sum(source => from_source(with_source(effects, source)))
 }
 
 // `propagated` skips no run, and none of a run's groups.
@@ -54,7 +73,7 @@ pub spec fn has_every_effect(each: RunResult) -> Bool {
   }
 }
 
-fn effects(results: [RunResult]) -> List<Effect> {
+fn all_effects(results: [RunResult]) -> List<Effect> {
   claim identical(result, effects_of(results))
   claim every each in results { has_every_effect(each) }
 
@@ -106,7 +125,7 @@ fn sum_over_shots(tally: Tally, values: [F64]) -> F64 {
 
 // These effects have one source.
 fn source_variance(alike: [Effect]) -> F64 {
-  claim identical(result, from_states(alike, alike.first()?.tallies.size else 0))
+  claim identical(result, from_source(alike))
 
   var total = 0.0
   for state, prepared in alike[0].tallies {
@@ -121,9 +140,39 @@ fn source_variance(alike: [Effect]) -> F64 {
   total
 }
 
+fn by_source(effects: [Effect]) -> Map<Source, List<Effect>> {
+  claim are_by_source(result, effects)
+
+  var found = Map<Source, List<Effect>>()
+  for done, effect in effects {
+    invariant are_by_source(found, effects[..done])
+
+    found.get_or_insert(effect.source, []).push(effect)
+  }
+
+  found
+}
+
+spec fn are_by_source(found: Map<Source, List<Effect>>, effects: [Effect]) -> Bool {
+  found.keys() == sources_of(effects)
+    and every source, alike in found { identical(alike, with_source(effects, source)) }
+}
+
 pub fn variance(results: [RunResult]) -> F64 {
   claim identical(result, propagated(results))
   claim every each in results { has_every_effect(each) }
 
-  effects(results).group_by(each => copy each.source).values().sum(alike => source_variance(alike))
+  effects = all_effects(results)
+  var total = 0.0
+  for done, alike in by_source(effects).values() {
+    invariant identical(
+      total,
+      sources_of(effects)[..done].sum(source => from_source(with_source(effects, source))),
+    )
+
+    prove identical(alike, with_source(effects, sources_of(effects)[done]))
+    total += source_variance(alike)
+  }
+
+  total
 }
