@@ -12,12 +12,13 @@ import ./shot_file { ShotFile }
 // Past this many, counting every subset's parity is slower than a table.
 const most_qubits_by_outcome = 8
 
-pub fn estimate(file: ShotFile, model: Model) -> Estimate {
+// Each table takes 32 KB for every core. Terms that don't get one are slower, but take no memory.
+pub fn estimate(file: ShotFile, model: Model, most_tables: Size = 1024) -> Estimate {
   if model.qubits.size <= most_qubits_by_outcome {
     return model.estimate(model.sum_outcomes(file.count_outcomes(model.qubits)))
   }
 
-  scorer = Scorer(model)
+  scorer = Scorer(model, most_tables)
   pass = file.fold(
     model.qubits,
     :of_sets(counting.Plan.new([])),
@@ -69,7 +70,7 @@ fn terms_by_place(model: Model) -> List<Size> {
   List.filled_by(places.size, at => Size(at)).sorted_by(at => places[at][..])
 }
 
-fn Scorer.new(model: Model) -> Scorer {
+fn Scorer.new(model: Model, most_tables: Size) -> Scorer {
   var drafts = List<SharedTable>()
   for term in terms_by_place(model) {
     sensors = model.terms[term].parts.keys()
@@ -86,9 +87,12 @@ fn Scorer.new(model: Model) -> Scorer {
   }
 
   var tables = List<SharedTable>(), lone = List<LoneTerm>()
-  for draft in drafts {
-    if draft.terms is [term] {
-      lone.push(LoneTerm { term, bundles: bundles_of(model, draft.sensors, group_planes) })
+  for draft in drafts.sorted_by(each => -each.terms.size) {
+    if draft.terms.size == 1 or tables.size == most_tables {
+      for term in draft.terms {
+        bundles = bundles_of(model, model.terms[term].parts.keys(), group_planes)
+        lone.push(LoneTerm { term, bundles })
+      }
     } else {
       var scores = model.scores(draft.terms, draft.sensors)
       scores.grow_to(table_size, 0.0)

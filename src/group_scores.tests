@@ -31,7 +31,7 @@ fn expect_as_by_outcome(shots: [List<Bool>], model: Model) {
 
   io.save("shots", helpers.packed(shots))
   helpers.expect_alike(
-    estimate(ShotFile.new(io.open("shots")), model),
+    estimate(ShotFile.new(io.open("shots")), model, most_tables: each(0, 1, 9)),
     model.estimate(model.sum_outcomes(counts)),
   )
 }
@@ -67,6 +67,6 @@ test "every pair of fifty qubits shares a few dozen tables" {
 
   rng.shuffle(edit terms)
   groups = List.filled_by(25, at => Group([Size(at), Size(at + 25)]))
-  scorer = Scorer(model_of(edit rng, List.filled_by(50, qubit => Size(qubit)), groups, terms))
+  scorer = Scorer(model_of(edit rng, List.filled_by(50, qubit => Size(qubit)), groups, terms), 99)
   expect scorer.tables.size <= 36 and scorer.lone.is_empty()
 }
