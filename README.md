@@ -52,6 +52,14 @@ corrupted shot files aren't looked for: a copy counts as new shots, and a file h
 }
 ```
 
+Qubits that share a sensor can be corrected as a **group**, by adding a field such as
+`"read_together": [[0, 1], [4, 2, 3]]`. A group has 2 to 6 qubits, and no qubit is named twice. A run
+uses a group if a term names any of its qubits. Every calibration then has to prepare each of them in
+both 0 and 1, and the run's own has to prepare all of the group's states. One preparation serves
+every group, so four are enough for any number of pairs. Reports give a group's qubits, and its
+states' digits, in ascending qubit order. The text has a table of how often each state is misread,
+and in the JSON a run that uses groups has `read_together`.
+
 **A test** is a JSON file such as examples/chsh.json. Its score is `constant` plus each term's
 coefficient times its correlation, which is (even shots - odd shots) / shots.
 
@@ -66,8 +74,8 @@ coefficient times its correlation, which is (even shots - odd shots) / shots.
 | `crosstalk_sigmas` | The readout has crosstalk if a gap is more than this. It has to be more than 0, and is 5 if it's left out |
 
 ## The method
-- **Correction** inverts each qubit's own two error rates. It takes qubits to be misread
-  independently, and calibration states to be prepared perfectly.
+- **Correction** inverts each ungrouped qubit's own two error rates. It takes those qubits and the
+  groups to be misread independently, and calibration states to be prepared perfectly.
 - **The shots' uncertainty** comes from the spread of the shots' own scores, so it includes the
   covariance of terms in one run. Shots are taken to be independent.
 - **The calibration's uncertainty** is each rate's binomial error, carried to the score to first
@@ -91,11 +99,28 @@ coefficient times its correlation, which is (even shots - odd shots) / shots.
   of the observed share. In the JSON, a run's `crosstalk_sigmas` is its largest gap. Weak crosstalk,
   or crosstalk in states that weren't prepared, can still pass.
 
+A group goes by its **shares** in place of its qubits' rates: for each state, the share of its pooled
+shots that's read as each outcome.
+- A calibration is usable if it reads every state rightly at a share over 5 sigma above one half.
+- Correction inverts the whole matrix of shares, even for a term with just one of the qubits. For the
+  shots' extremes, the group counts at the largest size that its corrected parity has.
+- For the calibration's uncertainty, each shot of a state counts as the score's slope for its
+  outcome's share, summed over the runs that the calibration corrects. The state adds the variance of
+  their mean, whose extremes are the highest and lowest slopes of all outcomes.
+- Drift compares every share of each state that both calibrations prepared, and the allowance goes by
+  the shares. Thinness goes by each state, so a calibration that lacks one is thin.
+- In the prediction for crosstalk, the group's part of a term has the wrong parity as often as its
+  shares for that state say. Crosstalk with qubits outside the group still counts.
+
 ## Speed
 bench/day.py packs, counts and scores a lab's day: 4.6 GB of text, from five experiments of 2 to 50
 qubits. On four shared cores with AVX-512, and with the text in the system's cache, that takes 1.0 s
 to pack, 0.14 s to count and 0.4 s to score, and about 11 MB of memory at most. Without AVX-512 it
 takes 2 s in all.
+
+A run that uses groups is read twice. Scoring a GHZ witness on two runs of 50 qubits in pairs, with
+20 million shots each, takes 0.2 s with a term for each two neighbors and 0.5 s with all 1,225 pairs.
+Without groups both take 0.1 s, and in groups of six they take 0.3 s and 0.7 s.
 
 `pack` is quickest on a file whose lines all end alike, which it packs on all cores. It uses one
 core, and keeps the packed bits in memory, for a pipe, mixed line endings, more than 2,048 qubits or
@@ -115,17 +140,20 @@ it doesn't change while it's read, and don't say that reading it succeeds.
 
 **Calibrations**
 - Proved: each error rate pools the exact counts of all of its calibration's preparations of that
-  state. Its variance is the one under "The method", and is never 0.
+  state. Its variance is the one under "The method", and is never 0. The same goes for each of a
+  group's shares.
+- Proved: a run uses just the groups that its terms name a qubit of.
 - Proved: of all the calibrations that are valid for the whole of a run, the run gets the nearest,
-  or the earlier of two as near. It's corrected just if that one is usable for each of its tested
-  qubits, and the factors that scoring is given are that calibration's.
+  or the earlier of two as near. It's corrected just if that one is usable for each of its groups
+  and its other tested qubits. Scoring is given that calibration's factors, or for a run with groups,
+  that calibration itself. The state that's named for an unusable group is its lowest unclear one.
 - Proved: the shift that's found is as large as any between that calibration and those next to the
   run, and a thin calibration never hides one that's further out. A run that has its own calibration
   on one side and another beyond its other side is always compared with something.
 - Proved: a run's crosstalk is the largest gap over all of its terms and all of its calibration's
   preparations, from the exact parity counts of their files.
-- Only tested: a run's status, which qubit, state and calibration the report names for a shift, and
-  that the formula for a gap's prediction is what independent misreadings give.
+- Only tested: a run's status, what the report names for a shift, which of several unusable qubits or
+  groups it names, and that the formula for a gap's prediction is what independent misreadings give.
 
 **The verdict**
 - Proved: every run that the test names is measured once, for all of its terms.
@@ -135,12 +163,16 @@ it doesn't change while it's read, and don't say that reading it succeeds.
   returns 0 for a report only if it's a pass.
 - Proved: that score is the constant plus every run's value, and its shots' variance is the sum of
   theirs. Its calibration variance has every rate that corrected a run, as that rate's variance
-  times the square of the sum of the runs' slopes for it.
+  times the square of the sum of the runs' slopes for it. It also has every state of every group that
+  corrected a run, as under "The method".
 - Proved: the allowance is the one under "The method", given the runs' slopes. It never makes a pass
   easier, and a thin calibration doesn't change which calibrations it's found from.
 - Only tested: **each run's own value, variance and slopes**, and the raw score. That's the
   floating-point work, including the score tables. It's compared with plain calculations on
-  generated formulas, and with the scatter of 800 simulated experiments.
+  generated formulas, and with the scatter of 800 simulated experiments, and 800 more with a group.
+- Only tested: **inverting a group's shares**, and so that a group which reads as in its calibration's
+  shots of one state is corrected to that state. That's tried for every term of generated groups of
+  2 to 6 qubits, and for a pair that's barely usable.
 - Proved, of what that work starts from: the outcomes that the tables are looked up by, each block's
   tally of outcomes, and the counts of outcomes that follow from subsets' parities. Adding up the
   tallies of a file's blocks is only tested.
@@ -155,10 +187,11 @@ it doesn't change while it's read, and don't say that reading it succeeds.
 
 **Input and output**
 - Proved: an experiment that's accepted repeats no run's name and no calibration's name or `taken`
-  time, and its preparations have a 0 or a 1 for each qubit. Each term of a test that's accepted
-  names one of its runs and some of its qubits, none twice.
+  time, and its preparations have a 0 or a 1 for each qubit. Its groups name only its own qubits, and
+  none twice. Each term of a test that's accepted names one of its runs and some of its qubits, none
+  twice.
 - Checked as it runs: that a file of shots keeps its size and time while it's read, that a packed
   one has no bits after its last shot and isn't used twice, that `--out` isn't the input, and that a
   score's uncertainty hasn't overflowed or been lost to rounding.
-- Only tested: reading JSON and its times, that good input is accepted, and printing the counts and
-  reports.
+- Only tested: reading JSON and its times, putting groups in order, that good input is accepted, and
+  printing the counts and reports.
