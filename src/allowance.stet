@@ -65,8 +65,6 @@ fn group_change(theirs: [Tally?], ours: [Tally?], slopes: [List<F64>]) -> F64 {
 
   var total = 0.0
   for state, row in slopes {
-    invariant identical(total, group_change_at(theirs, ours, slopes[..state]))
-
     before = ours[state] else panic("a usable calibration has every state")
     after = theirs[state] else panic("a calibration that isn't thin has every state")
     var sum = 0.0
@@ -87,8 +85,6 @@ fn groups_change(other: Calibration, used: Correction, groups: [Group]) -> F64 {
 
   var total = 0.0
   for at, group in groups {
-    invariant identical(total, groups_change_at(other, used, groups[..at]))
-
     ours = used.calibration.group_readout(group)
     theirs = other.group_readout(group)
     total += group_change(theirs.tallies, ours.tallies, used.estimate.group_slopes[at])

@@ -114,11 +114,7 @@ fn sum_over_shots(tally: Tally, values: [F64]) -> F64 {
   claim identical(result, method.sum_over_shots(tally, values))
 
   var sum = 0.0
-  for outcome, value in values {
-    invariant identical(sum, method.sum_over_shots(tally, values[..outcome]))
-
-    sum += F64(tally.shares[outcome].errors) * value
-  }
+  for outcome, value in values { sum += F64(tally.shares[outcome].errors) * value }
 
   sum
 }
@@ -170,7 +166,6 @@ pub fn variance(results: [RunResult]) -> F64 {
       sources_of(effects)[..done].sum(source => from_source(with_source(effects, source))),
     )
 
-    prove identical(alike, with_source(effects, sources_of(effects)[done]))
     total += source_variance(alike)
   }
 

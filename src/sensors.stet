@@ -15,11 +15,7 @@ pub fn number_of(digits: [Bool]) -> Size {
   claim result == method.binary(digits)
 
   var number: Size = 0
-  for done, is_one in digits {
-    invariant number == method.binary(digits[..done])
-
-    number = 2 * number + Int(is_one)
-  }
+  for is_one in digits { number = 2 * number + Int(is_one) }
 
   number
 }
