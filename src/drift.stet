@@ -148,6 +148,35 @@ pub spec fn Comparison.is_of(
   }
 }
 
+// Nothing is in front of the nearest calibration on either side of the run.
+proof fn far_side_has_neighbor(
+  calibrations: [Calibration],
+  used: Size,
+  run: Period,
+  sensors: Sensors,
+) {
+  require used < calibrations.size <= Size.max_items()
+  claim every other in calibrations {
+    taken = calibrations[used].taken
+    if (taken <= run.from and run.until < other.taken)
+        or (other.taken < run.from and run.until <= taken) {
+      any at, near in calibrations {
+        at != used and method.is_next_to(near, calibrations, calibrations[used], run, sensors)
+      }
+    }
+  }
+
+  after = calibrations.filter(each => each.taken >= run.until and each.taken != run.from)
+  before = calibrations.filter(each => each.taken <= run.from and each.taken != run.until)
+  if after.min_by(each => each.taken) is some(near) {
+    prove method.is_next_to(near, calibrations, calibrations[used], run, sensors)
+  }
+
+  if before.max_by(each => each.taken) is some(near) {
+    prove method.is_next_to(near, calibrations, calibrations[used], run, sensors)
+  }
+}
+
 pub fn compare(
   calibrations: [Calibration],
   used: Size,
@@ -185,6 +214,7 @@ pub fn compare(
         and method.agree(calibrations[used], far, sensors, shift.sigmas()))
   }
 
+  proof far_side_has_neighbor(calibrations, used, run, sensors)
   own = calibrations[used]
   span = span_around(run, calibrations, own, sensors)
   var shifts = List<Shift>(), full = List<Size>()
