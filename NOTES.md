@@ -18,14 +18,22 @@ None.
    is corrected to that state's correlation, up to rounding.
 9. A pass counts every used group's calibration uncertainty.
 10. No group is corrected with a calibration that's unusable or outside its validity period.
+11. A run that names a calibration is never corrected with another.
+12. Naming the calibration that a run would have got anyway changes nothing in either report.
 
 ## Other rules that a user would notice
 - A validity period includes both of its ends. Times need a zone, and are read to the nanosecond.
   A finer one is refused. A leap second counts as the second after it.
-- Of the calibrations that are valid for a whole run, it gets the one taken nearest to it, or the
+- A run that names no calibration gets the nearest of those that are valid for all of it, or the
   earlier of two as near. That may be one taken afterward, if its period says so.
-- A short check becomes a run's own calibration if it's the nearest valid one. It's then not thin,
-  and it stops the search for drift on its side. A validity period that covers no run prevents that.
+- A short check becomes such a run's own calibration if it's the nearest valid one. It's then not
+  thin, and it stops the search for drift on its side. Naming another prevents that.
+- Naming a calibration doesn't stretch its validity period (rule 2). If that doesn't cover the whole
+  run, the verdict is inconclusive. The text has its name and `not valid for the whole run`. The JSON
+  has the status `no_valid_calibration` and, as for any run that isn't corrected, no `calibration`.
+- A run's `"calibration": null` is refused, since it isn't text.
+- The search for drift can stop short of a named calibration. One that's between the two, but beyond
+  the first that isn't thin, isn't compared.
 - A calibration is unusable for an ungrouped qubit unless 1 minus its two error rates is over 5 sigma
   above 0. It's unusable for a group unless it prepares every state, and reads each rightly at a
   share that's over 5 sigma above one half. The verdict is then inconclusive, and no other
