@@ -115,9 +115,9 @@ fn nanos_away(taken: Instant, run: Period) -> i128 {
   max(max(i128(run.from) - i128(taken), i128(taken) - i128(run.until)), 0)
 }
 
-// Of the calibrations that are valid for the whole run, finds the one that was taken nearest to it,
-// and the earlier of two that are as near.
-pub fn choose(calibrations: [Calibration], run: Period) -> Size? {
+// Of the calibrations that are valid for the whole run, finds the one that it names. If it names
+// none, finds the one that was taken nearest to it, and the earlier of two that are as near.
+pub fn choose(calibrations: [Calibration], run: Period, named: Text? = none) -> Size? {
   claim if result is some(at) {
     at < calibrations.size and every time: Instant {
       if run.from <= time <= run.until {
@@ -126,8 +126,12 @@ pub fn choose(calibrations: [Calibration], run: Period) -> Size? {
     }
   }
 
-  claim (result is none) == every each in calibrations { not each.validity.covers(run) }
-  claim if result is some(at) { method.is_nearest_valid(calibrations[at], calibrations, run) }
+  claim (result is none) == every each in calibrations { not method.is_open_to(each, run, named) }
+  claim if result is some(at) { method.is_own(calibrations[at], calibrations, run, named) }
+
+  if named is some(name) {
+    return calibrations.find_where(each => each.name == name and each.validity.covers(run))
+  }
 
   var best: Size? = none
   for at, candidate in calibrations {

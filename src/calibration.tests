@@ -28,6 +28,18 @@ test "a tie goes to the earlier calibration" {
   expect choose([after, before], period(50, 60)) == 1
 }
 
+test "a named calibration is chosen however far before or after the run it was taken" {
+  calibrations = [0, 49, 55, 1_000_000_000].map(time => calibration_at(time, period(0, 100)))
+  at = each(0..4)
+  expect choose(calibrations, period(50, 60), calibrations[at].name) == at
+}
+
+test "a named calibration still has to be valid for the whole run, and no other is tried" {
+  calibrations = [calibration_at(0, period(10, 20)), calibration_at(10, period(0, 100))]
+  expect choose(calibrations, period(10, 20), "at 0") == 0
+  expect choose(calibrations, each(period(9, 15), period(15, 21), period(21, 22)), "at 0") is none
+}
+
 test "a rate's uncertainty is binomial, but never zero" {
   expect (Rate { errors: 100_000, shots: 1_000_000 }.variance().sqrt() - 0.0003).abs() < 1e-7
   expect Rate { errors: 0, shots: 100 }.variance().sqrt() > 0.03

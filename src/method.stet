@@ -109,6 +109,21 @@ pub spec fn is_nearest_valid(
   }
 }
 
+// It's valid for the whole run, and the run names no other.
+pub spec fn is_open_to(calibration: Calibration, run: Period, named: Text?) -> Bool {
+  is_valid_during(calibration, run) and if named is some(name) { calibration.name == name }
+}
+
+pub spec fn is_own(
+  chosen: Calibration,
+  calibrations: [Calibration],
+  run: Period,
+  named: Text?,
+) -> Bool {
+  is_open_to(chosen, run, named)
+    and if named is none { is_nearest_valid(chosen, calibrations, run) }
+}
+
 pub spec fn sigmas_apart(ours: Rate, theirs: Rate) -> F64 {
   (share(theirs) - share(ours)).abs() / (rate_variance(ours) + rate_variance(theirs)).sqrt()
 }
