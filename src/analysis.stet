@@ -57,12 +57,12 @@ pub type Analysis {
       and is_independent(each, @definition.crosstalk_sigmas)
   }
 
-// It was corrected with the nearest valid calibration, which is usable and steady for its sensors.
+// It was corrected with its own calibration, which is usable and steady for its sensors.
 spec fn is_sound(each: RunResult, calibrations: [Calibration], limit: F64) -> Bool {
   period = Period { from: each.run.started, until: each.run.ended }
   each.standing is :corrected(used) and any at, chosen in calibrations {
     identical(chosen, used.calibration)
-      and method.is_nearest_valid(chosen, calibrations, period)
+      and method.is_own(chosen, calibrations, period, each.run.calibration)
       and method.is_usable_for_all(chosen, each.sensors)
       and used.drift.is_of(calibrations, at, period, each.sensors)
       and method.is_steady(calibrations, at, period, each.sensors, limit)
@@ -212,7 +212,7 @@ fn sets_to_check(record: Experiment, definition: Test) -> List<Set<List<Size>>> 
   var sets = List.filled(unread.size, Set<List<Size>>())
   for run in record.runs {
     terms = terms_by_run.get(run.name) else continue
-    at = calibration.choose(unread, run.period()) else continue
+    at = calibration.choose(unread, run.period(), run.calibration) else continue
     for term in terms { sets[at].add(term.qubits) }
   }
 

@@ -37,6 +37,16 @@ test "runs that share a calibration share its error" {
   ).abs() < 1e-12
 }
 
+test "runs share an error by the calibration that they name, and not by the nearest" {
+  both_valid = experiment_json.replace(`from": "2027-01-08T12`, `from": "2027-01-08T09`)
+  shared_variance = corrected_of(analyzed(both_valid)).calibration_variance
+  apart = helpers.naming(both_valid, "zz", "late")
+  expect (corrected_of(analyzed(apart)).calibration_variance * 2.0 - shared_variance).abs() < 1e-12
+
+  together = helpers.naming(apart, "xx", "late")
+  expect (corrected_of(analyzed(together)).calibration_variance - shared_variance).abs() < 1e-12
+}
+
 test "a short calibration fails a test that the shots alone would pass" {
   io.save("lab/e00", packed_counts([81, 9, 9, 1]))
   io.save("lab/e11", packed_counts([1, 9, 9, 81]))

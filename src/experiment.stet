@@ -8,8 +8,10 @@ import ./sensors { Group }
 
 pub type Name = Text where not it.is_blank(), "can't be blank"
 
-pub data Run { name: Name, file: Text, started: Instant, ended: Instant }
+pub data Run { name: Name, file: Text, started: Instant, ended: Instant, calibration: Text? }
   where started <= ended, "a run can't end before it starts"
+
+Run is Json { null_is_none = false }
 
 pub fn Run.period(self) -> Period { Period { from: @started, until: @ended } }
 
@@ -108,6 +110,13 @@ fn checked_groups(written: [Group], qubits: Size) -> List<Group> {
 pub fn parse(source: [u8]) -> Experiment {
   claim if succeeds { result.is_consistent() }
   claim if succeeds { are_separate(result.read_together, result.qubits) }
+  claim if succeeds {
+    every run in result.runs {
+      if run.calibration is some(name) {
+        any entry in result.calibrations { entry.name == name }
+      }
+    }
+  }
 
   var experiment = decode<Experiment>(source)
   experiment.read_together = checked_groups(experiment.read_together, experiment.qubits)
@@ -115,8 +124,14 @@ pub fn parse(source: [u8]) -> Experiment {
     fail refusal("two runs are named {name}")
   }
 
-  if first_repeat(experiment.calibrations.map(entry => copy entry.name)) is some(name) {
-    fail refusal("two calibrations are named {name}")
+  names = experiment.calibrations.map(entry => Text(entry.name))
+  if first_repeat(names) is some(name) { fail refusal("two calibrations are named {name}") }
+
+  known = Set.of(names)
+  for run in experiment.runs {
+    if run.calibration is some(name) and not known.has(name) {
+      fail refusal("run {run.name}: there's no calibration named \"{name}\"")
+    }
   }
 
   // Otherwise the order of the list would decide which of them a run gets.

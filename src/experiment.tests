@@ -26,6 +26,22 @@ test "a time needs a zone, and a field its exact name" {
     .contains("line 7: the name at column 42 isn't allowed")
 }
 
+fn complaint_of_naming(value: Str) -> Text {
+  complaint(`"file": "xx"`, `"file": "xx", "calibration": ` + value)
+}
+
+test "a run can name a calibration only by its exact name" {
+  expect complaint_of_naming(`"late"`) == "accepted"
+
+  name = each("Late", "late ", "lat", "", " ", "zz")
+  expect complaint_of_naming("\"{name}\"") == "run xx: there's no calibration named \"{name}\""
+}
+
+test "a run's calibration has to be text" {
+  value = each("null", "0", "true", `["late"]`, `{"name": "late"}`)
+  expect complaint_of_naming(value).contains("runs[1].calibration")
+}
+
 type LowDigit = Int where 0 <= it <= 2  // With so few, times often tie.
 
 // Four times that differ only at one decimal place of their seconds.

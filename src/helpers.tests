@@ -117,6 +117,13 @@ pub const experiment_json = """
      "preparations": [\{"prepared": "01", "file": "l01"}, \{"prepared": "10", "file": "l10"}]}]}
   """
 
+// Has a run name a calibration. The run's file has to have the run's name.
+pub fn naming(record_json: Str, run: Str, name: Str) -> Text {
+  field = "\"file\": \"{run}\""
+  expect record_json.contains(field)
+  record_json.replace(field, "{field}, \"calibration\": \"{name}\"")
+}
+
 pub const witness_json = """
   \{"name": "witness", "constant": 1,
    "terms": [

@@ -220,6 +220,19 @@ test "score exits with 3 if a calibration has expired" with scenarios {
   })
 }
 
+test "a named calibration isn't used outside its period, and nor is another" with scenarios {
+  with_lab(() => {
+    write_file("lab/experiment.json", helpers.naming(helpers.experiment_json, "zz", "late"))
+    expect_report(3, [
+      "zz   0,1              -1   1000  180  0.640000          -",
+      "zz   late         not valid for the whole run",
+      "xx   early        steady: the largest shift is 0.0 sigma, against late",
+      "INCONCLUSIVE: a run has no calibration that can correct it",
+    ])
+    expect first_status() == "no_valid_calibration"
+  })
+}
+
 test "score exits with 3 if the readout drifted" with scenarios {
   with_lab(() => {
     write_file("lab/l01", helpers.packed_counts([200, 700, 20, 80]))

@@ -61,6 +61,11 @@ fn runs_table(found: Analysis) -> Text {
         used.calibration.name,
         readout_note(each, used, found.definition),
       ]
+      :no_valid_calibration if each.run.calibration is some(name) => [
+        each.run.name,
+        name,
+        "not valid for the whole run",
+      ]
       :no_valid_calibration => [each.run.name, "-", "no calibration is valid for the whole run"]
       :unusable(name, flaw) => [each.run.name, name, "unusable: {flaw_text(flaw)}"]
     })

@@ -35,7 +35,7 @@ pub type RunResult {
   pub readonly raw: Mean,
   pub readonly standing: Standing,
 }
-  claim if @standing is :corrected(used) { is_valid_for(used.calibration, @run) }
+  claim if @standing is :corrected(used) { may_correct(used.calibration, @run) }
   claim if @standing is :corrected(used) {
     is_largest_gap(used.crosstalk, used.calibration, @terms)
   }
@@ -60,6 +60,11 @@ pub spec fn is_valid_for(calibration: Calibration, run: Run) -> Bool {
   calibration.validity.from <= run.started and run.ended <= calibration.validity.until
 }
 
+// A name doesn't stretch a validity period, and no other calibration stands in for a named one.
+pub spec fn may_correct(calibration: Calibration, run: Run) -> Bool {
+  is_valid_for(calibration, run) and if run.calibration is some(name) { calibration.name == name }
+}
+
 // It's the calibration's gap for one of these terms, and none of them has a larger one.
 pub spec fn is_largest_gap(largest: Gap, used: Calibration, terms: [Term]) -> Bool {
   (any term in terms {
@@ -79,21 +84,24 @@ pub spec fn RunResult.has_counts_of(self, file: ShotFile) -> Bool {
   }
 }
 
-// The run got the nearest valid one of these calibrations. It was corrected if that's usable for
-// all of its sensors, and then it was compared with those next to it.
+// Of the valid ones of these calibrations, the run got the one that it names, or the nearest if it
+// names none. It was corrected if that's usable for all of its sensors, and then it was compared
+// with those next to it.
 pub spec fn RunResult.was_judged_by(self, calibrations: [Calibration]) -> Bool {
   period = Period { from: @run.started, until: @run.ended }
   match @standing {
     :corrected(used) => any at, chosen in calibrations {
       identical(chosen, used.calibration)
-        and method.is_nearest_valid(chosen, calibrations, period)
+        and method.is_own(chosen, calibrations, period, @run.calibration)
         and method.is_usable_for_all(chosen, @sensors)
         and used.drift.is_of(calibrations, at, period, @sensors)
     }
-    :no_valid_calibration => every each in calibrations { not is_valid_for(each, @run) }
+    :no_valid_calibration => every each in calibrations {
+      not method.is_open_to(each, period, @run.calibration)
+    }
     :unusable(name, flaw) => any chosen in calibrations {
       chosen.name == name
-        and method.is_nearest_valid(chosen, calibrations, period)
+        and method.is_own(chosen, calibrations, period, @run.calibration)
         and method.is_flaw(flaw, chosen, @sensors)
     }
   }
@@ -114,7 +122,7 @@ spec fn are_factors_of(factors: [Factor], used: Calibration, qubits: [Size]) -> 
 
 // The only way from a calibration to the correction of a run that uses no groups.
 fn factors_for(used: Calibration, run: Run, qubits: [Size]) -> List<Factor> {
-  proved require is_valid_for(used, run)
+  proved require may_correct(used, run)
   claim are_factors_of(result, used, qubits)
 
   qubits.map(qubit => correction.factor_for(used.readout(qubit)))
@@ -128,7 +136,7 @@ fn correct_with_groups(
   sensors: Sensors,
   terms: [Term],
 ) -> Estimate {
-  proved require is_valid_for(used, run), method.is_usable_for_all(used, sensors)
+  proved require may_correct(used, run), method.is_usable_for_all(used, sensors)
 
   group_scores.estimate(file, group_correction.Model(used, sensors, terms))
 }
@@ -148,7 +156,7 @@ pub fn measure(
 ) -> RunResult {
   claim if succeeds {
     (result.standing is :no_valid_calibration)
-      == every each in calibrations { not is_valid_for(each, run) }
+      == every each in calibrations { not may_correct(each, run) }
   }
 
   claim if succeeds {
@@ -194,7 +202,7 @@ pub fn measure(
   })
 
   var standing = Standing.no_valid_calibration, measured: measuring.Measured? = none
-  if calibration.choose(calibrations, run.period()) is some(at) {
+  if calibration.choose(calibrations, run.period(), run.calibration) is some(at) {
     used = calibrations[at]
     if used.flaw(sensors) is some(flaw) {
       standing = :unusable(used.name, flaw)
