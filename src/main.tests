@@ -351,7 +351,12 @@ test "both reports keep a run's terms apart, and a qubit's two rates" with scena
 }
 
 // A calibration's name and time, and each preparation's state and its shots of each outcome.
-data Taken { name: Text, time: Text, preparations: List<(Text, List<Int>)> }
+data Taken {
+  name: Text,
+  time: Text,
+  preparations: List<(Text, List<Int>)>,
+  validity: (Text, Text)? = none,
+}
 
 // It prepares 10 and 01, and never misreads a 0. Each qubit's 1 is misread this many times.
 fn misreading(name: Str, time: Str, first: Int, second: Int, shots: Int) -> Taken {
@@ -364,7 +369,7 @@ fn misreading(name: Str, time: Str, first: Int, second: Int, shots: Int) -> Take
 
 fn morning() -> Taken { misreading("morning", "09:00", 260, 250, 1040) }
 
-// The first calibration is valid until noon, and the others for no time at all.
+// Unless they say otherwise, the first is valid until noon, and the others for no time at all.
 fn write_calibrations(calibrations: [Taken]) -> Text {
   var entries = List<Text>()
   for at, each in calibrations {
@@ -373,10 +378,10 @@ fn write_calibrations(calibrations: [Taken]) -> Text {
       "\{'prepared': '{state}', 'file': '{each.name}-{state}'}"
     })
 
-    until = if at == 0 { "12:00" } else { each.time[..] }
+    (from, until) = each.validity else (each.time, if at == 0 { "12:00" } else { each.time })
     entries.push("""
       \{'name': '{each.name}', 'taken': '2027-01-08T{each.time}:00Z',
-       'valid_from': '2027-01-08T{each.time}:00Z', 'valid_until': '2027-01-08T{until}:00Z',
+       'valid_from': '2027-01-08T{from}:00Z', 'valid_until': '2027-01-08T{until}:00Z',
        'preparations': [{preparations.join(", ")}]}
       """)
   }
@@ -868,6 +873,193 @@ test "a group isn't corrected outside its calibration's validity period" with sc
     expect_report(3, ["zz   0,1               1   1600   80  0.900000          -"])
     expect first_status() == "no_valid_calibration" and first_groups() == [[0, 1]]
     expect not run_command("score lab witness.json").stdout.contains("misread")
+  })
+}
+
+fn opposites(name: Str, time: Str, of_01: [Int], of_10: [Int]) -> Taken {
+  Taken { name, time, preparations: [("01", of_01), ("10", of_10)] }
+}
+
+const long_morning = opposites("morning", "09:00", [103, 679, 2, 16], [109, 3, 667, 21])
+const quick_check = opposites("check", "09:55", [8, 47, 0, 1], [7, 0, 47, 2])
+const long_evening = opposites("evening", "17:00", [101, 683, 3, 13], [106, 3, 672, 19])
+const retuned = opposites("retuned", "09:50", [233, 549, 5, 13], [107, 3, 670, 20])
+const blurred = opposites("blurred", "09:20", [391, 395, 7, 7], [105, 102, 301, 292])
+const leaky = opposites("leaky", "09:20", [101, 563, 131, 5], [105, 3, 673, 19])
+
+fn Taken.with_every_state(take self, of_00: [Int], of_11: [Int]) -> Taken {
+  @preparations.insert(0, ("00", of_00))
+  @preparations.push(("11", of_11))
+  self
+}
+
+const whole_morning = long_morning.with_every_state([758, 23, 18, 1], [102, 31, 27, 640])
+const whole_evening = long_evening.with_every_state([763, 19, 17, 1], [105, 25, 28, 642])
+
+fn day_of(calibrations: [Taken]) -> Grouped {
+  Grouped {
+    groups: "[]",
+    calibrations: calibrations.map(each => Taken { ..each, validity: ("09:00", "19:00") }),
+    runs: [("zz", [797, 125, 119, 559]), ("xx", [773, 143, 137, 547])],
+    terms: [(1.0, "zz", [0, 1]), (1.0, "xx", [0, 1])],
+  }
+}
+
+fn name_calibration(runs: [Str], name: Str) {
+  var record = scenarios.read_file("lab/experiment.json") else panic("it was written")
+  for each in runs { record = helpers.naming(record, each, name) }
+  write_file("lab/experiment.json", record)
+}
+
+test "runs that name the morning's calibration get it, and not a nearer check" with scenarios {
+  with_groups(day_of([long_morning, quick_check, long_evening]), () => {
+    name_calibration(["zz", "xx"], "morning")
+    expected = """
+      Test: Witness
+
+      run  qubits  coefficient  shots  odd       raw  corrected
+      zz   0,1               1   1600  244  0.695000   0.960091
+      xx   0,1               1   1600  280  0.650000   0.898365
+
+      run  calibration  readout
+      zz   morning      steady: the largest shift is 0.3 sigma, against evening
+      xx   morning      steady: the largest shift is 0.3 sigma, against evening
+
+      calibration  qubit  0 read as 1      1 read as 0
+      morning      0      0.0225 ± 0.0067  0.140 ± 0.013
+      morning      1      0.0300 ± 0.0073  0.131 ± 0.012
+
+      raw score        1.345 ± 0.026
+      corrected score  1.858 ± 0.058 (shots 0.039, calibration 0.044)
+      drift allowance  0.022
+      to pass          above 1 by 5 sigma
+
+      PASSED: the corrected score clears the bound by 0.858, and needs 0.314
+
+      """
+    expect run_command("score lab witness.json") == CommandResult { stdout: expected }
+
+    found = json.parse(run_command("score lab witness.json --json").stdout)
+    expect found.at("runs").item(0).at("calibration").text() == "morning"
+  })
+}
+
+test "a run that names no calibration still gets the nearest" with scenarios {
+  with_groups(day_of([long_morning, quick_check, long_evening]), () => {
+    name_calibration(["zz"], "morning")
+    expect_report(0, [
+      "zz   0,1               1   1600  244  0.695000   0.960091",
+      "xx   0,1               1   1600  280  0.650000   0.896504",
+      "zz   morning      steady: the largest shift is 0.3 sigma, against evening",
+      "xx   check        steady: the largest shift is 0.2 sigma, against evening",
+      "morning      0      0.0225 ± 0.0067  0.140 ± 0.013",
+      "morning      1      0.0300 ± 0.0073  0.131 ± 0.012",
+      "check        0      0.018 ± 0.054    0.125 ± 0.059",
+      "check        1      0.036 ± 0.055    0.143 ± 0.060",
+      "raw score        1.345 ± 0.026",
+      "corrected score  1.86 ± 0.13 (shots 0.04, calibration 0.12)",
+      "drift allowance  0.02",
+      "PASSED: the corrected score clears the bound by 0.86, and needs 0.67",
+    ])
+  })
+}
+
+test "a run can name a calibration that was taken after it" with scenarios {
+  with_groups(day_of([long_morning, quick_check, long_evening]), () => {
+    name_calibration(["zz"], "evening")
+    name_calibration(["xx"], "morning")
+    expect_report(0, [
+      "zz   0,1               1   1600  244  0.695000   0.948750",
+      "xx   0,1               1   1600  280  0.650000   0.898365",
+      "zz   evening      steady: the largest shift is 0.3 sigma, against morning",
+      "xx   morning      steady: the largest shift is 0.3 sigma, against evening",
+      "raw score        1.345 ± 0.026",
+      "corrected score  1.847 ± 0.049 (shots 0.038, calibration 0.031)",
+      "drift allowance  0.011",
+      "PASSED: the corrected score clears the bound by 0.847, and needs 0.256",
+    ])
+  })
+}
+
+test "a nearer calibration shows drift from the named one" with scenarios {
+  with_groups(day_of([long_morning, retuned, long_evening]), () => {
+    name_calibration(["zz", "xx"], "morning")
+    expect_report(3, [
+      "zz   0,1               1   1600  244  0.695000   0.960091",
+      "xx   0,1               1   1600  280  0.650000   0.898365",
+      "zz   morning      drifted by 8.1 sigma: qubit 1's 1 is misread at 0.131250, but at 0.297500 in retuned",
+      "xx   morning      drifted by 8.1 sigma: qubit 1's 1 is misread at 0.131250, but at 0.297500 in retuned",
+      "raw score        1.345 ± 0.026",
+      "corrected score  1.858 ± 0.058 (shots 0.039, calibration 0.044)",
+      "drift allowance  0.022",
+      "INCONCLUSIVE: the readout drifted",
+    ])
+  })
+}
+
+test "no other calibration stands in for a named one that's unusable" with scenarios {
+  with_groups(day_of([long_morning, blurred, quick_check, long_evening]), () => {
+    name_calibration(["zz"], "blurred")
+    expect_report(3, [
+      "zz   0,1               1   1600  244  0.695000          -",
+      "xx   0,1               1   1600  280  0.650000   0.896504",
+      "zz   blurred      unusable: it doesn't clearly tell qubit 1's 0 from its 1",
+      "xx   check        steady: the largest shift is 0.2 sigma, against evening",
+      "raw score        1.345 ± 0.026",
+      "corrected score  -",
+      "INCONCLUSIVE: a run has no calibration that can correct it",
+    ])
+  })
+}
+
+test "crosstalk is looked for in the named calibration" with scenarios {
+  nearest = Taken { ..long_evening, name: "retuned", time: "09:50" }
+  lab = day_of([long_morning, leaky, nearest])
+  with_groups(Grouped { ..lab, criterion: above_one + ", 'drift_sigmas': 20" }, () => {
+    name_calibration(["zz"], "leaky")
+    name_calibration(["xx"], "morning")
+    expect_report(3, [
+      "zz   0,1               1   1600  244  0.695000   1.372137",
+      "xx   0,1               1   1600  280  0.650000   0.898365",
+      "zz   leaky        crosstalk of 18.5 sigma: qubits 0,1 in preparation 01",
+      "xx   morning      steady: the largest shift is 0.3 sigma, against retuned",
+      "raw score        1.345 ± 0.026",
+      "corrected score  2.271 ± 0.072 (shots 0.049, calibration 0.052)",
+      "drift allowance  0.525",
+      "INCONCLUSIVE: the readout has crosstalk",
+    ])
+  })
+}
+
+test "a group is corrected with the named calibration" with scenarios {
+  lab = day_of([whole_morning, quick_check, whole_evening])
+  with_groups(Grouped { ..lab, groups: "[[0, 1]]" }, () => {
+    name_calibration(["zz", "xx"], "morning")
+    expect_report(0, [
+      "zz   0,1               1   1600  244  0.695000   0.767819",
+      "xx   0,1               1   1600  280  0.650000   0.710535",
+      "zz   morning      steady: the largest shift is 0.7 sigma, against evening",
+      "xx   morning      steady: the largest shift is 0.7 sigma, against evening",
+      "morning      0,1    00        0.0525 ± 0.0088",
+      "morning      0,1    01        0.151 ± 0.013",
+      "morning      0,1    10        0.166 ± 0.013",
+      "morning      0,1    11        0.200 ± 0.014",
+      "raw score        1.345 ± 0.026",
+      "corrected score  1.478 ± 0.045 (shots 0.034, calibration 0.030)",
+      "drift allowance  0.023",
+      "PASSED: the corrected score clears the bound by 0.478, and needs 0.249",
+    ])
+  })
+}
+
+test "an unknown calibration is refused, even for a run that isn't tested" with scenarios {
+  var lab = day_of([long_morning, long_evening])
+  lab.runs.push(("yy", [5, 3, 4, 4]))
+  with_groups(lab, () => {
+    name_calibration(["zz", "xx"], "morning")
+    name_calibration(["yy"], "Morning")
+    expect run_command("score lab witness.json")
+      == refused(`lab/experiment.json: run yy: there's no calibration named "Morning"`)
   })
 }
 
