@@ -1063,6 +1063,78 @@ test "an unknown calibration is refused, even for a run that isn't tested" with 
   })
 }
 
+type Pick = Int where 0 <= it <= 5
+
+// The runs are from 10:00 to 10:01, so some of these are equally near, and some periods miss them.
+const times_of_day = ["09:00", "09:59", "10:00", "10:01", "10:02", "11:01"]
+const kinds = [whole_morning, whole_evening, quick_check, retuned, blurred, leaky]
+
+data Drawn { kind: Pick, time: Pick, from: Pick, until: Pick }
+
+// Each calibration is named by its time.
+fn drawn_day(drawn: [Drawn], is_grouped: Bool) -> Grouped {
+  var lab = Grouped { ..day_of([]), groups: if is_grouped { "[[0, 1]]" } else { "[]" } }
+  for one in drawn {
+    time = times_of_day[one.time]
+    if lab.calibrations.any(other => other.time == time) { continue }
+    (from, until) = (times_of_day[min(one.from, one.until)], times_of_day[max(one.from, one.until)])
+    lab.calibrations.push(Taken { ..kinds[one.kind], name: time, time, validity: (from, until) })
+  }
+
+  lab
+}
+
+fn both_reports() -> List<CommandResult> {
+  ["", " --json"].map(option => run_command("score lab witness.json" + option))
+}
+
+// What the text's table of runs gives as the first one's calibration.
+fn first_calibration(printed: Str) -> Text {
+  row = printed.lines().filter(line => line.starts_with("zz"))[1]
+  row.words().get(1) else panic("it has a second column")
+}
+
+test "naming the calibration that a run gets anyway changes neither report" (
+  first: Drawn,
+  others: [Drawn],
+  is_grouped: Bool,
+) with scenarios {
+  with_groups(drawn_day([Drawn { ..first, from: 0, until: 5 }] + others, is_grouped), () => {
+    unnamed = both_reports()
+    for each in ["zz", "xx"] {
+      name_calibration([each], first_calibration(unnamed[0].stdout))
+      expect both_reports() == unnamed
+    }
+  })
+}
+
+// The first run's part of the JSON report, and the raw score.
+fn first_run_and_raw() -> (Text, Text) {
+  found = json.parse(run_command("score lab witness.json --json").stdout)
+  (found.at("runs").item(0).json(), found.at("raw").json())
+}
+
+test "a run that names a calibration is judged as if no other were valid" (
+  named: Drawn,
+  others: [Drawn],
+  is_grouped: Bool,
+) with scenarios {
+  var lab = drawn_day([named] + others, is_grouped)
+  lab.calibrations.sort_by(each => each.time[..])
+  name = times_of_day[named.time]
+  var found: (Text, Text) = ("", "")
+  with_groups(lab, () => {
+    name_calibration(["zz"], name)
+    found = first_run_and_raw()
+  })
+
+  for edit each in lab.calibrations {
+    if each.name != name { each.validity = ("08:00", "08:00") }
+  }
+
+  with_groups(lab, () => { expect first_run_and_raw() == found })
+}
+
 test "help describes each command" with scenarios {
   with_tool(() => {
     (command, words) = each(("pack", "pack lines"), ("count", "count the"), ("score", "score a"))
