@@ -89,14 +89,20 @@ def expect(got, expected):
     assert math.isclose(got, expected, rel_tol=1e-8, abs_tol=1e-12), (got, expected)
 
 
-def check(qubits, groups, shots, terms):
-    """The runs x and z share a calibration, and `late` has the other."""
+def check(qubits, groups, shots, terms, naming={}):
+    """The runs x and z share a calibration, and `late` has the other, unless `naming` says otherwise."""
     errors = [(random.uniform(0, 0.005), random.uniform(0, 0.01)) for _ in range(qubits)]
     runs = {}
     for name, hour in [("x", 10), ("z", 10), ("late", 13)]:
         sources = [simulate.coin(0.3, shots) for _ in range(2)]
         runs[name] = hour, [random.choice(sources) for _ in range(qubits)]
     record = write_grouped("lab", errors, groups, 0.05, runs, shots, 3001)
+    for run in record["runs"]:
+        if run["name"] in naming:
+            run["calibration"] = naming[run["name"]]
+            entry = next(each for each in record["calibrations"] if each["name"] == run["calibration"])
+            entry.update(valid_from="2027-01-08T00:00:00Z", valid_until="2027-01-09T00:00:00Z")
+    write_record("lab", record)
     report = score("lab", sum_of(terms))
 
     sensors = sorted(tuple(sorted(group)) for group in groups)
@@ -110,7 +116,8 @@ def check(qubits, groups, shots, terms):
     value = from_shots = 0
     rises, total_slopes = [], collections.defaultdict(collections.Counter)
     for run in report["runs"]:
-        own, other = ("12", "9") if run["name"] == "late" else ("9", "12")
+        own = naming.get(run["name"], "12" if run["name"] == "late" else "9")
+        other = "9" if own == "12" else "12"
         mine = [(c, list(named)) for c, name, named in terms if name == run["name"]]
         used = [group for group in sensors if any(set(group) & set(named) for _, named in mine)]
         shares = {group: shares_of(counts[own, group]) for group in used}
@@ -121,7 +128,7 @@ def check(qubits, groups, shots, terms):
 
         assert run.get("read_together") == ([list(group) for group in used if len(group) > 1] or None)
         expect(run["crosstalk_sigmas"], max(gap(named, *each, shares) for _, named in mine for each in preparations[own]))
-        if run["name"] != "late":
+        if (run["name"], own) != ("late", "12"):
             expect(run["shift_sigmas"], max(max(shifts(counts[own, group], counts[other, group])) for group in used))
             moved = [(group, at, share) for group in used for at, share in shares_of(counts[other, group]).items()]
             rises.append(sum(slopes[group][at] * (share - shares[group][at]) for group, at, share in moved))
@@ -156,3 +163,6 @@ check(
 
 # More qubits in one term than the lookups take at once.
 check(70, [[q, q + 35] for q in range(30)], 520, [(1, "x", range(69))] + [(q - 9.5, "z", [q, q + 1]) for q in range(20)])
+
+# Two runs name the calibration that's further away, so x shares its own with `late` and not with z.
+check(3, [[0, 2]], 5_003, [(1, "x", [0, 1]), (2, "z", [0, 1, 2]), (-3, "late", [1, 2])], {"z": "12", "late": "9"})

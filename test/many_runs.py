@@ -22,11 +22,11 @@ def cpu_seconds():
     return used.ru_utime + used.ru_stime
 
 
-def seconds_to_score(runs):
+def seconds_to_score(runs, own=lambda i: i):
     start = cpu_seconds()
     report = score(".", sum_of((3, f"run{i}", [0]) for i in range(runs)))
     found = [(run["calibration"], run["status"]) for run in report["runs"]]
-    assert found == [(f"calibration{i}", "steady") for i in range(runs)]
+    assert found == [(f"calibration{own(i)}", "steady") for i in range(runs)]
     return cpu_seconds() - start
 
 
@@ -49,3 +49,9 @@ for entries in [short, overlapping]:
         # Every calibration is read even for one run, and those are two thirds of the files.
         one, every = seconds_to_score(1), seconds_to_score(RUNS)
         assert every < 40 * one, (one, every)
+
+named = [{**run, "calibration": f"calibration{RUNS - i}"} for i, run in enumerate(record["runs"])]
+with open("experiment.json", "w") as file:
+    json.dump({**record, "runs": named, "calibrations": overlapping}, file)
+one, every = (seconds_to_score(runs, lambda i: RUNS - i) for runs in [1, RUNS])
+assert every < 40 * one, (one, every)
