@@ -145,6 +145,16 @@ pub fn choose(calibrations: [Calibration], run: Period, named: Text? = none) -> 
   best
 }
 
+pub proof fn naming_the_nearest_changes_no_choice(calibrations: [Calibration], run: Period) {
+  require every j, each in calibrations {
+    every i in 0..j { calibrations[i].name != each.name }
+  }
+
+  claim if choose(calibrations, run) is some(at) {
+    choose(calibrations, run, calibrations[at].name) == at
+  }
+}
+
 fn rank(calibration: Calibration, run: Period) -> (i128, Instant) {
   (nanos_away(calibration.taken, run), calibration.taken)
 }
