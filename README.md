@@ -52,6 +52,11 @@ corrupted shot files aren't looked for: a copy counts as new shots, and a file h
 }
 ```
 
+A run's **own calibration** is the nearest that's valid for all of it, unless the run names one with
+a field such as `"calibration": "morning"`. That has to be exactly a calibration's name, even in a run
+that the test doesn't use. If the named one is unusable, or isn't valid for the whole run, the verdict
+is inconclusive and no other is tried.
+
 Qubits that share a sensor can be corrected as a **group**, by adding a field such as
 `"read_together": [[0, 1], [4, 2, 3]]`. A group has 2 to 6 qubits, and no qubit is named twice. A run
 uses a group if a term names any of its qubits. Every calibration then has to prepare each of them in
@@ -143,8 +148,9 @@ it doesn't change while it's read, and don't say that reading it succeeds.
   state. Its variance is the one under "The method", and is never 0. The same goes for each of a
   group's shares.
 - Proved: a run uses just the groups that its terms name a qubit of.
-- Proved: of all the calibrations that are valid for the whole of a run, the run gets the nearest,
-  or the earlier of two as near. It's corrected just if that one is usable for each of its groups
+- Proved: of all the calibrations that are valid for the whole of a run, the run gets the one that it
+  names, and never another. If it names none, it gets the nearest, or the earlier of two as near, and
+  naming that one gives the same choice. It's corrected just if its own is usable for each of its groups
   and its other tested qubits. Scoring is given that calibration's factors, or for a run with groups,
   that calibration itself. The state that's named for an unusable group is its lowest unclear one.
 - Proved: the shift that's found is as large as any between that calibration and those next to the
@@ -154,6 +160,7 @@ it doesn't change while it's read, and don't say that reading it succeeds.
   preparations, from the exact parity counts of their files.
 - Only tested: a run's status, what the report names for a shift, which of several unusable qubits or
   groups it names, and that the formula for a gap's prediction is what independent misreadings give.
+- Only tested: that naming the calibration that a run gets anyway leaves both reports as they were.
 
 **The verdict**
 - Proved: every run that the test names is measured once, for all of its terms.
@@ -188,8 +195,8 @@ it doesn't change while it's read, and don't say that reading it succeeds.
 **Input and output**
 - Proved: an experiment that's accepted repeats no run's name and no calibration's name or `taken`
   time, and its preparations have a 0 or a 1 for each qubit. Its groups name only its own qubits, and
-  none twice. Each term of a test that's accepted names one of its runs and some of its qubits, none
-  twice.
+  none twice, and its runs name only its own calibrations. Each term of a test that's accepted names
+  one of its runs and some of its qubits, none twice.
 - Checked as it runs: that a file of shots keeps its size and time while it's read, that a packed
   one has no bits after its last shot and isn't used twice, that `--out` isn't the input, and that a
   score's uncertainty hasn't overflowed or been lost to rounding.
