@@ -132,73 +132,85 @@ core, and keeps the packed bits in memory, for a pipe, mixed line endings, more 
 an `--out` that's a link. The other commands read a block at a time.
 
 ## What's proved, and what's tested
-The claims judge the code by plain definitions, mostly in src/shot_by_shot.stet and src/method.stet.
-They cover calls that finish, and don't rule out a crash. Those about a file's counts suppose that
-it doesn't change while it's read, and don't say that reading it succeeds.
+The proofs judge the code by plain definitions, mostly in src/shot_by_shot.stet and src/method.stet.
+They show that it follows "The method", and not that the method's assumptions hold in your lab. They
+don't rule out a crash, or good input being refused, and they suppose that a file doesn't change
+while it's read.
+
+Three jobs are **only tested**, and the rules below rely on them:
+- **Reading what you wrote:** the command line, the JSON files and their times, and finding a shot
+  file by its name. The proofs start from what was read.
+- **Each run's own arithmetic:** its corrected correlations, its part of the raw and corrected scores,
+  its shots' uncertainty, and its slopes, which say how far its score moves with each error rate or
+  share. These are compared with plain calculations on generated formulas, and with the scatter of
+  800 simulated experiments, and 800 more with a group.
+- **Reporting:** printing the counts and reports, a run's status, and exit codes 1 to 3.
 
 **Counts**
 - Proved: every parity count that `count` or `score` finds is what going through the file's shots
-  one at a time gives, whichever way it's counted, and over all of the file's blocks and parts.
-- Proved: a header is accepted just if it's well formed and matches the file's size, and its numbers
-  are read as they're written.
-- Only tested: finding a file by its name, and reading the sets on the command line.
+  one at a time gives.
+- Proved: a packed file's header is accepted if, and only if, it's well formed and matches the file's
+  size. Its numbers are read as they're written.
+- Partly proved: counting how many shots had each combination of readings. Adding up those counts
+  over a run's file is only tested.
 
-**Calibrations**
-- Proved: each error rate pools the exact counts of all of its calibration's preparations of that
-  state. Its variance is the one under "The method", and is never 0. The same goes for each of a
-  group's shares.
+**Which calibration a run gets**
+- Proved: no run is corrected with a calibration that isn't valid for all of it.
+- Proved: a run that names a calibration is never corrected with another.
+- Proved: a run that names none gets the nearest valid one, or the earlier of two as near.
+- Proved: naming the calibration that a run gets anyway chooses the same one. That both reports stay
+  the same is only tested.
 - Proved: a run uses just the groups that its terms name a qubit of.
-- Proved: of all the calibrations that are valid for the whole of a run, the run gets the one that it
-  names, and never another. If it names none, it gets the nearest, or the earlier of two as near, and
-  naming that one gives the same choice. It's corrected just if its own is usable for each of its groups
-  and its other tested qubits. Scoring is given that calibration's factors, or for a run with groups,
-  that calibration itself. The state that's named for an unusable group is its lowest unclear one.
-- Proved: the shift that's found is as large as any between that calibration and those next to the
-  run, and a thin calibration never hides one that's further out. A run that has its own calibration
-  on one side and another beyond its other side is always compared with something.
+- Proved: a run is corrected if, and only if, its own calibration is usable for each of those groups
+  and for its other tested qubits. For an unusable group, the lowest unclear state is named. Which of
+  several unusable qubits or groups is named is only tested.
+
+**Error rates, drift and crosstalk**
+- Proved: each error rate, and each of a group's shares, comes from the exact counts of all of its
+  calibration's preparations of that state. Its uncertainty is as under "The method", and is never 0.
+- Only tested: a group that reads as it did in its calibration's shots of one state is corrected to
+  that state. That's tried for every term of generated groups of 2 to 6 qubits, and for a pair that's
+  barely usable.
+- Proved: a run's drift is the largest shift between its own calibration and those next to the run.
+  Which qubit and calibration the report names for it is only tested.
+- Proved: a thin calibration never hides one that's further out, or changes which ones the allowance
+  comes from. But a short check that becomes a run's own isn't thin for it, and can do both.
+- Proved: a run with its own calibration on one side, and another beyond its other side, is always
+  compared with something. That may be only a thin one, and then the run is unchecked and can pass.
 - Proved: a run's crosstalk is the largest gap over all of its terms and all of its calibration's
-  preparations, from the exact parity counts of their files.
-- Only tested: a run's status, what the report names for a shift, which of several unusable qubits or
-  groups it names, and that the formula for a gap's prediction is what independent misreadings give.
-- Only tested: that naming the calibration that a run gets anyway leaves both reports as they were.
+  preparations, from exact counts. That the predicted share is what independent misreadings give is
+  only tested.
 
 **The verdict**
 - Proved: every run that the test names is measured once, for all of its terms.
-- Proved: the verdict is inconclusive just if some run's calibration is missing, is unusable, has
-  drifted or shows crosstalk over the limit. Otherwise the test passes just if the corrected score
-  clears the bound by the margin, with both variances added, plus the drift allowance. `score`
-  returns 0 for a report only if it's a pass.
-- Proved: that score is the constant plus every run's value, and its shots' variance is the sum of
-  theirs. Its calibration variance has every rate that corrected a run, as that rate's variance
-  times the square of the sum of the runs' slopes for it. It also has every state of every group that
-  corrected a run, as under "The method".
-- Proved: the allowance is the one under "The method", given the runs' slopes. It never makes a pass
-  easier, and a thin calibration doesn't change which calibrations it's found from.
-- Only tested: **each run's own value, variance and slopes**, and the raw score. That's the
-  floating-point work, including the score tables. It's compared with plain calculations on
-  generated formulas, and with the scatter of 800 simulated experiments, and 800 more with a group.
-- Only tested: **inverting a group's shares**, and so that a group which reads as in its calibration's
-  shots of one state is corrected to that state. That's tried for every term of generated groups of
-  2 to 6 qubits, and for a pair that's barely usable.
-- Proved, of what that work starts from: the outcomes that the tables are looked up by, each block's
-  tally of outcomes, and the counts of outcomes that follow from subsets' parities. Adding up the
-  tallies of a file's blocks is only tested.
+- Proved: the verdict is inconclusive if, and only if, some run has no valid and usable calibration,
+  has drifted or shows crosstalk over the limit.
+- Proved: otherwise the test passes if, and only if, the corrected score clears the bound by the margin
+  plus the drift allowance. The margin counts both the shots' and the calibration's uncertainty.
+- Proved: the exit code that `score` chooses is 0 if, and only if, the test passes.
+- Proved: the corrected score is the constant plus every run's part, and the shots' uncertainty
+  includes every run's.
+- Proved, given the runs' slopes: the calibration's uncertainty counts every error rate and every
+  group that corrected a run, and runs that share a calibration share its error.
+- Proved, given the runs' slopes: the drift allowance is as under "The method". It never makes a pass
+  easier.
 
 **Packing**
-- Proved: the vector code accepts 512 lines just if every one has the expected digits and ending,
-  and puts each digit in its place. For text that's packed on one core, the planes in memory unpack
-  to exactly the lines that the packer was given.
-- Proved: the step that gives a file its name, after it's packed on all cores, syncs it first.
-- Only tested: reading the text, dividing it among cores, writing the header and the planes to their
-  places, and that a failure leaves a packed file whole or absent.
+- Proved: each batch of 512 lines that's packed at once is accepted if, and only if, every line has
+  the expected digits and ending. Each digit then goes to its own qubit and shot.
+- Proved: when `pack` keeps the bits in memory, as for a pipe, they unpack to exactly the lines that
+  it was given. An ordinary file of 512 lines or more is packed in parts instead, and putting those
+  together is only tested.
+- Proved: a file that's packed in parts is synced to disk before it gets its name.
+- Only tested: reading the text, writing the packed file, and that a failure leaves that file whole or
+  absent.
 
-**Input and output**
-- Proved: an experiment that's accepted repeats no run's name and no calibration's name or `taken`
-  time, and its preparations have a 0 or a 1 for each qubit. Its groups name only its own qubits, and
-  none twice, and its runs name only its own calibrations. Each term of a test that's accepted names
-  one of its runs and some of its qubits, none twice.
-- Checked as it runs: that a file of shots keeps its size and time while it's read, that a packed
-  one has no bits after its last shot and isn't used twice, that `--out` isn't the input, and that a
-  score's uncertainty hasn't overflowed or been lost to rounding.
-- Only tested: reading JSON and its times, putting groups in order, that good input is accepted, and
-  printing the counts and reports.
+**Bad input**
+- Proved: an experiment that's accepted repeats no run's name, and no calibration's name or `taken`
+  time. Its preparations have a 0 or a 1 for each qubit. Its groups name only its own qubits, and
+  none twice, and its runs name only its own calibrations.
+- Proved: each term of a test that's accepted names one of the experiment's runs and some of its
+  qubits, none twice.
+- Checked as it runs: that a file of shots keeps its size and time while it's read, that a packed one
+  isn't used twice, that no qubit that's read has bits after its last shot, that `--out` isn't the
+  input, and that a score's uncertainty hasn't overflowed or been lost to rounding.
