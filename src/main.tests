@@ -1135,6 +1135,73 @@ test "a run that names a calibration is judged as if no other were valid" (
   with_groups(lab, () => { expect first_run_and_raw() == found })
 }
 
+// In both, qubit 1 copies qubit 0's reading on the same share of shots.
+const copying_morning = Taken {
+  name: "morning",
+  time: "09:00",
+  preparations: [
+    ("00", [2925, 79, 79, 17]),
+    ("01", [839, 2165, 12, 84]),
+    ("10", [459, 12, 2165, 464]),
+  ],
+}
+
+const copying_check = Taken {
+  name: "check",
+  time: "09:59",
+  preparations: [("00", [358, 10, 10, 2]), ("01", [103, 265, 2, 10]), ("10", [56, 2, 265, 57])],
+}
+
+fn day_with(calibrations: [Taken], zz: [Int], xx: [Int]) -> Grouped {
+  Grouped { ..day_of(calibrations), runs: [("zz", zz), ("xx", xx)] }
+}
+
+fn copying_day(calibrations: [Taken]) -> Grouped {
+  day_with(calibrations, [774, 151, 151, 574], [763, 161, 161, 565])
+}
+
+test "a short check doesn't hide the crosstalk that a full calibration shows" with scenarios {
+  with_groups(copying_day([copying_morning, copying_check]), () => {
+    expected = """
+      Test: Witness
+
+      run  qubits  coefficient  shots  odd       raw  corrected
+      zz   0,1               1   1650  302  0.633939   1.204362
+      xx   0,1               1   1650  322  0.609697   1.157929
+
+      run  calibration  readout
+      zz   check        crosstalk of 16.3 sigma: qubits 0,1 in preparation 00 of morning
+      xx   check        crosstalk of 16.3 sigma: qubits 0,1 in preparation 00 of morning
+
+      calibration  qubit  0 read as 1      1 read as 0
+      check        0      0.0316 ± 0.0077  0.153 ± 0.019
+      check        1      0.093 ± 0.011    0.276 ± 0.023
+
+      raw score        1.244 ± 0.028
+      corrected score  2.36 ± 0.13 (shots 0.06, calibration 0.12)
+      to pass          above 1 by 5 sigma
+
+      INCONCLUSIVE: the readout has crosstalk
+
+      """
+    expect run_command("score lab witness.json") == CommandResult { exit_code: 3, stdout: expected }
+  })
+}
+
+test "a calibration shows crosstalk only for the runs that it's valid for" with scenarios {
+  var lab = copying_day([copying_morning, copying_check])
+  lab.calibrations[0].validity = ("09:00", "10:01")
+  with_groups(lab, () => {
+    edit_record(`10:01:00Z"}]`, `10:15:00Z"}]`)  // The second run now outlasts the morning's.
+    expect_report(3, [
+      "zz   check        crosstalk of 16.3 sigma: qubits 0,1 in preparation 00 of morning",
+      "xx   check        not checked for drift: no other calibration is next to the run",
+      "corrected score  2.36 ± 0.13 (shots 0.06, calibration 0.12)",
+      "INCONCLUSIVE: the readout has crosstalk",
+    ])
+  })
+}
+
 test "help describes each command" with scenarios {
   with_tool(() => {
     (command, words) = each(("pack", "pack lines"), ("count", "count the"), ("score", "score a"))
