@@ -54,7 +54,7 @@ pub type Analysis {
   // shows crosstalk.
   claim (@verdict is not :inconclusive) == every each in @results {
     is_sound(each, @calibrations, @definition.drift_sigmas)
-      and is_independent(each, @definition.crosstalk_sigmas)
+      and is_independent(each, @calibrations, @definition.crosstalk_sigmas)
   }
 
 // It was corrected with its own calibration, which is usable and steady for its sensors.
@@ -69,9 +69,14 @@ spec fn is_sound(each: RunResult, calibrations: [Calibration], limit: F64) -> Bo
   }
 }
 
-spec fn is_independent(each: RunResult, limit: F64) -> Bool {
-  each.standing is :corrected(used) and every term in each.terms {
-    used.calibration.gaps.get(term.qubits) is some(gap) and gap.sigmas <= limit
+// No calibration that's valid for it has a gap over the limit, for any of its terms.
+spec fn is_independent(each: RunResult, calibrations: [Calibration], limit: F64) -> Bool {
+  every searched in calibrations {
+    if runs.is_valid_for(searched, each.run) {
+      every term in each.terms {
+        searched.gaps.get(term.qubits) is some(gap) and gap.sigmas <= limit
+      }
+    }
   }
 }
 

@@ -1202,6 +1202,32 @@ test "a calibration shows crosstalk only for the runs that it's valid for" with 
   })
 }
 
+// It's none if the first run isn't corrected.
+fn first_crosstalk(lab: Grouped, named: Text? = none) -> F64? {
+  var sigmas: F64? = none
+  with_groups(lab, () => {
+    if named is some(name) { name_calibration(["zz"], name) }
+    found = json.parse(run_command("score lab witness.json --json").stdout)
+    sigmas = found.at("runs").item(0).at("crosstalk_sigmas").as_float()
+  })
+
+  sigmas
+}
+
+test "adding a calibration, or naming one, never lowers a run's crosstalk" with scenarios {
+  // Every two kinds are tried, and the second is valid for the runs unless it expires early.
+  first = Drawn { kind: each(0..6), time: 0, from: 0, until: 5 }
+  (time, until) = each<(Pick, Pick)>((1, 5), (5, 5), (1, 2))
+  whole = drawn_day([first, Drawn { kind: each(0..6), time, from: 0, until }], each(false, true))
+  var found = List<F64?>()
+  for count in 1..=whole.calibrations.size {
+    found.push(first_crosstalk(Grouped { ..whole, calibrations: whole.calibrations[..count] }))
+  }
+
+  for each in whole.calibrations { found.push(first_crosstalk(whole, each.name)) }
+  expect found.filter_map(sigmas => sigmas).is_sorted()
+}
+
 test "help describes each command" with scenarios {
   with_tool(() => {
     (command, words) = each(("pack", "pack lines"), ("count", "count the"), ("score", "score a"))
