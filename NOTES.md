@@ -20,6 +20,7 @@ None.
 10. No group is corrected with a calibration that's unusable or outside its validity period.
 11. A run that names a calibration is never corrected with another.
 12. Naming the calibration that a run would have got anyway changes nothing in either report.
+13. Adding a calibration, or naming one, never lowers a corrected run's crosstalk.
 
 ## Other rules that a user would notice
 - A validity period includes both of its ends. Times need a zone, and are read to the nanosecond.
@@ -53,8 +54,9 @@ None.
   isn't one, and there's no drift allowance either.
 - Each run's drift allowance is found by itself, so one run's change never cancels another's.
 - Crosstalk is looked for in every term of a run, even one of a single qubit or with a coefficient
-  of 0, and only in the run's own calibration. Two preparations of one state are judged apart.
-  So a term within a group shows crosstalk if the preparations of one of its states disagree.
+  of 0. Two preparations of one state are judged apart. So a term within a group shows crosstalk if
+  the preparations of one of its states disagree.
+- Of calibrations that tie for a run's crosstalk, its own is named, or else the first that's listed.
 - The crosstalk limit doesn't grow with the number of gaps. With 1,023 terms and 1,024 preparations,
   a readout with no crosstalk reached 4.8 sigma by chance, so a test that large may need a higher one.
 - A run's status is the first of `drifted`, `crosstalk`, `unchecked` and `steady` that applies. An

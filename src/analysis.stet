@@ -3,8 +3,10 @@ import ./allowance
 import ./calibration { Calibration, Period }
 import ./calibration_error
 import ./correction
+import ./crosstalk { Finding }
+import ./crosstalk_search { Search }
 import ./dataset { Dataset }
-import ./experiment { Experiment, Run }
+import ./experiment { CalibrationEntry, Experiment, Run }
 import ./formula { Term, Test }
 import ./group_error
 import ./method
@@ -72,16 +74,12 @@ spec fn is_sound(each: RunResult, calibrations: [Calibration], limit: F64) -> Bo
 // No calibration that's valid for it has a gap over the limit, for any of its terms.
 spec fn is_independent(each: RunResult, calibrations: [Calibration], limit: F64) -> Bool {
   every searched in calibrations {
-    if runs.is_valid_for(searched, each.run) {
-      every term in each.terms {
-        searched.gaps.get(term.qubits) is some(gap) and gap.sigmas <= limit
-      }
-    }
+    if runs.is_valid_for(searched, each.run) { runs.has_gaps_within(searched, each.terms, limit) }
   }
 }
 
 pub fn has_crosstalk(run: RunResult, limit: F64) -> Bool {
-  run.standing is :corrected(used) and used.crosstalk.sigmas > limit
+  run.standing is :corrected(used) and used.crosstalk.gap.sigmas > limit
 }
 
 pub fn has_drifted(run: RunResult, limit: F64) -> Bool {
@@ -192,13 +190,27 @@ spec fn is_counted_exactly(each: RunResult) -> Bool {
   any Dataset.open(_, name) returned file { name == each.run.file and each.has_counts_of(file) }
 }
 
+spec fn are_read_from(calibrations: [Calibration], entries: [CalibrationEntry]) -> Bool {
+  calibrations.size == entries.size and every i, entry in entries {
+    dataset.is_as_declared(calibrations[i], entry)
+      and any Dataset.calibrate(_, given, _, _, _) returned found {
+        given == entry and identical(found.0, calibrations[i])
+      }
+  }
+}
+
 fn measure_run(
   edit files: Dataset,
   run: Run,
   terms: [Term],
   read_together: [Group],
   calibrations: [Calibration],
+  crosstalk: Finding?,
 ) -> RunResult {
+  proved require if crosstalk is some(found) {
+    runs.is_largest_gap(found, calibrations, run, terms)
+  }
+
   claim if succeeds {
     result.run == run and identical(result.terms, terms) and result.was_judged_by(calibrations)
   }
@@ -206,22 +218,7 @@ fn measure_run(
   claim if succeeds { is_counted_exactly(result) }
   claim if succeeds { result.has_its_groups(read_together) }
 
-  runs.measure(files.open(run.file), run, terms, read_together, calibrations)
-}
-
-// For each calibration, the qubits of each term of the runs that will get it. Knowing them first
-// lets one pass over its files count those parities, and no others.
-fn sets_to_check(record: Experiment, definition: Test) -> List<Set<List<Size>>> {
-  unread = record.calibrations.map(entry => entry.unread())
-  terms_by_run = definition.terms.group_by(term => copy term.run)
-  var sets = List.filled(unread.size, Set<List<Size>>())
-  for run in record.runs {
-    terms = terms_by_run.get(run.name) else continue
-    at = calibration.choose(unread, run.period(), run.calibration) else continue
-    for term in terms { sets[at].add(term.qubits) }
-  }
-
-  sets
+  runs.measure(files.open(run.file), run, terms, read_together, calibrations, crosstalk)
 }
 
 pub fn analyze(folder: Path, record: Experiment, definition: Test) -> Analysis {
@@ -251,25 +248,21 @@ pub fn analyze(folder: Path, record: Experiment, definition: Test) -> Analysis {
   }
 
   // Every calibration in the record is considered, with its declared times and its own rates.
-  claim if succeeds {
-    result.calibrations.size == record.calibrations.size and every i, entry in record.calibrations {
-      dataset.is_as_declared(result.calibrations[i], entry)
-        and any Dataset.calibrate(_, given, _, _, _) returned found {
-          given == entry and identical(found, result.calibrations[i])
-        }
-    }
-  }
+  claim if succeeds { are_read_from(result.calibrations, record.calibrations) }
 
   var files = Dataset.new(folder, record.qubits)
   named = shot_file.select(definition.terms.map(term => copy term.qubits)).qubits
   groups = Sensors(named, record.read_together).groups
   qubits = shot_file.select([named, groups.flat_map(group => copy group)]).qubits
-  sets = sets_to_check(record, definition)
-  calibrations = List.filled_by(
-    record.calibrations.size,
-    i => files.calibrate(record.calibrations[i], qubits, groups, sets[i].keys()),
-  )
+  var search = Search(record, definition.terms)
+  for done, entry in record.calibrations {
+    invariant search.is_of(record, definition.terms)
+    invariant are_read_from(search.calibrations, record.calibrations[..done])
 
+    search.add(edit files, entry, qubits, groups)
+  }
+
+  calibrations = search.calibrations
   var results = List<RunResult>()
   for done, run in record.runs {
     invariant results.map(each => each.run) == runs_named(record.runs[..done], definition)
@@ -280,9 +273,9 @@ pub fn analyze(folder: Path, record: Experiment, definition: Test) -> Analysis {
     invariant every each in results { is_counted_exactly(each) }
     invariant every each in results { each.has_its_groups(record.read_together) }
 
-    terms = definition.terms.filter(term => term.run == run.name)
+    (terms, crosstalk) = (search.watched[done].terms[..], search.watched[done].largest)
     if terms.is_empty() { continue }
-    results.push(measure_run(edit files, run, terms, record.read_together, calibrations))
+    results.push(measure_run(edit files, run, terms, record.read_together, calibrations, crosstalk))
   }
 
   conclude(definition, calibrations, results)

@@ -98,11 +98,12 @@ test "one run's gain from a shift doesn't make up another's loss" {
 fn gaps_of(found: Analysis) -> List<Text> {
   found.results.map(each => {
     :corrected(used) = each.standing else panic("every run is corrected")
-    "{used.crosstalk.sigmas.to_fixed(1)} {used.crosstalk.qubits} {used.crosstalk.prepared}"
+    gap = used.crosstalk.gap
+    "{gap.sigmas.to_fixed(1)} {gap.qubits} {gap.prepared}"
   })
 }
 
-test "a run's crosstalk is found in its own calibration, for its own terms" {
+test "a run's crosstalk is found in the calibrations that are valid for it, for its own terms" {
   // The rates stay at a tenth, but both qubits are now misread together, where 18% should differ.
   io.save("lab/l10", packed_counts([0, 100, 900, 0]))
   expect gaps_of(analyzed()).all(gap => gap.starts_with("0.0"))

@@ -71,15 +71,15 @@ pub fn GroupReadout.unclear_state(self) -> Size? {
   none
 }
 
-// `gaps` has the largest sign of crosstalk for the qubits of each term that it may correct. That
-// and `groups` are frozen because every run that it corrects has a copy.
+// `groups` is frozen because every run that it corrects has a copy. For claims, `gaps` has the
+// largest sign of crosstalk for the qubits of each term of the runs that it's valid for.
 pub data Calibration {
   name: Text,
   taken: Instant,
   validity: Period,
   readouts: Map<Size, Readout>,
   groups: Frozen<Map<Group, GroupReadout>> = Frozen.of(Map()),
-  gaps: Frozen<Map<List<Size>, Gap>> = Frozen.of(Map()),
+  gaps: ProofOnly<Map<List<Size>, Gap>> = proof_only(Map()),
 }
 
 pub fn Calibration.readout(self, qubit: Size) -> Readout {
@@ -105,10 +105,6 @@ pub fn Calibration.flaw(self, sensors: Sensors) -> Flaw? {
   }
 
   :qubit(try single)
-}
-
-pub fn Calibration.gap(self, qubits: [Size]) -> Gap {
-  @gaps.get(qubits) else panic("a calibration has every term of the runs that it corrects")
 }
 
 fn nanos_away(taken: Instant, run: Period) -> i128 {

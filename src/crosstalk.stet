@@ -7,6 +7,9 @@ import ./sensors { Group }
 // `sigmas` can't be NaN, which would be over no limit.
 pub data Gap { qubits: List<Size>, prepared: Text, sigmas: F64 } where sigmas >= 0.0
 
+// A gap, and the name of the calibration that has it.
+pub data Finding { calibration: Text, gap: Gap }
+
 // The share of shots in which independent sensors would flip an odd number of these qubits.
 fn predicted(
   qubits: [Size],

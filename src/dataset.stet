@@ -235,27 +235,29 @@ pub spec fn is_as_declared(found: Calibration, entry: CalibrationEntry) -> Bool 
     and found.validity.until == entry.valid_until
 }
 
-// Pools all the preparations that put each qubit and group in each state, and looks for crosstalk
-// in `sets`.
+// Pools all the preparations that put each qubit and group in each state. It also returns the
+// largest gap for each of `sets`.
 pub fn Dataset.calibrate(
   edit self,
   entry: CalibrationEntry,
   qubits: [Size],
   groups: [Group],
   sets: [List<Size>],
-) -> Calibration {
+) -> (Calibration, Map<List<Size>, Gap>) {
   proved require every j, qubit in qubits {
     every i in 0..j { qubits[i] != qubit }
   }
 
-  claim if succeeds { is_as_declared(result, entry) }
+  claim if succeeds {
+    is_as_declared(result.0, entry) and identical(result.0.gaps, result.1)
+  }
 
   // Its rates and gaps come from the shot-by-shot counts of its own files, and of all of them.
   claim if succeeds {
     any readouts_from(_, counted, _) returned _ {
-      has_rates_from(result.readouts, counted, qubits)
-        and has_shares_from(result.groups.value, counted, groups)
-        and has_gaps_from(result.gaps.value, counted, sets, result.readouts, result.groups.value)
+      has_rates_from(result.0.readouts, counted, qubits)
+        and has_shares_from(result.0.groups.value, counted, groups)
+        and has_gaps_from(result.1, counted, sets, result.0.readouts, result.0.groups.value)
         and counted.size == entry.preparations.size
         and every i, each in counted { each.is_of(entry.preparations[i], qubits, groups, sets) }
     }
@@ -272,12 +274,11 @@ pub fn Dataset.calibrate(
 
   readouts = readouts_from(entry.name, counted, qubits)
   shares = shares_from(counted, groups)
-  Calibration {
-    ..entry.unread(),
-    gaps: Frozen.of(gaps_from(counted, sets, readouts, shares)),
-    readouts,
-    groups: Frozen.of(shares),
-  }
+  gaps = gaps_from(counted, sets, readouts, shares)
+  (
+    Calibration { ..entry.unread(), readouts, groups: Frozen.of(shares), gaps: proof_only(gaps) },
+    gaps,
+  )
 }
 
 fn gaps_from(

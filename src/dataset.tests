@@ -24,7 +24,7 @@ fn calibrated(
   qubits: [Size],
   sets: [List<Size>] = [],
   groups: [Group] = [],
-) -> Calibration {
+) -> (Calibration, Map<List<Size>, Gap>) {
   time = helpers.at_second(0)
   preparations = states.map(state => Preparation { prepared: state[..2], file: state })
   var dataset = Dataset.new("lab", 2)
@@ -37,7 +37,7 @@ fn calibrated(
 }
 
 test "a rate pools every preparation of its state" {
-  found = calibrated(["00", "01", "11"], [0, 1])
+  found = calibrated(["00", "01", "11"], [0, 1]).0
   expect found.readout(0)
     == Readout { zero: Rate { errors: 2, shots: 7 }, one: Rate { errors: 1, shots: 5 } }
   expect found.readout(1)
@@ -45,19 +45,19 @@ test "a rate pools every preparation of its state" {
 }
 
 test "a group's shares pool every preparation of each of its states" {
-  found = calibrated(["01", "00", "11", "01b"], [0, 1], groups: [[0, 1]])
+  found = calibrated(["01", "00", "11", "01b"], [0, 1], groups: [[0, 1]]).0
   expect found.group_readout([0, 1])
     == helpers.group_readout_of([[2, 1, 1, 0], [1, 3, 0, 1], [], [0, 1, 2, 2]])
 }
 
 test "each set gets the gap of its worst preparation" {
-  found = calibrated(["00", "01", "11"], [0, 1], [[1, 0], [0]])
-  expect found.gap([1, 0]) == crosstalk.gap([1, 0], "11", 3, 5, found.readouts, Map())
-  expect found.gap([0]) == crosstalk.gap([0], "01", 1, 3, found.readouts, Map())
+  (found, gaps) = calibrated(["00", "01", "11"], [0, 1], [[1, 0], [0]])
+  expect gaps.get([1, 0]) == crosstalk.gap([1, 0], "11", 3, 5, found.readouts, Map())
+  expect gaps.get([0]) == crosstalk.gap([0], "01", 1, 3, found.readouts, Map())
 }
 
 test "only the qubits in use need both preparations" {
-  expect calibrated(["00", "01"], [1]).readout(1).one == Rate { errors: 1, shots: 3 }
+  expect calibrated(["00", "01"], [1]).0.readout(1).one == Rate { errors: 1, shots: 3 }
   expect calibrated(["00", "01"], [0, 1]) fails Refusal {
     message: "calibration c has to prepare qubit 0 in both 0 and 1",
   }

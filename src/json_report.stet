@@ -64,7 +64,7 @@ fn run_report(each: RunResult, definition: Test) -> RunReport {
     status: status_of(each, definition),
     calibration: correction?.calibration.name,
     shift_sigmas: correction?.drift.shift?.sigmas(),
-    crosstalk_sigmas: correction?.crosstalk.sigmas,
+    crosstalk_sigmas: correction?.crosstalk.gap.sigmas,
     read_together: if each.sensors.groups.is_empty() { none } else { each.sensors.groups },
     terms: List.filled_by(each.terms.size, i => TermReport {
       qubits: each.terms[i].qubits,

@@ -1012,7 +1012,7 @@ test "no other calibration stands in for a named one that's unusable" with scena
   })
 }
 
-test "crosstalk is looked for in the named calibration" with scenarios {
+test "crosstalk is looked for in every valid calibration, whichever a run names" with scenarios {
   nearest = Taken { ..long_evening, name: "retuned", time: "09:50" }
   lab = day_of([long_morning, leaky, nearest])
   with_groups(Grouped { ..lab, criterion: above_one + ", 'drift_sigmas': 20" }, () => {
@@ -1022,7 +1022,7 @@ test "crosstalk is looked for in the named calibration" with scenarios {
       "zz   0,1               1   1600  244  0.695000   1.372137",
       "xx   0,1               1   1600  280  0.650000   0.898365",
       "zz   leaky        crosstalk of 18.5 sigma: qubits 0,1 in preparation 01",
-      "xx   morning      steady: the largest shift is 0.3 sigma, against retuned",
+      "xx   morning      crosstalk of 18.5 sigma: qubits 0,1 in preparation 01 of leaky",
       "raw score        1.345 ± 0.026",
       "corrected score  2.271 ± 0.072 (shots 0.049, calibration 0.052)",
       "drift allowance  0.525",
@@ -1108,19 +1108,21 @@ test "naming the calibration that a run gets anyway changes neither report" (
   })
 }
 
-// The first run's part of the JSON report, and the raw score.
+// The first run's part of the JSON report, less the size of its crosstalk, and the raw score.
 fn first_run_and_raw() -> (Text, Text) {
-  found = json.parse(run_command("score lab witness.json --json").stdout)
+  report = run_command("score lab witness.json --json").stdout
+  found = json.parse(report.lines().filter(line => not line.contains("crosstalk_sigmas")).join(""))
   (found.at("runs").item(0).json(), found.at("raw").json())
 }
 
-test "a run that names a calibration is judged as if no other were valid" (
+test "but for crosstalk, a run that names a calibration is judged as if no other were valid" (
   named: Drawn,
   others: [Drawn],
   is_grouped: Bool,
 ) with scenarios {
   var lab = drawn_day([named] + others, is_grouped)
   lab.calibrations.sort_by(each => each.time[..])
+  lab.criterion += ", 'crosstalk_sigmas': 1000"
   name = times_of_day[named.time]
   var found: (Text, Text) = ("", "")
   with_groups(lab, () => {
@@ -1197,6 +1199,29 @@ test "a calibration shows crosstalk only for the runs that it's valid for" with 
       "zz   check        crosstalk of 16.3 sigma: qubits 0,1 in preparation 00 of morning",
       "xx   check        not checked for drift: no other calibration is next to the run",
       "corrected score  2.36 ± 0.13 (shots 0.06, calibration 0.12)",
+      "INCONCLUSIVE: the readout has crosstalk",
+    ])
+  })
+}
+
+test "a run's own calibration wins a tie for crosstalk, and otherwise the first that's listed"
+    with scenarios {
+  twin = Taken { ..copying_morning, name: "twin", time: "09:10" }
+  (name, ending) = each(("morning", ""), ("twin", ""), ("check", " of morning"))
+  with_groups(copying_day([copying_morning, twin, copying_check]), () => {
+    name_calibration(["zz"], name)
+    expect_report(3, [
+      "zz   {name.pad_end(11)}  crosstalk of 16.3 sigma: qubits 0,1 in preparation 00{ending}",
+    ])
+  })
+}
+
+test "an unusable calibration still shows crosstalk" with scenarios {
+  // Every parity is wrong, where half should be: 0.5 / sqrt(12.5 / 825 / 800) sigma.
+  tied = opposites("tied", "08:00", [400, 0, 0, 400], [400, 0, 0, 400])
+  with_groups(day_of([tied, long_morning]), () => {
+    expect_report(3, [
+      "zz   morning      crosstalk of 114.9 sigma: qubits 0,1 in preparation 01 of tied",
       "INCONCLUSIVE: the readout has crosstalk",
     ])
   })

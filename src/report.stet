@@ -95,8 +95,9 @@ fn readout_note(run: RunResult, used: Correction, definition: Test) -> Text {
   }
 
   if has_crosstalk(run, definition.crosstalk_sigmas) {
-    gap = used.crosstalk
-    return "crosstalk of {gap.sigmas.to_fixed(1)} sigma: qubits {qubits_text(gap.qubits)} in preparation {gap.prepared}"
+    (gap, source) = (used.crosstalk.gap, used.crosstalk.calibration)
+    of_other = if source == used.calibration.name { "" } else { " of {source}" }
+    return "crosstalk of {gap.sigmas.to_fixed(1)} sigma: qubits {qubits_text(gap.qubits)} in preparation {gap.prepared}{of_other}"
   }
 
   shift =

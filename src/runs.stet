@@ -1,7 +1,7 @@
 // Measures one run's terms, and corrects them if a calibration allows it.
 import ./calibration { Calibration, Flaw, Period }
 import ./correction { Estimate, Factor, Mean }
-import ./crosstalk { Gap }
+import ./crosstalk { Finding }
 import ./drift { Comparison }
 import ./experiment { Run }
 import ./formula { Term }
@@ -17,7 +17,7 @@ pub data Correction {
   calibration: Calibration,
   estimate: Estimate,
   drift: Comparison,
-  crosstalk: Gap,
+  crosstalk: Finding,
 }
 
 pub type Standing =
@@ -36,9 +36,6 @@ pub type RunResult {
   pub readonly standing: Standing,
 }
   claim if @standing is :corrected(used) { may_correct(used.calibration, @run) }
-  claim if @standing is :corrected(used) {
-    is_largest_gap(used.crosstalk, used.calibration, @terms)
-  }
   claim every qubit: Size {
     @sensors.singles.has(qubit)
       == (names(@terms, qubit) and not any group in @sensors.groups { group.has(qubit) })
@@ -65,14 +62,29 @@ pub spec fn may_correct(calibration: Calibration, run: Run) -> Bool {
   is_valid_for(calibration, run) and if run.calibration is some(name) { calibration.name == name }
 }
 
-// It's the calibration's gap for one of these terms, and none of them has a larger one.
-pub spec fn is_largest_gap(largest: Gap, used: Calibration, terms: [Term]) -> Bool {
-  (any term in terms {
-    used.gaps.get(term.qubits) is some(gap) and identical(gap, largest)
-  })
-    and every term in terms {
-      used.gaps.get(term.qubits) is some(gap) and gap.sigmas <= largest.sigmas
+// Of the calibrations that are valid for the run, the one that it names has this gap for one of
+// these terms, and none has a larger one for any of them.
+pub spec fn is_largest_gap(
+  largest: Finding,
+  calibrations: [Calibration],
+  run: Run,
+  terms: [Term],
+) -> Bool {
+  is_real = any each in calibrations {
+    is_valid_for(each, run) and each.name == largest.calibration and any term in terms {
+      each.gaps.get(term.qubits) is some(gap) and identical(gap, largest.gap)
     }
+  }
+
+  is_real and every each in calibrations {
+    if is_valid_for(each, run) { has_gaps_within(each, terms, largest.gap.sigmas) }
+  }
+}
+
+pub spec fn has_gaps_within(searched: Calibration, terms: [Term], limit: F64) -> Bool {
+  every term in terms {
+    searched.gaps.get(term.qubits) is some(gap) and gap.sigmas <= limit
+  }
 }
 
 // Each term's count is what going through the file's shots one at a time gives.
@@ -86,7 +98,7 @@ pub spec fn RunResult.has_counts_of(self, file: ShotFile) -> Bool {
 
 // Of the valid ones of these calibrations, the run got the one that it names, or the nearest if it
 // names none. It was corrected if that's usable for all of its sensors, and then it was compared
-// with those next to it.
+// with those next to it, and has the largest gap of all the valid ones.
 pub spec fn RunResult.was_judged_by(self, calibrations: [Calibration]) -> Bool {
   period = Period { from: @run.started, until: @run.ended }
   match @standing {
@@ -95,6 +107,7 @@ pub spec fn RunResult.was_judged_by(self, calibrations: [Calibration]) -> Bool {
         and method.is_own(chosen, calibrations, period, @run.calibration)
         and method.is_usable_for_all(chosen, @sensors)
         and used.drift.is_of(calibrations, at, period, @sensors)
+        and is_largest_gap(used.crosstalk, calibrations, @run, @terms)
     }
     :no_valid_calibration => every each in calibrations {
       not method.is_open_to(each, period, @run.calibration)
@@ -141,19 +154,15 @@ fn correct_with_groups(
   group_scores.estimate(file, group_correction.Model(used, sensors, terms))
 }
 
-fn largest_gap(used: Calibration, terms: [Term]) -> Gap {
-  claim is_largest_gap(result, used, terms)
-
-  terms.map(term => used.gap(term.qubits)).max_by(gap => gap.sigmas) else panic("a run has a term")
-}
-
 pub fn measure(
   file: ShotFile,
   run: Run,
   terms: [Term],
   read_together: [Group],
   calibrations: [Calibration],
+  crosstalk: Finding?,
 ) -> RunResult {
+  proved require if crosstalk is some(found) { is_largest_gap(found, calibrations, run, terms) }
   claim if succeeds {
     (result.standing is :no_valid_calibration)
       == every each in calibrations { not may_correct(each, run) }
@@ -220,7 +229,7 @@ pub fn measure(
         calibration: used,
         estimate,
         drift: drift.compare(calibrations, at, run.period(), sensors),
-        crosstalk: largest_gap(used, terms),
+        crosstalk: crosstalk else panic("its own calibration was searched"),
       })
     }
   }

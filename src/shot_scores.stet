@@ -45,7 +45,7 @@ spec fn ends_in_terms(subsets: [List<Size>], sets: [List<Size>], terms: [Term]) 
 }
 
 // Numbers the sets in the order that they're first seen.
-fn number_sets(edit numbers: Map<List<Size>, Size>, sets: [List<Size>]) -> List<Size> {
+pub fn number_sets(edit numbers: Map<List<Size>, Size>, sets: [List<Size>]) -> List<Size> {
   proved require is_numbered(numbers)
   claim is_numbered(numbers) and (old numbers).keys().is_prefix_of(numbers.keys())
   claim result.size == sets.size and every i, set in sets {
@@ -55,7 +55,7 @@ fn number_sets(edit numbers: Map<List<Size>, Size>, sets: [List<Size>]) -> List<
   sets.map(set => numbers.get_or_insert(set, numbers.size))
 }
 
-spec fn is_numbered(numbers: Map<List<Size>, Size>) -> Bool {
+pub spec fn is_numbered(numbers: Map<List<Size>, Size>) -> Bool {
   every i, entry in numbers.entry_list() { entry.value == i }
 }
 

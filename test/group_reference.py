@@ -127,7 +127,11 @@ def check(qubits, groups, shots, terms, naming={}):
             total_slopes[own, group].update(slopes[group])
 
         assert run.get("read_together") == ([list(group) for group in used if len(group) > 1] or None)
-        expect(run["crosstalk_sigmas"], max(gap(named, *each, shares) for _, named in mine for each in preparations[own]))
+        gaps = [
+            gap(named, *each, {group: shares_of(counts[valid, group]) for group in used})
+            for valid in {own, *naming.values()} for each in preparations[valid] for _, named in mine
+        ]
+        expect(run["crosstalk_sigmas"], max(gaps))
         if (run["name"], own) != ("late", "12"):
             expect(run["shift_sigmas"], max(max(shifts(counts[own, group], counts[other, group])) for group in used))
             moved = [(group, at, share) for group in used for at, share in shares_of(counts[other, group]).items()]
