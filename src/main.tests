@@ -1253,6 +1253,42 @@ test "adding a calibration, or naming one, never lowers a run's crosstalk" with 
   expect found.filter_map(sigmas => sigmas).is_sorted()
 }
 
+// It misreads more than the runs did, so it corrects too much.
+const stale_morning = opposites("morning", "09:00", [565, 3154, 58, 323], [565, 58, 3154, 323])
+
+fn overcorrected_day() -> Grouped {
+  day_with([stale_morning], [4010, 45, 45, 0], [1349, 990, 990, 771])
+}
+
+test "a run that's beyond what its terms can reach doesn't pass" with scenarios {
+  with_groups(overcorrected_day(), () => {
+    expected = """
+      Test: Witness
+
+      run  qubits  coefficient  shots   odd       raw  corrected
+      zz   0,1               1   4100    90  0.956098   1.480376
+      xx   0,1               1   4100  1980  0.034146   0.036808
+
+      run  calibration  readout
+      zz   morning      impossible: 19.4 sigma beyond what its terms can reach
+      xx   morning      not checked for drift: no other calibration is next to the run
+
+      calibration  qubit  0 read as 1      1 read as 0
+      morning      0      0.0929 ± 0.0046  0.1520 ± 0.0056
+      morning      1      0.0929 ± 0.0046  0.1520 ± 0.0056
+
+      raw score        0.990 ± 0.016
+      corrected score  1.517 ± 0.037 (shots 0.028, calibration 0.025)
+      to pass          above 1 by 5 sigma
+
+      INCONCLUSIVE: a run is impossible
+
+      """
+    expect run_command("score lab witness.json") == CommandResult { exit_code: 3, stdout: expected }
+    expect first_status() == "impossible"
+  })
+}
+
 test "help describes each command" with scenarios {
   with_tool(() => {
     (command, words) = each(("pack", "pack lines"), ("count", "count the"), ("score", "score a"))
