@@ -6,6 +6,7 @@ import ./correction
 import ./crosstalk { Finding }
 import ./crosstalk_search { Search }
 import ./dataset { Dataset }
+import ./excess
 import ./experiment { CalibrationEntry, Experiment, Run }
 import ./formula { Term, Test }
 import ./group_error
@@ -53,10 +54,11 @@ pub type Analysis {
   }
   claim every each in @results { each.was_judged_by(@calibrations) }
   // The verdict is inconclusive just if some run's calibration is missing, is unusable, drifted or
-  // shows crosstalk.
+  // shows crosstalk, or if some run is impossible.
   claim (@verdict is not :inconclusive) == every each in @results {
     is_sound(each, @calibrations, @definition.drift_sigmas)
       and is_independent(each, @calibrations, @definition.crosstalk_sigmas)
+      and is_possible(each, @calibrations, @definition)
   }
 
 // It was corrected with its own calibration, which is usable and steady for its sensors.
@@ -75,6 +77,12 @@ spec fn is_sound(each: RunResult, calibrations: [Calibration], limit: F64) -> Bo
 spec fn is_independent(each: RunResult, calibrations: [Calibration], limit: F64) -> Bool {
   every searched in calibrations {
     if runs.is_valid_for(searched, each.run) { runs.has_gaps_within(searched, each.terms, limit) }
+  }
+}
+
+spec fn is_possible(each: RunResult, calibrations: [Calibration], definition: Test) -> Bool {
+  if excess.sigmas_beyond(each, calibrations, definition.passes) is some(sigmas) {
+    not (sigmas > definition.excess_sigmas)
   }
 }
 

@@ -16,6 +16,7 @@ pub data Test is Json {
   margin: Margin,
   drift_sigmas: Sigmas = 5.0,
   crosstalk_sigmas: Sigmas = 5.0,
+  excess_sigmas: Sigmas = 5.0,
 }
 
 pub fn Test.criterion(self) -> Criterion {

@@ -1,5 +1,6 @@
 // These tests run the real main on a simulated machine.
 import json
+import random
 import sim
 import server/scenarios {
   CommandResult, check_all_or_nothing, read_file_bytes, run_command, write_file,
@@ -1287,6 +1288,49 @@ test "a run that's beyond what its terms can reach doesn't pass" with scenarios 
     expect run_command("score lab witness.json") == CommandResult { exit_code: 3, stdout: expected }
     expect first_status() == "impossible"
   })
+}
+
+fn json_report_of(lab: Grouped) -> Text {
+  var report = ""
+  with_groups(lab, () => { report = run_command("score lab witness.json --json").stdout })
+  report
+}
+
+fn number_in(value: json.Node) -> F64 { value.as_float() else panic("the report has it") }
+
+// Works it out from the report of a test that has only this run's terms.
+fn excess_alone(lab: Grouped, run: Str, toward_passing: F64) -> F64 {
+  terms = lab.terms.filter(term => term.1 == run)
+  found = json.parse(json_report_of(Grouped { ..lab, terms }))
+  beyond = toward_passing * number_in(found.at("corrected").at("value"))
+    - terms.sum(term => term.0.abs())
+    - number_in(found.at("drift_allowance"))
+  beyond / number_in(found.at("corrected").at("uncertainty"))
+}
+
+test "a test never passes if a run's excess is over the limit, and else it's no obstacle"
+    with scenarios {
+  seed = each(0..24)
+  var rng = random.new(seed)
+  (side, sign) = if seed % 2 == 0 { ("above", 1.0) } else { ("below", -1.0) }
+  var lab = day_with(
+    [whole_morning, whole_evening][..1 + rng.below(2)],
+    [rng.below(20), rng.below(20), rng.below(20), 1500],
+    [rng.below(1000), rng.below(20), rng.below(20), 900],
+  )
+  if rng.chance(0.5) { lab.groups = "[[0, 1]]" }
+  lab.terms = [
+    (sign * 3.0 * rng.float(), "zz", [0, 1]),
+    (-sign * rng.float(), "zz", [1]),
+    (sign * (rng.float() - 0.3), "xx", [1, 0]),
+  ]
+  lab.criterion = "'passes': '{side}', 'bound': {-sign * 9.0}, 'crosstalk_sigmas': 99"
+
+  largest = max(excess_alone(lab, "zz", sign), excess_alone(lab, "xx", sign))
+  for (scale, verdict) in [(1.000001, "passed"), (0.999999, "inconclusive")] {
+    limited = Grouped { ..lab, criterion: lab.criterion + ", 'excess_sigmas': {scale * largest}" }
+    expect json.parse(json_report_of(limited)).at("verdict").text() == verdict
+  }
 }
 
 test "help describes each command" with scenarios {

@@ -1,0 +1,22 @@
+// How far a run's part of the corrected score is beyond what any state could give.
+import ./allowance
+import ./calibration { Calibration }
+import ./calibration_error
+import ./group_error
+import ./runs { RunResult }
+import ./verdict { Side }
+
+// It's in sigmas of the run's part alone. A run that isn't beyond its reach has none.
+pub spec fn sigmas_beyond(each: RunResult, calibrations: [Calibration], passes: Side) -> F64? {
+  :corrected(used) = each.standing else return none
+  toward_passing = if passes is :above { used.estimate.value } else { -used.estimate.value }
+  beyond = toward_passing
+    - each.terms.sum(term => term.coefficient.abs())
+    - allowance.owed([each], calibrations, passes)
+  of_calibration = calibration_error.propagated([each]) + group_error.propagated([each])
+  if beyond > 0.0 {
+    beyond / (used.estimate.shot_variance + of_calibration).sqrt()
+  } else {
+    none
+  }
+}
