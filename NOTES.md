@@ -21,6 +21,7 @@ None.
 11. A run that names a calibration is never corrected with another.
 12. Naming the calibration that a run would have got anyway changes nothing in either report.
 13. Adding a calibration, or naming one, never lowers a corrected run's crosstalk.
+14. A test never passes if a run's excess is over my limit.
 
 ## Other rules that a user would notice
 - A validity period includes both of its ends. Times need a zone, and are read to the nanosecond.
@@ -50,8 +51,9 @@ None.
 - A calibration during a run doesn't stop the search for drift on either side of it.
 - A run that can't be checked for drift can still pass. If it was compared only with thin
   calibrations, the JSON still has its `shift_sigmas`.
-- After drift or crosstalk the corrected score is still shown. If any run can't be corrected, there
-  isn't one, and there's no drift allowance either.
+- After drift, crosstalk or an impossible run, the corrected score is still shown. If any run can't
+  be corrected, there isn't one, and no drift allowance is shown. Each of the others can still be
+  impossible, going by its own allowance.
 - Each run's drift allowance is found by itself, so one run's change never cancels another's.
 - Crosstalk is looked for in every term of a run, even one of a single qubit or with a coefficient
   of 0. Two preparations of one state are judged apart. So a term within a group shows crosstalk if
@@ -59,8 +61,10 @@ None.
 - Of calibrations that tie for a run's crosstalk, its own is named, or else the first that's listed.
 - The crosstalk limit doesn't grow with the number of gaps. With 1,023 terms and 1,024 preparations,
   a readout with no crosstalk reached 4.8 sigma by chance, so a test that large may need a higher one.
-- A run's status is the first of `drifted`, `crosstalk`, `unchecked` and `steady` that applies. An
-  inconclusive verdict's reason is a run that can't be corrected, or else drift, or else crosstalk.
+- A run's status is the first of `drifted`, `crosstalk`, `impossible`, `unchecked` and `steady` that
+  applies. An inconclusive verdict's reason is a run that can't be corrected, or else drift, or else
+  crosstalk, or else an impossible run.
+- A run's reach counts each term as it's written, even two that cancel, and leaves out the constant.
 - The verdict goes by the corrected score alone. One that's exactly on the bound never passes.
 - Corrected correlations aren't clipped to between -1 and 1, since that would bias the score.
 - A margin's `sigmas` has to be more than 0, and some coefficient has to be other than 0.
@@ -69,7 +73,7 @@ None.
 - One file can't serve as two runs or preparations.
 - Two runs or two calibrations can't share a name, nor two calibrations a `taken` time.
 - An unknown JSON field is refused, and so is a formula whose uncertainty would overflow or be lost
-  to rounding.
+  to rounding. That goes for one run's part too, if it's beyond its reach.
 - A packed file is refused for a wrong header or size, for bits after the last shot of a qubit
   that's read, or if it changes while it's read.
 - `pack` refuses an `--out` that's its input, whether that's named or redirected to standard input.

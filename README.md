@@ -18,7 +18,7 @@ The report has each term's counts, each run's calibration and drift, and the err
 
 Add `--json` for unrounded numbers. The exit code is 0 for a pass, 1 if the test isn't passed, 2 for
 input that can't be used, and 3 if it's inconclusive, because a run has no valid and usable
-calibration, or its readout drifted or has crosstalk.
+calibration, its readout drifted or has crosstalk, or its result is impossible.
 
 To pack shots from text, and count the parities of any sets of qubits:
 
@@ -77,6 +77,7 @@ coefficient times its correlation, which is (even shots - odd shots) / shots.
 | `margin` | The corrected score has to clear the bound by `sigmas` times its uncertainty, plus `absolute`, which is 0 if it's left out, plus the drift allowance |
 | `drift_sigmas` | An error rate has drifted if it shifts by more than this. 5 if it's left out |
 | `crosstalk_sigmas` | The readout has crosstalk if a gap is more than this. It has to be more than 0, and is 5 if it's left out |
+| `excess_sigmas` | A run is impossible if its excess is more than this. It has to be more than 0, and is 5 if it's left out |
 
 ## The method
 - **Correction** inverts each ungrouped qubit's own two error rates. It takes those qubits and the
@@ -105,6 +106,11 @@ coefficient times its correlation, which is (even shots - odd shots) / shots.
   A run's crosstalk is the largest gap of all, which is its `crosstalk_sigmas` in the JSON. The text
   names the calibration if it isn't the run's own. Weak crosstalk, or crosstalk in states that
   weren't prepared, can still pass.
+- **A run's excess** is how far its part of the corrected score is beyond what its terms can reach,
+  toward passing, less its drift allowance. They can reach the sum of their coefficients' sizes, or
+  minus that if the test passes below. It's in sigmas of that part alone, counting the shots and the
+  calibration, and a run whose excess is over the limit is impossible. Scores aren't clipped. A wrong
+  calibration can still pass if no run is impossible.
 
 A group goes by its **shares** in place of its qubits' rates: for each state, the share of its pooled
 shots that's read as each outcome.
@@ -187,7 +193,8 @@ Three jobs are **only tested**, and the rules below rely on them:
 **The verdict**
 - Proved: every run that the test names is measured once, for all of its terms.
 - Proved: the verdict is inconclusive if, and only if, some run has no valid and usable calibration,
-  has drifted or shows crosstalk over the limit.
+  has drifted, or has crosstalk or an excess over the limit. The excess is as under "The method",
+  given the run's own arithmetic.
 - Proved: otherwise the test passes if, and only if, the corrected score clears the bound by the margin
   plus the drift allowance. The margin counts both the shots' and the calibration's uncertainty.
 - Proved: the exit code that `score` chooses is 0 if, and only if, the test passes.

@@ -11,18 +11,18 @@ import ./experiment { CalibrationEntry, Experiment, Run }
 import ./formula { Term, Test }
 import ./group_error
 import ./method
-import ./refusal { refusal }
 import ./runs { RunResult }
 import ./sensors { Group, Sensors }
 import ./verdict { Score, Verdict }
 import ./shot_file
 import ./group_correction
 
-// `corrected` is none unless every run was corrected.
+// `excesses` follow `results`, and `corrected` is none unless every run was corrected.
 pub type Analysis {
   pub readonly definition: Test,
   pub readonly calibrations: List<Calibration>,
   pub readonly results: List<RunResult>,
+  pub readonly excesses: List<F64?>,
   pub readonly raw: Score,
   pub readonly corrected: Score?,
   pub readonly verdict: Verdict,
@@ -94,6 +94,10 @@ pub fn has_drifted(run: RunResult, limit: F64) -> Bool {
   run.standing is :corrected(used) and used.drift.shift is some(shift) and shift.sigmas() > limit
 }
 
+pub fn is_impossible(excess_sigmas: F64?, limit: F64) -> Bool {
+  excess_sigmas is some(sigmas) and sigmas > limit
+}
+
 fn raw_score(constant: F64, results: [RunResult]) -> Score {
   Score {
     value: constant + results.sum(run => run.raw.value),
@@ -147,12 +151,6 @@ fn corrected_score(definition: Test, calibrations: [Calibration], results: [RunR
   }
 }
 
-// False if the score overflowed, or if underflow or rounding could have swallowed its uncertainty.
-fn is_meaningful(score: Score) -> Bool {
-  uncertainty = score.uncertainty()
-  uncertainty.is_finite() and uncertainty > 1e-140 and uncertainty > 1e-14 * score.value.abs()
-}
-
 fn conclude(
   definition: Test,
   take calibrations: List<Calibration>,
@@ -167,18 +165,19 @@ fn conclude(
 
   raw = raw_score(definition.constant, results)
   corrected = corrected_score(definition, calibrations, results)
-  if not is_meaningful(raw) or (corrected is some(score) and not is_meaningful(score)) {
-    fail refusal("the formula's numbers are too large or too small to compute with")
-  }
+  raw.check_meaningful()
+  if corrected is some(score) { score.check_meaningful() }
 
+  excesses = results.map(run => excess.of_run(run, calibrations, definition.passes))
   has_bad_readout = results.any(
     run => has_drifted(run, definition.drift_sigmas)
       or has_crosstalk(run, definition.crosstalk_sigmas)
-  )
+  ) or excesses.any(sigmas => is_impossible(sigmas, definition.excess_sigmas))
   Analysis {
     definition,
     calibrations,
     results,
+    excesses,
     raw,
     corrected,
     verdict: verdict.decide(definition.criterion(), corrected, has_bad_readout),

@@ -4,7 +4,7 @@ import ./calibration { Calibration }
 import ./calibration_error
 import ./group_error
 import ./runs { RunResult }
-import ./verdict { Side }
+import ./verdict { Score, Side }
 
 // It's in sigmas of the run's part alone. A run that isn't beyond its reach has none.
 pub spec fn sigmas_beyond(each: RunResult, calibrations: [Calibration], passes: Side) -> F64? {
@@ -19,4 +19,23 @@ pub spec fn sigmas_beyond(each: RunResult, calibrations: [Calibration], passes: 
   } else {
     none
   }
+}
+
+pub fn of_run(run: RunResult, calibrations: [Calibration], passes: Side) -> F64? {
+  claim if succeeds { identical(result, sigmas_beyond(run, calibrations, passes)) }
+
+  :corrected(used) = run.standing else return none
+  alone: List<RunResult> = [run]
+  part = Score {
+    value: used.estimate.value,
+    shot_variance: used.estimate.shot_variance,
+    calibration_variance: calibration_error.variance(alone) + group_error.variance(alone),
+    drift_allowance: allowance.of_test(alone, calibrations, passes),
+  }
+
+  reach = run.terms.sum(term => term.coefficient.abs())
+  beyond = (if passes is :above { part.value } else { -part.value }) - reach - part.drift_allowance
+  if not (beyond > 0.0) { return none }
+  part.check_meaningful()
+  beyond / part.uncertainty()
 }

@@ -1,6 +1,6 @@
 // An analysis as a script reads it, with no number rounded.
 import json { Json }
-import ./analysis { Analysis, has_crosstalk, has_drifted }
+import ./analysis { Analysis, has_crosstalk, has_drifted, is_impossible }
 import ./formula { Test }
 import ./parity
 import ./runs { RunResult }
@@ -22,7 +22,14 @@ Report is Json
 
 data ScoreReport { value: F64, uncertainty: F64, from_shots: F64, from_calibration: F64 }
 
-type Status = steady | unchecked | drifted | crosstalk | no_valid_calibration | unusable_calibration
+type Status =
+  | steady
+  | unchecked
+  | drifted
+  | crosstalk
+  | impossible
+  | no_valid_calibration
+  | unusable_calibration
 
 data RunReport {
   name: Text,
@@ -46,22 +53,23 @@ fn score_report(score: Score) -> ScoreReport {
   }
 }
 
-fn status_of(run: RunResult, definition: Test) -> Status {
+fn status_of(run: RunResult, excess: F64?, definition: Test) -> Status {
   match run.standing {
     :corrected(_) if has_drifted(run, definition.drift_sigmas) => :drifted
     :corrected(_) if has_crosstalk(run, definition.crosstalk_sigmas) => :crosstalk
+    :corrected(_) if is_impossible(excess, definition.excess_sigmas) => :impossible
     :corrected(used) => if used.drift.full.is_empty() { :unchecked } else { :steady }
     :no_valid_calibration => :no_valid_calibration
     :unusable(_, _) => :unusable_calibration
   }
 }
 
-fn run_report(each: RunResult, definition: Test) -> RunReport {
+fn run_report(each: RunResult, excess: F64?, definition: Test) -> RunReport {
   correction = if each.standing is :corrected(used) { some(used) } else { none }
   RunReport {
     name: each.run.name,
     shots: each.shots,
-    status: status_of(each, definition),
+    status: status_of(each, excess, definition),
     calibration: correction?.calibration.name,
     shift_sigmas: correction?.drift.shift?.sigmas(),
     crosstalk_sigmas: correction?.crosstalk.gap.sigmas,
@@ -86,7 +94,10 @@ pub fn text(found: Analysis) -> Text {
     clearance: found.corrected.map(score => criterion.clearance(score)),
     required: found.corrected.map(score => criterion.required(score)),
     drift_allowance: found.corrected.map(score => score.drift_allowance),
-    runs: found.results.map(run => run_report(run, found.definition)),
+    runs: List.filled_by(
+      found.results.size,
+      at => run_report(found.results[at], found.excesses[at], found.definition),
+    ),
   }
 
   json.pretty(json.encode(report)) + "\n"

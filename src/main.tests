@@ -1290,6 +1290,93 @@ test "a run that's beyond what its terms can reach doesn't pass" with scenarios 
   })
 }
 
+test "an excess is toward passing, in sigmas of the run alone, up to the test's limit"
+    with scenarios {
+  lab = Grouped {
+    ..day_with([stale_morning], [4010, 45, 45, 0], [3909, 146, 43, 2]),
+    terms: [(-2.0, "zz", [0, 1]), (-2.0, "xx", [0, 1])],
+    criterion: "'passes': 'below', 'bound': -2, 'excess_sigmas': 18",
+  }
+
+  with_groups(lab, () => {
+    expect_report(3, [
+      "xx   0,1              -2   4100  189  0.907805   1.400884",
+      "zz   morning      impossible: 19.4 sigma beyond what its terms can reach",
+      "xx   morning      not checked for drift: no other calibration is next to the run",
+      "corrected score  -5.763 ± 0.095 (shots 0.028, calibration 0.091)",
+      "INCONCLUSIVE: a run is impossible",
+    ])
+  })
+
+  with_groups(Grouped { ..lab, criterion: "'passes': 'above', 'bound': -7" }, () => {
+    expect first_status() == "unchecked"
+  })
+}
+
+test "a run's drift allowance comes off its excess" with scenarios {
+  calibrations = [
+    opposites("morning", "09:00", [581, 3241, 42, 236], [581, 42, 3241, 236]),
+    opposites("evening", "11:50", [593, 3306, 31, 170], [593, 31, 3306, 170]),
+  ]
+  (zz, xx) = ([3811, 142, 142, 5], [1824, 464, 464, 1348])
+  with_groups(day_with(calibrations, zz, xx), () => {
+    expect_report(0, [
+      "zz   0,1               1   4100  284  0.861463   1.170075",
+      "zz   morning      steady: the largest shift is 3.6 sigma, against evening",
+      "drift allowance  0.152",
+      "PASSED: the corrected score clears the bound by 1.049, and needs 0.328",
+    ])
+  })
+
+  with_groups(day_with(calibrations[..1], zz, xx), () => { expect first_status() == "impossible" })
+}
+
+test "an excess limit has to be more than 0" with scenarios {
+  with_pair([morning()], above_one + ", 'excess_sigmas': {each(0, -1)}", () => {
+    outcome = run_command("score lab witness.json")
+    expect outcome.exit_code == 2 and outcome.stdout.is_empty()
+    expect outcome.stderr.contains("excess_sigmas") and outcome.stderr.contains("more than 0")
+  })
+}
+
+test "a run is impossible even if another can't be corrected, which is the reason" with scenarios {
+  with_groups(overcorrected_day(), () => {
+    edit_record(`10:01:00Z"}]`, `20:00:00Z"}]`)
+    expect_report(3, [
+      "zz   morning      impossible: 19.4 sigma beyond what its terms can reach",
+      "INCONCLUSIVE: a run has no calibration that can correct it",
+    ])
+  })
+}
+
+test "drift and crosstalk are named before an excess" with scenarios {
+  (limit, status, reason) = each(
+    ("drift_sigmas", "drifted", "the readout drifted"),
+    ("crosstalk_sigmas", "crosstalk", "the readout has crosstalk"),
+  )
+  var lab = overcorrected_day()
+  lab.calibrations.push(opposites("later", "11:00", [575, 3144, 58, 323], [565, 58, 3154, 323]))
+  lab.calibrations[1].validity = ("09:00", "19:00")
+  with_groups(lab, () => { expect first_status() == "impossible" })
+  lab.criterion += ", '{limit}': 0.001"
+  with_groups(lab, () => {
+    expect_report(3, ["INCONCLUSIVE: {reason}"])
+    expect first_status() == status
+  })
+}
+
+test "a run that counts for nothing isn't impossible, and one whose sigma is lost is refused"
+    with scenarios {
+  var lab = overcorrected_day()
+  lab.terms[0].0 = 0.0
+  with_groups(lab, () => { expect first_status() == "unchecked" })
+  lab.terms[0].0 = 1e-200
+  with_groups(lab, () => {
+    expect run_command("score lab witness.json")
+      == refused("the formula's numbers are too large or too small to compute with")
+  })
+}
+
 fn json_report_of(lab: Grouped) -> Text {
   var report = ""
   with_groups(lab, () => { report = run_command("score lab witness.json --json").stdout })

@@ -1,7 +1,7 @@
 // An analysis as a person reads it.
 import printf
 import unicode
-import ./analysis { Analysis, has_crosstalk, has_drifted }
+import ./analysis { Analysis, has_crosstalk, has_drifted, is_impossible }
 import ./calibration { Flaw, Rate }
 import ./drift { Shift }
 import ./formula { Test }
@@ -54,12 +54,12 @@ fn terms_table(results: [RunResult]) -> Text {
 
 fn runs_table(found: Analysis) -> Text {
   var rows: List<List<Text>> = [["run", "calibration", "readout"]]
-  for each in found.results {
+  for at, each in found.results {
     rows.push(match each.standing {
       :corrected(used) => [
         each.run.name,
         used.calibration.name,
-        readout_note(each, used, found.definition),
+        readout_note(each, used, found.excesses[at], found.definition),
       ]
       :no_valid_calibration if each.run.calibration is some(name) => [
         each.run.name,
@@ -89,7 +89,7 @@ fn reading_text(shift: Shift) -> Text {
   }
 }
 
-fn readout_note(run: RunResult, used: Correction, definition: Test) -> Text {
+fn readout_note(run: RunResult, used: Correction, excess: F64?, definition: Test) -> Text {
   if used.drift.shift is some(shift) and has_drifted(run, definition.drift_sigmas) {
     return "drifted by {shift.sigmas().to_fixed(1)} sigma: {reading_text(shift)} at {shift.used.value().to_fixed(6)}, but at {shift.other.value().to_fixed(6)} in {shift.against}"
   }
@@ -98,6 +98,10 @@ fn readout_note(run: RunResult, used: Correction, definition: Test) -> Text {
     (gap, source) = (used.crosstalk.gap, used.crosstalk.calibration)
     of_other = if source == used.calibration.name { "" } else { " of {source}" }
     return "crosstalk of {gap.sigmas.to_fixed(1)} sigma: qubits {qubits_text(gap.qubits)} in preparation {gap.prepared}{of_other}"
+  }
+
+  if excess is some(sigmas) and is_impossible(excess, definition.excess_sigmas) {
+    return "impossible: {sigmas.to_fixed(1)} sigma beyond what its terms can reach"
   }
 
   shift =
@@ -192,8 +196,12 @@ fn scores_table(found: Analysis) -> Text {
 fn reason(found: Analysis) -> Text {
   score = found.corrected else return "a run has no calibration that can correct it"
   if found.verdict is :inconclusive {
-    any_drift = found.results.any(run => has_drifted(run, found.definition.drift_sigmas))
-    return if any_drift { "the readout drifted" } else { "the readout has crosstalk" }
+    if found.results.any(run => has_drifted(run, found.definition.drift_sigmas)) {
+      return "the readout drifted"
+    }
+
+    any_crosstalk = found.results.any(run => has_crosstalk(run, found.definition.crosstalk_sigmas))
+    return if any_crosstalk { "the readout has crosstalk" } else { "a run is impossible" }
   }
 
   criterion = found.definition.criterion()

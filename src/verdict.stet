@@ -1,5 +1,6 @@
 // Decides whether a score passes the lab's test.
 import json { Json }
+import ./refusal { refusal }
 
 // The two uncertainties come from different shots, so they're independent and their variances add.
 // `drift_allowance` isn't an uncertainty: it's how far drift may have moved the value toward a
@@ -12,6 +13,14 @@ pub data Score {
 }
 
 pub fn Score.uncertainty(self) -> F64 { (@shot_variance + @calibration_variance).sqrt() }
+
+// Fails if the score overflowed, or if underflow or rounding could have swallowed its uncertainty.
+pub fn Score.check_meaningful(self) {
+  uncertainty = @uncertainty()
+  if not (uncertainty.is_finite() and uncertainty > 1e-140 and uncertainty > 1e-14 * @value.abs()) {
+    fail refusal("the formula's numbers are too large or too small to compute with")
+  }
+}
 
 pub type Side = above | below
 pub Side is Json
@@ -52,7 +61,8 @@ pub spec fn clears(criterion: Criterion, score: Score) -> Bool {
   }
 }
 
-// `corrected` is none if some run couldn't be corrected. A bad readout drifted, or has crosstalk.
+// `corrected` is none if some run couldn't be corrected. A bad readout drifted, has crosstalk or
+// makes a run impossible.
 pub fn decide(criterion: Criterion, corrected: Score?, has_bad_readout: Bool) -> Verdict {
   claim (result is :inconclusive) == (corrected is none or has_bad_readout)
   claim (result is :passed)
