@@ -374,9 +374,10 @@ fn morning() -> Taken { misreading("morning", "09:00", 260, 250, 1040) }
 fn write_calibrations(calibrations: [Taken]) -> Text {
   var entries = List<Text>()
   for at, each in calibrations {
-    preparations = each.preparations.map(((state, counts)) => {
-      write_file("lab/{each.name}-{state}", helpers.packed_counts(counts))
-      "\{'prepared': '{state}', 'file': '{each.name}-{state}'}"
+    preparations = List.filled_by(each.preparations.size, i => {
+      (state, counts) = each.preparations[i]
+      write_file("lab/{each.name}-{i}", helpers.packed_counts(counts))
+      "\{'prepared': '{state}', 'file': '{each.name}-{i}'}"
     })
 
     (from, until) = each.validity else (each.time, if at == 0 { "12:00" } else { each.time })
@@ -1418,6 +1419,32 @@ test "a test never passes if a run's excess is over the limit, and else it's no 
     limited = Grouped { ..lab, criterion: lab.criterion + ", 'excess_sigmas': {scale * largest}" }
     expect json.parse(json_report_of(limited)).at("verdict").text() == verdict
   }
+}
+
+test "saving a calibration in batches doesn't hide its crosstalk" with scenarios {
+  preparations = List.filled(5, copying_check.preparations).flatten()
+  with_groups(copying_day([Taken { ..copying_morning, preparations }]), () => {
+    expect_report(3, [
+      "zz   morning      crosstalk of 12.3 sigma: qubits 0,1 in preparation 00",
+      "xx   morning      crosstalk of 12.3 sigma: qubits 0,1 in preparation 00",
+      "morning      0      0.0316 ± 0.0030  0.1526 ± 0.0083",
+      "corrected score  2.362 ± 0.075 (shots 0.056, calibration 0.051)",
+      "INCONCLUSIVE: the readout has crosstalk",
+    ])
+  })
+}
+
+test "batches that differ from each other aren't crosstalk" with scenarios {
+  var uneven = opposites("morning", "09:00", [137, 910, 0, 3], [383, 16, 1631, 70])
+  uneven.preparations.push(("01", [241, 726, 21, 62]))
+  with_groups(day_with([uneven], [747, 201, 201, 501], [737, 211, 211, 491]), () => {
+    expect_report(0, [
+      "zz   morning      not checked for drift: no other calibration is next to the run",
+      "morning      1      0.0410 ± 0.0046  0.1900 ± 0.0086",
+      "corrected score  1.618 ± 0.060 (shots 0.052, calibration 0.029)",
+      "PASSED: the corrected score clears the bound by 0.618, and needs 0.299",
+    ])
+  })
 }
 
 test "help describes each command" with scenarios {
