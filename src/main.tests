@@ -1447,6 +1447,33 @@ test "batches that differ from each other aren't crosstalk" with scenarios {
   })
 }
 
+// It has the same shots, in files of any sizes. Each state's first file stays in its place.
+fn Taken.divided(take self, edit rng: random.Rng) -> Taken {
+  for _ in 0..1 + rng.below(8) {
+    edit whole = @preparations[rng.below(@preparations.size)]
+    moved = whole.1.map(count => rng.below(count + 1))
+    if moved.sum() == 0 or moved == whole.1 { continue }
+    for outcome, count in moved { whole.1[outcome] -= count }
+    batch = (whole.0, moved)
+    @preparations.push(batch)
+  }
+
+  self
+}
+
+test "how a preparation's shots are divided among files changes neither report" (
+  first: Drawn,
+  others: [Drawn],
+  is_grouped: Bool,
+  seed: u32,
+) with scenarios {
+  var lab = drawn_day([Drawn { ..first, from: 0, until: 5 }] + others, is_grouped)
+  var rng = random.new(seed), undivided = List<CommandResult>()
+  with_groups(lab, () => { undivided = both_reports() })
+  lab.calibrations = lab.calibrations.map(each => each.divided(edit rng))
+  with_groups(lab, () => { expect both_reports() == undivided })
+}
+
 test "help describes each command" with scenarios {
   with_tool(() => {
     (command, words) = each(("pack", "pack lines"), ("count", "count the"), ("score", "score a"))
