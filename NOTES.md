@@ -22,6 +22,7 @@ None.
 12. Naming the calibration that a run would have got anyway changes nothing in either report.
 13. Adding a calibration, or naming one, never lowers a corrected run's crosstalk.
 14. A test never passes if a run's excess is over my limit.
+15. How a preparation's shots are divided among files never changes the verdict.
 
 ## Other rules that a user would notice
 - A validity period includes both of its ends. Times need a zone, and are read to the nanosecond.
@@ -56,8 +57,8 @@ None.
   impossible, going by its own allowance.
 - Each run's drift allowance is found by itself, so one run's change never cancels another's.
 - Crosstalk is looked for in every term of a run, even one of a single qubit or with a coefficient
-  of 0. Two preparations of one state are judged apart. So a term within a group shows crosstalk if
-  the preparations of one of its states disagree.
+  of 0. Preparations that differ in any qubit are judged apart, even in one that isn't tested. So a
+  term within a group shows crosstalk if those that share one of the group's states disagree.
 - Of calibrations that tie for a run's crosstalk, its own is named, or else the first that's listed.
 - The crosstalk limit doesn't grow with the number of gaps. With 1,023 terms and 1,024 preparations,
   a readout with no crosstalk reached 4.8 sigma by chance, so a test that large may need a higher one.

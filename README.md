@@ -99,13 +99,13 @@ coefficient times its correlation, which is (even shots - odd shots) / shots.
   order, at the rates of a calibration next to it that isn't thin, or 0 if there's none. The test's
   is the sum over its runs. The text has a row for it if it's above 0, and in the JSON `required`
   includes `drift_allowance`.
-- **Crosstalk** is looked for in each of a corrected run's terms, and each preparation of every
-  calibration that's valid for the whole run, usable or not, even if the run names one. The share of
-  shots whose parity isn't the prepared one is compared with the share that independent misreadings
-  at that calibration's own rates predict. The gap, either way, is in sigmas of the observed share.
-  A run's crosstalk is the largest gap of all, which is its `crosstalk_sigmas` in the JSON. The text
-  names the calibration if it isn't the run's own. Weak crosstalk, or crosstalk in states that
-  weren't prepared, can still pass.
+- **Crosstalk** is looked for in each of a corrected run's terms, and in every calibration that's
+  valid for the whole run, usable or not, even if the run names one. A calibration's preparations
+  with exactly the same `prepared` are pooled. In each pool, the share of shots whose parity isn't
+  the prepared one is compared with the share that independent misreadings at that calibration's own
+  rates predict. The gap, either way, is in sigmas of the observed share. A run's crosstalk is the
+  largest gap of all, which is its `crosstalk_sigmas` in the JSON. The text names the calibration if
+  it isn't the run's own. Weak crosstalk, or crosstalk in states that weren't prepared, can still pass.
 - **A run's excess** is how far its part of the corrected score is beyond what its terms can reach,
   toward passing, less its drift allowance. They can reach the sum of their coefficients' sizes, or
   minus that if the test passes below. It's in sigmas of that part alone, counting the shots and the
@@ -185,10 +185,11 @@ Three jobs are **only tested**, and the rules below rely on them:
   comes from. But a short check that becomes a run's own isn't thin for it, and can do both.
 - Proved: a run with its own calibration on one side, and another beyond its other side, is always
   compared with something. That may be only a thin one, and then the run is unchecked and can pass.
-- Proved: a corrected run's crosstalk is the largest gap over all of its terms and all the
+- Proved: a corrected run's crosstalk is the largest gap over all of its terms and all the pooled
   preparations of every calibration that's valid for it, from exact counts. Only tested: that the
   predicted share is what independent misreadings give, which gap is named on a tie, and that adding
   or naming a calibration leaves the others' gaps as they were.
+- Only tested: dividing a preparation's shots among files changes neither report.
 
 **The verdict**
 - Proved: every run that the test names is measured once, for all of its terms.

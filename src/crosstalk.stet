@@ -3,8 +3,8 @@ import ./calibration { GroupReadout, Rate, Readout }
 import ./method
 import ./sensors { Group }
 
-// How far one preparation's share of wrong parities for these qubits is from the predicted share.
-// `sigmas` can't be NaN, which would be over no limit.
+// How far one prepared state's share of wrong parities for these qubits is from the predicted
+// share. `sigmas` can't be NaN, which would be over no limit.
 pub data Gap { qubits: List<Size>, prepared: Text, sigmas: F64 } where sigmas >= 0.0
 
 // A gap, and the name of the calibration that has it.
@@ -98,7 +98,7 @@ fn wrong_rate(qubits: [Size], prepared: Str, group: Group, readout: GroupReadout
   Rate { errors, shots: tally.shots }
 }
 
-// `odd` of the preparation's `shots` had an odd parity for these qubits.
+// `odd` of the prepared state's `shots` had an odd parity for these qubits.
 pub fn gap(
   qubits: [Size],
   prepared: Str,

@@ -56,6 +56,16 @@ test "each set gets the gap of its worst preparation" {
   expect gaps.get([0]) == crosstalk.gap([0], "01", 1, 3, found.readouts, Map())
 }
 
+test "a gap pools the preparations of exactly one state, even for a set of fewer qubits" {
+  (found, gaps) = calibrated(["01", "00", "11", "01b"], [0, 1], [[0, 1], [1]])
+  (set, odd) = each<(List<Size>, List<Int>)>(([0, 1], [2, 3, 3]), ([1], [1, 4, 3]))
+  pooled = List.filled_by(3, i => {
+    crosstalk.gap(set, ["00", "01", "11"][i], odd[i], [4, 5, 5][i], found.readouts, Map())
+  })
+
+  expect gaps.get(set) == pooled.max_by(gap => gap.sigmas)
+}
+
 test "only the qubits in use need both preparations" {
   expect calibrated(["00", "01"], [1]).0.readout(1).one == Rate { errors: 1, shots: 3 }
   expect calibrated(["00", "01"], [0, 1]) fails Refusal {
