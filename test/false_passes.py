@@ -14,7 +14,7 @@ def write(name, planes, shots, rate, copying):
     return name
 
 
-def report_for(calibrations, rate, copying=0, **limits):
+def report_for(calibrations, rate, copying=0, states=("00", "11"), hours_valid=1, **limits):
     """Each calibration is an hour, a number of shots and an error rate. The runs are at 10."""
     at = "2027-01-08T{:02}:00:00Z".format
     record = {"qubits": 2, "runs": [], "calibrations": []}
@@ -23,11 +23,11 @@ def report_for(calibrations, rate, copying=0, **limits):
         record["runs"].append(dict(name=name, file=file, started=at(10), ended=at(10)))
 
     for hour, shots, its_rate in calibrations:
-        entry = dict(name=str(hour), taken=at(hour), valid_from=at(hour), valid_until=at(hour + 1))
+        entry = dict(name=str(hour), taken=at(hour), valid_from=at(hour), valid_until=at(hour + hours_valid))
         entry["preparations"] = []
-        for state in ["00", "11"]:
+        for i, state in enumerate(states):
             planes = [int(digit) * (2**shots - 1) for digit in state]
-            file = write(f"{hour}-{state}", planes, shots, its_rate, copying)
+            file = write(f"{hour}-{i}", planes, shots, its_rate, copying)
             entry["preparations"].append(dict(prepared=state, file=file))
         record["calibrations"].append(entry)
 
@@ -50,3 +50,17 @@ assert all(report["verdict"] == "not_passed" for report in slight)
 copied = report_for([(9, SHOTS, 0.04), (12, SHOTS, 0.04)], 0.04, copying=0.04)
 assert clears_margin(copied) and copied["verdict"] == "inconclusive", copied
 assert [run["status"] for run in copied["runs"]] == ["crosstalk"] * 2
+
+FOUR = ["00", "01", "10", "11"]
+
+checked = report_for([(8, 200_000, 0.04), (10, 1000, 0.04)], 0.04, copying=0.04, states=FOUR, hours_valid=4)
+assert clears_margin(checked) and checked["verdict"] == "inconclusive", checked
+assert [(run["calibration"], run["status"]) for run in checked["runs"]] == [("10", "crosstalk")] * 2
+
+stale = report_for([(9, 200_000, 0.08)], 0.04, states=FOUR)
+assert clears_margin(stale) and stale["verdict"] == "inconclusive", stale
+assert [run["status"] for run in stale["runs"]] == ["impossible", "unchecked"]
+
+batched = report_for([(9, 10_000, 0.04)], 0.04, copying=0.01, states=FOUR * 20)
+assert clears_margin(batched) and batched["verdict"] == "inconclusive", batched
+assert [run["status"] for run in batched["runs"]] == ["crosstalk"] * 2
