@@ -1,5 +1,5 @@
 """What the scripts share: the example's simulator, one for groups, and a way to score a test."""
-import json, os, subprocess, sys
+import json, os, resource, subprocess, sys
 
 EXAMPLES = os.path.join(os.path.dirname(os.path.abspath(__file__)), "..", "examples")
 sys.path.append(EXAMPLES)
@@ -22,6 +22,11 @@ def score(folder, test, **variables):
     report = json.loads(done.stdout)
     assert done.returncode == {"passed": 0, "not_passed": 1, "inconclusive": 3}[report["verdict"]]
     return report
+
+
+def cpu_seconds():
+    used = resource.getrusage(resource.RUSAGE_CHILDREN)
+    return used.ru_utime + used.ru_stime
 
 
 def write_grouped(folder, errors, groups, copying, runs, shots, calibration_shots):

@@ -1,8 +1,8 @@
 #!/usr/bin/env python3
 """Scores a lab that calibrates before each of its thousands of runs, and checks that the time goes
 on reading the files."""
-import json, random, resource, time
-from lab import score, simulate, sum_of
+import json, random, time
+from lab import cpu_seconds, score, simulate, sum_of
 
 random.seed(6)
 RUNS, SHOTS = 4096, 1000
@@ -15,11 +15,6 @@ def at(seconds):
 def shots_of(name, state):
     simulate.write_shots(name, [state * (2**SHOTS - 1)], SHOTS)
     return name
-
-
-def cpu_seconds():
-    used = resource.getrusage(resource.RUSAGE_CHILDREN)
-    return used.ru_utime + used.ru_stime
 
 
 def seconds_to_score(runs, own=lambda i: i):
