@@ -47,3 +47,12 @@ checks = [calibration(f"check{i}", 20 * i + 5, 200) for i in range(RUNS)]
 full = [calibration("morning", 0, 200_000), calibration("evening", 20 * RUNS, 200_000)]
 day = dict(qubits=QUBITS, read_together=PAIRS, runs=runs, calibrations=full + checks)
 expect_about_as_quick(day, [(1, run["name"], range(QUBITS)) for run in runs], ["morning"])
+
+# Nor should it matter which qubits each run tests, how they're grouped, which long calibration each
+# names, or how the calibrations are listed. Here a check is valid only for its own run.
+checks = [{**check, "valid_from": check["taken"], "valid_until": run["ended"]} for check, run in zip(checks, runs)]
+for pairs in [0, 12, 25]:
+    calibrations = random.sample(full + checks, RUNS + 2)
+    terms = [(1, run["name"], random.sample(range(QUBITS), random.randint(20, 40))) for run in runs]
+    record = {**day, "read_together": random.sample(PAIRS, pairs), "calibrations": calibrations}
+    expect_about_as_quick(record, terms, ["morning", "evening"])
