@@ -180,7 +180,8 @@ Three jobs are **only tested**, and the rules below rely on them:
   that state. That's tried for every term of generated groups of 2 to 6 qubits, and for a pair that's
   barely usable.
 - Proved: a run's drift is the largest shift between its own calibration and those next to the run.
-  Which qubit and calibration the report names for it is only tested.
+  That holds too where runs share the work of finding it. Which qubit and calibration the report
+  names for it is only tested.
 - Proved: a thin calibration never hides one that's further out, or changes which ones the allowance
   comes from. But a short check that becomes a run's own isn't thin for it, and can do both.
 - Proved: a run with its own calibration on one side, and another beyond its other side, is always

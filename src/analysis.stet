@@ -6,6 +6,7 @@ import ./correction
 import ./crosstalk { Finding }
 import ./crosstalk_search { Search }
 import ./dataset { Dataset }
+import ./drift { Peaks }
 import ./excess
 import ./experiment { CalibrationEntry, Experiment, Run }
 import ./formula { Term, Test }
@@ -213,7 +214,9 @@ fn measure_run(
   read_together: [Group],
   calibrations: [Calibration],
   crosstalk: Finding?,
+  edit peaks: Peaks,
 ) -> RunResult {
+  proved require peaks.are_of(calibrations)
   proved require if crosstalk is some(found) {
     runs.is_largest_gap(found, calibrations, run, terms)
   }
@@ -222,10 +225,11 @@ fn measure_run(
     result.run == run and identical(result.terms, terms) and result.was_judged_by(calibrations)
   }
 
+  claim peaks.are_of(calibrations)
   claim if succeeds { is_counted_exactly(result) }
   claim if succeeds { result.has_its_groups(read_together) }
 
-  runs.measure(files.open(run.file), run, terms, read_together, calibrations, crosstalk)
+  runs.measure(files.open(run.file), run, terms, read_together, calibrations, crosstalk, edit peaks)
 }
 
 pub fn analyze(folder: Path, record: Experiment, definition: Test) -> Analysis {
@@ -270,7 +274,7 @@ pub fn analyze(folder: Path, record: Experiment, definition: Test) -> Analysis {
   }
 
   calibrations = search.calibrations
-  var results = List<RunResult>()
+  var results = List<RunResult>(), peaks = Peaks()
   for done, run in record.runs {
     invariant results.map(each => each.run) == runs_named(record.runs[..done], definition)
     invariant every each in results {
@@ -279,10 +283,13 @@ pub fn analyze(folder: Path, record: Experiment, definition: Test) -> Analysis {
 
     invariant every each in results { is_counted_exactly(each) }
     invariant every each in results { each.has_its_groups(record.read_together) }
+    invariant peaks.are_of(calibrations)
 
     (terms, crosstalk) = (search.watched[done].terms[..], search.watched[done].largest)
     if terms.is_empty() { continue }
-    results.push(measure_run(edit files, run, terms, record.read_together, calibrations, crosstalk))
+    results.push(
+      measure_run(edit files, run, terms, record.read_together, calibrations, crosstalk, edit peaks)
+    )
   }
 
   conclude(definition, calibrations, results)

@@ -73,6 +73,12 @@ fn span_around(
       == method.is_next_to(each, calibrations, own, run, sensors)
   }
 
+  claim every each in calibrations {
+    if result.from < each.taken < run.from or run.until < each.taken < result.until {
+      method.is_thin(each, own, sensors)
+    }
+  }
+
   // In this order, only the nearest few have their sensors gone through.
   by_time = places_by_time(calibrations)
   var from = run.from, until = run.until
@@ -178,12 +184,15 @@ proof fn far_side_has_neighbor(
 }
 
 pub fn compare(
+  edit peaks: Peaks,
   calibrations: [Calibration],
   used: Size,
   run: Period,
   sensors: Sensors,
 ) -> Comparison {
   require used < calibrations.size
+  proved require peaks.are_of(calibrations)
+  claim peaks.are_of(calibrations)
   claim result.is_of(calibrations, used, run, sensors)
   claim (result.shift is none)
     == (sensors.is_empty() or every at, other in calibrations {
@@ -217,31 +226,131 @@ pub fn compare(
   proof far_side_has_neighbor(calibrations, used, run, sensors)
   own = calibrations[used]
   span = span_around(run, calibrations, own, sensors)
-  var shifts = List<Shift>(), full = List<Size>()
+  var near = List<Size>(), full = List<Size>()
   for at, other in calibrations {
-    invariant every limit: F64 {
-      are_within(shifts, limit) == every i in 0..at {
-        if i != used and method.is_next_to(calibrations[i], calibrations, own, run, sensors) {
-          method.agree(own, calibrations[i], sensors, limit)
-        }
-      }
+    invariant every i: Size {
+      near.has(i) == (i < at and is_in_span(i, calibrations, used, span))
     }
-
-    invariant shifts.is_empty()
-      == (sensors.is_empty() or every i in 0..at {
-        i == used or not method.is_next_to(calibrations[i], calibrations, own, run, sensors)
-      })
 
     invariant every i: Size {
       full.has(i) == (i < at and method.is_full_neighbor(i, calibrations, used, run, sensors))
     }
 
     if at == used or not (span.from <= other.taken <= span.until) { continue }
-    if largest_shift(own, other, sensors) is some(shift) { shifts.push(shift) }
-    if not is_thin(other, own, sensors) { full.push(at) }
+    near.push(at)
+    was_passed = span.from < other.taken < run.from or run.until < other.taken < span.until
+    if not was_passed and not is_thin(other, own, sensors) { full.push(at) }
   }
 
-  Comparison { shift: shifts.max_by(shift => shift.sigmas()), full }
+  furthest = peaks.furthest(calibrations, used, span, near, sensors)
+    else return Comparison { shift: none, full }
+  Comparison { shift: largest_shift(own, calibrations[furthest], sensors), full }
+}
+
+spec fn is_in_span(at: Size, calibrations: [Calibration], used: Size, span: Period) -> Bool {
+  at != used and calibrations.get(at) is some(other) and span.from <= other.taken <= span.until
+}
+
+// Every other calibration in the span agrees with calibrations[used].
+spec fn all_agree(
+  calibrations: [Calibration],
+  used: Size,
+  span: Period,
+  sensors: Sensors,
+  limit: F64,
+) -> Bool {
+  used < calibrations.size and every at, other in calibrations {
+    if is_in_span(at, calibrations, used, span) {
+      method.agree(calibrations[used], other, sensors, limit)
+    }
+  }
+}
+
+// The first calibration of a span that has the largest shift for one sensor, and that shift's size.
+data Peak { at: Size, sigmas: F64 } where sigmas >= 0.0
+
+spec fn Peak.is_of(
+  self,
+  calibrations: [Calibration],
+  used: Size,
+  span: Period,
+  sensor: Sensors,
+) -> Bool {
+  used < calibrations.size and is_in_span(@at, calibrations, used, span) and every limit: F64 {
+    (@sigmas <= limit) == all_agree(calibrations, used, span, sensor, limit)
+      and (@sigmas <= limit) == method.agree(calibrations[used], calibrations[@at], sensor, limit)
+  }
+}
+
+// Runs that name one calibration can have the same thousands of thin ones next to them, so each
+// peak is kept, by the place of the runs' own calibration, their span and its sensor.
+pub type Peaks { known: Map<(Size, Period, Sensors), Peak> }
+
+pub fn Peaks.new() -> Peaks { Peaks { known: Map() } }
+
+pub spec fn Peaks.are_of(self, calibrations: [Calibration]) -> Bool {
+  every key, peak in @known { peak.is_of(calibrations, key.0, key.1, key.2) }
+}
+
+spec fn are_in_span(near: [Size], calibrations: [Calibration], used: Size, span: Period) -> Bool {
+  every at: Size { near.has(at) == is_in_span(at, calibrations, used, span) }
+}
+
+// The first of `near` that has the largest shift for any of these sensors.
+fn Peaks.furthest(
+  edit self,
+  calibrations: [Calibration],
+  used: Size,
+  span: Period,
+  near: [Size],
+  sensors: Sensors,
+) -> Size? {
+  proved require @are_of(calibrations),
+    are_in_span(near, calibrations, used, span),
+    used < calibrations.size
+  claim @are_of(calibrations)
+  claim (result is none) == (near.is_empty() or sensors.is_empty())
+  claim if result is some(at) {
+    near.has(at) and every limit: F64 {
+      method.agree(calibrations[used], calibrations[at], sensors, limit)
+        == all_agree(calibrations, used, span, sensors, limit)
+    }
+  }
+
+  if near.is_empty() { return none }
+  apart = sensors.apart()
+  var found = List<Peak>()
+  for sensor in apart {
+    invariant @are_of(calibrations)
+    invariant every i, peak in found {
+      i < apart.size and peak.is_of(calibrations, used, span, apart[i])
+    }
+
+    found.push(
+      @known.get_or_insert_by(
+        (used, span, sensor),
+        () => find_peak(calibrations, used, near, sensor),
+      )
+    )
+  }
+
+  found.max_by(peak => (peak.sigmas, -peak.at))?.at
+}
+
+fn find_peak(calibrations: [Calibration], used: Size, near: [Size], sensor: Sensors) -> Peak {
+  claim every span: Period {
+    if are_in_span(near, calibrations, used, span) {
+      result.is_of(calibrations, used, span, sensor)
+    }
+  }
+
+  peaks = near.map(at => {
+    shift =
+      largest_shift(calibrations[used], calibrations[at], sensor) else panic("there's a sensor")
+    Peak { at, sigmas: shift.sigmas() }
+  })
+
+  peaks.max_by(peak => peak.sigmas) else panic("a calibration is next to the run")
 }
 
 fn largest_shift(own: Calibration, other: Calibration, sensors: Sensors) -> Shift? {

@@ -7,8 +7,18 @@ fn taken_at(time: Int, errors: Int) -> Calibration {
   calibration_at(time, period(0, 100), readouts)
 }
 
+fn compare_alone(
+  calibrations: [Calibration],
+  used: Size,
+  run: Period,
+  sensors: Sensors,
+) -> Comparison {
+  var peaks = Peaks()
+  compare(edit peaks, calibrations, used, run, sensors)
+}
+
 fn shift_around_run(calibrations: [Calibration], qubits: [Size] = [0, 1]) -> Shift? {
-  compare(calibrations, 0, period(50, 60), Sensors(qubits, [])).shift
+  compare_alone(calibrations, 0, period(50, 60), Sensors(qubits, [])).shift
 }
 
 test "the shift names the rate that moved, in either direction" {
@@ -52,7 +62,8 @@ test "a calibration that may not correct the run still shows drift" {
 test "a calibration at the one time of a short run hides neither side of it" {
   time = each(45, 55)
   calibrations = [taken_at(50, 30_000), taken_at(time, 90_000)]
-  expect compare(calibrations, 0, period(50, 50), Sensors([0, 1], [])).shift?.against == "at {time}"
+  expect compare_alone(calibrations, 0, period(50, 50), Sensors([0, 1], [])).shift?.against
+    == "at {time}"
 }
 
 // Qubit 1 was prepared in 1 just `shots` times, and misread in this percentage of them.
@@ -67,7 +78,7 @@ fn short_at(time: Int, shots: Int, percent: Int = 3) -> Calibration {
 }
 
 fn full_around_run(calibrations: [Calibration], qubits: [Size] = [0, 1]) -> List<Size> {
-  compare(calibrations, 0, period(50, 60), Sensors(qubits, [])).full
+  compare_alone(calibrations, 0, period(50, 60), Sensors(qubits, [])).full
 }
 
 test "a calibration is thin with under a tenth of the shots, of a qubit that the run tests" {
@@ -118,9 +129,44 @@ test "thin calibrations never hide drift, wherever they are" (drawn: [Drawn], ow
   }
 
   run = period(50, each(50, 60))
-  if compare(full, 0, run, Sensors([0, 1], [])).shift is some(shift) {
-    expect compare(everything, 0, run, Sensors([0, 1], [])).shift is some(found)
+  if compare_alone(full, 0, run, Sensors([0, 1], [])).shift is some(shift) {
+    expect compare_alone(everything, 0, run, Sensors([0, 1], [])).shift is some(found)
       and found.sigmas() >= shift.sigmas()
+  }
+}
+
+// The first of the largest shifts against each calibration next to the run, in their order.
+fn plain_shift(calibrations: [Calibration], used: Size, run: Period, sensors: Sensors) -> Shift? {
+  span = span_around(run, calibrations, calibrations[used], sensors)
+  calibrations
+    .filter(
+      other => other.taken != calibrations[used].taken and span.from <= other.taken <= span.until
+    )
+    .filter_map(other => largest_shift(calibrations[used], other, sensors))
+    .max_by(shift => shift.sigmas())
+}
+
+data DrawnRun { step: Step, own: u8, qubits: u8 }
+
+test "each of a day's runs gets the shift that it would by itself, even on a tie" (
+  first: Drawn,
+  others: [Drawn],
+  runs: [DrawnRun],
+) {
+  var calibrations = List<Calibration>()
+  for one in [first] + others {
+    if not calibrations.any(other => other.taken == one.calibration().taken) {
+      calibrations.push(one.calibration())
+    }
+  }
+
+  var peaks = Peaks()
+  choices: List<List<Size>> = [[0], [1], [0, 1]]
+  for drawn in runs + runs.map(each => DrawnRun { ..each, qubits: each.qubits / 3 }) {
+    (used, sensors) = (drawn.own % calibrations.size, Sensors(choices[drawn.qubits % 3], []))
+    run = period(26 + 5 * drawn.step, 30 + 5 * drawn.step)
+    expect compare(edit peaks, calibrations, used, run, sensors).shift
+      == plain_shift(calibrations, used, run, sensors)
   }
 }
 
@@ -133,7 +179,7 @@ fn pair_at(time: Int, outcomes: [Int]) -> Calibration {
 }
 
 fn pair_around_run(others: [Calibration]) -> Comparison {
-  compare([pair_at(45, [100, 0, 900, 0])] + others, 0, period(50, 60), Sensors([1], [[0, 1]]))
+  compare_alone([pair_at(45, [100, 0, 900, 0])] + others, 0, period(50, 60), Sensors([1], [[0, 1]]))
 }
 
 test "a group drifts by its shares, and not by its qubits' own rates" {

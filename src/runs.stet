@@ -2,7 +2,7 @@
 import ./calibration { Calibration, Flaw, Period }
 import ./correction { Estimate, Factor, Mean }
 import ./crosstalk { Finding }
-import ./drift { Comparison }
+import ./drift { Comparison, Peaks }
 import ./experiment { Run }
 import ./formula { Term }
 import ./group_correction
@@ -161,8 +161,11 @@ pub fn measure(
   read_together: [Group],
   calibrations: [Calibration],
   crosstalk: Finding?,
+  edit peaks: Peaks,
 ) -> RunResult {
+  proved require peaks.are_of(calibrations)
   proved require if crosstalk is some(found) { is_largest_gap(found, calibrations, run, terms) }
+  claim peaks.are_of(calibrations)
   claim if succeeds {
     (result.standing is :no_valid_calibration)
       == every each in calibrations { not may_correct(each, run) }
@@ -228,7 +231,7 @@ pub fn measure(
       standing = :corrected(Correction {
         calibration: used,
         estimate,
-        drift: drift.compare(calibrations, at, run.period(), sensors),
+        drift: drift.compare(edit peaks, calibrations, at, run.period(), sensors),
         crosstalk: crosstalk else panic("its own calibration was searched"),
       })
     }

@@ -25,6 +25,12 @@ pub data Sensors { singles: List<Size>, groups: List<Group> = [] }
 
 pub spec fn Sensors.is_empty(self) -> Bool { @singles.is_empty() and @groups.is_empty() }
 
+// Each sensor by itself.
+pub fn Sensors.apart(self) -> List<Sensors> {
+  @singles.map(qubit => Sensors { singles: [qubit] })
+    + @groups.map(group => Sensors { singles: [], groups: [group] })
+}
+
 pub spec fn Sensors.are_for(self, qubits: [Size], read_together: [Group]) -> Bool {
   (every qubit: Size {
     @singles.has(qubit)
