@@ -1,0 +1,56 @@
+#!/usr/bin/env python3
+"""Scores GHZ fidelities of tens of thousands of terms, and checks that it takes about as long as
+counting their parities."""
+import functools, itertools, operator, os, random, subprocess
+from lab import cpu_seconds, score, simulate, sum_of, write_record
+
+random.seed(12)
+AT = "2027-01-08T10:00:00Z"
+
+
+def write_misread(name, planes, shots):
+    """One reading in 64 is wrong."""
+    flips = [functools.reduce(operator.and_, (random.getrandbits(shots) for _ in range(6))) for _ in planes]
+    simulate.write_shots(name, list(map(operator.xor, planes, flips)), shots)
+    return name
+
+
+def write_ghz(qubits, shots, group_size):
+    """Its calibration prepares every state of groups of this many neighbors."""
+    states = ["".join(digits * qubits)[:qubits] for digits in itertools.product("01", repeat=group_size)]
+    preparations = [
+        dict(prepared=state, file=write_misread(state, [int(digit) * (2**200_000 - 1) for digit in state], 200_000))
+        for state in states
+    ]
+    run = dict(name="z", file=write_misread("z", [random.getrandbits(shots)] * qubits, shots), started=AT, ended=AT)
+    calibration = dict(name="morning", taken=AT, valid_from=AT, valid_until=AT, preparations=preparations)
+    return dict(qubits=qubits, runs=[run], calibrations=[calibration])
+
+
+def even_sets(qubits):
+    return [chosen for size in range(2, qubits + 1, 2) for chosen in itertools.combinations(range(qubits), size)]
+
+
+def check(record, groups, terms):
+    """Each set of an even number of a GHZ state's qubits has a correlation of 1."""
+    start = cpu_seconds()
+    odd = []
+    for at in range(0, len(terms), 20_000):
+        sets = [",".join(map(str, chosen)) for _, chosen in terms[at : at + 20_000]]
+        rows = subprocess.check_output([os.environ["PROGRAM"], "count", "z", *sets]).splitlines()
+        odd += [int(row.split()[3]) for row in rows[1:]]
+
+    counted = cpu_seconds()
+    write_record(".", {**record, "read_together": groups})
+    report = score(".", sum_of((coefficient, "z", chosen) for coefficient, chosen in terms))
+    to_count, to_score = counted - start, cpu_seconds() - counted
+    assert to_score < 10 * to_count, (to_count, to_score)
+
+    corrected = report["corrected"]
+    assert abs(corrected["value"] - sum(coefficient for coefficient, _ in terms)) < 4 * corrected["uncertainty"], corrected
+    assert [term["odd"] for term in report["runs"][0]["terms"]] == odd
+
+
+sixteen = write_ghz(16, 20_000_000, 2)
+for groups in [[], [[q, q + 1] for q in range(0, 16, 2)]]:
+    check(sixteen, groups, [(2**-15, chosen) for chosen in even_sets(16)])
