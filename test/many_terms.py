@@ -54,3 +54,13 @@ def check(record, groups, terms):
 sixteen = write_ghz(16, 20_000_000, 2)
 for groups in [[], [[q, q + 1] for q in range(0, 16, 2)]]:
     check(sixteen, groups, [(2**-15, chosen) for chosen in even_sets(16)])
+
+# Nor should it matter just how many qubits there are, how they're grouped, or which terms they have.
+for qubits, share in [(11, 1), (13, 1), (14, 0.5), (15, 0.1), (16, 0.02), (17, 0.5), (18, 0.1)]:
+    size = random.choice([2, 3])
+    record = write_ghz(qubits, 4_000_003, size)
+    groups = [list(range(first, first + size)) for first in range(0, qubits - size + 1, size)]
+    sets = even_sets(qubits)
+    terms = [(random.uniform(-1, 2), random.sample(chosen, len(chosen))) for chosen in random.sample(sets, int(share * len(sets)))]
+    for count in [0, len(groups) - 1]:
+        check(record, random.sample(groups, count), terms)
