@@ -9,6 +9,7 @@ import ./calibration { Readout }
 import ./method
 import ./moments { Moments }
 import ./parity { Block, bit_at }
+import ./transform
 
 // A coefficient times the correlation of some planes, none of which is named twice.
 pub data Term { coefficient: F64, planes: List<Size> }
@@ -129,6 +130,29 @@ pub fn Model.sums(self, block: Block, weight_of: fn(Size) -> F64) -> Sums {
     sums.score.merge(moments_of(scores[..size], weights[..size]))
   }
 
+  sums
+}
+
+// `counts` has the number of shots with each outcome of all the planes.
+pub fn Model.sum_outcomes(self, counts: [Int]) -> Sums {
+  if @terms.size <= transform.few_terms {
+    return @sums(parity.every_outcome(@factors.size), outcome => F64(counts[outcome]))
+  }
+
+  weights = counts.map(count => F64(count))
+  worths: List<Matrix> = @factors.map(factor => [[1.0, 1.0], [factor.zero, factor.one]])
+  products = transform.products(weights, worths)
+  var sums = @no_sums(), coefficients = List.filled(counts.size, 0.0)
+  for index, term in @terms {
+    mask = parity.mask_of(term.planes, @factors.size)
+    coefficients[mask] += term.coefficient
+    sums.products[index] = products[mask]
+    for plane in term.planes {
+      sums.without[plane] += term.coefficient * products[mask ^ (1 << plane)]
+    }
+  }
+
+  sums.score = moments_of(transform.scores(coefficients, worths), weights)
   sums
 }
 

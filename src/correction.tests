@@ -1,3 +1,4 @@
+import random
 import ./calibration { Rate }
 import ./helpers { block_of, random_shots, readout_of, shots_of }
 
@@ -56,4 +57,20 @@ test "a slope is the change that a slightly different calibration makes" {
   after = estimate_of(shots, terms, nudged.map(factor_for))
   slope = if is_one { before.slopes[plane].one } else { before.slopes[plane].zero }
   expect ((after.value - before.value) * 1e8 - slope).abs() < 1e-5
+}
+
+test "multiplying out many terms at once agrees with multiplying out each" (seed: u32) {
+  var rng = random.new(seed), planes = List.filled_by(1 + rng.below(8), plane => Size(plane))
+  terms = List.filled_by(transform.few_terms + 1 + rng.below(100), _ => {
+    rng.shuffle(edit planes)
+    term(rng.float() - 0.5, planes[..1 + rng.below(planes.size)])
+  })
+
+  factors = planes.map(_ => factor_for(readout_of(rng.below(200), rng.below(300), 1000)))
+  counts = List.filled_by(1 << planes.size, outcome => Int(outcome == 0) + rng.below(3))
+  model = Model { terms, factors }
+  helpers.expect_alike(
+    model.estimate(model.sum_outcomes(counts)),
+    model.estimate(model.sums(parity.every_outcome(planes.size), outcome => F64(counts[outcome]))),
+  )
 }

@@ -10,11 +10,13 @@ import ./correction { Estimate, Matrix, Slope, add_scaled }
 import ./formula { Term }
 import ./moments { Moments }
 import ./sensors { Sensors }
+import ./transform
 
 // Bit i of its outcome is the reading of planes[i]. `inverse` is by outcome, and then by state.
 pub data Sensor { planes: List<Size>, inverse: Matrix }
 
-data Part { sensor: Size, worths: List<F64> }
+// `mask` has the bits of the sensor's planes that it names.
+data Part { sensor: Size, mask: Int, worths: List<F64> }
 
 // A term, with the number of its part in each of its sensors.
 pub data Product { coefficient: F64, parts: Map<Size, Size> }
@@ -105,7 +107,7 @@ pub fn Model.new(used: Calibration, sensors: Sensors, terms: [Term]) -> Model {
   }
 
   model.parts = numbers.keys()
-    .map(((sensor, mask)) => Part { sensor, worths: model.sensors[sensor].worths(mask) })
+    .map(((sensor, mask)) => Part { sensor, mask, worths: model.sensors[sensor].worths(mask) })
   model
 }
 
@@ -201,13 +203,56 @@ pub fn Model.add_counts(self, edit sums: Sums, terms: [Size], sensors: [Size], c
 
 // `counts` has the number of shots with each outcome of all the planes.
 pub fn Model.sum_outcomes(self, counts: [Int]) -> Sums {
+  weights = counts.map(count => F64(count))
+  if @terms.size <= transform.few_terms { @sum_each_term(weights) } else { @sum_at_once(weights) }
+}
+
+fn Model.sum_each_term(self, weights: [F64]) -> Sums {
   terms = List.filled_by(@terms.size, at => Size(at))
   sensors = List.filled_by(@sensors.size, at => Size(at))
-  weights = counts.map(count => F64(count))
   var sums = @no_sums()
   sums.score = correction.moments_of(@scores(terms, sensors), weights)
   @add_counts(edit sums, terms, sensors, weights)
   sums
+}
+
+// The bits of all the planes that the term names.
+fn Model.mask_of(self, term: Product) -> Int {
+  term.parts.values().sum(at => @parts[at].mask << @sensors[@parts[at].sensor].planes[0])
+}
+
+fn Model.sum_at_once(self, weights: [F64]) -> Sums {
+  var worths = @sensors.map(sensor => List.filled(sensor.inverse.size, List<F64>()))
+  for edit matrix in worths { matrix[0] = List.filled(matrix.size, 1.0) }
+  for part in @parts { worths[part.sensor][part.mask] = part.worths }
+
+  masks = @terms.map(term => @mask_of(term))
+  var sums = @no_sums(), coefficients = List.filled(weights.size, 0.0)
+  for at, term in @terms { coefficients[masks[at]] += term.coefficient }
+  sums.score = correction.moments_of(transform.scores(coefficients, worths), weights)
+  products = transform.products(weights, worths)
+  sums.products = masks.map(mask => products[mask])
+
+  for place, sensor in @sensors {
+    // This table has the sensor's outcome in place of a term's part in it.
+    var of_others = copy worths
+    of_others[place] = identity(sensor.inverse.size)
+    by_outcome = transform.products(weights, of_others)
+    for at, term in @terms {
+      number = term.parts.get(place) else continue
+      rest = masks[at] - (@parts[number].mask << sensor.planes[0])
+      for outcome, worth in @parts[number].worths {
+        sums.with_part[number][outcome] += term.coefficient * worth
+          * by_outcome[rest + (outcome << sensor.planes[0])]
+      }
+    }
+  }
+
+  sums
+}
+
+fn identity(size: Size) -> Matrix {
+  List.filled_by(size, row => List.filled_by(size, column => F64(Int(row == column))))
 }
 
 // No shot's score is larger than this in size.

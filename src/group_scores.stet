@@ -4,20 +4,27 @@ import ./correction { Estimate }
 import ./counting { add_counts }
 import ./group_correction { Model, Sums }
 import ./lookups { ProductTable }
+import ./measuring
 import ./moments
 import ./outcomes { Outcomes, batch_shots, group_planes }
 import ./parity { Block }
 import ./shot_file { ShotFile }
 
-// Past this many, counting every subset's parity is slower than a table.
+// Past this many, it's quicker to score each shot, unless the run has many terms.
 const most_qubits_by_outcome = 8
 
-// Each table takes 32 KB for every core. Terms that don't get one are slower, but take no memory.
-pub fn estimate(file: ShotFile, model: Model, most_tables: Size = 1024) -> Estimate {
-  if model.qubits.size <= most_qubits_by_outcome {
-    return model.estimate(model.sum_outcomes(file.count_outcomes(model.qubits)))
+pub fn estimate(file: ShotFile, model: Model) -> Estimate {
+  qubits = model.qubits.size
+  if qubits <= most_qubits_by_outcome
+      or measuring.has_many_terms(qubits, model.terms.size, file.header.shots) {
+    model.estimate(model.sum_outcomes(measuring.count(file, model.qubits, []).outcomes))
+  } else {
+    by_shot(file, model)
   }
+}
 
+// Each table takes 32 KB for every core. Terms that don't get one are slower, but take no memory.
+fn by_shot(file: ShotFile, model: Model, most_tables: Size = 1024) -> Estimate {
   scorer = Scorer(model, most_tables)
   pass = file.fold(
     model.qubits,

@@ -4,6 +4,7 @@ import system { FakeDisk }
 import ./formula { Term }
 import ./helpers { calibration_at, period, readout_of }
 import ./sensors { Group, Sensors }
+import ./transform
 
 with Fs, Disk, FileInfo, FileControl = FakeDisk.new()
 
@@ -30,14 +31,14 @@ fn expect_as_by_outcome(shots: [List<Bool>], model: Model) {
   }
 
   io.save("shots", helpers.packed(shots))
-  helpers.expect_alike(
-    estimate(ShotFile.new(io.open("shots")), model, most_tables: each(0, 1, 9)),
-    model.estimate(model.sum_outcomes(counts)),
-  )
+  file = ShotFile.new(io.open("shots"))
+  expected = model.estimate(model.sum_outcomes(counts))
+  helpers.expect_alike(by_shot(file, model, most_tables: each(0, 1, 9)), expected)
+  helpers.expect_alike(estimate(file, model), expected)
 }
 
 test "scoring each shot agrees with scoring each outcome, for any groups and terms" {
-  seed = each(0..24)
+  seed = each(0..31)
   var rng = random.new(seed), qubits = List.filled_by(8 + seed % 7, qubit => Size(qubit))
   rng.shuffle(edit qubits)
   var groups = List<Group>(), at = 0
@@ -47,7 +48,8 @@ test "scoring each shot agrees with scoring each outcome, for any groups and ter
     at += size
   }
 
-  terms = List.filled_by(1 + rng.below(6), _ => {
+  // From seed 24 on, there are enough terms to be multiplied out at once.
+  terms = List.filled_by(1 + rng.below(6) + if seed < 24 { 0 } else { transform.few_terms }, _ => {
     rng.shuffle(edit qubits)
     width = 1 + rng.below(if rng.chance(0.5) { 3 } else { qubits.size })
     Term { coefficient: rng.float() - 0.5, run: "", qubits: qubits[..width] }

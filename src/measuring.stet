@@ -6,12 +6,26 @@ import ./parity
 import ./shot_by_shot { odd_shots, planes_in }
 import ./shot_file { ShotFile }
 import ./shot_scores { Scorer }
+import ./transform
 
 // It has a count of odd shots for each term. `corrected` is none if no factors were given.
 pub data Measured { odd: List<Int>, raw: Mean, corrected: Estimate? }
 
-// The outcomes double with each qubit. Past this many, it's quicker to score each shot.
+// The outcomes double with each qubit. Past this many, it's quicker to score each shot, unless the
+// run has many terms.
 const most_qubits_by_outcome = 13
+
+const most_tallied_qubits = 2 * outcomes.group_planes
+
+// Whether it's quicker to go through every outcome once than through every term for each shot.
+// Setting up a term takes about as long as 64 outcomes do. More shots favor the outcomes only if
+// they can be tallied, since otherwise each subset's parity has to be counted in all of them.
+pub fn has_many_terms(qubits: Size, terms: Size, shots: Size) -> Bool {
+  claim if result { qubits < 56 }
+
+  outcomes_per_term = 64 + if qubits <= most_tallied_qubits { shots / 512 } else { 0 }
+  terms > transform.few_terms and qubits < 56 and (1 << qubits) / terms <= outcomes_per_term
+}
 
 // `odd` has each set's shot-by-shot count in whatever the file holds.
 pub spec fn are_exact(odd: [Int], file: ShotFile, qubits: [Size], sets: [List<Size>]) -> Bool {
@@ -32,7 +46,8 @@ pub fn measure(file: ShotFile, qubits: [Size], terms: [Term], factors: List<Fact
 
   raw = Model { terms, factors: List.filled(qubits.size, correction.uncorrected) }
   corrected = factors.map(each => Model { terms, factors: each })
-  if qubits.size <= most_qubits_by_outcome {
+  if qubits.size <= most_qubits_by_outcome
+      or has_many_terms(qubits.size, terms.size, file.header.shots) {
     by_outcome(file, qubits, raw, corrected)
   } else {
     by_shot(file, qubits, raw, corrected)
@@ -40,34 +55,41 @@ pub fn measure(file: ShotFile, qubits: [Size], terms: [Term], factors: List<Fact
 }
 
 // The number of odd shots for each term, and the number of shots with each outcome.
-data Counts { odd: List<Int>, outcomes: List<Int> }
+pub data Counts { odd: List<Int>, outcomes: List<Int> }
 
 // A shot is tallied in about the time that it takes to go through this many exclusive-ors.
 const flips_per_tally = 300
 
 // Only counts in the file, and then scores each possible outcome once.
 fn by_outcome(file: ShotFile, qubits: [Size], raw: Model, corrected: Model?) -> Measured {
-  proved require qubits.size <= most_qubits_by_outcome
+  proved require qubits.size < 56
   claim if succeeds {
     are_exact(result.odd, file, qubits, raw.terms.map(term => term.planes))
   }
 
-  sets = raw.terms.map(term => copy term.planes)
-  counts = if 1 << qubits.size <= flips_per_tally + sets.sum(set => set.size) {
+  counts = count(file, qubits, raw.terms.map(term => copy term.planes))
+  Measured {
+    odd: counts.odd,
+    raw: raw.mean(raw.sum_outcomes(counts.outcomes).score),
+    corrected: corrected.map(model => model.estimate(model.sum_outcomes(counts.outcomes))),
+  }
+}
+
+// Bit i of an outcome is the reading of qubits[i], and the sets index `qubits`.
+pub fn count(file: ShotFile, qubits: [Size], sets: [List<Size>]) -> Counts {
+  proved require qubits.size < 56
+  claim if succeeds { are_exact(result.odd, file, qubits, sets) }
+
+  if qubits.size > most_tallied_qubits
+      or 1 << qubits.size <= flips_per_tally + sets.sum(set => set.size) {
     count_subsets(file, qubits, sets)
   } else {
     count_by_tally(file, qubits, sets)
   }
-
-  Measured {
-    odd: counts.odd,
-    raw: raw.mean(sum_outcomes(counts.outcomes, raw).score),
-    corrected: corrected.map(model => model.estimate(sum_outcomes(counts.outcomes, model))),
-  }
 }
 
 fn count_subsets(file: ShotFile, qubits: [Size], sets: [List<Size>]) -> Counts {
-  proved require qubits.size <= most_qubits_by_outcome
+  proved require qubits.size < 56
   claim if succeeds { are_exact(result.odd, file, qubits, sets) }
   claim every contents: List<u8> {
     if succeeds and file.holds(contents) {
@@ -114,10 +136,6 @@ fn count_by_tally(file: ShotFile, qubits: [Size], sets: [List<Size>]) -> Counts 
     (edit totals, part) => add_counts(edit totals, part),
   )
   Counts { odd: pass.odd, outcomes: pass.summary }
-}
-
-fn sum_outcomes(counts: [Int], model: Model) -> correction.Sums {
-  model.sums(parity.every_outcome(model.factors.size), outcome => F64(counts[outcome]))
 }
 
 fn by_shot(file: ShotFile, qubits: [Size], raw: Model, corrected: Model?) -> Measured {
