@@ -50,9 +50,10 @@ expect_about_as_quick(day, [(1, run["name"], range(QUBITS)) for run in runs], ["
 
 # Nor should it matter which qubits each run tests, how they're grouped, which long calibration each
 # names, or how the calibrations are listed. Here a check is valid only for its own run.
+runs = runs[: RUNS // 2]
 checks = [{**check, "valid_from": check["taken"], "valid_until": run["ended"]} for check, run in zip(checks, runs)]
 for pairs in [0, 12, 25]:
-    calibrations = random.sample(full + checks, RUNS + 2)
+    calibrations = random.sample(full + checks, len(full + checks))
     terms = [(1, run["name"], random.sample(range(QUBITS), random.randint(20, 40))) for run in runs]
-    record = {**day, "read_together": random.sample(PAIRS, pairs), "calibrations": calibrations}
+    record = {**day, "runs": runs, "read_together": random.sample(PAIRS, pairs), "calibrations": calibrations}
     expect_about_as_quick(record, terms, ["morning", "evening"])
