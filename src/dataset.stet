@@ -1,5 +1,6 @@
 // Opens the shot files that an experiment names, and counts its calibrations' errors.
 import io
+import parallel
 import ./calibration { Calibration, GroupReadout, Rate, Readout, Tally }
 import ./counting { add_counts }
 import ./crosstalk { Gap }
@@ -295,9 +296,18 @@ fn gaps_from(
   claim has_gaps_from(result, counted, sets, readouts, shares)
 
   states = counted.group_by(each => copy each.prepared).values()
+  unpooled: ProofOnly<List<Counted>> = proof_only(counted)
+  found = parallel.filled_by(
+    sets.size,
+    index => largest_gap(states, sets[index], index, readouts, shares, unpooled),
+  )
   var gaps = Map<List<Size>, Gap>()
   for index, set in sets {
-    gaps[set] = largest_gap(states, set, index, readouts, shares, proof_only(counted))
+    invariant has_gaps_from(gaps, counted, sets, readouts, shares)
+
+    prove found[index].qubits == set
+      and is_largest_gap(found[index], counted, index, readouts, shares)
+    gaps[set] = found[index]
   }
 
   gaps

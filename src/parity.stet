@@ -88,7 +88,7 @@ pub simd fn Block.count_odd(self, chosen: [Size], from_byte: Size = 0) -> Int {
   proof padding_is_even(self, chosen, 8 * size)
   var odd = 0, at = from_byte
   while at + tile_bytes <= size {
-    // All three loops keep this.
+    // All four loops keep this.
     invariant odd == odd_shots(@planes, chosen, 8 * at) - odd_shots(@planes, chosen, 8 * from_byte)
 
     odd += @count_rows<tile_rows>(chosen, at)
@@ -98,6 +98,19 @@ pub simd fn Block.count_odd(self, chosen: [Size], from_byte: Size = 0) -> Int {
   while at + row_bytes <= size {
     odd += @count_rows<1>(chosen, at)
     at += row_bytes
+  }
+
+  while at + 8 <= size {
+    var parity: u64 = 0
+    for done, index in chosen {
+      invariant parity == parity_word(@planes, chosen[..done], at)
+
+      parity ^= @planes[index].load_le64(at)
+    }
+
+    proof ones_of_word(@planes, chosen, at)
+    odd += parity.count_ones()
+    at += 8
   }
 
   for i in at..size {
