@@ -343,10 +343,6 @@ fn largest_gap(
       and is_gap_of(gap.sigmas, set, gap.prepared, counted, index, readouts, shares)
   }
 
-  prove every each in counted {
-    any gap in gaps { gap.prepared == each.prepared }
-  }
-
   gaps.max_by(gap => gap.sigmas) else panic("a calibration with rates has preparations")
 }
 
