@@ -62,6 +62,7 @@ None.
 - Of calibrations that tie for a run's crosstalk, its own is named, or else the first that's listed.
 - The crosstalk limit doesn't grow with the number of gaps. With 1,023 terms and 1,024 preparations,
   a readout with no crosstalk reached 4.8 sigma by chance, so a test that large may need a higher one.
+  So may one with many valid calibrations: 4,096 different terms in 4,098 of them reached 5.2.
 - A run's status is the first of `drifted`, `crosstalk`, `impossible`, `unchecked` and `steady` that
   applies. An inconclusive verdict's reason is a run that can't be corrected, or else drift, or else
   crosstalk, or else an impossible run.

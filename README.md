@@ -105,7 +105,8 @@ coefficient times its correlation, which is (even shots - odd shots) / shots.
   the prepared one is compared with the share that independent misreadings at that calibration's own
   rates predict. The gap, either way, is in sigmas of the observed share. A run's crosstalk is the
   largest gap of all, which is its `crosstalk_sigmas` in the JSON. The text names the calibration if
-  it isn't the run's own. Weak crosstalk, or crosstalk in states that weren't prepared, can still pass.
+  it isn't the run's own. Weak crosstalk, or crosstalk in states that weren't prepared, can still
+  pass.
 - **A run's excess** is how far its part of the corrected score is beyond what its terms can reach,
   toward passing, less its drift allowance. They can reach the sum of their coefficients' sizes, or
   minus that if the test passes below. It's in sigmas of that part alone, counting the shots and the
@@ -134,6 +135,16 @@ takes 2 s in all.
 A run that uses groups is read twice. Scoring a GHZ witness on two runs of 50 qubits in pairs, with
 20 million shots each, takes 0.2 s with a term for each two neighbors and 0.5 s with all 1,225 pairs.
 Without groups both take 0.1 s, and in groups of six they take 0.3 s and 0.7 s.
+
+A GHZ fidelity on 20 million shots of 16 qubits, which has 32,767 terms, takes 1.3 s in pairs or not.
+With 18 qubits it takes 5 s, or 8 s in pairs. Past 16 qubits, a run that has terms for less than a
+64th of its qubits' sets is scored shot by shot, which takes about a second for every 40 to 80 wide
+terms.
+
+A day of 4,096 short runs of 50 qubits in pairs, with a check before each, takes 6 s, or 8 s if they
+all name the morning's calibration. **Tens of thousands of runs can take minutes.** So can thousands
+of different terms if thousands of calibrations are valid for each, since every one is searched for
+each term's crosstalk: 512 terms of 24 qubits in 4,098 calibrations take 8 s, or 21 s in pairs.
 
 `pack` is quickest on a file whose lines all end alike, which it packs on all cores. It uses one
 core, and keeps the packed bits in memory, for a pipe, mixed line endings, more than 2,048 qubits or

@@ -238,6 +238,8 @@ pub fn compare(
 
     if at == used or not (span.from <= other.taken <= span.until) { continue }
     near.push(at)
+
+    // The span went past only thin ones, so those needn't be gone through again.
     was_passed = span.from < other.taken < run.from or run.until < other.taken < span.until
     if not was_passed and not is_thin(other, own, sensors) { full.push(at) }
   }
