@@ -1,155 +1,15 @@
-// These tests run the real main on a simulated machine.
+// The tests in rules/ run the real main on this simulated machine, with a file for each subject.
 import json
 import random
-import sim
-import server/scenarios {
-  CommandResult, check_all_or_nothing, read_file_bytes, run_command, write_file,
-}
+import server/scenarios { CommandResult, read_file_bytes, run_command, write_file }
 import ./helpers
 
-fn with_tool(scene: fn()) {
+pub fn with_tool(scene: fn()) {
   scenarios.run(main, autostart: false, files: [("shots.txt", "001\n011\n110\n")], scene)
 }
 
-fn refused(message: Str) -> CommandResult {
+pub fn refused(message: Str) -> CommandResult {
   CommandResult { exit_code: 2, stderr: "qshot: {message}\n" }
-}
-
-test "pack writes the header and a plane for each qubit" with scenarios {
-  with_tool(() => {
-    expected = concat(["QSHOTS01", u64(3).le_bytes(), u64(3).le_bytes(), [0b100, 0b110, 0b011]])
-    expect run_command("pack shots.txt --out a") == CommandResult {}
-    expect read_file_bytes("a") == expected
-    expect run_command("pack - --out b", input: "001\r\n011\r\n110") == CommandResult {}
-    expect read_file_bytes("b") == expected
-  })
-}
-
-test "pack drops a byte-order mark" with scenarios {
-  with_tool(() => {
-    expect run_command("pack - --out a", input: "\u{feff}01\n") == CommandResult {}
-    expect read_file_bytes("a") == helpers.packed(helpers.shots_of("01"))
-    expect run_command("pack - --out b", input: "\u{feff}")
-      == refused("line 1: a shot has to be a line of the digits 0 and 1")
-  })
-}
-
-test "pack refuses bad input, and writes nothing" with scenarios {
-  with_tool(() => {
-    expect run_command("pack - --out a", input: "01\n0\n")
-      == refused("line 2: this shot doesn't have as many qubits as the first")
-    expect run_command("pack - --out a") == refused("there are no shots to pack")
-    expect run_command("pack gone --out a") == refused("gone: no such file or folder")
-    expect run_command("pack shots.txt --out shots.txt") == refused("--out is the input")
-    expect read_file_bytes("a") is none
-  })
-}
-
-test "whatever fails, a packed file is whole or absent" with scenarios {
-  with_tool(() => check_all_or_nothing("pack shots.txt --out a"))
-}
-
-test "whatever fails, a file that's packed in place is whole or absent" with scenarios {
-  with_tool(() => {
-    write_file("long.txt", "001\n011\n110\n".repeat(400))
-    check_all_or_nothing("pack long.txt --out a")
-  })
-}
-
-test "pack names the first bad line of a long file, and keeps the old output" with scenarios {
-  with_tool(() => {
-    write_file("a", "old")
-    write_file("long.txt", ("001\n".repeat(700) + "0\n1\n").repeat(2))
-    expect run_command("pack long.txt --out a")
-      == refused("line 701: this shot doesn't have as many qubits as the first")
-    expect scenarios.read_file("a") == "old"
-  })
-}
-
-// Another program turns `before` into `after`, ahead of each of pack's file operations in turn.
-fn expect_one_version_packed(before: Str, after: Str) {
-  versions = [before, after].map(text => {
-    expect run_command("pack - --out undisturbed", input: text) == CommandResult {}
-    read_file_bytes("undisturbed")
-  })
-
-  var operation = 0
-  loop {
-    operation += 1
-    write_file("text", before)
-    (outcome, change) = sim.pause_at_file_operation(
-      operation,
-      1m,
-      () => run_command("pack text --out a{operation}"),
-      _ => write_file("text", after),
-    )
-
-    packed = read_file_bytes("a{operation}")
-    if change is none {
-      expect outcome == CommandResult {} and packed == versions[0]
-      return
-    }
-
-    if packed is none {
-      expect outcome.exit_code == 2
-    } else {
-      expect outcome == CommandResult {} and versions.has(packed)
-    }
-  }
-}
-
-test "pack doesn't mix a text with the one that's written over it" with scenarios {
-  // Each takes two reads. Mixed endings are packed in order, and the others in place.
-  ending = each("\r\n", "\n")
-  before = "00{ending}" + "00\n".repeat(34_001)
-  after = "11{ending}" + "11\n".repeat(each(34_001, 33_001, 35_001))
-  with_tool(() => expect_one_version_packed(before, after))
-}
-
-test "count prints each set's parities" with scenarios {
-  with_tool(() => {
-    _ = run_command("pack shots.txt --out a")
-    expected = """
-      qubits  shots  even  odd  correlation
-      0,1         3     2    1     0.333333
-      2           3     1    2    -0.333333
-      2,0         3     0    3    -1.000000
-
-      """
-    expect run_command("count a 0,1 2 2,0") == CommandResult { stdout: expected }
-  })
-}
-
-test "count refuses a bad set of qubits" with scenarios {
-  with_tool(() => {
-    _ = run_command("pack shots.txt --out a")
-    expect run_command("count a 0,3") == refused("0,3: the file has only qubits 0 to 2")
-    expect run_command("count a 1,1") == refused("1,1: qubit 1 is named twice")
-    expect run_command("count a 1,") == refused("1,: write a set of qubits like 0,2")
-  })
-}
-
-test "count refuses a damaged file" with scenarios {
-  with_tool(() => {
-    whole = helpers.packed(helpers.shots_of("01 11 10"))
-    write_file("short", whole[..25])
-    write_file("stray", whole[..25] + [0b1000])
-    expect run_command("count short 0") == refused("short: its size doesn't match its header")
-    expect run_command("count stray 1") == refused("stray: it has bits set after its last shot")
-    expect run_command("count shots.txt 0") == refused("shots.txt: this isn't a packed shot file")
-  })
-}
-
-test "counts of a packed file equal shot-by-shot counts" (seed: u32, size: u8) with scenarios {
-  shots = helpers.random_shots(seed, 1 + Int(size), 6)
-  with_tool(() => {
-    _ = run_command("pack - --out a", input: shots.map(shot => helpers.line_of(shot)).join("\n"))
-    rows = run_command("count a 5,1 3 4,1,2").stdout
-    odd = rows.lines()[1..].map(row => row.words().get(3)?.to_int())
-    expect odd[0] == helpers.plain_odd(shots, [5, 1])
-    expect odd[1] == helpers.plain_odd(shots, [3])
-    expect odd[2] == helpers.plain_odd(shots, [4, 1, 2])
-  })
 }
 
 fn with_lab(scene: fn()) {
