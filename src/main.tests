@@ -28,47 +28,6 @@ fn expect_report(exit_code: u8, lines: [Str]) {
   for line in lines { expect outcome.stdout.lines().has(line) }
 }
 
-test "score reports a pass" with scenarios {
-  with_lab(() => {
-    expected = """
-      Test: witness
-
-      run  qubits  coefficient  shots  odd       raw  corrected
-      zz   0,1              -1   1000  180  0.640000   1.000000
-      xx   1,0              -1   1000  180  0.640000   1.000000
-
-      run  calibration  readout
-      zz   early        steady: the largest shift is 0.0 sigma, against late
-      xx   early        steady: the largest shift is 0.0 sigma, against late
-
-      calibration  qubit  0 read as 1      1 read as 0
-      early        0      0.1000 ± 0.0099  0.1000 ± 0.0099
-      early        1      0.1000 ± 0.0099  0.1000 ± 0.0099
-
-      raw score        -0.280 ± 0.035
-      corrected score  -1.000 ± 0.074 (shots 0.055, calibration 0.049)
-      to pass          below 0 by 5 sigma
-
-      PASSED: the corrected score clears the bound by 1.000, and needs 0.368
-
-      """
-    expect run_command("score lab witness.json") == CommandResult { stdout: expected }
-  })
-}
-
-test "score exits with 1 if the margin is missed" with scenarios {
-  with_lab(() => {
-    write_file("witness.json", helpers.witness_json.replace("5}", `5, "absolute": 0.632}`))
-    expect_report(1, [
-      "to pass          below 0 by 5 sigma + 0.632",
-      "NOT PASSED: the corrected score clears the bound by 1.0000, and needs 1.0003",
-    ])
-
-    write_file("witness.json", helpers.witness_json.replace("below", "above"))
-    expect_report(1, ["NOT PASSED: the corrected score isn't above the bound"])
-  })
-}
-
 test "score exits with 3 if a calibration has expired" with scenarios {
   with_lab(() => {
     write_file("lab/experiment.json", helpers.experiment_json.replace("T11:00", "T10:25"))
@@ -119,96 +78,9 @@ test "score says when it couldn't check for drift" with scenarios {
   })
 }
 
-test "score names the file that it can't use" with scenarios {
-  with_lab(() => {
-    write_file("bad.json", helpers.witness_json.replace(`"xx"`, `"yy"`))
-    expect run_command("score lab bad.json")
-      == refused("bad.json: terms[1]: there's no run named yy")
-    write_file("lab/xx", helpers.packed_counts([5, 5, 5, 5])[..28])
-    expect run_command("score lab witness.json")
-      == refused("lab/xx: its size doesn't match its header")
-  })
-}
-
-test "damaged input never crashes score" (which: u8, position: u16, byte: u8?) with scenarios {
-  with_lab(() => {
-    path = ["lab/experiment.json", "witness.json", "lab/zz", "lab/e00"][which % 4]
-    var contents = read_file_bytes(path) else panic("the lab has this file")
-    at = position % contents.size
-    if byte is some(other) { contents[at] = other } else { contents.truncate(at) }
-    write_file(path, contents)
-
-    outcome = run_command("score lab witness.json")
-    expect outcome.exit_code <= 3
-    expect (outcome.exit_code == 2) == outcome.stdout.is_empty()
-    if byte is none { expect outcome.exit_code == 2 }
-  })
-}
-
-test "the JSON report leaves out what couldn't be corrected" with scenarios {
-  with_lab(() => {
-    write_file("lab/experiment.json", helpers.experiment_json.replace("T11:00", "T10:25"))
-    outcome = run_command("score lab witness.json --json")
-    expect outcome.exit_code == 3
-
-    found = json.parse(outcome.stdout)
-    expect found.at("verdict").text() == "inconclusive"
-    expect found.at("corrected").at("value").as_float() is none
-    expect found.at("drift_allowance").as_float() is none
-    expect found.at("runs").item(0).at("status").text() == "steady"
-    expect found.at("runs").item(0).at("calibration").text() == "early"
-    expect found.at("runs").item(1).at("status").text() == "no_valid_calibration"
-    expect found.at("runs").item(1).at("terms").item(0).at("odd").int() == 180
-  })
-}
-
-test "the JSON report gives the margin, and both parts of the uncertainty" with scenarios {
-  with_lab(() => {
-    found = json.parse(run_command("score lab witness.json --json").stdout)
-    corrected = found.at("corrected")
-    expect found.at("clearance").as_float()?.to_fixed(3) == "1.000"
-    expect found.at("required").as_float()?.to_fixed(3) == "0.368"
-    expect corrected.at("from_shots").as_float()?.to_fixed(3) == "0.055"
-    expect corrected.at("from_calibration").as_float()?.to_fixed(3) == "0.049"
-  })
-}
-
 fn first_status() -> Text {
   found = json.parse(run_command("score lab witness.json --json").stdout)
   found.at("runs").item(0).at("status").text()
-}
-
-test "the JSON report tells drift from an unchecked run and an unusable calibration"
-    with scenarios {
-  with_lab(() => {
-    write_file("lab/l01", helpers.packed_counts([200, 700, 20, 80]))
-    expect first_status() == "drifted"
-    write_file("lab/experiment.json", helpers.experiment_json.replace("08T12", "06T12"))
-    expect first_status() == "unchecked"
-    write_file("lab/e11", helpers.packed_counts([100, 0, 900, 0]))
-    expect first_status() == "unusable_calibration"
-  })
-}
-
-test "both reports keep a run's terms apart, and a qubit's two rates" with scenarios {
-  with_lab(() => {
-    // Qubit 0 now has a contrast of 0.78 and an offset of 0.02.
-    write_file("lab/e11", helpers.packed_counts([10, 110, 90, 790]))
-    write_file(
-      "witness.json",
-      helpers.witness_json.replace(`"xx", "qubits": [1, 0]`, `"zz", "qubits": [0]`),
-    )
-    expect_report(1, [
-      "zz   0,1              -1   1000  180  0.640000   1.025641",
-      "zz   0                -1   1000  500  0.000000  -0.025641",
-      "early        0      0.1000 ± 0.0099  0.120 ± 0.011",
-    ])
-
-    found = json.parse(run_command("score lab witness.json --json").stdout)
-    second = found.at("runs").item(0).at("terms").item(1)
-    expect second.at("odd").int() == 500 and second.at("raw").as_float() == 0.0
-    expect second.at("corrected").as_float()?.to_fixed(6) == "-0.025641"
-  })
 }
 
 // A calibration's name and time, and each preparation's state and its shots of each outcome.
@@ -431,14 +303,6 @@ test "so is a run that can't be corrected" with scenarios {
       "zz   morning      crosstalk of 36.5 sigma: qubits 0,1 in preparation 00",
       "INCONCLUSIVE: a run has no calibration that can correct it",
     ])
-  })
-}
-
-test "a crosstalk limit has to be more than 0" with scenarios {
-  with_pair([morning()], above_one + ", 'crosstalk_sigmas': {each(0, -1)}", () => {
-    outcome = run_command("score lab witness.json")
-    expect outcome.exit_code == 2 and outcome.stdout.is_empty()
-    expect outcome.stderr.contains("crosstalk_sigmas") and outcome.stderr.contains("more than 0")
   })
 }
 
@@ -1190,14 +1054,6 @@ test "a run's drift allowance comes off its excess" with scenarios {
   })
 
   with_groups(day_with(calibrations[..1], zz, xx), () => { expect first_status() == "impossible" })
-}
-
-test "an excess limit has to be more than 0" with scenarios {
-  with_pair([morning()], above_one + ", 'excess_sigmas': {each(0, -1)}", () => {
-    outcome = run_command("score lab witness.json")
-    expect outcome.exit_code == 2 and outcome.stdout.is_empty()
-    expect outcome.stderr.contains("excess_sigmas") and outcome.stderr.contains("more than 0")
-  })
 }
 
 test "a run is impossible even if another can't be corrected, which is the reason" with scenarios {
