@@ -28,31 +28,6 @@ fn expect_report(exit_code: u8, lines: [Str]) {
   for line in lines { expect outcome.stdout.lines().has(line) }
 }
 
-test "score exits with 3 if a calibration has expired" with scenarios {
-  with_lab(() => {
-    write_file("lab/experiment.json", helpers.experiment_json.replace("T11:00", "T10:25"))
-    expect_report(3, [
-      "xx   -            no calibration is valid for the whole run",
-      "raw score        -0.280 ± 0.035",
-      "corrected score  -",
-      "INCONCLUSIVE: a run has no calibration that can correct it",
-    ])
-  })
-}
-
-test "a named calibration isn't used outside its period, and nor is another" with scenarios {
-  with_lab(() => {
-    write_file("lab/experiment.json", helpers.naming(helpers.experiment_json, "zz", "late"))
-    expect_report(3, [
-      "zz   0,1              -1   1000  180  0.640000          -",
-      "zz   late         not valid for the whole run",
-      "xx   early        steady: the largest shift is 0.0 sigma, against late",
-      "INCONCLUSIVE: a run has no calibration that can correct it",
-    ])
-    expect first_status() == "no_valid_calibration"
-  })
-}
-
 test "score exits with 3 if the readout drifted" with scenarios {
   with_lab(() => {
     write_file("lab/l01", helpers.packed_counts([200, 700, 20, 80]))
@@ -637,76 +612,6 @@ fn name_calibration(runs: [Str], name: Str) {
   write_file("lab/experiment.json", record)
 }
 
-test "runs that name the morning's calibration get it, and not a nearer check" with scenarios {
-  with_groups(day_of([long_morning, quick_check, long_evening]), () => {
-    name_calibration(["zz", "xx"], "morning")
-    expected = """
-      Test: Witness
-
-      run  qubits  coefficient  shots  odd       raw  corrected
-      zz   0,1               1   1600  244  0.695000   0.960091
-      xx   0,1               1   1600  280  0.650000   0.898365
-
-      run  calibration  readout
-      zz   morning      steady: the largest shift is 0.3 sigma, against evening
-      xx   morning      steady: the largest shift is 0.3 sigma, against evening
-
-      calibration  qubit  0 read as 1      1 read as 0
-      morning      0      0.0225 ± 0.0067  0.140 ± 0.013
-      morning      1      0.0300 ± 0.0073  0.131 ± 0.012
-
-      raw score        1.345 ± 0.026
-      corrected score  1.858 ± 0.058 (shots 0.039, calibration 0.044)
-      drift allowance  0.022
-      to pass          above 1 by 5 sigma
-
-      PASSED: the corrected score clears the bound by 0.858, and needs 0.314
-
-      """
-    expect run_command("score lab witness.json") == CommandResult { stdout: expected }
-
-    found = json.parse(run_command("score lab witness.json --json").stdout)
-    expect found.at("runs").item(0).at("calibration").text() == "morning"
-  })
-}
-
-test "a run that names no calibration still gets the nearest" with scenarios {
-  with_groups(day_of([long_morning, quick_check, long_evening]), () => {
-    name_calibration(["zz"], "morning")
-    expect_report(0, [
-      "zz   0,1               1   1600  244  0.695000   0.960091",
-      "xx   0,1               1   1600  280  0.650000   0.896504",
-      "zz   morning      steady: the largest shift is 0.3 sigma, against evening",
-      "xx   check        steady: the largest shift is 0.2 sigma, against evening",
-      "morning      0      0.0225 ± 0.0067  0.140 ± 0.013",
-      "morning      1      0.0300 ± 0.0073  0.131 ± 0.012",
-      "check        0      0.018 ± 0.054    0.125 ± 0.059",
-      "check        1      0.036 ± 0.055    0.143 ± 0.060",
-      "raw score        1.345 ± 0.026",
-      "corrected score  1.86 ± 0.13 (shots 0.04, calibration 0.12)",
-      "drift allowance  0.02",
-      "PASSED: the corrected score clears the bound by 0.86, and needs 0.67",
-    ])
-  })
-}
-
-test "a run can name a calibration that was taken after it" with scenarios {
-  with_groups(day_of([long_morning, quick_check, long_evening]), () => {
-    name_calibration(["zz"], "evening")
-    name_calibration(["xx"], "morning")
-    expect_report(0, [
-      "zz   0,1               1   1600  244  0.695000   0.948750",
-      "xx   0,1               1   1600  280  0.650000   0.898365",
-      "zz   evening      steady: the largest shift is 0.3 sigma, against morning",
-      "xx   morning      steady: the largest shift is 0.3 sigma, against evening",
-      "raw score        1.345 ± 0.026",
-      "corrected score  1.847 ± 0.049 (shots 0.038, calibration 0.031)",
-      "drift allowance  0.011",
-      "PASSED: the corrected score clears the bound by 0.847, and needs 0.256",
-    ])
-  })
-}
-
 test "a nearer calibration shows drift from the named one" with scenarios {
   with_groups(day_of([long_morning, retuned, long_evening]), () => {
     name_calibration(["zz", "xx"], "morning")
@@ -719,21 +624,6 @@ test "a nearer calibration shows drift from the named one" with scenarios {
       "corrected score  1.858 ± 0.058 (shots 0.039, calibration 0.044)",
       "drift allowance  0.022",
       "INCONCLUSIVE: the readout drifted",
-    ])
-  })
-}
-
-test "no other calibration stands in for a named one that's unusable" with scenarios {
-  with_groups(day_of([long_morning, blurred, quick_check, long_evening]), () => {
-    name_calibration(["zz"], "blurred")
-    expect_report(3, [
-      "zz   0,1               1   1600  244  0.695000          -",
-      "xx   0,1               1   1600  280  0.650000   0.896504",
-      "zz   blurred      unusable: it doesn't clearly tell qubit 1's 0 from its 1",
-      "xx   check        steady: the largest shift is 0.2 sigma, against evening",
-      "raw score        1.345 ± 0.026",
-      "corrected score  -",
-      "INCONCLUSIVE: a run has no calibration that can correct it",
     ])
   })
 }
@@ -754,38 +644,6 @@ test "crosstalk is looked for in every valid calibration, whichever a run names"
       "drift allowance  0.525",
       "INCONCLUSIVE: the readout has crosstalk",
     ])
-  })
-}
-
-test "a group is corrected with the named calibration" with scenarios {
-  lab = day_of([whole_morning, quick_check, whole_evening])
-  with_groups(Grouped { ..lab, groups: "[[0, 1]]" }, () => {
-    name_calibration(["zz", "xx"], "morning")
-    expect_report(0, [
-      "zz   0,1               1   1600  244  0.695000   0.767819",
-      "xx   0,1               1   1600  280  0.650000   0.710535",
-      "zz   morning      steady: the largest shift is 0.7 sigma, against evening",
-      "xx   morning      steady: the largest shift is 0.7 sigma, against evening",
-      "morning      0,1    00        0.0525 ± 0.0088",
-      "morning      0,1    01        0.151 ± 0.013",
-      "morning      0,1    10        0.166 ± 0.013",
-      "morning      0,1    11        0.200 ± 0.014",
-      "raw score        1.345 ± 0.026",
-      "corrected score  1.478 ± 0.045 (shots 0.034, calibration 0.030)",
-      "drift allowance  0.023",
-      "PASSED: the corrected score clears the bound by 0.478, and needs 0.249",
-    ])
-  })
-}
-
-test "an unknown calibration is refused, even for a run that isn't tested" with scenarios {
-  var lab = day_of([long_morning, long_evening])
-  lab.runs.push(("yy", [5, 3, 4, 4]))
-  with_groups(lab, () => {
-    name_calibration(["zz", "xx"], "morning")
-    name_calibration(["yy"], "Morning")
-    expect run_command("score lab witness.json")
-      == refused(`lab/experiment.json: run yy: there's no calibration named "Morning"`)
   })
 }
 
@@ -812,55 +670,6 @@ fn drawn_day(drawn: [Drawn], is_grouped: Bool) -> Grouped {
 
 fn both_reports() -> List<CommandResult> {
   ["", " --json"].map(option => run_command("score lab witness.json" + option))
-}
-
-// What the text's table of runs gives as the first one's calibration.
-fn first_calibration(printed: Str) -> Text {
-  row = printed.lines().filter(line => line.starts_with("zz"))[1]
-  row.words().get(1) else panic("it has a second column")
-}
-
-test "naming the calibration that a run gets anyway changes neither report" (
-  first: Drawn,
-  others: [Drawn],
-  is_grouped: Bool,
-) with scenarios {
-  with_groups(drawn_day([Drawn { ..first, from: 0, until: 5 }] + others, is_grouped), () => {
-    unnamed = both_reports()
-    for each in ["zz", "xx"] {
-      name_calibration([each], first_calibration(unnamed[0].stdout))
-      expect both_reports() == unnamed
-    }
-  })
-}
-
-// The first run's part of the JSON report, less the size of its crosstalk, and the raw score.
-fn first_run_and_raw() -> (Text, Text) {
-  report = run_command("score lab witness.json --json").stdout
-  found = json.parse(report.lines().filter(line => not line.contains("crosstalk_sigmas")).join(""))
-  (found.at("runs").item(0).json(), found.at("raw").json())
-}
-
-test "but for crosstalk, a run that names a calibration is judged as if no other were valid" (
-  named: Drawn,
-  others: [Drawn],
-  is_grouped: Bool,
-) with scenarios {
-  var lab = drawn_day([named] + others, is_grouped)
-  lab.calibrations.sort_by(each => each.time[..])
-  lab.criterion += ", 'crosstalk_sigmas': 1000"
-  name = times_of_day[named.time]
-  var found: (Text, Text) = ("", "")
-  with_groups(lab, () => {
-    name_calibration(["zz"], name)
-    found = first_run_and_raw()
-  })
-
-  for edit each in lab.calibrations {
-    if each.name != name { each.validity = ("08:00", "08:00") }
-  }
-
-  with_groups(lab, () => { expect first_run_and_raw() == found })
 }
 
 // In both, qubit 1 copies qubit 0's reading on the same share of shots.

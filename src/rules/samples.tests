@@ -1,5 +1,5 @@
 // The labs and calibrations that the tests of several rules start from.
-import ./lab { Calibration, Lab, Run }
+import ./lab { Calibration, Lab, Run, Shots }
 
 // Both runs are of a perfect Bell pair, and each qubit is misread a tenth of the time. They get the
 // calibration that's before them, and there's another after.
@@ -41,5 +41,62 @@ pub fn expired_bell_pair() -> Lab {
 pub fn drifted_bell_pair() -> Lab {
   var lab = bell_pair()
   lab.calibrations[1].preparations[0].1 = [200, 700, 20, 80]
+  lab
+}
+
+// It prepares 01 and 10.
+pub fn opposites(name: Str, taken: Str, of_01: Shots, of_10: Shots) -> Calibration {
+  Calibration { name, taken, preparations: [("01", of_01), ("10", of_10)] }
+}
+
+pub const long_morning = opposites("morning", "09:00", [103, 679, 2, 16], [109, 3, 667, 21])
+pub const quick_check = opposites("check", "09:55", [8, 47, 0, 1], [7, 0, 47, 2])
+pub const long_evening = opposites("evening", "17:00", [101, 683, 3, 13], [106, 3, 672, 19])
+pub const retuned = opposites("retuned", "09:50", [233, 549, 5, 13], [107, 3, 670, 20])
+pub const blurred = opposites("blurred", "09:20", [391, 395, 7, 7], [105, 102, 301, 292])
+pub const leaky = opposites("leaky", "09:20", [101, 563, 131, 5], [105, 3, 673, 19])
+
+fn Calibration.with_every_state(take self, of_00: Shots, of_11: Shots) -> Calibration {
+  @preparations.insert(0, ("00", of_00))
+  @preparations.push(("11", of_11))
+  self
+}
+
+pub const whole_morning = long_morning.with_every_state([758, 23, 18, 1], [102, 31, 27, 640])
+pub const whole_evening = long_evening.with_every_state([763, 19, 17, 1], [105, 25, 28, 642])
+
+// The runs zz and xx are from 10:00 to 10:01, and every calibration is valid from 09:00 to 19:00.
+pub fn day_of(
+  calibrations: [Calibration],
+  zz: Shots = [797, 125, 119, 559],
+  xx: Shots = [773, 143, 137, 547],
+) -> Lab {
+  Lab {
+    calibrations: calibrations.map(each => each.valid("09:00", "19:00")),
+    runs: [Run { name: "zz", shots: zz }, Run { name: "xx", shots: xx }],
+  }
+}
+
+pub type Pick = Int where 0 <= it <= 5
+
+// Some of these are equally near to a day's runs, and some periods between them miss the runs.
+const times_of_day = ["09:00", "09:59", "10:00", "10:01", "10:02", "11:01"]
+const kinds = [whole_morning, whole_evening, quick_check, retuned, blurred, leaky]
+
+// A calibration of any kind, with any times.
+pub data Drawn { kind: Pick, time: Pick, from: Pick, until: Pick }
+
+pub fn Drawn.valid_throughout(self) -> Drawn { Drawn { ..self, from: 0, until: 5 } }
+
+// Each calibration is named by its time, and one that repeats a time is left out.
+pub fn drawn_day(drawn: [Drawn], is_grouped: Bool) -> Lab {
+  var lab = Lab { ..day_of([]), read_together: if is_grouped { [[0, 1]] } else { [] } }
+  for one in drawn {
+    taken = times_of_day[one.time]
+    if lab.calibrations.any(other => other.taken == taken) { continue }
+    (from, until) = (times_of_day[min(one.from, one.until)], times_of_day[max(one.from, one.until)])
+    lab.calibrations.push(Calibration { ..kinds[one.kind], name: taken, taken }.valid(from, until))
+  }
+
   lab
 }
