@@ -12,45 +12,11 @@ pub fn refused(message: Str) -> CommandResult {
   CommandResult { exit_code: 2, stderr: "qshot: {message}\n" }
 }
 
-fn with_lab(scene: fn()) {
-  with_tool(() => {
-    for (path, contents) in helpers.lab_files() { write_file(path, contents) }
-    write_file("lab/experiment.json", helpers.experiment_json)
-    write_file("witness.json", helpers.witness_json)
-    scene()
-  })
-}
-
 // Scores the witness, and checks the exit code and some lines of the report.
 fn expect_report(exit_code: u8, lines: [Str]) {
   outcome = run_command("score lab witness.json")
   expect outcome.exit_code == exit_code
   for line in lines { expect outcome.stdout.lines().has(line) }
-}
-
-test "score exits with 3 if the readout drifted" with scenarios {
-  with_lab(() => {
-    write_file("lab/l01", helpers.packed_counts([200, 700, 20, 80]))
-    expect_report(3, [
-      "zz   early        drifted by 7.3 sigma: qubit 1's 1 is misread at 0.100000, but at 0.220000 in late",
-      "INCONCLUSIVE: the readout drifted",
-    ])
-  })
-}
-
-test "score says when it couldn't check for drift" with scenarios {
-  with_lab(() => {
-    write_file(
-      "lab/experiment.json",
-      helpers.experiment_json
-        .replace("08T1", "07T1")
-        .replace("08T09", "07T09")
-        .replace("07T12", "06T12"),
-    )
-    expect_report(0, [
-      "zz   early        not checked for drift: no other calibration is next to the run",
-    ])
-  })
 }
 
 fn first_status() -> Text {
@@ -121,88 +87,7 @@ fn with_pair(calibrations: [Taken], criterion: Str, scene: fn()) {
 
 const above_one = "'passes': 'above', 'bound': 1"
 
-test "a thin check just after the runs doesn't hide the drift beyond it" with scenarios {
-  check = misreading("check", "10:21", 5, 4, 20)
-  with_pair([morning(), check, misreading("noon", "12:00", 130, 240, 1040)], above_one, () => {
-    expect_report(3, [
-      "zz   morning      drifted by 7.3 sigma: qubit 0's 1 is misread at 0.250000, but at 0.125000 in noon",
-      "xx   morning      drifted by 7.3 sigma: qubit 0's 1 is misread at 0.250000, but at 0.125000 in noon",
-      "drift allowance  0.369",
-      "INCONCLUSIVE: the readout drifted",
-    ])
-  })
-}
-
-test "a run with only thin calibrations next to it is unchecked, and can pass" with scenarios {
-  with_pair([morning(), misreading("check", "10:21", 20, 22, 103)], above_one, () => {
-    expect_report(0, [
-      "zz   morning      not checked for drift: only thin calibrations are next to the run",
-      "xx   morning      not checked for drift: only thin calibrations are next to the run",
-      "PASSED: the corrected score clears the bound by 0.944, and needs 0.434",
-    ])
-    expect first_status() == "unchecked"
-  })
-}
-
-fn json_number(field: Str) -> Text? {
-  json.parse(run_command("score lab witness.json --json").stdout).at(field).as_float()?.to_fixed(3)
-}
-
-test "a check with a tenth of the shots isn't thin, and sets the allowance" with scenarios {
-  check = misreading("check", "10:21", 25, 24, 104)
-  with_pair([morning(), check, misreading("noon", "12:00", 130, 240, 1040)], above_one, () => {
-    expect_report(0, [
-      "zz   morning      steady: the largest shift is 0.2 sigma, against check",
-      "drift allowance  0.053",
-      "PASSED: the corrected score clears the bound by 0.944, and needs 0.486",
-    ])
-  })
-}
-
 fn better_noon() -> Taken { misreading("noon", "12:00", 205, 210, 1040) }
-
-test "a shift under the drift limit can cost a pass" with scenarios {
-  with_pair([morning(), better_noon()], "'passes': 'above', 'bound': 1.3", () => {
-    ending = """
-      raw score        1.183 ± 0.036
-      corrected score  1.944 ± 0.087 (shots 0.068, calibration 0.053)
-      drift allowance  0.250
-      to pass          above 1.3 by 5 sigma
-
-      NOT PASSED: the corrected score clears the bound by 0.644, and needs 0.684
-
-      """
-    expect run_command("score lab witness.json").stdout.ends_with(ending)
-    expect_report(1, ["zz   morning      steady: the largest shift is 2.9 sigma, against noon"])
-    expect json_number("drift_allowance") == "0.250" and json_number("required") == "0.684"
-  })
-}
-
-test "a shift toward passing costs nothing" with scenarios {
-  with_pair([morning(), better_noon()], "'passes': 'below', 'bound': 2.6", () => {
-    expect_report(0, ["PASSED: the corrected score clears the bound by 0.656, and needs 0.434"])
-    expect not run_command("score lab witness.json").stdout.contains("allowance")
-    expect json_number("drift_allowance") == "0.000"
-  })
-}
-
-test "a thin check neither lowers the allowance nor raises it" with scenarios {
-  errors = each(0, 25, 40)
-  check = misreading("check", each("09:30", "10:05", "10:21"), errors, errors, 103)
-  with_pair([morning(), check, better_noon()], above_one, () => {
-    expect json_number("drift_allowance") == "0.250"
-  })
-}
-
-test "each run's allowance is its own largest" with scenarios {
-  // `best` is next to both runs, until `same` hides it from xx.
-  best = misreading("best", "10:02", 150, 170, 1040)
-  same = Taken { ..morning(), name: "same", time: "10:05" }
-  (count, expected) = each((3, "0.500"), (4, "0.392"))
-  with_pair([morning(), best, better_noon(), same][..count], above_one, () => {
-    expect json_number("drift_allowance") == expected
-  })
-}
 
 // Its qubits aren't misread independently: qubit 1 is right in all of 00, and often wrong in 10.
 fn with_crosstalk() -> Taken {
@@ -610,22 +495,6 @@ fn name_calibration(runs: [Str], name: Str) {
   var record = scenarios.read_file("lab/experiment.json") else panic("it was written")
   for each in runs { record = helpers.naming(record, each, name) }
   write_file("lab/experiment.json", record)
-}
-
-test "a nearer calibration shows drift from the named one" with scenarios {
-  with_groups(day_of([long_morning, retuned, long_evening]), () => {
-    name_calibration(["zz", "xx"], "morning")
-    expect_report(3, [
-      "zz   0,1               1   1600  244  0.695000   0.960091",
-      "xx   0,1               1   1600  280  0.650000   0.898365",
-      "zz   morning      drifted by 8.1 sigma: qubit 1's 1 is misread at 0.131250, but at 0.297500 in retuned",
-      "xx   morning      drifted by 8.1 sigma: qubit 1's 1 is misread at 0.131250, but at 0.297500 in retuned",
-      "raw score        1.345 ± 0.026",
-      "corrected score  1.858 ± 0.058 (shots 0.039, calibration 0.044)",
-      "drift allowance  0.022",
-      "INCONCLUSIVE: the readout drifted",
-    ])
-  })
 }
 
 test "crosstalk is looked for in every valid calibration, whichever a run names" with scenarios {

@@ -100,3 +100,26 @@ pub fn drawn_day(drawn: [Drawn], is_grouped: Bool) -> Lab {
 
   lab
 }
+
+// It prepares 10 and 01, and never misreads a 0. Each qubit's 1 is misread this many times.
+pub fn misreading(name: Str, taken: Str, first: Int, second: Int, shots: Int) -> Calibration {
+  Calibration {
+    name,
+    taken,
+    preparations: [("10", [first, 0, shots - first, 0]), ("01", [second, shots - second, 0, 0])],
+  }
+}
+
+pub const morning = misreading("morning", "09:00", 260, 250, 1040).valid("09:00", "12:00")
+pub const better_noon = misreading("noon", "12:00", 205, 210, 1040)
+
+// The run zz is from 10:00 to 10:10, and xx from then to 10:20.
+pub fn runs_in_turn(calibrations: [Calibration]) -> Lab {
+  Lab {
+    calibrations,
+    runs: [
+      Run { name: "zz", shots: [540, 85, 85, 330], period: ("10:00", "10:10") },
+      Run { name: "xx", shots: [495, 130, 125, 290], period: ("10:10", "10:20") },
+    ],
+  }
+}
