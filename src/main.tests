@@ -99,54 +99,6 @@ fn with_crosstalk() -> Taken {
   Taken { ..morning(), preparations }
 }
 
-test "score exits with 3 if the readout has crosstalk, and still shows the score" with scenarios {
-  with_pair([with_crosstalk()], above_one, () => {
-    expected = """
-      Test: Witness
-
-      run  qubits  coefficient  shots  odd       raw  corrected
-      zz   0,1               1   1040  170  0.673077   1.314998
-      xx   0,1               1   1040  255  0.509615   0.977891
-
-      run  calibration  readout
-      zz   morning      crosstalk of 36.5 sigma: qubits 0,1 in preparation 00
-      xx   morning      crosstalk of 36.5 sigma: qubits 0,1 in preparation 00
-
-      calibration  qubit  0 read as 1      1 read as 0
-      morning      0      0.0000 ± 0.0017  0.250 ± 0.014
-      morning      1      0.1226 ± 0.0073  0.240 ± 0.013
-
-      raw score        1.183 ± 0.036
-      corrected score  2.29 ± 0.10 (shots 0.08, calibration 0.07)
-      to pass          above 1 by 5 sigma
-
-      INCONCLUSIVE: the readout has crosstalk
-
-      """
-    expect run_command("score lab witness.json") == CommandResult { exit_code: 3, stdout: expected }
-    expect first_status() == "crosstalk"
-  })
-}
-
-test "crosstalk up to the test's own limit can pass" with scenarios {
-  with_pair([with_crosstalk()], above_one + ", 'crosstalk_sigmas': 50", () => {
-    expect_report(0, [
-      "zz   morning      not checked for drift: no other calibration is next to the run",
-      "PASSED: the corrected score clears the bound by 1.29, and needs 0.52",
-    ])
-
-    found = json.parse(run_command("score lab witness.json --json").stdout)
-    gap = found.at("runs").item(0).at("crosstalk_sigmas").as_float() else panic("it was corrected")
-    expect gap.to_fixed(1) == "36.5"
-
-    witness = scenarios.read_file("witness.json") else panic("it was written")
-    for (limit, exit_code) in [(gap, 0), (gap - 1e-9, 3)] {
-      write_file("witness.json", witness.replace("50", "{limit}"))
-      expect run_command("score lab witness.json").exit_code == exit_code
-    }
-  })
-}
-
 test "drift is named before crosstalk" with scenarios {
   with_pair([with_crosstalk(), better_noon()], above_one, () => {
     expect_report(3, ["INCONCLUSIVE: the readout drifted"])
@@ -491,170 +443,8 @@ fn day_of(calibrations: [Taken]) -> Grouped {
   }
 }
 
-fn name_calibration(runs: [Str], name: Str) {
-  var record = scenarios.read_file("lab/experiment.json") else panic("it was written")
-  for each in runs { record = helpers.naming(record, each, name) }
-  write_file("lab/experiment.json", record)
-}
-
-test "crosstalk is looked for in every valid calibration, whichever a run names" with scenarios {
-  nearest = Taken { ..long_evening, name: "retuned", time: "09:50" }
-  lab = day_of([long_morning, leaky, nearest])
-  with_groups(Grouped { ..lab, criterion: above_one + ", 'drift_sigmas': 20" }, () => {
-    name_calibration(["zz"], "leaky")
-    name_calibration(["xx"], "morning")
-    expect_report(3, [
-      "zz   0,1               1   1600  244  0.695000   1.372137",
-      "xx   0,1               1   1600  280  0.650000   0.898365",
-      "zz   leaky        crosstalk of 18.5 sigma: qubits 0,1 in preparation 01",
-      "xx   morning      crosstalk of 18.5 sigma: qubits 0,1 in preparation 01 of leaky",
-      "raw score        1.345 ± 0.026",
-      "corrected score  2.271 ± 0.072 (shots 0.049, calibration 0.052)",
-      "drift allowance  0.525",
-      "INCONCLUSIVE: the readout has crosstalk",
-    ])
-  })
-}
-
-type Pick = Int where 0 <= it <= 5
-
-// The runs are from 10:00 to 10:01, so some of these are equally near, and some periods miss them.
-const times_of_day = ["09:00", "09:59", "10:00", "10:01", "10:02", "11:01"]
-const kinds = [whole_morning, whole_evening, quick_check, retuned, blurred, leaky]
-
-data Drawn { kind: Pick, time: Pick, from: Pick, until: Pick }
-
-// Each calibration is named by its time.
-fn drawn_day(drawn: [Drawn], is_grouped: Bool) -> Grouped {
-  var lab = Grouped { ..day_of([]), groups: if is_grouped { "[[0, 1]]" } else { "[]" } }
-  for one in drawn {
-    time = times_of_day[one.time]
-    if lab.calibrations.any(other => other.time == time) { continue }
-    (from, until) = (times_of_day[min(one.from, one.until)], times_of_day[max(one.from, one.until)])
-    lab.calibrations.push(Taken { ..kinds[one.kind], name: time, time, validity: (from, until) })
-  }
-
-  lab
-}
-
-fn both_reports() -> List<CommandResult> {
-  ["", " --json"].map(option => run_command("score lab witness.json" + option))
-}
-
-// In both, qubit 1 copies qubit 0's reading on the same share of shots.
-const copying_morning = Taken {
-  name: "morning",
-  time: "09:00",
-  preparations: [
-    ("00", [2925, 79, 79, 17]),
-    ("01", [839, 2165, 12, 84]),
-    ("10", [459, 12, 2165, 464]),
-  ],
-}
-
-const copying_check = Taken {
-  name: "check",
-  time: "09:59",
-  preparations: [("00", [358, 10, 10, 2]), ("01", [103, 265, 2, 10]), ("10", [56, 2, 265, 57])],
-}
-
 fn day_with(calibrations: [Taken], zz: [Int], xx: [Int]) -> Grouped {
   Grouped { ..day_of(calibrations), runs: [("zz", zz), ("xx", xx)] }
-}
-
-fn copying_day(calibrations: [Taken]) -> Grouped {
-  day_with(calibrations, [774, 151, 151, 574], [763, 161, 161, 565])
-}
-
-test "a short check doesn't hide the crosstalk that a full calibration shows" with scenarios {
-  with_groups(copying_day([copying_morning, copying_check]), () => {
-    expected = """
-      Test: Witness
-
-      run  qubits  coefficient  shots  odd       raw  corrected
-      zz   0,1               1   1650  302  0.633939   1.204362
-      xx   0,1               1   1650  322  0.609697   1.157929
-
-      run  calibration  readout
-      zz   check        crosstalk of 16.3 sigma: qubits 0,1 in preparation 00 of morning
-      xx   check        crosstalk of 16.3 sigma: qubits 0,1 in preparation 00 of morning
-
-      calibration  qubit  0 read as 1      1 read as 0
-      check        0      0.0316 ± 0.0077  0.153 ± 0.019
-      check        1      0.093 ± 0.011    0.276 ± 0.023
-
-      raw score        1.244 ± 0.028
-      corrected score  2.36 ± 0.13 (shots 0.06, calibration 0.12)
-      to pass          above 1 by 5 sigma
-
-      INCONCLUSIVE: the readout has crosstalk
-
-      """
-    expect run_command("score lab witness.json") == CommandResult { exit_code: 3, stdout: expected }
-  })
-}
-
-test "a calibration shows crosstalk only for the runs that it's valid for" with scenarios {
-  var lab = copying_day([copying_morning, copying_check])
-  lab.calibrations[0].validity = ("09:00", "10:01")
-  with_groups(lab, () => {
-    edit_record(`10:01:00Z"}]`, `10:15:00Z"}]`)  // The second run now outlasts the morning's.
-    expect_report(3, [
-      "zz   check        crosstalk of 16.3 sigma: qubits 0,1 in preparation 00 of morning",
-      "xx   check        not checked for drift: no other calibration is next to the run",
-      "corrected score  2.36 ± 0.13 (shots 0.06, calibration 0.12)",
-      "INCONCLUSIVE: the readout has crosstalk",
-    ])
-  })
-}
-
-test "a run's own calibration wins a tie for crosstalk, and otherwise the first that's listed"
-    with scenarios {
-  twin = Taken { ..copying_morning, name: "twin", time: "09:10" }
-  (name, ending) = each(("morning", ""), ("twin", ""), ("check", " of morning"))
-  with_groups(copying_day([copying_morning, twin, copying_check]), () => {
-    name_calibration(["zz"], name)
-    expect_report(3, [
-      "zz   {name.pad_end(11)}  crosstalk of 16.3 sigma: qubits 0,1 in preparation 00{ending}",
-    ])
-  })
-}
-
-test "an unusable calibration still shows crosstalk" with scenarios {
-  // Every parity is wrong, where half should be: 0.5 / sqrt(12.5 / 825 / 800) sigma.
-  tied = opposites("tied", "08:00", [400, 0, 0, 400], [400, 0, 0, 400])
-  with_groups(day_of([tied, long_morning]), () => {
-    expect_report(3, [
-      "zz   morning      crosstalk of 114.9 sigma: qubits 0,1 in preparation 01 of tied",
-      "INCONCLUSIVE: the readout has crosstalk",
-    ])
-  })
-}
-
-// It's none if the first run isn't corrected.
-fn first_crosstalk(lab: Grouped, named: Text? = none) -> F64? {
-  var sigmas: F64? = none
-  with_groups(lab, () => {
-    if named is some(name) { name_calibration(["zz"], name) }
-    found = json.parse(run_command("score lab witness.json --json").stdout)
-    sigmas = found.at("runs").item(0).at("crosstalk_sigmas").as_float()
-  })
-
-  sigmas
-}
-
-test "adding a calibration, or naming one, never lowers a run's crosstalk" with scenarios {
-  // Every two kinds are tried, and the second is valid for the runs unless it expires early.
-  first = Drawn { kind: each(0..6), time: 0, from: 0, until: 5 }
-  (time, until) = each<(Pick, Pick)>((1, 5), (5, 5), (1, 2))
-  whole = drawn_day([first, Drawn { kind: each(0..6), time, from: 0, until }], each(false, true))
-  var found = List<F64?>()
-  for count in 1..=whole.calibrations.size {
-    found.push(first_crosstalk(Grouped { ..whole, calibrations: whole.calibrations[..count] }))
-  }
-
-  for each in whole.calibrations { found.push(first_crosstalk(whole, each.name)) }
-  expect found.filter_map(sigmas => sigmas).is_sorted()
 }
 
 // It misreads more than the runs did, so it corrects too much.
@@ -813,59 +603,6 @@ test "a test never passes if a run's excess is over the limit, and else it's no 
     limited = Grouped { ..lab, criterion: lab.criterion + ", 'excess_sigmas': {scale * largest}" }
     expect json.parse(json_report_of(limited)).at("verdict").text() == verdict
   }
-}
-
-test "saving a calibration in batches doesn't hide its crosstalk" with scenarios {
-  preparations = List.filled(5, copying_check.preparations).flatten()
-  with_groups(copying_day([Taken { ..copying_morning, preparations }]), () => {
-    expect_report(3, [
-      "zz   morning      crosstalk of 12.3 sigma: qubits 0,1 in preparation 00",
-      "xx   morning      crosstalk of 12.3 sigma: qubits 0,1 in preparation 00",
-      "morning      0      0.0316 ± 0.0030  0.1526 ± 0.0083",
-      "corrected score  2.362 ± 0.075 (shots 0.056, calibration 0.051)",
-      "INCONCLUSIVE: the readout has crosstalk",
-    ])
-  })
-}
-
-test "batches that differ from each other aren't crosstalk" with scenarios {
-  var uneven = opposites("morning", "09:00", [137, 910, 0, 3], [383, 16, 1631, 70])
-  uneven.preparations.push(("01", [241, 726, 21, 62]))
-  with_groups(day_with([uneven], [747, 201, 201, 501], [737, 211, 211, 491]), () => {
-    expect_report(0, [
-      "zz   morning      not checked for drift: no other calibration is next to the run",
-      "morning      1      0.0410 ± 0.0046  0.1900 ± 0.0086",
-      "corrected score  1.618 ± 0.060 (shots 0.052, calibration 0.029)",
-      "PASSED: the corrected score clears the bound by 0.618, and needs 0.299",
-    ])
-  })
-}
-
-// It has the same shots, in files of any sizes. Each state's first file stays in its place.
-fn Taken.divided(take self, edit rng: random.Rng) -> Taken {
-  for _ in 0..1 + rng.below(8) {
-    edit whole = @preparations[rng.below(@preparations.size)]
-    moved = whole.1.map(count => rng.below(count + 1))
-    if moved.sum() == 0 or moved == whole.1 { continue }
-    for outcome, count in moved { whole.1[outcome] -= count }
-    batch = (whole.0, moved)
-    @preparations.push(batch)
-  }
-
-  self
-}
-
-test "how a preparation's shots are divided among files changes neither report" (
-  first: Drawn,
-  others: [Drawn],
-  is_grouped: Bool,
-  seed: u32,
-) with scenarios {
-  var lab = drawn_day([Drawn { ..first, from: 0, until: 5 }] + others, is_grouped)
-  var rng = random.new(seed), undivided = List<CommandResult>()
-  with_groups(lab, () => { undivided = both_reports() })
-  lab.calibrations = lab.calibrations.map(each => each.divided(edit rng))
-  with_groups(lab, () => { expect both_reports() == undivided })
 }
 
 test "help describes each command" with scenarios {

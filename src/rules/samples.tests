@@ -123,3 +123,9 @@ pub fn runs_in_turn(calibrations: [Calibration]) -> Lab {
     ],
   }
 }
+
+// Its qubits aren't misread independently: qubit 1 is right in all of 00, and often wrong in 10.
+pub const coupled_morning = Calibration {
+  ..morning,
+  preparations: [("00", [1040, 0, 0, 0]), ("01", [250, 790, 0, 0]), ("10", [195, 65, 590, 190])],
+}
