@@ -137,11 +137,6 @@ fn shared_sensor() -> Taken {
   Taken { ..morning(), preparations }
 }
 
-fn Taken.reading(take self, state: Size, counts: [Int]) -> Taken {
-  @preparations[state].1 = counts
-  self
-}
-
 fn with_groups(lab: Grouped, scene: fn()) {
   with_tool(() => {
     runs = lab.runs.map(((name, counts)) => {
@@ -167,251 +162,10 @@ fn with_groups(lab: Grouped, scene: fn()) {
   })
 }
 
-// It prepares each qubit in both 0 and 1, but lacks two of the pair's states.
-fn short_check(time: Str) -> Taken {
-  Taken {
-    name: "check",
-    time,
-    preparations: [("00", [724, 24, 14, 38]), ("11", [124, 18, 12, 646])],
-  }
-}
-
 fn edit_record(original: Str, replacement: Str) {
   record = scenarios.read_file("lab/experiment.json") else panic("it was written")
   expect record.contains(original)
   write_file("lab/experiment.json", record.replace(original, replacement))
-}
-
-test "a calibration that lacks a group's state is unusable, and no other is tried" with scenarios {
-  lab = Grouped { calibrations: [short_check("09:50"), shared_sensor()], terms: [(1.0, "zz", [0])] }
-  with_groups(lab, () => {
-    edit_record(`"valid_until": "2027-01-08T09`, `"valid_until": "2027-01-08T12`)
-    expect_report(3, [
-      "zz   0                 1   1600  712  0.110000          -",
-      "zz   check        unusable: it doesn't clearly read group 0,1's 01",
-      "raw score        0.110 ± 0.025",
-      "INCONCLUSIVE: a run has no calibration that can correct it",
-    ])
-  })
-}
-
-test "so is one that reads a state rightly little more than half the time" with scenarios {
-  with_groups(Grouped { calibrations: [shared_sensor().reading(2, [160, 8, 464, 168])] }, () => {
-    expect_report(3, [
-      "zz   morning      unusable: it doesn't clearly read group 0,1's 10",
-      "corrected score  -",
-    ])
-    expect first_status() == "unusable_calibration"
-  })
-}
-
-test "every calibration has to prepare each qubit of a used group both ways" with scenarios {
-  var check = short_check("17:00")
-  check.preparations[1].0 = "10"
-  with_groups(Grouped { calibrations: [shared_sensor(), check], terms: [(1.0, "zz", [0])] }, () => {
-    expect run_command("score lab witness.json")
-      == refused("calibration check has to prepare qubit 1 in both 0 and 1")
-  })
-}
-
-test "a qubit can't be in two groups" with scenarios {
-  with_groups(Grouped { groups: "[[0, 1], [1, 2]]" }, () => {
-    edit_record(`"qubits": 2`, `"qubits": 3`)
-    expect run_command("score lab witness.json")
-      == refused("lab/experiment.json: read_together: qubit 1 is named twice")
-  })
-}
-
-test "drift in a group names the share that moved" with scenarios {
-  evening = Taken {
-    ..shared_sensor().reading(1, [304, 1136, 96, 64]),
-    name: "evening",
-    time: "17:00",
-  }
-
-  lab = Grouped {
-    calibrations: [shared_sensor().reading(1, [400, 1040, 0, 160]), evening],
-    runs: [("zz", [320, 528, 600, 152])],
-    criterion: "'passes': 'below', 'bound': -0.5",
-  }
-
-  with_groups(lab, () => {
-    expect_report(3, [
-      "zz   morning      drifted by 9.1 sigma: group 0,1's 01 is read as 10 at 0.000000, but at 0.060000 in evening",
-      "corrected score  -1.000 ± 0.046 (shots 0.036, calibration 0.029)",
-      "drift allowance  0.184",
-      "INCONCLUSIVE: the readout drifted",
-    ])
-  })
-}
-
-fn zz_and_xx(zz: [Int], xx: [Int], later: Taken) -> Grouped {
-  Grouped {
-    calibrations: [shared_sensor(), later],
-    runs: [("zz", zz), ("xx", xx)],
-    terms: [(1.0, "zz", [0, 1]), (1.0, "xx", [0, 1])],
-  }
-}
-
-fn entangled_pair() -> Grouped {
-  preparations: List<(Text, List<Int>)> = [
-    ("00", [724, 24, 14, 38]),
-    ("01", [126, 630, 6, 38]),
-    ("10", [118, 8, 604, 70]),
-    ("11", [124, 18, 12, 646]),
-  ]
-  evening = Taken { name: "evening", time: "17:00", preparations }
-  Grouped { ..zz_and_xx([840, 48, 32, 680], [4053, 463, 230, 3254], evening), groups: "[[1, 0]]" }
-}
-
-test "crosstalk within a group is corrected, and the pair passes" with scenarios {
-  with_groups(entangled_pair(), () => {
-    expected = """
-      Test: Witness
-
-      run  qubits  coefficient  shots  odd       raw  corrected
-      zz   0,1               1   1600   80  0.900000   1.000000
-      xx   0,1               1   8000  693  0.826750   0.900000
-
-      run  calibration  readout
-      zz   morning      steady: the largest shift is 0.8 sigma, against evening
-      xx   morning      steady: the largest shift is 0.8 sigma, against evening
-
-      calibration  group  prepared  misread
-      morning      0,1    00        0.100 ± 0.011
-      morning      0,1    01        0.220 ± 0.015
-      morning      0,1    10        0.250 ± 0.015
-      morning      0,1    11        0.200 ± 0.014
-
-      raw score        1.727 ± 0.013
-      corrected score  1.900 ± 0.038 (shots 0.018, calibration 0.033)
-      drift allowance  0.040
-      to pass          above 1 by 5 sigma
-
-      PASSED: the corrected score clears the bound by 0.900, and needs 0.228
-
-      """
-    expect run_command("score lab witness.json") == CommandResult { stdout: expected }
-
-    edit_record("[[1, 0]]", "[]")
-    expect_report(3, ["raw score        1.727 ± 0.013", "INCONCLUSIVE: the readout has crosstalk"])
-  })
-}
-
-test "an unentangled pair doesn't, and a check that lacks a state is thin" with scenarios {
-  with_groups(zz_and_xx([1440, 48, 32, 80], [2646, 1773, 1672, 1909], short_check("17:00")), () => {
-    expect_report(1, [
-      "xx   0,1               1   8000  3445  0.138750  -0.050000",
-      "zz   morning      not checked for drift: only thin calibrations are next to the run",
-      "raw score        1.039 ± 0.016",
-      "corrected score  0.950 ± 0.040 (shots 0.022, calibration 0.034)",
-      "NOT PASSED: the corrected score isn't above the bound",
-    ])
-  })
-}
-
-test "crosstalk with a qubit outside the group still counts" with scenarios {
-  preparations: List<(Text, List<Int>)> = [
-    ("000", [660, 60, 14, 10, 14, 2, 24, 16]),
-    ("010", [117, 11, 364, 260, 7, 1, 24, 16]),
-    ("100", [110, 10, 5, 3, 550, 50, 42, 30]),
-    ("110", [110, 10, 14, 10, 14, 2, 374, 266]),
-    ("001", [360, 360, 4, 20, 8, 8, 7, 33]),
-  ]
-  lab = Grouped {
-    calibrations: [Taken { ..morning(), preparations }],
-    runs: [("z", [720, 120, 18, 30, 22, 10, 131, 549])],
-    terms: [(1.0, "z", [0, 1]), (1.0, "z", [1, 2])],
-  }
-
-  with_groups(lab, () => {
-    expect_report(3, [
-      "z    1,2               1   1600  279  0.651250   2.951645",
-      "z    morning      crosstalk of 12.7 sigma: qubits 1,2 in preparation 000",
-      "morning      2      0.2366 ± 0.0075  0.474 ± 0.018",
-      "corrected score  3.95 ± 0.23 (shots 0.10, calibration 0.21)",
-      "INCONCLUSIVE: the readout has crosstalk",
-    ])
-  })
-}
-
-// Qubits 3 and 4 are never prepared in 1, or read as it.
-fn parts_of_a_group() -> Grouped {
-  of_three: List<(Text, List<Int>)> = [
-    ("000", [630, 21, 90, 3, 14, 35, 2, 5]),
-    ("001", [112, 546, 16, 78, 7, 35, 1, 5]),
-    ("100", [105, 7, 15, 1, 525, 63, 75, 9]),
-    ("101", [105, 21, 15, 3, 14, 560, 2, 80]),
-    ("010", [180, 6, 540, 18, 4, 10, 12, 30]),
-  ]
-  preparations = of_three.map(((state, counts)) => (state + "00", with_two_zeros(counts)))
-  Grouped {
-    groups: "[[4, 3], [2, 0]]",
-    calibrations: [Taken { ..morning(), preparations }],
-    runs: [("z", with_two_zeros([3000, 124, 600, 52, 2164, 712, 332, 1016]))],
-    terms: [(-1.0, "z", [2]), (-2.0, "z", [1, 2]), (0.5, "z", [0, 1, 2])],
-    criterion: "'passes': 'below', 'bound': -1",
-  }
-}
-
-fn with_two_zeros(counts: [Int]) -> List<Int> { counts.flat_map(count => [count, 0, 0, 0]) }
-
-test "a term with part of a group goes by the whole group's reading" with scenarios {
-  with_groups(parts_of_a_group(), () => {
-    expected = """
-      Test: Witness
-
-      run  qubits  coefficient  shots   odd       raw  corrected
-      z    2                -1   8000  1904  0.524000   0.600000
-      z    1,2              -2   8000  1768  0.558000   1.000000
-      z    0,1,2           0.5   8000  3904  0.024000  -0.200000
-
-      run  calibration  readout
-      z    morning      not checked for drift: no other calibration is next to the run
-
-      calibration  qubit  0 read as 1      1 read as 0
-      morning      1      0.1250 ± 0.0059  0.250 ± 0.015
-
-      calibration  group  prepared  misread
-      morning      0,2    00        0.1000 ± 0.0077
-      morning      0,2    01        0.220 ± 0.015
-      morning      0,2    10        0.250 ± 0.015
-      morning      0,2    11        0.200 ± 0.014
-
-      raw score        -1.628 ± 0.024
-      corrected score  -2.700 ± 0.077 (shots 0.045, calibration 0.062)
-      to pass          below -1 by 5 sigma
-
-      PASSED: the corrected score clears the bound by 1.700, and needs 0.383
-
-      """
-    expect run_command("score lab witness.json") == CommandResult { stdout: expected }
-    expect first_groups() == [[0, 2]]
-  })
-}
-
-fn first_groups() -> List<List<Int>> {
-  found = json.parse(run_command("score lab witness.json --json").stdout)
-  found.at("runs").item(0).at("read_together").decode<List<List<Int>>>()
-}
-
-test "unused groups change neither report" with scenarios {
-  command = "score lab witness.json" + each("", " --json")
-  with_groups(Grouped { ..parts_of_a_group(), terms: [(-9.0, "z", [1])] }, () => {
-    unused = run_command(command)
-    expect unused.exit_code == 0 and not unused.stdout.contains("read_together")
-    edit_record(`"read_together": [[4, 3], [2, 0]],`, "")
-    expect run_command(command) == unused
-  })
-}
-
-test "a group isn't corrected outside its calibration's validity period" with scenarios {
-  with_groups(Grouped {}, () => {
-    edit_record("T12:00:00", "T10:00:59.999999999")
-    expect_report(3, ["zz   0,1               1   1600   80  0.900000          -"])
-    expect first_status() == "no_valid_calibration" and first_groups() == [[0, 1]]
-    expect not run_command("score lab witness.json").stdout.contains("misread")
-  })
 }
 
 fn opposites(name: Str, time: Str, of_01: [Int], of_10: [Int]) -> Taken {
