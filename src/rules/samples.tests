@@ -129,3 +129,11 @@ pub const coupled_morning = Calibration {
   ..morning,
   preparations: [("00", [1040, 0, 0, 0]), ("01", [250, 790, 0, 0]), ("10", [195, 65, 590, 190])],
 }
+
+// It misreads more than any run did, so it corrects too much.
+pub const stale_morning = opposites("morning", "09:00", [565, 3154, 58, 323], [565, 58, 3154, 323])
+
+// Its run zz is impossible.
+pub fn overcorrected_day() -> Lab {
+  day_of([stale_morning], zz: [4010, 45, 45, 0], xx: [1349, 990, 990, 771])
+}
