@@ -102,7 +102,7 @@ pub fn calibration_at(taken: Int, validity: Period, readouts: [Readout] = []) ->
   Calibration { name: "at {taken}", taken: at_second(taken), validity, readouts: by_qubit }
 }
 
-// Two runs, with a calibration before them and another after.
+// For the tests of parsing. It has two runs, with a calibration before them and another after.
 pub const experiment_json = """
   \{"qubits": 2,
    "runs": [
@@ -116,13 +116,6 @@ pub const experiment_json = """
      "valid_from": "2027-01-08T12:00:00Z", "valid_until": "2027-01-08T13:00:00Z",
      "preparations": [\{"prepared": "01", "file": "l01"}, \{"prepared": "10", "file": "l10"}]}]}
   """
-
-// Has a run name a calibration. The run's file has to have the run's name.
-pub fn naming(record_json: Str, run: Str, name: Str) -> Text {
-  field = "\"file\": \"{run}\""
-  expect record_json.contains(field)
-  record_json.replace(field, "{field}, \"calibration\": \"{name}\"")
-}
 
 pub const witness_json = """
   \{"name": "witness", "constant": 1,
@@ -140,17 +133,4 @@ pub fn packed_counts(counts: [Int]) -> List<u8> {
   }
 
   packed(shots)
-}
-
-// The files that `experiment_json` names. Both runs are of a perfect Bell pair, and each qubit is
-// misread a tenth of the time.
-pub fn lab_files() -> List<(Text, List<u8>)> {
-  [
-    ("lab/zz", packed_counts([410, 90, 90, 410])),
-    ("lab/xx", packed_counts([410, 90, 90, 410])),
-    ("lab/e00", packed_counts([810, 90, 90, 10])),
-    ("lab/e11", packed_counts([10, 90, 90, 810])),
-    ("lab/l01", packed_counts([90, 810, 10, 90])),
-    ("lab/l10", packed_counts([90, 10, 810, 90])),
-  ]
 }
