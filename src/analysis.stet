@@ -1,5 +1,6 @@
 // Combines the runs into the test's scores and its verdict.
 import ./allowance
+import ./calibrating
 import ./calibration { Calibration, Period }
 import ./calibration_error
 import ./correction
@@ -200,8 +201,8 @@ spec fn is_counted_exactly(each: RunResult) -> Bool {
 
 spec fn are_read_from(calibrations: [Calibration], entries: [CalibrationEntry]) -> Bool {
   calibrations.size == entries.size and every i, entry in entries {
-    dataset.is_as_declared(calibrations[i], entry)
-      and any Dataset.calibrate(_, given, _, _, _) returned found {
+    calibrating.is_as_declared(calibrations[i], entry)
+      and any calibrating.calibrate(_, given, _, _, _) returned found {
         given == entry and identical(found.0, calibrations[i])
       }
   }

@@ -1,6 +1,7 @@
 // Reads the calibrations, and finds each run's largest gap in all those that are valid for it.
 // Thousands may be valid for thousands of runs, so a calibration's gaps are found once for all of
 // those runs, and then dropped.
+import ./calibrating
 import ./calibration { Calibration, Period }
 import ./crosstalk { Finding, Gap }
 import ./dataset { Dataset }
@@ -153,9 +154,9 @@ pub fn Search.add(
   }
 
   claim if succeeds {
-    any Dataset.calibrate(_, given, _, _, _) returned found {
+    any calibrating.calibrate(_, given, _, _, _) returned found {
       given == entry
-        and dataset.is_as_declared(found.0, entry)
+        and calibrating.is_as_declared(found.0, entry)
         and identical(@calibrations, old @calibrations + [found.0])
     }
   }
@@ -163,7 +164,13 @@ pub fn Search.add(
   claim watch_alike(@watched, old @watched)
 
   wanted = @wanted(entry.validity())
-  (next, gaps) = files.calibrate(entry, qubits, groups, wanted.map(number => copy @sets[number]))
+  (next, gaps) = calibrating.calibrate(
+    edit files,
+    entry,
+    qubits,
+    groups,
+    wanted.map(number => copy @sets[number]),
+  )
   var sigmas = List<F64?>.filled(@sets.size, none)
   for number in wanted {
     invariant are_sizes_of(sigmas, @sets, gaps)
