@@ -13,6 +13,7 @@ import ./experiment { CalibrationEntry, Experiment, Run }
 import ./formula { Term, Test }
 import ./group_error
 import ./method
+import ./planning
 import ./runs { RunResult }
 import ./sensors { Group, Sensors }
 import ./verdict { Score, Verdict }
@@ -44,7 +45,7 @@ pub type Analysis {
   claim if @verdict is :passed {
     every each in @results {
       each.standing is :corrected(used)
-        and runs.is_valid_for(used.calibration, each.run)
+        and method.is_valid_for(used.calibration, each.run)
         and if used.drift.shift is some(shift) { not (shift.sigmas() > @definition.drift_sigmas) }
     }
   }
@@ -68,7 +69,7 @@ spec fn is_sound(each: RunResult, calibrations: [Calibration], limit: F64) -> Bo
   period = Period { from: each.run.started, until: each.run.ended }
   each.standing is :corrected(used) and any at, chosen in calibrations {
     identical(chosen, used.calibration)
-      and method.is_own(chosen, calibrations, period, each.run.calibration)
+      and method.is_own(chosen, calibrations, each.run)
       and method.is_usable_for_all(chosen, each.sensors)
       and used.drift.is_of(calibrations, at, period, each.sensors)
       and method.is_steady(calibrations, at, period, each.sensors, limit)
@@ -78,7 +79,7 @@ spec fn is_sound(each: RunResult, calibrations: [Calibration], limit: F64) -> Bo
 // No calibration that's valid for it has a gap over the limit, for any of its terms.
 spec fn is_independent(each: RunResult, calibrations: [Calibration], limit: F64) -> Bool {
   every searched in calibrations {
-    if runs.is_valid_for(searched, each.run) { runs.has_gaps_within(searched, each.terms, limit) }
+    if method.is_valid_for(searched, each.run) { runs.has_gaps_within(searched, each.terms, limit) }
   }
 }
 
@@ -186,12 +187,8 @@ fn conclude(
   }
 }
 
-spec fn runs_named(recorded: [Run], definition: Test) -> [Run] {
-  recorded.filter(run => definition.terms.any(term => term.run == run.name))
-}
-
 spec fn has_its_terms(each: RunResult, definition: Test) -> Bool {
-  identical(each.terms, definition.terms.filter(term => term.run == each.run.name))
+  identical(each.terms, planning.terms_of(each.run, definition.terms))
 }
 
 // Its counts are the shot-by-shot counts of the file that the experiment gives for its run.
@@ -201,7 +198,7 @@ spec fn is_counted_exactly(each: RunResult) -> Bool {
 
 spec fn are_read_from(calibrations: [Calibration], entries: [CalibrationEntry]) -> Bool {
   calibrations.size == entries.size and every i, entry in entries {
-    calibrating.is_as_declared(calibrations[i], entry)
+    method.is_as_declared(calibrations[i], entry)
       and any calibrating.calibrate(_, given, _, _, _) returned found {
         given == entry and identical(found.0, calibrations[i])
       }
@@ -214,10 +211,11 @@ fn measure_run(
   terms: [Term],
   read_together: [Group],
   calibrations: [Calibration],
+  own: Size?,
   crosstalk: Finding?,
   edit peaks: Peaks,
 ) -> RunResult {
-  proved require peaks.are_of(calibrations)
+  proved require peaks.are_of(calibrations), method.is_place_of_own(own, calibrations, run)
   proved require if crosstalk is some(found) {
     runs.is_largest_gap(found, calibrations, run, terms)
   }
@@ -230,7 +228,16 @@ fn measure_run(
   claim if succeeds { is_counted_exactly(result) }
   claim if succeeds { result.has_its_groups(read_together) }
 
-  runs.measure(files.open(run.file), run, terms, read_together, calibrations, crosstalk, edit peaks)
+  runs.measure(
+    files.open(run.file),
+    run,
+    terms,
+    read_together,
+    calibrations,
+    own,
+    crosstalk,
+    edit peaks,
+  )
 }
 
 pub fn analyze(folder: Path, record: Experiment, definition: Test) -> Analysis {
@@ -242,7 +249,7 @@ pub fn analyze(folder: Path, record: Experiment, definition: Test) -> Analysis {
 
   // Each run that the test names is measured, once, for all of its terms. So no term is left out.
   claim if succeeds {
-    result.results.map(each => each.run) == runs_named(record.runs, definition)
+    result.results.map(each => each.run) == planning.runs_named(record.runs, definition.terms)
   }
 
   claim if succeeds {
@@ -266,9 +273,10 @@ pub fn analyze(folder: Path, record: Experiment, definition: Test) -> Analysis {
   named = shot_file.select(definition.terms.map(term => copy term.qubits)).qubits
   groups = Sensors(named, record.read_together).groups
   qubits = shot_file.select([named, groups.flat_map(group => copy group)]).qubits
-  var search = Search(record, definition.terms)
+  planned = planning.plan(record, definition.terms)
+  var search = Search(planned)
   for done, entry in record.calibrations {
-    invariant search.is_of(record, definition.terms)
+    invariant search.watches(planned)
     invariant are_read_from(search.calibrations, record.calibrations[..done])
 
     search.add(edit files, entry, qubits, groups)
@@ -276,8 +284,8 @@ pub fn analyze(folder: Path, record: Experiment, definition: Test) -> Analysis {
 
   calibrations = search.calibrations
   var results = List<RunResult>(), peaks = Peaks()
-  for done, run in record.runs {
-    invariant results.map(each => each.run) == runs_named(record.runs[..done], definition)
+  for done, next in planned {
+    invariant results.map(each => each.run) == planned[..done].map(each => each.run)
     invariant every each in results {
       has_its_terms(each, definition) and each.was_judged_by(calibrations)
     }
@@ -286,10 +294,17 @@ pub fn analyze(folder: Path, record: Experiment, definition: Test) -> Analysis {
     invariant every each in results { each.has_its_groups(record.read_together) }
     invariant peaks.are_of(calibrations)
 
-    (terms, crosstalk) = (search.watched[done].terms[..], search.watched[done].largest)
-    if terms.is_empty() { continue }
     results.push(
-      measure_run(edit files, run, terms, record.read_together, calibrations, crosstalk, edit peaks)
+      measure_run(
+        edit files,
+        next.run,
+        next.terms,
+        record.read_together,
+        calibrations,
+        next.own,
+        search.watched[done].largest,
+        edit peaks,
+      )
     )
   }
 

@@ -4,16 +4,10 @@ import ./crosstalk { Gap }
 import ./dataset { Dataset }
 import ./experiment { CalibrationEntry }
 import ./calibration_gaps { gaps_from, has_gaps_from }
+import ./method
 import ./pooling { has_rates_from, has_shares_from, readouts_from, shares_from }
 import ./preparations { Counted }
 import ./sensors { Group }
-
-pub spec fn is_as_declared(found: Calibration, entry: CalibrationEntry) -> Bool {
-  found.name == entry.name
-    and found.taken == entry.taken
-    and found.validity.from == entry.valid_from
-    and found.validity.until == entry.valid_until
-}
 
 // Pools all the preparations that put each qubit and group in each state. It also returns the
 // largest gap for each of `sets`.
@@ -29,7 +23,7 @@ pub fn calibrate(
   }
 
   claim if succeeds {
-    is_as_declared(result.0, entry) and identical(result.0.gaps, result.1)
+    method.is_as_declared(result.0, entry) and identical(result.0.gaps, result.1)
   }
 
   // Its rates and gaps come from the shot-by-shot counts of its own files, and of all of them.
@@ -56,7 +50,14 @@ pub fn calibrate(
   shares = shares_from(counted, groups)
   gaps = gaps_from(counted, sets, readouts, shares)
   (
-    Calibration { ..entry.unread(), readouts, groups: Frozen.of(shares), gaps: proof_only(gaps) },
+    Calibration {
+      name: entry.name,
+      taken: entry.taken,
+      validity: entry.validity(),
+      readouts,
+      groups: Frozen.of(shares),
+      gaps: proof_only(gaps),
+    },
     gaps,
   )
 }

@@ -1,4 +1,4 @@
-// What calibration shots say about the readout, and which calibration a run may use.
+// What calibration shots say about the readout.
 import ./crosstalk { Gap }
 import ./instant { Instant }
 import ./method
@@ -105,52 +105,4 @@ pub fn Calibration.flaw(self, sensors: Sensors) -> Flaw? {
   }
 
   :qubit(try single)
-}
-
-fn nanos_away(taken: Instant, run: Period) -> i128 {
-  max(max(i128(run.from) - i128(taken), i128(taken) - i128(run.until)), 0)
-}
-
-// Of the calibrations that are valid for the whole run, finds the one that it names. If it names
-// none, finds the one that was taken nearest to it, and the earlier of two that are as near.
-pub fn choose(calibrations: [Calibration], run: Period, named: Text? = none) -> Size? {
-  claim if result is some(at) {
-    at < calibrations.size and every time: Instant {
-      if run.from <= time <= run.until {
-        calibrations[at].validity.from <= time <= calibrations[at].validity.until
-      }
-    }
-  }
-
-  claim (result is none) == every each in calibrations { not method.is_open_to(each, run, named) }
-  claim if result is some(at) { method.is_own(calibrations[at], calibrations, run, named) }
-
-  if named is some(name) {
-    return calibrations.find_where(each => each.name == name and each.validity.covers(run))
-  }
-
-  var best: Size? = none
-  for at, candidate in calibrations {
-    invariant (best is none) == every each in calibrations[..at] { not each.validity.covers(run) }
-
-    if not candidate.validity.covers(run) { continue }
-    if best is some(other) and rank(calibrations[other], run) <= rank(candidate, run) { continue }
-    best = at
-  }
-
-  best
-}
-
-pub proof fn naming_the_nearest_changes_no_choice(calibrations: [Calibration], run: Period) {
-  require every j, each in calibrations {
-    every i in 0..j { calibrations[i].name != each.name }
-  }
-
-  claim if choose(calibrations, run) is some(at) {
-    choose(calibrations, run, calibrations[at].name) == at
-  }
-}
-
-fn rank(calibration: Calibration, run: Period) -> (i128, Instant) {
-  (nanos_away(calibration.taken, run), calibration.taken)
 }

@@ -5,21 +5,16 @@ import ./calibrating
 import ./calibration { Calibration, Period }
 import ./crosstalk { Finding, Gap }
 import ./dataset { Dataset }
-import ./experiment { CalibrationEntry, Experiment, Run }
-import ./formula { Term }
+import ./experiment { CalibrationEntry }
+import ./method
+import ./numbering
+import ./planning { PlannedRun }
 import ./runs
 import ./sensors { Group }
-import ./shot_scores
 
-// `numbers` has the place of each term's qubits among the search's sets, and `own` the place of the
-// run's own calibration. `largest` is none until a valid calibration has been read.
-pub data Watched {
-  run: Run,
-  terms: List<Term>,
-  numbers: List<Size>,
-  own: Size?,
-  largest: Finding? = none,
-}
+// `numbers` has the place of each term's qubits among the search's sets. `largest` is none until a
+// valid calibration has been read.
+pub data Watched { planned: PlannedRun, numbers: List<Size>, largest: Finding? = none }
 
 pub type Search {
   sets: List<List<Size>>,
@@ -30,49 +25,38 @@ pub type Search {
   claim every each in @watched { each.has_largest_of(@calibrations) }
 
 spec fn Watched.is_numbered_by(self, sets: [List<Size>]) -> Bool {
-  @numbers.size == @terms.size
-    and every i, number in @numbers { number < sets.size and sets[number] == @terms[i].qubits }
+  @numbers.size == @planned.terms.size and every i, number in @numbers {
+    number < sets.size and sets[number] == @planned.terms[i].qubits
+  }
 }
 
 spec fn Watched.has_largest_of(self, calibrations: [Calibration]) -> Bool {
   if @largest is some(found) {
-    runs.is_largest_gap(found, calibrations, @run, @terms)
+    runs.is_largest_gap(found, calibrations, @planned.run, @planned.terms)
   } else {
-    @terms.is_empty() or every each in calibrations { not runs.is_valid_for(each, @run) }
+    every each in calibrations { not method.is_valid_for(each, @planned.run) }
   }
 }
 
-spec fn Watched.is_of(self, run: Run, terms: [Term]) -> Bool {
-  @run == run and identical(@terms, terms.filter(term => term.run == run.name))
+pub spec fn Search.watches(self, planned: [PlannedRun]) -> Bool {
+  @watched.size == planned.size
+    and every i, each in @watched { identical(each.planned, planned[i]) }
 }
 
-// It watches each of the record's runs, for its own terms.
-pub spec fn Search.is_of(self, record: Experiment, terms: [Term]) -> Bool {
-  @watched.size == record.runs.size
-    and every i, each in @watched { each.is_of(record.runs[i], terms) }
-}
+pub fn Search.new(planned: [PlannedRun]) -> Search {
+  claim result.watches(planned) and result.calibrations.is_empty()
 
-pub fn Search.new(record: Experiment, terms: [Term]) -> Search {
-  claim result.is_of(record, terms) and result.calibrations.is_empty()
-
-  unread = record.calibrations.map(entry => entry.unread())
-  terms_by_run = terms.group_by(term => copy term.run)
   var numbered = Map<List<Size>, Size>(), watched = List<Watched>()
-  for done, run in record.runs {
-    invariant shot_scores.is_numbered(numbered) and watched.size == done
+  for done, next in planned {
+    invariant numbering.is_numbered(numbered) and watched.size == done
     invariant every i, each in watched {
-      each.is_of(record.runs[i], terms)
+      identical(each.planned, planned[i])
         and each.is_numbered_by(numbered.keys())
         and each.largest is none
     }
 
-    its_terms = terms_by_run.get(run.name) else []
-    watched.push(Watched {
-      run,
-      numbers: shot_scores.number_sets(edit numbered, its_terms.map(term => copy term.qubits)),
-      terms: its_terms,
-      own: calibration.choose(unread, run.period(), run.calibration),
-    })
+    sets = next.terms.map(term => copy term.qubits)
+    watched.push(Watched { planned: next, numbers: numbering.number_sets(edit numbered, sets) })
   }
 
   Search { sets: numbered.keys(), watched }
@@ -83,7 +67,7 @@ pub fn Search.new(record: Experiment, terms: [Term]) -> Search {
 fn Search.wanted(self, validity: Period) -> List<Size> {
   var is_wanted = List.filled(@sets.size, false), wanted = List<Size>()
   for each in @watched {
-    if not validity.covers(each.run.period()) { continue }
+    if not validity.covers(each.planned.run.period()) { continue }
     for number in each.numbers {
       if not is_wanted[number] { wanted.push(number) }
       is_wanted[number] = true
@@ -116,29 +100,29 @@ fn Watched.add(
   claim @has_largest_of(earlier + [next])
   claim identical(self, Watched { ..old self, largest: @largest })
 
-  if @terms.is_empty() or not next.validity.covers(@run.period()) { return }
+  if not next.validity.covers(@planned.run.period()) { return }
   var worst = 0, size = -1.0
   for term, number in @numbers {
     invariant if term == 0 {
       size < 0.0
     } else {
       0 <= worst < term
-        and gaps.get(@terms[worst].qubits) is some(gap)
+        and gaps.get(@planned.terms[worst].qubits) is some(gap)
         and identical(gap.sigmas, size)
     }
 
-    invariant runs.has_gaps_within(next, @terms[..term], size)
+    invariant runs.has_gaps_within(next, @planned.terms[..term], size)
 
     its_size = sigmas[number] else panic("a valid calibration has every term of the run")
     if its_size > size { (worst, size) = (term, its_size) }
   }
 
   if @largest is some(largest) {
-    wins_tie = @own == earlier.size
+    wins_tie = @planned.own == earlier.size
     if size < largest.gap.sigmas or (size == largest.gap.sigmas and not wins_tie) { return }
   }
 
-  @largest = Finding { calibration: next.name, gap: gaps[@terms[worst].qubits] }
+  @largest = Finding { calibration: next.name, gap: gaps[@planned.terms[worst].qubits] }
 }
 
 // Reads the record's next calibration.
@@ -156,7 +140,7 @@ pub fn Search.add(
   claim if succeeds {
     any calibrating.calibrate(_, given, _, _, _) returned found {
       given == entry
-        and calibrating.is_as_declared(found.0, entry)
+        and method.is_as_declared(found.0, entry)
         and identical(@calibrations, old @calibrations + [found.0])
     }
   }
@@ -196,7 +180,5 @@ pub fn Search.add(
 }
 
 spec fn watch_alike(now: [Watched], before: [Watched]) -> Bool {
-  now.size == before.size and every i, each in now {
-    each.run == before[i].run and identical(each.terms, before[i].terms)
-  }
+  now.size == before.size and every i, each in now { identical(each.planned, before[i].planned) }
 }

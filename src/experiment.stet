@@ -1,6 +1,6 @@
 // The lab's record of an experiment: its runs and its calibrations, as experiment.json gives them.
 import json { Json }
-import ./calibration { Calibration, Period }
+import ./calibration { Period }
 import ./instant { Instant }
 import ./packing { Positive }
 import ./refusal { refusal }
@@ -28,11 +28,6 @@ pub data CalibrationEntry {
 
 pub fn CalibrationEntry.validity(self) -> Period {
   Period { from: @valid_from, until: @valid_until }
-}
-
-// It has no rates yet, but enough to tell which runs will get it.
-pub fn CalibrationEntry.unread(self) -> Calibration {
-  Calibration { name: @name, taken: @taken, validity: @validity(), readouts: Map() }
 }
 
 pub data Experiment is Json {

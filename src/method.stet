@@ -1,6 +1,7 @@
 // The rules of README.md and NOTES.md about calibrations, for claims to use. They call none of the
 // code that they judge, and repeat its constants, so that one slip can't change both.
 import ./calibration { Calibration, Flaw, GroupReadout, Period, Rate, Readout, Tally }
+import ./experiment { CalibrationEntry, Run }
 import ./instant { Instant }
 import ./sensors { Group, Sensors }
 
@@ -85,43 +86,56 @@ pub spec fn corrected_reading(reading: F64, readout: Readout) -> F64 {
   (reading - (one - zero)) / (1.0 - zero - one)
 }
 
-pub spec fn is_valid_during(calibration: Calibration, run: Period) -> Bool {
-  calibration.validity.from <= run.from and run.until <= calibration.validity.until
+pub spec fn is_valid_for(calibration: Calibration, run: Run) -> Bool {
+  calibration.validity.from <= run.started and run.ended <= calibration.validity.until
 }
 
-spec fn nanos_away(taken: Instant, run: Period) -> i128 {
-  if taken < run.from { return i128(run.from) - i128(taken) }
-  if taken > run.until { i128(taken) - i128(run.until) } else { 0 }
+spec fn nanos_away(taken: Instant, run: Run) -> i128 {
+  if taken < run.started { return i128(run.started) - i128(taken) }
+  if taken > run.ended { i128(taken) - i128(run.ended) } else { 0 }
 }
 
 // No other valid calibration is nearer to the run, or as near and earlier.
-pub spec fn is_nearest_valid(
-  chosen: Calibration,
-  calibrations: [Calibration],
-  run: Period,
-) -> Bool {
-  is_valid_during(chosen, run) and every other in calibrations {
+spec fn is_nearest_valid(chosen: Calibration, calibrations: [Calibration], run: Run) -> Bool {
+  is_valid_for(chosen, run) and every other in calibrations {
     ours = nanos_away(chosen.taken, run)
     theirs = nanos_away(other.taken, run)
-    if is_valid_during(other, run) {
+    if is_valid_for(other, run) {
       ours < theirs or (ours == theirs and chosen.taken <= other.taken)
     }
   }
 }
 
-// It's valid for the whole run, and the run names no other.
-pub spec fn is_open_to(calibration: Calibration, run: Period, named: Text?) -> Bool {
-  is_valid_during(calibration, run) and if named is some(name) { calibration.name == name }
+// A name doesn't stretch a validity period, and no other calibration stands in for a named one.
+pub spec fn is_open_to(calibration: Calibration, run: Run) -> Bool {
+  is_valid_for(calibration, run) and if run.calibration is some(name) { calibration.name == name }
 }
 
-pub spec fn is_own(
-  chosen: Calibration,
-  calibrations: [Calibration],
-  run: Period,
-  named: Text?,
-) -> Bool {
-  is_open_to(chosen, run, named)
-    and if named is none { is_nearest_valid(chosen, calibrations, run) }
+pub spec fn is_own(chosen: Calibration, calibrations: [Calibration], run: Run) -> Bool {
+  is_open_to(chosen, run)
+    and if run.calibration is none { is_nearest_valid(chosen, calibrations, run) }
+}
+
+// It's the place of the run's own calibration, or none if the run has none.
+pub spec fn is_place_of_own(own: Size?, calibrations: [Calibration], run: Run) -> Bool {
+  if own is some(at) {
+    at < calibrations.size and is_own(calibrations[at], calibrations, run)
+  } else {
+    every each in calibrations { not is_open_to(each, run) }
+  }
+}
+
+// They have the names and times that the experiment's record gives them, in its order.
+pub spec fn are_as_declared(calibrations: [Calibration], entries: [CalibrationEntry]) -> Bool {
+  calibrations.size == entries.size
+    and every i, entry in entries { is_as_declared(calibrations[i], entry) }
+}
+
+pub spec fn is_as_declared(found: Calibration, entry: CalibrationEntry) -> Bool {
+  found.name == entry.name
+    and found.taken == entry.taken
+    and found.validity.from == entry.valid_from
+    and found.validity.until == entry.valid_until
 }
 
 pub spec fn sigmas_apart(ours: Rate, theirs: Rate) -> F64 {

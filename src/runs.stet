@@ -35,7 +35,7 @@ pub type RunResult {
   pub readonly raw: Mean,
   pub readonly standing: Standing,
 }
-  claim if @standing is :corrected(used) { may_correct(used.calibration, @run) }
+  claim if @standing is :corrected(used) { method.is_open_to(used.calibration, @run) }
   claim every qubit: Size {
     @sensors.singles.has(qubit)
       == (names(@terms, qubit) and not any group in @sensors.groups { group.has(qubit) })
@@ -53,15 +53,6 @@ pub spec fn RunResult.has_its_groups(self, read_together: [Group]) -> Bool {
   }
 }
 
-pub spec fn is_valid_for(calibration: Calibration, run: Run) -> Bool {
-  calibration.validity.from <= run.started and run.ended <= calibration.validity.until
-}
-
-// A name doesn't stretch a validity period, and no other calibration stands in for a named one.
-pub spec fn may_correct(calibration: Calibration, run: Run) -> Bool {
-  is_valid_for(calibration, run) and if run.calibration is some(name) { calibration.name == name }
-}
-
 // Of the calibrations that are valid for the run, the one that it names has this gap for one of
 // these terms, and none has a larger one for any of them.
 pub spec fn is_largest_gap(
@@ -71,13 +62,13 @@ pub spec fn is_largest_gap(
   terms: [Term],
 ) -> Bool {
   is_real = any each in calibrations {
-    is_valid_for(each, run) and each.name == largest.calibration and any term in terms {
+    method.is_valid_for(each, run) and each.name == largest.calibration and any term in terms {
       each.gaps.get(term.qubits) is some(gap) and identical(gap, largest.gap)
     }
   }
 
   is_real and every each in calibrations {
-    if is_valid_for(each, run) { has_gaps_within(each, terms, largest.gap.sigmas) }
+    if method.is_valid_for(each, run) { has_gaps_within(each, terms, largest.gap.sigmas) }
   }
 }
 
@@ -104,17 +95,15 @@ pub spec fn RunResult.was_judged_by(self, calibrations: [Calibration]) -> Bool {
   match @standing {
     :corrected(used) => any at, chosen in calibrations {
       identical(chosen, used.calibration)
-        and method.is_own(chosen, calibrations, period, @run.calibration)
+        and method.is_own(chosen, calibrations, @run)
         and method.is_usable_for_all(chosen, @sensors)
         and used.drift.is_of(calibrations, at, period, @sensors)
         and is_largest_gap(used.crosstalk, calibrations, @run, @terms)
     }
-    :no_valid_calibration => every each in calibrations {
-      not method.is_open_to(each, period, @run.calibration)
-    }
+    :no_valid_calibration => every each in calibrations { not method.is_open_to(each, @run) }
     :unusable(name, flaw) => any chosen in calibrations {
       chosen.name == name
-        and method.is_own(chosen, calibrations, period, @run.calibration)
+        and method.is_own(chosen, calibrations, @run)
         and method.is_flaw(flaw, chosen, @sensors)
     }
   }
@@ -135,7 +124,7 @@ spec fn are_factors_of(factors: [Factor], used: Calibration, qubits: [Size]) -> 
 
 // The only way from a calibration to the correction of a run that uses no groups.
 fn factors_for(used: Calibration, run: Run, qubits: [Size]) -> List<Factor> {
-  proved require may_correct(used, run)
+  proved require method.is_open_to(used, run)
   claim are_factors_of(result, used, qubits)
 
   qubits.map(qubit => correction.factor_for(used.readout(qubit)))
@@ -149,7 +138,7 @@ fn correct_with_groups(
   sensors: Sensors,
   terms: [Term],
 ) -> Estimate {
-  proved require may_correct(used, run), method.is_usable_for_all(used, sensors)
+  proved require method.is_open_to(used, run), method.is_usable_for_all(used, sensors)
 
   group_scores.estimate(file, group_correction.Model(used, sensors, terms))
 }
@@ -160,15 +149,17 @@ pub fn measure(
   terms: [Term],
   read_together: [Group],
   calibrations: [Calibration],
+  own: Size?,
   crosstalk: Finding?,
   edit peaks: Peaks,
 ) -> RunResult {
+  proved require method.is_place_of_own(own, calibrations, run)
   proved require peaks.are_of(calibrations)
   proved require if crosstalk is some(found) { is_largest_gap(found, calibrations, run, terms) }
   claim peaks.are_of(calibrations)
   claim if succeeds {
     (result.standing is :no_valid_calibration)
-      == every each in calibrations { not may_correct(each, run) }
+      == every each in calibrations { not method.is_open_to(each, run) }
   }
 
   claim if succeeds {
@@ -214,7 +205,7 @@ pub fn measure(
   })
 
   var standing = Standing.no_valid_calibration, measured: measuring.Measured? = none
-  if calibration.choose(calibrations, run.period(), run.calibration) is some(at) {
+  if own is some(at) {
     used = calibrations[at]
     if used.flaw(sensors) is some(flaw) {
       standing = :unusable(used.name, flaw)

@@ -5,6 +5,7 @@ import ./correction { Factor, Model, Sums, Term }
 import ./counting
 import ./lookups { PairTable, Pairs, ProductTable, Table }
 import ./moments { Moments }
+import ./numbering { is_numbered, number_sets }
 import ./outcomes { Group, Outcomes, batch_shots, group_planes, groups_of }
 import ./parity { Block }
 
@@ -42,21 +43,6 @@ spec fn ends_in_terms(subsets: [List<Size>], sets: [List<Size>], terms: [Term]) 
   subsets.size == terms.size and every i, term in terms {
     subsets[i].last() is some(number) and number < sets.size and sets[number] == term.planes
   }
-}
-
-// Numbers the sets in the order that they're first seen.
-pub fn number_sets(edit numbers: Map<List<Size>, Size>, sets: [List<Size>]) -> List<Size> {
-  proved require is_numbered(numbers)
-  claim is_numbered(numbers) and (old numbers).keys().is_prefix_of(numbers.keys())
-  claim result.size == sets.size and every i, set in sets {
-    result[i] < numbers.size and numbers.keys()[result[i]] == set
-  }
-
-  sets.map(set => numbers.get_or_insert(set, numbers.size))
-}
-
-pub spec fn is_numbered(numbers: Map<List<Size>, Size>) -> Bool {
-  every i, entry in numbers.entry_list() { entry.value == i }
 }
 
 pub fn Scorer.new(model: Model) -> Scorer {
