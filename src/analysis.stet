@@ -13,7 +13,7 @@ import ./experiment { CalibrationEntry, Experiment, Run }
 import ./formula { Term, Test }
 import ./group_error
 import ./method
-import ./planning
+import ./planning { PlannedRun }
 import ./runs { RunResult }
 import ./sensors { Group, Sensors }
 import ./verdict { Score, Verdict }
@@ -79,7 +79,9 @@ spec fn is_sound(each: RunResult, calibrations: [Calibration], limit: F64) -> Bo
 // No calibration that's valid for it has a gap over the limit, for any of its terms.
 spec fn is_independent(each: RunResult, calibrations: [Calibration], limit: F64) -> Bool {
   every searched in calibrations {
-    if method.is_valid_for(searched, each.run) { runs.has_gaps_within(searched, each.terms, limit) }
+    if method.is_valid_for(searched, each.run) {
+      method.has_gaps_within(searched, each.terms, limit)
+    }
   }
 }
 
@@ -196,48 +198,47 @@ spec fn is_counted_exactly(each: RunResult) -> Bool {
   any Dataset.open(_, name) returned file { name == each.run.file and each.has_counts_of(file) }
 }
 
-spec fn are_read_from(calibrations: [Calibration], entries: [CalibrationEntry]) -> Bool {
-  calibrations.size == entries.size and every i, entry in entries {
-    method.is_as_declared(calibrations[i], entry)
-      and any calibrating.calibrate(_, given, _, _, _) returned found {
-        given == entry and identical(found.0, calibrations[i])
-      }
-  }
-}
-
-fn measure_run(
+fn measure_runs(
   edit files: Dataset,
-  run: Run,
-  terms: [Term],
+  planned: [PlannedRun],
   read_together: [Group],
   calibrations: [Calibration],
-  own: Size?,
-  crosstalk: Finding?,
-  edit peaks: Peaks,
-) -> RunResult {
-  proved require peaks.are_of(calibrations), method.is_place_of_own(own, calibrations, run)
-  proved require if crosstalk is some(found) {
-    runs.is_largest_gap(found, calibrations, run, terms)
-  }
-
+  search: Search,
+) -> List<RunResult> {
+  proved require identical(search.planned, planned), search.has_searched(calibrations)
+  proved require every each in planned { method.is_place_of_own(each.own, calibrations, each.run) }
   claim if succeeds {
-    result.run == run and identical(result.terms, terms) and result.was_judged_by(calibrations)
+    result.size == planned.size
+      and every i, each in result { is_result_of(each, planned[i], read_together, calibrations) }
   }
 
-  claim peaks.are_of(calibrations)
-  claim if succeeds { is_counted_exactly(result) }
-  claim if succeeds { result.has_its_groups(read_together) }
+  var results = List<RunResult>(), peaks = Peaks()
+  for at, next in planned {
+    invariant peaks.are_of(calibrations)
+    invariant results.size == at
+      and every i, each in results { is_result_of(each, planned[i], read_together, calibrations) }
 
-  runs.measure(
-    files.open(run.file),
-    run,
-    terms,
-    read_together,
-    calibrations,
-    own,
-    crosstalk,
-    edit peaks,
-  )
+    file = files.open(next.run.file)
+    evidence = search.evidence_for(at)
+    results.push(
+      runs.measure(file, next.run, next.terms, read_together, calibrations, evidence, edit peaks)
+    )
+  }
+
+  results
+}
+
+spec fn is_result_of(
+  each: RunResult,
+  planned: PlannedRun,
+  read_together: [Group],
+  calibrations: [Calibration],
+) -> Bool {
+  each.run == planned.run
+    and identical(each.terms, planned.terms)
+    and each.was_judged_by(calibrations)
+    and each.has_its_groups(read_together)
+    and is_counted_exactly(each)
 }
 
 pub fn analyze(folder: Path, record: Experiment, definition: Test) -> Analysis {
@@ -267,46 +268,13 @@ pub fn analyze(folder: Path, record: Experiment, definition: Test) -> Analysis {
   }
 
   // Every calibration in the record is considered, with its declared times and its own rates.
-  claim if succeeds { are_read_from(result.calibrations, record.calibrations) }
+  claim if succeeds {
+    calibrating.are_read_from(result.calibrations, record.calibrations)
+  }
 
-  var files = Dataset.new(folder, record.qubits)
-  named = shot_file.select(definition.terms.map(term => copy term.qubits)).qubits
-  groups = Sensors(named, record.read_together).groups
-  qubits = shot_file.select([named, groups.flat_map(group => copy group)]).qubits
   planned = planning.plan(record, definition.terms)
-  var search = Search(planned)
-  for done, entry in record.calibrations {
-    invariant search.watches(planned)
-    invariant are_read_from(search.calibrations, record.calibrations[..done])
-
-    search.add(edit files, entry, qubits, groups)
-  }
-
-  calibrations = search.calibrations
-  var results = List<RunResult>(), peaks = Peaks()
-  for done, next in planned {
-    invariant results.map(each => each.run) == planned[..done].map(each => each.run)
-    invariant every each in results {
-      has_its_terms(each, definition) and each.was_judged_by(calibrations)
-    }
-
-    invariant every each in results { is_counted_exactly(each) }
-    invariant every each in results { each.has_its_groups(record.read_together) }
-    invariant peaks.are_of(calibrations)
-
-    results.push(
-      measure_run(
-        edit files,
-        next.run,
-        next.terms,
-        record.read_together,
-        calibrations,
-        next.own,
-        search.watched[done].largest,
-        edit peaks,
-      )
-    )
-  }
-
+  var files = Dataset.new(folder, record.qubits), search = Search(planned)
+  calibrations = calibrating.read_all(edit files, edit search, record, definition.terms)
+  results = measure_runs(edit files, planned, record.read_together, calibrations, search)
   conclude(definition, calibrations, results)
 }

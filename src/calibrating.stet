@@ -1,63 +1,97 @@
-// Reads a calibration from its files.
+// Reads an experiment's calibrations from their files, and shows each to the search for crosstalk.
 import ./calibration { Calibration }
-import ./crosstalk { Gap }
-import ./dataset { Dataset }
-import ./experiment { CalibrationEntry }
 import ./calibration_gaps { gaps_from, has_gaps_from }
+import ./crosstalk_search { Search }
+import ./dataset { Dataset }
+import ./experiment { CalibrationEntry, Experiment }
+import ./formula { Term }
 import ./method
 import ./pooling { has_rates_from, has_shares_from, readouts_from, shares_from }
-import ./preparations { Counted }
-import ./sensors { Group }
+import ./preparations
+import ./sensors { Group, Sensors }
+import ./shot_file
 
-// Pools all the preparations that put each qubit and group in each state. It also returns the
-// largest gap for each of `sets`.
-pub fn calibrate(
+pub spec fn are_read_from(calibrations: [Calibration], entries: [CalibrationEntry]) -> Bool {
+  method.are_as_declared(calibrations, entries) and every i, entry in entries {
+    any read_next(_, _, _, given, _, _) returned found {
+      given == entry and identical(found, calibrations[i])
+    }
+  }
+}
+
+// Each has rates and shares for the qubits that the terms name, and for the whole of their groups.
+pub fn read_all(
   edit files: Dataset,
+  edit search: Search,
+  record: Experiment,
+  terms: [Term],
+) -> List<Calibration> {
+  proved require search.has_searched([])
+  claim if succeeds {
+    are_read_from(result, record.calibrations) and search.has_searched(result)
+  }
+
+  claim identical(search.planned, old search.planned)
+
+  named = shot_file.select(terms.map(term => copy term.qubits)).qubits
+  groups = Sensors(named, record.read_together).groups
+  qubits = shot_file.select([named, groups.flat_map(group => copy group)]).qubits
+  var calibrations = List<Calibration>()
+  for done, entry in record.calibrations {
+    invariant are_read_from(calibrations, record.calibrations[..done])
+    invariant search.has_searched(calibrations) and identical(search.planned, old search.planned)
+
+    next = read_next(edit files, edit search, calibrations, entry, qubits, groups)
+    calibrations.push(next)
+  }
+
+  calibrations
+}
+
+// Reads the calibration that comes after `earlier`.
+fn read_next(
+  edit files: Dataset,
+  edit search: Search,
+  earlier: [Calibration],
   entry: CalibrationEntry,
   qubits: [Size],
   groups: [Group],
-  sets: [List<Size>],
-) -> (Calibration, Map<List<Size>, Gap>) {
+) -> Calibration {
+  proved require search.has_searched(earlier)
   proved require every j, qubit in qubits {
     every i in 0..j { qubits[i] != qubit }
   }
 
   claim if succeeds {
-    method.is_as_declared(result.0, entry) and identical(result.0.gaps, result.1)
+    method.is_as_declared(result, entry) and search.has_searched(earlier + [result])
   }
+
+  claim identical(search.planned, old search.planned)
 
   // Its rates and gaps come from the shot-by-shot counts of its own files, and of all of them.
   claim if succeeds {
-    any readouts_from(_, counted, _) returned _ {
-      has_rates_from(result.0.readouts, counted, qubits)
-        and has_shares_from(result.0.groups.value, counted, groups)
-        and has_gaps_from(result.1, counted, sets, result.0.readouts, result.0.groups.value)
-        and counted.size == entry.preparations.size
-        and every i, each in counted { each.is_of(entry.preparations[i], qubits, groups, sets) }
+    any preparations.count_all(_, _, _, _, sets) returned counted {
+      has_rates_from(result.readouts, counted, qubits)
+        and has_shares_from(result.groups.value, counted, groups)
+        and has_gaps_from(result.gaps, counted, sets, result.readouts, result.groups.value)
+        and preparations.are_counts_of(counted, entry.preparations, qubits, groups, sets)
     }
   }
 
-  var counted = List<Counted>()
-  for preparation in entry.preparations {
-    invariant every i, each in counted {
-      i < entry.preparations.size and each.is_of(entry.preparations[i], qubits, groups, sets)
-    }
-
-    counted.push(preparations.count(edit files, preparation, qubits, groups, sets))
-  }
-
+  sets = search.sets_within(entry.validity())
+  counted = preparations.count_all(edit files, entry.preparations, qubits, groups, sets)
   readouts = readouts_from(entry.name, counted, qubits)
   shares = shares_from(counted, groups)
   gaps = gaps_from(counted, sets, readouts, shares)
-  (
-    Calibration {
-      name: entry.name,
-      taken: entry.taken,
-      validity: entry.validity(),
-      readouts,
-      groups: Frozen.of(shares),
-      gaps: proof_only(gaps),
-    },
-    gaps,
-  )
+  next = Calibration {
+    name: entry.name,
+    taken: entry.taken,
+    validity: entry.validity(),
+    readouts,
+    groups: Frozen.of(shares),
+    gaps: proof_only(gaps),
+  }
+
+  search.add(earlier, next, gaps)
+  next
 }

@@ -1,80 +1,76 @@
-// Reads the calibrations, and finds each run's largest gap in all those that are valid for it.
-// Thousands may be valid for thousands of runs, so a calibration's gaps are found once for all of
-// those runs, and then dropped.
-import ./calibrating
+// Finds each run's largest gap in all the calibrations that are valid for it. Thousands may be
+// valid for thousands of runs, so a calibration's gaps are found once for all of those, and then
+// dropped.
 import ./calibration { Calibration, Period }
 import ./crosstalk { Finding, Gap }
-import ./dataset { Dataset }
-import ./experiment { CalibrationEntry }
 import ./method
-import ./numbering
+import ./numbering { is_numbered, number_sets }
 import ./planning { PlannedRun }
-import ./runs
-import ./sensors { Group }
+import ./runs { Evidence }
 
-// `numbers` has the place of each term's qubits among the search's sets. `largest` is none until a
-// valid calibration has been read.
-pub data Watched { planned: PlannedRun, numbers: List<Size>, largest: Finding? = none }
+// What the search keeps for one run. `numbers` has the number of each term's set of qubits, and
+// `largest` is none until a valid calibration has been added.
+data Watch { numbers: List<Size>, largest: Finding? = none }
 
+// It has a watch for each planned run, and a number for each different set of qubits.
 pub type Search {
-  sets: List<List<Size>>,
-  pub readonly calibrations: List<Calibration> = [],
-  pub readonly watched: List<Watched>,
+  pub readonly planned: [PlannedRun],
+  watches: List<Watch>,
+  numbers: Map<List<Size>, Size>,
 }
-  claim every each in @watched { each.is_numbered_by(@sets) }
-  claim every each in @watched { each.has_largest_of(@calibrations) }
+  claim is_numbered(@numbers) and @watches.size == @planned.size
+  claim every i, watch in @watches { are_numbers_of(watch.numbers, @planned[i], @numbers.keys()) }
 
-spec fn Watched.is_numbered_by(self, sets: [List<Size>]) -> Bool {
-  @numbers.size == @planned.terms.size and every i, number in @numbers {
-    number < sets.size and sets[number] == @planned.terms[i].qubits
+spec fn are_numbers_of(numbers: [Size], planned: PlannedRun, sets: [List<Size>]) -> Bool {
+  numbers.size == planned.terms.size and every i, number in numbers {
+    number < sets.size and sets[number] == planned.terms[i].qubits
   }
 }
 
-spec fn Watched.has_largest_of(self, calibrations: [Calibration]) -> Bool {
-  if @largest is some(found) {
-    runs.is_largest_gap(found, calibrations, @planned.run, @planned.terms)
+spec fn is_largest_of(largest: Finding?, planned: PlannedRun, calibrations: [Calibration]) -> Bool {
+  if largest is some(found) {
+    method.is_crosstalk(found, calibrations, planned.run, planned.terms)
   } else {
-    every each in calibrations { not method.is_valid_for(each, @planned.run) }
+    every each in calibrations { not method.is_valid_for(each, planned.run) }
   }
 }
 
-pub spec fn Search.watches(self, planned: [PlannedRun]) -> Bool {
-  @watched.size == planned.size
-    and every i, each in @watched { identical(each.planned, planned[i]) }
+pub spec fn Search.has_searched(self, calibrations: [Calibration]) -> Bool {
+  @watches.size == @planned.size
+    and every i, watch in @watches { is_largest_of(watch.largest, @planned[i], calibrations) }
 }
 
 pub fn Search.new(planned: [PlannedRun]) -> Search {
-  claim result.watches(planned) and result.calibrations.is_empty()
+  claim identical(result.planned, planned) and result.has_searched([])
 
-  var numbered = Map<List<Size>, Size>(), watched = List<Watched>()
+  var numbers = Map<List<Size>, Size>(), watches = List<Watch>()
   for done, next in planned {
-    invariant numbering.is_numbered(numbered) and watched.size == done
-    invariant every i, each in watched {
-      identical(each.planned, planned[i])
-        and each.is_numbered_by(numbered.keys())
-        and each.largest is none
+    invariant is_numbered(numbers) and watches.size == done
+    invariant every i, watch in watches {
+      are_numbers_of(watch.numbers, planned[i], numbers.keys()) and watch.largest is none
     }
 
-    sets = next.terms.map(term => copy term.qubits)
-    watched.push(Watched { planned: next, numbers: numbering.number_sets(edit numbered, sets) })
+    watches.push(Watch {
+      numbers: number_sets(edit numbers, next.terms.map(term => copy term.qubits)),
+    })
   }
 
-  Search { sets: numbered.keys(), watched }
+  Search { planned, watches, numbers }
 }
 
-// The numbers of the sets that the runs within this period have. Knowing them first lets one pass
-// over a calibration's files count those parities, and no others.
-fn Search.wanted(self, validity: Period) -> List<Size> {
-  var is_wanted = List.filled(@sets.size, false), wanted = List<Size>()
-  for each in @watched {
-    if not validity.covers(each.planned.run.period()) { continue }
-    for number in each.numbers {
-      if not is_wanted[number] { wanted.push(number) }
-      is_wanted[number] = true
+// The different sets of qubits that the runs within this period have. Knowing them first lets one
+// pass over a calibration's files count those parities, and no others.
+pub fn Search.sets_within(self, validity: Period) -> List<List<Size>> {
+  var is_listed = List.filled(@numbers.size, false), sets = List<List<Size>>()
+  for at, each in @planned {
+    if not validity.covers(each.run.period()) { continue }
+    for term, number in @watches[at].numbers {
+      if not is_listed[number] { sets.push(each.terms[term].qubits) }
+      is_listed[number] = true
     }
   }
 
-  wanted
+  sets
 }
 
 // Each set that has a size here has a gap of that size.
@@ -86,99 +82,91 @@ spec fn are_sizes_of(sigmas: [F64?], sets: [List<Size>], gaps: Map<List<Size>, G
   }
 }
 
-// Takes in the gaps of the calibration that comes after `earlier`.
-fn Watched.add(
+// Takes in the calibration that comes after `earlier`, with its gaps for the sets within its
+// period.
+pub fn Search.add(
   edit self,
   earlier: [Calibration],
   next: Calibration,
   gaps: Map<List<Size>, Gap>,
-  sets: [List<Size>],
+) {
+  proved require @has_searched(earlier), identical(next.gaps, gaps)
+  claim @has_searched(earlier + [next]) and identical(@planned, old @planned)
+
+  // Each set is looked up once, however many runs have it.
+  var sigmas = List<F64?>.filled(@numbers.size, none)
+  for set, gap in gaps {
+    invariant are_sizes_of(sigmas, @numbers.keys(), gaps)
+
+    sigmas[@numbers[set]] = gap.sigmas
+  }
+
+  for done in 0..@watches.size {
+    invariant @watches.size == @planned.size
+    invariant every i, watch in @watches {
+      are_numbers_of(watch.numbers, @planned[i], @numbers.keys())
+    }
+
+    invariant every i, watch in @watches {
+      if i < done {
+        is_largest_of(watch.largest, @planned[i], earlier + [next])
+      } else {
+        is_largest_of(watch.largest, @planned[i], earlier)
+      }
+    }
+
+    @watches[done].add(@planned[done], earlier, next, gaps, sigmas, proof_only(@numbers.keys()))
+  }
+}
+
+fn Watch.add(
+  edit self,
+  planned: PlannedRun,
+  earlier: [Calibration],
+  next: Calibration,
+  gaps: Map<List<Size>, Gap>,
   sigmas: [F64?],
+  sets: ProofOnly<List<List<Size>>>,
 ) {
   proved require identical(next.gaps, gaps), are_sizes_of(sigmas, sets, gaps)
-  proved require @is_numbered_by(sets), @has_largest_of(earlier)
-  claim @has_largest_of(earlier + [next])
-  claim identical(self, Watched { ..old self, largest: @largest })
+  proved require are_numbers_of(@numbers, planned, sets), is_largest_of(@largest, planned, earlier)
+  claim is_largest_of(@largest, planned, earlier + [next]) and @numbers == old @numbers
 
-  if not next.validity.covers(@planned.run.period()) { return }
+  if not next.validity.covers(planned.run.period()) { return }
   var worst = 0, size = -1.0
   for term, number in @numbers {
     invariant if term == 0 {
       size < 0.0
     } else {
       0 <= worst < term
-        and gaps.get(@planned.terms[worst].qubits) is some(gap)
+        and gaps.get(planned.terms[worst].qubits) is some(gap)
         and identical(gap.sigmas, size)
     }
 
-    invariant runs.has_gaps_within(next, @planned.terms[..term], size)
+    invariant method.has_gaps_within(next, planned.terms[..term], size)
 
     its_size = sigmas[number] else panic("a valid calibration has every term of the run")
     if its_size > size { (worst, size) = (term, its_size) }
   }
 
   if @largest is some(largest) {
-    wins_tie = @planned.own == earlier.size
+    wins_tie = planned.own == earlier.size
     if size < largest.gap.sigmas or (size == largest.gap.sigmas and not wins_tie) { return }
   }
 
-  @largest = Finding { calibration: next.name, gap: gaps[@planned.terms[worst].qubits] }
+  @largest = Finding { calibration: next.name, gap: gaps[planned.terms[worst].qubits] }
 }
 
-// Reads the record's next calibration.
-pub fn Search.add(
-  edit self,
-  edit files: Dataset,
-  entry: CalibrationEntry,
-  qubits: [Size],
-  groups: [Group],
-) {
-  proved require every j, qubit in qubits {
-    every i in 0..j { qubits[i] != qubit }
-  }
-
-  claim if succeeds {
-    any calibrating.calibrate(_, given, _, _, _) returned found {
-      given == entry
-        and method.is_as_declared(found.0, entry)
-        and identical(@calibrations, old @calibrations + [found.0])
+// It's none just if planned[at] has no calibration of its own, since that one was searched too.
+pub fn Search.evidence_for(self, at: Size) -> Evidence? {
+  require at < @planned.size
+  claim every calibrations: List<Calibration> {
+    planned = @planned[at]
+    if @has_searched(calibrations)
+        and method.is_place_of_own(planned.own, calibrations, planned.run) {
+      runs.is_evidence_for(result, calibrations, planned.run, planned.terms)
     }
   }
 
-  claim watch_alike(@watched, old @watched)
-
-  wanted = @wanted(entry.validity())
-  (next, gaps) = calibrating.calibrate(
-    edit files,
-    entry,
-    qubits,
-    groups,
-    wanted.map(number => copy @sets[number]),
-  )
-  var sigmas = List<F64?>.filled(@sets.size, none)
-  for number in wanted {
-    invariant are_sizes_of(sigmas, @sets, gaps)
-
-    sigmas[number] = gaps[@sets[number]].sigmas
-  }
-
-  for done in 0..@watched.size {
-    invariant watch_alike(@watched, old @watched)
-    invariant every each in @watched { each.is_numbered_by(@sets) }
-    invariant every i, each in @watched {
-      if i < done {
-        each.has_largest_of(@calibrations + [next])
-      } else {
-        each.has_largest_of(@calibrations)
-      }
-    }
-
-    @watched[done].add(@calibrations, next, gaps, @sets, sigmas)
-  }
-
-  @calibrations.push(next)
-}
-
-spec fn watch_alike(now: [Watched], before: [Watched]) -> Bool {
-  now.size == before.size and every i, each in now { identical(each.planned, before[i].planned) }
+  Evidence { own: try @planned[at].own, crosstalk: try @watches[at].largest }
 }

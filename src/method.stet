@@ -1,7 +1,9 @@
 // The rules of README.md and NOTES.md about calibrations, for claims to use. They call none of the
 // code that they judge, and repeat its constants, so that one slip can't change both.
 import ./calibration { Calibration, Flaw, GroupReadout, Period, Rate, Readout, Tally }
+import ./crosstalk { Finding }
 import ./experiment { CalibrationEntry, Run }
+import ./formula { Term }
 import ./instant { Instant }
 import ./sensors { Group, Sensors }
 
@@ -338,6 +340,31 @@ pub spec fn is_gap(
   wrong = Rate { errors: if ones % 2 == 0 { odd } else { shots - odd }, shots }
   distance = (share(wrong) - independent_share(qubits, prepared, readouts, shares)).abs()
   identical(sigmas, distance / rate_variance(wrong).sqrt())
+}
+
+// Of the calibrations that are valid for the run, the one that it names has this gap for one of
+// these terms, and none has a larger one for any of them.
+pub spec fn is_crosstalk(
+  largest: Finding,
+  calibrations: [Calibration],
+  run: Run,
+  terms: [Term],
+) -> Bool {
+  is_real = any each in calibrations {
+    is_valid_for(each, run) and each.name == largest.calibration and any term in terms {
+      each.gaps.get(term.qubits) is some(gap) and identical(gap, largest.gap)
+    }
+  }
+
+  is_real and every each in calibrations {
+    if is_valid_for(each, run) { has_gaps_within(each, terms, largest.gap.sigmas) }
+  }
+}
+
+pub spec fn has_gaps_within(searched: Calibration, terms: [Term], limit: F64) -> Bool {
+  every term in terms {
+    searched.gaps.get(term.qubits) is some(gap) and gap.sigmas <= limit
+  }
 }
 
 pub proof fn rate_is_never_certain(rate: Rate) {

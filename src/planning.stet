@@ -61,6 +61,13 @@ fn choose(entries: [CalibrationEntry], run: Run) -> Size? {
   }
 
   claim is_choice(result, entries, run)
+  claim every each in entries {
+    if run.calibration == each.name
+        and each.valid_from <= run.started
+        and run.ended <= each.valid_until {
+      result is some(at) and entries[at].name == each.name
+    }
+  }
 
   period = run.period()
   if run.calibration is some(name) {

@@ -1,4 +1,4 @@
-// Counts all that's needed from one of a calibration's files, which is opened only once.
+// Counts all that's needed from a calibration's files, each of which is opened only once.
 import ./dataset { Dataset }
 import ./experiment { Preparation }
 import ./packing { Positive }
@@ -17,7 +17,7 @@ pub data Counted {
   odd: List<Int>,
 }
 
-pub spec fn Counted.is_of(
+spec fn Counted.is_of(
   self,
   preparation: Preparation,
   qubits: [Size],
@@ -65,7 +65,7 @@ spec fn Counted.has_parities_of(self, file: ShotFile, sets: [List<Size>]) -> Boo
   }
 }
 
-pub fn count(
+fn count(
   edit files: Dataset,
   preparation: Preparation,
   qubits: [Size],
@@ -88,5 +88,37 @@ pub fn count(
   prove counted.has_counts_of(file, qubits)
   prove counted.has_outcomes_of(file, groups)
   prove counted.has_parities_of(file, sets)
+  counted
+}
+
+pub spec fn are_counts_of(
+  counted: [Counted],
+  preparations: [Preparation],
+  qubits: [Size],
+  groups: [Group],
+  sets: [List<Size>],
+) -> Bool {
+  counted.size == preparations.size
+    and every i, each in counted { each.is_of(preparations[i], qubits, groups, sets) }
+}
+
+pub fn count_all(
+  edit files: Dataset,
+  preparations: [Preparation],
+  qubits: [Size],
+  groups: [Group],
+  sets: [List<Size>],
+) -> List<Counted> {
+  claim if succeeds { are_counts_of(result, preparations, qubits, groups, sets) }
+
+  var counted = List<Counted>()
+  for preparation in preparations {
+    invariant every i, each in counted {
+      i < preparations.size and each.is_of(preparations[i], qubits, groups, sets)
+    }
+
+    counted.push(count(edit files, preparation, qubits, groups, sets))
+  }
+
   counted
 }

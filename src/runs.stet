@@ -53,29 +53,19 @@ pub spec fn RunResult.has_its_groups(self, read_together: [Group]) -> Bool {
   }
 }
 
-// Of the calibrations that are valid for the run, the one that it names has this gap for one of
-// these terms, and none has a larger one for any of them.
-pub spec fn is_largest_gap(
-  largest: Finding,
+// What the calibrations show for a run that has one of its own, whose place is `own`.
+pub data Evidence { own: Size, crosstalk: Finding }
+
+pub spec fn is_evidence_for(
+  evidence: Evidence?,
   calibrations: [Calibration],
   run: Run,
   terms: [Term],
 ) -> Bool {
-  is_real = any each in calibrations {
-    method.is_valid_for(each, run) and each.name == largest.calibration and any term in terms {
-      each.gaps.get(term.qubits) is some(gap) and identical(gap, largest.gap)
+  method.is_place_of_own(evidence?.own, calibrations, run)
+    and if evidence is some(found) {
+      method.is_crosstalk(found.crosstalk, calibrations, run, terms)
     }
-  }
-
-  is_real and every each in calibrations {
-    if method.is_valid_for(each, run) { has_gaps_within(each, terms, largest.gap.sigmas) }
-  }
-}
-
-pub spec fn has_gaps_within(searched: Calibration, terms: [Term], limit: F64) -> Bool {
-  every term in terms {
-    searched.gaps.get(term.qubits) is some(gap) and gap.sigmas <= limit
-  }
 }
 
 // Each term's count is what going through the file's shots one at a time gives.
@@ -98,7 +88,7 @@ pub spec fn RunResult.was_judged_by(self, calibrations: [Calibration]) -> Bool {
         and method.is_own(chosen, calibrations, @run)
         and method.is_usable_for_all(chosen, @sensors)
         and used.drift.is_of(calibrations, at, period, @sensors)
-        and is_largest_gap(used.crosstalk, calibrations, @run, @terms)
+        and method.is_crosstalk(used.crosstalk, calibrations, @run, @terms)
     }
     :no_valid_calibration => every each in calibrations { not method.is_open_to(each, @run) }
     :unusable(name, flaw) => any chosen in calibrations {
@@ -149,13 +139,10 @@ pub fn measure(
   terms: [Term],
   read_together: [Group],
   calibrations: [Calibration],
-  own: Size?,
-  crosstalk: Finding?,
+  evidence: Evidence?,
   edit peaks: Peaks,
 ) -> RunResult {
-  proved require method.is_place_of_own(own, calibrations, run)
-  proved require peaks.are_of(calibrations)
-  proved require if crosstalk is some(found) { is_largest_gap(found, calibrations, run, terms) }
+  proved require peaks.are_of(calibrations), is_evidence_for(evidence, calibrations, run, terms)
   claim peaks.are_of(calibrations)
   claim if succeeds {
     (result.standing is :no_valid_calibration)
@@ -205,8 +192,8 @@ pub fn measure(
   })
 
   var standing = Standing.no_valid_calibration, measured: measuring.Measured? = none
-  if own is some(at) {
-    used = calibrations[at]
+  if evidence is some(found) {
+    used = calibrations[found.own]
     if used.flaw(sensors) is some(flaw) {
       standing = :unusable(used.name, flaw)
     } else {
@@ -222,8 +209,8 @@ pub fn measure(
       standing = :corrected(Correction {
         calibration: used,
         estimate,
-        drift: drift.compare(edit peaks, calibrations, at, run.period(), sensors),
-        crosstalk: crosstalk else panic("its own calibration was searched"),
+        drift: drift.compare(edit peaks, calibrations, found.own, run.period(), sensors),
+        crosstalk: found.crosstalk,
       })
     }
   }
