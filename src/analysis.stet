@@ -1,5 +1,6 @@
 // Combines the runs into the test's scores and its verdict.
 import ./allowance
+import ./assessment { Assessment }
 import ./calibrating
 import ./calibration { Calibration, Period }
 import ./calibration_error
@@ -8,7 +9,6 @@ import ./crosstalk { Finding }
 import ./crosstalk_search { Search }
 import ./dataset { Dataset }
 import ./drift { Peaks }
-import ./excess
 import ./experiment { CalibrationEntry, Experiment, Run }
 import ./formula { Term, Test }
 import ./group_error
@@ -20,12 +20,11 @@ import ./verdict { Score, Verdict }
 import ./shot_file
 import ./group_correction
 
-// `excesses` follow `results`, and `corrected` is none unless every run was corrected.
+// `corrected` is none unless every run was corrected.
 pub type Analysis {
   pub readonly definition: Test,
   pub readonly calibrations: List<Calibration>,
-  pub readonly results: List<RunResult>,
-  pub readonly excesses: List<F64?>,
+  pub readonly runs: List<Assessment>,
   pub readonly raw: Score,
   pub readonly corrected: Score?,
   pub readonly verdict: Verdict,
@@ -42,65 +41,24 @@ pub type Analysis {
         score,
       )
   }
-  claim if @verdict is :passed {
-    every each in @results {
-      each.standing is :corrected(used)
-        and method.is_valid_for(used.calibration, each.run)
-        and if used.drift.shift is some(shift) { not (shift.sigmas() > @definition.drift_sigmas) }
-    }
-  }
   // That score has every run's value and variance, and the variance of every rate and share it
   // used.
-  claim if @corrected is some(score) { is_total_of(score, @definition.constant, @results) }
+  claim if @corrected is some(score) { is_total_of(score, @definition.constant, results_of(@runs)) }
   claim if @corrected is some(score) {
-    identical(score.drift_allowance, allowance.owed(@results, @calibrations, @definition.passes))
+    identical(
+      score.drift_allowance,
+      allowance.owed(results_of(@runs), @calibrations, @definition.passes),
+    )
   }
-  claim every each in @results { each.was_judged_by(@calibrations) }
+  claim every each in @runs { each.measured.was_judged_by(@calibrations) }
   // The verdict is inconclusive just if some run's calibration is missing, is unusable, drifted or
   // shows crosstalk, or if some run is impossible.
-  claim (@verdict is not :inconclusive) == every each in @results {
-    is_sound(each, @calibrations, @definition.drift_sigmas)
-      and is_independent(each, @calibrations, @definition.crosstalk_sigmas)
-      and is_possible(each, @calibrations, @definition)
+  claim (@verdict is not :inconclusive) == every each in @runs {
+    assessment.is_sound(each.measured, @calibrations, @definition)
   }
 
-// It was corrected with its own calibration, which is usable and steady for its sensors.
-spec fn is_sound(each: RunResult, calibrations: [Calibration], limit: F64) -> Bool {
-  period = Period { from: each.run.started, until: each.run.ended }
-  each.standing is :corrected(used) and any at, chosen in calibrations {
-    identical(chosen, used.calibration)
-      and method.is_own(chosen, calibrations, each.run)
-      and method.is_usable_for_all(chosen, each.sensors)
-      and used.drift.is_of(calibrations, at, period, each.sensors)
-      and method.is_steady(calibrations, at, period, each.sensors, limit)
-  }
-}
-
-// No calibration that's valid for it has a gap over the limit, for any of its terms.
-spec fn is_independent(each: RunResult, calibrations: [Calibration], limit: F64) -> Bool {
-  every searched in calibrations {
-    if method.is_valid_for(searched, each.run) {
-      method.has_gaps_within(searched, each.terms, limit)
-    }
-  }
-}
-
-spec fn is_possible(each: RunResult, calibrations: [Calibration], definition: Test) -> Bool {
-  if excess.sigmas_beyond(each, calibrations, definition.passes) is some(sigmas) {
-    not (sigmas > definition.excess_sigmas)
-  }
-}
-
-pub fn has_crosstalk(run: RunResult, limit: F64) -> Bool {
-  run.standing is :corrected(used) and used.crosstalk.gap.sigmas > limit
-}
-
-pub fn has_drifted(run: RunResult, limit: F64) -> Bool {
-  run.standing is :corrected(used) and used.drift.shift is some(shift) and shift.sigmas() > limit
-}
-
-pub fn is_impossible(excess_sigmas: F64?, limit: F64) -> Bool {
-  excess_sigmas is some(sigmas) and sigmas > limit
+spec fn results_of(assessments: [Assessment]) -> [RunResult] {
+  assessments.map(each => each.measured)
 }
 
 fn raw_score(constant: F64, results: [RunResult]) -> Score {
@@ -165,7 +123,7 @@ fn conclude(
   claim if succeeds {
     identical(result.definition, definition)
       and identical(result.calibrations, calibrations)
-      and identical(result.results, results)
+      and identical(results_of(result.runs), results)
   }
 
   raw = raw_score(definition.constant, results)
@@ -173,19 +131,19 @@ fn conclude(
   raw.check_meaningful()
   if corrected is some(score) { score.check_meaningful() }
 
-  excesses = results.map(run => excess.of_run(run, calibrations, definition.passes))
-  has_bad_readout = results.any(
-    run => has_drifted(run, definition.drift_sigmas)
-      or has_crosstalk(run, definition.crosstalk_sigmas)
-  ) or excesses.any(sigmas => is_impossible(sigmas, definition.excess_sigmas))
+  var assessments = List<Assessment>()
+  for run in take results {
+    assessments.push(assessment.assess(run, calibrations, definition))
+  }
+
+  has_obstacle = assessment.first_obstacle(assessments) is not none
   Analysis {
     definition,
     calibrations,
-    results,
-    excesses,
+    runs: assessments,
     raw,
     corrected,
-    verdict: verdict.decide(definition.criterion(), corrected, has_bad_readout),
+    verdict: verdict.decide(definition.criterion(), corrected, has_obstacle),
   }
 }
 
@@ -250,21 +208,24 @@ pub fn analyze(folder: Path, record: Experiment, definition: Test) -> Analysis {
 
   // Each run that the test names is measured, once, for all of its terms. So no term is left out.
   claim if succeeds {
-    result.results.map(each => each.run) == planning.runs_named(record.runs, definition.terms)
+    results_of(result.runs).map(each => each.run)
+      == planning.runs_named(record.runs, definition.terms)
   }
 
   claim if succeeds {
-    every each in result.results { has_its_terms(each, definition) and is_counted_exactly(each) }
-  }
-
-  claim if succeeds {
-    every term in definition.terms {
-      any each in result.results { each.run.name == term.run }
+    every each in results_of(result.runs) {
+      has_its_terms(each, definition) and is_counted_exactly(each)
     }
   }
 
   claim if succeeds {
-    every each in result.results { each.has_its_groups(record.read_together) }
+    every term in definition.terms {
+      any each in results_of(result.runs) { each.run.name == term.run }
+    }
+  }
+
+  claim if succeeds {
+    every each in results_of(result.runs) { each.has_its_groups(record.read_together) }
   }
 
   // Every calibration in the record is considered, with its declared times and its own rates.

@@ -60,8 +60,8 @@ test "a run that outlasts its calibration isn't corrected" {
   var lab = bell_pair()
   lab.calibrations[0].validity = ("09:50", "10:29:59")
   found = analyzed(lab)
-  expect found.results[0].standing is :corrected(_)
-  expect found.results[1].standing is :no_valid_calibration
+  expect found.runs[0].measured.standing is :corrected(_)
+  expect found.runs[1].measured.standing is :no_valid_calibration
   expect found.raw == analyzed(bell_pair()).raw
   expect found.corrected is none and found.verdict == :inconclusive
 }
@@ -76,7 +76,7 @@ test "a calibration that can't tell 0 from 1 corrects nothing" {
   var lab = bell_pair()
   lab.calibrations[0].preparations[1].1 = [100, 0, 900, 0]
   found = analyzed(lab)
-  expect found.results[0].standing is :unusable("early", :qubit(1))
+  expect found.runs[0].measured.standing is :unusable("early", :qubit(1))
   expect found.verdict == :inconclusive
 }
 
@@ -98,8 +98,8 @@ test "one run's gain from a shift doesn't make up another's loss" {
 }
 
 fn gaps_of(lab: Lab) -> List<Text> {
-  analyzed(lab).results.map(each => {
-    :corrected(used) = each.standing else panic("every run is corrected")
+  analyzed(lab).runs.map(each => {
+    :corrected(used) = each.measured.standing else panic("every run is corrected")
     gap = used.crosstalk.gap
     "{gap.sigmas.to_fixed(1)} {gap.qubits} {gap.prepared}"
   })

@@ -1,9 +1,8 @@
 // An analysis as a script reads it, with no number rounded.
 import json { Json }
-import ./analysis { Analysis, has_crosstalk, has_drifted, is_impossible }
-import ./formula { Test }
+import ./analysis { Analysis }
+import ./assessment { Assessment, Status }
 import ./parity
-import ./runs { RunResult }
 import ./sensors { Group }
 import ./verdict { Score, Verdict }
 
@@ -21,15 +20,6 @@ data Report {
 Report is Json
 
 data ScoreReport { value: F64, uncertainty: F64, from_shots: F64, from_calibration: F64 }
-
-type Status =
-  | steady
-  | unchecked
-  | drifted
-  | crosstalk
-  | impossible
-  | no_valid_calibration
-  | unusable_calibration
 
 data RunReport {
   name: Text,
@@ -53,23 +43,13 @@ fn score_report(score: Score) -> ScoreReport {
   }
 }
 
-fn status_of(run: RunResult, excess: F64?, definition: Test) -> Status {
-  match run.standing {
-    :corrected(_) if has_drifted(run, definition.drift_sigmas) => :drifted
-    :corrected(_) if has_crosstalk(run, definition.crosstalk_sigmas) => :crosstalk
-    :corrected(_) if is_impossible(excess, definition.excess_sigmas) => :impossible
-    :corrected(used) => if used.drift.full.is_empty() { :unchecked } else { :steady }
-    :no_valid_calibration => :no_valid_calibration
-    :unusable(_, _) => :unusable_calibration
-  }
-}
-
-fn run_report(each: RunResult, excess: F64?, definition: Test) -> RunReport {
+fn run_report(assessed: Assessment) -> RunReport {
+  each = assessed.measured
   correction = if each.standing is :corrected(used) { some(used) } else { none }
   RunReport {
     name: each.run.name,
     shots: each.shots,
-    status: status_of(each, excess, definition),
+    status: assessed.status,
     calibration: correction?.calibration.name,
     shift_sigmas: correction?.drift.shift?.sigmas(),
     crosstalk_sigmas: correction?.crosstalk.gap.sigmas,
@@ -94,10 +74,7 @@ pub fn text(found: Analysis) -> Text {
     clearance: found.corrected.map(score => criterion.clearance(score)),
     required: found.corrected.map(score => criterion.required(score)),
     drift_allowance: found.corrected.map(score => score.drift_allowance),
-    runs: List.filled_by(
-      found.results.size,
-      at => run_report(found.results[at], found.excesses[at], found.definition),
-    ),
+    runs: found.runs.map(run_report),
   }
 
   json.pretty(json.encode(report)) + "\n"

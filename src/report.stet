@@ -1,22 +1,22 @@
 // An analysis as a person reads it.
 import printf
 import unicode
-import ./analysis { Analysis, has_crosstalk, has_drifted, is_impossible }
+import ./analysis { Analysis }
+import ./assessment { Assessment }
 import ./calibration { Flaw, Rate }
 import ./drift { Shift }
-import ./formula { Test }
 import ./parity
-import ./runs { Correction, RunResult }
+import ./runs { Correction }
 import ./sensors { Group }
 import ./verdict { Score }
 
 pub fn text(found: Analysis) -> Text {
   sections = [
     "Test: {printf.replace_control_chars(found.definition.name)}\n",
-    terms_table(found.results),
-    runs_table(found),
-    rates_table(found.results),
-    groups_table(found.results),
+    terms_table(found.runs),
+    runs_table(found.runs),
+    rates_table(found.runs),
+    groups_table(found.runs),
     scores_table(found),
     "{found.verdict.words}: {reason(found)}\n",
   ]
@@ -27,11 +27,12 @@ fn qubits_text(qubits: [Size]) -> Text { qubits.map(qubit => "{qubit}").join(","
 
 fn state_text(group: Group, state: Int) -> Text { state.to_radix(2, group.size) }
 
-fn terms_table(results: [RunResult]) -> Text {
+fn terms_table(runs: [Assessment]) -> Text {
   var rows: List<List<Text>> = [
     ["run", "qubits", "coefficient", "shots", "odd", "raw", "corrected"],
   ]
-  for each in results {
+  for run in runs {
+    each = run.measured
     for i, term in each.terms {
       rows.push([
         each.run.name,
@@ -52,15 +53,12 @@ fn terms_table(results: [RunResult]) -> Text {
   unicode.format_table(rows, [:left, :left, :right, :right, :right, :right, :right])
 }
 
-fn runs_table(found: Analysis) -> Text {
+fn runs_table(runs: [Assessment]) -> Text {
   var rows: List<List<Text>> = [["run", "calibration", "readout"]]
-  for at, each in found.results {
+  for run in runs {
+    each = run.measured
     rows.push(match each.standing {
-      :corrected(used) => [
-        each.run.name,
-        used.calibration.name,
-        readout_note(each, used, found.excesses[at], found.definition),
-      ]
+      :corrected(used) => [each.run.name, used.calibration.name, readout_note(run, used)]
       :no_valid_calibration if each.run.calibration is some(name) => [
         each.run.name,
         name,
@@ -89,34 +87,31 @@ fn reading_text(shift: Shift) -> Text {
   }
 }
 
-fn readout_note(run: RunResult, used: Correction, excess: F64?, definition: Test) -> Text {
-  if used.drift.shift is some(shift) and has_drifted(run, definition.drift_sigmas) {
-    return "drifted by {shift.sigmas().to_fixed(1)} sigma: {reading_text(shift)} at {shift.used.value().to_fixed(6)}, but at {shift.other.value().to_fixed(6)} in {shift.against}"
+fn readout_note(run: Assessment, used: Correction) -> Text {
+  match (run.status, used.drift.shift, run.excess) {
+    (:drifted, some(shift), _) => "drifted by {shift.sigmas().to_fixed(1)} sigma: {reading_text(shift)} at {shift.used.value().to_fixed(6)}, but at {shift.other.value().to_fixed(6)} in {shift.against}"
+    (:crosstalk, _, _) => crosstalk_note(used)
+    (:impossible, _, some(sigmas)) =>
+      "impossible: {sigmas.to_fixed(1)} sigma beyond what its terms can reach"
+    (:unchecked, none, _) => "not checked for drift: no other calibration is next to the run"
+    (:unchecked, some(_), _) => "not checked for drift: only thin calibrations are next to the run"
+    (:steady, some(shift), _) =>
+      "steady: the largest shift is {shift.sigmas().to_fixed(1)} sigma, against {shift.against}"
+    else => panic("a corrected run has the numbers that its status went by")
   }
+}
 
-  if has_crosstalk(run, definition.crosstalk_sigmas) {
-    (gap, source) = (used.crosstalk.gap, used.crosstalk.calibration)
-    of_other = if source == used.calibration.name { "" } else { " of {source}" }
-    return "crosstalk of {gap.sigmas.to_fixed(1)} sigma: qubits {qubits_text(gap.qubits)} in preparation {gap.prepared}{of_other}"
-  }
-
-  if excess is some(sigmas) and is_impossible(excess, definition.excess_sigmas) {
-    return "impossible: {sigmas.to_fixed(1)} sigma beyond what its terms can reach"
-  }
-
-  shift =
-    used.drift.shift else return "not checked for drift: no other calibration is next to the run"
-  if used.drift.full.is_empty() {
-    return "not checked for drift: only thin calibrations are next to the run"
-  }
-
-  "steady: the largest shift is {shift.sigmas().to_fixed(1)} sigma, against {shift.against}"
+fn crosstalk_note(used: Correction) -> Text {
+  (gap, source) = (used.crosstalk.gap, used.crosstalk.calibration)
+  of_other = if source == used.calibration.name { "" } else { " of {source}" }
+  "crosstalk of {gap.sigmas.to_fixed(1)} sigma: qubits {qubits_text(gap.qubits)} in preparation {gap.prepared}{of_other}"
 }
 
 // The error rates that the corrections used.
-fn rates_table(results: [RunResult]) -> Text {
+fn rates_table(runs: [Assessment]) -> Text {
   var rows = Map<(Text, Size), List<Text>>()
-  for each in results {
+  for run in runs {
+    each = run.measured
     :corrected(used) = each.standing else continue
     for qubit in each.sensors.singles {
       readout = used.calibration.readout(qubit)
@@ -131,9 +126,10 @@ fn rates_table(results: [RunResult]) -> Text {
 }
 
 // How often each state is misread, in the groups that the corrections used.
-fn groups_table(results: [RunResult]) -> Text {
+fn groups_table(runs: [Assessment]) -> Text {
   var rows = Map<(Text, Group, Size), List<Text>>()
-  for each in results {
+  for run in runs {
+    each = run.measured
     :corrected(used) = each.standing else continue
     name = used.calibration.name
     for group in each.sensors.groups {
@@ -194,16 +190,9 @@ fn scores_table(found: Analysis) -> Text {
 }
 
 fn reason(found: Analysis) -> Text {
-  score = found.corrected else return "a run has no calibration that can correct it"
-  if found.verdict is :inconclusive {
-    if found.results.any(run => has_drifted(run, found.definition.drift_sigmas)) {
-      return "the readout drifted"
-    }
+  if assessment.first_obstacle(found.runs) is some(obstacle) { return obstacle }
 
-    any_crosstalk = found.results.any(run => has_crosstalk(run, found.definition.crosstalk_sigmas))
-    return if any_crosstalk { "the readout has crosstalk" } else { "a run is impossible" }
-  }
-
+  score = found.corrected else panic("a run that wasn't corrected is an obstacle")
   criterion = found.definition.criterion()
   clearance = criterion.clearance(score)
   if clearance <= 0.0 {

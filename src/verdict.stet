@@ -61,12 +61,12 @@ pub spec fn clears(criterion: Criterion, score: Score) -> Bool {
   }
 }
 
-// `corrected` is none if some run couldn't be corrected. A bad readout drifted, has crosstalk or
-// makes a run impossible.
-pub fn decide(criterion: Criterion, corrected: Score?, has_bad_readout: Bool) -> Verdict {
-  claim (result is :inconclusive) == (corrected is none or has_bad_readout)
+// `corrected` is none if some run couldn't be corrected. An obstacle is a run's status that rules
+// out a conclusion.
+pub fn decide(criterion: Criterion, corrected: Score?, has_obstacle: Bool) -> Verdict {
+  claim (result is :inconclusive) == (corrected is none or has_obstacle)
   claim (result is :passed)
-    == (not has_bad_readout and corrected is some(score) and clears(criterion, score))
+    == (not has_obstacle and corrected is some(score) and clears(criterion, score))
 
   // An allowance never makes a pass easier.
   claim if result is :passed and corrected is some(score) {
@@ -81,7 +81,7 @@ pub fn decide(criterion: Criterion, corrected: Score?, has_bad_readout: Bool) ->
   }
 
   score = corrected else return :inconclusive
-  if has_bad_readout { return :inconclusive }
+  if has_obstacle { return :inconclusive }
   clearance = criterion.clearance(score)
   if clearance > 0.0 and clearance >= criterion.required(score) { :passed } else { :not_passed }
 }

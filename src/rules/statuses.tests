@@ -1,6 +1,6 @@
 // Which status a run gets if several apply, and which reason an inconclusive verdict gives.
 import server/scenarios { CommandResult }
-import ./lab { Lab, Run }
+import ./lab { Calibration, Lab, Run }
 import ./samples { better_noon, coupled_morning, opposites, overcorrected_day, runs_in_turn }
 
 with scenarios
@@ -24,6 +24,16 @@ test "drift and crosstalk are named before an excess" {
   )
   strict.expect_lines(3, ["INCONCLUSIVE: {reason}"])
   expect strict.report().runs[0].status == status
+}
+
+test "the reason is the first status that any run has, whichever run that is" {
+  // The noon calibration is next to xx alone, since `same` hides it from zz.
+  same = Calibration { name: "same", taken: "10:10", preparations: coupled_morning.preparations }
+  var lab = runs_in_turn([coupled_morning, same, better_noon])
+  if each(false, true) { lab.runs.reverse() }
+  lab.expect_lines(3, ["INCONCLUSIVE: the readout drifted"])
+  expect lab.report().runs.map(run => (copy run.name, copy run.status)).sorted()
+    == [("xx", "drifted"), ("zz", "crosstalk")]
 }
 
 test "a run that can't be corrected is the reason, and not another's crosstalk" {
