@@ -1,5 +1,5 @@
 // How much of a score could be due to shifts in the readout, even those under the drift limit.
-import ./calibration { Calibration, Rate, Tally }
+import ./calibration { Calibration, Rate, StateReadout }
 import ./method { share }
 import ./runs { Correction, RunResult }
 import ./sensors { Group }
@@ -43,7 +43,11 @@ spec fn state_change_at(theirs: [Rate], ours: [Rate], slopes: [F64]) -> F64 {
   earlier + slope * (share(after) - share(before))
 }
 
-spec fn group_change_at(theirs: [Tally?], ours: [Tally?], slopes: [List<F64>]) -> F64 {
+spec fn group_change_at(
+  theirs: [StateReadout?],
+  ours: [StateReadout?],
+  slopes: [List<F64>],
+) -> F64 {
   last = slopes.last() else return 0.0
   state = slopes.size - 1
   earlier = group_change_at(theirs, ours, slopes[..state])
@@ -57,10 +61,10 @@ spec fn groups_change_at(other: Calibration, used: Correction, groups: [Group]) 
   ours = used.calibration.groups.get(group) else return earlier
   theirs = other.groups.get(group) else return earlier
   slopes = used.estimate.group_slopes.get(groups.size - 1) else return earlier
-  earlier + group_change_at(theirs.tallies, ours.tallies, slopes)
+  earlier + group_change_at(theirs.states, ours.states, slopes)
 }
 
-fn group_change(theirs: [Tally?], ours: [Tally?], slopes: [List<F64>]) -> F64 {
+fn group_change(theirs: [StateReadout?], ours: [StateReadout?], slopes: [List<F64>]) -> F64 {
   claim identical(result, group_change_at(theirs, ours, slopes))
 
   var total = 0.0
@@ -87,7 +91,7 @@ fn groups_change(other: Calibration, used: Correction, groups: [Group]) -> F64 {
   for at, group in groups {
     ours = used.calibration.group_readout(group)
     theirs = other.group_readout(group)
-    total += group_change(theirs.tallies, ours.tallies, used.estimate.group_slopes[at])
+    total += group_change(theirs.states, ours.states, used.estimate.group_slopes[at])
   }
 
   total

@@ -3,7 +3,7 @@ import ./allowance
 import ./assessment { Assessment }
 import ./calibrating
 import ./calibration { Calibration, Period }
-import ./calibration_error
+import ./ungrouped_error
 import ./correction
 import ./crosstalk { Finding }
 import ./crosstalk_search { Search }
@@ -82,10 +82,10 @@ spec fn is_total_of(score: Score, constant: F64, results: [RunResult]) -> Bool {
     and identical(score.shot_variance, results.sum(each => corrected_variance(each)))
     and identical(
       score.calibration_variance,
-      calibration_error.propagated(results) + group_error.propagated(results),
+      ungrouped_error.propagated(results) + group_error.propagated(results),
     )
     and every each in results {
-      calibration_error.has_every_effect(each) and group_error.has_every_effect(each)
+      ungrouped_error.has_every_effect(each) and group_error.has_every_effect(each)
     }
 }
 
@@ -109,7 +109,7 @@ fn corrected_score(definition: Test, calibrations: [Calibration], results: [RunR
   Score {
     value: definition.constant + value,
     shot_variance,
-    calibration_variance: calibration_error.variance(results) + group_error.variance(results),
+    calibration_variance: ungrouped_error.variance(results) + group_error.variance(results),
     drift_allowance: allowance.of_test(results, calibrations, definition.passes),
   }
 }

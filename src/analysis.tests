@@ -29,7 +29,7 @@ test "correction recovers a perfect Bell pair's score" {
 
 test "runs that share a calibration share its error" {
   // Each run has a slope of 1 / 0.8 for each of four rates.
-  rate_variance = calibration.Rate { errors: 100, shots: 1000 }.variance()
+  rate_variance = calibration.Rate { count: 100, shots: 1000 }.variance()
   shared_variance = corrected_of(bell_pair()).calibration_variance
   expect (shared_variance - 4.0 * 2.5 * 2.5 * rate_variance).abs() < 1e-12
 

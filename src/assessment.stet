@@ -23,13 +23,13 @@ pub data Assessment { measured: RunResult, excess: F64?, status: Status }
 
 // It was corrected, and its drift, its crosstalk and its excess are all within the test's limits.
 pub spec fn is_sound(each: RunResult, calibrations: [Calibration], definition: Test) -> Bool {
-  is_steady(each, definition.drift_sigmas)
+  has_no_drift(each, definition.drift_sigmas)
     and is_independent(each, calibrations, definition.crosstalk_sigmas)
     and is_possible(each, calibrations, definition)
 }
 
 // `was_judged_by` says that this shift is the largest of all those around the run.
-spec fn is_steady(each: RunResult, limit: F64) -> Bool {
+spec fn has_no_drift(each: RunResult, limit: F64) -> Bool {
   each.standing is :corrected(used)
     and if used.drift.shift is some(shift) { method.sigmas_apart(shift.used, shift.other) <= limit }
 }

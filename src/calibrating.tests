@@ -49,9 +49,9 @@ fn with_gaps(states: [Str], sets: [List<Size>]) -> (Calibration, Map<List<Size>,
 test "a rate pools every preparation of its state" {
   found = calibrated(["00", "01", "11"], [0, 1])
   expect found.readout(0)
-    == Readout { zero: Rate { errors: 2, shots: 7 }, one: Rate { errors: 1, shots: 5 } }
+    == Readout { zero: Rate { count: 2, shots: 7 }, one: Rate { count: 1, shots: 5 } }
   expect found.readout(1)
-    == Readout { zero: Rate { errors: 1, shots: 4 }, one: Rate { errors: 3, shots: 8 } }
+    == Readout { zero: Rate { count: 1, shots: 4 }, one: Rate { count: 3, shots: 8 } }
 }
 
 test "a group's shares pool every preparation of each of its states" {
@@ -77,7 +77,7 @@ test "a gap pools the preparations of exactly one state, even for a set of fewer
 }
 
 test "only the qubits in use need both preparations" {
-  expect calibrated(["00", "01"], [1]).readout(1).one == Rate { errors: 1, shots: 3 }
+  expect calibrated(["00", "01"], [1]).readout(1).one == Rate { count: 1, shots: 3 }
   expect calibrated(["00", "01"], [0, 1]) fails Refusal {
     message: "calibration c has to prepare qubit 0 in both 0 and 1",
   }

@@ -10,11 +10,11 @@ pub data Period { from: Instant, until: Instant } where from <= until
 
 pub fn Period.covers(self, other: Period) -> Bool { @from <= other.from and other.until <= @until }
 
-// How often a qubit that was prepared in one state was read as the other, or a group as one
-// outcome.
-pub data Rate { errors: Int, shots: Int } where 0 <= errors <= shots and shots > 0
+// `count` of some shots were read in one way. For a qubit's error rate that's as the other state,
+// and for a group's share it's as one outcome, which may be the right one.
+pub data Rate { count: Int, shots: Int } where 0 <= count <= shots and shots > 0
 
-pub fn Rate.value(self) -> F64 { F64(@errors) / F64(@shots) }
+pub fn Rate.value(self) -> F64 { F64(@count) / F64(@shots) }
 
 pub fn Rate.variance(self) -> F64 {
   claim identical(result, method.rate_variance(self))
@@ -24,7 +24,7 @@ pub fn Rate.variance(self) -> F64 {
 
   proof method.rate_is_never_certain(self)
   rate = @value()
-  centered = Moments { shots: F64(@shots), mean: rate - 0.5, squares: F64(@errors) * (1.0 - rate) }
+  centered = Moments { shots: F64(@shots), mean: rate - 0.5, squares: F64(@count) * (1.0 - rate) }
   centered.variance_of_mean(0.5)
 }
 
@@ -47,24 +47,24 @@ pub fn Readout.is_usable(self) -> Bool {
 }
 
 // The shots of one of a group's states, with the share of them that was read as each outcome.
-pub data Tally { shots: Int, shares: List<Rate> }
+pub data StateReadout { shots: Int, shares: List<Rate> }
 
 // It has an entry for each of the group's states, which is none if that wasn't prepared.
-pub data GroupReadout { tallies: List<Tally?> }
+pub data GroupReadout { states: List<StateReadout?> }
 
-pub fn GroupReadout.shots_of(self, state: Size) -> Int { @tallies[state]?.shots else 0 }
+pub fn GroupReadout.shots_of(self, state: Size) -> Int { @states[state]?.shots else 0 }
 
 // If there's none, each state is read rightly more often than not, so the shares can be inverted.
 pub fn GroupReadout.unclear_state(self) -> Size? {
   claim if result is some(state) {
-    state < @tallies.size and not method.reads_clearly(@tallies, state)
+    state < @states.size and not method.reads_clearly(@states, state)
   }
 
-  claim every state in 0..(result else @tallies.size) { method.reads_clearly(@tallies, state) }
+  claim every state in 0..(result else @states.size) { method.reads_clearly(@states, state) }
 
-  for state, prepared in @tallies {
-    tally = prepared else return state
-    right = tally.shares[state]
+  for state, prepared in @states {
+    of_state = prepared else return state
+    right = of_state.shares[state]
     if not (right.value() - 0.5 > usable_sigmas * right.variance().sqrt()) { return state }
   }
 

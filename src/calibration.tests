@@ -1,8 +1,8 @@
 import ./helpers { calibration_at, period, readout_of }
 
 test "a rate's uncertainty is binomial, but never zero" {
-  expect (Rate { errors: 100_000, shots: 1_000_000 }.variance().sqrt() - 0.0003).abs() < 1e-7
-  expect Rate { errors: 0, shots: 100 }.variance().sqrt() > 0.03
+  expect (Rate { count: 100_000, shots: 1_000_000 }.variance().sqrt() - 0.0003).abs() < 1e-7
+  expect Rate { count: 0, shots: 100 }.variance().sqrt() > 0.03
 }
 
 test "a readout is usable only if it clearly tells 0 from 1" {

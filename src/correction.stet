@@ -12,7 +12,7 @@ import ./parity { Block, bit_at }
 import ./transform
 
 // A coefficient times the correlation of some planes, none of which is named twice.
-pub data Term { coefficient: F64, planes: List<Size> }
+pub data PlaneTerm { coefficient: F64, planes: List<Size> }
 
 // What a reading of 0 and a reading of 1 count as. Neither is smaller than 1 in size.
 pub data Factor { zero: F64, one: F64 }
@@ -37,7 +37,7 @@ pub fn factor_for(readout: Readout) -> Factor {
 }
 
 // One run's part of the formula, with a factor for each plane.
-pub data Model { terms: List<Term>, factors: List<Factor> }
+pub data Model { terms: List<PlaneTerm>, factors: List<Factor> }
 
 // - `score`: the moments of the shots' scores.
 // - `products`: for each term, the sum over the shots of the product of its factors.

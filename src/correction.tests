@@ -2,9 +2,9 @@ import random
 import ./calibration { Rate }
 import ./helpers { block_of, random_shots, readout_of, shots_of }
 
-fn term(coefficient: F64, planes: [Size]) -> Term { Term { coefficient, planes } }
+fn term(coefficient: F64, planes: [Size]) -> PlaneTerm { PlaneTerm { coefficient, planes } }
 
-fn estimate_of(shots: [List<Bool>], terms: [Term], factors: [Factor]) -> Estimate {
+fn estimate_of(shots: [List<Bool>], terms: [PlaneTerm], factors: [Factor]) -> Estimate {
   model = Model { terms, factors }
   model.estimate(model.sums(block_of(shots), _ => 1.0))
 }
@@ -51,7 +51,7 @@ test "a slope is the change that a slightly different calibration makes" {
 
   var nudged = copy readouts
   edit rate = if is_one { nudged[plane].one } else { nudged[plane].zero }
-  rate = Rate { ..rate, errors: rate.errors + 1 }
+  rate = Rate { ..rate, count: rate.count + 1 }
 
   before = estimate_of(shots, terms, readouts.map(factor_for))
   after = estimate_of(shots, terms, nudged.map(factor_for))

@@ -80,22 +80,19 @@ fn surviving_groups(
 
 // How often the group's part of these qubits has the wrong parity, in the state that was prepared.
 fn wrong_rate(qubits: [Size], prepared: Str, group: Group, readout: GroupReadout) -> Rate {
-  claim identical(
-    method.share(result),
-    method.wrong_share(qubits, prepared, group, readout.tallies),
-  )
+  claim identical(method.share(result), method.wrong_share(qubits, prepared, group, readout.states))
 
   state = sensors.state_in(group, prepared)
   mask = sensors.number_of(group.map(qubit => qubits.has(qubit)))
-  tally = readout.tallies[state] else panic("a calibration has the states that it prepared")
+  of_state = readout.states[state] else panic("a calibration has the states that it prepared")
   var errors = 0
-  for outcome, share in tally.shares {
-    invariant errors == method.wrong_shots(tally.shares[..outcome], state, mask)
+  for outcome, share in of_state.shares {
+    invariant errors == method.wrong_shots(of_state.shares[..outcome], state, mask)
 
-    if ((outcome ^ state) & mask).count_ones() % 2 == 1 { errors += share.errors }
+    if ((outcome ^ state) & mask).count_ones() % 2 == 1 { errors += share.count }
   }
 
-  Rate { errors, shots: tally.shots }
+  Rate { count: errors, shots: of_state.shots }
 }
 
 // `odd` of the prepared state's `shots` had an odd parity for these qubits.
@@ -111,7 +108,7 @@ pub fn gap(
   claim method.is_gap(result.sigmas, qubits, prepared, odd, shots, readouts, shares)
 
   is_prepared_odd = qubits.count(qubit => prepared[qubit] == '1') % 2 == 1
-  wrong = Rate { errors: if is_prepared_odd { shots - odd } else { odd }, shots }
+  wrong = Rate { count: if is_prepared_odd { shots - odd } else { odd }, shots }
   distance = (wrong.value() - predicted(qubits, prepared, readouts, shares)).abs()
   Gap { qubits, prepared, sigmas: distance / wrong.variance().sqrt() }
 }

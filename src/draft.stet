@@ -49,18 +49,18 @@ fn publish(file: io.File) -> Bool {
   }
 }
 
-port type Tally { unfinished: Size, are_all_written: Bool = true }
+port type Progress { unfinished: Size, are_all_written: Bool = true }
 
-fn Tally.finish(edit self, is_written: Bool) {
+fn Progress.finish(edit self, is_written: Bool) {
   @unfinished -= 1
   if not is_written { @are_all_written = false }
 }
 
-fn Tally.outcome(self) -> Bool? {
+fn Progress.outcome(self) -> Bool? {
   if @unfinished == 0 { @are_all_written } else { none }
 }
 
-locked port Parts = Tally { finish, outcome }
+locked port Parts = Progress { finish, outcome }
 
 // Writes to one file take turns, so more cores than this would only wait, and hold more buffers.
 pub const most_parts = 16
@@ -76,7 +76,7 @@ pub fn write_parts(
 
   if parts == 1 { return write(0) }
   finished = tasks.Notify.new()
-  with Parts = Tally { unfinished: parts } {
+  with Parts = Progress { unfinished: parts } {
     cores.each(parts + 1, core => {
       if core < parts {
         Parts.finish(write(core))

@@ -1,5 +1,5 @@
 // Detects a readout that changed around a run, by comparing calibrations.
-import ./calibration { Calibration, GroupReadout, Period, Rate, Tally }
+import ./calibration { Calibration, GroupReadout, Period, Rate, StateReadout }
 import ./method
 import ./sensors { Group, Sensors }
 
@@ -41,9 +41,9 @@ fn is_thin(other: Calibration, own: Calibration, sensors: Sensors) -> Bool {
 }
 
 fn has_thin_state(theirs: GroupReadout, ours: GroupReadout) -> Bool {
-  claim result == method.has_thin_state(theirs.tallies, ours.tallies)
+  claim result == method.has_thin_state(theirs.states, ours.states)
 
-  for state in 0..ours.tallies.size {
+  for state in 0..ours.states.size {
     if 10 * theirs.shots_of(state) < ours.shots_of(state) { return true }
   }
 
@@ -411,14 +411,14 @@ fn largest_in_group(own: Calibration, other: Calibration, group: Group) -> Shift
       == method.agree_on_group(group, own, other, limit)
   }
 
-  (ours, theirs) = (own.group_readout(group).tallies[..], other.group_readout(group).tallies[..])
+  (ours, theirs) = (own.group_readout(group).states[..], other.group_readout(group).states[..])
   var shifts = List<Shift>()
-  for state, tally in ours {
+  for state, of_state in ours {
     invariant every limit: F64 {
       are_within(shifts, limit) == method.states_agree(ours[..state], theirs, limit)
     }
 
-    before = tally else continue
+    before = of_state else continue
     after = theirs[state] else continue
     outcome = most_shifted(before, after)
     shifts.push(Shift {
@@ -433,11 +433,11 @@ fn largest_in_group(own: Calibration, other: Calibration, group: Group) -> Shift
   shifts.max_by(shift => shift.sigmas()) else panic("a run's own calibration has every state")
 }
 
-fn most_shifted(ours: Tally, theirs: Tally) -> Size {
+fn most_shifted(ours: StateReadout, theirs: StateReadout) -> Size {
   claim result < ours.shares.size and result < theirs.shares.size
   claim every limit: F64 {
     (method.sigmas_apart(ours.shares[result], theirs.shares[result]) <= limit)
-      == method.tallies_agree(ours, theirs, limit)
+      == method.shares_agree(ours, theirs, limit)
   }
 
   sigmas = List.filled_by(ours.shares.size, at => sigmas_apart(ours.shares[at], theirs.shares[at]))

@@ -35,8 +35,8 @@ test "a shift in the reading of 0 is named as that" {
     against: "at 70",
     reading: :qubit(0),
     prepared: 0,
-    used: Rate { errors: 10_000, shots: 1_000_000 },
-    other: Rate { errors: 12_000, shots: 1_000_000 },
+    used: Rate { count: 10_000, shots: 1_000_000 },
+    other: Rate { count: 12_000, shots: 1_000_000 },
   }
 }
 
@@ -71,7 +71,7 @@ fn short_at(time: Int, shots: Int, percent: Int = 3) -> Calibration {
   var short = taken_at(time, 30_000)
   short.readouts[1] = Readout {
     ..short.readout(1),
-    one: Rate { errors: shots * percent / 100, shots },
+    one: Rate { count: shots * percent / 100, shots },
   }
 
   short
@@ -113,7 +113,7 @@ fn Drawn.calibration(self) -> Calibration {
   if @lacks is some(lack) {
     edit readout = readouts[Int(lack.is_second_qubit)]
     edit rate = if lack.is_one { readout.one } else { readout.zero }
-    rate = Rate { errors: 1, shots: if lack.is_barely { 99_999 } else { 20 } }
+    rate = Rate { count: 1, shots: if lack.is_barely { 99_999 } else { 20 } }
   }
 
   calibration_at(@time(), period(0, 0), readouts)

@@ -1,7 +1,7 @@
 // How far a run's part of the corrected score is beyond what any state could give.
 import ./allowance
 import ./calibration { Calibration }
-import ./calibration_error
+import ./ungrouped_error
 import ./group_error
 import ./runs { RunResult }
 import ./verdict { Score, Side }
@@ -13,7 +13,7 @@ pub spec fn sigmas_beyond(each: RunResult, calibrations: [Calibration], passes: 
   beyond = toward_passing
     - each.terms.sum(term => term.coefficient.abs())
     - allowance.owed([each], calibrations, passes)
-  of_calibration = calibration_error.propagated([each]) + group_error.propagated([each])
+  of_calibration = ungrouped_error.propagated([each]) + group_error.propagated([each])
   if beyond > 0.0 {
     beyond / (used.estimate.shot_variance + of_calibration).sqrt()
   } else {
@@ -29,7 +29,7 @@ pub fn of_run(run: RunResult, calibrations: [Calibration], passes: Side) -> F64?
   part = Score {
     value: used.estimate.value,
     shot_variance: used.estimate.shot_variance,
-    calibration_variance: calibration_error.variance(alone) + group_error.variance(alone),
+    calibration_variance: ungrouped_error.variance(alone) + group_error.variance(alone),
     drift_allowance: allowance.of_test(alone, calibrations, passes),
   }
 

@@ -35,9 +35,9 @@ fn qubit_shares(readout: Readout) -> Matrix {
 }
 
 fn group_shares(readout: GroupReadout) -> Matrix {
-  readout.tallies.map(prepared => {
-    tally = prepared else panic("a usable calibration has every state")
-    tally.shares.map(share => share.value())
+  readout.states.map(prepared => {
+    of_state = prepared else panic("a usable calibration has every state")
+    of_state.shares.map(share => share.value())
   })
 }
 

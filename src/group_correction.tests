@@ -73,8 +73,8 @@ test "ungrouped qubits get the numbers that they do in a run with no groups" {
   ])
   plain = correction.Model {
     terms: [
-      correction.Term { coefficient: 2.0, planes: [0, 1] },
-      correction.Term { coefficient: -1.0, planes: [1] },
+      correction.PlaneTerm { coefficient: 2.0, planes: [0, 1] },
+      correction.PlaneTerm { coefficient: -1.0, planes: [1] },
     ],
     factors: readouts.map(correction.factor_for),
   }

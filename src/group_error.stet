@@ -1,5 +1,5 @@
 // Carries the uncertainty of the groups' shares to the score.
-import ./calibration { Tally }
+import ./calibration { StateReadout }
 import ./method
 import ./moments { Moments }
 import ./runs { RunResult }
@@ -9,7 +9,7 @@ import ./sensors { Group }
 type Source = (Text, Group)
 
 // One run's dependence on one source.
-data Effect { source: Source, tallies: [Tally?], slopes: [List<F64>] }
+data Effect { source: Source, states: [StateReadout?], slopes: [List<F64>] }
 
 // Those of a run's first `count` groups.
 spec fn run_effects(each: RunResult, count: Int) -> [Effect] {
@@ -19,7 +19,7 @@ spec fn run_effects(each: RunResult, count: Int) -> [Effect] {
   group = each.sensors.groups.get(count - 1) else return earlier
   readout = used.calibration.groups.get(group) else return earlier
   slopes = used.estimate.group_slopes.get(count - 1) else return earlier
-  earlier + [Effect { source: (used.calibration.name, group), tallies: readout.tallies, slopes }]
+  earlier + [Effect { source: (used.calibration.name, group), states: readout.states, slopes }]
 }
 
 spec fn effects_of(results: [RunResult]) -> [Effect] {
@@ -51,12 +51,12 @@ spec fn from_states(alike: [Effect], count: Int) -> F64 {
   if count <= 0 { return 0.0 }
   earlier = from_states(alike, count - 1)
   first = alike.first() else return earlier
-  some(some(tally)) = first.tallies.get(count - 1) else return earlier
-  earlier + method.state_variance(tally, total_slopes(alike, count - 1, tally.shares.size))
+  some(some(of_state)) = first.states.get(count - 1) else return earlier
+  earlier + method.state_variance(of_state, total_slopes(alike, count - 1, of_state.shares.size))
 }
 
 spec fn from_source(alike: [Effect]) -> F64 {
-  from_states(alike, alike.first()?.tallies.size else 0)
+  from_states(alike, alike.first()?.states.size else 0)
 }
 
 // Each state of every group that corrected a run counts once for its calibration, with the sums of
@@ -90,7 +90,7 @@ fn all_effects(results: [RunResult]) -> List<Effect> {
 
       found.push(Effect {
         source: (used.calibration.name, group),
-        tallies: used.calibration.group_readout(group).tallies,
+        states: used.calibration.group_readout(group).states,
         slopes: used.estimate.group_slopes[at],
       })
     }
@@ -100,21 +100,21 @@ fn all_effects(results: [RunResult]) -> List<Effect> {
 }
 
 // A state's shares come from the same shots, so each shot counts as the slope for its outcome.
-fn state_variance(tally: Tally, slopes: [F64]) -> F64 {
-  claim identical(result, method.state_variance(tally, slopes))
+fn state_variance(of_state: StateReadout, slopes: [F64]) -> F64 {
+  claim identical(result, method.state_variance(of_state, slopes))
 
   (some(lowest), some(highest)) = (slopes.min(), slopes.max()) else panic("a group has outcomes")
-  mean = sum_over_shots(tally, slopes) / F64(tally.shots)
-  squares = sum_over_shots(tally, slopes.map(slope => (slope - mean) * (slope - mean)))
-  centered = Moments { shots: F64(tally.shots), mean: mean - (highest + lowest) / 2.0, squares }
+  mean = sum_over_shots(of_state, slopes) / F64(of_state.shots)
+  squares = sum_over_shots(of_state, slopes.map(slope => (slope - mean) * (slope - mean)))
+  centered = Moments { shots: F64(of_state.shots), mean: mean - (highest + lowest) / 2.0, squares }
   centered.variance_of_mean((highest - lowest) / 2.0)
 }
 
-fn sum_over_shots(tally: Tally, values: [F64]) -> F64 {
-  claim identical(result, method.sum_over_shots(tally, values))
+fn sum_over_shots(of_state: StateReadout, values: [F64]) -> F64 {
+  claim identical(result, method.sum_over_shots(of_state, values))
 
   var sum = 0.0
-  for outcome, value in values { sum += F64(tally.shares[outcome].errors) * value }
+  for outcome, value in values { sum += F64(of_state.shares[outcome].count) * value }
 
   sum
 }
@@ -124,13 +124,15 @@ fn source_variance(alike: [Effect]) -> F64 {
   claim identical(result, from_source(alike))
 
   var total = 0.0
-  for state, prepared in alike[0].tallies {
+  for state, prepared in alike[0].states {
     invariant identical(total, from_states(alike, state))
 
-    tally = prepared else panic("a usable calibration has every state")
-    slopes =
-      List.filled_by(tally.shares.size, outcome => alike.sum(each => each.slopes[state][outcome]))
-    total += state_variance(tally, slopes)
+    of_state = prepared else panic("a usable calibration has every state")
+    slopes = List.filled_by(
+      of_state.shares.size,
+      outcome => alike.sum(each => each.slopes[state][outcome]),
+    )
+    total += state_variance(of_state, slopes)
   }
 
   total

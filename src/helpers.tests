@@ -1,6 +1,6 @@
 // Shots as the tests write them, and plain versions that go through them one at a time.
 import random
-import ./calibration { Calibration, GroupReadout, Period, Rate, Readout, Tally }
+import ./calibration { Calibration, GroupReadout, Period, Rate, Readout, StateReadout }
 import ./correction { Estimate }
 import ./instant { Instant }
 import ./packing { Header }
@@ -50,18 +50,18 @@ pub fn period(from: Int, until: Int) -> Period {
 }
 
 pub fn readout_of(zero_errors: Int, one_errors: Int, shots: Int) -> Readout {
-  Readout { zero: Rate { errors: zero_errors, shots }, one: Rate { errors: one_errors, shots } }
+  Readout { zero: Rate { count: zero_errors, shots }, one: Rate { count: one_errors, shots } }
 }
 
 // Each state has its number of shots with each outcome, or none at all.
 pub fn group_readout_of(states: [List<Int>]) -> GroupReadout {
   GroupReadout {
-    tallies: states.map(counts => {
+    states: states.map(counts => {
       shots = counts.sum()
       if shots == 0 {
         none
       } else {
-        some(Tally { shots, shares: counts.map(errors => Rate { errors, shots }) })
+        some(StateReadout { shots, shares: counts.map(count => Rate { count, shots }) })
       }
     }),
   }

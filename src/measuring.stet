@@ -1,5 +1,5 @@
 // Measures some terms over all the shots of a file.
-import ./correction { Estimate, Factor, Mean, Model, Term }
+import ./correction { Estimate, Factor, Mean, Model, PlaneTerm }
 import ./counting { add_counts }
 import ./outcomes
 import ./parity
@@ -39,7 +39,12 @@ pub spec fn are_exact(odd: [Int], file: ShotFile, qubits: [Size], sets: [List<Si
 }
 
 // A term's planes index `qubits`, and so do the factors.
-pub fn measure(file: ShotFile, qubits: [Size], terms: [Term], factors: List<Factor>?) -> Measured {
+pub fn measure(
+  file: ShotFile,
+  qubits: [Size],
+  terms: [PlaneTerm],
+  factors: List<Factor>?,
+) -> Measured {
   claim if succeeds {
     are_exact(result.odd, file, qubits, terms.map(term => term.planes))
   }

@@ -21,9 +21,9 @@ test "scoring each outcome and scoring each shot agree" (seed: u32, size: u8) {
   shots = helpers.random_shots(seed, 1 + Int(size), 5)
   file = file_of(shots)
   qubits: List<Size> = [0, 2, 4]
-  terms: List<Term> = [
-    Term { coefficient: 2.0, planes: [2, 0] },
-    Term { coefficient: -1.0, planes: [0, 1, 2] },
+  terms: List<PlaneTerm> = [
+    PlaneTerm { coefficient: 2.0, planes: [2, 0] },
+    PlaneTerm { coefficient: -1.0, planes: [0, 1, 2] },
   ]
   raw = Model { terms, factors: List.filled(3, correction.uncorrected) }
   factors = [10, 40, 90].map(n => correction.factor_for(readout_of(n, 2 * n, 1000)))
@@ -49,7 +49,7 @@ test "subsets' parities and a tally give the same counts" {
 test "a term can have more qubits than a word has bits" {
   shots = helpers.random_shots(1, 100, 70)
   qubits = List.filled_by(70, qubit => Size(qubit))
-  measured = measure(file_of(shots), qubits, [Term { coefficient: 1.0, planes: qubits }], none)
+  measured = measure(file_of(shots), qubits, [PlaneTerm { coefficient: 1.0, planes: qubits }], none)
   expect measured.odd == [plain_odd(shots, qubits)]
   expect measured.raw.value == parity.correlation(measured.odd[0], 100)
 }
@@ -66,7 +66,7 @@ fn plain_worth(rates: [F64; 2]) -> [F64; 2] {
   [(d + c) / (a * d - b * c), (-b - a) / (a * d - b * c)]
 }
 
-fn plain_score(terms: [Term], worth_of: fn(Size) -> F64) -> F64 {
+fn plain_score(terms: [PlaneTerm], worth_of: fn(Size) -> F64) -> F64 {
   terms.sum(term => {
     var product = term.coefficient
     for plane in term.planes { product *= worth_of(plane) }
@@ -75,7 +75,7 @@ fn plain_score(terms: [Term], worth_of: fn(Size) -> F64) -> F64 {
 }
 
 // README.md's method, one shot at a time.
-fn plain_mean(shots: [List<Bool>], terms: [Term], rates: [[F64; 2]]) -> Mean {
+fn plain_mean(shots: [List<Bool>], terms: [PlaneTerm], rates: [[F64; 2]]) -> Mean {
   worths = rates.map(plain_worth)
   scores = shots.map(shot => plain_score(terms, plane => worths[plane][Int(shot[plane])]))
   reach = terms.sum(
@@ -94,11 +94,11 @@ fn expect_mean(found: Mean, expected: Mean) {
 }
 
 // It has terms of any width, a term that's repeated, and at times every pair of ten qubits.
-fn any_terms(edit rng: random.Rng, qubits: [Size]) -> List<Term> {
-  var planes = copy qubits, terms = List<Term>()
+fn any_terms(edit rng: random.Rng, qubits: [Size]) -> List<PlaneTerm> {
+  var planes = copy qubits, terms = List<PlaneTerm>()
   for _ in 0..2 + rng.below(3) {
     rng.shuffle(edit planes)
-    terms.push(Term {
+    terms.push(PlaneTerm {
       coefficient: rng.float() - 0.5,
       planes: planes[..1 + rng.below(planes.size)],
     })
@@ -108,7 +108,7 @@ fn any_terms(edit rng: random.Rng, qubits: [Size]) -> List<Term> {
   if planes.size > most_qubits_by_outcome and rng.chance(0.5) {
     for a in 0..10 {
       for b in 0..a {
-        terms.push(Term { coefficient: -3.0, planes: [planes[a], planes[b]] })
+        terms.push(PlaneTerm { coefficient: -3.0, planes: [planes[a], planes[b]] })
       }
     }
   }

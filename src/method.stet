@@ -1,18 +1,18 @@
 // The rules of README.md and NOTES.md about calibrations, for claims to use. They call none of the
 // code that they judge, and repeat its constants, so that one slip can't change both.
-import ./calibration { Calibration, Flaw, GroupReadout, Period, Rate, Readout, Tally }
+import ./calibration { Calibration, Flaw, GroupReadout, Period, Rate, Readout, StateReadout }
 import ./crosstalk { Finding }
 import ./experiment { CalibrationEntry, Run }
 import ./formula { Term }
 import ./instant { Instant }
 import ./sensors { Group, Sensors }
 
-pub spec fn share(rate: Rate) -> F64 { F64(rate.errors) / F64(rate.shots) }
+pub spec fn share(rate: Rate) -> F64 { F64(rate.count) / F64(rate.shots) }
 
 // The binomial variance, with 25 more shots split between the two extremes.
 pub spec fn rate_variance(rate: Rate) -> F64 {
   gap = share(rate) - 0.5
-  squares = F64(rate.errors) * (1.0 - share(rate)) + 25.0 * (0.25 + gap * gap)
+  squares = F64(rate.count) * (1.0 - share(rate)) + 25.0 * (0.25 + gap * gap)
   squares / (F64(rate.shots) + 25.0) / F64(rate.shots)
 }
 
@@ -38,15 +38,15 @@ pub spec fn state_in(group: [Size], prepared: Str) -> Int {
 }
 
 // The state was prepared, and its share that's read rightly is over 5 sigma above one half.
-pub spec fn reads_clearly(tallies: [Tally?], state: Int) -> Bool {
-  tallies.get(state) is some(some(tally))
-    and tally.shares.get(state) is some(right)
+pub spec fn reads_clearly(states: [StateReadout?], state: Int) -> Bool {
+  states.get(state) is some(some(of_state))
+    and of_state.shares.get(state) is some(right)
     and share(right) - 0.5 > 5.0 * rate_variance(right).sqrt()
 }
 
 pub spec fn is_usable_for_group(calibration: Calibration, group: Group) -> Bool {
   calibration.groups.get(group) is some(readout)
-    and every state in 0..readout.tallies.size { reads_clearly(readout.tallies, state) }
+    and every state in 0..readout.states.size { reads_clearly(readout.states, state) }
 }
 
 pub spec fn is_usable_for_all(calibration: Calibration, sensors: Sensors) -> Bool {
@@ -60,26 +60,26 @@ pub spec fn is_flaw(flaw: Flaw, calibration: Calibration, sensors: Sensors) -> B
     :qubit(qubit) => sensors.singles.has(qubit) and not is_usable_for(calibration, qubit)
     :group(group, state) => sensors.groups.has(group)
       and calibration.groups.get(group) is some(readout)
-      and state < readout.tallies.size
-      and not reads_clearly(readout.tallies, state)
-      and every lower in 0..state { reads_clearly(readout.tallies, lower) }
+      and state < readout.states.size
+      and not reads_clearly(readout.states, state)
+      and every lower in 0..state { reads_clearly(readout.states, lower) }
   }
 }
 
 // The sum, over a state's shots, of the value for each one's outcome.
-pub spec fn sum_over_shots(tally: Tally, values: [F64]) -> F64 {
+pub spec fn sum_over_shots(of_state: StateReadout, values: [F64]) -> F64 {
   value = values.last() else return 0.0
-  shots = tally.shares.get(values.size - 1)?.errors else 0
-  sum_over_shots(tally, values[..values.size - 1]) + F64(shots) * value
+  shots = of_state.shares.get(values.size - 1)?.count else 0
+  sum_over_shots(of_state, values[..values.size - 1]) + F64(shots) * value
 }
 
 // The variance of the mean of its shots' slopes, with 25 more split between the two extremes.
-pub spec fn state_variance(tally: Tally, slopes: [F64]) -> F64 {
+pub spec fn state_variance(of_state: StateReadout, slopes: [F64]) -> F64 {
   (lowest, highest) = (slopes.min() else 0.0, slopes.max() else 0.0)
-  mean = sum_over_shots(tally, slopes) / F64(tally.shots)
-  squares = sum_over_shots(tally, slopes.map(slope => (slope - mean) * (slope - mean)))
+  mean = sum_over_shots(of_state, slopes) / F64(of_state.shots)
+  squares = sum_over_shots(of_state, slopes.map(slope => (slope - mean) * (slope - mean)))
   (half, gap) = ((highest - lowest) / 2.0, mean - (highest + lowest) / 2.0)
-  (squares + 25.0 * (half * half + gap * gap)) / (F64(tally.shots) + 25.0) / F64(tally.shots)
+  (squares + 25.0 * (half * half + gap * gap)) / (F64(of_state.shots) + 25.0) / F64(of_state.shots)
 }
 
 // What a reading of +1 or -1 counts as, once a qubit's errors are undone.
@@ -144,11 +144,11 @@ pub spec fn sigmas_apart(ours: Rate, theirs: Rate) -> F64 {
   (share(theirs) - share(ours)).abs() / (rate_variance(ours) + rate_variance(theirs)).sqrt()
 }
 
-spec fn shots_of(tallies: [Tally?], state: Int) -> Int {
-  if tallies.get(state) is some(some(tally)) { tally.shots } else { 0 }
+spec fn shots_of(states: [StateReadout?], state: Int) -> Int {
+  if states.get(state) is some(some(of_state)) { of_state.shots } else { 0 }
 }
 
-pub spec fn has_thin_state(theirs: [Tally?], ours: [Tally?]) -> Bool {
+pub spec fn has_thin_state(theirs: [StateReadout?], ours: [StateReadout?]) -> Bool {
   any state in 0..ours.size { 10 * shots_of(theirs, state) < shots_of(ours, state) }
 }
 
@@ -163,7 +163,7 @@ pub spec fn is_thin(other: Calibration, own: Calibration, sensors: Sensors) -> B
   has_thin_qubit or any group in sensors.groups {
     own.groups.get(group) is some(ours)
       and other.groups.get(group) is some(theirs)
-      and has_thin_state(theirs.tallies, ours.tallies)
+      and has_thin_state(theirs.states, ours.states)
   }
 }
 
@@ -223,17 +223,17 @@ pub spec fn agree_on(qubit: Size, used: Calibration, other: Calibration, limit: 
     and sigmas_apart(ours.one, theirs.one) <= limit
 }
 
-pub spec fn tallies_agree(ours: Tally, theirs: Tally, limit: F64) -> Bool {
+pub spec fn shares_agree(ours: StateReadout, theirs: StateReadout, limit: F64) -> Bool {
   every outcome, used in ours.shares {
     theirs.shares.get(outcome) is some(other) and sigmas_apart(used, other) <= limit
   }
 }
 
 // They agree on every share of each state that both of them prepared.
-pub spec fn states_agree(ours: [Tally?], theirs: [Tally?], limit: F64) -> Bool {
-  every state, tally in ours {
-    if tally is some(used) and theirs.get(state) is some(some(other)) {
-      tallies_agree(used, other, limit)
+pub spec fn states_agree(ours: [StateReadout?], theirs: [StateReadout?], limit: F64) -> Bool {
+  every state, of_state in ours {
+    if of_state is some(used) and theirs.get(state) is some(some(other)) {
+      shares_agree(used, other, limit)
     }
   }
 }
@@ -246,7 +246,7 @@ pub spec fn agree_on_group(
 ) -> Bool {
   used.groups.get(group) is some(ours)
     and other.groups.get(group) is some(theirs)
-    and states_agree(ours.tallies, theirs.tallies, limit)
+    and states_agree(ours.states, theirs.states, limit)
 }
 
 pub spec fn agree(used: Calibration, other: Calibration, sensors: Sensors, limit: F64) -> Bool {
@@ -286,7 +286,7 @@ pub spec fn wrong_shots(shares: [Rate], state: Size, mask: Size) -> Int {
   last = shares.last() else return 0
   earlier = wrong_shots(shares[..shares.size - 1], state, mask)
   outcome = Size.of(shares.size - 1) else return earlier
-  if ((outcome ^ state) & mask).count_ones() % 2 == 1 { earlier + last.errors } else { earlier }
+  if ((outcome ^ state) & mask).count_ones() % 2 == 1 { earlier + last.count } else { earlier }
 }
 
 // The share of these qubits' correlation that survives their groups' misreadings.
@@ -299,15 +299,20 @@ pub spec fn surviving_groups(
   group = groups.last() else return 1.0
   earlier = surviving_groups(qubits, prepared, groups[..groups.size - 1], readouts)
   readout = readouts.get(group) else return earlier
-  earlier * (1.0 - 2.0 * wrong_share(qubits, prepared, group, readout.tallies))
+  earlier * (1.0 - 2.0 * wrong_share(qubits, prepared, group, readout.states))
 }
 
-pub spec fn wrong_share(qubits: [Size], prepared: Str, group: Group, tallies: [Tally?]) -> F64 {
+pub spec fn wrong_share(
+  qubits: [Size],
+  prepared: Str,
+  group: Group,
+  states: [StateReadout?],
+) -> F64 {
   state = Size.of(state_in(group, prepared)) else return 0.0
   mask = Size.of(binary(group.map(qubit => qubits.has(qubit)))) else return 0.0
-  some(some(tally)) = tallies.get(state) else return 0.0
-  wrong = Int.of(wrong_shots(tally.shares, state, mask)) else return 0.0
-  F64(wrong) / F64(tally.shots)
+  some(some(of_state)) = states.get(state) else return 0.0
+  wrong = Int.of(wrong_shots(of_state.shares, state, mask)) else return 0.0
+  F64(wrong) / F64(of_state.shots)
 }
 
 pub spec fn independent_share(
@@ -337,7 +342,7 @@ pub spec fn is_gap(
 ) -> Bool {
   if not (0 <= odd <= shots and 0 < shots <= Int.max_value()) { return false }
   ones = qubits.count(qubit => prepared.bytes.get(qubit) == '1')
-  wrong = Rate { errors: if ones % 2 == 0 { odd } else { shots - odd }, shots }
+  wrong = Rate { count: if ones % 2 == 0 { odd } else { shots - odd }, shots }
   distance = (share(wrong) - independent_share(qubits, prepared, readouts, shares)).abs()
   identical(sigmas, distance / rate_variance(wrong).sqrt())
 }

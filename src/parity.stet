@@ -1,7 +1,7 @@
 // Counts the shots in which a set of qubits has odd parity, by vector exclusive-or and bit counts.
 //
 // A plane holds one qubit's results, a bit for each shot. Shot n is bit n % 8 of byte n / 8.
-part proofs/parity, proofs/subsets, proofs/transform
+part proofs/parity, proofs/subsets, proofs/outcome_counts
 
 import ./shot_by_shot {
   has_plane, is_odd, odd_shots, planes_of, reads_one, has_outcome, shots_with,

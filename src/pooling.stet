@@ -1,5 +1,5 @@
 // Pools the counts of a calibration's preparations into each qubit's rates and each group's shares.
-import ./calibration { GroupReadout, Rate, Readout, Tally }
+import ./calibration { GroupReadout, Rate, Readout, StateReadout }
 import ./counting { add_counts }
 import ./method
 import ./preparations { Counted }
@@ -11,7 +11,7 @@ spec fn pools(rate: Rate, counted: [Counted], qubit: Size, index: Size, digit: u
   matching = counted.filter(each => each.prepared.bytes.get(qubit) == digit)
   ones = matching.sum(each => each.ones.get(index) else 0)
   rate.shots == matching.sum(each => each.shots)
-    and rate.errors == if digit == '0' { ones } else { rate.shots - ones }
+    and rate.count == if digit == '0' { ones } else { rate.shots - ones }
 }
 
 pub spec fn has_rates_from(
@@ -28,25 +28,26 @@ pub spec fn has_rates_from(
 
 // It has the shots of every preparation of this state of the group, and their outcomes.
 spec fn pools_state(
-  pooled: Tally?,
+  pooled: StateReadout?,
   counted: [Counted],
   group: Group,
   index: Size,
   state: Int,
 ) -> Bool {
   matching = counted.filter(each => method.state_in(group, each.prepared) == state)
-  tally = pooled else return matching.is_empty()
-  tally.shots == matching.sum(each => each.shots)
-    and tally.shares.size == 1 << group.size
-    and every outcome, share in tally.shares {
-      share.shots == tally.shots
-        and share.errors == matching.sum(each => each.outcomes.get(index)?.get(outcome) else 0)
+  of_state = pooled else return matching.is_empty()
+  of_state.shots == matching.sum(each => each.shots)
+    and of_state.shares.size == 1 << group.size
+    and every outcome, share in of_state.shares {
+      share.shots == of_state.shots
+        and share.count == matching.sum(each => each.outcomes.get(index)?.get(outcome) else 0)
     }
 }
 
 spec fn pools_states(readout: GroupReadout, counted: [Counted], group: Group, index: Size) -> Bool {
-  readout.tallies.size == 1 << group.size
-    and every state, tally in readout.tallies { pools_state(tally, counted, group, index, state) }
+  readout.states.size == 1 << group.size and every state, of_state in readout.states {
+    pools_state(of_state, counted, group, index, state)
+  }
 }
 
 pub spec fn has_shares_from(
@@ -94,7 +95,7 @@ fn pooled_rate(counted: [Counted], qubit: Size, index: Size, state: u8) -> Rate?
     shots += each.shots
   }
 
-  if shots == 0 { none } else { Rate { errors, shots } }
+  if shots == 0 { none } else { Rate { count: errors, shots } }
 }
 
 pub fn shares_from(counted: [Counted], groups: [Group]) -> Map<Group, GroupReadout> {
@@ -111,11 +112,11 @@ fn pooled_states(counted: [Counted], group: Group, index: Size) -> GroupReadout 
   claim pools_states(result, counted, group, index)
 
   GroupReadout {
-    tallies: List.filled_by(1 << group.size, state => pooled_state(counted, group, index, state)),
+    states: List.filled_by(1 << group.size, state => pooled_state(counted, group, index, state)),
   }
 }
 
-fn pooled_state(counted: [Counted], group: Group, index: Size, state: Int) -> Tally? {
+fn pooled_state(counted: [Counted], group: Group, index: Size, state: Int) -> StateReadout? {
   claim pools_state(result, counted, group, index, state)
 
   var shots = 0, counts = List.filled(1 << group.size, 0)
@@ -133,5 +134,5 @@ fn pooled_state(counted: [Counted], group: Group, index: Size, state: Int) -> Ta
   }
 
   if shots == 0 { return none }
-  Tally { shots, shares: counts.map(errors => Rate { errors, shots }) }
+  StateReadout { shots, shares: counts.map(count => Rate { count, shots }) }
 }

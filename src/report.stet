@@ -133,9 +133,13 @@ fn groups_table(runs: [Assessment]) -> Text {
     :corrected(used) = each.standing else continue
     name = used.calibration.name
     for group in each.sensors.groups {
-      for state, prepared in used.calibration.group_readout(group).tallies {
-        tally = prepared else panic("a usable calibration has every state")
-        misread = Rate { errors: tally.shots - tally.shares[state].errors, shots: tally.shots }
+      for state, prepared in used.calibration.group_readout(group).states {
+        of_state = prepared else panic("a usable calibration has every state")
+        misread = Rate {
+          count: of_state.shots - of_state.shares[state].count,
+          shots: of_state.shots,
+        }
+
         rows[(name, group, state)] = [
           name,
           qubits_text(group),

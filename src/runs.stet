@@ -99,7 +99,7 @@ pub spec fn RunResult.was_judged_by(self, calibrations: [Calibration]) -> Bool {
   }
 }
 
-spec fn are_terms_on(on_planes: [correction.Term], qubits: [Size], terms: [Term]) -> Bool {
+spec fn are_terms_on(on_planes: [correction.PlaneTerm], qubits: [Size], terms: [Term]) -> Bool {
   on_planes.size == terms.size and every i, term in terms {
     identical(on_planes[i].coefficient, term.coefficient)
       and shot_by_shot.picks(on_planes[i].planes, qubits, term.qubits)
@@ -186,7 +186,7 @@ pub fn measure(
   selection = shot_file.select(terms.map(term => copy term.qubits))
   qubits = selection.qubits
   sensors = Sensors(qubits, read_together)
-  on_planes = List.filled_by(terms.size, i => correction.Term {
+  on_planes = List.filled_by(terms.size, i => correction.PlaneTerm {
     coefficient: terms[i].coefficient,
     planes: selection.sets[i],
   })

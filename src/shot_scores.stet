@@ -1,7 +1,7 @@
 // Scores every shot of a run that has too many qubits to count each outcome. It works from tables
 // of what the readings of up to eight planes are worth.
 import math
-import ./correction { Factor, Model, Sums, Term }
+import ./correction { Factor, Model, Sums, PlaneTerm }
 import ./counting
 import ./lookups { PairTable, Pairs, ProductTable, Table }
 import ./moments { Moments }
@@ -13,7 +13,7 @@ import ./parity { Block }
 // terms. A wide one is a product of tables.
 const most_narrow_planes = 6
 
-fn is_narrow(term: Term) -> Bool { term.planes.size <= most_narrow_planes }
+fn is_narrow(term: PlaneTerm) -> Bool { term.planes.size <= most_narrow_planes }
 
 // A sum of one entry from each group's table.
 data TabledSum { groups: List<Group> = [], tables: List<PairTable> = [] }
@@ -39,7 +39,7 @@ pub type Scorer {
   claim ends_in_terms(@subsets, @parities.sets, @model.terms)
 
 // The last of each term's subsets is the term itself.
-spec fn ends_in_terms(subsets: [List<Size>], sets: [List<Size>], terms: [Term]) -> Bool {
+spec fn ends_in_terms(subsets: [List<Size>], sets: [List<Size>], terms: [PlaneTerm]) -> Bool {
   subsets.size == terms.size and every i, term in terms {
     subsets[i].last() is some(number) and number < sets.size and sets[number] == term.planes
   }
@@ -59,7 +59,7 @@ pub fn Scorer.new(model: Model) -> Scorer {
     }
   }
 
-  var all_pairs = List<AllPairs>(), others = List<Term>()
+  var all_pairs = List<AllPairs>(), others = List<PlaneTerm>()
   for _, alike in model.terms.filter(is_narrow)
       .group_by(term => (term.planes.size, term.coefficient.bits())) {
     if as_all_pairs(alike, model.factors) is some(found) {
@@ -74,7 +74,7 @@ pub fn Scorer.new(model: Model) -> Scorer {
 }
 
 // The terms are alike in their coefficient and their number of planes.
-fn as_all_pairs(terms: [Term], factors: [Factor]) -> AllPairs? {
+fn as_all_pairs(terms: [PlaneTerm], factors: [Factor]) -> AllPairs? {
   if terms[0].planes.size != 2 { return none }
   planes = Set.of(terms.flat_map(term => copy term.planes)).keys()
   if planes.size <= group_planes or 2 * terms.size != planes.size * (planes.size - 1) {
@@ -112,7 +112,7 @@ fn subsets_of(planes: [Size]) -> List<List<Size>> {
 }
 
 // Puts terms that have nearby planes in one group, for as long as they fit.
-fn tabulate(terms: [Term], factors: [Factor]) -> TabledSum {
+fn tabulate(terms: [PlaneTerm], factors: [Factor]) -> TabledSum {
   var sum = TabledSum {}
   for term in terms.sorted_by(each => each.planes.map(plane => plane / 4).sorted()) {
     joined = sum.groups.last().map(last => last + term.planes.filter(plane => not last.has(plane)))

@@ -6,7 +6,7 @@ fn numbers_of(sums: Sums) -> List<F64> {
 }
 
 // Compares the tables' totals with those of `Model.sums`, which multiplies out every shot's terms.
-fn expect_plain_totals(shots: [List<Bool>], terms: [Term]) {
+fn expect_plain_totals(shots: [List<Bool>], terms: [PlaneTerm]) {
   block = block_of(shots)
   factors =
     List.filled_by(block.planes.size, n => correction.factor_for(readout_of(n, 80 - n, 2000)))
@@ -29,7 +29,7 @@ test "tables give the plain totals for any terms" (seed: u32, size: u8) {
   terms = List.filled_by(1 + rng.below(6), _ => {
     width = 1 + rng.below([2, 8, 75][rng.below(3)])
     rng.shuffle(edit planes[..max(width, 12)])
-    Term { coefficient: rng.float() - 0.5, planes: planes[..width] }
+    PlaneTerm { coefficient: rng.float() - 0.5, planes: planes[..width] }
   })
 
   expect_plain_totals(random_shots(seed, 1 + 3 * Int(size), planes.size), terms)
@@ -37,22 +37,22 @@ test "tables give the plain totals for any terms" (seed: u32, size: u8) {
 
 test "a chain and a product are right with any number of groups" {
   count = 7 * each(1..11)
-  chain = List.filled_by(count - 1, i => Term { coefficient: F64(i - 3), planes: [i + 1, i] })
-  whole = Term { coefficient: -2.0, planes: List.filled_by(count, plane => Size(plane)) }
+  chain = List.filled_by(count - 1, i => PlaneTerm { coefficient: F64(i - 3), planes: [i + 1, i] })
+  whole = PlaneTerm { coefficient: -2.0, planes: List.filled_by(count, plane => Size(plane)) }
   expect_plain_totals(random_shots(1, 515, count), chain + [whole])
 }
 
 test "a block can have several stretches" {
   expect_plain_totals(random_shots(1, stretch_shots + 700, 7), [
-    Term { coefficient: 1.0, planes: [0, 1] },
-    Term { coefficient: 0.5, planes: [5, 1, 2, 3, 4, 0, 6] },
+    PlaneTerm { coefficient: 1.0, planes: [0, 1] },
+    PlaneTerm { coefficient: 0.5, planes: [5, 1, 2, 3, 4, 0, 6] },
   ])
 }
 
-fn pairs_of(from: Size, until: Size, coefficient: F64) -> List<Term> {
-  var terms = List<Term>()
+fn pairs_of(from: Size, until: Size, coefficient: F64) -> List<PlaneTerm> {
+  var terms = List<PlaneTerm>()
   for a in from..until {
-    for b in from..a { terms.push(Term { coefficient, planes: [a, b] }) }
+    for b in from..a { terms.push(PlaneTerm { coefficient, planes: [a, b] }) }
   }
 
   terms
@@ -67,9 +67,9 @@ test "every pair of some planes is scored as one square" {
 test "terms that are nearly every pair are scored as they are" {
   var terms = pairs_of(0, 10, 1.0)
   terms[0] = each(
-    Term { coefficient: 1.0, planes: [0, 2] },
-    Term { coefficient: 1.5, planes: [1, 0] },
-    Term { coefficient: 1.0, planes: [1, 0, 2] },
+    PlaneTerm { coefficient: 1.0, planes: [0, 2] },
+    PlaneTerm { coefficient: 1.5, planes: [1, 0] },
+    PlaneTerm { coefficient: 1.0, planes: [1, 0, 2] },
   )
   expect_plain_totals(random_shots(1, 100, 10), terms)
 }
@@ -93,7 +93,7 @@ test "as many triples as there would be pairs aren't taken for them" {
   triples = subsets
     .filter(set => set.size == 3)
     .last_items(36)
-    .map(planes => Term { coefficient: 1.0, planes })
+    .map(planes => PlaneTerm { coefficient: 1.0, planes })
   expect_plain_totals(random_shots(1, 20, 9), triples)
 }
 
