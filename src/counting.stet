@@ -66,11 +66,11 @@ pub fn Plan.new(take sets: List<List<Size>>) -> Plan {
     }
   }
 
-  groups = pairs.values()
-  for done, members in groups {
+  by_square = pairs.values()
+  for done, members in by_square {
     invariant every square in squares { has_its_pairs(square, sets) }
     invariant every n in 0..sets.size {
-      times_counted(squares, others, n) + groups[done..].sum(group => group.count_of(n)) == 1
+      times_counted(squares, others, n) + by_square[done..].sum(later => later.count_of(n)) == 1
     }
 
     if members.size < least_members {

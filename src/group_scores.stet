@@ -6,7 +6,7 @@ import ./group_correction { Model, Sums }
 import ./lookups { ProductTable }
 import ./measuring
 import ./moments
-import ./outcomes { Outcomes, batch_shots, group_planes }
+import ./outcomes { Outcomes, batch_shots, octet_planes }
 import ./parity { Block }
 import ./shot_file { ShotFile }
 
@@ -97,7 +97,7 @@ fn Scorer.new(model: Model, most_tables: Size) -> Scorer {
   for draft in drafts.sorted_by(each => -each.terms.size) {
     if draft.terms.size == 1 or tables.size == most_tables {
       for term in draft.terms {
-        bundles = bundles_of(model, model.terms[term].parts.keys(), group_planes)
+        bundles = bundles_of(model, model.terms[term].parts.keys(), octet_planes)
         lone.push(LoneTerm { term, bundles })
       }
     } else {
@@ -161,10 +161,10 @@ simd fn Scorer.add_table(
 ) {
   require table.scores.size == table_size, counts.size == table_size
 
-  bytes = outcomes.groups_of(@model.planes_of(table.sensors))
+  octets = outcomes.octets_of(@model.planes_of(table.sensors))
   var found = [[u8(0); batch_shots]; 2], whole = [u16(0); batch_shots]
   for at in 0..scores.size by batch_shots {
-    outcomes.find(block, first + at, bytes, edit found)
+    outcomes.find(block, first + at, octets, edit found)
     for shot in 0..batch_shots {
       whole[shot] = u16(found[0][shot]) | (u16(found[1][shot]) << 8)
     }
@@ -187,16 +187,16 @@ simd fn Scorer.add_lone(
   edit sums: Sums,
 ) {
   term = @model.terms[lone.term]
-  bytes = lone.bundles.map(bundle => outcomes.Group(@model.planes_of(bundle)))
-  var tables = List.filled(bytes.size, ProductTable { factors: [0.0; 256], totals: [0.0; 256] })
+  octets = lone.bundles.map(bundle => outcomes.Octet(@model.planes_of(bundle)))
+  var tables = List.filled(octets.size, ProductTable { factors: [0.0; 256], totals: [0.0; 256] })
   for i, bundle in lone.bundles {
     for outcome, product in @model.products(term, bundle) { tables[i].factors[outcome] = product }
   }
 
-  var found = List<Outcomes>.filled(bytes.size, [0; batch_shots]), products = [0.0; batch_shots]
+  var found = List<Outcomes>.filled(octets.size, [0; batch_shots]), products = [0.0; batch_shots]
   for at in 0..scores.size by batch_shots {
     shots = min(batch_shots, scores.size - at)
-    outcomes.find(block, first + at, bytes, edit found)
+    outcomes.find(block, first + at, octets, edit found)
     lookups.multiply_entries(edit products[..shots], found, edit tables)
     correction.add_scaled(edit scores[at..at + shots], term.coefficient, products[..shots])
   }
@@ -207,7 +207,7 @@ simd fn Scorer.add_lone(
       edit sums.with_part,
       term,
       bundle,
-      edit tables[i].totals[..1 << bytes[i].size],
+      edit tables[i].totals[..1 << octets[i].size],
     )
   }
 

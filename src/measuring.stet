@@ -15,7 +15,7 @@ pub data Measured { odd: List<Int>, raw: Mean, corrected: Estimate? }
 // run has many terms.
 const most_qubits_by_outcome = 13
 
-const most_tallied_qubits = 2 * outcomes.group_planes
+const most_tallied_qubits = 2 * outcomes.octet_planes
 
 // Whether it's quicker to go through every outcome once than through every term for each shot.
 // Setting up a term takes about as long as 64 outcomes do. More shots favor the outcomes only if

@@ -6,7 +6,7 @@ import ./counting
 import ./lookups { PairTable, Pairs, ProductTable, Table }
 import ./moments { Moments }
 import ./numbering { is_numbered, number_sets }
-import ./outcomes { Group, Outcomes, batch_shots, group_planes, groups_of }
+import ./outcomes { Octet, Outcomes, batch_shots, octet_planes, octets_of }
 import ./parity { Block }
 
 // A narrow term's sums follow from the parities of its subsets, and it shares a table with other
@@ -15,15 +15,15 @@ const most_narrow_planes = 6
 
 fn is_narrow(term: PlaneTerm) -> Bool { term.planes.size <= most_narrow_planes }
 
-// A sum of one entry from each group's table.
-data TabledSum { groups: List<Group> = [], tables: List<PairTable> = [] }
+// A sum of one entry from each octet's table.
+data TabledSum { octets: List<Octet> = [], tables: List<PairTable> = [] }
 
 // Terms with one coefficient for every pair of some planes, as in a collective spin's square. The
 // pairs' products add up to half of the squared sum of the factors, less the sum of their squares,
 // and `sums` gives those two.
 data AllPairs { coefficient: F64, planes: u8, sums: TabledSum }
 
-data WideTerm { index: Size, groups: List<Group> }
+data WideTerm { index: Size, octets: List<Octet> }
 
 // - `parities` counts the sets whose numbers each term has in `subsets`. For a narrow term that's
 //   every subset, by its mask, and for a wide one just the term itself.
@@ -55,7 +55,7 @@ pub fn Scorer.new(model: Model) -> Scorer {
     sets: List<List<Size>> = if is_narrow(term) { subsets_of(term.planes) } else { [term.planes] }
     subsets.push(number_sets(edit numbers, sets))
     if not is_narrow(term) {
-      wide.push(WideTerm { index, groups: groups_of(term.planes) })
+      wide.push(WideTerm { index, octets: octets_of(term.planes) })
     }
   }
 
@@ -77,24 +77,24 @@ pub fn Scorer.new(model: Model) -> Scorer {
 fn as_all_pairs(terms: [PlaneTerm], factors: [Factor]) -> AllPairs? {
   if terms[0].planes.size != 2 { return none }
   planes = Set.of(terms.flat_map(term => copy term.planes)).keys()
-  if planes.size <= group_planes or 2 * terms.size != planes.size * (planes.size - 1) {
+  if planes.size <= octet_planes or 2 * terms.size != planes.size * (planes.size - 1) {
     return none
   }
 
   if Set.of(terms.map(term => term.planes.sorted())).size < terms.size { return none }
 
-  groups = groups_of(planes)
+  octets = octets_of(planes)
   AllPairs {
     coefficient: terms[0].coefficient,
     planes: try u8.of(planes.size),
-    sums: TabledSum { groups, tables: groups.map(group => sums_and_squares(group, factors)) },
+    sums: TabledSum { octets, tables: octets.map(octet => sums_and_squares(octet, factors)) },
   }
 }
 
-fn sums_and_squares(group: Group, factors: [Factor]) -> PairTable {
+fn sums_and_squares(octet: Octet, factors: [Factor]) -> PairTable {
   var table = [[0.0; 2]; 256]
   for outcome, edit entry in table {
-    for bit, plane in group {
+    for bit, plane in octet {
       factor = factors[plane].of((outcome >> bit) & 1 == 1)
       entry = [entry[0] + factor, entry[1] + factor * factor]
     }
@@ -111,20 +111,20 @@ fn subsets_of(planes: [Size]) -> List<List<Size>> {
   subsets
 }
 
-// Puts terms that have nearby planes in one group, for as long as they fit.
+// Puts terms that have nearby planes in one octet, for as long as they fit.
 fn tabulate(terms: [PlaneTerm], factors: [Factor]) -> TabledSum {
   var sum = TabledSum {}
   for term in terms.sorted_by(each => each.planes.map(plane => plane / 4).sorted()) {
-    joined = sum.groups.last().map(last => last + term.planes.filter(plane => not last.has(plane)))
-    if joined is some(planes) and planes.size <= group_planes {
-      sum.groups[sum.groups.size - 1] = planes
+    joined = sum.octets.last().map(last => last + term.planes.filter(plane => not last.has(plane)))
+    if joined is some(planes) and planes.size <= octet_planes {
+      sum.octets[sum.octets.size - 1] = planes
     } else {
-      sum.groups.push(term.planes)
+      sum.octets.push(term.planes)
       sum.tables.push([[0.0; 2]; 256])
     }
 
-    last = sum.groups.size - 1
-    bits = term.planes.map(plane => sum.groups[last].find(plane) else panic("it was just added"))
+    last = sum.octets.size - 1
+    bits = term.planes.map(plane => sum.octets[last].find(plane) else panic("it was just added"))
     for outcome, edit entry in sum.tables[last] {
       var raw = term.coefficient, corrected = term.coefficient
       for i, plane in term.planes {
@@ -203,7 +203,7 @@ data Stretch {
 }
 
 pub fn Scorer.add_block(self, edit totals: Totals, block: Block) {
-  has_narrow = not @narrow.groups.is_empty()
+  has_narrow = not @narrow.octets.is_empty()
   parts = Int(has_narrow) + @all_pairs.size + @wide.size
   var stretch = Stretch {}
   for first in 0..block.shots by stretch_shots {
@@ -222,21 +222,21 @@ fn Stretch.restart(edit self, first: Size, shots: Size, parts: Size) {
   @carried.clear()
 }
 
-// Goes through the batches for one part. `score` gets the outcomes of `groups` and the number of
+// Goes through the batches for one part. `score` gets the outcomes of `octets` and the number of
 // shots, and sets those shots' scores.
 inline fn Stretch.add_part(
   edit self,
   block: Block,
-  groups: [Group],
+  octets: [Octet],
   score: fn(edit Pairs, [Outcomes], Size),
 ) {
-  if @outcomes.size < groups.size { @outcomes.grow_to(groups.size, [0; batch_shots]) }
+  if @outcomes.size < octets.size { @outcomes.grow_to(octets.size, [0; batch_shots]) }
   @parts_left -= 1
 
   var scores = [0.0; 2 * batch_shots]
   for at in 0..@shots by batch_shots {
     shots = min(batch_shots, @shots - at)
-    outcomes.find(block, @first + at, groups, edit @outcomes)
+    outcomes.find(block, @first + at, octets, edit @outcomes)
     score(edit scores, @outcomes, shots)
     @add_batch(at / batch_shots, scores, shots)
   }
@@ -255,7 +255,7 @@ fn Stretch.add_batch(edit self, batch: Size, scores: Pairs, shots: Size) {
 }
 
 simd fn Stretch.add_narrow(edit self, block: Block, narrow: TabledSum) {
-  @add_part(block, narrow.groups, (edit scores, found, _) => {
+  @add_part(block, narrow.octets, (edit scores, found, _) => {
     lookups.add_entries(edit scores, found, narrow.tables)
   })
 }
@@ -263,11 +263,11 @@ simd fn Stretch.add_narrow(edit self, block: Block, narrow: TabledSum) {
 simd fn Stretch.add_all_pairs(edit self, block: Block, pairs: AllPairs) {
   half = pairs.coefficient / 2.0
   planes = F64(pairs.planes)
-  @add_part(block, pairs.sums.groups, (edit scores, found, shots) => {
+  @add_part(block, pairs.sums.octets, (edit scores, found, shots) => {
     // Past `shots` are another part's outcomes, which may have more ones than a byte can count.
     var ones = [u8(0); batch_shots]
-    for group in found[..pairs.sums.groups.size] {
-      for shot in 0..min(shots, batch_shots) { ones[shot] += u8(group[shot].count_ones()) }
+    for octet in found[..pairs.sums.octets.size] {
+      for shot in 0..min(shots, batch_shots) { ones[shot] += u8(octet[shot].count_ones()) }
     }
 
     lookups.add_entries(edit scores, found, pairs.sums.tables)
@@ -283,11 +283,11 @@ simd fn Stretch.add_all_pairs(edit self, block: Block, pairs: AllPairs) {
 simd fn Stretch.add_wide(edit self, block: Block, term: WideTerm, model: Model, edit sums: Sums) {
   coefficient = model.terms[term.index].coefficient
   var tables =
-    List.filled(term.groups.size, ProductTable { factors: [0.0; 256], totals: [0.0; 256] })
-  for i, group in term.groups { fill_products(edit tables[i].factors, group, model.factors) }
+    List.filled(term.octets.size, ProductTable { factors: [0.0; 256], totals: [0.0; 256] })
+  for i, octet in term.octets { fill_products(edit tables[i].factors, octet, model.factors) }
 
   var products = [0.0; batch_shots]
-  @add_part(block, term.groups, (edit scores, found, shots) => {
+  @add_part(block, term.octets, (edit scores, found, shots) => {
     lookups.multiply_entries(edit products[..shots], found, edit tables)
 
     // Only a reading of 1 has a negative factor, so a product's sign is the shot's parity.
@@ -298,8 +298,8 @@ simd fn Stretch.add_wide(edit self, block: Block, term: WideTerm, model: Model, 
   })
 
   var total = 0.0
-  for i, group in term.groups {
-    total = add_without(edit sums.without, edit tables[i].totals, group, coefficient, model.factors)
+  for i, octet in term.octets {
+    total = add_without(edit sums.without, edit tables[i].totals, octet, coefficient, model.factors)
   }
 
   sums.products[term.index] += total

@@ -35,7 +35,7 @@ test "tables give the plain totals for any terms" (seed: u32, size: u8) {
   expect_plain_totals(random_shots(seed, 1 + 3 * Int(size), planes.size), terms)
 }
 
-test "a chain and a product are right with any number of groups" {
+test "a chain and a product are right with any number of octets" {
   count = 7 * each(1..11)
   chain = List.filled_by(count - 1, i => PlaneTerm { coefficient: F64(i - 3), planes: [i + 1, i] })
   whole = PlaneTerm { coefficient: -2.0, planes: List.filled_by(count, plane => Size(plane)) }
@@ -75,14 +75,14 @@ test "terms that are nearly every pair are scored as they are" {
 }
 
 test "a short batch ignores the outcomes that an earlier part left behind" {
-  groups = groups_of(List.filled_by(255, plane => Size(plane)))
-  tables = groups.map(group => sums_and_squares(group, [correction.uncorrected; 255]))
-  var stretch = Stretch { outcomes: List.filled(groups.size, [u8(255); batch_shots]) }
+  octets = octets_of(List.filled_by(255, plane => Size(plane)))
+  tables = octets.map(octet => sums_and_squares(octet, [correction.uncorrected; 255]))
+  var stretch = Stretch { outcomes: List.filled(octets.size, [u8(255); batch_shots]) }
   stretch.restart(0, 1, 1)
   stretch.add_all_pairs(block_of([List.filled(255, true)]), AllPairs {
     coefficient: 1.0,
     planes: 255,
-    sums: TabledSum { groups, tables },
+    sums: TabledSum { octets, tables },
   })
 
   expect stretch.moments == [Moments { shots: 1.0, mean: 255.0 * 254.0 / 2.0 }; 2]

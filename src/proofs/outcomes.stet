@@ -117,26 +117,26 @@ spec fn is_stored(bytes: Outcomes, rows: [Row; 8], size: Int) -> Bool {
   }
 }
 
-spec fn group_word(block: Block, group: [Size], bit: Size, at: Int) -> u64 {
-  if bit < group.size { parity.word_at(block.planes, group[bit], at) } else { 0 }
+spec fn octet_word(block: Block, octet: [Size], bit: Size, at: Int) -> u64 {
+  if bit < octet.size { parity.word_at(block.planes, octet[bit], at) } else { 0 }
 }
 
 proof fn transposed_bit_is_reading(
   block: Block,
-  group: [Size],
+  octet: [Size],
   first: Size,
   slot: Size,
   bit: Size,
 ) {
   require first % batch_shots == 0, first + batch_shots <= block.shots, slot < batch_shots
   claim has_bit(
-    group_word(block, group, bit, first / 8 + 8 * (slot % 64 / 8)),
+    octet_word(block, octet, bit, first / 8 + 8 * (slot % 64 / 8)),
     8 * (slot % 8) + slot / 64,
-  ) == group_reads_one(block, group, bit, shot_in_slot(block, first, slot))
+  ) == octet_reads_one(block, octet, bit, shot_in_slot(block, first, slot))
 
-  if bit < group.size and group[bit] < block.planes.size {
+  if bit < octet.size and octet[bit] < block.planes.size {
     parity.bit_of_load(
-      block.planes[group[bit]],
+      block.planes[octet[bit]],
       first / 8 + 8 * (slot % 64 / 8),
       8 * (slot % 8) + slot / 64,
     )
@@ -147,14 +147,14 @@ proof fn slot_has_readings(
   loaded: [Row; 8],
   rows: [Row; 8],
   block: Block,
-  group: [Size],
+  octet: [Size],
   first: Size,
   slot: Size,
 ) {
   require first % batch_shots == 0, first + batch_shots <= block.shots, slot < batch_shots
   require every i in 0..8 {
     every k in 0..8 {
-      loaded[i][k] == group_word(block, group, i, first / 8 + 8 * k)
+      loaded[i][k] == octet_word(block, octet, i, first / 8 + 8 * k)
     }
   }
 
@@ -162,16 +162,16 @@ proof fn slot_has_readings(
   claim has_readings(
     byte_of(rows[slot / 64][slot % 64 / 8], slot % 8),
     block,
-    group,
+    octet,
     shot_in_slot(block, first, slot),
   )
 
   (row, k, byte) = (slot / 64, slot % 64 / 8, slot % 8)
   prove every bit in 0..8 {
     has_bit(byte_of(rows[row][k], byte), bit)
-      == group_reads_one(block, group, bit, shot_in_slot(block, first, slot))
+      == octet_reads_one(block, octet, bit, shot_in_slot(block, first, slot))
   } by {
-    transposed_bit_is_reading(block, group, first, slot, bit)
+    transposed_bit_is_reading(block, octet, first, slot, bit)
     prove trades_places(rows, loaded, k, row, byte, bit)
   }
 }
@@ -182,15 +182,15 @@ spec fn is_outcome(outcome: u16, block: Block, shot: Int) -> Bool {
   }
 }
 
-proof fn halves_make_outcome(low: u8, high: u8, block: Block, groups: [Group], shot: Int) {
-  require block.planes.size <= 16, groups.size == (block.planes.size + 7) / 8
-  require every i, group in groups {
-    group.size == min(8, block.planes.size - 8 * i)
-      and every bit, plane in group { plane == 8 * i + bit }
+proof fn halves_make_outcome(low: u8, high: u8, block: Block, octets: [Octet], shot: Int) {
+  require block.planes.size <= 16, octets.size == (block.planes.size + 7) / 8
+  require every i, octet in octets {
+    octet.size == min(8, block.planes.size - 8 * i)
+      and every bit, plane in octet { plane == 8 * i + bit }
   }
 
-  require if groups.size > 0 { has_readings(low, block, groups[0], shot) } else { low == 0 }
-  require if groups.size > 1 { has_readings(high, block, groups[1], shot) } else { high == 0 }
+  require if octets.size > 0 { has_readings(low, block, octets[0], shot) } else { low == 0 }
+  require if octets.size > 1 { has_readings(high, block, octets[1], shot) } else { high == 0 }
   claim is_outcome(u16(low) | (u16(high) <<% 8), block, shot)
 }
 
