@@ -9,6 +9,7 @@ import ./calibration { Readout }
 import ./method
 import ./moments { Moments }
 import ./parity { Block, bit_at }
+import ./strategy
 import ./transform
 
 // A coefficient times the correlation of some planes, none of which is named twice.
@@ -135,7 +136,7 @@ pub fn Model.sums(self, block: Block, weight_of: fn(Size) -> F64) -> Sums {
 
 // `counts` has the number of shots with each outcome of all the planes.
 pub fn Model.sum_outcomes(self, counts: [Int]) -> Sums {
-  if @terms.size <= transform.few_terms {
+  if not strategy.multiplies_at_once(@terms.size) {
     return @sums(parity.every_outcome(@factors.size), outcome => F64(counts[outcome]))
   }
 

@@ -61,7 +61,7 @@ test "a slope is the change that a slightly different calibration makes" {
 
 test "multiplying out many terms at once agrees with multiplying out each" (seed: u32) {
   var rng = random.new(seed), planes = List.filled_by(1 + rng.below(8), plane => Size(plane))
-  terms = List.filled_by(transform.few_terms + 1 + rng.below(100), _ => {
+  terms = List.filled_by(strategy.few_terms + 1 + rng.below(100), _ => {
     rng.shuffle(edit planes)
     term(rng.float() - 0.5, planes[..1 + rng.below(planes.size)])
   })

@@ -10,6 +10,7 @@ import ./correction { Estimate, Matrix, Slope, add_scaled }
 import ./formula { Term }
 import ./moments { Moments }
 import ./sensors { Sensors }
+import ./strategy
 import ./transform
 
 // Bit i of its outcome is the reading of planes[i]. `inverse` is by outcome, and then by state.
@@ -204,7 +205,11 @@ pub fn Model.add_counts(self, edit sums: Sums, terms: [Size], sensors: [Size], c
 // `counts` has the number of shots with each outcome of all the planes.
 pub fn Model.sum_outcomes(self, counts: [Int]) -> Sums {
   weights = counts.map(count => F64(count))
-  if @terms.size <= transform.few_terms { @sum_each_term(weights) } else { @sum_at_once(weights) }
+  if strategy.multiplies_at_once(@terms.size) {
+    @sum_at_once(weights)
+  } else {
+    @sum_each_term(weights)
+  }
 }
 
 fn Model.sum_each_term(self, weights: [F64]) -> Sums {

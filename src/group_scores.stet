@@ -9,14 +9,10 @@ import ./moments
 import ./outcomes { Outcomes, batch_shots, octet_planes }
 import ./parity { Block }
 import ./shot_file { ShotFile }
-
-// Past this many, it's quicker to score each shot, unless the run has many terms.
-const most_qubits_by_outcome = 8
+import ./strategy
 
 pub fn estimate(file: ShotFile, model: Model) -> Estimate {
-  qubits = model.qubits.size
-  if qubits <= most_qubits_by_outcome
-      or measuring.has_many_terms(qubits, model.terms.size, file.header.shots) {
+  if strategy.goes_by_outcome(:grouped, model.qubits.size, model.terms.size, file.header.shots) {
     model.estimate(model.sum_outcomes(measuring.count(file, model.qubits, []).outcomes))
   } else {
     by_shot(file, model)

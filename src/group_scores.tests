@@ -4,7 +4,6 @@ import system { FakeDisk }
 import ./formula { Term }
 import ./helpers { calibration_at, period, readout_of }
 import ./sensors { Group, Sensors }
-import ./transform
 
 with Fs, Disk, FileInfo, FileControl = FakeDisk.new()
 
@@ -49,7 +48,7 @@ test "scoring each shot agrees with scoring each outcome, for any groups and ter
   }
 
   // From seed 24 on, there are enough terms to be multiplied out at once.
-  terms = List.filled_by(1 + rng.below(6) + if seed < 24 { 0 } else { transform.few_terms }, _ => {
+  terms = List.filled_by(1 + rng.below(6) + if seed < 24 { 0 } else { strategy.few_terms }, _ => {
     rng.shuffle(edit qubits)
     width = 1 + rng.below(if rng.chance(0.5) { 3 } else { qubits.size })
     Term { coefficient: rng.float() - 0.5, run: "", qubits: qubits[..width] }

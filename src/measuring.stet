@@ -2,30 +2,14 @@
 import ./correction { Estimate, Factor, Mean, Model, PlaneTerm }
 import ./counting { add_counts }
 import ./outcomes
-import ./parity
+import ./parity { mask_bits }
 import ./shot_by_shot { odd_shots, planes_in }
 import ./shot_file { ShotFile }
 import ./shot_scores { Scorer }
-import ./transform
+import ./strategy
 
 // It has a count of odd shots for each term. `corrected` is none if no factors were given.
 pub data Measured { odd: List<Int>, raw: Mean, corrected: Estimate? }
-
-// The outcomes double with each qubit. Past this many, it's quicker to score each shot, unless the
-// run has many terms.
-const most_qubits_by_outcome = 13
-
-const most_tallied_qubits = 2 * outcomes.octet_planes
-
-// Whether it's quicker to go through every outcome once than through every term for each shot.
-// Setting up a term takes about as long as 64 outcomes do. More shots favor the outcomes only if
-// they can be tallied, since otherwise each subset's parity has to be counted in all of them.
-pub fn has_many_terms(qubits: Size, terms: Size, shots: Size) -> Bool {
-  claim if result { qubits < 56 }
-
-  outcomes_per_term = 64 + if qubits <= most_tallied_qubits { shots / 512 } else { 0 }
-  terms > transform.few_terms and qubits < 56 and (1 << qubits) / terms <= outcomes_per_term
-}
 
 // `odd` has each set's shot-by-shot count in whatever the file holds.
 pub spec fn are_exact(odd: [Int], file: ShotFile, qubits: [Size], sets: [List<Size>]) -> Bool {
@@ -51,8 +35,7 @@ pub fn measure(
 
   raw = Model { terms, factors: List.filled(qubits.size, correction.uncorrected) }
   corrected = factors.map(each => Model { terms, factors: each })
-  if qubits.size <= most_qubits_by_outcome
-      or has_many_terms(qubits.size, terms.size, file.header.shots) {
+  if strategy.goes_by_outcome(:ungrouped, qubits.size, terms.size, file.header.shots) {
     by_outcome(file, qubits, raw, corrected)
   } else {
     by_shot(file, qubits, raw, corrected)
@@ -62,12 +45,9 @@ pub fn measure(
 // The number of odd shots for each term, and the number of shots with each outcome.
 pub data Counts { odd: List<Int>, outcomes: List<Int> }
 
-// A shot is tallied in about the time that it takes to go through this many exclusive-ors.
-const flips_per_tally = 300
-
 // Only counts in the file, and then scores each possible outcome once.
 fn by_outcome(file: ShotFile, qubits: [Size], raw: Model, corrected: Model?) -> Measured {
-  proved require qubits.size < 56
+  proved require qubits.size < mask_bits
   claim if succeeds {
     are_exact(result.odd, file, qubits, raw.terms.map(term => term.planes))
   }
@@ -82,19 +62,18 @@ fn by_outcome(file: ShotFile, qubits: [Size], raw: Model, corrected: Model?) -> 
 
 // Bit i of an outcome is the reading of qubits[i], and the sets index `qubits`.
 pub fn count(file: ShotFile, qubits: [Size], sets: [List<Size>]) -> Counts {
-  proved require qubits.size < 56
+  proved require qubits.size < mask_bits
   claim if succeeds { are_exact(result.odd, file, qubits, sets) }
 
-  if qubits.size > most_tallied_qubits
-      or 1 << qubits.size <= flips_per_tally + sets.sum(set => set.size) {
-    count_subsets(file, qubits, sets)
-  } else {
+  if strategy.counts_by_tally(qubits.size, sets) {
     count_by_tally(file, qubits, sets)
+  } else {
+    count_subsets(file, qubits, sets)
   }
 }
 
 fn count_subsets(file: ShotFile, qubits: [Size], sets: [List<Size>]) -> Counts {
-  proved require qubits.size < 56
+  proved require qubits.size < mask_bits
   claim if succeeds { are_exact(result.odd, file, qubits, sets) }
   claim every contents: List<u8> {
     if succeeds and file.holds(contents) {

@@ -105,7 +105,7 @@ fn any_terms(edit rng: random.Rng, qubits: [Size]) -> List<PlaneTerm> {
   }
 
   terms.push(terms[0])
-  if planes.size > most_qubits_by_outcome and rng.chance(0.5) {
+  if planes.size > strategy.Kind.ungrouped.few_qubits and rng.chance(0.5) {
     for a in 0..10 {
       for b in 0..a {
         terms.push(PlaneTerm { coefficient: -3.0, planes: [planes[a], planes[b]] })

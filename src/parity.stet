@@ -11,6 +11,10 @@ import ./shot_by_shot {
 pub type Row = [u64; 8]
 pub const row_bytes = 64
 
+// A set of planes can be a mask only if there are fewer planes than this. Masks index lists, and no
+// Size is over 2^56.
+pub const mask_bits = 56
+
 // The rows of a tile stay in registers.
 const tile_rows = 16
 const tile_bytes = tile_rows * row_bytes
@@ -266,7 +270,7 @@ pub simd fn Block.count_odd_subsets(self) -> List<Int> {
 
 // Where `count_odd_subsets` puts the count of the chosen planes.
 pub fn mask_of(chosen: [Size], planes: Size) -> Size {
-  require planes < 56, every index in chosen { index < planes }
+  require planes < mask_bits, every index in chosen { index < planes }
   claim result < 1 << planes and result == flipped_bits(chosen)
 
   var mask: Size = 0
@@ -327,7 +331,7 @@ inline fn add_subsets(edit odd: [Int], planes: [List<u8>], at: Size) {
 }
 
 pub spec fn are_subset_counts(odd: [Int], planes: [List<u8>], shots: Int) -> Bool {
-  planes.size < 56 and odd.size == 1 << planes.size and every mask, count in odd {
+  planes.size < mask_bits and odd.size == 1 << planes.size and every mask, count in odd {
     count == odd_shots(planes, planes_of(mask, planes.size), shots)
   }
 }
@@ -383,7 +387,7 @@ pub fn outcome_counts(odd_subsets: [Int], shots: Size) -> List<Int> {
 }
 
 fn split_by_reading(edit counts: [Int], plane: Size) {
-  require plane < 56
+  require plane < mask_bits
   claim is_split(counts, old counts, plane, counts.size)
 
   bit = 1 << plane

@@ -6,9 +6,6 @@
 // the mask of a term's part in it and then by its outcome. A row that no term uses can be empty.
 import ./correction { Matrix, add_scaled }
 
-// For this many terms or fewer, it's as quick to multiply out each by itself.
-pub const few_terms = 64
-
 // For each set, the sum over the shots of the product of its worths.
 pub fn products(counts: [F64], worths: [Matrix]) -> List<F64> {
   apply(counts, worths, (mask, outcome) => (outcome, mask))

@@ -43,19 +43,19 @@ spec fn is_split(now: [Int], was: [Int], plane: Size, until: Int) -> Bool {
 }
 
 proof fn masks_pair_up(mask: Size, plane: Size) {
-  require plane < 56
+  require plane < mask_bits
   claim has_plane(mask, plane) == (mask & (1 << plane) != 0) by bits
   claim has_plane(mask + (1 << plane), plane) != has_plane(mask, plane) by bits
 }
 
 spec fn are_pair(low: Int, high: Int, plane: Size) -> Bool {
-  not has_plane(low, plane) and every bit in 0..56 {
+  not has_plane(low, plane) and every bit in 0..mask_bits {
     has_plane(high, bit) == (bit == plane or has_plane(low, bit))
   }
 }
 
 proof fn pair_is_in_range(mask: Size, plane: Size, bits: Size) {
-  require plane < bits < 56, mask < 1 << bits
+  require plane < bits < mask_bits, mask < 1 << bits
 
   spec low = without_plane(mask, plane)
   claim 0 <= low and low + (1 << plane) < 1 << bits by bits
@@ -70,7 +70,7 @@ proof fn weight_splits(
   shot: Int,
   bits: Size,
 ) {
-  require bits <= planes.size < 56, are_pair(low, high, plane)
+  require bits <= planes.size < mask_bits, are_pair(low, high, plane)
 
   spec a = weight(planes, plane, low, shot, bits)
   spec b = weight(planes, plane, high, shot, bits)
@@ -86,7 +86,7 @@ proof fn weight_splits(
 }
 
 proof fn weights_split(planes: [List<u8>], plane: Size, low: Int, high: Int, shots: Int) {
-  require plane < planes.size < 56, are_pair(low, high, plane)
+  require plane < planes.size < mask_bits, are_pair(low, high, plane)
 
   spec a = weights(planes, plane, low, shots)
   spec b = weights(planes, plane, high, shots)
@@ -131,7 +131,7 @@ proof fn transform_starts(counts: [Int], odd: [Int], planes: [List<u8>], shots: 
 }
 
 proof fn transform_goes_on(now: [Int], was: [Int], planes: [List<u8>], plane: Size, shots: Size) {
-  require plane < planes.size < 56, now.size == 1 << planes.size
+  require plane < planes.size < mask_bits, now.size == 1 << planes.size
   require is_transformed(was, planes, plane, shots), is_split(now, was, plane, now.size)
   claim is_transformed(now, planes, plane + 1, shots)
 

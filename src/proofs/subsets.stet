@@ -88,7 +88,7 @@ pub proof fn copy_has_same_count(
 }
 
 pub spec fn flipped_bits(chosen: [Size]) -> Size {
-  claim result < 1 << 56
+  claim result < 1 << mask_bits
 
   last = chosen.last() else return 0
   flipped_bits(chosen[..chosen.size - 1]) ^ (1 << min(last, 55))
@@ -102,7 +102,7 @@ proof fn one_bit_flips_one_reading(
   bits: Size,
   shot: Int,
 ) {
-  require bit < planes.size < 56, bits <= planes.size, to == from ^ (1 << bit)
+  require bit < planes.size < mask_bits, bits <= planes.size, to == from ^ (1 << bit)
   claim (is_odd(planes, planes_of(to, bits), shot) != is_odd(planes, planes_of(from, bits), shot))
     == (bit < bits and reads_one(planes[bit], shot))
 
@@ -113,7 +113,7 @@ proof fn one_bit_flips_one_reading(
 }
 
 proof fn mask_has_same_parity(planes: [List<u8>], chosen: [Size], shot: Int) {
-  require planes.size < 56, every index in chosen { index < planes.size }
+  require planes.size < mask_bits, every index in chosen { index < planes.size }
   claim is_odd(planes, planes_of(flipped_bits(chosen), planes.size), shot)
     == is_odd(planes, chosen, shot)
 
@@ -132,7 +132,7 @@ proof fn mask_has_same_parity(planes: [List<u8>], chosen: [Size], shot: Int) {
 }
 
 pub proof fn mask_has_same_count(planes: [List<u8>], chosen: [Size], shots: Int) {
-  require planes.size < 56, every index in chosen { index < planes.size }
+  require planes.size < mask_bits, every index in chosen { index < planes.size }
   claim odd_shots(planes, planes_of(flipped_bits(chosen), planes.size), shots)
     == odd_shots(planes, chosen, shots)
 
