@@ -9,10 +9,16 @@ import ./moments
 import ./outcomes { Outcomes, batch_shots, octet_planes }
 import ./parity { Block }
 import ./shot_file { ShotFile }
-import ./strategy
+import ./strategy { Lookups }
 
 pub fn estimate(file: ShotFile, model: Model) -> Estimate {
-  if strategy.goes_by_outcome(:grouped, model.qubits.size, model.terms.size, file.header.shots) {
+  if strategy.goes_by_outcome(
+    :grouped,
+    model.qubits.size,
+    model.terms.size,
+    file.header.shots,
+    () => lookups_for(model),
+  ) {
     model.estimate(model.sum_outcomes(measuring.count(file, model.qubits, []).outcomes))
   } else {
     by_shot(file, model)
@@ -20,7 +26,9 @@ pub fn estimate(file: ShotFile, model: Model) -> Estimate {
 }
 
 // Each table takes 32 KB for every core. Terms that don't get one are slower, but take no memory.
-fn by_shot(file: ShotFile, model: Model, most_tables: Size = 1024) -> Estimate {
+const table_budget = 1024
+
+fn by_shot(file: ShotFile, model: Model, most_tables: Size = table_budget) -> Estimate {
   scorer = Scorer(model, most_tables)
   pass = file.fold(
     model.qubits,
@@ -73,7 +81,8 @@ fn terms_by_place(model: Model) -> List<Size> {
   List.filled_by(places.size, at => Size(at)).sorted_by(at => places[at][..])
 }
 
-fn Scorer.new(model: Model, most_tables: Size) -> Scorer {
+// The tables have no scores yet.
+fn lay_out(model: Model, most_tables: Size) -> (List<SharedTable>, List<LoneTerm>) {
   var drafts = List<SharedTable>()
   for term in terms_by_place(model) {
     sensors = model.terms[term].parts.keys()
@@ -97,11 +106,25 @@ fn Scorer.new(model: Model, most_tables: Size) -> Scorer {
         lone.push(LoneTerm { term, bundles })
       }
     } else {
-      var scores = model.scores(draft.terms, draft.sensors)
-      scores.grow_to(table_size, 0.0)
-      tables.push(SharedTable { ..draft, scores })
+      tables.push(draft)
     }
   }
+
+  (tables, lone)
+}
+
+fn lookups_for(model: Model) -> Lookups {
+  (tables, lone) = lay_out(model, table_budget)
+  Lookups { tables: tables.size, lone_terms: lone.size }
+}
+
+fn Scorer.new(model: Model, most_tables: Size) -> Scorer {
+  (drafts, lone) = lay_out(model, most_tables)
+  tables = drafts.map(draft => {
+    var scores = model.scores(draft.terms, draft.sensors)
+    scores.grow_to(table_size, 0.0)
+    SharedTable { ..draft, scores }
+  })
 
   Scorer { model, tables, lone }
 }

@@ -71,3 +71,13 @@ test "every pair of fifty qubits shares a few dozen tables" {
   scorer = Scorer(model_of(edit rng, List.filled_by(50, qubit => Size(qubit)), groups, terms), 99)
   expect scorer.tables.size <= 36 and scorer.lone.is_empty()
 }
+
+test "every set of up to four of eighteen qubits goes by shot in pairs, but not in sixes" {
+  (size, is_by_outcome) = each((2, false), (6, true))
+  var rng = random.new(1)
+  qubits = List.filled_by(18, qubit => Size(qubit))
+  terms = helpers.sets_of_up_to(4, 18).map(set => Term { coefficient: 1.0, run: "", qubits: set })
+  model = model_of(edit rng, qubits, qubits.chunks(size).map(group => Group(copy group)), terms)
+  expect strategy.goes_by_outcome(:grouped, 18, terms.size, 20_000_000, () => lookups_for(model))
+    == is_by_outcome
+}

@@ -17,6 +17,16 @@ pub fn random_shots(seed: Int, count: Size, qubits: Size) -> List<List<Bool>> {
   List.filled_by(count, _ => List.filled_by(qubits, _ => rng.chance(0.4)))
 }
 
+// Every set of one to `most` of the first `count` qubits.
+pub fn sets_of_up_to(most: Size, count: Size) -> List<List<Size>> {
+  var sets = List.filled(1, List<Size>())
+  for qubit in 0..count {
+    sets.append(sets.filter(set => set.size < most).map(set => set + [Size(qubit)]))
+  }
+
+  sets[1..]
+}
+
 pub fn block_of(shots: [List<Bool>]) -> Block {
   var planes = List.filled(shots[0].size, List.filled(shots.size.ceil_div(8), u8(0)))
   for n, shot in shots {

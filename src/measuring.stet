@@ -35,7 +35,13 @@ pub fn measure(
 
   raw = Model { terms, factors: List.filled(qubits.size, correction.uncorrected) }
   corrected = factors.map(each => Model { terms, factors: each })
-  if strategy.goes_by_outcome(:ungrouped, qubits.size, terms.size, file.header.shots) {
+  if strategy.goes_by_outcome(
+    :ungrouped,
+    qubits.size,
+    terms.size,
+    file.header.shots,
+    () => shot_scores.lookups_for(terms),
+  ) {
     by_outcome(file, qubits, raw, corrected)
   } else {
     by_shot(file, qubits, raw, corrected)

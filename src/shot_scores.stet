@@ -8,6 +8,7 @@ import ./moments { Moments }
 import ./numbering { is_numbered, number_sets }
 import ./outcomes { Octet, Outcomes, batch_shots, octet_planes, octets_of }
 import ./parity { Block }
+import ./strategy { Lookups }
 
 // A narrow term's sums follow from the parities of its subsets, and it shares a table with other
 // terms. A wide one is a product of tables.
@@ -111,21 +112,41 @@ fn subsets_of(planes: [Size]) -> List<List<Size>> {
   subsets
 }
 
+// Narrow terms that share a table, and the planes that they have between them.
+data Sharers { octet: Octet, terms: List<PlaneTerm> }
+
 // Puts terms that have nearby planes in one octet, for as long as they fit.
-fn tabulate(terms: [PlaneTerm], factors: [Factor]) -> TabledSum {
-  var sum = TabledSum {}
-  for term in terms.sorted_by(each => each.planes.map(plane => plane / 4).sorted()) {
-    joined = sum.octets.last().map(last => last + term.planes.filter(plane => not last.has(plane)))
-    if joined is some(planes) and planes.size <= octet_planes {
-      sum.octets[sum.octets.size - 1] = planes
-    } else {
-      sum.octets.push(term.planes)
-      sum.tables.push([[0.0; 2]; 256])
+fn share_octets(terms: [PlaneTerm]) -> List<Sharers> {
+  var shared = List<Sharers>()
+  for term in take terms.sorted_by(each => each.planes.map(plane => plane / 4).sorted()) {
+    if edit shared.last() is some(last) {
+      joined = last.octet + term.planes.filter(plane => not last.octet.has(plane))
+      if joined.size <= octet_planes {
+        last.octet = joined
+        last.terms.push(term)
+        continue
+      }
     }
 
-    last = sum.octets.size - 1
-    bits = term.planes.map(plane => sum.octets[last].find(plane) else panic("it was just added"))
-    for outcome, edit entry in sum.tables[last] {
+    shared.push(Sharers { octet: term.planes, terms: [term] })
+  }
+
+  shared
+}
+
+fn tabulate(terms: [PlaneTerm], factors: [Factor]) -> TabledSum {
+  shared = share_octets(terms)
+  TabledSum {
+    octets: shared.map(each => copy each.octet),
+    tables: shared.map(each => each.table(factors)),
+  }
+}
+
+fn Sharers.table(self, factors: [Factor]) -> PairTable {
+  var table = [[0.0; 2]; 256]
+  for term in @terms {
+    bits = term.planes.map(plane => @octet.find(plane) else panic("it has its terms' planes"))
+    for outcome, edit entry in table {
       var raw = term.coefficient, corrected = term.coefficient
       for i, plane in term.planes {
         is_one = (outcome >> bits[i]) & 1 == 1
@@ -137,7 +158,13 @@ fn tabulate(terms: [PlaneTerm], factors: [Factor]) -> TabledSum {
     }
   }
 
-  sum
+  table
+}
+
+// It can count a few tables too many, for terms that would be scored as all the pairs.
+pub fn lookups_for(terms: [PlaneTerm]) -> Lookups {
+  narrow = terms.filter(is_narrow)
+  Lookups { tables: share_octets(narrow).size, lone_terms: terms.size - narrow.size }
 }
 
 // Sets each outcome's entry to the product of these planes' factors.
