@@ -1,38 +1,26 @@
 #!/usr/bin/env python3
 """Scores an unentangled pair, whose XX + ZZ is truly 1, through readouts that make it look higher."""
-import json, random
-from lab import score, simulate, sum_of
+import random
+from lab import HOUR, Lab, noisy_readout, score, sum_of, valid, write_record
 
 random.seed(7)
 SHOTS = 1_000_000
 WITNESS = {**sum_of([(1, "zz", [0, 1]), (1, "xx", [0, 1])]), "bound": 1}
 
 
-def write(name, planes, shots, rate, copying):
-    first, second = simulate.misread(planes, [(rate, rate)] * 2, shots)
-    simulate.write_shots(name, [first, second ^ (first ^ second) & simulate.coin(copying, shots)], shots)
-    return name
-
-
 def report_for(calibrations, rate, copying=0, states=("00", "11"), hours_valid=1, **limits):
     """Each calibration is an hour, a number of shots and an error rate. The runs are at 10."""
-    at = "2027-01-08T{:02}:00:00Z".format
-    record = {"qubits": 2, "runs": [], "calibrations": []}
-    for name, planes in [("zz", [0, 0]), ("xx", [random.getrandbits(SHOTS) for _ in range(2)])]:
-        file = write(name, planes, SHOTS, rate, copying)
-        record["runs"].append(dict(name=name, file=file, started=at(10), ended=at(10)))
 
-    for hour, shots, its_rate in calibrations:
-        entry = dict(name=str(hour), taken=at(hour), valid_from=at(hour), valid_until=at(hour + hours_valid))
-        entry["preparations"] = []
-        for i, state in enumerate(states):
-            planes = [int(digit) * (2**shots - 1) for digit in state]
-            file = write(f"{hour}-{i}", planes, shots, its_rate, copying)
-            entry["preparations"].append(dict(prepared=state, file=file))
-        record["calibrations"].append(entry)
+    def lab(its_rate):
+        return Lab(readout=noisy_readout([(its_rate, its_rate)] * 2, [[0, 1]], copying))
 
-    with open("experiment.json", "w") as file:
-        json.dump(record, file)
+    true_planes = {"zz": [0, 0], "xx": [random.getrandbits(SHOTS) for _ in range(2)]}
+    runs = [lab(rate).run(name, planes, SHOTS, 10 * HOUR) for name, planes in true_planes.items()]
+    entries = [
+        lab(its_rate).calibration(str(hour), states, shots, hour * HOUR, valid(hour * HOUR, (hour + hours_valid) * HOUR))
+        for hour, shots, its_rate in calibrations
+    ]
+    write_record(".", dict(qubits=2, runs=runs, calibrations=entries))
     return score(".", {**WITNESS, **limits})
 
 

@@ -2,7 +2,7 @@
 """Compares scores that use groups with a plain calculation. It takes a lone qubit as a group of one,
 solves for the corrected parities by iteration, and finds each slope by nudging its share."""
 import collections, functools, itertools, math, random
-from lab import score, simulate, sum_of, write_grouped, write_record
+from lab import HOUR, score, simulate, sum_of, valid, write_grouped, write_record
 from plain import mean_and_variance, read_outcomes
 
 random.seed(8)
@@ -101,7 +101,7 @@ def check(qubits, groups, shots, terms, naming={}):
         if run["name"] in naming:
             run["calibration"] = naming[run["name"]]
             entry = next(each for each in record["calibrations"] if each["name"] == run["calibration"])
-            entry.update(valid_from="2027-01-08T00:00:00Z", valid_until="2027-01-09T00:00:00Z")
+            entry.update(valid(0, 24 * HOUR))
     write_record("lab", record)
     report = score("lab", sum_of(terms))
 
@@ -128,8 +128,8 @@ def check(qubits, groups, shots, terms, naming={}):
 
         assert run.get("read_together") == ([list(group) for group in used if len(group) > 1] or None)
         gaps = [
-            gap(named, *each, {group: shares_of(counts[valid, group]) for group in used})
-            for valid in {own, *naming.values()} for each in preparations[valid] for _, named in mine
+            gap(named, *each, {group: shares_of(counts[name, group]) for group in used})
+            for name in {own, *naming.values()} for each in preparations[name] for _, named in mine
         ]
         expect(run["crosstalk_sigmas"], max(gaps))
         if (run["name"], own) != ("late", "12"):

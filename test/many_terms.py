@@ -2,28 +2,22 @@
 """Scores GHZ fidelities of tens of thousands of terms, and checks that it takes about as long as
 counting their parities."""
 import functools, itertools, operator, os, random, subprocess
-from lab import cpu_seconds, score, simulate, sum_of, write_record
+from lab import Lab, cpu_seconds, score, sum_of, valid, write_record
 
 random.seed(12)
-AT = "2027-01-08T10:00:00Z"
 
 
-def write_misread(name, planes, shots):
+def misread(planes, shots):
     """One reading in 64 is wrong."""
-    flips = [functools.reduce(operator.and_, (random.getrandbits(shots) for _ in range(6))) for _ in planes]
-    simulate.write_shots(name, list(map(operator.xor, planes, flips)), shots)
-    return name
+    return [plane ^ functools.reduce(operator.and_, (random.getrandbits(shots) for _ in range(6))) for plane in planes]
 
 
 def write_ghz(qubits, shots, group_size):
     """Its calibration prepares every state of groups of this many neighbors."""
+    lab = Lab(readout=misread)
     states = ["".join(digits * qubits)[:qubits] for digits in itertools.product("01", repeat=group_size)]
-    preparations = [
-        dict(prepared=state, file=write_misread(state, [int(digit) * (2**200_000 - 1) for digit in state], 200_000))
-        for state in states
-    ]
-    run = dict(name="z", file=write_misread("z", [random.getrandbits(shots)] * qubits, shots), started=AT, ended=AT)
-    calibration = dict(name="morning", taken=AT, valid_from=AT, valid_until=AT, preparations=preparations)
+    calibration = lab.calibration("morning", states, 200_000, 0, valid(0, 0))
+    run = lab.run("z", [random.getrandbits(shots)] * qubits, shots, 0)
     return dict(qubits=qubits, runs=[run], calibrations=[calibration])
 
 

@@ -1,48 +1,27 @@
 #!/usr/bin/env python3
 """Scores a day of thousands of runs with a short check before each, and checks that naming a long
 calibration takes about as long as not naming one."""
-import random, time
-from lab import cpu_seconds, score, simulate, sum_of, write_record
+import random
+from lab import Lab, seconds_to_score, valid
 
 random.seed(11)
 QUBITS, RUNS = 50, 4096
 PAIRS = [[q, q + 1] for q in range(0, QUBITS, 2)]
-
-
-def at(seconds):
-    return time.strftime("%Y-%m-%dT%H:%M:%SZ", time.gmtime(1_800_000_000 + seconds))
-
-
-def shots_of(name, state, shots):
-    simulate.write_shots(name, [int(digit) * (2**shots - 1) for digit in state], shots)
-    return name
+lab = Lab()
 
 
 def calibration(name, taken, shots):
     states = [pair * (QUBITS // 2) for pair in ["00", "01", "10", "11"]]
-    preparations = [dict(prepared=state, file=shots_of(f"{name}-{state[:2]}", state, shots)) for state in states]
-    return dict(name=name, taken=at(taken), valid_from=at(0), valid_until=at(20 * RUNS), preparations=preparations)
-
-
-def seconds_to_score(record, terms):
-    write_record(".", record)
-    start = cpu_seconds()
-    report = score(".", sum_of(terms))
-    expected = [run.get("calibration", run["name"].replace("run", "check")) for run in record["runs"]]
-    assert [(run["calibration"], run["status"]) for run in report["runs"]] == [(own, "steady") for own in expected]
-    return cpu_seconds() - start
+    return lab.calibration(name, states, shots, taken, valid(0, 20 * RUNS))
 
 
 def expect_about_as_quick(record, terms, names):
-    named = [{**run, "calibration": random.choice(names)} for run in record["runs"]]
-    without, with_names = seconds_to_score(record, terms), seconds_to_score({**record, "runs": named}, terms)
+    named = {**record, "runs": [{**run, "calibration": random.choice(names)} for run in record["runs"]]}
+    without, with_names = (seconds_to_score(each, terms, lambda run: run.replace("run", "check")) for each in [record, named])
     assert with_names < 5 * without, (without, with_names)
 
 
-runs = [
-    dict(name=f"run{i}", file=shots_of(f"run{i}", "0" * QUBITS, 1000), started=at(20 * i + 6), ended=at(20 * i + 15))
-    for i in range(RUNS)
-]
+runs = [lab.run(f"run{i}", [0] * QUBITS, 1000, 20 * i + 6, seconds=9) for i in range(RUNS)]
 checks = [calibration(f"check{i}", 20 * i + 5, 200) for i in range(RUNS)]
 full = [calibration("morning", 0, 200_000), calibration("evening", 20 * RUNS, 200_000)]
 day = dict(qubits=QUBITS, read_together=PAIRS, runs=runs, calibrations=full + checks)
