@@ -2,23 +2,21 @@
 import ./allowance
 import ./assessment { Assessment }
 import ./calibrating
-import ./calibration { Calibration, Period }
-import ./ungrouped_error
+import ./calibration { Calibration }
 import ./correction
-import ./crosstalk { Finding }
 import ./crosstalk_search { Search }
 import ./dataset { Dataset }
 import ./drift { Peaks }
-import ./experiment { CalibrationEntry, Experiment, Run }
-import ./formula { Term, Test }
+import ./experiment { Experiment }
+import ./formula { Test }
+import ./group_correction
 import ./group_error
 import ./method
 import ./planning { PlannedRun }
 import ./runs { RunResult }
-import ./sensors { Group, Sensors }
+import ./sensors { Group }
+import ./ungrouped_error
 import ./verdict { Score, Verdict }
-import ./shot_file
-import ./group_correction
 
 // `corrected` is none unless every run was corrected.
 pub type Analysis {

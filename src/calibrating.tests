@@ -1,8 +1,8 @@
 import system { FakeDisk }
 import ./calibration { Rate, Readout }
 import ./crosstalk { Gap }
-import ./helpers
 import ./experiment { Preparation }
+import ./helpers
 import ./refusal { Refusal }
 
 fn lab_disk() -> FakeDisk {

@@ -1,9 +1,9 @@
 // How far a run's part of the corrected score is beyond what any state could give.
 import ./allowance
 import ./calibration { Calibration }
-import ./ungrouped_error
 import ./group_error
 import ./runs { RunResult }
+import ./ungrouped_error
 import ./verdict { Score, Side }
 
 // It's in sigmas of the run's part alone. A run that isn't beyond its reach has none.

@@ -3,7 +3,7 @@
 import math
 import ./correction { Factor, Model, Sums, PlaneTerm }
 import ./counting
-import ./lookups { PairTable, Pairs, ProductTable, Table }
+import ./lookups { PairTable, Pairs, ProductTable }
 import ./moments { Moments }
 import ./numbering { is_numbered, number_sets }
 import ./outcomes { Octet, Outcomes, batch_shots, octet_planes, octets_of }

@@ -1,5 +1,5 @@
 // Chooses how to score a run. Every way gives the same counts, and the same scores up to rounding,
-// so the choices only matter for speed. Their numbers are from timings on four cores with AVX-512.
+// so the choices only matter for speed. The numbers are rough, and are for four cores with AVX-512.
 //
 // A run is scored in one of two ways:
 // - By outcome, its shots are only counted, and then each possible outcome is scored once. That
@@ -33,8 +33,7 @@ pub const few_terms = 64
 // Setting up a term to go by shot takes about as long as scoring this many outcomes.
 const outcomes_per_setup = 64
 
-// At best, a table is shared by so many terms that each takes as long as counting this many
-// subsets.
+// A table is seldom shared by so many terms that each takes less time than this many subsets do.
 const least_subsets_per_term = 32
 
 // Taking this many shots through a term takes about as long as scoring one outcome.
