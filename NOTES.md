@@ -25,7 +25,7 @@
   A finer one is refused. A leap second counts as the second after it.
 - A run's own calibration may be one that was taken after it, if its period says so.
 - A calibration is unusable for an ungrouped qubit unless 1 minus its two error rates is over 5 sigma
-  above 0. If a run's own is unusable, no other is tried.
+  above 0.
 - If it's unusable for several of a run's qubits or groups, the report names the first, with a group
   placed by its lowest qubit.
 - A term with a coefficient of 0 counts for the groups that its run uses, and for crosstalk.
@@ -34,15 +34,12 @@
 - A calibration that isn't valid for a run counts as evidence of drift around it.
 - A calibration taken just as a run starts is before it, and one just as it ends is after it. If the
   run starts and ends at that one time, the calibration is during it.
-- The search for drift can stop short of a named calibration. One that's between the two, but beyond
-  the first that isn't thin, isn't compared.
 
 **Crosstalk**
 - It's looked for even in a term of a single qubit. Preparations that differ in any qubit are judged
   apart, even in one that isn't tested. So a term within a group shows crosstalk if those that share
   one of the group's states disagree.
 - Of calibrations that tie for a run's crosstalk, its own is named, or else the first that's listed.
-- The limit doesn't grow with the number of gaps.
 
 **Statuses and reports**
 - A corrected run's status is the first of `drifted`, `crosstalk`, `impossible`, `unchecked` and
@@ -57,17 +54,16 @@
 - A run that was compared only with thin calibrations has its `shift_sigmas` in the JSON.
 - A run's reach counts each term as it's written, even two that cancel, and leaves out the constant.
 - A corrected score that's exactly on the bound never passes.
-- Corrected correlations aren't clipped to between -1 and 1, since that would bias the score.
 
-**What's refused**
+**Input**
 - An unknown JSON field is refused, and so is a run's `"calibration": null`.
 - A margin's `sigmas` has to be more than 0, and some coefficient has to be other than 0.
-- A formula whose uncertainty would overflow or be lost to rounding is refused. That goes for one
-  run's part too, if it's beyond its reach.
+- A run that's beyond its reach is refused if its own part's uncertainty would overflow or be lost
+  to rounding.
 - Every calibration's files are read, but only those of the runs that the test names.
 - Shot files have to be inside the experiment's folder, and a link can't lead out of it.
 
 **Packing**
-- `pack` refuses an `--out` that's its input, even if that's redirected to standard input.
+- `--out` counts as the input even if that's redirected to standard input.
 - If `pack` is killed, it may leave a hidden file beside `--out`. Packing it again removes that.
 - `pack` can't tell a pipe that ended from one whose writer died after a whole line.
