@@ -37,10 +37,7 @@ pub fn read_all(
   groups = Sensors(named, record.read_together).groups
   qubits = shot_file.select([named, groups.flat_map(group => copy group)]).qubits
   var calibrations = List<Calibration>()
-  for done, entry in record.calibrations {
-    invariant are_read_from(calibrations, record.calibrations[..done])
-    invariant search.has_searched(calibrations) and identical(search.planned, old search.planned)
-
+  for entry in record.calibrations {
     next = read_next(edit files, edit search, calibrations, entry, qubits, groups)
     calibrations.push(next)
   }

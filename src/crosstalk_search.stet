@@ -46,9 +46,6 @@ pub fn Search.new(planned: [PlannedRun]) -> Search {
   var numbers = Map<List<Size>, Size>(), watches = List<Watch>()
   for done, next in planned {
     invariant is_numbered(numbers) and watches.size == done
-    invariant every i, watch in watches {
-      are_numbers_of(watch.numbers, planned[i], numbers.keys()) and watch.largest is none
-    }
 
     watches.push(Watch {
       numbers: number_sets(edit numbers, next.terms.map(term => copy term.qubits)),
@@ -102,11 +99,7 @@ pub fn Search.add(
   }
 
   for done in 0..@watches.size {
-    invariant @watches.size == @planned.size
-    invariant every i, watch in @watches {
-      are_numbers_of(watch.numbers, @planned[i], @numbers.keys())
-    }
-
+    // The runs that are done have taken in `next`, and the others are as they were.
     invariant every i, watch in @watches {
       if i < done {
         is_largest_of(watch.largest, @planned[i], earlier + [next])

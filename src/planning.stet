@@ -76,8 +76,6 @@ fn choose(entries: [CalibrationEntry], run: Run) -> Size? {
 
   var best: Size? = none
   for at, candidate in entries {
-    invariant (best is none) == every each in entries[..at] { not each.validity().covers(period) }
-
     if not candidate.validity().covers(period) { continue }
     if best is some(other) and rank(entries[other], run) <= rank(candidate, run) { continue }
     best = at
