@@ -222,7 +222,7 @@ A GHZ fidelity on 20 million shots of 16 qubits, which has 32,767 terms, takes 1
 With 18 qubits it takes 5 s, or 8 s in pairs. Past 16 qubits, a run is scored shot by shot if it has
 terms for less than a 64th of its qubits' sets, or if its terms are narrow enough for that to be
 quicker. It then takes about a second for every 40 to 80 wide terms, or for every 2,000 to 4,000
-terms of up to four qubits.
+ungrouped terms of up to four qubits.
 
 A day of 4,096 short runs of 50 qubits in pairs, with a check before each, takes 6 s, or 8 s if they
 all name the morning's calibration. Tens of thousands of runs can take minutes. So can thousands
